@@ -1,0 +1,101 @@
+// An amount of something, and how to read one such as "1 cup plus 2 tbsp" or "3 cloves".
+import unicode
+import ./fraction { Fraction }
+import ./nouns
+import ./numerals
+
+// Amounts only add up within one family, since nobody can say what a cup weighs in general. A
+// count's noun is a word such as "clove", or is empty when the things themselves are counted.
+pub type Family = teaspoons | milliliters | grams | ounces | count(noun: Text)
+
+// The size is in the unit that the family is named for, so a cup has a size of 48.
+pub data Amount { size: Fraction, family: Family }
+
+pub table Unit | family: Family | top: Int | bottom: Int | spellings: Str {
+  pinch        | :teaspoons     | 1        | 16          | "pinch,pinches"
+  teaspoon     | :teaspoons     | 1        | 1           | "tsp,teaspoon"
+  tablespoon   | :teaspoons     | 3        | 1           | "tbsp,tbs,tablespoon"
+  fluid_ounce  | :teaspoons     | 6        | 1           | "fl oz,fl. oz,fluid ounce"
+  cup          | :teaspoons     | 48       | 1           | "cup,c"
+  pint         | :teaspoons     | 96       | 1           | "pint,pt"
+  quart        | :teaspoons     | 192      | 1           | "quart,qt"
+  gallon       | :teaspoons     | 768      | 1           | "gallon,gal"
+  milliliter   | :milliliters   | 1        | 1           | "ml,milliliter,millilitre"
+  centiliter   | :milliliters   | 10       | 1           | "cl"
+  deciliter    | :milliliters   | 100      | 1           | "dl"
+  liter        | :milliliters   | 1000     | 1           | "l,liter,litre"
+  gram         | :grams         | 1        | 1           | "g,gram"
+  kilogram     | :grams         | 1000     | 1           | "kg,kilo,kilogram"
+  ounce        | :ounces        | 1        | 1           | "oz,ounce"
+  pound        | :ounces        | 16       | 1           | "lb,pound"
+}
+
+const counted_nouns: List<Text> = [
+  "bag", "block", "bottle", "box", "bulb", "bunch", "can", "clove", "cube", "dash", "drop", "ear",
+  "handful", "head", "jar", "knob", "loaf", "package", "packet", "piece", "rasher", "rib", "scoop",
+  "sheet", "slice", "splash", "sprig", "stalk", "stick", "strip", "tin",
+]
+
+// Reads the amount that `text` begins with, and returns it with the text that follows.
+pub fn read_amount(text: Str) -> (Amount, Str)? {
+  (number, after_number) = try numerals.read_number(text)
+  (first, after_first) = with_unit(number, after_number)
+  var total = first, rest = after_first
+  while read_addition(rest) is some((more, after)) and more.family == total.family {
+    total.size = total.size.plus(more.size)
+    rest = after
+  }
+
+  (total, rest)
+}
+
+fn read_addition(text: Str) -> (Amount, Str)? {
+  added = text.strip_prefix(" plus ") else try text.strip_prefix(" + ")
+  (number, rest) = try numerals.read_number(added)
+  with_unit(number, rest)
+}
+
+// Gives `number` the unit that `text` begins with. If there's none, it's a plain count.
+pub fn with_unit(number: Fraction, text: Str) -> (Amount, Str) {
+  words = text.trim_start()
+  if read_unit(words) is some((unit, rest)) {
+    size = number.times(Fraction(unit.top, unit.bottom))
+    return (Amount { size, family: unit.family }, rest)
+  }
+
+  // In "3 cloves garlic" the cloves are a unit, but in "3 cloves" they're the ingredient.
+  (word, following) = words.cut(' ')
+  noun = nouns.key(word)
+  if following is not none and counted_nouns.has(noun) {
+    return (Amount { size: number, family: :count(noun) }, words[word.size..])
+  }
+
+  (Amount { size: number, family: :count("") }, text)
+}
+
+fn read_unit(text: Str) -> (Unit, Str)? {
+  // On old recipe cards, only the letter's case tells these two apart.
+  if text.starts_with("T ") or text.starts_with("T. ") { return (Unit.tablespoon, text[1..]) }
+  if text.starts_with("t ") or text.starts_with("t. ") { return (Unit.teaspoon, text[1..]) }
+
+  for unit in Unit.all {
+    for spelling in unit.spellings.split(',') {
+      if after_noun(text, spelling) is some(rest) { return (unit, rest) }
+    }
+  }
+
+  none
+}
+
+// What follows `noun` or its plural, if `text` begins with that as a whole word.
+pub fn after_noun(text: Str, noun: Str) -> Str? {
+  if not text.first_bytes(noun.size).equals_no_case_ascii(noun) { return none }
+  after = text[noun.size..]
+  rest = if after.bytes.first() is some('s' | 'S') { after[1..] } else { after }
+  if begins_with_letter(rest) { none } else { rest }
+}
+
+pub fn begins_with_letter(text: Str) -> Bool {
+  for letter in text.chars { return unicode.is_letter(letter) }
+  false
+}
