@@ -49,10 +49,12 @@ pub fn read_amount(text: Str) -> (Amount, Str)? {
   (total, rest)
 }
 
+// Reads the second half of "1 cup plus 2 tbsp" or of "1 lb 2 oz".
 fn read_addition(text: Str) -> (Amount, Str)? {
-  added = text.strip_prefix(" plus ") else try text.strip_prefix(" + ")
+  added = text.strip_prefix(" plus ") else text.strip_prefix(" + ") else try text.strip_prefix(" ")
   (number, rest) = try numerals.read_number(added)
-  with_unit(number, rest)
+  found = with_unit(number, rest)
+  if found.0.family is :count(_) { none } else { found }
 }
 
 // Gives `number` the unit that `text` begins with. If there's none, it's a plain count.

@@ -1,0 +1,70 @@
+import ./amount { Family, read_amount }
+
+type Top = Int where 1 <= it <= 5000
+type Bottom = Int where 1 <= it <= 48
+
+fn shown(written: Str, top: Int = 1, bottom: Int = 1) -> Text {
+  (found, _) = read_amount(written) else panic("not an amount")
+  practical(Amount { ..found, size: found.size.times(Fraction(top, bottom)) }).label()
+}
+
+test "spoons grow into cups, and cups shrink into spoons" {
+  expect shown("1 tsp", 3) == "1 tbsp"
+  expect shown("1 1/2 tsp", 3) == "1½ tbsp"
+  expect shown("2 tbsp", 2) == "¼ cup"
+  expect shown("1/3 cup", 4) == "1⅓ cups"
+  expect shown("3/4 cup", 3, 2) == "1 cup + 2 tbsp"
+  expect shown("3/4 cup", 1, 2) == "¼ cup + 2 tbsp"
+  expect shown("1/3 cup", 1, 2) == "2 tbsp + 2 tsp"
+  expect shown("1 tbsp", 1, 2) == "1½ tsp"
+  expect shown("1/8 tsp", 1, 2) == "1 pinch"
+}
+
+test "a figure that can't be measured is rounded, and says so" {
+  expect shown("1 cup", 5, 7) == "≈⅔ cup + 1 tbsp"
+  expect shown("1 tsp", 1, 3) == "≈⅜ tsp"
+  expect shown("1 pinch", 1, 100) == "≈1 pinch"
+  expect shown("500 g", 1, 3) == "≈165 g"
+  expect shown("250 g", 1, 3) == "≈83 g"
+  expect shown("4 eggs", 2, 3) == "≈3"
+  expect shown("2 eggs", 2, 3) == "≈1½"
+}
+
+test "weights, metric measures and counts keep to their own units" {
+  expect shown("250 g", 5) == "1.25 kg"
+  expect shown("1005 g") == "1005 g"
+  expect shown("7 g", 1, 2) == "3.5 g"
+  expect shown("1 l", 1, 4) == "250 ml"
+  expect shown("12 oz", 2) == "1½ lb"
+  expect shown("9 oz", 2) == "1 lb 2 oz"
+  expect shown("2 cloves garlic", 1, 2) == "1 clove"
+  expect shown("1 bunch parsley", 3) == "3 bunches"
+  expect shown("1 egg", 1, 12) == "1/12"
+}
+
+test "the words read back as the amount, or close to it and marked" (top: Top, bottom: Bottom) {
+  (family, percent) = each(
+    (Family.teaspoons, 4),
+    (Family.grams, 4),
+    (Family.milliliters, 4),
+    (Family.ounces, 4),
+    (Family.count(""), 13),
+  )
+  size = Fraction(top, bottom)
+  measure = practical(Amount { size, family })
+  (back, rest) = read_amount(measure.text) else panic("can't read {measure.text}")
+  expect rest == "" and back.family == family and not back.size.is_zero()
+  expect measure.is_exact == (back.size == size)
+
+  error = back.size.minus(size) else size.minus(back.size) else panic("one is the larger")
+  is_within_a_pinch = family == :teaspoons and error.is_at_most(Fraction(1, 16))
+  expect error.is_at_most(size.times(Fraction(percent, 100))) or is_within_a_pinch
+}
+
+test "up to eight cups, no measure takes three tools or a heap of spoonfuls" {
+  for size in one / 48..8 * rounding.cup by one / 48 {
+    way = rounding.to_spoonfuls(size)
+    expect way.cups == 0 or way.tablespoons == 0 or way.teaspoons == 0
+    expect way.teaspoons < rounding.tablespoon and way.tablespoons < rounding.cup / 4
+  }
+}
