@@ -1,0 +1,128 @@
+// A mark is an ingredient in square brackets or a mixture in braces, such as
+// [about 2 cups of flour, sifted] or {half the sauce}.
+import ../amounts/amount { Amount }
+import ../amounts/numerals { read_number }
+import ./request { Request, after_words, read_quantity, read_request }
+import ./settings
+
+pub table Kind | opener: Str | closer: Str {
+  ingredient   | "["         | "]"
+  mixture      | "\{"        | "}"
+}
+
+// The five texts are the mark's words in order: "about ", "2 cups", " of ", "flour", ", sifted".
+pub data Mark {
+  kind: Kind,
+  request: Request,
+  lead: Text,
+  figure: Text,
+  link: Text,
+  name: Text,
+  notes: Text,
+  is_fixed: Bool,
+  is_divided: Bool,
+}
+
+pub type Slip = unclosed(Kind) | nameless | range | unclear_number | second_amount
+
+const hedges = "about,around,roughly,approximately,another,an extra,a further,a scant,scant,a generous,a heaping,heaping"
+
+const parts_of_fruit =
+  "the juice of,juice of,the zest of,zest of,the zest and juice of,zest and juice of"
+
+// Reads what's between the brackets.
+pub fn read_mark(kind: Kind, inside: Str) -> Mark fails Slip {
+  if has_comma_in_number(inside) { fail Slip.unclear_number }
+  clauses = inside.replace("\u{a0}", " ").split(',').map(clause => clause.words().list().join(" "))
+  phrase = clauses[0]
+  asked = after_words(phrase, parts_of_fruit) else without_hedge(phrase)
+  (asks, name) = read_request(asked)
+  (lead, figure, link) = split_at_figure(phrase, phrase.size - asked.size, phrase.size - name.size)
+
+  flags = clauses[1..].map(clause => clause.lower_ascii())
+  notes = clauses[1..].filter(clause => not clause.is_empty() and clause.lower_ascii() != "fixed")
+  found = Mark {
+    kind,
+    request: asks,
+    lead,
+    figure,
+    link,
+    name,
+    notes: notes.map(note => ", {note}").join(""),
+    is_fixed: flags.has("fixed"),
+    is_divided: flags.has("divided"),
+  }
+
+  if found.slip() is some(slip) { fail slip }
+  found
+}
+
+// Drops a word such as "about" from the front.
+pub fn without_hedge(text: Str) -> Str { after_words(text, hedges) else text }
+
+// The amount that's written in the mark. A share, such as half, isn't one.
+pub fn Mark.amount(self) -> Amount? {
+  match @request {
+    :measured(written) | :portion(:amount(written)) => written
+    else => none
+  }
+}
+
+pub fn Mark.words(self) -> Text { "{@lead}{@figure}{@link}{@name}{@notes}" }
+
+// A number that's left in the name wouldn't be scaled, so it's refused and not shown wrongly.
+fn Mark.slip(self) -> Slip? {
+  is_bare_amount = @kind == :ingredient and @request is :measured(_)
+  if @name.is_empty() and not is_bare_amount { return :nameless }
+  if @is_fixed { return none }
+
+  from_figure = "{@figure}{@link}{@name}"
+  if settings.read_setting(from_figure) is none and read_number(from_figure) is some((_, rest)) {
+    if settings.after_range(rest) is not none { return :range }
+    if rest.starts_with("/") { return :unclear_number }
+  }
+
+  // The size of each can in "2 cans (14 oz) tomatoes" rightly stays the same.
+  is_counted = @amount()?.family is some(:count(_))
+  if not is_counted and has_measure("{@name}{@notes}") { :second_amount } else { none }
+}
+
+// Splits the words before the name into those before the amount, the amount, and those after it.
+fn split_at_figure(phrase: Str, from: Int, name_start: Int) -> (Text, Text, Text) {
+  for at in from..name_start {
+    if at > 0 and phrase[at - 1] != ' ' { continue }
+    (_, rest) = read_quantity(phrase[at..]) else continue
+    end = phrase.size - rest.size
+    if end <= name_start {
+      return (phrase[..at], phrase[at..end], phrase[end..name_start])
+    }
+  }
+
+  (phrase[..name_start], "", "")
+}
+
+fn has_measure(text: Str) -> Bool {
+  for at in 0..text.size {
+    if not starts_word(text, at) { continue }
+    if amount.read_amount(text[at..]) is some((found, _)) and found.family is not :count(_) {
+      return true
+    }
+  }
+
+  false
+}
+
+// A slash parts the words in "350°F/180°C", but not in "1/3".
+pub fn starts_word(text: Str, at: Int) -> Bool {
+  if at == 0 or text[at - 1] is ' ' | '(' { return true }
+  at >= 2 and text[at - 1] == '/' and not text[at - 2].is_digit()
+}
+
+// 1,500 is fifteen hundred to some cooks, and one and a half to others.
+fn has_comma_in_number(text: Str) -> Bool {
+  for at in 2..text.size {
+    if text[at - 1] == ',' and text[at - 2].is_digit() and text[at].is_digit() { return true }
+  }
+
+  false
+}

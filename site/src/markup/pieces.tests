@@ -1,0 +1,68 @@
+fn outline(text: Str) -> List<Text> {
+  read_pieces(text, 0).filter_map(piece => match piece.meaning {
+    :prose => none
+    :setting(setting) => "{setting.name}: {piece.source}"
+    :unmarked_amount => "unmarked: {piece.source}"
+    :mark(m) => "{m.lead}|{m.figure}|{m.link}|{m.name}|{m.notes}"
+    :slip(_) => "slip: {piece.source}"
+  })
+}
+
+test "a mark is split round its amount, and “fixed” isn't one of its words" {
+  expect outline("Add [about 2 cups of flour, sifted, fixed].")
+    == ["about |2 cups| of |flour|, sifted"]
+  expect outline("[the juice of 1 lemon]") == ["the juice of |1| |lemon|"]
+  expect outline("Shape [12] balls") == ["|12|||"]
+  expect outline("[2 cans (14 oz) tomatoes]") == ["|2 cans| |(14 oz) tomatoes|"]
+}
+
+test "a share can be written outside the brackets" {
+  expect outline("Rub in half the [butter]") == ["|half| the |butter|"]
+  expect outline(`Add 1/3 of the {sauce}`) == ["|1/3| of the |sauce|"]
+  expect outline(`Top with the remaining {sauce}`) == ["the remaining |||sauce|"]
+  expect outline("Quarter the [potatoes]") == ["the |||potatoes|"]
+}
+
+test "an amount outside the brackets is noticed, and left alone" {
+  expect outline("Add 2 cups [flour] and 3 [eggs] in 2 goes")
+    == ["unmarked: 2 cups", "|||flour|", "unmarked: 3", "|||eggs|"]
+}
+
+test "a time or a temperature is never a mark, even in brackets" {
+  expect outline("Bake at 350°F/180°C for [20 minutes]")
+    == ["temperature: 350°F", "temperature: 180°C", "time: [20 minutes]"]
+  expect outline("[about 10] minutes at [350] degrees")
+    == ["time: [about 10]", "temperature: [350]"]
+  expect outline("[10] to [15] minutes") == ["time: [10]", "time: [15]"]
+}
+
+test "what can't be scaled truthfully is refused" {
+  (text, slip) = each(
+    ("[2-3 eggs]", Slip.range),
+    ("[2 to 3 cups milk]", Slip.range),
+    ("[1,5 l milk]", Slip.unclear_number),
+    ("[1/0 cup milk]", Slip.unclear_number),
+    ("[flour, 2 cups]", Slip.second_amount),
+    ("[1 cup (120 g) flour]", Slip.second_amount),
+    ("[]", Slip.nameless),
+    (`{half the}`, Slip.nameless),
+    ("[2 eggs and [salt]", Slip.unclosed(:ingredient)),
+  )
+  expect read_pieces(text, 0)[0].meaning == :slip(slip)
+}
+
+const scraps: List<Text> = [
+  "[", "]", "\{", "}", " ", " ", ",", "half", "the", "of", "1", "½", "/", "cup", "é", "°", "min",
+  "about", "a", "remaining", ".", "-", "fixed", "[2 ", "\{the ",
+]
+
+test "the pieces of any text join up to that text" (picks: List<u8>) {
+  text = picks.map(pick => scraps[pick % scraps.size]).join("")
+  var joined = ""
+  for piece in read_pieces(text, 0) {
+    expect piece.start == joined.size
+    joined.add(piece.source)
+  }
+
+  expect joined == text
+}
