@@ -1,0 +1,99 @@
+// Reads a whole recipe, a line at a time.
+import ../amounts/fraction { Fraction }
+import ../amounts/numerals { read_number }
+import ./mark { without_hedge }
+import ./pieces { Piece, read_pieces }
+import ./request { after_words, read_quantity }
+import ./settings
+
+// What the recipe makes as it's written, such as 4 servings or 24 cookies.
+pub data Yield { count: Fraction, noun: Text } where not count.is_zero()
+
+pub data Step { key number: Int, pieces: List<Piece> }
+
+pub type Content = blank | title | yield | section(Text) | note(Text) | step(Step)
+
+pub data Line { start: Int, source: Text, content: Content }
+
+pub data Recipe {
+  title: Text? = none,
+  stated_yield: Yield? = none,
+  lines: List<Line> = [],
+  steps: List<Step> = [],
+}
+
+pub fn read_recipe(source: Str) -> Recipe {
+  var recipe = Recipe {}, start = 0
+  for line in source.split('\n') {
+    content = recipe.read_line(line, start)
+    recipe.lines.push(Line { start, source: line, content })
+    start += line.size + 1
+  }
+
+  recipe
+}
+
+pub fn Recipe.yield(self) -> Yield {
+  @stated_yield else Yield { count: Fraction(1), noun: "batch" }
+}
+
+// Finds the title without reading the steps, for a list of many recipes.
+pub fn title_of(source: Str) -> Text? {
+  source.lines().filter_map(line => read_title(line.trim())).first()
+}
+
+fn Recipe.read_line(edit self, line: Str, start: Int) -> Content {
+  text = line.trim()
+  if text.is_empty() { return :blank }
+  if text.strip_prefix(">") is some(note) { return :note(note.trim()) }
+  if @title is none and read_title(text) is some(title) {
+    @title = title
+    return :title
+  }
+
+  if text.starts_with("#") {
+    return :section(text[text.bytes.skip(0, ascii_set("#"))..].trim())
+  }
+
+  if @stated_yield is none and read_yield(text) is some(found) {
+    @stated_yield = found
+    return :yield
+  }
+
+  words = without_numbering(line.trim_start())
+  step = Step {
+    number: @steps.size + 1,
+    pieces: read_pieces(words, start + line.size - words.size),
+  }
+
+  @steps.push(step)
+  :step(step)
+}
+
+fn read_title(text: Str) -> Text? {
+  title = (try text.strip_prefix("#")).trim()
+  if title.is_empty() or title.starts_with("#") { none } else { title }
+}
+
+fn read_yield(text: Str) -> Yield? {
+  // A line that has a mark in it is a step, or its ingredient would go missing from the list.
+  if text.has('[') or text.has('{') { return none }
+  words = (text.strip_suffix(".") else text).replace(":", " ")
+  if after_words(words, "serves,servings") is some(people) {
+    figure = without_hedge(people)
+    count = read_number(figure)?.0 else (try read_quantity(figure)).0.size
+    return if count.is_zero() { none } else { Yield { count, noun: "servings" } }
+  }
+
+  (count, rest) = try read_number(without_hedge(try after_words(words, "makes,yield,yields")))
+  noun = (settings.after_range(rest) else rest).trim()
+  if count.is_zero() { return none }
+  Yield { count, noun: if noun.is_empty() { "servings" } else { noun } }
+}
+
+// Steps are numbered for the cook, so a pasted "3." or "-" is dropped.
+fn without_numbering(text: Str) -> Str {
+  (first, some(rest)) = text.cut(' ') else return text
+  number = first.strip_suffix(".") else first.strip_suffix(")") else ""
+  if first == "-" or first == "*" or number.to_int() is not none { rest } else { text }
+}
