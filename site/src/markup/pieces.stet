@@ -1,5 +1,6 @@
 // Cuts a step into its marks, its times and temperatures, and the prose between them.
 import ../amounts/amount { read_amount }
+import ../amounts/fraction { Fraction }
 import ./mark { Kind, Mark, Slip, read_mark }
 import ./request { after_words }
 import ./settings { Setting, read_setting }
@@ -11,6 +12,7 @@ pub data Piece { key start: Int, source: Text, meaning: Meaning }
 
 // No phrase that leads into a mark, such as "three quarters of the rest of the", is longer.
 const longest_lead = 48
+const coolest_oven = 50
 const brackets = ascii_set("[]\{}")
 
 pub fn read_pieces(text: Str, offset: Int) -> List<Piece> {
@@ -64,12 +66,31 @@ fn read_bracketed(text: Str, prose_start: Int, at: Int, kind: Kind) -> (Int, Int
   }
 
   found = read_mark(kind, inside) catch slip { return (at, end, :slip(slip)) }
+  if disguised_setting(found, text[..at], text[end..]) is some(setting) {
+    return (at, end, :setting(setting))
+  }
+
   for start in max(prose_start, at - longest_lead)..at {
     if start > 0 and text[start - 1] != ' ' { continue }
     if with_lead(found, text[start..at], inside) is some(led) { return (start, end, :mark(led)) }
   }
 
   (at, end, :mark(found))
+}
+
+// "[ten] minutes", "[2 full hours]" and "heat to [350]" read as counts of things, but aren't.
+fn disguised_setting(found: Mark, before: Str, after: Str) -> Setting? {
+  count = try found.amount()
+  if count.family != :count("") { return none }
+  if found.name.words().list().last() is some(noun) { return settings.read_setting_unit(noun)?.0 }
+  if settings.read_setting_unit(after) is some((setting, _)) { return setting }
+
+  is_hot = Fraction(coolest_oven).is_at_most(count.size)
+  if is_hot and (before.ends_with(" at ") or before.ends_with(" to ")) {
+    :temperature
+  } else {
+    none
+  }
 }
 
 // Reads "half the [butter]" as "[half the butter]". An amount is never taken in from outside the

@@ -1,0 +1,33 @@
+import ../markup/pieces { read_pieces }
+
+type Part = Int where 1 <= it <= 60
+
+fn at(step: Str, top: Int, bottom: Int = 1) -> Text {
+  scaled = read_pieces(step, 0).map(piece => scaled_piece(piece, Fraction(top, bottom)))
+  scaled
+    .map(piece => if piece.meaning is :mark(mark) { mark.words() } else { piece.source })
+    .join("")
+}
+
+expect at("Beat [1 egg] with [2 tbsp. of milk].", 2) == "Beat 2 eggs with ¼ cup of milk."
+expect at("Add [2 bay leaves, torn].", 1, 2) == "Add 1 bay leaf, torn."
+expect at("Add [a pinch of salt].", 4) == "Add ¼ tsp of salt."
+expect at("Add [6 teaspoons salt].", 1) == "Add 6 teaspoons salt."
+
+expect at("Add [2 of the eggs] and [half the milk].", 1, 2)
+  == "Add 1 of the eggs and half the milk."
+
+expect at(`Spread {1 cup of the sauce} on [12] toasts.`, 3, 2)
+  == "Spread 1½ cups of the sauce on 18 toasts."
+
+test "no yield changes a time, a temperature, a pan or a fixed amount" (top: Part, bottom: Part) {
+  step = "Bake [10 minutes] at [180 C], then [5] more minutes at 425°F in a [9 inch] pan with [1 tbsp oil, fixed]."
+  expect at(step, top, bottom) == step.replace("[1 tbsp oil, fixed]", "1 tbsp oil")
+  expect at("[1 cup 110°F water, left 5 minutes]", top, bottom)
+    .ends_with(" 110°F water, left 5 minutes")
+}
+
+test "a bare number in brackets isn't scaled if the words round it make it a setting" {
+  step = each("Heat the oven to [350].", "Bake at [180] until done.", "Wait [ten] minutes.")
+  expect at(step, 2) == step
+}
