@@ -1,0 +1,55 @@
+// A step, reduced to what it calls for.
+import ../amounts/amount { Amount }
+import ../amounts/fraction { Fraction }
+import ../markup/mark { Mark }
+import ../markup/recipe { Step }
+import ./ingredients { Use }
+import ./plan { Event, Role, Subject, Supply, subject_of }
+import ./problems { Problem, Trouble }
+import ./scaling { scaled_amount }
+
+// A mark, with its place in the recipe and its amount at this yield.
+pub data Call { at: Int, step: Int, mark: Mark, subject: Subject, amount: Amount? }
+
+pub fn calls_in(step: Step, factor: Fraction) -> List<Call> {
+  var calls = List<Call>()
+  for piece in step.pieces {
+    if piece.meaning is :mark(mark) and not mark.name.is_empty() {
+      (subject, amount) = (subject_of(mark), scaled_amount(mark, factor))
+      calls.push(Call { at: piece.start, step: step.number, mark, subject, amount })
+    }
+  }
+
+  calls
+}
+
+pub fn markup_problems(step: Step) -> List<Problem> {
+  step.pieces.filter_map(piece => {
+    trouble: Trouble = match piece.meaning {
+      :slip(slip) => :slip(slip)
+      :unmarked_amount => :unmarked_amount
+      else => return none
+    }
+
+    Problem { at: piece.start, step: step.number, name: piece.source, trouble }
+  })
+}
+
+// Whether it names something without saying how much.
+pub fn Call.is_bare(self) -> Bool { @mark.request is :mentioned | :unmeasured }
+
+pub fn Call.use(self) -> Use {
+  Use { key: @subject.key, name: @mark.name, amount: @amount, is_fixed: @mark.is_fixed }
+}
+
+pub fn Call.supply(self, bowl: Int) -> Supply {
+  Supply { at: @at, step: @step, subject: @subject, name: @mark.name, bowl, size: @amount }
+}
+
+pub fn Call.event(self, role: Role) -> Event {
+  Event { at: @at, step: @step, subject: @subject, role, is_fixed: @mark.is_fixed }
+}
+
+pub fn Call.problem(self, trouble: Trouble) -> Problem {
+  Problem { at: @at, step: @step, name: @mark.name, trouble }
+}

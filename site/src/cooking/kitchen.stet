@@ -1,0 +1,157 @@
+// Follows the steps as a cook would. Each step carries on in the bowl that's in hand, until a step
+// names what's in it. That sets the bowl aside, for later steps to take from.
+import unicode
+import ../amounts/fraction { Fraction }
+import ../amounts/nouns
+import ../markup/recipe { Recipe, Step }
+import ./calls { Call, calls_in, markup_problems }
+import ./ingredients { Use }
+import ./plan { Bowl, Plan, Pour, Role, Subject, Supply }
+import ./problems { Problem, Trouble }
+
+type Kitchen {
+  plan: Plan = Plan {},
+  uses: List<Use> = [],
+  in_hand: Int? = none,
+  // The names that this step gives its bowl. There are two in "separate into yolks and whites".
+  namings: List<Call> = [],
+}
+
+pub fn follow(recipe: Recipe, factor: Fraction) -> Plan {
+  var kitchen = Kitchen {}
+  for step in recipe.steps {
+    kitchen.plan.problems.append(markup_problems(step))
+    kitchen.follow_step(step, calls_in(step, factor))
+  }
+
+  kitchen.finish(recipe.title else "")
+  kitchen.plan
+}
+
+fn Kitchen.follow_step(edit self, step: Step, called: [Call]) {
+  for call in called {
+    role = @follow_call(call) catch trouble {
+      @plan.problems.push(call.problem(trouble))
+      Role.refused
+    }
+
+    @plan.events.push(call.event(role))
+  }
+
+  if @in_hand is some(bowl) { @note_step(bowl, step.number) }
+  @name_the_bowl()
+}
+
+fn Kitchen.follow_call(edit self, call: Call) -> Role fails Trouble {
+  is_fresh = call.mark.kind == :ingredient and call.mark.request is :measured(_) | :unmeasured
+  if is_fresh { return @bring_in(call) }
+
+  // In "add the sauce, and stir until the sauce bubbles", only the first mark takes any.
+  is_repeat = @plan.events.any(event => event.step == call.step and event.subject == call.subject)
+  if call.is_bare() and is_repeat { return :mentions }
+
+  if @namings.any(naming => naming.subject == call.subject) { @name_the_bowl() }
+  if @plan.supply_of(call.subject) is some(supply) { return @draw(call, supply) }
+  if call.mark.kind == :ingredient { return @recall(call) }
+  if call.mark.request is :portion(_) { fail Trouble.not_made }
+  @namings.push(call)
+  :sets_aside(call.amount)
+}
+
+fn Kitchen.bring_in(edit self, call: Call) -> Role {
+  is_kept = call.mark.is_divided
+  bowl = if is_kept { @new_bowl(call) } else { @bowl_in_hand(call) }
+  @uses.push(call.use())
+  @plan.bowls[bowl].additions.push(call.use())
+  if not is_kept { return :adds(call.amount) }
+
+  @plan.supplies.push(call.supply(bowl))
+  :sets_aside(call.amount)
+}
+
+// Follows "the onions" or "half the onions" where no onions have been set aside.
+fn Kitchen.recall(edit self, call: Call) -> Role fails Trouble {
+  is_known = @uses.any(use => use.key == call.subject.key)
+  if not is_known and @plan.supply_of(Subject { ..call.subject, kind: :mixture }) is not none {
+    fail Trouble.needs_braces
+  }
+
+  if call.mark.request is :portion(_) { fail Trouble.not_divided }
+  if is_known { :mentions } else { @bring_in(call) }
+}
+
+fn Kitchen.draw(edit self, call: Call, index: Int) -> Role fails Trouble {
+  edit supply = @plan.supplies[index]
+  share = share_wanted(call, supply)
+  if share.is_zero() or not supply.stock.draw(share) {
+    fail Trouble.overdrawn(share, supply.stock.left)
+  }
+
+  (from, amount) = (supply.bowl, supply.amount_of(share))
+  to = @bowl_in_hand(call)
+  @plan.pours.push(Pour { from, to, share, supply: index })
+  :takes(share, amount)
+}
+
+fn share_wanted(call: Call, supply: Supply) -> Fraction fails Trouble {
+  if call.amount is some(wanted) {
+    whole = supply.size else fail Trouble.size_unknown
+    if whole.family != wanted.family { fail Trouble.other_units }
+    return wanted.size.over(whole.size) else panic("no amount is zero")
+  }
+
+  match call.mark.request {
+    :portion(:share(share)) => share
+    :portion(:share_of_rest(share)) => supply.stock.left.times(share)
+    else => supply.stock.left
+  }
+}
+
+fn Kitchen.name_the_bowl(edit self) {
+  if @namings.is_empty() { return }
+  named = @in_hand.take()
+  for call in replace(edit @namings, []) {
+    match named {
+      some(bowl) => @plan.supplies.push(call.supply(bowl))
+      none => @plan.problems.push(call.problem(:empty_bowl))
+    }
+  }
+}
+
+fn Kitchen.bowl_in_hand(edit self, call: Call) -> Int {
+  bowl = @in_hand else @new_bowl(call)
+  @in_hand = bowl
+  @note_step(bowl, call.step)
+  bowl
+}
+
+fn Kitchen.new_bowl(edit self, call: Call) -> Int {
+  @plan.bowls.push(Bowl { at: call.at, steps: [call.step] })
+  @plan.bowls.size - 1
+}
+
+fn Kitchen.note_step(edit self, bowl: Int, step: Int) {
+  if not @plan.bowls[bowl].steps.has(step) { @plan.bowls[bowl].steps.push(step) }
+}
+
+fn Kitchen.finish(edit self, title: Str) {
+  @plan.ingredients = ingredients.gather(@uses)
+  served = @served_by_name(title)
+  @plan.dish = served?.bowl else @in_hand
+  unused =
+    @plan.supplies.filter(supply => not supply.stock.left.is_zero() and supply.at != served?.at)
+  for supply in unused {
+    trouble = Trouble.unused(supply.stock.left)
+    @plan.problems.push(Problem { at: supply.at, step: supply.step, name: supply.name, trouble })
+  }
+
+  @plan.problems.sort_by(problem => problem.at)
+}
+
+// A recipe for apple pie can end by making the pie, with no step that uses it.
+fn Kitchen.served_by_name(self, title: Str) -> Supply? {
+  last = try @plan.supplies.last()
+  if @in_hand is not none or not last.stock.left.is_one() { return none }
+  dish = nouns.key(unicode.lower(title).cut_text(" with ").0)
+  if " {dish}".ends_with(" {last.subject.key}") { last } else { none }
+}

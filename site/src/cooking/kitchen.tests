@@ -1,0 +1,99 @@
+import ../amounts/measures
+import ../amounts/numerals { write_number }
+import ../markup/recipe { read_recipe }
+
+fn plan_of(steps: [Str], top: Int = 1, bottom: Int = 1) -> Plan {
+  follow(read_recipe(steps.join("\n")), Fraction(top, bottom))
+}
+
+fn list(plan: Plan) -> List<Text> {
+  plan.ingredients.map(
+    line => "{line.key}: {line.totals.map(total => measures.practical(total).label()).join(", ")}"
+  )
+}
+
+fn pours(plan: Plan) -> List<Text> {
+  plan.pours.map(pour => "{pour.from}>{pour.to} {write_number(pour.share)}")
+}
+
+fn messages(plan: Plan) -> List<Text> {
+  plan.problems.map(problem => "{problem.step}: {problem.message()}")
+}
+
+const make_sauce = `Whisk [2 cups milk] into {3 cups of sauce}.`
+
+test "portions of a divided ingredient aren't listed a second time" {
+  plan = plan_of([
+    "Melt [1/2 cup butter, divided].",
+    "Beat [1 egg] with half the [butter].",
+    "Add [2 Eggs], [1 tbsp butter] and [the remaining butter].",
+  ])
+  expect list(plan) == ["butter: ½ cup + 1 tbsp", "egg: 3"]
+  expect pours(plan) == ["0>1 ½", "0>1 ½"] and plan.problems.is_empty() and plan.dish == 1
+}
+
+test "shares are of the whole, unless they say that they're of the rest" {
+  plan = plan_of([
+    make_sauce,
+    `{a third of the sauce}`,
+    `{1/2 cup of the sauce}`,
+    `{half the remaining sauce}`,
+    `{sauce}`,
+  ])
+  expect pours(plan) == ["0>1 ⅓", "0>1 ⅙", "0>1 ¼", "0>1 ¼"] and plan.problems.is_empty()
+}
+
+test "a step that wants more than remains gets nothing" {
+  plan = plan_of([
+    make_sauce,
+    `{2/3 of the sauce}`,
+    `{half the sauce}`,
+    `{the rest of the sauce}`,
+    `{sauce}`,
+  ])
+  expect pours(plan) == ["0>1 ⅔", "0>1 ⅓"]
+  expect messages(plan) == [
+    "3: This takes ½ of the sauce, but only ⅓ remains.",
+    "5: This takes more of the sauce, but none remains.",
+  ]
+}
+
+test "a fixed portion can be too much at a smaller yield" {
+  steps = [make_sauce, `{2 cups of the sauce, fixed}`, `{the remaining sauce}`]
+  expect pours(plan_of(steps, 2)) == ["0>1 ⅓", "0>1 ⅔"]
+  expect messages(plan_of(steps, 1, 2))
+    == ["2: This takes 1⅓ times the sauce, which is more than there is."]
+}
+
+test "what's prepared and not used is reported" {
+  expect messages(plan_of([make_sauce])) == ["1: No later step uses the sauce."]
+  expect messages(plan_of([make_sauce, `{1 cup sauce}`])) == ["1: ⅔ of the sauce is never used."]
+  expect messages(plan_of(["# White sauce", make_sauce])).is_empty()
+  expect messages(plan_of(["# Fish with sauce", make_sauce])).size == 1
+}
+
+test "one bowl can have two names, each with its own account" {
+  plan = plan_of([`Separate [2 eggs] into {yolks} and {whites}.`, `Beat the {yolks}.`])
+  expect messages(plan) == ["1: No later step uses the whites."]
+}
+
+test "a step can take from what it has just made, and mention it again" {
+  plan = plan_of([
+    `Mix [1 egg] to a {paste}. Spread {half the paste} until the {paste} is thin.`,
+    `{paste}`,
+  ])
+  expect pours(plan) == ["0>1 ½", "0>1 ½"] and plan.problems.is_empty()
+}
+
+test "each mistake gets its own advice" {
+  (step, trouble) = each(
+    (`{half the gravy}`, Trouble.not_made),
+    ("[half the milk]", Trouble.not_divided),
+    ("[half the sauce]", Trouble.needs_braces),
+    (`{100 g of the sauce}`, Trouble.other_units),
+    (`{suace}`, Trouble.empty_bowl),
+    (`[oil] {dip} {1 tsp dip}`, Trouble.size_unknown),
+    ("Add 2 cups water.", Trouble.unmarked_amount),
+  )
+  expect plan_of([make_sauce, step]).problems.last()?.trouble == trouble
+}

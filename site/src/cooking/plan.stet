@@ -1,0 +1,59 @@
+// What comes of following a recipe at one yield: the list, the bowls, and anything that's amiss.
+import ../amounts/amount { Amount }
+import ../amounts/fraction { Fraction }
+import ../amounts/nouns
+import ../markup/mark { Kind, Mark }
+import ./ingredients { Ingredient, Use }
+import ./problems { Problem }
+import ./stock { Stock }
+
+// What a mark is about. The ingredient [pasta] and the mixture {pasta} are different subjects.
+pub data Subject { kind: Kind, key: Text }
+
+pub fn subject_of(mark: Mark) -> Subject { Subject { kind: mark.kind, key: nouns.key(mark.name) } }
+
+// `at` is the start of the piece that began it, here and below.
+pub data Bowl { at: Int, steps: List<Int> = [], additions: List<Use> = [] }
+
+// A named mixture or a divided ingredient, which later steps can take from.
+pub data Supply {
+  at: Int,
+  step: Int,
+  subject: Subject,
+  name: Text,
+  bowl: Int,
+  size: Amount?,
+  stock: Stock = Stock(),
+}
+
+// A share of one bowl goes into another. Once a bowl has been poured from, nothing more goes in.
+pub data Pour { from: Int, to: Int, share: Fraction, supply: Int? }
+
+pub type Role =
+  | adds(Amount?)
+  | sets_aside(Amount?)
+  | takes(share: Fraction, amount: Amount?)
+  | mentions
+  | refused
+
+// What one mark did.
+pub data Event { at: Int, step: Int, subject: Subject, role: Role, is_fixed: Bool }
+
+pub data Plan {
+  ingredients: List<Ingredient> = [],
+  bowls: List<Bowl> = [],
+  supplies: List<Supply> = [],
+  pours: List<Pour> = [],
+  events: List<Event> = [],
+  problems: List<Problem> = [],
+  // The bowl that goes to the table.
+  dish: Int? = none,
+}
+
+pub fn Plan.supply_of(self, subject: Subject) -> Int? {
+  @supplies.find_last_where(supply => supply.subject == subject)
+}
+
+pub fn Supply.amount_of(self, share: Fraction) -> Amount? {
+  @size.map(whole => Amount { ..whole, size: whole.size.times(share) })
+}
