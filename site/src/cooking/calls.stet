@@ -3,21 +3,44 @@ import ../amounts/amount { Amount }
 import ../amounts/fraction { Fraction }
 import ../markup/mark { Mark }
 import ../markup/recipe { Step }
+import ../markup/request { Request }
 import ./ingredients { Use }
 import ./plan { Event, Role, Subject, Supply, subject_of }
 import ./problems { Problem, Trouble }
 import ./scaling { scaled_amount }
 
 // A mark, with its place in the recipe and its amount at this yield.
-pub data Call { at: Int, step: Int, mark: Mark, subject: Subject, amount: Amount? }
+pub data Call {
+  at: Int,
+  step: Int,
+  mark: Mark,
+  subject: Subject,
+  amount: Amount?,
+  word_before: Text,
+  // What the next step to mark the same subject asks of it.
+  next_request: Request? = none,
+}
 
-pub fn calls_in(step: Step, factor: Fraction) -> List<Call> {
-  var calls = List<Call>()
+// Returns each step's calls.
+pub fn calls_of(steps: [Step], factor: Fraction) -> List<List<Call>> {
+  var all = steps.map(step => calls_in(step, factor)), upcoming = Map<Subject, Request>()
+  for index in reverse 0..all.size {
+    for edit call in all[index] { call.next_request = upcoming.get(call.subject) }
+    for call in reverse all[index] { upcoming[call.subject] = call.mark.request }
+  }
+
+  all
+}
+
+fn calls_in(step: Step, factor: Fraction) -> List<Call> {
+  var calls = List<Call>(), word_before = ""
   for piece in step.pieces {
     if piece.meaning is :mark(mark) and not mark.name.is_empty() {
       (subject, amount) = (subject_of(mark), scaled_amount(mark, factor))
-      calls.push(Call { at: piece.start, step: step.number, mark, subject, amount })
+      calls.push(Call { at: piece.start, step: step.number, mark, subject, amount, word_before })
     }
+
+    word_before = (piece.source.words().list().last() else "").lower_ascii()
   }
 
   calls

@@ -4,7 +4,8 @@ import unicode
 import ../amounts/fraction { Fraction }
 import ../amounts/nouns
 import ../markup/recipe { Recipe, Step }
-import ./calls { Call, calls_in, markup_problems }
+import ./calls { Call, calls_of, markup_problems }
+import ./cues
 import ./ingredients { Use }
 import ./plan { Bowl, Plan, Pour, Role, Subject, Supply }
 import ./problems { Problem, Trouble }
@@ -13,15 +14,18 @@ type Kitchen {
   plan: Plan = Plan {},
   uses: List<Use> = [],
   in_hand: Int? = none,
+  // Bowls with no name that were put down for a moment. The last is the next to be picked up.
+  waiting: List<Int> = [],
   // The names that this step gives its bowl. There are two in "separate into yolks and whites".
   namings: List<Call> = [],
 }
 
 pub fn follow(recipe: Recipe, factor: Fraction) -> Plan {
   var kitchen = Kitchen {}
-  for step in recipe.steps {
+  called = calls_of(recipe.steps, factor)
+  for index, step in recipe.steps {
     kitchen.plan.problems.append(markup_problems(step))
-    kitchen.follow_step(step, calls_in(step, factor))
+    kitchen.follow_step(step, called[index])
   }
 
   kitchen.finish(recipe.title else "")
@@ -29,8 +33,20 @@ pub fn follow(recipe: Recipe, factor: Fraction) -> Plan {
 }
 
 fn Kitchen.follow_step(edit self, step: Step, called: [Call]) {
+  tended = @tended_supply(called)
+  if tended is not none or (cues.starts_fresh_bowl(step) and not called.is_empty()) {
+    if @in_hand is some(bowl) { @waiting.push(bowl) }
+    @in_hand = tended?.bowl
+  }
+
+  is_shared = @in_hand is none and cues.prepares_to_share(called)
   for call in called {
-    role = @follow_call(call) catch trouble {
+    if call.subject == tended?.subject {
+      @plan.events.push(call.event(:mentions))
+      continue
+    }
+
+    role = @follow_call(call, is_shared) catch trouble {
       @plan.problems.push(call.problem(trouble))
       Role.refused
     }
@@ -40,11 +56,28 @@ fn Kitchen.follow_step(edit self, step: Step, called: [Call]) {
 
   if @in_hand is some(bowl) { @note_step(bowl, step.number) }
   @name_the_bowl()
+  if @in_hand is none or tended is not none { @in_hand = @waiting.pop() }
 }
 
-fn Kitchen.follow_call(edit self, call: Call) -> Role fails Trouble {
+// The supply whose own bowl this step works in, if there is one.
+fn Kitchen.tended_supply(self, called: [Call]) -> Supply? {
+  supply = @plan.supplies[try @plan.supply_of((try cues.tended(called)).subject)]
+  is_poured_from = @plan.pours.any(pour => pour.from == supply.bowl)
+  for call in called {
+    if call.subject == supply.subject and call.is_bare() { continue }
+    source = @plan.supply_of(call.subject).map(index => @plan.supplies[index].bowl)
+    is_new_name = source is none and call.mark.kind == :mixture
+    if is_poured_from or is_new_name or source == supply.bowl { return none }
+  }
+
+  supply
+}
+
+fn Kitchen.follow_call(edit self, call: Call, is_shared: Bool) -> Role fails Trouble {
   is_fresh = call.mark.kind == :ingredient and call.mark.request is :measured(_) | :unmeasured
-  if is_fresh { return @bring_in(call) }
+  if is_fresh {
+    return @bring_in(call, is_kept: is_shared or call.mark.is_divided)
+  }
 
   // In "add the sauce, and stir until the sauce bubbles", only the first mark takes any.
   is_repeat = @plan.events.any(event => event.step == call.step and event.subject == call.subject)
@@ -58,8 +91,7 @@ fn Kitchen.follow_call(edit self, call: Call) -> Role fails Trouble {
   :sets_aside(call.amount)
 }
 
-fn Kitchen.bring_in(edit self, call: Call) -> Role {
-  is_kept = call.mark.is_divided
+fn Kitchen.bring_in(edit self, call: Call, is_kept: Bool = false) -> Role {
   bowl = if is_kept { @new_bowl(call) } else { @bowl_in_hand(call) }
   @uses.push(call.use())
   @plan.bowls[bowl].additions.push(call.use())
@@ -77,10 +109,25 @@ fn Kitchen.recall(edit self, call: Call) -> Role fails Trouble {
   }
 
   if call.mark.request is :portion(_) { fail Trouble.not_divided }
-  if is_known { :mentions } else { @bring_in(call) }
+  if is_known { @point_at(call) } else { @bring_in(call) }
+}
+
+// Nothing is taken. But if the subject is in a bowl that's waiting, that bowl joins this one.
+fn Kitchen.point_at(edit self, call: Call) -> Role {
+  if @waiting.find_last_where(bowl => @plan.goes_into(call.subject, bowl)) is some(place) {
+    from = @waiting.remove(place)
+    to = @bowl_in_hand(call)
+    @plan.pours.push(Pour { from, to, share: Fraction(1), supply: none })
+  }
+
+  :mentions
 }
 
 fn Kitchen.draw(edit self, call: Call, index: Int) -> Role fails Trouble {
+  if @plan.supplies[index].stock.left.is_zero() and cues.only_points(call) {
+    return @point_at(call)
+  }
+
   edit supply = @plan.supplies[index]
   share = share_wanted(call, supply)
   if share.is_zero() or not supply.stock.draw(share) {
@@ -143,6 +190,11 @@ fn Kitchen.finish(edit self, title: Str) {
   for supply in unused {
     trouble = Trouble.unused(supply.stock.left)
     @plan.problems.push(Problem { at: supply.at, step: supply.step, name: supply.name, trouble })
+  }
+
+  for index in @waiting {
+    (at, step) = (@plan.bowls[index].at, @plan.bowls[index].steps[0])
+    @plan.problems.push(Problem { at, step, name: "", trouble: :never_joins })
   }
 
   @plan.problems.sort_by(problem => problem.at)

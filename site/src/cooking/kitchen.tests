@@ -97,3 +97,49 @@ test "each mistake gets its own advice" {
   )
   expect plan_of([make_sauce, step]).problems.last()?.trouble == trouble
 }
+
+test "an ingredient that's prepared alone can be shared out without saying “divided”" {
+  plan = plan_of([
+    "Melt [1/2 cup butter].",
+    "Mix [half the butter] with [oats].",
+    "Add [the remaining butter].",
+  ])
+  expect pours(plan) == ["0>1 ½", "0>1 ½"] and plan.problems.is_empty()
+}
+
+test "a second bowl doesn't swallow the first, which is then picked up again" {
+  plan = plan_of([
+    "Cream [butter].",
+    `In another bowl, sift [flour] to a {powder}.`,
+    `Fold in the {powder}.`,
+  ])
+  expect pours(plan) == ["1>0 1"] and plan.dish == 0 and plan.problems.is_empty()
+}
+
+test "a bowl that's put down has to be brought back" {
+  (boil, fry) = ("Boil [1 lb pasta].", "Meanwhile, fry [garlic].")
+  expect plan_of([boil, fry]).problems.map(problem => (problem.step, problem.trouble))
+    == [(1, Trouble.never_joins)]
+
+  plan = plan_of([boil, fry, "Toss with the [pasta]."])
+  expect pours(plan) == ["0>1 1"] and plan.problems.is_empty()
+  expect list(plan) == ["pasta: 1 lb", "garlic: "]
+}
+
+test "chilling a mixture or adding to it doesn't use it up" {
+  plan = plan_of([
+    make_sauce,
+    `Chill the {sauce}.`,
+    `Stir [dill] into the {sauce}.`,
+    `Serve the {sauce}.`,
+  ])
+  expect pours(plan) == ["0>1 1"] and plan.problems.is_empty()
+  expect plan.bowls[0].steps == [1, 2, 3] and plan.bowls[0].additions.size == 2
+}
+
+test "a mixture that has all gone in can be pointed at, but not poured again" {
+  spread = `Pour the {sauce} into a dish.`
+  expect messages(plan_of([make_sauce, spread, `Lay [fish] on the {sauce}.`])).is_empty()
+  expect messages(plan_of([make_sauce, spread, spread]))
+    == ["3: This takes more of the sauce, but none remains."]
+}

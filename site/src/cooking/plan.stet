@@ -54,6 +54,15 @@ pub fn Plan.supply_of(self, subject: Subject) -> Int? {
   @supplies.find_last_where(supply => supply.subject == subject)
 }
 
+// Whether the subject was put straight into this bowl, and not as a part of some mixture.
+pub fn Plan.goes_into(self, subject: Subject, bowl: Int) -> Bool {
+  is_added =
+    subject.kind == :ingredient and @bowls[bowl].additions.any(use => use.key == subject.key)
+  is_added or @pours.any(pour => pour.to == bowl and @poured(pour)?.subject == subject)
+}
+
+pub fn Plan.poured(self, pour: Pour) -> read Supply? { @supplies[try pour.supply] }
+
 pub fn Supply.amount_of(self, share: Fraction) -> Amount? {
   @size.map(whole => Amount { ..whole, size: whole.size.times(share) })
 }

@@ -13,13 +13,16 @@ pub type Trouble =
   | other_units
   | empty_bowl
   | unused(left: Fraction)
+  | never_joins
   | unmarked_amount
 
 // `at` is the start of the piece to underline, and `name` is what that piece is about.
 pub data Problem { at: Int, step: Int, name: Text, trouble: Trouble }
 
 // An error is something that the recipe can't do. The rest are things that the cook may have meant.
-pub fn Problem.is_error(self) -> Bool { @trouble is not (:unused(_) | :unmarked_amount) }
+pub fn Problem.is_error(self) -> Bool {
+  @trouble is not (:unused(_) | :never_joins | :unmarked_amount)
+}
 
 pub fn Problem.message(self) -> Text {
   match @trouble {
@@ -36,6 +39,8 @@ pub fn Problem.message(self) -> Text {
     :empty_bowl => "Nothing goes into the {@name}, and no earlier step makes it."
     :unused(left) if left.is_one() => "No later step uses the {@name}."
     :unused(left) => "{write_number(left)} of the {@name} is never used."
+    :never_joins =>
+      "What’s prepared here never joins the rest. Name it in braces, and use it later."
     :unmarked_amount =>
       "“{@name}” won’t scale outside a mark. Bracket it, with “, fixed” if it shouldn’t scale."
   }

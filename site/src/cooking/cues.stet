@@ -1,0 +1,44 @@
+// The few words of prose that change which bowl a step is about.
+import ../markup/recipe { Step }
+import ../markup/request { after_words }
+import ./calls { Call }
+
+const fresh_starts = "meanwhile,separately,in a,in an,in another,for the"
+
+// "Chill the dough" doesn't use the dough up.
+const tending_verbs: List<Text> = [
+  "chill", "refrigerate", "freeze", "cool", "rest", "let", "leave", "keep", "set", "cover", "wrap",
+  "knead", "season", "simmer", "warm", "reheat", "strain", "taste", "divide",
+]
+
+const ways_in: List<Text> = ["into", "to"]
+
+// "Pour it over the crust" says where, and "until the sauce bubbles" says when.
+const places_and_moments: List<Text> = [
+  "into", "to", "over", "onto", "on", "under", "until", "when", "once", "while",
+]
+
+pub fn starts_fresh_bowl(step: Step) -> Bool {
+  opening = step.pieces.first() else return false
+  after_words(opening.source.replace(",", " "), fresh_starts) is not none
+}
+
+// Whether this call only points at something that has already gone into a bowl.
+pub fn only_points(call: Call) -> Bool {
+  call.is_bare()
+    and (places_and_moments.has(call.word_before) or tending_verbs.has(call.word_before))
+}
+
+// The mixture that a step works on and leaves for later, as in "stir the cheese into the sauce".
+pub fn tended(called: [Call]) -> Call? {
+  called.first_where(call => {
+    is_added_to = ways_in.has(call.word_before) and called.size > 1
+    is_wanted_later = call.mark.kind == :mixture and call.next_request is not none
+    is_wanted_later and call.is_bare() and (is_added_to or tending_verbs.has(call.word_before))
+  })
+}
+
+// Whether the step prepares one ingredient for later steps to share, as in "melt the butter".
+pub fn prepares_to_share(called: [Call]) -> Bool {
+  called is [only] and only.next_request is some(:portion(_))
+}

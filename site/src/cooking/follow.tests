@@ -1,0 +1,80 @@
+// Follows recipes that are put together at random, and checks each against a plain count.
+import ../amounts/fraction { Fraction, sum }
+import ../markup/recipe { read_recipe }
+import ./kitchen { follow }
+
+type Food = flour | milk
+type Mixture = sauce | dough
+type Twelfths = Int where 1 <= it <= 30
+type Servings = Int where 1 <= it <= 9
+
+table Lead      | words: Str {
+  bare          | ""
+  the           | "the "
+  half          | "half the "
+  rest          | "the remaining "
+  third_of_rest | "a third of the remaining "
+  into          | "into the "
+  chill         | "chill the "
+}
+
+type Phrase =
+  | add(Food, Twelfths, is_fixed: Bool, is_divided: Bool)
+  | food(Lead, Food)
+  | mixture(Lead, Mixture)
+  | next_step
+  | meanwhile
+
+fn write(phrase: Phrase) -> Text {
+  match phrase {
+    :add(food, twelfths, is_fixed, is_divided) => {
+      notes = "{if is_fixed { ", fixed" } else { "" }}{if is_divided { ", divided" } else { "" }}"
+      "add [{twelfths}/12 cup {food.name}{notes}] "
+    }
+    :food(lead, food) => "and {lead.words}[{food.name}] "
+    :mixture(lead, mixture) => "and {lead.words}\{{mixture.name}} "
+    :next_step => "\n"
+    :meanwhile => "\nMeanwhile "
+  }
+}
+
+// A twelfth of a cup is 4 teaspoons, and the recipe is for 4, so that's a teaspoon a serving.
+fn teaspoons(phrase: Phrase, food: Food, servings: Int) -> Int {
+  match phrase {
+    :add(added, twelfths, is_fixed, _) if added == food => twelfths
+      * if is_fixed { 4 } else { servings }
+    else => 0
+  }
+}
+
+test "the list adds up, and no more is poured than was made" (
+  phrases: List<Phrase>,
+  servings: Servings,
+) {
+  plan = follow(read_recipe(phrases.map(write).join("")), Fraction(servings, 4))
+  for food in Food.all {
+    listed = plan.ingredients.filter(line => line.key == food.name).flat_map(line => line.totals)
+    expected = phrases.sum(phrase => teaspoons(phrase, food, servings))
+    expect sum(listed.map(total => total.size)) == Fraction(expected)
+  }
+
+  for index, supply in plan.supplies {
+    poured = sum(plan.pours.filter(pour => pour.supply == index).map(pour => pour.share))
+    expect poured.is_at_most(Fraction(1))
+    is_underlined = plan.problems.any(problem => problem.at == supply.at)
+    expect is_underlined == not poured.is_one()
+  }
+}
+
+test "bowls never pour in a circle, and none goes missing" (phrases: List<Phrase>) {
+  plan = follow(read_recipe(phrases.map(write).join("")), Fraction(1))
+  for index, pour in plan.pours {
+    expect plan.pours[index..].all(later => later.to != pour.from)
+  }
+
+  for index, bowl in plan.bowls {
+    is_kept = plan.dish == index or plan.supplies.any(supply => supply.bowl == index)
+    is_poured = plan.pours.any(pour => pour.from == index)
+    expect is_kept or is_poured or plan.problems.any(problem => problem.at == bowl.at)
+  }
+}
