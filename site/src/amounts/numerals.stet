@@ -75,3 +75,12 @@ pub fn write_number(number: Fraction) -> Text {
     none => "{whole} {part}".trim()
   }
 }
+
+// Sets "1 1/2 cups" as "1½ cups", and leaves decimals and words as they are.
+pub fn typeset(figure: Str) -> Text {
+  if figure.has('/') and read_number(figure) is some((number, rest)) {
+    return "{write_number(number)}{rest}"
+  }
+
+  figure
+}

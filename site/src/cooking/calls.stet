@@ -7,7 +7,7 @@ import ../markup/request { Request }
 import ./ingredients { Use }
 import ./plan { Event, Role, Subject, Supply, subject_of }
 import ./problems { Problem, Trouble }
-import ./scaling { scaled_amount }
+import ./scaling { scaled_amount, scaled_name }
 
 // A mark, with its place in the recipe and its amount at this yield.
 pub data Call {
@@ -62,7 +62,8 @@ pub fn markup_problems(step: Step) -> List<Problem> {
 pub fn Call.is_bare(self) -> Bool { @mark.request is :mentioned | :unmeasured }
 
 pub fn Call.use(self) -> Use {
-  Use { key: @subject.key, name: @mark.name, amount: @amount, is_fixed: @mark.is_fixed }
+  name = if @amount is some(scaled) { scaled_name(@mark, scaled) } else { @mark.name }
+  Use { key: @subject.key, name, amount: @amount, is_fixed: @mark.is_fixed }
 }
 
 pub fn Call.supply(self, bowl: Int) -> Supply {

@@ -50,6 +50,13 @@ pub data Plan {
   dish: Int? = none,
 }
 
+pub type Underline = warning | error
+
+pub fn Plan.underline_at(self, at: Int) -> Underline? {
+  problem = try @problems.first_where(it => it.at == at)
+  if problem.is_error() { :error } else { :warning }
+}
+
 pub fn Plan.supply_of(self, subject: Subject) -> Int? {
   @supplies.find_last_where(supply => supply.subject == subject)
 }

@@ -38,12 +38,13 @@ fn reworded(mark: Mark, scaled: Amount) -> Mark {
 
   // The dot in "2 tbsp. oil" belongs to the old unit.
   link = mark.link.strip_prefix(".") else mark.link
-  Mark { ..mark, figure: measure.label(), link, name: name_for(mark, measure.is_plural) }
+  Mark { ..mark, figure: measure.label(), link, name: scaled_name(mark, scaled) }
 }
 
 // The cook's own spelling is kept, unless one egg has become several or several have become one.
-fn name_for(mark: Mark, is_plural: Bool) -> Text {
+pub fn scaled_name(mark: Mark, scaled: Amount) -> Text {
   :measured(written) = mark.request else return mark.name
+  is_plural = measures.practical(scaled).is_plural
   if written.family != :count("") or measures.exact(written).is_plural == is_plural {
     return mark.name
   }

@@ -10,7 +10,7 @@ fn at(step: Str, top: Int, bottom: Int = 1) -> Text {
 }
 
 expect at("Beat [1 egg] with [2 tbsp. of milk].", 2) == "Beat 2 eggs with ¼ cup of milk."
-expect at("Add [2 bay leaves, torn].", 1, 2) == "Add 1 bay leaf, torn."
+expect at("Add [2 bay leaves, torn].", 1, 2) == "Add 1 bay leaf (torn)."
 expect at("Add [a pinch of salt].", 4) == "Add ¼ tsp of salt."
 expect at("Add [6 teaspoons salt].", 1) == "Add 6 teaspoons salt."
 
@@ -24,7 +24,7 @@ test "no yield changes a time, a temperature, a pan or a fixed amount" (top: Par
   step = "Bake [10 minutes] at [180 C], then [5] more minutes at 425°F in a [9 inch] pan with [1 tbsp oil, fixed]."
   expect at(step, top, bottom) == step.replace("[1 tbsp oil, fixed]", "1 tbsp oil")
   expect at("[1 cup 110°F water, left 5 minutes]", top, bottom)
-    .ends_with(" 110°F water, left 5 minutes")
+    .ends_with(" 110°F water (left 5 minutes)")
 }
 
 test "a bare number in brackets isn't scaled if the words round it make it a setting" {

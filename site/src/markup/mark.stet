@@ -10,7 +10,7 @@ pub table Kind | opener: Str | closer: Str {
   mixture      | "\{"        | "}"
 }
 
-// The five texts are the mark's words in order: "about ", "2 cups", " of ", "flour", ", sifted".
+// The five texts are the mark's words in order: "about ", "2 cups", " of ", "flour", " (sifted)".
 pub data Mark {
   kind: Kind,
   request: Request,
@@ -48,7 +48,7 @@ pub fn read_mark(kind: Kind, inside: Str) -> Mark fails Slip {
     figure,
     link,
     name,
-    notes: notes.map(note => ", {note}").join(""),
+    notes: if notes.is_empty() { "" } else { " ({notes.join(", ")})" },
     is_fixed: flags.has("fixed"),
     is_divided: flags.has("divided"),
   }

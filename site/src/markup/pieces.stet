@@ -10,6 +10,11 @@ pub type Meaning = prose | setting(Setting) | unmarked_amount | mark(Mark) | sli
 // `source` is exactly what was typed, and `start` is where that is in the whole recipe.
 pub data Piece { key start: Int, source: Text, meaning: Meaning }
 
+pub fn Piece.without_brackets(self) -> Str {
+  is_bracketed = @source.ends_with("]") or @source.ends_with("}")
+  if is_bracketed { @source[1..@source.size - 1] } else { @source }
+}
+
 // No phrase that leads into a mark, such as "three quarters of the rest of the", is longer.
 const longest_lead = 48
 const coolest_oven = 50

@@ -10,7 +10,7 @@ fn outline(text: Str) -> List<Text> {
 
 test "a mark is split round its amount, and “fixed” isn't one of its words" {
   expect outline("Add [about 2 cups of flour, sifted, fixed].")
-    == ["about |2 cups| of |flour|, sifted"]
+    == ["about |2 cups| of |flour| (sifted)"]
   expect outline("[the juice of 1 lemon]") == ["the juice of |1| |lemon|"]
   expect outline("Shape [12] balls") == ["|12|||"]
   expect outline("[2 cans (14 oz) tomatoes]") == ["|2 cans| |(14 oz) tomatoes|"]

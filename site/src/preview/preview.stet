@@ -1,0 +1,22 @@
+// The recipe as a cook reads it.
+import ../desk
+import ./ingredient_list { IngredientList }
+import ./method { Method }
+
+pub view Preview() {
+  <article class="recipe" aria-label="Preview">
+    <header>
+      <h1>{desk.recipe.title else "Untitled recipe"}</h1>
+    </header>
+    if desk.recipe.steps.is_empty() {
+      <p class="empty">
+        "Write a step, such as “Whisk [2 eggs] with [1 cup milk]”, and the recipe appears here."
+      </p>
+    } else {
+      <div class="body">
+        <IngredientList/>
+        <Method/>
+      </div>
+    }
+  </article>
+}
