@@ -1,13 +1,22 @@
 // The recipe that's open, and how the cook is looking at it. All else is worked out from its text.
 import ./amounts/fraction { Fraction }
 import ./cooking/kitchen
+import ./cooking/yields
 import ./markup/recipe as markup
 import ./samples/samples
 
 pub var source: Text = samples.cake
 
+// This is none while the recipe is shown as it's written, whatever its yield is changed to.
+var chosen_count: Fraction? = none
+
 pub live recipe = markup.read_recipe(@source)
-pub live factor = Fraction(1)
+pub live count = @chosen_count else @recipe.yield().count
+pub live factor = yields.factor(@recipe.yield(), @count)
 pub live plan = kitchen.follow(@recipe, @factor)
 
 pub fn write(text: Str) { @source = text }
+
+pub fn set_count(wanted: Fraction) {
+  @chosen_count = if wanted == @recipe.yield().count { none } else { wanted }
+}

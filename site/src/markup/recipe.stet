@@ -82,13 +82,17 @@ fn read_yield(text: Str) -> Yield? {
   if after_words(words, "serves,servings") is some(people) {
     figure = without_hedge(people)
     count = read_number(figure)?.0 else (try read_quantity(figure)).0.size
-    return if count.is_zero() { none } else { Yield { count, noun: "servings" } }
+    return yield_of(count, "")
   }
 
   (count, rest) = try read_number(without_hedge(try after_words(words, "makes,yield,yields")))
-  noun = (settings.after_range(rest) else rest).trim()
+  yield_of(count, (settings.after_range(rest) else rest).trim())
+}
+
+fn yield_of(count: Fraction, noun: Str) -> Yield? {
   if count.is_zero() { return none }
-  Yield { count, noun: if noun.is_empty() { "servings" } else { noun } }
+  servings = if count.is_one() { "serving" } else { "servings" }
+  Yield { count, noun: if noun.is_empty() { servings } else { noun } }
 }
 
 // Steps are numbered for the cook, so a pasted "3." or "-" is dropped.

@@ -2,11 +2,13 @@
 import ../desk
 import ./ingredient_list { IngredientList }
 import ./method { Method }
+import ./servings { Servings }
 
 pub view Preview() {
   <article class="recipe" aria-label="Preview">
     <header>
       <h1>{desk.recipe.title else "Untitled recipe"}</h1>
+      <Servings/>
     </header>
     if desk.recipe.steps.is_empty() {
       <p class="empty">

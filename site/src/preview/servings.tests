@@ -1,0 +1,64 @@
+import test_tabs { css, open_tab }
+import ../reading { ingredients, open_with, steps, underlined }
+
+with test_tabs
+
+test "twelve servings rewrite every amount but the fixed one" {
+  tab = open_tab("/")
+  tab.type("Yield", "12")
+  expect ingredients(tab) == [
+    "1 cup + 2 tbsp butter", "¾ cup brown sugar", "1 tbsp cinnamon", "3 apples",
+    "1½ tbsp lemon juice", "3¾ cups flour", "1 cup sugar", "3 eggs", "¾ cup sour cream",
+    "1 tbsp baking powder", "¾ tsp salt", "1 tsp oil fixed",
+  ]
+  expect steps(tab)[0]
+    == "Heat the oven to 350°F, and line a 9-inch pan. Melt 1 cup + 2 tbsp butter (divided)."
+  expect steps(tab)[6] == "Bake for 45 to 50 minutes, until a skewer comes out clean."
+}
+
+test "the list adds the exact amounts, and not the rounded ones" {
+  tab = open_with(["Serves 3", "[1 tsp salt]", "[1 tsp salt]", "[1 tsp salt]"])
+  tab.type("Yield", "1")
+  expect steps(tab) == ["≈⅜ tsp salt", "≈⅜ tsp salt", "≈⅜ tsp salt"]
+  expect ingredients(tab) == ["1 tsp salt"] and tab.texts(css(".noun")) == ["serving"]
+}
+
+test "the buttons step down to a quarter and back, and lose nothing on the way" {
+  tab = open_with(["Makes 1 loaf", "[1/3 cup oats]"])
+  tab.click("Make less")
+  tab.click("Make less")
+  expect tab.value("Yield") == "¼" and tab.is_disabled("Make less")
+  expect ingredients(tab) == ["1 tbsp + 1 tsp oats"]
+  tab.click("Make more")
+  expect ingredients(tab) == ["⅓ cup oats"]
+  tab.click("3×")
+  tab.click("2×")
+  expect tab.value("Yield") == "2" and tab.texts(css(".noun")) == ["loaves"]
+}
+
+test "a yield that isn't a number changes nothing" {
+  tab = open_with(["Serves 1", "[2 eggs]"])
+  tab.type("Yield", each("0", "", "-2", "lots", "1/0", "99999999999999999999"))
+  expect tab.is_visible("Type a number, such as 6 or 1/2.") and ingredients(tab) == ["2 eggs"]
+  tab.focus("Recipe")
+  expect tab.value("Yield") == "1" and tab.texts(css(".noun")) == ["serving"]
+}
+
+test "once it's back at 1×, the yield follows the recipe's own" {
+  tab = open_with(["Serves 2", "[2 eggs]"])
+  tab.click("2×")
+  tab.click("1×")
+  tab.type("Recipe", "Serves 6\n[2 eggs]")
+  expect tab.value("Yield") == "6" and ingredients(tab) == ["2 eggs"]
+}
+
+test "a fixed portion is refused at a yield that doesn't make enough" {
+  tab = open_with([
+    `Boil [3 cups milk] to {2 cups of sauce}.`,
+    `Use {1 1/2 cups of the sauce, fixed}.`,
+  ])
+  expect underlined(tab) == ["2 cups of sauce"]
+  tab.click("½×")
+  expect tab.texts(css("#step-2 .problem"))
+    == ["This takes 1½ times the sauce, which is more than there is."]
+}
