@@ -7,6 +7,7 @@
   --paper: light-dark(#fffdf8, #1c1916);
   --counter: light-dark(#f8f2e7, #25211c);
   --rule: light-dark(#ebe2d2, #38322b);
+  --highlight: light-dark(#fdf0c8, #3b321b);
   --setting: light-dark(#1d6a8a, #8cc8e2);
 }
 
@@ -39,3 +40,12 @@ body { background: var(--paper) }
 
 [data-underline] { text-decoration: underline wavy var(--warning-mark) 1.5px; text-decoration-skip-ink: none; text-underline-offset: 0.22em }
 [data-underline="error"] { text-decoration-color: var(--destructive) }
+
+/* Each bowl keeps one color in the editor, the list, the method and the diagram. */
+[data-hue="0"] { --hue: light-dark(#dca322, #d9a93c) }
+[data-hue="1"] { --hue: light-dark(#c0703f, #d28a5c) }
+[data-hue="2"] { --hue: light-dark(#6f9e4b, #85b461) }
+[data-hue="3"] { --hue: light-dark(#b5628d, #cf82aa) }
+[data-hue="4"] { --hue: light-dark(#3f9a9a, #58b3b3) }
+[data-hue="5"] { --hue: light-dark(#5b7cc0, #7f9cdb) }
+[data-hue="6"] { --hue: light-dark(#8a6cc0, #a78cdb) }

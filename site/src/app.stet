@@ -9,7 +9,7 @@ const layout = [
 ]
 
 view Page() {
-  <div class="app">
+  <div class="app" on.keydown.escape={desk.choose_nothing()}>
     <header class="bar">
       <span class="logo"><Icon name={icons.cooking_pot}/>"Mise"</span>
     </header>

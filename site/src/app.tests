@@ -12,7 +12,7 @@ test "the first screen has a recipe, with its list gathered from its steps" {
     "½ tsp salt", "1 tsp oil fixed",
   ]
   expect steps(tab)[3]
-    == "Rub half the butter into 1 cup flour and the remaining spiced sugar to make the crumble."
+    == "Rub half the butter (¼ cup + 2 tbsp) into 1 cup flour and the remaining spiced sugar to make the crumble."
   expect underlined(tab).is_empty()
 }
 

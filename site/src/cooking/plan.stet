@@ -57,6 +57,25 @@ pub fn Plan.underline_at(self, at: Int) -> Underline? {
   if problem.is_error() { :error } else { :warning }
 }
 
+pub fn Plan.underline_of(self, subject: Subject) -> Underline? {
+  @supplies.filter(it => it.subject == subject).filter_map(it => @underline_at(it.at)).first()
+}
+
+// Which of the style sheet's colors a bowl has.
+pub fn hue(bowl: Int) -> Int { bowl % 7 }
+
+pub fn Plan.hue_of(self, subject: Subject) -> Int? { hue(@supplies[try @supply_of(subject)].bowl) }
+
+pub fn Plan.hue_of_step(self, step: Int) -> Int? {
+  hue(try @bowls.find_last_where(bowl => bowl.steps.has(step)))
+}
+
+// What a share such as "half the butter" comes to, if the whole was measured.
+pub fn Plan.amount_taken_at(self, at: Int) -> Amount? {
+  event = @events.first_where(it => it.at == at) else return none
+  if event.role is :takes(share, amount) and not share.is_one() { amount } else { none }
+}
+
 pub fn Plan.supply_of(self, subject: Subject) -> Int? {
   @supplies.find_last_where(supply => supply.subject == subject)
 }

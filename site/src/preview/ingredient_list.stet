@@ -1,7 +1,12 @@
+// The ingredients and the mixtures. The chosen one opens to show the steps that use it.
+import ../amounts/amount { Amount }
+import ../cooking/plan { Subject }
 import ../desk
 import ./wording
 
 pub view IngredientList() {
+  live mixtures = desk.plan.supplies.filter(supply => supply.subject.kind == :mixture)
+
   <section>
     <h2 class="caption">"Ingredients"</h2>
     if desk.plan.ingredients.is_empty() {
@@ -10,23 +15,53 @@ pub view IngredientList() {
     <ul class="ingredients">
       for line in desk.plan.ingredients key line.key {
         <Entry
-          amount={wording.amounts_label(line.totals)}
+          subject={Subject { kind: :ingredient, key: line.key }}
+          totals={line.totals}
           name={wording.listed_name(line)}
           remarks={wording.remarks(line)}
         />
       }
     </ul>
+    if not @mixtures.is_empty() {
+      <h2 class="caption">"Made along the way"</h2>
+      <ul class="mixtures">
+        for supply in @mixtures key supply.subject.key {
+          <Entry
+            subject={supply.subject}
+            totals={[supply.size].filter_map(size => size)}
+            name={supply.name}
+          />
+        }
+      </ul>
+    }
   </section>
 }
 
-view Entry(amount: Str, name: Str, remarks: [Text]) {
-  <li>
-    <div class="entry">
-      <b>"{amount} "</b>
+view Entry(subject: Subject, totals: [Amount], name: Str, remarks: [Text] = []) {
+  live is_chosen = desk.chosen == subject
+
+  <li class.chosen={@is_chosen} data-hue={desk.plan.hue_of(subject)}>
+    <button class="plain entry" aria-expanded={@is_chosen} on.click={desk.toggle(subject)}>
+      <b>"{wording.amounts_label(totals)} "</b>
       <span>
-        {name}
+        <span class="name" data-underline={desk.plan.underline_of(subject)}>{name}</span>
         for remark in remarks { " " <small class="remark">{remark}</small> }
       </span>
-    </div>
+    </button>
+    if @is_chosen { <Uses subject={subject} totals={totals}/> }
   </li>
+}
+
+view Uses(subject: Subject, totals: [Amount]) {
+  <div class="uses">
+    for use in desk.plan.events.filter(it => it.subject == subject) key use.at {
+      <p>
+        <button class="link" on.click={Window.scroll_into_view("step-{use.step}")}>
+          "Step {use.step}"
+        </button>
+        " {wording.describe(use)}"
+      </p>
+    }
+    if wording.exactly(totals) is some(sentence) { <p>{sentence}</p> }
+  </div>
 }

@@ -1,10 +1,12 @@
 // The steps, reworded for the chosen yield.
 import ../amounts/numerals { typeset }
+import ../cooking/plan { subject_of }
 import ../cooking/scaling { scaled_piece }
 import ../desk
 import ../markup/mark { Mark }
 import ../markup/pieces { Piece }
 import ../markup/recipe { Step }
+import ./wording
 
 pub view Method() {
   <section class="method">
@@ -21,8 +23,15 @@ pub view Method() {
 }
 
 view StepView(step: Step) {
-  <div class="step" id="step-{step.number}">
-    <span class="step-number">"{step.number}"</span>
+  live is_lit = desk.plan.events.any(it => it.step == step.number and it.subject == desk.chosen)
+
+  <div
+    class="step"
+    class.lit={@is_lit}
+    class.dim={desk.chosen is not none and not @is_lit}
+    id="step-{step.number}"
+  >
+    <span class="step-number" data-hue={desk.plan.hue_of_step(step.number)}>"{step.number}"</span>
     <p class="words">
       for index, piece in step.pieces key index {
         <PieceView piece={scaled_piece(piece, desk.factor)}/>
@@ -37,18 +46,32 @@ view StepView(step: Step) {
 view PieceView(piece: Piece) {
   <span data-underline={desk.plan.underline_at(piece.start)}>
     match piece.meaning {
-      :mark(mark) => <MarkView mark={mark}/>
+      :mark(mark) => <MarkView mark={mark} at={piece.start}/>
       :setting(_) => <span class="setting">{piece.without_brackets()}</span>
       else => "{piece.source}"
     }
   </span>
 }
 
-view MarkView(mark: Mark) {
+view MarkView(mark: Mark, at: Int) {
+  live subject = subject_of(mark)
+
   {mark.lead}
-  if mark.amount() is none { {typeset(mark.figure)} } else { <b>{typeset(mark.figure)}</b> }
+  if mark.amount() is none { "{typeset(mark.figure)}" } else { <b>{typeset(mark.figure)}</b> }
   {mark.link}
-  <span class="mark-{mark.kind.name}">{mark.name}</span>
+  if not mark.name.is_empty() {
+    <button
+      class="plain mark-{mark.kind.name}"
+      data-hue={desk.plan.hue_of(@subject)}
+      aria-pressed={desk.chosen == @subject}
+      on.click={desk.toggle(@subject)}
+    >
+      {mark.name}
+    </button>
+  }
+  if mark.amount() is none and desk.plan.amount_taken_at(at) is some(amount) {
+    " (" <b>{wording.label(amount)}</b> ")"
+  }
   {mark.notes}
   if mark.is_fixed { " " <small class="remark">"fixed"</small> }
 }

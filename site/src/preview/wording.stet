@@ -3,10 +3,10 @@ import ../amounts/amount { Amount }
 import ../amounts/measures { practical }
 import ../amounts/nouns
 import ../cooking/ingredients { Ingredient }
+import ../cooking/plan { Event }
+import ../cooking/problems { share_of }
 
-pub fn amounts_label(amounts: [Amount]) -> Text {
-  amounts.map(amount => practical(amount).label()).join(" and ")
-}
+pub fn amounts_label(amounts: [Amount]) -> Text { amounts.map(label).join(" and ") }
 
 // The cook's own spelling is used if one of the steps has it in the right number.
 pub fn listed_name(line: Ingredient) -> Text {
@@ -32,3 +32,29 @@ pub fn remarks(line: Ingredient) -> List<Text> {
   if 0 < measured.size < line.uses.size { found.push("plus more") }
   found
 }
+
+// Finishes a sentence that begins "Step 3".
+pub fn describe(event: Event) -> Text {
+  words = match event.role {
+    :adds(some(amount)) => "uses {label(amount)}"
+    :adds(none) => "uses some"
+    :sets_aside(amount) => {
+      verb = if event.subject.kind == :mixture { "makes" } else { "measures out" }
+      "{verb} {amount.map(label) else "some"}"
+    }
+    :takes(share, some(amount)) => "takes {share_of(share)} that ({label(amount)})"
+    :takes(share, none) => "takes {share_of(share)} that"
+    :mentions => "mentions it"
+    :refused => "can’t have what it asks for"
+  }
+
+  if event.is_fixed { "{words}, fixed" } else { words }
+}
+
+// The totals with no rounding, if any of them was rounded.
+pub fn exactly(totals: [Amount]) -> Text? {
+  if totals.all(total => practical(total).is_exact) { return none }
+  "Exactly {totals.map(total => measures.exact(total).text).join(" and ")} in all"
+}
+
+pub fn label(amount: Amount) -> Text { practical(amount).label() }
