@@ -9,8 +9,8 @@ const sweeps = 3
 
 pub data Point { x: Int, y: Int }
 
-// How far a bowl's drawing reaches from its middle, and the fewest columns to leave on its right.
-pub data Shape { above: Int, below: Int, least_depth: Int = 0 }
+// How far a bowl's drawing reaches from its middle.
+pub data Shape { above: Int, below: Int }
 
 pub data Link { from: Int, to: Int }
 
@@ -51,7 +51,7 @@ pub fn lay_out(shapes: [Shape], links: [Link]) -> Layout {
 
 // Each bowl stands as near as it can to the bowls that it pours into.
 fn assign_columns(shapes: [Shape], links: [Link]) -> List<Int> {
-  var depths = shapes.map(shape => shape.least_depth)
+  var depths = List.filled(shapes.size, 0)
   for link in reverse links {
     depths[link.from] = max(depths[link.from], depths[link.to] + 1)
   }

@@ -8,7 +8,7 @@ ul > li + li { border-top: 1px solid var(--rule) }
 .entry > span { overflow-wrap: anywhere }
 .entry:hover { background: var(--counter) }
 
-ul + h2 { margin-top: 1.5rem }
+ul + .caption { margin-top: 1.5rem }
 
 .mixtures .name::before {
   content: "";

@@ -28,6 +28,7 @@
 .note { margin: 0.75rem 0.5rem; padding-inline-start: 1rem; border-inline-start: 3px solid var(--rule); color: var(--muted-foreground); font-style: italic }
 h3 { margin: 1rem 0.5rem 0.25rem; font: 700 1.25rem var(--font-serif) }
 
+.words b { white-space: nowrap }
 .words button { display: inline; font: inherit; line-height: 1.25; text-decoration: inherit }
 .words button:hover, .words button[aria-pressed="true"] { box-shadow: 0 2px 0 currentColor }
 .mark-ingredient { border-radius: 0; background: none; color: var(--primary-text) }

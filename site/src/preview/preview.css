@@ -16,7 +16,7 @@ header {
   gap: 0.75rem 1.5rem;
 }
 
-h1 { font: 700 2.125rem/1.1 var(--font-serif); overflow-wrap: anywhere }
+h1 { margin: 0; font: 700 2.125rem/1.1 var(--font-serif); overflow-wrap: anywhere }
 
 .body { display: grid; grid-template-columns: minmax(0, 1fr); gap: 1.75rem 2.25rem }
 

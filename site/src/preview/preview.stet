@@ -1,5 +1,6 @@
 // The recipe as a cook reads it.
 import ../desk
+import ../diagram/diagram { Diagram }
 import ./ingredient_list { IngredientList }
 import ./method { Method }
 import ./servings { Servings }
@@ -15,6 +16,7 @@ pub view Preview() {
         "Write a step, such as “Whisk [2 eggs] with [1 cup milk]”, and the recipe appears here."
       </p>
     } else {
+      if not desk.plan.bowls.is_empty() { <Diagram/> }
       <div class="body">
         <IngredientList/>
         <Method/>
