@@ -1,6 +1,7 @@
 import icons { Icon }
 import extra/panes { Pane, Panes }
 import ./desk
+import ./editor/editor { Editor }
 import ./preview/preview { Preview }
 
 const layout = [
@@ -17,11 +18,7 @@ view Page() {
       <Panes panes={layout}>
         view pane(index) {
           if index == 0 {
-            <textarea
-              aria-label="Recipe"
-              value={desk.source}
-              on.input={desk.write(value)}
-            ></textarea>
+            <Editor/>
           } else {
             <Preview/>
           }

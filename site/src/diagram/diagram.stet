@@ -61,6 +61,7 @@ view ShareLabel(ribbon: Ribbon) {
   </g>
 }
 
+// Clicks here are a shortcut for the pointer. The list has a button for each of the same things.
 view BowlView(bowl: BowlPicture, center: Point) {
   <g
     class="bowl"
@@ -75,6 +76,7 @@ view BowlView(bowl: BowlPicture, center: Point) {
           if place > 0 { <tspan class="plus">" + "</tspan> }
           <tspan
             class="addition"
+            role="presentation"
             class.chosen={desk.chosen == addition.subject}
             on.click={desk.toggle(addition.subject)}
           >
@@ -85,6 +87,7 @@ view BowlView(bowl: BowlPicture, center: Point) {
     }
     <g
       class.named={bowl.subject is not none}
+      role="presentation"
       on.click={if bowl.subject is some(subject) { desk.toggle(subject) }}
     >
       if bowl.is_dish { <ServingDish/> } else { <MixingBowl/> }
