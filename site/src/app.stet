@@ -1,5 +1,8 @@
 import icons { Icon }
 import extra/panes { Pane, Panes }
+import widgets/toasts
+import ./box/box
+import ./box/menu { RecipeMenu }
 import ./desk
 import ./editor/editor { Editor }
 import ./preview/preview { Preview }
@@ -9,10 +12,16 @@ const layout = [
   Pane { label: "Preview", least: 360 },
 ]
 
+fn start_recipe() {
+  box.open(box.blank_card())
+  Window.focus("source")
+}
+
 view Page() {
   <div class="app" on.keydown.escape={desk.choose_nothing()}>
     <header class="bar">
       <span class="logo"><Icon name={icons.cooking_pot}/>"Mise"</span>
+      <RecipeMenu on.new={start_recipe()}/>
     </header>
     <main>
       <Panes panes={layout}>
@@ -25,5 +34,6 @@ view Page() {
         }
       </Panes>
     </main>
+    <toasts.ToastList/>
   </div>
 }

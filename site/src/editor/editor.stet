@@ -1,6 +1,7 @@
 // The recipe's text. It's a textarea with clear letters over a colored copy of them, so typing,
 // selecting and undoing are all the browser's own.
 import icons { Icon }
+import ../box/box
 import ../cooking/plan { subject_of }
 import ../desk
 import ../markup/pieces { Piece }
@@ -20,8 +21,9 @@ pub view Editor() {
           aria-label="Recipe"
           spellcheck="false"
           placeholder={example}
-          value={desk.source}
-          on.input={desk.write(value)}
+          key={box.open_card.id}
+          value={box.open_card.source}
+          on.input={box.write(value)}
         ></textarea>
       </div>
     </div>
@@ -74,6 +76,6 @@ view Problems() {
 
 fn go_to(at: Int) {
   Window.focus("source")
-  Window.place_caret("source", desk.source.first_bytes(at))
+  Window.place_caret("source", box.open_card.source.first_bytes(at))
   Window.scroll_into_view("piece-{at}")
 }

@@ -1,0 +1,37 @@
+// The recipes that are kept in this browser.
+import json { Json }
+import ../markup/recipe { title_of }
+import ../samples/samples
+
+pub data Card { key id: Text, source: Text }
+Card is Json
+
+pub data RecipeBox { cards: List<Card>, last_opened: Text }
+RecipeBox is Json
+
+pub fn starter_box() -> RecipeBox {
+  RecipeBox {
+    cards: [
+      Card { id: "cake", source: samples.cake },
+      Card { id: "lasagna", source: samples.lasagna },
+      Card { id: "pie", source: samples.pie },
+    ],
+    last_opened: "cake",
+  }
+}
+
+pub fn Card.title(self) -> Text { title_of(@source) else "Untitled recipe" }
+
+// A card that isn't there is added, since another tab may have deleted the one that's being
+// written.
+pub fn RecipeBox.put(edit self, card: Card) {
+  claim @cards.has(card)
+  claim every other in old @cards { other.id == card.id or @cards.has(other) }
+
+  match @cards.find_where(it => it.id == card.id) {
+    some(place) => @cards[place] = card
+    none => @cards.push(card)
+  }
+
+  @last_opened = card.id
+}
