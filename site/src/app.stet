@@ -3,6 +3,7 @@ import extra/panes { Pane, Panes }
 import widgets/toasts
 import ./box/box
 import ./box/menu { RecipeMenu }
+import ./box/sharing { ShareMenu }
 import ./desk
 import ./editor/editor { Editor }
 import ./preview/preview { Preview }
@@ -22,6 +23,7 @@ view Page() {
     <header class="bar">
       <span class="logo"><Icon name={icons.cooking_pot}/>"Mise"</span>
       <RecipeMenu on.new={start_recipe()}/>
+      <ShareMenu on.print={Window.print()}/>
     </header>
     <main>
       <Panes panes={layout}>

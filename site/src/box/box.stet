@@ -28,6 +28,11 @@ pub fn open(card: Card) {
 
 pub fn write(source: Str) { keep(Card { id: @open_card.id, source }) }
 
+// A recipe that's already in the box is opened, and not added again.
+pub fn receive(source: Str) {
+  keep(@cards.first_where(card => card.source == source) else Card { id: page.uuid(), source })
+}
+
 fn keep(card: Card) {
   @open_card = card
   @saved.change(it => it.put(card))

@@ -58,3 +58,12 @@ pub fn exactly(totals: [Amount]) -> Text? {
 }
 
 pub fn label(amount: Amount) -> Text { practical(amount).label() }
+
+pub fn shopping_list(lines: [Ingredient]) -> Text {
+  rows = lines.map(line => {
+    notes = remarks(line).map(remark => " ({remark})").join("")
+    "{amounts_label(line.totals)} {listed_name(line)}{notes}"
+  })
+
+  rows.map(row => row.trim()).join("\n")
+}
