@@ -13,11 +13,23 @@
 
 body { background: var(--paper) }
 
-.bar { display: flex; align-items: center; gap: 0.5rem; padding: 0.5rem 1rem; border-bottom: 1px solid var(--rule) }
+.bar { display: flex; align-items: center; gap: clamp(0.75rem, 3vw, 2rem); padding: 0 0.5rem 0 1rem; border-bottom: 1px solid var(--rule) }
 .logo { display: flex; align-items: center; gap: 0.4rem; color: var(--primary-text); font: 700 1.4rem var(--font-serif) }
+.tools { display: flex; margin-inline-start: auto }
+.bar [role="tablist"] { flex: none; margin: 0; border: 0; box-shadow: none }
+.bar [role="tab"] { height: 3.25rem }
 
 @media screen {
   .app { display: grid; grid-template: auto minmax(0, 1fr) / minmax(0, 1fr); height: 100dvh }
+  main [role="tabpanel"] { height: 100%; margin: 0; padding: 0; overflow-y: auto }
+}
+
+/* Paper gets the preview alone, freed from the panes that it scrolls in. */
+@media print {
+  body { background: none; print-color-adjust: exact }
+  .bar, main [role="separator"], main:has(.recipe) :has(.editor):not(:has(.recipe)) { display: none !important }
+  main :has(.recipe) { display: block !important; height: auto !important; overflow: visible !important }
+  .diagram button, .servings button, .servings .segmented, .uses { display: none !important }
 }
 
 .caption {

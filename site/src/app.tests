@@ -1,4 +1,4 @@
-import test_tabs { css, open_tab }
+import test_tabs { css, open_blank_tab, open_tab }
 import ./reading { ingredients, open_with, steps, underlined }
 
 with test_tabs
@@ -54,4 +54,25 @@ test "an empty recipe says what to do" {
   tab.type("Recipe", "Wait [10 minutes].")
   expect steps(tab) == ["Wait 10 minutes."]
     and tab.is_visible("Put square brackets round an ingredient to list it.")
+}
+
+test "Cook puts the editor away, and keeps the yield" {
+  tab = open_with(["[1 egg]"])
+  tab.click("2×")
+  tab.click("Cook")
+  expect not tab.is_visible("Recipe") and ingredients(tab) == ["2 eggs"]
+  tab.click("Write")
+  expect tab.is_visible("Recipe") and tab.value("Recipe") == "[1 egg]"
+}
+
+test "a phone starts with the preview, and both views fit it" {
+  set_time_limit(120s)
+  tab = open_blank_tab()
+  tab.resize(360, 740)
+  tab.visit("/")
+  tab.click("Make less")
+  expect not tab.overflows_horizontally(css("html"))
+    and not tab.overflows_horizontally(css(".recipe"))
+  tab.click("Write")
+  expect tab.count(css(".recipe")) == 0 and not tab.overflows_horizontally(css("html"))
 }

@@ -27,3 +27,8 @@ text { fill: var(--foreground); font-size: 13px; text-anchor: middle }
   .bowl.dim { --hue: var(--rule) }
   .bowl.dim text { opacity: 0.4 }
 }
+
+/* This leaves room for the zoom buttons where the drawing fills the width. */
+@container (width < 46rem) {
+  .canvas { padding-bottom: 2.25rem }
+}

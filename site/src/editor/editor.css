@@ -55,6 +55,7 @@ textarea::selection { background: color-mix(in srgb, var(--ring) 25%, transparen
 .problems > * {
   display: flex;
   align-items: start;
+  justify-content: start;
   gap: 0.5rem;
   width: 100%;
   margin: 0;

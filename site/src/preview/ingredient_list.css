@@ -1,4 +1,4 @@
-ul { display: grid; grid-template-columns: fit-content(50%) minmax(0, 1fr); margin: 0; padding: 0; list-style: none }
+ul { display: grid; grid-template-columns: fit-content(55%) minmax(0, 1fr); margin: 0; padding: 0; list-style: none }
 
 ul > li, .entry { display: grid; grid-column: 1 / -1; grid-template-columns: subgrid; margin: 0 }
 ul > li + li { border-top: 1px solid var(--rule) }

@@ -21,5 +21,5 @@ h1 { margin: 0; font: 700 2.125rem/1.1 var(--font-serif); overflow-wrap: anywher
 .body { display: grid; grid-template-columns: minmax(0, 1fr); gap: 1.75rem 2.25rem }
 
 @container (width > 38rem) {
-  .body { grid-template-columns: 17rem minmax(0, 1fr); align-items: start }
+  .body { grid-template-columns: 18rem minmax(0, 1fr); align-items: start }
 }

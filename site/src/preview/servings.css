@@ -14,3 +14,7 @@
 input { width: 3rem; padding-inline: 0; border-color: var(--rule); font-size: 1.0625rem; font-weight: 700; text-align: center }
 .noun { padding-inline-start: 0.2rem }
 small { position: absolute; top: 100%; color: var(--destructive); white-space: nowrap }
+
+@media print {
+  .stepper, .stepper input { border: 0; outline: 0; background: none; box-shadow: none }
+}
