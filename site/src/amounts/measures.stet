@@ -9,7 +9,6 @@ pub data Measure { text: Text, is_exact: Bool, is_plural: Bool }
 
 const metric_steps: List<Step> = [50 * one, 10 * one, 5 * one, one, one / 2, one / 10, one / 100]
 const ounce_steps: List<Step> = [4 * one, one, one / 2, one / 4, one / 8]
-const count_steps: List<Step> = [one, one / 2, one / 4]
 
 // A rounded measure always says that it is one.
 pub fn Measure.label(self) -> Text {
@@ -45,10 +44,16 @@ fn rounded(amount: Amount) -> (Text, Int)? {
     :grams => in_metric(size, "g", "kg")
     :ounces => in_pounds(size)
     :count(_) => {
-      ticks = try rounding.to_steps(size, count_steps, 13)
+      ticks = try round_count(size)
       (exact(Amount { ..amount, size: Fraction(ticks, one) }).text, ticks)
     }
   }
+}
+
+// A quarter of an egg is worth measuring by itself, but not on top of a whole one.
+fn round_count(size: Ticks) -> Int? {
+  if size < one { return rounding.to_steps(size, [one / 2, one / 4], 13) }
+  rounding.to_steps(size, [one, one / 2], 13) else rounding.to_steps(size, [one / 2], 20)
 }
 
 fn in_spoonfuls(size: Ticks) -> (Text, Int) {

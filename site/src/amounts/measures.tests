@@ -27,6 +27,7 @@ test "a figure that can't be measured is rounded, and says so" {
   expect shown("500 g", 1, 3) == "≈165 g"
   expect shown("250 g", 1, 3) == "≈83 g"
   expect shown("4 eggs", 2, 3) == "≈3"
+  expect shown("2 eggs", 7, 8) == "≈2"
   expect shown("2 eggs", 2, 3) == "≈1½"
 }
 
@@ -48,7 +49,7 @@ test "the words read back as the amount, or close to it and marked" (top: Top, b
     (Family.grams, 4),
     (Family.milliliters, 4),
     (Family.ounces, 4),
-    (Family.count(""), 13),
+    (Family.count(""), 20),
   )
   size = Fraction(top, bottom)
   measure = practical(Amount { size, family })
