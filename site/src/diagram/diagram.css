@@ -12,6 +12,7 @@ text { fill: var(--foreground); font-size: 13px; text-anchor: middle }
 .glaze { fill: var(--hue) }
 .title { font: 700 14.5px var(--font-serif) }
 .steps { font-size: 10.5px; opacity: 0.75 }
+.unused .clay { stroke: var(--warning-mark); stroke-dasharray: 5 3 }
 .leftover { fill: var(--warning); font-weight: 700 }
 
 .plus { fill: var(--muted-foreground) }

@@ -48,7 +48,7 @@ pub view Diagram() {
 }
 
 view ShareLabel(ribbon: Ribbon) {
-  live width = 16 + ribbon.label.char_count() * 7
+  live width = 14 + ribbon.label.char_count() * 8
 
   <g
     class="share"
@@ -65,7 +65,7 @@ view ShareLabel(ribbon: Ribbon) {
 view BowlView(bowl: BowlPicture, center: Point) {
   <g
     class="bowl"
-    class.dish={bowl.is_dish}
+    class.unused={not bowl.leftovers.is_empty()}
     class.dim={is_dim(bowl.index)}
     data-hue={hue(bowl.index)}
     transform="translate({center.x} {center.y})"
@@ -91,13 +91,7 @@ view BowlView(bowl: BowlPicture, center: Point) {
       on.click={if bowl.subject is some(subject) { desk.toggle(subject) }}
     >
       if bowl.is_dish { <ServingDish/> } else { <MixingBowl/> }
-      <text
-        class="title"
-        y="3"
-        data-underline={if bowl.leftovers.is_empty() { none } else { "warning" }}
-      >
-        {bowl.title}
-      </text>
+      <text class="title" y="3">{bowl.title}</text>
       <text class="steps" y="17">{bowl.steps}</text>
     </g>
     for index, leftover in bowl.leftovers key index {

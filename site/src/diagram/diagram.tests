@@ -50,6 +50,7 @@ test "the yolks aren't followed to where the whites went" {
   tab = open_with([`[2 eggs] {yolks} {whites}`, `{whites} {meringue}`, `{yolks} {meringue}`])
   tab.click(css(".mixtures button", text: "yolks"))
   expect tab.texts(css(".bowl.dim .title")) == ["meringue"]
+  expect tab.texts(css(".share")) == ["whites", "yolks"]
 }
 
 test "a refused pour isn't drawn, and what's left over is" {

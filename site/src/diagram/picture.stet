@@ -1,7 +1,7 @@
 // Works out all that the diagram shows, so that its view has only to draw it.
 import ../amounts/fraction { Fraction }
 import ../amounts/numerals { write_number }
-import ../cooking/plan { Plan, Subject, Supply }
+import ../cooking/plan { Plan, Pour, Subject, Supply }
 import ./layout { Link, Point, Shape, column_gap, column_width }
 
 // The rim and the foot of a bowl are this far from its middle.
@@ -151,13 +151,9 @@ fn shape_of(bowl: BowlPicture) -> Shape {
 
 // Several pours between the same two bowls are one ribbon, with a label such as "⅓ + ⅔".
 fn ribbon(plan: Plan, link: Link, route: [Point]) -> Ribbon {
-  shares = plan.pours.filter(it => it.from == link.from and it.to == link.to).map(it => it.share)
-  label = if shares.all(share => share.is_one()) {
-    ""
-  } else {
-    shares.map(write_number).join(" + ")
-  }
-
+  pours = plan.pours.filter(it => it.from == link.from and it.to == link.to)
+  shares = pours.map(pour => pour.share)
+  label = pours.filter_map(pour => pour_label(plan, pour)).join(" + ")
   sixteenths = fraction.sum(shares).times(Fraction(16)).floor() else panic("no share is over 1")
   Ribbon {
     link,
@@ -166,6 +162,14 @@ fn ribbon(plan: Plan, link: Link, route: [Point]) -> Ribbon {
     label: shorten(label, letters_in_title),
     label_at: label_point(route[0], route[1]),
   }
+}
+
+// Where a bowl holds both yolks and whites, the label says which of them this is.
+fn pour_label(plan: Plan, pour: Pour) -> Text? {
+  share = if pour.share.is_one() { "" } else { write_number(pour.share) }
+  has_siblings = plan.supplies.count(it => it.bowl == pour.from) > 1
+  if has_siblings and plan.poured(pour) is some(supply) { return "{share} {supply.name}".trim() }
+  if share.is_empty() { none } else { share }
 }
 
 // A ribbon is level while it's in a column, and only bends in the gaps, clear of any words.
