@@ -50,6 +50,10 @@ body { background: var(--paper) }
   white-space: nowrap;
 }
 
+.is-ingredient { color: var(--primary-text) }
+.is-mixture { padding-block: 2px; border-radius: 4px; background: color-mix(in srgb, var(--hue, gray) 28%, transparent) }
+.is-setting { color: var(--setting) }
+
 [data-underline] { text-decoration: underline wavy var(--warning-mark) 1.5px; text-decoration-skip-ink: none; text-underline-offset: 0.22em }
 [data-underline="error"] { text-decoration-color: var(--destructive) }
 

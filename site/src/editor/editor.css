@@ -46,9 +46,6 @@ textarea::selection { background: color-mix(in srgb, var(--ring) 25%, transparen
 .line { min-height: 1lh }
 .heading { -webkit-text-stroke: 0.6px }
 .aside { color: var(--muted-foreground) }
-.is-ingredient { color: var(--primary-text) }
-.is-mixture { padding-block: 2px; border-radius: 4px; background: color-mix(in srgb, var(--hue, gray) 28%, transparent) }
-.is-setting { color: var(--setting) }
 
 .problems { max-height: 30%; overflow-y: auto; border-top: 1px solid var(--rule) }
 

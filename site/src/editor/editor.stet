@@ -6,11 +6,13 @@ import ../cooking/plan { subject_of }
 import ../desk
 import ../markup/pieces { Piece }
 import ../markup/recipe { Line }
+import ./guide { Legend }
 
 const example = "# Pancakes\nServes 2\n\nWhisk [1 cup flour], [1 egg] and [1 cup milk] to make the \{batter}.\n\nFry half the \{batter}…"
 
 pub view Editor() {
   <div class="editor">
+    <Legend/>
     <div class="scroller">
       <div class="sheet">
         <div class="colors" aria-hidden="true">

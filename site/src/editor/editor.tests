@@ -12,7 +12,7 @@ test "the colored copy has the same lines as the text" {
   ]
   tab = open_with([lines.join("\n")])
   expect tab.texts(css(".colors .line")) == lines
-  expect tab.texts(css(".is-ingredient")) == ["[1 slice bread]"]
+  expect tab.texts(css(".colors .is-ingredient")) == ["[1 slice bread]"]
   expect tab.texts(css(".colors [data-underline]")) == ["["]
 }
 

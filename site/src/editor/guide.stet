@@ -1,0 +1,76 @@
+// The key above the editor, and the full guide that it opens.
+import icons { Icon }
+import widgets/dialog
+
+pub view Legend() {
+  var is_open = false
+
+  <div class="legend">
+    <code class="is-ingredient">"[2 cups flour]"</code>
+    <code class="is-mixture" data-hue="2">"half the \{sauce}"</code>
+    <button class="link" on.click={@is_open = true}>"How to write"</button>
+    if @is_open { <Guide on.close={@is_open = false}/> }
+  </div>
+}
+
+view Guide(on.close) {
+  <dialog.Sheet
+    side={:right}
+    class="guide"
+    aria-label="How to write a recipe"
+    on.close={on.close()}
+  >
+    <header>
+      <h2>"How to write a recipe"</h2>
+      <button class="ghost icon" aria-label="Close" on.click={on.close()}>
+        <Icon name={icons.x}/>
+      </button>
+    </header>
+    <p>"Write each step on a line of its own, and mark things as you come to them."</p>
+    <h3>"Ingredients go in brackets"</h3>
+    <dl>
+      <Example text="[1 1/2 cups flour]">"Each use is added to the list."</Example>
+      <Example text="[2 onions, diced] [salt]">
+        "Notes follow a comma. Amounts are optional."
+      </Example>
+      <Example text="[1 tbsp oil, fixed]">"This stays the same at any yield."</Example>
+      <Example text="[1 cup butter, divided]">
+        "This is set aside, for later steps to share."
+      </Example>
+      <Example text="half the [butter] … the rest of the [butter]">"These take from it."</Example>
+      <Example text="Shape [12] balls">"A bare amount is scaled, but isn’t listed."</Example>
+    </dl>
+    <h3>"Mixtures go in braces"</h3>
+    <p>
+      "Steps carry on in one bowl until you name it. To start another sooner, begin a step with “Meanwhile”, “For the” or “In a bowl”."
+    </p>
+    <dl>
+      <Example text="to make the \{dough}">"A new name sets the bowl aside."</Example>
+      <Example text="Boil [1 quart stock] down to \{3 cups of sauce}">
+        "You can say how much it makes."
+      </Example>
+      <Example text="\{1 cup of the sauce}">"Then a step can take it by measure."</Example>
+      <Example text="a third of the \{sauce}">"This is a third of all that was made."</Example>
+      <Example text="half the remaining \{sauce}">"This is half of what’s left."</Example>
+      <Example text="Chill the \{dough}">
+        "Chilling it, resting it or stirring things into it leaves it for later steps."
+      </Example>
+      <Example text="Top the \{dough} with the \{sauce}">
+        "Otherwise a name takes all that’s left."
+      </Example>
+    </dl>
+    <h3>"Other lines"</h3>
+    <dl>
+      <Example text="# Title">"Use ## for a section, and > for a note."</Example>
+      <Example text="Serves 4">"Or write “Makes 24 cookies”."</Example>
+    </dl>
+    <p>
+      "Times, temperatures and pan sizes never change, so watch a larger batch as it cooks. A ≈ means that an amount was rounded. Click the ingredient for its exact total."
+    </p>
+  </dialog.Sheet>
+}
+
+view Example(text: Str, children: view()) {
+  <dt><code>{text}</code></dt>
+  <dd>children()</dd>
+}

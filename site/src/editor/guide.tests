@@ -1,0 +1,23 @@
+import test_tabs { css, open_tab }
+import ../reading { ingredients, underlined }
+
+with test_tabs
+
+test "the guide's examples, written out in order, do what it says" {
+  tab = open_tab("/")
+  tab.click("How to write")
+  examples = tab.texts(css("dt"))
+  tab.click("Close")
+  tab.type("Recipe", "")
+  tab.paste("Recipe", examples.join("\n"))
+  tab.type("Yield", "8")
+
+  expect underlined(tab).is_empty()
+  expect ingredients(tab)
+    == ["3 cups flour", "4 onions", "salt", "1 tbsp oil fixed", "2 cups butter", "8 cups stock"]
+  tab.click("6 cups sauce")
+  expect tab.texts(css(".uses p")) == [
+    "Step 8 makes 6 cups", "Step 9 takes ⅓ of that (2 cups)", "Step 10 takes ⅓ of that (2 cups)",
+    "Step 11 takes ⅙ of that (1 cup)", "Step 13 takes ⅙ of that (1 cup)",
+  ]
+}
