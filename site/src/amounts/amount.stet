@@ -36,6 +36,10 @@ const counted_nouns: List<Text> = [
   "sheet", "slice", "splash", "sprig", "stalk", "stick", "strip", "tin",
 ]
 
+const sizes: List<Text> = [
+  "heaping", "heaped", "rounded", "scant", "generous", "large", "big", "small",
+]
+
 // Reads the amount that `text` begins with, and returns it with the text that follows.
 pub fn read_amount(text: Str) -> (Amount, Str)? {
   (number, after_number) = try numerals.read_number(text)
@@ -66,13 +70,23 @@ pub fn with_unit(number: Fraction, text: Str) -> (Amount, Str) {
   }
 
   // In "3 cloves garlic" the cloves are a unit, but in "3 cloves" they're the ingredient.
-  (word, following) = words.cut(' ')
-  noun = nouns.key(word)
-  if following is not none and counted_nouns.has(noun) {
-    return (Amount { size: number, family: :count(noun) }, words[word.size..])
+  if after_counted_noun(words) is some(rest) and rest.starts_with(" ") {
+    noun = nouns.key(words[..words.size - rest.size])
+    return (Amount { size: number, family: :count(noun) }, rest)
   }
 
   (Amount { size: number, family: :count("") }, text)
+}
+
+// A "heaping tablespoon" has no exact size, so it's counted as a "large clove" is.
+fn after_counted_noun(text: Str) -> Str? {
+  (word, following) = text.cut(' ')
+  if counted_nouns.has(nouns.key(word)) { return text[word.size..] }
+  if not sizes.has(word.lower_ascii()) { return none }
+  sized = try following
+  if read_unit(sized) is some((_, rest)) { return rest }
+  noun = sized.cut(' ').0
+  if counted_nouns.has(nouns.key(noun)) { sized[noun.size..] } else { none }
 }
 
 fn read_unit(text: Str) -> (Unit, Str)? {

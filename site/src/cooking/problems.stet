@@ -65,6 +65,7 @@ fn explain(slip: Slip) -> Text {
     :nameless => "This mark needs a name."
     :range => "Give one amount and not a range, so that it can be added up."
     :unclear_number => "That number is unclear. Write it like 1500, 1.5 or 1 1/2."
+    :vague_share => "Say just how much, as in “half the” or “2/5 of the”."
     :second_amount => "A mark has one amount, and it comes first, as in [2 cups flour]."
   }
 }

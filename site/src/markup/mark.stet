@@ -1,6 +1,7 @@
 // A mark is an ingredient in square brackets or a mixture in braces, such as
 // [about 2 cups of flour, sifted] or {half the sauce}.
 import ../amounts/amount { Amount }
+import ../amounts/nouns
 import ../amounts/numerals { read_number }
 import ./request { Request, after_words, read_quantity, read_request }
 import ./settings
@@ -23,24 +24,27 @@ pub data Mark {
   is_divided: Bool,
 }
 
-pub type Slip = unclosed(Kind) | nameless | range | unclear_number | second_amount
+pub type Slip = unclosed(Kind) | nameless | range | unclear_number | second_amount | vague_share
 
 const hedges = "about,around,roughly,approximately,another,an extra,a further,a scant,scant,a generous,a heaping,heaping"
 
 const parts_of_fruit =
   "the juice of,juice of,the zest of,zest of,the zest and juice of,zest and juice of"
 
+const package_words: List<Text> = [
+  "bag", "block", "bottle", "box", "can", "each", "jar", "package", "packet", "tin",
+]
+
 // Reads what's between the brackets.
 pub fn read_mark(kind: Kind, inside: Str) -> Mark fails Slip {
   if has_comma_in_number(inside) { fail Slip.unclear_number }
-  clauses = inside.replace("\u{a0}", " ").split(',').map(clause => clause.words().list().join(" "))
+  clauses = split_clauses(inside)
   phrase = clauses[0]
   asked = after_words(phrase, parts_of_fruit) else without_hedge(phrase)
   (asks, name) = read_request(asked)
   (lead, figure, link) = split_at_figure(phrase, phrase.size - asked.size, phrase.size - name.size)
 
-  flags = clauses[1..].map(clause => clause.lower_ascii())
-  notes = clauses[1..].filter(clause => not clause.is_empty() and clause.lower_ascii() != "fixed")
+  notes = clauses[1..].filter(clause => not clause.is_empty() and clause != "fixed")
   found = Mark {
     kind,
     request: asks,
@@ -49,8 +53,8 @@ pub fn read_mark(kind: Kind, inside: Str) -> Mark fails Slip {
     link,
     name,
     notes: if notes.is_empty() { "" } else { " ({notes.join(", ")})" },
-    is_fixed: flags.has("fixed"),
-    is_divided: flags.has("divided"),
+    is_fixed: clauses.has("fixed"),
+    is_divided: clauses.has("divided"),
   }
 
   if found.slip() is some(slip) { fail slip }
@@ -82,9 +86,37 @@ fn Mark.slip(self) -> Slip? {
     if rest.starts_with("/") { return :unclear_number }
   }
 
-  // The size of each can in "2 cans (14 oz) tomatoes" rightly stays the same.
-  is_counted = @amount()?.family is some(:count(_))
-  if not is_counted and has_measure("{@name}{@notes}") { :second_amount } else { none }
+  if is_part_of_number(@name.cut(' ').0) { return :unclear_number }
+  described = "{@name}{@notes}"
+  if described.cut_text(" plus ").1 is some(extra) and read_number(extra) is not none {
+    return :second_amount
+  }
+
+  if has_measure(described) and not @counts_packages() { :second_amount } else { none }
+}
+
+// These are what's left of "two and a half", or the whole of "-1" or of a number that's too long.
+fn is_part_of_number(word: Str) -> Bool {
+  word == "and"
+    or word == "or"
+    or word == "to"
+    or (word.to_int() is not none and read_number(word) is none)
+}
+
+// The size of each can in "2 cans (14 oz) tomatoes" rightly stays the same.
+fn Mark.counts_packages(self) -> Bool {
+  words = @words().replace(")", "").words().list().map(word => nouns.key(word))
+  @amount()?.family is some(:count(_)) and words.any(word => package_words.has(word))
+}
+
+// "Fixed" and "divided" count in parentheses or with no comma too, since to miss one spoils a dish.
+fn split_clauses(inside: Str) -> List<Text> {
+  words = inside.replace("\u{a0}", " ").replace(",", " , ").words().map(word => {
+    flag = word.lower_ascii().replace("(", "").replace(")", "")
+    if flag == "fixed" or flag == "divided" { ", {flag} ," } else { "{word}" }
+  })
+
+  words.join(" ").split(',').map(clause => "{clause.trim()}")
 }
 
 // Splits the words before the name into those before the amount, the amount, and those after it.

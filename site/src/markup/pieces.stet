@@ -1,6 +1,7 @@
 // Cuts a step into its marks, its times and temperatures, and the prose between them.
 import ../amounts/amount { read_amount }
 import ../amounts/fraction { Fraction }
+import ./leads
 import ./mark { Kind, Mark, Slip, read_mark }
 import ./request { after_words }
 import ./settings { Setting, read_setting }
@@ -15,8 +16,6 @@ pub fn Piece.without_brackets(self) -> Str {
   if is_bracketed { @source[1..@source.size - 1] } else { @source }
 }
 
-// No phrase that leads into a mark, such as "three quarters of the rest of the", is longer.
-const longest_lead = 48
 const coolest_oven = 50
 const brackets = ascii_set("[]\{}")
 
@@ -75,40 +74,23 @@ fn read_bracketed(text: Str, prose_start: Int, at: Int, kind: Kind) -> (Int, Int
     return (at, end, :setting(setting))
   }
 
-  for start in max(prose_start, at - longest_lead)..at {
-    if start > 0 and text[start - 1] != ' ' { continue }
-    if with_lead(found, text[start..at], inside) is some(led) { return (start, end, :mark(led)) }
-  }
-
-  (at, end, :mark(found))
+  (lead_size, led) = leads.take_in(found, text[prose_start..at], inside)
+  start = at - lead_size
+  if leads.is_vague(led, text[prose_start..start]) { return (start, end, :slip(:vague_share)) }
+  (start, end, :mark(led))
 }
 
 // "[ten] minutes", "[2 full hours]" and "heat to [350]" read as counts of things, but aren't.
 fn disguised_setting(found: Mark, before: Str, after: Str) -> Setting? {
-  count = try found.amount()
-  if count.family != :count("") { return none }
+  has_unit = found.amount() is some(written) and written.family != :count("")
+  if has_unit { return none }
   if found.name.words().list().last() is some(noun) { return settings.read_setting_unit(noun)?.0 }
+  count = try found.amount()
   if settings.read_setting_unit(after) is some((setting, _)) { return setting }
 
   is_hot = Fraction(coolest_oven).is_at_most(count.size)
   if is_hot and (before.ends_with(" at ") or before.ends_with(" to ")) {
     :temperature
-  } else {
-    none
-  }
-}
-
-// Reads "half the [butter]" as "[half the butter]". An amount is never taken in from outside the
-// brackets, since that would let scaling change a number that the cook didn't mark.
-fn with_lead(plain: Mark, lead: Str, inside: Str) -> Mark? {
-  // To quarter the potatoes is to cut them up.
-  if lead.starts_with(" ") or lead.has(',') or after_words(lead, "quarter the") is not none {
-    return none
-  }
-
-  led = read_mark(plain.kind, "{lead}{inside}") catch _ { return none }
-  if led.name == plain.name and led.amount() is none and plain.amount() is none {
-    led
   } else {
     none
   }

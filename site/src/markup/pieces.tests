@@ -20,6 +20,9 @@ test "a share can be written outside the brackets" {
   expect outline("Rub in half the [butter]") == ["|half| the |butter|"]
   expect outline(`Add 1/3 of the {sauce}`) == ["|1/3| of the |sauce|"]
   expect outline(`Top with the remaining {sauce}`) == ["the remaining |||sauce|"]
+  expect outline("(half the melted [butter])") == ["|half| the melted |butter|"]
+  expect outline(`half of this {sauce}`) == ["|half| of this |sauce|"]
+  expect outline(`a third of what's left of the {jam}`) == ["|a third| of what's left of the |jam|"]
   expect outline("Quarter the [potatoes]") == ["the |||potatoes|"]
 }
 
@@ -33,6 +36,7 @@ test "a time or a temperature is never a mark, even in brackets" {
     == ["temperature: 350°F", "temperature: 180°C", "time: [20 minutes]"]
   expect outline("[about 10] minutes at [350] degrees")
     == ["time: [about 10]", "temperature: [350]"]
+  expect outline("[an hour] [30 s]") == ["time: [an hour]", "time: [30 s]"]
   expect outline("[10] to [15] minutes") == ["time: [10]", "time: [15]"]
 }
 
@@ -44,11 +48,23 @@ test "what can't be scaled truthfully is refused" {
     ("[1/0 cup milk]", Slip.unclear_number),
     ("[flour, 2 cups]", Slip.second_amount),
     ("[1 cup (120 g) flour]", Slip.second_amount),
+    ("[1 and 1/2 cups flour]", Slip.unclear_number),
+    ("[two and a half cups milk]", Slip.unclear_number),
+    ("[-1 cup milk]", Slip.unclear_number),
+    ("[1 stick (113 g) butter]", Slip.second_amount),
+    ("[2 eggs plus 1 yolk]", Slip.second_amount),
     ("[]", Slip.nameless),
     (`{half the}`, Slip.nameless),
     ("[2 eggs and [salt]", Slip.unclosed(:ingredient)),
   )
   expect read_pieces(text, 0)[0].meaning == :slip(slip)
+}
+
+test "a share that can't be worked out isn't taken for all of it" {
+  lead = each("some of", "25% of", "two fifths of", "a spoonful of")
+  expect outline("Add {lead} the \{sauce}") == [`slip: the {sauce}`]
+  expect outline(`Add half {sauce}`) == [`slip: {sauce}`]
+  expect outline(`a handful of [dill] on top of the {sauce}`) == ["|||dill|", "the |||sauce|"]
 }
 
 const scraps: List<Text> = [

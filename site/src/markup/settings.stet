@@ -5,7 +5,7 @@ import ../amounts/fraction { Fraction }
 import ../amounts/numerals { read_number }
 
 pub table Setting | units: Str {
-  time            | "second,sec,minute,min,hour,hr,h,day,night,week,month"
+  time            | "second,sec,s,minute,min,hour,hr,h,day,night,week,month"
   temperature     | "°f,°c,° f,° c,°,ºf,ºc,℉,℃,degrees f,degrees c,degree,deg,fahrenheit,celsius,f"
   length          | "inches,inch,cm,mm,\",\u{2033}"
 }
