@@ -76,3 +76,16 @@ test "a phone starts with the preview, and both views fit it" {
   tab.click("Write")
   expect tab.count(css(".recipe")) == 0 and not tab.overflows_horizontally(css("html"))
 }
+
+test "a long recipe still adds up" {
+  set_time_limit(120s)
+  tab = open_with([])
+  step = "Whisk [1/3 cup milk] with [1 egg] and [salt] over a low heat for 5 minutes, until it is thick.\n"
+  tab.paste("Recipe", "[2 eggs, divided]\n{step.repeat(60)}")
+  expect ingredients(tab) == ["62 eggs", "20 cups milk", "salt"]
+}
+
+test "clicking and typing at random never breaks the page" {
+  set_time_limit(120s)
+  open_tab("/").run_random_steps(80)
+}

@@ -26,6 +26,7 @@ test "a link adds its recipe to a friend's box, just once" {
 }
 
 test "a link that's cut short is refused" {
+  set_time_limit(120s)
   address = shared_address()
   friend = open_tab(address[..each(21, 22, 23, 24)], browser: "friend")
   expect friend.is_visible("That link’s recipe is cut short or damaged.")

@@ -44,10 +44,8 @@ fn reworded(mark: Mark, scaled: Amount) -> Mark {
 // The cook's own spelling is kept, unless one egg has become several or several have become one.
 pub fn scaled_name(mark: Mark, scaled: Amount) -> Text {
   :measured(written) = mark.request else return mark.name
+  if written.family != :count("") { return mark.name }
   is_plural = measures.practical(scaled).is_plural
-  if written.family != :count("") or measures.exact(written).is_plural == is_plural {
-    return mark.name
-  }
-
+  if is_plural == measures.exact(written).is_plural { return mark.name }
   nouns.inflect(mark.name, is_plural)
 }
