@@ -30,6 +30,8 @@ text { fill: var(--foreground); font-size: 13px; text-anchor: middle }
 }
 
 /* This leaves room for the zoom buttons where the drawing fills the width. */
+.canvas.broad { padding-bottom: 2.25rem }
+
 @container (width < 46rem) {
   .canvas { padding-bottom: 2.25rem }
 }

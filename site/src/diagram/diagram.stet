@@ -19,7 +19,7 @@ pub view Diagram() {
   <section class="diagram">
     <h2 class="caption">"How it comes together"</h2>
     <Zoomable label="Diagram of the bowls">
-      <div class="canvas">
+      <div class="canvas" class.broad={@width > 700}>
         <svg
           viewBox="{-margin} {-margin} {@width} {@height}"
           width={@width}

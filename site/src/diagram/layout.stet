@@ -4,7 +4,7 @@
 pub const column_width = 150
 pub const column_gap = 90
 const row_gap = 14
-const lane_reach = 8
+const lane_reach = 24
 const sweeps = 3
 
 pub data Point { x: Int, y: Int }

@@ -43,6 +43,7 @@ textarea::selection { background: color-mix(in srgb, var(--ring) 25%, transparen
   .colors { visibility: hidden }
 }
 
+.line > span { scroll-margin: 3rem }
 .line { min-height: 1lh }
 .heading { -webkit-text-stroke: 0.6px }
 .aside { color: var(--muted-foreground) }

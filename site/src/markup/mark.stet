@@ -41,7 +41,7 @@ pub fn read_mark(kind: Kind, inside: Str) -> Mark fails Slip {
   clauses = split_clauses(inside)
   phrase = clauses[0]
   asked = after_words(phrase, parts_of_fruit) else without_hedge(phrase)
-  (asks, name) = read_request(asked)
+  (asks, name) = if kind == :mixture { read_mixture_request(asked) } else { read_request(asked) }
   (lead, figure, link) = split_at_figure(phrase, phrase.size - asked.size, phrase.size - name.size)
 
   notes = clauses[1..].filter(clause => not clause.is_empty() and clause != "fixed")
@@ -59,6 +59,12 @@ pub fn read_mark(kind: Kind, inside: Str) -> Mark fails Slip {
 
   if found.slip() is some(slip) { fail slip }
   found
+}
+
+// "A roux" is just a name, and doubling the recipe doesn't make two of them.
+fn read_mixture_request(text: Str) -> (Request, Str) {
+  (asks, name) = read_request(text)
+  (if after_words(text, "a,an") == name { Request.unmeasured } else { asks }, name)
 }
 
 // Drops a word such as "about" from the front.

@@ -13,7 +13,7 @@ pub data Step { key number: Int, pieces: List<Piece> }
 
 pub type Content = blank | title | yield | section(Text) | note(Text) | step(Step)
 
-pub data Line { start: Int, source: Text, content: Content }
+pub data Line { source: Text, content: Content }
 
 pub data Recipe {
   title: Text? = none,
@@ -26,7 +26,7 @@ pub fn read_recipe(source: Str) -> Recipe {
   var recipe = Recipe {}, start = 0
   for line in source.split('\n') {
     content = recipe.read_line(line, start)
-    recipe.lines.push(Line { start, source: line, content })
+    recipe.lines.push(Line { source: line, content })
     start += line.size + 1
   }
 

@@ -22,6 +22,9 @@ pub view IngredientList() {
         />
       }
     </ul>
+    if desk.plan.problems.any(problem => problem.trouble is :slip(_)) {
+      <p class="alert warning">"A mark couldn’t be read, so this list may be short."</p>
+    }
     if not @mixtures.is_empty() {
       <h2 class="caption">"Made along the way"</h2>
       <ul class="mixtures">

@@ -55,3 +55,11 @@ test "the list underlines what's measured or made and then left" {
   tab = open_with(["[2 eggs, divided]", `[1 of the eggs] [salt] {glaze}`])
   expect tab.texts(css(".entry [data-underline]")) == ["eggs", "glaze"]
 }
+
+test "the list warns when a mark is missing from it" {
+  warning = "A mark couldn’t be read, so this list may be short."
+  tab = open_with(["[salt] [2-3 eggs]"])
+  expect tab.is_visible(warning)
+  tab.type("Recipe", "[salt] [3 eggs]")
+  expect not tab.is_visible(warning)
+}
