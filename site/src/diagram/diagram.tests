@@ -59,3 +59,13 @@ test "a refused pour isn't drawn, and what's left over is" {
   expect tab.texts(css(".leftover")) == ["¼ never used"]
   expect attribute(tab, ".canvas svg", "aria-label") == "From glaze (step 1) to step 2: ¼ + ½."
 }
+
+test "a ribbon is as thick as its share, and a step has its bowl's color" {
+  tab = open_tab("/")
+  thicknesses =
+    List.filled_by(5, i => attribute(tab, ".ribbon:nth-of-type({i + 1})", "stroke-width"))
+  expect thicknesses == ["5", "8", "10", "8", "16"]
+  hues = List.filled_by(7, i => attribute(tab, "#step-{i + 1} .step-number", "data-hue"))
+  expect hues == ["0", "1", "2", "3", "4", "5", "5"]
+  expect tab.texts(css(".bowl[data-hue='3'] .title")) == ["crumble"]
+}

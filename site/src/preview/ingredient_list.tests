@@ -63,3 +63,11 @@ test "the list warns when a mark is missing from it" {
   tab.type("Recipe", "[salt] [3 eggs]")
   expect not tab.is_visible(warning)
 }
+
+test "a fixed use says so, and stays as it is beside a scaled one" {
+  tab = open_with(["[1 tbsp oil, fixed]", "[1 tbsp oil]"])
+  tab.click("3×")
+  tab.click(css(".entry"))
+  expect tab.texts(css(".entry")) == ["¼ cup oil 1 tbsp fixed"]
+  expect uses(tab) == ["Step 1 uses 1 tbsp, fixed", "Step 2 uses 3 tbsp"]
+}
