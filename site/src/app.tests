@@ -89,3 +89,17 @@ test "clicking and typing at random never breaks the page" {
   set_time_limit(120s)
   open_tab("/").run_random_steps(80)
 }
+
+test "the README's example works" {
+  tab = open_with([
+    `# Apple crumble`,
+    `Serves 4`,
+    `Melt [1/2 cup butter, divided].`,
+    `Toss [4 apples] with a quarter of the [butter] for the {filling}.`,
+    `Rub the remaining [butter] into [1 cup flour] and [1/2 cup sugar] for the {topping}.`,
+    `Brush a dish with [1 tsp oil, fixed]. Add the {filling} and the {topping}, and bake at 350°F.`,
+  ])
+  expect ingredients(tab)
+    == ["½ cup butter", "4 apples", "1 cup flour", "½ cup sugar", "1 tsp oil fixed"]
+  expect underlined(tab).is_empty()
+}
