@@ -117,12 +117,19 @@ fn Mark.counts_packages(self) -> Bool {
 
 // "Fixed" and "divided" count in parentheses or with no comma too, since to miss one spoils a dish.
 fn split_clauses(inside: Str) -> List<Text> {
-  words = inside.replace("\u{a0}", " ").replace(",", " , ").words().map(word => {
-    flag = word.lower_ascii().replace("(", "").replace(")", "")
-    if flag == "fixed" or flag == "divided" { ", {flag} ," } else { "{word}" }
-  })
+  var clauses = List<Text>()
+  spaced = inside.replace("\u{a0}", " ")
+  for clause in spaced.split(',') {
+    words = clause.words().list()
+    flag = (words.last() else "").lower_ascii().replace("(", "").replace(")", "")
+    if flag == "fixed" or flag == "divided" {
+      clauses.append([words[..words.size - 1].join(" "), flag])
+    } else {
+      clauses.push(words.join(" "))
+    }
+  }
 
-  words.join(" ").split(',').map(clause => "{clause.trim()}")
+  clauses
 }
 
 // Splits the words before the name into those before the amount, the amount, and those after it.

@@ -84,7 +84,12 @@ fn read_bracketed(text: Str, prose_start: Int, at: Int, kind: Kind) -> (Int, Int
 fn disguised_setting(found: Mark, before: Str, after: Str) -> Setting? {
   has_unit = found.amount() is some(written) and written.family != :count("")
   if has_unit { return none }
-  if found.name.words().list().last() is some(noun) { return settings.read_setting_unit(noun)?.0 }
+  words = found.name.words().list()
+
+  // A longer name, such as "eggs at 70 degrees", is a real ingredient's.
+  if words.size > 2 and read_setting(found.name) is none { return none }
+  if words.last() is some(noun) { return settings.read_setting_unit(noun)?.0 }
+
   count = try found.amount()
   if settings.read_setting_unit(after) is some((setting, _)) { return setting }
 

@@ -12,6 +12,8 @@ test "a mark is split round its amount, and “fixed” isn't one of its words" 
   expect outline("Add [about 2 cups of flour, sifted, fixed].")
     == ["about |2 cups| of |flour| (sifted)"]
   expect outline("[the juice of 1 lemon]") == ["the juice of |1| |lemon|"]
+  expect outline("[2 eggs at 70 degrees]") == ["|2| |eggs at 70 degrees|"]
+  expect outline("[1 pear, divided in two]") == ["|1| |pear| (divided in two)"]
   expect outline("Shape [12] balls") == ["|12|||"]
   expect outline("[2 cans (14 oz) tomatoes]") == ["|2 cans| |(14 oz) tomatoes|"]
 }
