@@ -1,0 +1,70 @@
+// The everyday ways of taking part of something, as the page shows them.
+import test_tabs { BrowserTab, css }
+import ./reading { ingredients, open_with, steps, underlined }
+
+with test_tabs
+
+const melt = "Serves 4\nMelt [4 tbsp butter, divided]."
+
+fn problems(tab: BrowserTab) -> List<Text> { tab.texts(css(".problems button")) }
+
+fn refused(tab: BrowserTab) -> List<Text> { tab.texts(css(".step [data-underline=error]")) }
+
+test "the remaining 3 tbsp of a divided butter isn't listed again" {
+  tab = open_with([
+    melt,
+    "Fry [1 onion] in [1 tbsp of the butter].",
+    "Stir in the remaining [3 tbsp butter].",
+  ])
+  expect ingredients(tab) == ["¼ cup butter", "1 onion"] and underlined(tab).is_empty()
+  expect tab.texts(css(".share")) == ["¼ + ¾"]
+  tab.click("¼ cup butter")
+  expect tab.texts(css(".uses p")) == [
+    "Step 1 measures out ¼ cup",
+    "Step 2 takes ¼ of that (1 tbsp)",
+    "Step 3 takes ¾ of that (3 tbsp)",
+  ]
+  tab.type("Yield", "6")
+  expect ingredients(tab)[0] == "¼ cup + 2 tbsp butter"
+}
+
+test "a plain amount takes from the butter that was set aside" {
+  tab = open_with([melt, "Fry [1 onion] in [1 tbsp butter].", "Stir in the remaining [butter]."])
+  expect ingredients(tab) == ["¼ cup butter", "1 onion"] and underlined(tab).is_empty()
+  expect steps(tab)[2] == "Stir in the remaining butter (3 tbsp)."
+}
+
+test "an amount that's more than the butter that's left is refused" {
+  tab = open_with([
+    melt,
+    "Fry [1 onion] in [1 tbsp butter].",
+    "Stir in the remaining [4 tbsp butter].",
+  ])
+  expect ingredients(tab) == ["¼ cup butter", "1 onion"]
+  expect refused(tab) == ["the remaining 4 tbsp butter"]
+  expect problems(tab) == [
+    "Step 1: ¾ of the butter is never used.",
+    "Step 3: This takes all of the butter, but only ¾ remains.",
+  ]
+}
+
+test "another spoon of butter is listed, and so is one after the rest has gone" {
+  tab = open_with([
+    melt,
+    "Fry [1 onion] in half the [butter] and another [1 tbsp butter].",
+    "Stir in the remaining [butter].",
+    "Dot with [1 tbsp butter].",
+  ])
+  expect ingredients(tab) == ["¼ cup + 2 tbsp butter", "1 onion"] and underlined(tab).is_empty()
+  expect steps(tab)[1] == "Fry 1 onion in half the butter (2 tbsp) and another 1 tbsp butter."
+  expect steps(tab)[2] == "Stir in the remaining butter (2 tbsp)."
+}
+
+test "where nothing was set aside, “the remaining” amount adds up" {
+  tab = open_with([
+    "Serves 4",
+    "Melt [1 tbsp butter].",
+    "Stir in [1 onion] and the remaining [3 tbsp butter].",
+  ])
+  expect ingredients(tab) == ["¼ cup butter", "1 onion"] and underlined(tab).is_empty()
+}
