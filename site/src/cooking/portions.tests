@@ -1,0 +1,181 @@
+// Shares one thing out in random wordings, and checks each step against a cook who keeps count of
+// what's in each dish.
+import ../amounts/amount { Amount, Family }
+import ../amounts/fraction { Fraction, sum }
+import ../markup/recipe { read_recipe }
+import ./kitchen { follow }
+import ./plan { Plan, Role }
+
+type Count = Int where 1 <= it <= 4
+type Servings = Int where 1 <= it <= 9
+
+table Unit | words: Str | family: Family {
+  spoons   | "tsp"      | :teaspoons
+  sticks   | "sticks"   | :count("stick")
+}
+
+data Measure { count: Count, unit: Unit, is_fixed: Bool }
+
+type Act =
+  | divide(Measure)
+  | plain(Measure)
+  | extra(Measure)
+  | remaining(Measure)
+  | part(Measure)
+  | quarter
+  | rest
+
+// Each act's wordings all mean the same. # stands for the amount, and ! for where "fixed" goes.
+fn wordings(act: Act) -> List<Text> {
+  match act {
+    :divide(_) => ["[# butter!, divided]"]
+    :plain(_) => ["[# butter!]", "[about # of Butter!]", "the [# butter!]"]
+    :extra(_) => [
+      "another [# butter!]", "[another # butter!]", "An extra [# butter!]", "[an extra # butter!]",
+      "(a further [# butter!])", "[A further # of butter!]", "another scant [# butter!]",
+    ]
+    :remaining(_) => [
+      "the remaining [# butter!]",
+      "remaining [# of butter!]",
+      "the other [# butter!]",
+    ]
+    :part(_) => ["[# of the butter!]", "[the remaining # butter!]", "another [# of the butter!]"]
+    :quarter => ["a quarter of the [butter]", "[1/4 of the butter]"]
+    :rest => ["the remaining [butter]", "[the rest of the butter]"]
+  }
+}
+
+fn Act.measure(self) -> Measure? {
+  match self {
+    :divide(it) | :plain(it) | :extra(it) | :remaining(it) | :part(it) => it
+    else => none
+  }
+}
+
+fn write(act: Act, pick: u8) -> Text {
+  choices = wordings(act)
+  words = choices[pick % choices.size]
+  measure = act.measure() else return words
+  words
+    .replace("#", "{measure.count} {measure.unit.words}")
+    .replace("!", if measure.is_fixed { ", fixed" } else { "" })
+}
+
+data Dish { step: Int, whole: Amount, left: Fraction }
+
+// The recipe is written for 4. Each step has one mark, and so one role.
+data Cook {
+  servings: Int,
+  dishes: List<Dish> = [],
+  bought: List<Amount> = [],
+  roles: List<Role> = [],
+}
+
+fn Cook.amount(self, measure: Measure) -> Amount {
+  size = Fraction(measure.count * if measure.is_fixed { 4 } else { @servings }, 4)
+  Amount { size, family: measure.unit.family }
+}
+
+fn Cook.act(edit self, act: Act) -> Role {
+  if act.measure() is some(measure) { return @act_by_measure(act, @amount(measure)) }
+  dish = @dishes.last() else return :refused
+  quarter = dish.whole.size.times(Fraction(1, 4))
+  @spoon_out(@dishes.size - 1, if act == :rest { dish.left } else { quarter })
+}
+
+fn Cook.act_by_measure(edit self, act: Act, amount: Amount) -> Role {
+  was_set_aside = @dishes.any(it => it.whole.family == amount.family)
+  open = @dishes.find_last_where(it => it.whole.family == amount.family and not it.left.is_zero())
+  is_new = match act {
+    :divide(_) | :extra(_) => true
+    :plain(_) => open is none
+    :remaining(_) => not was_set_aside
+    else => false
+  }
+
+  if is_new {
+    @bought.push(amount)
+    if act is not :divide(_) { return :adds(amount) }
+    @dishes.push(Dish { step: @roles.size + 1, whole: amount, left: amount.size })
+    return :sets_aside(amount)
+  }
+
+  index = open else return :refused
+  @spoon_out(index, amount.size)
+}
+
+fn Cook.spoon_out(edit self, index: Int, size: Fraction) -> Role {
+  edit dish = @dishes[index]
+  if size.is_zero() { return :refused }
+  dish.left = dish.left.minus(size) else return :refused
+  :takes(size.over(dish.whole.size) else panic("a dish starts with some"), Amount {
+    ..dish.whole,
+    size,
+  })
+}
+
+// The list, the clicked steps, the underlining and the diagram's pours all have to agree.
+fn Cook.expect_same(self, plan: Plan) {
+  expect plan.events.filter(it => it.subject.key == "butter").map(it => it.role) == @roles
+  listed = plan.ingredients.filter(it => it.key == "butter").flat_map(it => it.totals)
+  for unit in Unit.all { expect total(listed, unit) == total(@bought, unit) }
+
+  for index, role in @roles {
+    is_left_over = @dishes.any(it => it.step == index + 1 and not it.left.is_zero())
+    problems = plan.problems.filter(it => it.step == index + 1)
+    expect problems.any(it => it.is_error()) == (role == :refused)
+    expect problems.any(it => not it.is_error()) == is_left_over
+  }
+
+  for index, dish in @dishes {
+    poured = sum(plan.pours.filter(it => it.supply == index).map(it => it.share))
+    expect poured.times(dish.whole.size).plus(dish.left) == dish.whole.size
+  }
+}
+
+fn total(amounts: [Amount], unit: Unit) -> Fraction {
+  sum(amounts.filter(it => it.family == unit.family).map(it => it.size))
+}
+
+fn expect_ingredient_counted(acts: [(Act, u8)], servings: Servings) {
+  var cook = Cook { servings }, text = "Start with [salt]. "
+  for (act, pick) in acts {
+    text.add("Use {write(act, pick)}.\n")
+    role = cook.act(act)
+    cook.roles.push(role)
+  }
+
+  cook.expect_same(follow(read_recipe(text), Fraction(servings, 4)))
+}
+
+test "an ingredient is counted as a cook would count it" (
+  acts: List<(Act, u8)>,
+  servings: Servings,
+) {
+  expect_ingredient_counted(acts, servings)
+}
+
+test "so is one that the first step sets aside" (acts: List<(Act, u8)>, servings: Servings) {
+  first: List<(Act, u8)> = [(:divide(Measure { count: 4, unit: :spoons, is_fixed: false }), 0)]
+  expect_ingredient_counted(first + acts, servings)
+}
+
+test "butter that's measured out once is listed once, and the steps never get more than that" (
+  acts: List<(Act, u8)>,
+  servings: Servings,
+) {
+  // The plain amounts go first, and there's plenty for them, so that none asks for new butter.
+  in_spoons = acts.filter(((act, _)) => act.measure()?.unit != :sticks)
+  sharing = in_spoons
+    .filter(((act, _)) => act is not (:divide(_) | :extra(_)))
+    .sorted_by(((act, _)) => act is not :plain(_))
+  written = 4 + 16 * sharing.count(((act, _)) => act is :plain(_))
+  later = sharing.map(((act, pick)) => "Use {write(act, pick)}.").join("\n")
+  plan =
+    follow(read_recipe("Melt [{written} tsp butter, divided].\n{later}"), Fraction(servings, 4))
+
+  whole = Amount { size: Fraction(written * servings, 4), family: :teaspoons }
+  expect plan.ingredients.flat_map(line => line.totals) == [whole]
+  taken = plan.events.filter_map(it => if it.role is :takes(_, amount) { amount } else { none })
+  expect total(taken, :spoons).is_at_most(whole.size)
+}
