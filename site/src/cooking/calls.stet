@@ -3,7 +3,6 @@ import ../amounts/amount { Amount }
 import ../amounts/fraction { Fraction }
 import ../markup/mark { Mark }
 import ../markup/recipe { Step }
-import ../markup/request { Request }
 import ./ingredients { Use }
 import ./plan { Event, Role, Subject, Supply, subject_of }
 import ./problems { Problem, Trouble }
@@ -17,16 +16,16 @@ pub data Call {
   subject: Subject,
   amount: Amount?,
   word_before: Text,
-  // What the next step to mark the same subject asks of it.
-  next_request: Request? = none,
+  // How the next step to mark the same subject marks it.
+  next_mark: Mark? = none,
 }
 
 // Returns each step's calls.
 pub fn calls_of(steps: [Step], factor: Fraction) -> List<List<Call>> {
-  var all = steps.map(step => calls_in(step, factor)), upcoming = Map<Subject, Request>()
+  var all = steps.map(step => calls_in(step, factor)), upcoming = Map<Subject, Mark>()
   for index in reverse 0..all.size {
-    for edit call in all[index] { call.next_request = upcoming.get(call.subject) }
-    for call in reverse all[index] { upcoming[call.subject] = call.mark.request }
+    for edit call in all[index] { call.next_mark = upcoming.get(call.subject) }
+    for call in reverse all[index] { upcoming[call.subject] = call.mark }
   }
 
   all

@@ -2,6 +2,7 @@
 import ../markup/recipe { Step }
 import ../markup/request { after_words }
 import ./calls { Call }
+import ./plan { Plan }
 
 const fresh_starts = "meanwhile,separately,in a,in an,in another,for the"
 
@@ -33,12 +34,15 @@ pub fn only_points(call: Call) -> Bool {
 pub fn tended(called: [Call]) -> Call? {
   called.first_where(call => {
     is_added_to = ways_in.has(call.word_before) and called.size > 1
-    is_wanted_later = call.mark.kind == :mixture and call.next_request is not none
+    is_wanted_later = call.mark.kind == :mixture and call.next_mark is not none
     is_wanted_later and call.is_bare() and (is_added_to or tending_verbs.has(call.word_before))
   })
 }
 
 // Whether the step prepares one ingredient for later steps to share, as in "melt the butter".
-pub fn prepares_to_share(called: [Call]) -> Bool {
-  called is [only] and only.next_request is some(:portion(_))
+// It doesn't if the next of them can still take from an earlier lot.
+pub fn prepares_to_share(called: [Call], so_far: Plan) -> Bool {
+  [only] = called else return false
+  next = only.next_mark else return false
+  next.request is :portion(_) and not so_far.has_left(only.subject, next.amount())
 }

@@ -2,6 +2,7 @@
 import ../amounts/fraction { Fraction, sum }
 import ../markup/recipe { read_recipe }
 import ./kitchen { follow }
+import ./plan { Plan }
 
 type Food = flour | milk
 type Mixture = sauce | dough
@@ -25,17 +26,21 @@ type Phrase =
   | next_step
   | meanwhile
 
-fn write(phrase: Phrase) -> Text {
+fn write(phrase: Phrase, adding: Str) -> Text {
   match phrase {
     :add(food, twelfths, is_fixed, is_divided) => {
       notes = "{if is_fixed { ", fixed" } else { "" }}{if is_divided { ", divided" } else { "" }}"
-      "add [{twelfths}/12 cup {food.name}{notes}] "
+      "{adding} [{twelfths}/12 cup {food.name}{notes}] "
     }
     :food(lead, food) => "and {lead.words}[{food.name}] "
     :mixture(lead, mixture) => "and {lead.words}\{{mixture.name}} "
     :next_step => "\n"
     :meanwhile => "\nMeanwhile "
   }
+}
+
+fn plan_of(phrases: [Phrase], factor: Fraction, adding: Str = "add") -> Plan {
+  follow(read_recipe(phrases.map(phrase => write(phrase, adding)).join("")), factor)
 }
 
 // A twelfth of a cup is 4 teaspoons, and the recipe is for 4, so that's a teaspoon a serving.
@@ -47,17 +52,18 @@ fn teaspoons(phrase: Phrase, food: Food, servings: Int) -> Int {
   }
 }
 
-test "the list adds up, and no more is poured than was made" (
-  phrases: List<Phrase>,
-  servings: Servings,
-) {
-  plan = follow(read_recipe(phrases.map(write).join("")), Fraction(servings, 4))
+test "the list adds up every new use" (phrases: List<Phrase>, servings: Servings) {
+  plan = plan_of(phrases, Fraction(servings, 4), adding: "add another")
   for food in Food.all {
     listed = plan.ingredients.filter(line => line.key == food.name).flat_map(line => line.totals)
     expected = phrases.sum(phrase => teaspoons(phrase, food, servings))
     expect sum(listed.map(total => total.size)) == Fraction(expected)
   }
+}
 
+test "no more is poured than was made" (phrases: List<Phrase>, servings: Servings, is_extra: Bool) {
+  plan =
+    plan_of(phrases, Fraction(servings, 4), adding: if is_extra { "add another" } else { "add" })
   for index, supply in plan.supplies {
     poured = sum(plan.pours.filter(pour => pour.supply == index).map(pour => pour.share))
     expect poured.is_at_most(Fraction(1))
@@ -67,7 +73,7 @@ test "the list adds up, and no more is poured than was made" (
 }
 
 test "bowls never pour in a circle, and none goes missing" (phrases: List<Phrase>) {
-  plan = follow(read_recipe(phrases.map(write).join("")), Fraction(1))
+  plan = plan_of(phrases, Fraction(1))
   for index, pour in plan.pours {
     expect plan.pours[index..].all(later => later.to != pour.from)
   }

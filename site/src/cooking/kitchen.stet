@@ -39,7 +39,7 @@ fn Kitchen.follow_step(edit self, step: Step, called: [Call]) {
     @in_hand = tended?.bowl
   }
 
-  is_shared = @in_hand is none and cues.prepares_to_share(called)
+  is_shared = @in_hand is none and cues.prepares_to_share(called, @plan)
   for call in called {
     if call.subject == tended?.subject {
       @plan.events.push(call.event(:mentions))
@@ -74,8 +74,7 @@ fn Kitchen.tended_supply(self, called: [Call]) -> Supply? {
 }
 
 fn Kitchen.follow_call(edit self, call: Call, is_shared: Bool) -> Role fails Trouble {
-  is_fresh = call.mark.kind == :ingredient and call.mark.request is :measured(_) | :unmeasured
-  if is_fresh {
+  if @is_new_use(call) {
     return @bring_in(call, is_kept: is_shared or call.mark.is_divided)
   }
 
@@ -84,11 +83,22 @@ fn Kitchen.follow_call(edit self, call: Call, is_shared: Bool) -> Role fails Tro
   if call.is_bare() and is_repeat { return :mentions }
 
   if @namings.any(naming => naming.subject == call.subject) { @name_the_bowl() }
-  if @plan.supply_of(call.subject) is some(supply) { return @draw(call, supply) }
+  if @plan.supply_for(call.subject, call.amount) is some(supply) { return @draw(call, supply) }
   if call.mark.kind == :ingredient { return @recall(call) }
   if call.mark.request is :portion(_) { fail Trouble.not_made }
   @namings.push(call)
   :sets_aside(call.amount)
+}
+
+// Whether the call adds to the list, and takes nothing from what an earlier one set aside.
+fn Kitchen.is_new_use(self, call: Call) -> Bool {
+  if call.mark.kind == :mixture or call.mark.request is :mentioned | :portion(_) { return false }
+  if call.amount is none or call.mark.is_divided { return true }
+  match call.mark.sense {
+    :extra => true
+    :plain => not @plan.has_left(call.subject, call.amount)
+    :remaining => not @plan.supplies.any(supply => supply.suits(call.subject, call.amount))
+  }
 }
 
 fn Kitchen.bring_in(edit self, call: Call, is_kept: Bool = false) -> Role {

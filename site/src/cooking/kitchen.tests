@@ -26,7 +26,7 @@ test "portions of a divided ingredient aren't listed a second time" {
   plan = plan_of([
     "Melt [1/2 cup butter, divided].",
     "Beat [1 egg] with half the [butter].",
-    "Add [2 Eggs], [1 tbsp butter] and [the remaining butter].",
+    "Add [2 Eggs], another [1 tbsp butter] and [the remaining butter].",
   ])
   expect list(plan) == ["butter: ½ cup + 1 tbsp", "egg: 3"]
   expect pours(plan) == ["0>1 ½", "0>1 ½"] and plan.problems.is_empty() and plan.dish == 1
@@ -105,6 +105,31 @@ test "an ingredient that's prepared alone can be shared out without saying “di
     "Add [the remaining butter].",
   ])
   expect pours(plan) == ["0>1 ½", "0>1 ½"] and plan.problems.is_empty()
+}
+
+test "butter that's alone in a step doesn't take the place of what's still set aside" {
+  (melt, rest) = ("Melt [4 tbsp butter, divided].", "Stir in the remaining [butter].")
+  (step, listed, poured) = each(
+    ("Brown [1 tbsp butter].", "butter: ¼ cup", "0>1 ¼, 0>1 ¾"),
+    ("Brown another [1 tbsp butter].", "butter: ¼ cup + 1 tbsp", "0>1 1"),
+    ("Brown [10 g butter].", "butter: ¼ cup, 10 g", "0>1 1"),
+  )
+  plan = plan_of([melt, step, rest])
+  expect list(plan) == [listed] and pours(plan).join(", ") == poured and plan.problems.is_empty()
+}
+
+test "“the remaining” amount is refused once the butter has gone" {
+  plan = plan_of([
+    each("Melt [4 tbsp butter, divided].", "Melt [4 tbsp butter]."),
+    "Use [1 tbsp of the butter], and then [3 tbsp butter].",
+    "Stir in the remaining [3 tbsp butter].",
+  ])
+  expect list(plan) == ["butter: ¼ cup"]
+  expect messages(plan) == ["3: This takes more of the butter, but none remains."]
+}
+
+test "an amount is listed if what was set aside has none" {
+  expect list(plan_of(["[salt, divided]", "[1 tsp salt]"])) == ["salt: 1 tsp"]
 }
 
 test "a second bowl doesn't swallow the first, which is then picked up again" {

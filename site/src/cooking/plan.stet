@@ -80,6 +80,20 @@ pub fn Plan.supply_of(self, subject: Subject) -> Int? {
   @supplies.find_last_where(supply => supply.subject == subject)
 }
 
+// An ingredient can be set aside more than once. An amount comes from the latest lot in its kind of
+// unit that has some left, if there is one, and a share is always of the latest.
+pub fn Plan.supply_for(self, subject: Subject, wanted: Amount?) -> Int? {
+  if wanted is none { return @supply_of(subject) }
+  @supplies.find_last_where(it => it.suits(subject, wanted) and not it.stock.left.is_zero())
+    else @supplies.find_last_where(it => it.suits(subject, wanted))
+    else @supply_of(subject)
+}
+
+pub fn Plan.has_left(self, subject: Subject, wanted: Amount?) -> Bool {
+  index = @supply_for(subject, wanted) else return false
+  @supplies[index].suits(subject, wanted) and not @supplies[index].stock.left.is_zero()
+}
+
 // Whether the subject was put straight into this bowl, and not as a part of some mixture.
 pub fn Plan.goes_into(self, subject: Subject, bowl: Int) -> Bool {
   is_added =
@@ -88,6 +102,11 @@ pub fn Plan.goes_into(self, subject: Subject, bowl: Int) -> Bool {
 }
 
 pub fn Plan.poured(self, pour: Pour) -> read Supply? { @supplies[try pour.supply] }
+
+// Whether this is the subject, measured in the same kind of unit as any amount that's wanted.
+pub fn Supply.suits(self, subject: Subject, wanted: Amount?) -> Bool {
+  @subject == subject and (wanted is none or wanted?.family == @size?.family)
+}
 
 pub fn Supply.amount_of(self, share: Fraction) -> Amount? {
   @size.map(whole => Amount { ..whole, size: whole.size.times(share) })

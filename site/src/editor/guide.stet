@@ -37,7 +37,15 @@ view Guide(on.close) {
       <Example text="[1 cup butter, divided]">
         "This is set aside, for later steps to share."
       </Example>
-      <Example text="half the [butter] … the rest of the [butter]">"These take from it."</Example>
+      <Example text="[2 tbsp butter]">
+        "While some is left, an amount in the same kind of unit takes from it."
+      </Example>
+      <Example text="another [1 tbsp butter]">
+        "This is added to the list instead. So is “an extra” or “a further”."
+      </Example>
+      <Example text="half the [butter] … the remaining [6 tbsp butter]">
+        "These take from it too, and so does “the rest of the [butter]”."
+      </Example>
       <Example text="Shape [12] balls">"A bare amount is scaled, but isn’t listed."</Example>
     </dl>
     <h3>"Mixtures go in braces"</h3>

@@ -13,11 +13,17 @@ test "the guide's examples, written out in order, do what it says" {
   tab.type("Yield", "8")
 
   expect underlined(tab).is_empty()
-  expect ingredients(tab)
-    == ["3 cups flour", "4 onions", "salt", "1 tbsp oil fixed", "2 cups butter", "8 cups stock"]
+  expect ingredients(tab) == [
+    "3 cups flour",
+    "4 onions",
+    "salt",
+    "1 tbsp oil fixed",
+    "2 cups + 2 tbsp butter",
+    "8 cups stock",
+  ]
   tab.click("6 cups sauce")
   expect tab.texts(css(".uses p")) == [
-    "Step 8 makes 6 cups", "Step 9 takes ⅓ of that (2 cups)", "Step 10 takes ⅓ of that (2 cups)",
-    "Step 11 takes ⅙ of that (1 cup)", "Step 13 takes ⅙ of that (1 cup)",
+    "Step 10 makes 6 cups", "Step 11 takes ⅓ of that (2 cups)", "Step 12 takes ⅓ of that (2 cups)",
+    "Step 13 takes ⅙ of that (1 cup)", "Step 15 takes ⅙ of that (1 cup)",
   ]
 }

@@ -1,6 +1,7 @@
 // The words that lead into a mark from outside it, as in "half the [butter]".
 import ./mark { Mark, read_mark, starts_word }
 import ./request { after_words, read_request }
+import ./sense { sense_before }
 
 // No lead, such as "three quarters of what remains of the melted", is longer.
 const longest_lead = 56
@@ -22,6 +23,13 @@ pub fn take_in(plain: Mark, prose: Str, inside: Str) -> (Int, Mark) {
   }
 
   (0, plain)
+}
+
+// Does the same for words such as "another", which leave the mark's own request as it is.
+pub fn take_in_sense(found: Mark, prose: Str) -> (Int, Mark) {
+  if found.sense != :plain { return (0, found) }
+  (meant, start) = sense_before(prose, found.request) else return (0, found)
+  (prose.size - start, Mark { ..found, sense: meant, lead: "{prose[start..]}{found.lead}" })
 }
 
 fn is_lead(words: Str, plain: Mark) -> Bool {

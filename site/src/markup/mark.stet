@@ -4,6 +4,7 @@ import ../amounts/amount { Amount }
 import ../amounts/nouns
 import ../amounts/numerals { read_number }
 import ./request { Request, after_words, read_quantity, read_request }
+import ./sense { Sense, read_sense }
 import ./settings
 
 pub table Kind | opener: Str | closer: Str {
@@ -15,6 +16,7 @@ pub table Kind | opener: Str | closer: Str {
 pub data Mark {
   kind: Kind,
   request: Request,
+  sense: Sense,
   lead: Text,
   figure: Text,
   link: Text,
@@ -25,8 +27,6 @@ pub data Mark {
 }
 
 pub type Slip = unclosed(Kind) | nameless | range | unclear_number | second_amount | vague_share
-
-const hedges = "about,around,roughly,approximately,another,an extra,a further,a scant,scant,a generous,a heaping,heaping"
 
 const parts_of_fruit =
   "the juice of,juice of,the zest of,zest of,the zest and juice of,zest and juice of"
@@ -40,7 +40,8 @@ pub fn read_mark(kind: Kind, inside: Str) -> Mark fails Slip {
   if has_comma_in_number(inside) { fail Slip.unclear_number }
   clauses = split_clauses(inside)
   phrase = clauses[0]
-  asked = after_words(phrase, parts_of_fruit) else without_hedge(phrase)
+  (meant, unhedged) = read_sense(phrase)
+  asked = after_words(phrase, parts_of_fruit) else unhedged
   (asks, name) = if kind == :mixture { read_mixture_request(asked) } else { read_request(asked) }
   (lead, figure, link) = split_at_figure(phrase, phrase.size - asked.size, phrase.size - name.size)
 
@@ -48,6 +49,7 @@ pub fn read_mark(kind: Kind, inside: Str) -> Mark fails Slip {
   found = Mark {
     kind,
     request: asks,
+    sense: meant,
     lead,
     figure,
     link,
@@ -66,9 +68,6 @@ fn read_mixture_request(text: Str) -> (Request, Str) {
   (asks, name) = read_request(text)
   (if after_words(text, "a,an") == name { Request.unmeasured } else { asks }, name)
 }
-
-// Drops a word such as "about" from the front.
-pub fn without_hedge(text: Str) -> Str { after_words(text, hedges) else text }
 
 // The amount that's written in the mark. A share, such as half, isn't one.
 pub fn Mark.amount(self) -> Amount? {

@@ -4,6 +4,7 @@ import ../amounts/fraction { Fraction }
 import ./leads
 import ./mark { Kind, Mark, Slip, read_mark }
 import ./request { after_words }
+import ./sense { without_hedge }
 import ./settings { Setting, read_setting }
 
 pub type Meaning = prose | setting(Setting) | unmarked_amount | mark(Mark) | slip(Slip)
@@ -65,7 +66,7 @@ fn read_bracketed(text: Str, prose_start: Int, at: Int, kind: Kind) -> (Int, Int
 
   // Brackets don't make an amount of "[10 minutes]", nor of "[10] minutes".
   unbracketed = "{inside.trim()}{text[end..].replace("[", "").replace("]", "")}"
-  if read_setting(mark.without_hedge(unbracketed)) is some((setting, rest)) {
+  if read_setting(without_hedge(unbracketed)) is some((setting, rest)) {
     if unbracketed.size - rest.size >= inside.trim().size { return (at, end, :setting(setting)) }
   }
 
@@ -77,7 +78,8 @@ fn read_bracketed(text: Str, prose_start: Int, at: Int, kind: Kind) -> (Int, Int
   (lead_size, led) = leads.take_in(found, text[prose_start..at], inside)
   start = at - lead_size
   if leads.is_vague(led, text[prose_start..start]) { return (start, end, :slip(:vague_share)) }
-  (start, end, :mark(led))
+  (sense_size, sensed) = leads.take_in_sense(led, text[prose_start..start])
+  (start - sense_size, end, :mark(sensed))
 }
 
 // "[ten] minutes", "[2 full hours]" and "heat to [350]" read as counts of things, but aren't.

@@ -28,6 +28,12 @@ test "a share can be written outside the brackets" {
   expect outline("Quarter the [potatoes]") == ["the |||potatoes|"]
 }
 
+test "“another” belongs to a mark only as a whole word, just before an amount" {
+  expect outline("Add—Another\u{a0}[1 egg]") == ["Another\u{a0}|1| |egg|"]
+  expect outline("In another bowl, [1 egg], a Nanother [1 egg] and another [egg]")
+    == ["|1| |egg|", "|1| |egg|", "|||egg|"]
+}
+
 test "an amount outside the brackets is noticed, and left alone" {
   expect outline("Add 2 cups [flour] and 3 [eggs] in 2 goes")
     == ["unmarked: 2 cups", "|||flour|", "unmarked: 3", "|||eggs|"]
@@ -71,7 +77,7 @@ test "a share that can't be worked out isn't taken for all of it" {
 
 const scraps: List<Text> = [
   "[", "]", "\{", "}", " ", " ", ",", "half", "the", "of", "1", "½", "/", "cup", "é", "°", "min",
-  "about", "a", "remaining", ".", "-", "fixed", "[2 ", "\{the ",
+  "another ", "about", "a", "remaining", ".", "-", "fixed", "[2 ", "\{the ",
 ]
 
 test "the pieces of any text join up to that text" (picks: List<u8>) {

@@ -1,9 +1,9 @@
 // Reads a whole recipe, a line at a time.
 import ../amounts/fraction { Fraction }
 import ../amounts/numerals { read_number }
-import ./mark { without_hedge }
 import ./pieces { Piece, read_pieces }
 import ./request { after_words, read_quantity }
+import ./sense { without_hedge }
 import ./settings
 
 // What the recipe makes as it's written, such as 4 servings or 24 cookies.

@@ -42,7 +42,7 @@ table NumberWord | words: Str                          | top: Int               
 const not_numbers =
   "a little,a few,a bit,a couple,a touch,a drizzle,half and half,half & half,five spice"
 
-const the_rest = "the rest of the,the rest of,rest of the,the remainder of the,the remaining,remaining,the other,the last of the,what remains of the,what's left of the,what’s left of the"
+pub const the_rest = "the rest of the,the rest of,rest of the,the remainder of the,the remaining,remaining,the other,the last of the,what remains of the,what's left of the,what’s left of the"
 
 // Reads a request from the front of `text`, and returns it with the name that follows.
 pub fn read_request(text: Str) -> (Request, Str) {
