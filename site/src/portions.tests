@@ -5,6 +5,7 @@ import ./reading { ingredients, open_with, steps, underlined }
 with test_tabs
 
 const melt = "Serves 4\nMelt [4 tbsp butter, divided]."
+const simmer = "Serves 4\nSimmer [3 cups tomatoes] down to \{2 cups of sauce}."
 
 fn problems(tab: BrowserTab) -> List<Text> { tab.texts(css(".problems button")) }
 
@@ -67,4 +68,36 @@ test "where nothing was set aside, “the remaining” amount adds up" {
     "Stir in [1 onion] and the remaining [3 tbsp butter].",
   ])
   expect ingredients(tab) == ["¼ cup butter", "1 onion"] and underlined(tab).is_empty()
+}
+
+test "a bracketed amount of the sauce takes just that much" {
+  (notes, spread, rest) =
+    each(("", "1 cup of the sauce", "3 cups"), (", fixed", "½ cup of the sauce fixed", "3½ cups"))
+  tab = open_with([
+    simmer,
+    "Spread [1/2 cup{notes}] of the \{sauce} in a dish.",
+    `Add [8 noodles] and the remaining {sauce}.`,
+  ])
+  expect steps(tab)[2] == "Add 8 noodles and the remaining sauce (1½ cups)."
+  expect underlined(tab).is_empty() and tab.texts(css(".share")) == ["¼ + ¾"]
+  tab.type("Yield", "8")
+  expect steps(tab)[1] == "Spread {spread} in a dish."
+  expect steps(tab)[2] == "Add 16 noodles and the remaining sauce ({rest})."
+}
+
+test "a bracketed amount that's more than the sauce is refused" {
+  tab = open_with([simmer, `Spread [5 cups] of the {sauce} in a dish.`])
+  expect refused(tab) == ["5 cups of the sauce"] and tab.count(css(".ribbon")) == 0
+  expect problems(tab) == [
+    "Step 1: No later step uses the sauce.",
+    "Step 2: This takes 2½ times the sauce, which is more than there is.",
+  ]
+}
+
+test "a bracketed amount of the butter takes just that much" {
+  tab = open_with([melt, "Use [1 tbsp] of the melted [butter].", "Add the remaining [butter]."])
+  expect steps(tab)[1] == "Use 1 tbsp of the melted butter." and underlined(tab).is_empty()
+  tab.click(css("#step-2 button"))
+  expect tab.texts(css(".uses p"))[1..]
+    == ["Step 2 takes ¼ of that (1 tbsp)", "Step 3 takes ¾ of that (3 tbsp)"]
 }
