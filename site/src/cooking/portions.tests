@@ -2,6 +2,7 @@
 // what's in each dish.
 import ../amounts/amount { Amount, Family }
 import ../amounts/fraction { Fraction, sum }
+import ../markup/mark { Kind }
 import ../markup/recipe { read_recipe }
 import ./kitchen { follow }
 import ./plan { Plan, Role }
@@ -25,23 +26,45 @@ type Act =
   | quarter
   | rest
 
-// Each act's wordings all mean the same. # stands for the amount, and ! for where "fixed" goes.
+// Each act's wordings all mean the same. # stands for the amount, ! for where "fixed" goes, and
+// < and > for brackets or braces.
 fn wordings(act: Act) -> List<Text> {
   match act {
-    :divide(_) => ["[# butter!, divided]"]
-    :plain(_) => ["[# butter!]", "[about # of Butter!]", "the [# butter!]"]
+    :divide(_) => ["<# butter!, divided>"]
+    :plain(_) => [
+      "<# butter!>",
+      "<about # of Butter!>",
+      "the <# butter!>",
+      "[#!] of <butter>",
+      "[#!] <butter>",
+    ]
     :extra(_) => [
-      "another [# butter!]", "[another # butter!]", "An extra [# butter!]", "[an extra # butter!]",
-      "(a further [# butter!])", "[A further # of butter!]", "another scant [# butter!]",
+      "another <# butter!>",
+      "<another # butter!>",
+      "An extra <# butter!>",
+      "<an extra # butter!>",
+      "(a further <# butter!>)",
+      "<A further # of butter!>",
+      "another scant <# butter!>",
+      "another [#!] of <butter>",
     ]
     :remaining(_) => [
-      "the remaining [# butter!]",
-      "remaining [# of butter!]",
-      "the other [# butter!]",
+      "the remaining <# butter!>",
+      "remaining <# of butter!>",
+      "the other <# butter!>",
     ]
-    :part(_) => ["[# of the butter!]", "[the remaining # butter!]", "another [# of the butter!]"]
-    :quarter => ["a quarter of the [butter]", "[1/4 of the butter]"]
-    :rest => ["the remaining [butter]", "[the rest of the butter]"]
+    :part(_) => [
+      "<# of the butter!>",
+      "<the remaining # butter!>",
+      "another <# of the butter!>",
+      "[#!] of the <butter>",
+      "[about #!] of <the butter>",
+      "[#] of the melted <butter!>",
+      "[#!] of the remaining <butter>",
+      "the remaining [#!] of the <butter>",
+    ]
+    :quarter => ["a quarter of the <butter>", "<1/4 of the butter>", "[1/4] of the <butter>"]
+    :rest => ["the remaining <butter>", "<the rest of the butter>"]
   }
 }
 
@@ -52,9 +75,9 @@ fn Act.measure(self) -> Measure? {
   }
 }
 
-fn write(act: Act, pick: u8) -> Text {
+fn write(act: Act, pick: u8, kind: Kind = :ingredient) -> Text {
   choices = wordings(act)
-  words = choices[pick % choices.size]
+  words = choices[pick % choices.size].replace("<", kind.opener).replace(">", kind.closer)
   measure = act.measure() else return words
   words
     .replace("#", "{measure.count} {measure.unit.words}")
@@ -74,6 +97,11 @@ data Cook {
 fn Cook.amount(self, measure: Measure) -> Amount {
   size = Fraction(measure.count * if measure.is_fixed { 4 } else { @servings }, 4)
   Amount { size, family: measure.unit.family }
+}
+
+fn Cook.follow(edit self, act: Act) {
+  role = @act(act)
+  @roles.push(role)
 }
 
 fn Cook.act(edit self, act: Act) -> Role {
@@ -141,8 +169,7 @@ fn expect_ingredient_counted(acts: [(Act, u8)], servings: Servings) {
   var cook = Cook { servings }, text = "Start with [salt]. "
   for (act, pick) in acts {
     text.add("Use {write(act, pick)}.\n")
-    role = cook.act(act)
-    cook.roles.push(role)
+    cook.follow(act)
   }
 
   cook.expect_same(follow(read_recipe(text), Fraction(servings, 4)))
@@ -158,6 +185,23 @@ test "an ingredient is counted as a cook would count it" (
 test "so is one that the first step sets aside" (acts: List<(Act, u8)>, servings: Servings) {
   first: List<(Act, u8)> = [(:divide(Measure { count: 4, unit: :spoons, is_fixed: false }), 0)]
   expect_ingredient_counted(first + acts, servings)
+}
+
+test "so is a mixture, of which every amount is a part" (
+  made: Measure,
+  acts: List<(Act, u8)>,
+  servings: Servings,
+) {
+  var cook = Cook { servings }
+  var text = "Churn [cream] to {write(:plain(made), 0, kind: :mixture)}.\n"
+  cook.follow(:divide(made))
+  cook.bought.clear()  // A mixture is made, and never listed.
+  for (act, pick) in acts {
+    text.add("Use {write(act, pick, kind: :mixture)}.\n")
+    cook.follow(if act.measure() is some(measure) { :part(measure) } else { act })
+  }
+
+  cook.expect_same(follow(read_recipe(text), Fraction(servings, 4)))
 }
 
 test "butter that's measured out once is listed once, and the steps never get more than that" (
