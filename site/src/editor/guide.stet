@@ -58,6 +58,9 @@ view Guide(on.close) {
         "You can say how much it makes."
       </Example>
       <Example text="\{1 cup of the sauce}">"Then a step can take it by measure."</Example>
+      <Example text="[1/2 cup] of the \{sauce}">
+        "The amount can have its own brackets, also in “[2 tbsp] of the [butter]”."
+      </Example>
       <Example text="a third of the \{sauce}">"This is a third of all that was made."</Example>
       <Example text="half the remaining \{sauce}">"This is half of what’s left."</Example>
       <Example text="Chill the \{dough}">

@@ -23,7 +23,11 @@ test "the guide's examples, written out in order, do what it says" {
   ]
   tab.click("6 cups sauce")
   expect tab.texts(css(".uses p")) == [
-    "Step 10 makes 6 cups", "Step 11 takes ⅓ of that (2 cups)", "Step 12 takes ⅓ of that (2 cups)",
-    "Step 13 takes ⅙ of that (1 cup)", "Step 15 takes ⅙ of that (1 cup)",
+    "Step 10 makes 6 cups",
+    "Step 11 takes ⅓ of that (2 cups)",
+    "Step 12 takes ⅙ of that (1 cup)",
+    "Step 13 takes ⅓ of that (2 cups)",
+    "Step 14 takes 1/12 of that (½ cup)",
+    "Step 16 takes 1/12 of that (½ cup)",
   ]
 }

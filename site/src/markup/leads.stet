@@ -1,12 +1,14 @@
 // The words that lead into a mark from outside it, as in "half the [butter]".
+import ../amounts/amount { Amount }
 import ./mark { Mark, read_mark, starts_word }
-import ./request { after_words, read_request }
+import ./request { after_of, after_words, read_quantity, read_request, the_rest }
 import ./sense { sense_before }
 
 // No lead, such as "three quarters of what remains of the melted", is longer.
 const longest_lead = 56
 
 const states: List<Text> = ["warm", "hot", "cold", "cool", "soft", "fresh", "beaten"]
+const punctuation = ascii_set(".,;:!?()")
 const vague_words: List<Text> = ["some", "most", "part", "little", "bit", "more", "few", "any"]
 const vague_endings: List<Text> = ["%", "ths", "thirds", "tenth", "ful", "fuls"]
 
@@ -44,8 +46,50 @@ fn is_lead(words: Str, plain: Mark) -> Bool {
 // The size of "melted " in "half the melted ", or 0 if the prose doesn't end with such a word.
 fn adjective_size(prose: Str) -> Int {
   word = prose.words().list().last() else return 0
-  is_adjective = word.ends_with("ed") or states.has(word)
-  if is_adjective and prose.ends_with("{word} ") { word.size + 1 } else { 0 }
+  if is_adjective(word) and prose.ends_with("{word} ") { word.size + 1 } else { 0 }
+}
+
+fn is_adjective(word: Str) -> Bool { word.ends_with("ed") or states.has(word) }
+
+// Makes one mark of the two in "[1/2 cup] of the {sauce}", if the first is the second's amount.
+pub fn join(measure: Mark, prose: Str, named: Mark) -> Mark? {
+  if measure.kind != :ingredient or measure.request is not :measured(_) { return none }
+  if not named.figure.is_empty() { return none }
+
+  // By itself, [2 cloves] was read as a name. With more words to come, the cloves are a unit.
+  words = "{measure.figure}{measure.link}{measure.name}"
+  between = "{prose}{named.lead}{named.link}".replace("\u{a0}", " ")
+  phrase = "{words}{between}"
+  (quantity, link) = try read_quantity(phrase)
+  figure = phrase[..phrase.size - link.size]
+  tail = try words.strip_prefix(figure)
+  if not after_of(tail).is_empty() or not is_link(quantity, "{tail.replace(".", "")}{between}") {
+    return none
+  }
+
+  Mark {
+    ..named,
+    request: read_request("{phrase}{named.name}").0,
+    sense: measure.sense,
+    lead: measure.lead,
+    figure,
+    link,
+    notes: "{measure.notes}{named.notes}",
+    is_fixed: measure.is_fixed or named.is_fixed,
+    is_divided: measure.is_divided or named.is_divided,
+  }
+}
+
+// Whether the text ties an amount to the name that comes next, as " of the hot tomato " does.
+fn is_link(quantity: Amount, text: Str) -> Bool {
+  // "[4] [cheese] sandwiches" doesn't count cheeses.
+  rest = after_words(text.trim(), "of") else return text == " " and quantity.family != :count("")
+  described = after_words(rest, the_rest)
+    else after_words(rest, "the")
+    else return (after_words(rest, "this,that,your") else rest).words().list().all(is_adjective)
+
+  adjectives = if described.cut_last(' ') is (earlier, some(_)) { earlier } else { "" }
+  described.bytes.find_in(punctuation) is none and adjectives.words().list().all(is_adjective)
 }
 
 // Whether the prose asks for a part that can't be worked out, as in "some of the {sauce}".

@@ -28,18 +28,26 @@ pub fn read_pieces(text: Str, offset: Int) -> List<Piece> {
       continue
     }
 
-    pieces.push(Piece {
-      start: offset + prose_start,
-      source: text[prose_start..start],
-      meaning: :prose,
-    })
+    prose = Piece { start: offset + prose_start, source: text[prose_start..start], meaning: :prose }
+    piece = Piece { start: offset + start, source: text[start..end], meaning }
+    if pieces.last() is some(last) and as_one_mark(last, prose, piece) is some(whole) {
+      pieces[pieces.size - 1] = whole
+    } else {
+      pieces.append([prose, piece])
+    }
 
-    pieces.push(Piece { start: offset + start, source: text[start..end], meaning })
     (prose_start, at) = (end, end)
   }
 
   pieces.push(Piece { start: offset + prose_start, source: text[prose_start..], meaning: :prose })
   pieces.filter(piece => not piece.source.is_empty())
+}
+
+fn as_one_mark(first: Piece, prose: Piece, second: Piece) -> Piece? {
+  :mark(measure) = first.meaning else return none
+  :mark(named) = second.meaning else return none
+  meaning = Meaning.mark(try leads.join(measure, prose.source, named))
+  Piece { start: first.start, source: "{first.source}{prose.source}{second.source}", meaning }
 }
 
 // If something other than prose is at `at`, returns its start, its end and its meaning.

@@ -34,6 +34,28 @@ test "“another” belongs to a mark only as a whole word, just before an amoun
     == ["|1| |egg|", "|1| |egg|", "|||egg|"]
 }
 
+test "an amount in brackets of its own joins the name that it measures" {
+  expect outline(`[1/2 cup] of the hot tomato {sauce}`) == ["|1/2 cup| of the hot tomato |sauce|"]
+  expect outline(`[1 cup of] this {sauce}`) == ["|1 cup| of this |sauce|"]
+  expect outline("[2 cloves, minced] of the [garlic]") == ["|2 cloves| of the |garlic| (minced)"]
+  expect outline("[about 2 tbsp.] of cold [butter]") == ["about |2 tbsp|. of cold |butter|"]
+}
+
+test "an amount of something else stays apart from the next name" {
+  text = each(
+    `[1 cup] of water to the {sauce}`,
+    `[1 cup] of the water to the {sauce}`,
+    `[1 cup] of the water, {sauce}`,
+    `[1 cup] of this with {sauce}`,
+    `[1 cup]. {Sauce}`,
+    `[1 cup of linseed] {paste}`,
+    `[2 yolks] of the [eggs]`,
+    `[4] [cheese] sandwiches`,
+    `[1 cup] of [2 eggs]`,
+  )
+  expect outline(text).size == 2
+}
+
 test "an amount outside the brackets is noticed, and left alone" {
   expect outline("Add 2 cups [flour] and 3 [eggs] in 2 goes")
     == ["unmarked: 2 cups", "|||flour|", "unmarked: 3", "|||eggs|"]
@@ -77,7 +99,7 @@ test "a share that can't be worked out isn't taken for all of it" {
 
 const scraps: List<Text> = [
   "[", "]", "\{", "}", " ", " ", ",", "half", "the", "of", "1", "½", "/", "cup", "é", "°", "min",
-  "another ", "about", "a", "remaining", ".", "-", "fixed", "[2 ", "\{the ",
+  "another ", "[1 cup] of ", "[jam]", "about", "a", "remaining", ".", "-", "fixed", "[2 ", "\{the ",
 ]
 
 test "the pieces of any text join up to that text" (picks: List<u8>) {

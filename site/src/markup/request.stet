@@ -114,7 +114,7 @@ fn read_words(text: Str) -> (Amount, Str)? {
 }
 
 // Skips what joins an amount to its name, as in "2 tbsp. of oil".
-fn after_of(text: Str) -> Str {
+pub fn after_of(text: Str) -> Str {
   rest = (text.strip_prefix(".") else text).trim_start()
   after_words(rest, "of") else rest
 }
