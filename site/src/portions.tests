@@ -101,3 +101,34 @@ test "a bracketed amount of the butter takes just that much" {
   expect tab.texts(css(".uses p"))[1..]
     == ["Step 2 takes ¼ of that (1 tbsp)", "Step 3 takes ¾ of that (3 tbsp)"]
 }
+
+test "all but half a cup leaves half a cup" {
+  (words, shown) = each(
+    (`all but {1/2 cup of the sauce}`, "all but 1 cup of the sauce"),
+    (`{all but 1/2 cup of the sauce}`, "all but 1 cup of the sauce"),
+    (`all but [1/2 cup] of the {sauce}`, "all but 1 cup of the sauce"),
+    (`{all but 1/4 of the sauce}`, "all but ¼ of the sauce (3 cups)"),
+  )
+  tab = open_with([simmer, "Toss [8 noodles] with {words}.", `Top with the remaining {sauce}.`])
+  expect steps(tab)[2] == "Top with the remaining sauce (½ cup)." and underlined(tab).is_empty()
+  expect tab.texts(css(".share")) == ["¾ + ¼"]
+  tab.type("Yield", "8")
+  expect steps(tab)[1] == "Toss 16 noodles with {shown}."
+  tab.click("4 cups sauce")
+  expect tab.texts(css(".uses p"))[1..]
+    == ["Step 2 takes ¾ of that (3 cups)", "Step 3 takes ¼ of that (1 cup)"]
+}
+
+test "all but a quarter leaves too little for half" {
+  tab = open_with([
+    simmer,
+    `Toss [8 noodles] with all but a quarter of the {sauce}.`,
+    `Top with half the {sauce}.`,
+  ])
+  expect steps(tab)[1] == "Toss 8 noodles with all but a quarter of the sauce (1½ cups)."
+  expect refused(tab) == ["half the sauce"]
+  expect problems(tab) == [
+    "Step 1: ¼ of the sauce is never used.",
+    "Step 3: This takes ½ of the sauce, but only ¼ remains.",
+  ]
+}
