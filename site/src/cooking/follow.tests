@@ -15,6 +15,8 @@ table Lead      | words: Str {
   half          | "half the "
   rest          | "the remaining "
   third_of_rest | "a third of the remaining "
+  all_but       | "all but a third of the "
+  measure       | "[1/4 cup] of the "
   into          | "into the "
   chill         | "chill the "
 }

@@ -25,6 +25,10 @@ type Act =
   | part(Measure)
   | quarter
   | rest
+  | all_but(Measure)
+  | all_but_unmarked(Measure)
+  | all_but_quarter
+  | all_but_third_of_rest
 
 // Each act's wordings all mean the same. # stands for the amount, ! for where "fixed" goes, and
 // < and > for brackets or braces.
@@ -65,15 +69,46 @@ fn wordings(act: Act) -> List<Text> {
     ]
     :quarter => ["a quarter of the <butter>", "<1/4 of the butter>", "[1/4] of the <butter>"]
     :rest => ["the remaining <butter>", "<the rest of the butter>"]
+    :all_but(_) => [
+      "all but <# of the butter!>",
+      "<all but # of the butter!>",
+      "All but <# butter!>",
+      "<All but # butter!>",
+      "all but [#!] of the <butter>",
+      "[all but #!] of the <butter>",
+      "all but about <# of the butter!>",
+      "<all but about # of the remaining butter!>",
+      "all but the last [#!] of the melted <butter>",
+      "all but the remaining <# butter!>",
+    ]
+    :all_but_unmarked(_) => [
+      "all but # of the <butter>",
+      "all but about # of <the remaining butter>",
+    ]
+    :all_but_quarter => [
+      "all but a quarter of the <butter>",
+      "all but <a quarter of the butter>",
+      "<all but 1/4 of the butter>",
+      "all but [1/4] of the <butter>",
+      "all but about 1/4 of the melted <butter>",
+      "all but one quarter of <the butter>",
+    ]
+    :all_but_third_of_rest => [
+      "all but a third of the remaining <butter>",
+      "<all but 1/3 of the rest of the butter>",
+    ]
   }
 }
 
 fn Act.measure(self) -> Measure? {
   match self {
-    :divide(it) | :plain(it) | :extra(it) | :remaining(it) | :part(it) => it
+    :divide(it) | :plain(it) | :extra(it) | :remaining(it) | :part(it) | :all_but(it) => it
+    :all_but_unmarked(it) => Measure { ..it, is_fixed: true }
     else => none
   }
 }
+
+fn Act.leaves_measure(self) -> Bool { self is :all_but(_) | :all_but_unmarked(_) }
 
 fn write(act: Act, pick: u8, kind: Kind = :ingredient) -> Text {
   choices = wordings(act)
@@ -108,7 +143,13 @@ fn Cook.act(edit self, act: Act) -> Role {
   if act.measure() is some(measure) { return @act_by_measure(act, @amount(measure)) }
   dish = @dishes.last() else return :refused
   quarter = dish.whole.size.times(Fraction(1, 4))
-  @spoon_out(@dishes.size - 1, if act == :rest { dish.left } else { quarter })
+  (last, left) = (@dishes.size - 1, dish.left)
+  match act {
+    :quarter => @spoon_out(last, quarter)
+    :all_but_quarter => @spoon_down_to(last, quarter)
+    :all_but_third_of_rest => @spoon_down_to(last, left.times(Fraction(1, 3)))
+    else => @spoon_out(last, left)
+  }
 }
 
 fn Cook.act_by_measure(edit self, act: Act, amount: Amount) -> Role {
@@ -129,7 +170,16 @@ fn Cook.act_by_measure(edit self, act: Act, amount: Amount) -> Role {
   }
 
   index = open else return :refused
-  @spoon_out(index, amount.size)
+  if act.leaves_measure() {
+    @spoon_down_to(index, amount.size)
+  } else {
+    @spoon_out(index, amount.size)
+  }
+}
+
+fn Cook.spoon_down_to(edit self, index: Int, size: Fraction) -> Role {
+  above = @dishes[index].left.minus(size) else return :refused
+  @spoon_out(index, above)
 }
 
 fn Cook.spoon_out(edit self, index: Int, size: Fraction) -> Role {
@@ -152,7 +202,7 @@ fn Cook.expect_same(self, plan: Plan) {
     is_left_over = @dishes.any(it => it.step == index + 1 and not it.left.is_zero())
     problems = plan.problems.filter(it => it.step == index + 1)
     expect problems.any(it => it.is_error()) == (role == :refused)
-    expect problems.any(it => not it.is_error()) == is_left_over
+    expect problems.any(it => it.trouble is :unused(_)) == is_left_over
   }
 
   for index, dish in @dishes {
@@ -179,7 +229,10 @@ test "an ingredient is counted as a cook would count it" (
   acts: List<(Act, u8)>,
   servings: Servings,
 ) {
-  expect_ingredient_counted(acts, servings)
+  // Until some is set aside, the wordings of "all but" differ, as kitchen.tests shows.
+  start = acts.find_where(((act, _)) => act is :divide(_)) else acts.size
+  marked = acts[..start].filter(((act, _)) => not act.leaves_measure())
+  expect_ingredient_counted(marked + acts[start..], servings)
 }
 
 test "so is one that the first step sets aside" (acts: List<(Act, u8)>, servings: Servings) {
@@ -198,7 +251,9 @@ test "so is a mixture, of which every amount is a part" (
   cook.bought.clear()  // A mixture is made, and never listed.
   for (act, pick) in acts {
     text.add("Use {write(act, pick, kind: :mixture)}.\n")
-    cook.follow(if act.measure() is some(measure) { :part(measure) } else { act })
+    cook.follow(
+      if act.measure() is some(measure) and not act.leaves_measure() { :part(measure) } else { act }
+    )
   }
 
   cook.expect_same(follow(read_recipe(text), Fraction(servings, 4)))
