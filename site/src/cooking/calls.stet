@@ -58,7 +58,15 @@ pub fn markup_problems(step: Step) -> List<Problem> {
 }
 
 // Whether it names something without saying how much.
-pub fn Call.is_bare(self) -> Bool { @mark.request is :mentioned | :unmeasured }
+pub fn Call.is_bare(self) -> Bool { @mark.request.is_bare() and not @is_all_but() }
+
+// Whether it says how much to leave, and not how much to take.
+pub fn Call.is_all_but(self) -> Bool { @mark.sense is :all_but | :all_but_unmarked(_) }
+
+// The amount to take from a supply, or to leave in it.
+pub fn Call.measure(self) -> Amount? {
+  if @mark.sense is :all_but_unmarked(kept) { kept } else { @amount }
+}
 
 pub fn Call.use(self) -> Use {
   name = if @amount is some(scaled) { scaled_name(@mark, scaled) } else { @mark.name }

@@ -44,5 +44,5 @@ pub fn tended(called: [Call]) -> Call? {
 pub fn prepares_to_share(called: [Call], so_far: Plan) -> Bool {
   [only] = called else return false
   next = only.next_mark else return false
-  next.request is :portion(_) and not so_far.has_left(only.subject, next.amount())
+  next.is_part() and not so_far.has_left(only.subject, next.amount())
 }

@@ -83,7 +83,7 @@ fn Kitchen.follow_call(edit self, call: Call, is_shared: Bool) -> Role fails Tro
   if call.is_bare() and is_repeat { return :mentions }
 
   if @namings.any(naming => naming.subject == call.subject) { @name_the_bowl() }
-  if @plan.supply_for(call.subject, call.amount) is some(supply) { return @draw(call, supply) }
+  if @plan.supply_for(call.subject, call.measure()) is some(supply) { return @draw(call, supply) }
   if call.mark.kind == :ingredient { return @recall(call) }
   if call.mark.request is :portion(_) { fail Trouble.not_made }
   @namings.push(call)
@@ -93,11 +93,14 @@ fn Kitchen.follow_call(edit self, call: Call, is_shared: Bool) -> Role fails Tro
 // Whether the call adds to the list, and takes nothing from what an earlier one set aside.
 fn Kitchen.is_new_use(self, call: Call) -> Bool {
   if call.mark.kind == :mixture or call.mark.request is :mentioned | :portion(_) { return false }
-  if call.amount is none or call.mark.is_divided { return true }
+  if call.measure() is none or call.mark.is_divided { return true }
   match call.mark.sense {
     :extra => true
     :plain => not @plan.has_left(call.subject, call.amount)
     :remaining => not @plan.supplies.any(supply => supply.suits(call.subject, call.amount))
+    // In "pour off all but [2 tbsp fat]", no step has measured the fat.
+    :all_but | :all_but_unmarked(_) =>
+      not @plan.events.any(event => event.subject.key == call.subject.key)
   }
 }
 
@@ -118,7 +121,7 @@ fn Kitchen.recall(edit self, call: Call) -> Role fails Trouble {
     fail Trouble.needs_braces
   }
 
-  if call.mark.request is :portion(_) { fail Trouble.not_divided }
+  if call.mark.is_part() { fail Trouble.not_divided }
   if is_known { @point_at(call) } else { @bring_in(call) }
 }
 
@@ -139,19 +142,28 @@ fn Kitchen.draw(edit self, call: Call, index: Int) -> Role fails Trouble {
   }
 
   edit supply = @plan.supplies[index]
-  share = share_wanted(call, supply)
-  if share.is_zero() or not supply.stock.draw(share) {
-    fail Trouble.overdrawn(share, supply.stock.left)
-  }
-
+  share = take_share(call, edit supply)
   (from, amount) = (supply.bowl, supply.amount_of(share))
   to = @bowl_in_hand(call)
   @plan.pours.push(Pour { from, to, share, supply: index })
   :takes(share, amount)
 }
 
-fn share_wanted(call: Call, supply: Supply) -> Fraction fails Trouble {
-  if call.amount is some(wanted) {
+fn take_share(call: Call, edit supply: Supply) -> Fraction fails Trouble {
+  share = share_named(call, supply)
+  if call.is_all_but() {
+    return supply.stock.draw_all_but(share) else fail Trouble.nothing_over(share, supply.stock.left)
+  }
+
+  if share.is_zero() or not supply.stock.draw(share) {
+    fail Trouble.overdrawn(share, supply.stock.left)
+  }
+
+  share
+}
+
+fn share_named(call: Call, supply: Supply) -> Fraction fails Trouble {
+  if call.measure() is some(wanted) {
     whole = supply.size else fail Trouble.size_unknown
     if whole.family != wanted.family { fail Trouble.other_units }
     return wanted.size.over(whole.size) else panic("no amount is zero")

@@ -168,3 +168,40 @@ test "a mixture that has all gone in can be pointed at, but not poured again" {
   expect messages(plan_of([make_sauce, spread, spread]))
     == ["3: This takes more of the sauce, but none remains."]
 }
+
+test "“all but” is refused unless more than that is left" {
+  (first, second, message) = each(
+    ("1 cup", "2 cups", "This leaves all that remains of the sauce, so there’s none to take."),
+    ("2 cups", "2 cups", "This leaves ⅔ of the sauce, but only ⅓ remains."),
+    ("3 cups", "half", "This takes more of the sauce, but none remains."),
+  )
+  plan = plan_of([make_sauce, "\{{first} of the sauce}", "all but \{{second} of the sauce}"])
+  expect messages(plan).last() == "3: {message}" and plan.pours.size == 1
+}
+
+test "“all but” an unmarked amount leaves the same at any yield, and keeps its warning" {
+  plan = plan_of([make_sauce, `Use all but 1 cup of the {sauce}.`, `{sauce}`], 2)
+  expect pours(plan) == ["0>1 ⅚", "0>1 ⅙"]
+  expect plan.problems.map(problem => problem.trouble) == [Trouble.unmarked_amount]
+  expect pours(plan_of(["[4 eggs, divided]", "Beat all but one of {each("the", "your")} [eggs]."]))
+    == ["0>1 ¾"]
+}
+
+test "“all but” shares an ingredient that's prepared alone, and no other that isn't divided" {
+  most = "Use all but [1 tbsp butter]."
+  expect pours(plan_of(["Melt [4 tbsp butter].", most, "[1 tbsp butter]"])) == ["0>1 ¾", "0>1 ¼"]
+
+  plan = plan_of(["Fry [1 egg] in [4 tbsp butter].", most])
+  expect list(plan) == ["egg: 1", "butter: ¼ cup"]
+  expect plan.problems.map(problem => problem.trouble) == [Trouble.not_divided]
+}
+
+test "“all but” is only prose where there's nothing to count from" {
+  plan = plan_of([
+    "Fry [bacon] in [1 cup oil].",
+    "Pour off all but [2 tbsp fat], and add all but the [dill].",
+    "Pour off all but a tablespoon of the [oil].",
+  ])
+  expect list(plan) == ["bacon: ", "oil: 1 cup", "fat: 2 tbsp", "dill: "]
+  expect plan.problems.is_empty()
+}

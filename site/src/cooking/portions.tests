@@ -74,6 +74,7 @@ fn wordings(act: Act) -> List<Text> {
       "<all but # of the butter!>",
       "All but <# butter!>",
       "<All but # butter!>",
+      "<all but the last # of the butter!>",
       "all but [#!] of the <butter>",
       "[all but #!] of the <butter>",
       "all but about <# of the butter!>",
@@ -83,6 +84,7 @@ fn wordings(act: Act) -> List<Text> {
     ]
     :all_but_unmarked(_) => [
       "all but # of the <butter>",
+      "all but the last # of <butter>",
       "all but about # of <the remaining butter>",
     ]
     :all_but_quarter => [

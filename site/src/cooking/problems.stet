@@ -6,6 +6,7 @@ import ../markup/mark { Slip }
 pub type Trouble =
   | slip(Slip)
   | overdrawn(wanted: Fraction, left: Fraction)
+  | nothing_over(kept: Fraction, left: Fraction)
   | not_made
   | not_divided
   | needs_braces
@@ -27,8 +28,12 @@ pub fn Problem.is_error(self) -> Bool {
 pub fn Problem.message(self) -> Text {
   match @trouble {
     :slip(slip) => explain(slip)
-    :overdrawn(_, left) if left.is_zero() => "This takes more of the {@name}, but none remains."
+    :overdrawn(_, left) | :nothing_over(_, left) if left.is_zero() =>
+      "This takes more of the {@name}, but none remains."
     :overdrawn(wanted, left) => "This takes {share_of(wanted)} the {@name}, {shortfall(left)}."
+    :nothing_over(kept, left) if kept == left =>
+      "This leaves all that remains of the {@name}, so there’s none to take."
+    :nothing_over(kept, left) => "This leaves {share_of(kept)} the {@name}, {shortfall(left)}."
     :not_made => "No earlier step makes the {@name}."
     :not_divided => "No earlier step sets the {@name} aside. Add “, divided” where it’s measured."
     :needs_braces => "That’s a mixture, so write it in braces: \{{@name}}."

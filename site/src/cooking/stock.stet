@@ -17,6 +17,9 @@ pub fn Stock.new() -> Stock {
 pub fn Stock.draw(edit self, share: Fraction) -> Bool {
   claim result == exact.at_most(share.value(), (old @left).value())
   claim if result { @taken == old @taken + [share] } else { identical(self, old self) }
+  claim if result {
+    exact.equal(exact.plus(@left.value(), share.value()), (old @left).value())
+  }
 
   rest = @left.minus(share) else return false
   proof moving_keeps_the_whole(exact_sum(@taken), @left.value(), share.value(), rest.value())
@@ -24,6 +27,31 @@ pub fn Stock.draw(edit self, share: Fraction) -> Bool {
   @left = rest
   proof part_is_at_most_whole(exact_sum(@taken), @left.value())
   true
+}
+
+// Leaves just `kept`, and returns what it took. It takes nothing if no more than that remains.
+pub fn Stock.draw_all_but(edit self, kept: Fraction) -> Fraction? {
+  claim (result is none) == exact.at_most((old @left).value(), kept.value())
+  claim if result is some(share) {
+    @taken == old @taken + [share] and exact.equal(@left.value(), kept.value())
+  } else {
+    identical(self, old self)
+  }
+
+  spec before = @left.value()
+  share = try @left.minus(kept)
+  if share.is_zero() or not @draw(share) { return none }
+  proof only_one_rest(before, share.value(), @left.value(), kept.value())
+  share
+}
+
+proof fn only_one_rest(whole: Ratio, share: Ratio, rest: Ratio, kept: Ratio) {
+  require whole.bottom > 0, share.bottom > 0
+  require exact.equal(exact.plus(rest, share), whole), exact.equal(exact.plus(share, kept), whole)
+  claim exact.equal(rest, kept)
+
+  exact.equal_is_transitive(exact.plus(rest, share), whole, exact.plus(share, kept))
+  prove share.bottom * share.bottom * (rest.top * kept.bottom - kept.top * rest.bottom) == 0
 }
 
 proof fn moving_keeps_the_whole(taken: Ratio, left: Ratio, share: Ratio, rest: Ratio) {

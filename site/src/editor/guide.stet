@@ -62,6 +62,9 @@ view Guide(on.close) {
         "The amount can have its own brackets, also in “[2 tbsp] of the [butter]”."
       </Example>
       <Example text="a third of the \{sauce}">"This is a third of all that was made."</Example>
+      <Example text="all but \{1/4 cup of the sauce}">
+        "This leaves just that much, and takes the rest. So does “all but a quarter of the \{sauce}”, or of a divided ingredient."
+      </Example>
       <Example text="half the remaining \{sauce}">"This is half of what’s left."</Example>
       <Example text="Chill the \{dough}">
         "Chilling it, resting it or stirring things into it leaves it for later steps."

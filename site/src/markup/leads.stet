@@ -2,7 +2,7 @@
 import ../amounts/amount { Amount }
 import ./mark { Mark, read_mark, starts_word }
 import ./request { after_of, after_words, read_quantity, read_request, the_rest }
-import ./sense { sense_before }
+import ./sense { after_all_but, sense_before }
 
 // No lead, such as "three quarters of what remains of the melted", is longer.
 const longest_lead = 56
@@ -78,6 +78,20 @@ pub fn join(measure: Mark, prose: Str, named: Mark) -> Mark? {
     is_fixed: measure.is_fixed or named.is_fixed,
     is_divided: measure.is_divided or named.is_divided,
   }
+}
+
+// The amount in "all but 1 cup of the {sauce}", given all of the step that's before the mark.
+pub fn unmarked_all_but(before: Str, named: Mark) -> Amount? {
+  if not named.figure.is_empty() { return none }
+  for start in reverse max(0, before.size - longest_lead)..before.size {
+    if not starts_word(before, start) { continue }
+    rest = after_all_but(before[start..]) else continue
+    phrase = "{rest}{named.lead}{named.link}"
+    (quantity, link) = try read_quantity(phrase)
+    return if is_link(quantity, link.replace(". of ", " of ")) { quantity } else { none }
+  }
+
+  none
 }
 
 // Whether the text ties an amount to the name that comes next, as " of the hot tomato " does.

@@ -77,6 +77,9 @@ pub fn Mark.amount(self) -> Amount? {
   }
 }
 
+// Whether it asks for a part of something, which an earlier step has to set aside.
+pub fn Mark.is_part(self) -> Bool { @request is :portion(_) or @sense == :all_but }
+
 pub fn Mark.words(self) -> Text { "{@lead}{@figure}{@link}{@name}{@notes}" }
 
 // A number that's left in the name wouldn't be scaled, so it's refused and not shown wrongly.

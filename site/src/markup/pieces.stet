@@ -86,6 +86,10 @@ fn read_bracketed(text: Str, prose_start: Int, at: Int, kind: Kind) -> (Int, Int
   (lead_size, led) = leads.take_in(found, text[prose_start..at], inside)
   start = at - lead_size
   if leads.is_vague(led, text[prose_start..start]) { return (start, end, :slip(:vague_share)) }
+  if leads.unmarked_all_but(text[..start], led) is some(kept) {
+    return (start, end, :mark(Mark { ..led, sense: :all_but_unmarked(kept) }))
+  }
+
   (sense_size, sensed) = leads.take_in_sense(led, text[prose_start..start])
   (start - sense_size, end, :mark(sensed))
 }

@@ -98,8 +98,35 @@ test "a share that can't be worked out isn't taken for all of it" {
 }
 
 const scraps: List<Text> = [
-  "[", "]", "\{", "}", " ", " ", ",", "half", "the", "of", "1", "½", "/", "cup", "é", "°", "min",
-  "another ", "[1 cup] of ", "[jam]", "about", "a", "remaining", ".", "-", "fixed", "[2 ", "\{the ",
+  "[",
+  "]",
+  "\{",
+  "}",
+  " ",
+  " ",
+  ",",
+  "half",
+  "the",
+  "of",
+  "1",
+  "½",
+  "/",
+  "cup",
+  "é",
+  "°",
+  "min",
+  "another ",
+  "all but ",
+  "[1 cup] of ",
+  "[jam]",
+  "about",
+  "a",
+  "remaining",
+  ".",
+  "-",
+  "fixed",
+  "[2 ",
+  "\{the ",
 ]
 
 test "the pieces of any text join up to that text" (picks: List<u8>) {

@@ -9,6 +9,9 @@ pub type Request =
   | mentioned         // the sauce
   | portion(Portion)
 
+// Whether it names something without saying how much.
+pub fn Request.is_bare(self) -> Bool { self is :mentioned | :unmeasured }
+
 // A part of something that an earlier step has set aside.
 pub type Portion =
   | share(Fraction)          // half the sauce

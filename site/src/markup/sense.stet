@@ -1,11 +1,17 @@
 // The words that say how an amount is meant, as in "another [1 tbsp butter]".
-import ./request { Request, after_words, the_rest }
+import ../amounts/amount { Amount }
+import ../amounts/numerals { read_number }
+import ./request { Request, after_words, read_request, the_rest }
 
 pub type Sense =
   | plain
-  | extra      // another 1 tbsp butter
-  | remaining  // the remaining 3 tbsp butter
+  | extra                     // another 1 tbsp butter
+  | remaining                 // the remaining 3 tbsp butter
+  | all_but                   // all but a quarter of the sauce
+  | all_but_unmarked(Amount)  // all but 1 cup of the {sauce}, where the cup doesn't scale
 
+const all_but = "all but"
+const articles = "{the_rest},the last,the,a"
 const extras = "another,an extra,a further"
 const hedges = "about,around,roughly,approximately,a scant,scant,a generous,a heaping,heaping"
 
@@ -14,16 +20,35 @@ pub fn without_hedge(text: Str) -> Str {
   after_words(text, extras) else after_words(text, hedges) else text
 }
 
+// What follows "all but", "all but about" or the "all but the last" before a figure.
+pub fn after_all_but(text: Str) -> Str? {
+  rest = without_hedge(try after_words(text, all_but))
+  if after_words(rest, articles) is some(figure) and read_number(figure) is not none {
+    return figure
+  }
+
+  rest
+}
+
 // Reads the sense at the front of a mark, and returns it with the words that follow.
 pub fn read_sense(phrase: Str) -> (Sense, Str) {
+  // "[all but the crusts]" gives no amount to leave, and stays a name.
+  if after_all_but(phrase) is some(rest) and not read_request(rest).0.is_bare() {
+    return (Sense.all_but, rest)
+  }
+
   if after_words(phrase, extras) is some(rest) { return (Sense.extra, rest) }
   (Sense.plain, without_hedge(phrase))
 }
 
 // The sense that the end of `prose` gives to the request after it, and where its words start.
 pub fn sense_before(prose: Str, asks: Request) -> (Sense, Int)? {
-  if asks is not :measured(_) { return none }
+  if asks.is_bare() { return none }
   unhedged = before_words(prose, hedges) else prose
+  before_article = before_words(unhedged, articles) else unhedged
+  if before_words(before_article, all_but) is some(earlier) { return (Sense.all_but, earlier.size) }
+
+  if asks is not :measured(_) { return none }
   if before_words(unhedged, extras) is some(earlier) { return (Sense.extra, earlier.size) }
   (Sense.remaining, (try before_words(unhedged, the_rest)).size)
 }
