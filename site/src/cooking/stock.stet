@@ -50,7 +50,6 @@ proof fn only_one_rest(whole: Ratio, share: Ratio, rest: Ratio, kept: Ratio) {
   require exact.equal(exact.plus(rest, share), whole), exact.equal(exact.plus(share, kept), whole)
   claim exact.equal(rest, kept)
 
-  exact.equal_is_transitive(exact.plus(rest, share), whole, exact.plus(share, kept))
   prove share.bottom * share.bottom * (rest.top * kept.bottom - kept.top * rest.bottom) == 0
 }
 
