@@ -205,3 +205,13 @@ test "“all but” is only prose where there's nothing to count from" {
   expect list(plan) == ["bacon: ", "oil: 1 cup", "fat: 2 tbsp", "dill: "]
   expect plan.problems.is_empty()
 }
+
+test "a bracketed amount counts with its unit outside, or with no “of”" {
+  step = each(`[1/2] cup of the {sauce}`, `[8] tbsp. of the {sauce}`, `[1/2 cup] warm {sauce}`)
+  expect pours(plan_of([make_sauce, step])) == ["0>1 ⅙"]
+}
+
+test "“all but” doesn't reach past its own mark" {
+  plan = plan_of([make_sauce, `[oil] {dip}`, `all but a third of the {sauce} {dip}`])
+  expect pours(plan) == ["0>2 ⅔", "1>2 1"] and plan.problems.is_empty()
+}

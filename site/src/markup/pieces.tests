@@ -50,6 +50,7 @@ test "an amount of something else stays apart from the next name" {
     `[1 cup]. {Sauce}`,
     `[1 cup of linseed] {paste}`,
     `[2 yolks] of the [eggs]`,
+    `[8] slices of the {cake}`,
     `[4] [cheese] sandwiches`,
     `[1 cup] of [2 eggs]`,
   )
