@@ -212,6 +212,6 @@ test "a bracketed amount counts with its unit outside, or with no “of”" {
 }
 
 test "“all but” doesn't reach past its own mark" {
-  plan = plan_of([make_sauce, `[oil] {dip}`, `all but a third of the {sauce} {dip}`])
-  expect pours(plan) == ["0>2 ⅔", "1>2 1"] and plan.problems.is_empty()
+  plan = plan_of([make_sauce, `[oil] {dip}`, `all but a third of the {sauce} {dip}`, `{sauce}`])
+  expect pours(plan) == ["0>2 ⅔", "1>2 1", "0>2 ⅓"] and plan.problems.is_empty()
 }

@@ -59,11 +59,11 @@ view Guide(on.close) {
       </Example>
       <Example text="\{1 cup of the sauce}">"Then a step can take it by measure."</Example>
       <Example text="[1/2 cup] of the \{sauce}">
-        "The amount can have its own brackets, also in “[2 tbsp] of the [butter]”."
+        "The amount can have its own brackets, as it can in “[2 tbsp] of the [butter]”."
       </Example>
       <Example text="a third of the \{sauce}">"This is a third of all that was made."</Example>
       <Example text="all but \{1/4 cup of the sauce}">
-        "This leaves just that much, and takes the rest. So does “all but a quarter of the \{sauce}”, or of a divided ingredient."
+        "This leaves just that much, and takes the rest. So do “all but a quarter of the \{sauce}” and “all but [1 tbsp butter]”."
       </Example>
       <Example text="half the remaining \{sauce}">"This is half of what’s left."</Example>
       <Example text="Chill the \{dough}">

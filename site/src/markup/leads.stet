@@ -8,7 +8,7 @@ import ./sense { after_all_but, sense_before }
 const longest_lead = 56
 
 const states: List<Text> = ["warm", "hot", "cold", "cool", "soft", "fresh", "beaten"]
-const punctuation = ascii_set(".,;:!?()")
+const punctuation = ascii_set(".,;:!?()[]\{}")
 const vague_words: List<Text> = ["some", "most", "part", "little", "bit", "more", "few", "any"]
 const vague_endings: List<Text> = ["%", "ths", "thirds", "tenth", "ful", "fuls"]
 
@@ -62,10 +62,12 @@ pub fn join(measure: Mark, prose: Str, named: Mark) -> Mark? {
   phrase = "{words}{between}"
   (quantity, link) = try read_quantity(phrase)
   figure = phrase[..phrase.size - link.size]
-  tail = try words.strip_prefix(figure)
-  if not after_of(tail).is_empty() or not is_link(quantity, "{tail.replace(".", "")}{between}") {
-    return none
-  }
+
+  // The unit can be outside the brackets, but "[8] slices of the {cake}" only says how to cut it.
+  if figure.size > words.size and quantity.family is :count(_) { return none }
+  tail = words.strip_prefix(figure) else ""
+  if not after_of(tail).is_empty() { return none }
+  if not is_link(quantity, if tail == "." { between } else { link }) { return none }
 
   Mark {
     ..named,
@@ -88,7 +90,7 @@ pub fn unmarked_all_but(before: Str, named: Mark) -> Amount? {
     rest = after_all_but(before[start..]) else continue
     phrase = "{rest}{named.lead}{named.link}"
     (quantity, link) = try read_quantity(phrase)
-    return if is_link(quantity, link.replace(". of ", " of ")) { quantity } else { none }
+    return if is_link(quantity, link) { quantity } else { none }
   }
 
   none
@@ -96,15 +98,21 @@ pub fn unmarked_all_but(before: Str, named: Mark) -> Amount? {
 
 // Whether the text ties an amount to the name that comes next, as " of the hot tomato " does.
 fn is_link(quantity: Amount, text: Str) -> Bool {
+  words = text.replace(". of ", " of ")
+  if words.bytes.find_in(punctuation) is not none { return false }
+
   // "[4] [cheese] sandwiches" doesn't count cheeses.
-  rest = after_words(text.trim(), "of") else return text == " " and quantity.family != :count("")
+  rest = after_words(words.trim(), "of")
+    else return quantity.family != :count("") and are_adjectives(words)
   described = after_words(rest, the_rest)
     else after_words(rest, "the")
-    else return (after_words(rest, "this,that,your") else rest).words().list().all(is_adjective)
+    else return are_adjectives(after_words(rest, "this,that,your") else rest)
 
-  adjectives = if described.cut_last(' ') is (earlier, some(_)) { earlier } else { "" }
-  described.bytes.find_in(punctuation) is none and adjectives.words().list().all(is_adjective)
+  // After "the", any word that's just before the name describes it.
+  if described.cut_last(' ') is (earlier, some(_)) { are_adjectives(earlier) } else { true }
 }
+
+fn are_adjectives(text: Str) -> Bool { text.words().list().all(is_adjective) }
 
 // Whether the prose asks for a part that can't be worked out, as in "some of the {sauce}".
 pub fn is_vague(found: Mark, prose: Str) -> Bool {
