@@ -3,7 +3,7 @@ import ./amount { Amount }
 import ./fraction { Fraction }
 import ./nouns
 import ./numerals { write_number }
-import ./rounding { Step, Ticks, one }
+import ./rounding { Span, Step, Ticks, one }
 
 pub data Measure { text: Text, is_exact: Bool, is_plural: Bool }
 
@@ -37,7 +37,7 @@ pub fn exact(amount: Amount) -> Measure {
 
 // The words, and the size that they stand for. It's none if no handy figure is close enough.
 fn rounded(amount: Amount) -> (Text, Int)? {
-  size = try Ticks.of(try amount.size.times(Fraction(one)).floor())
+  size = try span_of(amount.size)
   match amount.family {
     :teaspoons => in_spoonfuls(size)
     :milliliters => in_metric(size, "ml", "l")
@@ -50,13 +50,19 @@ fn rounded(amount: Amount) -> (Text, Int)? {
   }
 }
 
+fn span_of(size: Fraction) -> Span? {
+  ticks = size.times(Fraction(one))
+  low = try Ticks.of(try ticks.floor())
+  Span { low, high: if ticks.is_whole() { low } else { try Ticks.of(low + 1) } }
+}
+
 // A quarter of an egg is worth measuring by itself, but not on top of a whole one.
-fn round_count(size: Ticks) -> Int? {
-  if size < one { return rounding.to_steps(size, [one / 2, one / 4], 13) }
+fn round_count(size: Span) -> Int? {
+  if size.low < one { return rounding.to_steps(size, [one / 2, one / 4], 13) }
   rounding.to_steps(size, [one, one / 2], 13) else rounding.to_steps(size, [one / 2], 20)
 }
 
-fn in_spoonfuls(size: Ticks) -> (Text, Int) {
+fn in_spoonfuls(size: Span) -> (Text, Int) {
   way = rounding.to_spoonfuls(size)
   if way.total() == rounding.pinch { return ("1 pinch", way.total()) }
 
@@ -75,8 +81,8 @@ fn in_spoonfuls(size: Ticks) -> (Text, Int) {
   (parts.join(" + "), way.total())
 }
 
-fn in_metric(size: Ticks, small_unit: Str, large_unit: Str) -> (Text, Int)? {
-  ticks = try rounding.to_steps(size, metric_steps, if size < 50 * one { 4 } else { 1 })
+fn in_metric(size: Span, small_unit: Str, large_unit: Str) -> (Text, Int)? {
+  ticks = try rounding.to_steps(size, metric_steps, if size.low < 50 * one { 4 } else { 1 })
   if ticks >= 1000 * one and ticks % (10 * one) == 0 {
     return ("{decimal(ticks / 1000)} {large_unit}", ticks)
   }
@@ -84,7 +90,7 @@ fn in_metric(size: Ticks, small_unit: Str, large_unit: Str) -> (Text, Int)? {
   ("{decimal(ticks)} {small_unit}", ticks)
 }
 
-fn in_pounds(size: Ticks) -> (Text, Int)? {
+fn in_pounds(size: Span) -> (Text, Int)? {
   pound = 16 * one
   ticks = try rounding.to_steps(size, ounce_steps, 4)
   ounces = ticks % pound

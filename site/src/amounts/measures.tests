@@ -31,6 +31,13 @@ test "a figure that can't be measured is rounded, and says so" {
   expect shown("2 eggs", 2, 3) == "≈1½"
 }
 
+test "a figure can be 4% out, and not a hair more" {
+  expect shown("125 g", 1, 12) == "≈10 g" and shown("10.4167 g") == "≈10.5 g"
+  expect shown("100 tsp") == "≈2 cups" and shown("100.00004 tsp") == "≈2 cups + 1 tbsp"
+  expect shown("25 oz", 1, 24) == "≈1 oz" and shown("1.0417 oz") == "1 417/10000 oz"
+  expect shown("0.01045 ml") == "209/20000 ml"
+}
+
 test "weights, metric measures and counts keep to their own units" {
   expect shown("250 g", 5) == "1.25 kg"
   expect shown("1005 g") == "1005 g"
@@ -64,7 +71,7 @@ test "the words read back as the amount, or close to it and marked" (top: Top, b
 
 test "up to eight cups, no measure takes three tools or a heap of spoonfuls" {
   for size in one / 48..8 * rounding.cup by one / 48 {
-    way = rounding.to_spoonfuls(size)
+    way = rounding.to_spoonfuls(Span { low: size, high: size })
     expect way.cups == 0 or way.tablespoons == 0 or way.teaspoons == 0
     expect way.teaspoons < rounding.tablespoon and way.tablespoons < rounding.cup / 4
   }

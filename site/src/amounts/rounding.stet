@@ -5,8 +5,11 @@
 pub const one = 24_000
 
 pub type Ticks = Int where 0 <= it <= 1 << 50
-pub type Step = Int where 0 < it <= 100 * one
-pub type Percent = Int where 0 <= it <= 100
+pub type Step = Int where one / 100 <= it <= 100 * one
+pub type Percent = Int where 1 <= it <= 100
+
+// The ticks on either side of an exact size. A figure that's close to both is close to that size.
+pub data Span { low: Ticks, high: Ticks } where low <= high <= low + 1
 
 pub const pinch = one / 16
 pub const tablespoon = 3 * one
@@ -18,30 +21,37 @@ pub data Spoonfuls { cups: Int = 0, tablespoons: Int = 0, teaspoons: Int = 0 }
 pub fn Spoonfuls.total(self) -> Int { @cups + @tablespoons + @teaspoons }
 
 // Rounds to the first of `steps` that comes close enough, unless one of them measures it exactly.
-pub fn to_steps(size: Ticks, steps: [Step], tolerance: Percent) -> Int? {
+pub fn to_steps(size: Span, steps: [Step], tolerance: Percent) -> Int? {
   claim if result is some(rounded) {
-    rounded > 0 and (rounded - size).abs() * 100 <= size * tolerance
+    rounded > 0
+      and is_within(rounded, size.low, tolerance)
+      and is_within(rounded, size.high, tolerance)
   }
 
-  claim if size > 0 and any step in steps { size % step == 0 } { result == size }
+  claim if size.low > 0 and any step in steps { size.low % step == 0 } { result == size.low }
 
-  if size == 0 { return none }
-  if steps.any(step => size % step == 0) { return size }
-  steps.map(step => nearest(size, step)).first_where(rounded => is_close(rounded, size, tolerance))
+  if size.low == 0 { return none }
+  if steps.any(step => size.low % step == 0) { return size.low }
+  steps.map(step => nearest(size.low, step)).first_where(near => is_close(near, size, tolerance))
 }
 
-pub fn to_spoonfuls(size: Ticks) -> Spoonfuls {
-  spec error = (result.total() - size).abs()
-  claim error * 100 <= size * 4 or error <= pinch
+pub fn to_spoonfuls(size: Span) -> Spoonfuls {
+  spec total = result.total()
+  claim (is_within(total, size.low, 4) and is_within(total, size.high, 4))
+    or size.high - pinch <= total <= size.low + pinch
 
   // An ingredient is never rounded away.
-  claim result.total() > 0
+  claim total > 0
 
-  if size < pinch * 3 / 2 { return Spoonfuls { teaspoons: pinch } }
-  ways = ways_to_measure(size)
-  if ways.first_where(way => way.total() == size) is some(way) { return way }
+  if size.low < pinch * 3 / 2 { return Spoonfuls { teaspoons: pinch } }
+  ways = ways_to_measure(size.low)
+  if ways.first_where(way => way.total() == size.low) is some(way) { return way }
   if ways.first_where(way => is_close(way.total(), size, 4)) is some(way) { return way }
-  Spoonfuls { teaspoons: nearest(size, one / 8) }
+  Spoonfuls { teaspoons: nearest(size.low, one / 8) }
+}
+
+pub spec fn is_within(rounded: Int, size: Int, percent: Int) -> Bool {
+  (rounded - size).abs() * 100 <= size * percent
 }
 
 // The ways to come near `size` with one or two tools, the easiest first.
@@ -82,6 +92,6 @@ fn ways_with_spoons(size: Ticks) -> List<Spoonfuls> {
 
 fn nearest(size: Int, step: Int) -> Int { (size + step / 2) / step * step }
 
-fn is_close(rounded: Int, size: Int, tolerance: Int) -> Bool {
-  rounded > 0 and (rounded - size).abs() * 100 <= size * tolerance
+fn is_close(rounded: Int, size: Span, tolerance: Int) -> Bool {
+  rounded > 0 and size.high * (100 - tolerance) <= rounded * 100 <= size.low * (100 + tolerance)
 }
