@@ -15,3 +15,21 @@ expect reads_as("3 cloves", Fraction(3), :count(""), " cloves")
 expect reads_as("2 large eggs", Fraction(2), :count(""), " large eggs")
 expect reads_as("2 gâteaux", Fraction(2), :count(""), " gâteaux")
 expect reads_as("1 cup plus 2 g salt", Fraction(48), :teaspoons, " plus 2 g salt")
+
+test "each unit is the size that a kitchen chart gives" {
+  (large, small) = each(
+    ("1 teaspoon", "16 pinches"),
+    ("1 tablespoon", "3 tsp"),
+    ("1 fluid ounce", "2 tbsp"),
+    ("1 cup", "8 fl oz"),
+    ("1 pint", "2 c"),
+    ("1 quart", "2 pt"),
+    ("1 gallon", "4 qt"),
+    ("1 cl", "10 milliliters"),
+    ("1 dl", "100 ml"),
+    ("1 litre", "10 dl"),
+    ("1 kilogram", "1000 grams"),
+    ("1 pound", "16 ounces"),
+  )
+  expect read_amount(large)?.1 == "" and read_amount(large) == read_amount(small)
+}

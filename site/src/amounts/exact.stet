@@ -17,6 +17,14 @@ pub spec fn times(a: Ratio, b: Ratio) -> Ratio {
   Ratio { top: a.top * b.top, bottom: a.bottom * b.bottom }
 }
 
+pub spec fn distance(a: Ratio, b: Ratio) -> Ratio {
+  Ratio { top: (a.top * b.bottom - b.top * a.bottom).abs(), bottom: a.bottom * b.bottom }
+}
+
+pub spec fn is_within(percent: Int, near: Ratio, real: Ratio) -> Bool {
+  distance(near, real).top * 100 <= percent * real.top * near.bottom
+}
+
 pub proof fn equal_is_transitive(a: Ratio, b: Ratio, c: Ratio) {
   require b.bottom > 0, equal(a, b), equal(b, c)
   claim equal(a, c)

@@ -77,7 +77,11 @@ pub fn Fraction.is_one(self) -> Bool { @top.compare(@bottom) == 0 }
 pub fn Fraction.is_whole(self) -> Bool { @bottom.to_u64() == 1 }
 
 // The whole part, or none if that's too large for an Int.
-pub fn Fraction.floor(self) -> Int? { Int.of(try (try @top.div_rem(@bottom)).quotient.to_u64()) }
+pub fn Fraction.floor(self) -> Int? {
+  claim if result is some(whole) { whole == @value().top / @value().bottom }
+
+  Int.of(try (try @top.div_rem(@bottom)).quotient.to_u64())
+}
 
 pub spec fn exact_sum(parts: [Fraction]) -> Ratio {
   claim result.bottom > 0 and result.top >= 0

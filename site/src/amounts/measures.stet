@@ -1,23 +1,49 @@
 // Puts an exact amount into a kitchen's words. This is the only place where an amount is rounded.
-import ./amount { Amount }
+import ./amount { Amount, Family }
+import ./exact as ratios { Ratio }
 import ./fraction { Fraction }
 import ./nouns
 import ./numerals { write_number }
 import ./rounding { Span, Step, Ticks, one }
 
-pub data Measure { text: Text, is_exact: Bool, is_plural: Bool }
+// `size` is what the words stand for.
+pub data Measure { text: Text, size: Fraction, is_exact: Bool, is_plural: Bool }
 
 const metric_steps: List<Step> = [50 * one, 10 * one, 5 * one, one, one / 2, one / 10, one / 100]
 const ounce_steps: List<Step> = [4 * one, one, one / 2, one / 4, one / 8]
 
+// How far a figure may be from the real amount.
+pub spec fn is_near(figure: Ratio, real: Ratio, family: Family) -> Bool {
+  a_pinch = Ratio { top: 1, bottom: 16 }
+  match family {
+    :teaspoons =>
+      ratios.is_within(4, figure, real) or ratios.at_most(ratios.distance(figure, real), a_pinch)
+    :milliliters | :grams | :ounces => ratios.is_within(4, figure, real)
+    :count(_) => ratios.is_within(20, figure, real)
+  }
+}
+
+// A measure is near the amount, is only called exact if it is, and never rounds it away.
+pub spec fn Measure.is_fair(self, amount: Amount) -> Bool {
+  (figure, real) = (@size.value(), amount.size.value())
+  is_near(figure, real, amount.family)
+    and (not @is_exact or ratios.equal(figure, real))
+    and (figure.top > 0 or real.top == 0)
+}
+
 // A rounded measure always says that it is one.
 pub fn Measure.label(self) -> Text {
+  claim result.ends_with(@text) and (@is_exact or result.starts_with("≈"))
+
   if @is_exact { @text } else { "≈{@text}" }
 }
 
 pub fn practical(amount: Amount) -> Measure {
+  claim result.is_fair(amount)
+
   (text, ticks) = rounded(amount) else return exact(amount)
-  Measure { text, is_exact: Fraction(ticks, one) == amount.size, is_plural: ticks > one }
+  size = Fraction(ticks, one)
+  Measure { text, size, is_exact: size == amount.size, is_plural: ticks > one }
 }
 
 // The amount with no rounding at all, in its family's own unit.
@@ -32,28 +58,41 @@ pub fn exact(amount: Amount) -> Measure {
     :count(noun) => "{number} {nouns.inflect(noun, is_plural)}"
   }
 
-  Measure { text: text.trim(), is_exact: true, is_plural }
+  Measure { text: text.trim(), size: amount.size, is_exact: true, is_plural }
 }
 
 // The words, and the size that they stand for. It's none if no handy figure is close enough.
 fn rounded(amount: Amount) -> (Text, Int)? {
+  claim if result is some((_, ticks)) {
+    ticks > 0 and is_near(Ratio { top: ticks, bottom: one }, amount.size.value(), amount.family)
+  }
+
   size = try span_of(amount.size)
-  match amount.family {
+  found = match amount.family {
     :teaspoons => in_spoonfuls(size)
-    :milliliters => in_metric(size, "ml", "l")
-    :grams => in_metric(size, "g", "kg")
-    :ounces => in_pounds(size)
+    :milliliters => try in_metric(size, "ml", "l")
+    :grams => try in_metric(size, "g", "kg")
+    :ounces => try in_pounds(size)
     :count(_) => {
       ticks = try round_count(size)
       (exact(Amount { ..amount, size: Fraction(ticks, one) }).text, ticks)
     }
   }
+
+  proof near_both_ends(found.1, size, amount.size.value(), 4)
+  proof near_both_ends(found.1, size, amount.size.value(), 20)
+  proof a_pinch_from_both_ends(found.1, size, amount.size.value())
+  found
 }
 
 fn span_of(size: Fraction) -> Span? {
+  claim if result is some(span) { surrounds(span, size.value()) }
+
   ticks = size.times(Fraction(one))
   low = try Ticks.of(try ticks.floor())
-  Span { low, high: if ticks.is_whole() { low } else { try Ticks.of(low + 1) } }
+  span = Span { low, high: if ticks.is_whole() { low } else { try Ticks.of(low + 1) } }
+  proof ticks_surround(span, ticks.value(), size.value())
+  span
 }
 
 // A quarter of an egg is worth measuring by itself, but not on top of a whole one.
@@ -111,5 +150,44 @@ fn decimal(ticks: Int) -> Text {
     "{whole}.{hundredths / 10}"
   } else {
     "{whole}.{hundredths.zero_pad(2)}"
+  }
+}
+
+spec fn surrounds(span: Span, real: Ratio) -> Bool {
+  span.low * real.bottom <= real.top * one <= span.high * real.bottom
+}
+
+proof fn ticks_surround(span: Span, ticks: Ratio, real: Ratio) {
+  require ticks.bottom > 0,
+    real.bottom > 0,
+    ticks.top * real.bottom == real.top * one * ticks.bottom
+  require span.low * ticks.bottom <= ticks.top <= span.high * ticks.bottom
+  claim surrounds(span, real)
+
+  mul_monotonic(span.low * ticks.bottom, ticks.top, real.bottom)
+  mul_monotonic(ticks.top, span.high * ticks.bottom, real.bottom)
+}
+
+proof fn near_both_ends(ticks: Int, span: Span, real: Ratio, percent: Int) {
+  require real.bottom > 0, surrounds(span, real), 0 <= percent <= 100
+  claim if rounding.is_within(percent, ticks, span) {
+    ratios.is_within(percent, Ratio { top: ticks, bottom: one }, real)
+  }
+
+  if rounding.is_within(percent, ticks, span) {
+    mul_monotonic(ticks * 100, span.low * (100 + percent), real.bottom)
+    mul_monotonic(span.low * real.bottom, real.top * one, 100 + percent)
+    mul_monotonic(span.high * (100 - percent), ticks * 100, real.bottom)
+    mul_monotonic(real.top * one, span.high * real.bottom, 100 - percent)
+  }
+}
+
+proof fn a_pinch_from_both_ends(ticks: Int, span: Span, real: Ratio) {
+  require real.bottom > 0, surrounds(span, real)
+  claim if span.high - rounding.pinch <= ticks <= span.low + rounding.pinch {
+    ratios.at_most(ratios.distance(Ratio { top: ticks, bottom: one }, real), Ratio {
+      top: 1,
+      bottom: 16,
+    })
   }
 }

@@ -62,11 +62,25 @@ test "the words read back as the amount, or close to it and marked" (top: Top, b
   measure = practical(Amount { size, family })
   (back, rest) = read_amount(measure.text) else panic("can't read {measure.text}")
   expect rest == "" and back.family == family and not back.size.is_zero()
+  expect back.size == measure.size
   expect measure.is_exact == (back.size == size)
 
   error = back.size.minus(size) else size.minus(back.size) else panic("one is the larger")
   is_within_a_pinch = family == :teaspoons and error.is_at_most(Fraction(1, 16))
   expect error.is_at_most(size.times(Fraction(percent, 100))) or is_within_a_pinch
+}
+
+// The claims stop at a measure's size, so this is what ties them to its words.
+test "from a speck to a sackful, the words say just the measure's size" {
+  family = each(Family.teaspoons, :grams, :milliliters, :ounces, :count(""), :count("clove"))
+  var thousandths = 1
+  while thousandths < 100_000_000 {
+    measure = practical(Amount { size: Fraction(thousandths, 1000), family })
+    expect read_amount("{measure.text} salt")
+      == some((Amount { size: measure.size, family }, " salt"))
+    expect measure.is_plural == not measure.size.is_at_most(Fraction(1))
+    thousandths += 1 + thousandths / 50
+  }
 }
 
 test "up to eight cups, no measure takes three tools or a heap of spoonfuls" {

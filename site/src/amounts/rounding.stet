@@ -22,12 +22,7 @@ pub fn Spoonfuls.total(self) -> Int { @cups + @tablespoons + @teaspoons }
 
 // Rounds to the first of `steps` that comes close enough, unless one of them measures it exactly.
 pub fn to_steps(size: Span, steps: [Step], tolerance: Percent) -> Int? {
-  claim if result is some(rounded) {
-    rounded > 0
-      and is_within(rounded, size.low, tolerance)
-      and is_within(rounded, size.high, tolerance)
-  }
-
+  claim if result is some(rounded) { rounded > 0 and is_within(tolerance, rounded, size) }
   claim if size.low > 0 and any step in steps { size.low % step == 0 } { result == size.low }
 
   if size.low == 0 { return none }
@@ -37,8 +32,7 @@ pub fn to_steps(size: Span, steps: [Step], tolerance: Percent) -> Int? {
 
 pub fn to_spoonfuls(size: Span) -> Spoonfuls {
   spec total = result.total()
-  claim (is_within(total, size.low, 4) and is_within(total, size.high, 4))
-    or size.high - pinch <= total <= size.low + pinch
+  claim is_within(4, total, size) or size.high - pinch <= total <= size.low + pinch
 
   // An ingredient is never rounded away.
   claim total > 0
@@ -50,8 +44,9 @@ pub fn to_spoonfuls(size: Span) -> Spoonfuls {
   Spoonfuls { teaspoons: nearest(size.low, one / 8) }
 }
 
-pub spec fn is_within(rounded: Int, size: Int, percent: Int) -> Bool {
-  (rounded - size).abs() * 100 <= size * percent
+pub spec fn is_within(percent: Int, rounded: Int, size: Span) -> Bool {
+  (rounded - size.low).abs() * 100 <= size.low * percent
+    and (rounded - size.high).abs() * 100 <= size.high * percent
 }
 
 // The ways to come near `size` with one or two tools, the easiest first.
