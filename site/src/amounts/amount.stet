@@ -91,8 +91,9 @@ fn after_counted_noun(text: Str) -> Str? {
 
 fn read_unit(text: Str) -> (Unit, Str)? {
   // On old recipe cards, only the letter's case tells these two apart.
-  if text.starts_with("T ") or text.starts_with("T. ") { return (Unit.tablespoon, text[1..]) }
-  if text.starts_with("t ") or text.starts_with("t. ") { return (Unit.teaspoon, text[1..]) }
+  word = text.first_bytes("T. ".size).cut(' ').0
+  if word is "T" | "T." { return (Unit.tablespoon, text[1..]) }
+  if word is "t" | "t." { return (Unit.teaspoon, text[1..]) }
 
   for unit in Unit.all {
     for spelling in unit.spellings.split(',') {

@@ -6,6 +6,8 @@ expect reads_as("1 1/2 Cups flour", Fraction(72), :teaspoons, " flour")
 expect reads_as("1 cup plus 2 tbsp milk", Fraction(54), :teaspoons, " milk")
 expect reads_as("2 T oil", Fraction(6), :teaspoons, " oil")
 expect reads_as("2 t salt", Fraction(2), :teaspoons, " salt")
+expect reads_as("2 T", Fraction(6), :teaspoons, "")
+expect reads_as("2 T-bones", Fraction(2), :count(""), " T-bones")
 expect reads_as("4 fl oz cream", Fraction(24), :teaspoons, " cream")
 expect reads_as("250g butter", Fraction(250), :grams, " butter")
 expect reads_as("1.5 l stock", Fraction(1500), :milliliters, " stock")

@@ -70,9 +70,17 @@ pub fn Fraction.is_at_most(self, other: Fraction) -> Bool {
   @top.mul(other.bottom).compare(other.top.mul(@bottom)) <= 0
 }
 
-pub fn Fraction.is_zero(self) -> Bool { @top.is_zero() }
+pub fn Fraction.is_zero(self) -> Bool {
+  claim result == (@value().top == 0)
 
-pub fn Fraction.is_one(self) -> Bool { @top.compare(@bottom) == 0 }
+  @top.is_zero()
+}
+
+pub fn Fraction.is_one(self) -> Bool {
+  claim result == exact.equal(@value(), exact.whole(1))
+
+  @top.compare(@bottom) == 0
+}
 
 pub fn Fraction.is_whole(self) -> Bool { @bottom.to_u64() == 1 }
 

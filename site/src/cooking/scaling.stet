@@ -27,13 +27,44 @@ pub fn scaled_piece(piece: Piece, factor: Fraction) -> Piece {
     result == piece
   }
 
+  claim if piece.meaning is :slip(_) or factor.is_one() { result == piece }
+  claim result.start == piece.start and result.source == piece.source
+
+  // Every other mark gets a figure for its scaled amount, and keeps the rest of its words.
+  claim if piece.meaning is :mark(mark) and not mark.is_fixed and not factor.is_one() {
+    if scaled_amount(mark, factor) returns some(scaled) {
+      result.meaning is :mark(shown) and shows(shown, scaled) and keeps_words(shown, mark)
+    }
+  }
+
   :mark(written) = piece.meaning else return piece
   if written.is_fixed or factor.is_one() { return piece }
   scaled = scaled_amount(written, factor) else return piece
   Piece { ..piece, meaning: :mark(reworded(written, scaled)) }
 }
 
+spec fn shows(mark: Mark, amount: Amount) -> Bool {
+  if measures.practical(amount) returns measure {
+    sign = if measure.is_exact { "" } else { "≈" }
+    measure.is_fair(amount) and mark.figure == "{sign}{measure.text}"
+  }
+}
+
+// This covers a time or a temperature in the name or the notes, as in "1 cup 110°F water".
+spec fn keeps_words(shown: Mark, written: Mark) -> Bool {
+  shown == Mark { ..written, figure: shown.figure, link: shown.link, name: shown.name }
+    and (written.link == shown.link or written.link == ".{shown.link}")
+    and (written.name == shown.name or is_inflected(shown.name, written))
+}
+
+spec fn is_inflected(name: Str, written: Mark) -> Bool {
+  written.amount()?.family == :count("")
+    and any is_plural: Bool { name == nouns.inflect(written.name, is_plural) }
+}
+
 fn reworded(mark: Mark, scaled: Amount) -> Mark {
+  claim shows(result, scaled) and keeps_words(result, mark)
+
   measure = measures.practical(scaled)
 
   // The dot in "2 tbsp. oil" belongs to the old unit.
@@ -43,6 +74,8 @@ fn reworded(mark: Mark, scaled: Amount) -> Mark {
 
 // The cook's own spelling is kept, unless one egg has become several or several have become one.
 pub fn scaled_name(mark: Mark, scaled: Amount) -> Text {
+  claim result == mark.name or is_inflected(result, mark)
+
   :measured(written) = mark.request else return mark.name
   if written.family != :count("") { return mark.name }
   is_plural = measures.practical(scaled).is_plural

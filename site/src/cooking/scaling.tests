@@ -1,3 +1,4 @@
+import ../amounts/amount { Family }
 import ../markup/pieces { read_pieces }
 
 type Part = Int where 1 <= it <= 60
@@ -33,4 +34,48 @@ test "no yield changes a time, a temperature, a pan or a fixed amount" (top: Par
 test "a bare number in brackets isn't scaled if the words round it make it a setting" {
   step = each("Heat the oven to [350].", "Bake at [180] until done.", "Wait [ten] minutes.")
   expect at(step, 2) == step
+}
+
+table Figure | words: Str           | top: Int | bottom: Int | family: Family {
+  mixed      | "1 1/2 cups"         | 72       | 1           | :teaspoons
+  glyph      | "¾ tsp"              | 3        | 4           | :teaspoons
+  two_units  | "1 cup plus 2 tbsp"  | 54       | 1           | :teaspoons
+  capital    | "2 T"                | 6        | 1           | :teaspoons
+  spoken     | "half a cup"         | 24       | 1           | :teaspoons
+  pinch      | "a pinch"            | 1        | 16          | :teaspoons
+  tight      | "250g"               | 250      | 1           | :grams
+  decimal    | "1.5 l"              | 1500     | 1           | :milliliters
+  pounds     | "1 lb 2 oz"          | 18       | 1           | :ounces
+  scoops     | "three large scoops" | 3        | 1           | :count("large scoop")
+  count      | "4"                  | 4        | 1           | :count("")
+  dozen      | "a dozen"            | 12       | 1           | :count("")
+}
+
+// # stands for the figure. Shrimp has no plural, so nothing else should change.
+const frames: List<Text> = [
+  "Add [# shrimp].",
+  "Add [about # of shrimp] at 350°F.",
+  "Add another [# shrimp] and wait 5 minutes.",
+  "Add [# of the shrimp].",
+  "Add [the remaining # shrimp].",
+  "Add [all but # of the shrimp].",
+  "Add [#] of the cooked [shrimp].",
+  `Add [#] of the {shrimp}.`,
+  `Cook down to {# of shrimp}.`,
+  "Spoon out [#].",
+]
+
+// The claims take a mark's figure as it was read, so this checks that it's the whole amount.
+test "in any wording, the whole figure is scaled and nothing else is" (
+  figure: Figure,
+  top: Part,
+  bottom: Part,
+) {
+  size = Fraction(figure.top * top, figure.bottom * bottom)
+  scaled = measures.practical(Amount { size, family: figure.family }).label()
+  for frame in frames {
+    unmarked = frame.replace("[", "").replace("]", "").replace("\{", "").replace("}", "")
+    expect at(frame.replace("#", figure.words), top, bottom)
+      == unmarked.replace("#", if top == bottom { figure.words } else { scaled })
+  }
 }
