@@ -1,9 +1,11 @@
 // Follows the steps as a cook would. Each step carries on in the bowl that's in hand, until a step
 // names what's in it. That sets the bowl aside, for later steps to take from.
 import unicode
-import ../amounts/fraction { Fraction }
+import ../amounts/exact
+import ../amounts/fraction { Fraction, exact_sum }
 import ../amounts/nouns
 import ../markup/recipe { Recipe, Step }
+import ./audit
 import ./calls { Call, calls_of, markup_problems }
 import ./cues
 import ./ingredients { Use }
@@ -20,10 +22,36 @@ type Kitchen {
   namings: List<Call> = [],
 }
 
+spec fn Kitchen.keeps_accounts(self) -> Bool {
+  audit.pours_match_accounts(@plan.pours, @plan.supplies)
+}
+
+// Whether all that has happened since `before` is what `role` says.
+spec fn Kitchen.has_done(self, role: Role, before: Kitchen) -> Bool {
+  @plan.events == before.plan.events
+    and audit.shares_drawn(@plan.pours)
+      == audit.shares_drawn(before.plan.pours) + audit.shares_taken(role)
+}
+
+// This holds before and after each mark.
+spec fn Kitchen.is_in_order(self) -> Bool {
+  @keeps_accounts() and audit.pours_match_events(@plan.pours, @plan.events)
+}
+
 pub fn follow(recipe: Recipe, factor: Fraction) -> Plan {
+  claim audit.pours_match_accounts(result.pours, result.supplies)
+  claim audit.pours_match_events(result.pours, result.events)
+
+  // No more of anything is poured than was made.
+  claim every index in 0..result.supplies.size {
+    exact.at_most(exact_sum(audit.shares_poured(result.pours, index)), exact.whole(1))
+  }
+
   var kitchen = Kitchen {}
   called = calls_of(recipe.steps, factor)
   for index, step in recipe.steps {
+    invariant kitchen.is_in_order()
+
     kitchen.plan.problems.append(markup_problems(step))
     kitchen.follow_step(step, called[index])
   }
@@ -33,6 +61,9 @@ pub fn follow(recipe: Recipe, factor: Fraction) -> Plan {
 }
 
 fn Kitchen.follow_step(edit self, step: Step, called: [Call]) {
+  proved require @is_in_order()
+  claim @is_in_order()
+
   tended = @tended_supply(called)
   if tended is not none or (cues.starts_fresh_bowl(step) and not called.is_empty()) {
     if @in_hand is some(bowl) { @waiting.push(bowl) }
@@ -41,22 +72,31 @@ fn Kitchen.follow_step(edit self, step: Step, called: [Call]) {
 
   is_shared = @in_hand is none and cues.prepares_to_share(called, @plan)
   for call in called {
-    if call.subject == tended?.subject {
-      @plan.events.push(call.event(:mentions))
-      continue
-    }
+    invariant @is_in_order()
 
-    role = @follow_call(call, is_shared) catch trouble {
-      @plan.problems.push(call.problem(trouble))
-      Role.refused
-    }
-
-    @plan.events.push(call.event(role))
+    @follow_mark(call, tended?.subject, is_shared)
   }
 
   if @in_hand is some(bowl) { @note_step(bowl, step.number) }
   @name_the_bowl()
   if @in_hand is none or tended is not none { @in_hand = @waiting.pop() }
+}
+
+fn Kitchen.follow_mark(edit self, call: Call, tended: Subject?, is_shared: Bool) {
+  proved require @is_in_order()
+  claim @is_in_order()
+
+  if call.subject == tended {
+    @plan.events.push(call.event(:mentions))
+    return
+  }
+
+  role = @follow_call(call, is_shared) catch trouble {
+    @plan.problems.push(call.problem(trouble))
+    Role.refused
+  }
+
+  @plan.events.push(call.event(role))
 }
 
 // The supply whose own bowl this step works in, if there is one.
@@ -74,6 +114,10 @@ fn Kitchen.tended_supply(self, called: [Call]) -> Supply? {
 }
 
 fn Kitchen.follow_call(edit self, call: Call, is_shared: Bool) -> Role fails Trouble {
+  proved require @keeps_accounts()
+  claim @keeps_accounts()
+  claim if fails { @has_done(:refused, old self) } else { @has_done(result, old self) }
+
   if @is_new_use(call) {
     return @bring_in(call, is_kept: is_shared or call.mark.is_divided)
   }
@@ -137,6 +181,10 @@ fn Kitchen.point_at(edit self, call: Call) -> Role {
 }
 
 fn Kitchen.draw(edit self, call: Call, index: Int) -> Role fails Trouble {
+  proved require @keeps_accounts()
+  claim @keeps_accounts()
+  claim if fails { @has_done(:refused, old self) } else { @has_done(result, old self) }
+
   if @plan.supplies[index].stock.left.is_zero() and cues.only_points(call) {
     return @point_at(call)
   }
@@ -150,6 +198,13 @@ fn Kitchen.draw(edit self, call: Call, index: Int) -> Role fails Trouble {
 }
 
 fn take_share(call: Call, edit supply: Supply) -> Fraction fails Trouble {
+  claim supply == Supply { ..old supply, stock: supply.stock }
+  claim if fails {
+    supply == old supply
+  } else {
+    supply.stock.taken == old supply.stock.taken + [result]
+  }
+
   share = share_named(call, supply)
   if call.is_all_but() {
     return supply.stock.draw_all_but(share) else fail Trouble.nothing_over(share, supply.stock.left)
@@ -177,6 +232,9 @@ fn share_named(call: Call, supply: Supply) -> Fraction fails Trouble {
 }
 
 fn Kitchen.name_the_bowl(edit self) {
+  proved require @keeps_accounts()
+  claim @keeps_accounts()
+
   if @namings.is_empty() { return }
   named = @in_hand.take()
   for call in replace(edit @namings, []) {
