@@ -18,7 +18,7 @@ pub data Call {
   word_before: Text,
   // How the next step to mark the same subject marks it.
   next_mark: Mark? = none,
-}
+} where subject.kind == mark.kind
 
 // Returns each step's calls.
 pub fn calls_of(steps: [Step], factor: Fraction) -> List<List<Call>> {

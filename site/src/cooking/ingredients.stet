@@ -10,10 +10,12 @@ pub data Use { key: Text, name: Text, amount: Amount?, is_fixed: Bool = false }
 pub data Ingredient { key: Text, uses: List<Use>, totals: List<Amount> }
 
 // Each amount has just one total to count toward, and each total is exact.
-spec fn adds_up(totals: [Amount], amounts: [Amount]) -> Bool {
+pub spec fn adds_up(totals: [Amount], amounts: [Amount]) -> Bool {
   families = totals.map(total => total.family)
   counts_once = every used in amounts { families.count(family => family == used.family) == 1 }
-  counts_once and every total in totals { is_sum(total, amounts) }
+  counts_once and every total in totals {
+    is_sum(total, amounts) and any used in amounts { used.family == total.family }
+  }
 }
 
 spec fn is_sum(total: Amount, amounts: [Amount]) -> Bool {
@@ -21,19 +23,25 @@ spec fn is_sum(total: Amount, amounts: [Amount]) -> Bool {
   exact.equal(total.size.value(), exact_sum(sizes))
 }
 
+// Nothing is left off the list, listed twice or listed with no use.
+pub spec fn is_list_of(lines: [Ingredient], uses: [Use]) -> Bool {
+  has_all = every use in uses { lines.count(line => line.key == use.key) == 1 }
+  has_all and every line in lines {
+    own = uses.filter(use => use.key == line.key)
+    own.size > 0 and line.uses == own and adds_up(line.totals, own.filter_map(use => use.amount))
+  }
+}
+
 // The ingredients are in the order of their first uses.
 pub fn gather(uses: [Use]) -> List<Ingredient> {
-  // Nothing is left off the list, or listed twice.
-  claim every use in uses { result.count(line => line.key == use.key) == 1 }
-  claim every line in result {
-    adds_up(line.totals, uses.filter(use => use.key == line.key).filter_map(use => use.amount))
-  }
+  claim is_list_of(result, uses)
 
   distinct(uses.map(use => use.key)).map(key => ingredient(key, uses.filter(use => use.key == key)))
 }
 
 fn ingredient(key: Str, take uses: List<Use>) -> Ingredient {
-  claim result.key == key and adds_up(result.totals, uses.filter_map(use => use.amount))
+  claim result.key == key and result.uses == uses
+  claim adds_up(result.totals, uses.filter_map(use => use.amount))
 
   amounts = uses.filter_map(use => use.amount)
   families = distinct(amounts.map(used => used.family))
@@ -51,6 +59,7 @@ fn total_in(family: Family, amounts: [Amount]) -> Amount {
 
 fn distinct<T: Equal + Copy>(items: [T]) -> List<T> {
   claim every item in items { result.count(other => other == item) == 1 }
+  claim every item in result { items.has(item) }
 
   var found = List<T>()
   for item in items {

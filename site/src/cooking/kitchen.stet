@@ -8,8 +8,8 @@ import ../markup/recipe { Recipe, Step }
 import ./audit
 import ./calls { Call, calls_of, markup_problems }
 import ./cues
-import ./ingredients { Use }
-import ./plan { Bowl, Plan, Pour, Role, Subject, Supply }
+import ./ingredients { Ingredient, Use }
+import ./plan { Bowl, Event, Plan, Pour, Role, Subject, Supply }
 import ./problems { Problem, Trouble }
 
 type Kitchen {
@@ -27,18 +27,63 @@ spec fn Kitchen.keeps_accounts(self) -> Bool {
 }
 
 // Whether all that has happened since `before` is what `role` says.
-spec fn Kitchen.has_done(self, role: Role, before: Kitchen) -> Bool {
-  @plan.events == before.plan.events
+spec fn Kitchen.has_done(self, call: Call, role: Role, before: Kitchen) -> Bool {
+  is_noted = if audit.is_use(call.subject, role) {
+    @uses.last() is some(use)
+      and @uses == before.uses + [use]
+      and use.key == call.subject.key
+      and use.amount == audit.amount_in(role)
+  } else {
+    @uses == before.uses
+  }
+
+  is_noted
+    and @plan.events == before.plan.events
     and audit.shares_drawn(@plan.pours)
       == audit.shares_drawn(before.plan.pours) + audit.shares_taken(role)
 }
 
+spec fn are_same_uses(uses: [Use], events: [Event]) -> Bool {
+  uses.size == events.size and every index, use in uses {
+    use.key == events[index].subject.key and use.amount == audit.amount_in(events[index].role)
+  }
+}
+
+proof fn same_uses_have_same_amounts(uses: [Use], events: [Event], key: Str) {
+  require are_same_uses(uses, events)
+  claim uses.filter(use => use.key == key).filter_map(use => use.amount)
+    == events.filter(use => use.subject.key == key).filter_map(use => audit.amount_in(use.role))
+
+  if uses.size > 0 {
+    same_uses_have_same_amounts(uses[..uses.size - 1], events[..events.size - 1], key)
+  }
+}
+
+proof fn lists_the_same_uses(lines: [Ingredient], uses: [Use], events: [Event]) {
+  require ingredients.is_list_of(lines, uses), are_same_uses(uses, events)
+  claim audit.lists(lines, events)
+
+  prove every line in lines {
+    ingredients.adds_up(
+      line.totals,
+      events
+        .filter(use => use.subject.key == line.key)
+        .filter_map(use => audit.amount_in(use.role)),
+    )
+  } by {
+    same_uses_have_same_amounts(uses, events, line.key)
+  }
+}
+
 // This holds before and after each mark.
 spec fn Kitchen.is_in_order(self) -> Bool {
-  @keeps_accounts() and audit.pours_match_events(@plan.pours, @plan.events)
+  @keeps_accounts()
+    and are_same_uses(@uses, audit.uses_in(@plan.events))
+    and audit.pours_match_events(@plan.pours, @plan.events)
 }
 
 pub fn follow(recipe: Recipe, factor: Fraction) -> Plan {
+  claim audit.lists(result.ingredients, audit.uses_in(result.events))
   claim audit.pours_match_accounts(result.pours, result.supplies)
   claim audit.pours_match_events(result.pours, result.events)
 
@@ -116,7 +161,7 @@ fn Kitchen.tended_supply(self, called: [Call]) -> Supply? {
 fn Kitchen.follow_call(edit self, call: Call, is_shared: Bool) -> Role fails Trouble {
   proved require @keeps_accounts()
   claim @keeps_accounts()
-  claim if fails { @has_done(:refused, old self) } else { @has_done(result, old self) }
+  claim if fails { @has_done(call, :refused, old self) } else { @has_done(call, result, old self) }
 
   if @is_new_use(call) {
     return @bring_in(call, is_kept: is_shared or call.mark.is_divided)
@@ -183,7 +228,7 @@ fn Kitchen.point_at(edit self, call: Call) -> Role {
 fn Kitchen.draw(edit self, call: Call, index: Int) -> Role fails Trouble {
   proved require @keeps_accounts()
   claim @keeps_accounts()
-  claim if fails { @has_done(:refused, old self) } else { @has_done(result, old self) }
+  claim if fails { @has_done(call, :refused, old self) } else { @has_done(call, result, old self) }
 
   if @plan.supplies[index].stock.left.is_zero() and cues.only_points(call) {
     return @point_at(call)
@@ -262,7 +307,14 @@ fn Kitchen.note_step(edit self, bowl: Int, step: Int) {
 }
 
 fn Kitchen.finish(edit self, title: Str) {
+  proved require @is_in_order()
+  claim @is_in_order() and audit.lists(@plan.ingredients, audit.uses_in(@plan.events))
+
   @plan.ingredients = ingredients.gather(@uses)
+  prove audit.lists(@plan.ingredients, audit.uses_in(@plan.events)) by {
+    lists_the_same_uses(@plan.ingredients, @uses, audit.uses_in(@plan.events))
+  }
+
   served = @served_by_name(title)
   @plan.dish = served?.bowl else @in_hand
   unused =
