@@ -3,8 +3,11 @@
 import ../amounts/amount { Amount }
 import ../amounts/exact
 import ../amounts/fraction { Fraction, exact_sum }
+import ../markup/mark { Mark }
+import ../markup/pieces { Piece }
 import ./ingredients { Ingredient, adds_up }
-import ./plan { Event, Plan, Pour, Role, Subject, Supply }
+import ./plan { Event, Plan, Pour, Role, Subject, Supply, subject_of }
+import ./scaling { scaled_amount }
 
 pub spec fn shares_poured(pours: [Pour], supply: Int) -> [Fraction] {
   pours.filter(pour => pour.supply == supply).map(pour => pour.share)
@@ -58,4 +61,41 @@ pub spec fn lists(lines: [Ingredient], uses: [Event]) -> Bool {
     own = uses.filter(use => use.subject.key == line.key)
     own.size > 0 and adds_up(line.totals, own.filter_map(use => amount_in(use.role)))
   }
+}
+
+// A bare amount, as in "shape [12] balls", is only scaled.
+pub spec fn named_marks(pieces: [Piece]) -> [Piece] {
+  pieces.filter(piece => piece.meaning is :mark(mark) and not mark.name.is_empty())
+}
+
+// There's one event for each of the marks, in order, and it's true to that mark at this yield.
+pub spec fn answers(events: [Event], marks: [Piece], factor: Fraction) -> Bool {
+  events.size == marks.size
+    and every index, event in events { is_answer(event, marks[index], factor) }
+}
+
+pub spec fn is_answer(event: Event, piece: Piece, factor: Fraction) -> Bool {
+  :mark(mark) = piece.meaning else return false
+  event.at == piece.start
+    and event.subject == subject_of(mark)
+    and is_as_asked(event.role, mark, scaled_amount(mark, factor))
+}
+
+// An amount is never changed or dropped in silence, and a part of something is never listed.
+pub spec fn is_as_asked(role: Role, mark: Mark, amount: Amount?) -> Bool {
+  match role {
+    :adds(used) => used == amount and mark.request is not :portion(_) and mark.kind == :ingredient
+    :sets_aside(used) => used == amount and mark.request is not :portion(_)
+    :takes(_, taken) => mark.sense is :all_but | :all_but_unmarked(_) or is_that_much(taken, amount)
+    // After an unmarked "all but 1 cup of", the amount that counts is the one outside the mark.
+    :mentions => amount is none or mark.sense is :all_but_unmarked(_)
+    :refused => true
+  }
+}
+
+pub spec fn is_that_much(taken: Amount?, wanted: Amount?) -> Bool {
+  asked = wanted else return true
+  taken is some(got)
+    and got.family == asked.family
+    and exact.equal(got.size.value(), asked.size.value())
 }

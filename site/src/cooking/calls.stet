@@ -2,7 +2,9 @@
 import ../amounts/amount { Amount }
 import ../amounts/fraction { Fraction }
 import ../markup/mark { Mark }
+import ../markup/pieces { Piece }
 import ../markup/recipe { Step }
+import ./audit { named_marks }
 import ./ingredients { Use }
 import ./plan { Event, Role, Subject, Supply, subject_of }
 import ./problems { Problem, Trouble }
@@ -18,10 +20,30 @@ pub data Call {
   word_before: Text,
   // How the next step to mark the same subject marks it.
   next_mark: Mark? = none,
-} where subject.kind == mark.kind
+} where subject.kind == mark.kind and (amount is none) == (mark.amount() is none)
+
+pub spec fn are_calls_for(calls: [Call], marks: [Piece], factor: Fraction) -> Bool {
+  calls.size == marks.size and every index, call in calls { call.is_for(marks[index], factor) }
+}
+
+spec fn Call.is_for(self, piece: Piece, factor: Fraction) -> Bool {
+  @at == piece.start
+    and piece.meaning == :mark(@mark)
+    and @subject == subject_of(@mark)
+    and @amount == scaled_amount(@mark, factor)
+}
+
+pub spec fn Call.is_answered_by(self, event: Event) -> Bool {
+  event.at == @at and event.subject == @subject and audit.is_as_asked(event.role, @mark, @amount)
+}
 
 // Returns each step's calls.
 pub fn calls_of(steps: [Step], factor: Fraction) -> List<List<Call>> {
+  claim result.size == steps.size
+  claim every index, calls in result {
+    are_calls_for(calls, named_marks(steps[index].pieces), factor)
+  }
+
   var all = steps.map(step => calls_in(step, factor)), upcoming = Map<Subject, Mark>()
   for index in reverse 0..all.size {
     for edit call in all[index] { call.next_mark = upcoming.get(call.subject) }
@@ -32,8 +54,12 @@ pub fn calls_of(steps: [Step], factor: Fraction) -> List<List<Call>> {
 }
 
 fn calls_in(step: Step, factor: Fraction) -> List<Call> {
+  claim are_calls_for(result, named_marks(step.pieces), factor)
+
   var calls = List<Call>(), word_before = ""
-  for piece in step.pieces {
+  for index, piece in step.pieces {
+    invariant are_calls_for(calls, named_marks(step.pieces[..index]), factor)
+
     if piece.meaning is :mark(mark) and not mark.name.is_empty() {
       (subject, amount) = (subject_of(mark), scaled_amount(mark, factor))
       calls.push(Call { at: piece.start, step: step.number, mark, subject, amount, word_before })

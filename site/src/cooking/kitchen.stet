@@ -75,6 +75,12 @@ proof fn lists_the_same_uses(lines: [Ingredient], uses: [Use], events: [Event]) 
   }
 }
 
+spec fn Kitchen.has_answered(self, called: [Call], earlier: [Event]) -> Bool {
+  earlier.is_prefix_of(@plan.events)
+    and @plan.events.size == earlier.size + called.size
+    and every index, call in called { call.is_answered_by(@plan.events[earlier.size + index]) }
+}
+
 // This holds before and after each mark.
 spec fn Kitchen.is_in_order(self) -> Bool {
   @keeps_accounts()
@@ -83,6 +89,8 @@ spec fn Kitchen.is_in_order(self) -> Bool {
 }
 
 pub fn follow(recipe: Recipe, factor: Fraction) -> Plan {
+  spec marks = recipe.steps.flat_map(step => audit.named_marks(step.pieces))
+  claim audit.answers(result.events, marks, factor)
   claim audit.lists(result.ingredients, audit.uses_in(result.events))
   claim audit.pours_match_accounts(result.pours, result.supplies)
   claim audit.pours_match_events(result.pours, result.events)
@@ -96,6 +104,11 @@ pub fn follow(recipe: Recipe, factor: Fraction) -> Plan {
   called = calls_of(recipe.steps, factor)
   for index, step in recipe.steps {
     invariant kitchen.is_in_order()
+    invariant audit.answers(
+      kitchen.plan.events,
+      recipe.steps[..index].flat_map(it => audit.named_marks(it.pieces)),
+      factor,
+    )
 
     kitchen.plan.problems.append(markup_problems(step))
     kitchen.follow_step(step, called[index])
@@ -107,7 +120,7 @@ pub fn follow(recipe: Recipe, factor: Fraction) -> Plan {
 
 fn Kitchen.follow_step(edit self, step: Step, called: [Call]) {
   proved require @is_in_order()
-  claim @is_in_order()
+  claim @is_in_order() and @has_answered(called, old @plan.events)
 
   tended = @tended_supply(called)
   if tended is not none or (cues.starts_fresh_bowl(step) and not called.is_empty()) {
@@ -116,8 +129,8 @@ fn Kitchen.follow_step(edit self, step: Step, called: [Call]) {
   }
 
   is_shared = @in_hand is none and cues.prepares_to_share(called, @plan)
-  for call in called {
-    invariant @is_in_order()
+  for index, call in called {
+    invariant @is_in_order() and @has_answered(called[..index], old @plan.events)
 
     @follow_mark(call, tended?.subject, is_shared)
   }
@@ -128,8 +141,8 @@ fn Kitchen.follow_step(edit self, step: Step, called: [Call]) {
 }
 
 fn Kitchen.follow_mark(edit self, call: Call, tended: Subject?, is_shared: Bool) {
-  proved require @is_in_order()
-  claim @is_in_order()
+  proved require @is_in_order(), call.subject != tended or call.is_bare()
+  claim @is_in_order() and @has_answered([call], old @plan.events)
 
   if call.subject == tended {
     @plan.events.push(call.event(:mentions))
@@ -146,6 +159,8 @@ fn Kitchen.follow_mark(edit self, call: Call, tended: Subject?, is_shared: Bool)
 
 // The supply whose own bowl this step works in, if there is one.
 fn Kitchen.tended_supply(self, called: [Call]) -> Supply? {
+  claim every call in called { call.subject != result?.subject or call.is_bare() }
+
   supply = @plan.supplies[try @plan.supply_of((try cues.tended(called)).subject)]
   is_poured_from = @plan.pours.any(pour => pour.from == supply.bowl)
   for call in called {
@@ -161,6 +176,7 @@ fn Kitchen.tended_supply(self, called: [Call]) -> Supply? {
 fn Kitchen.follow_call(edit self, call: Call, is_shared: Bool) -> Role fails Trouble {
   proved require @keeps_accounts()
   claim @keeps_accounts()
+  claim if succeeds { audit.is_as_asked(result, call.mark, call.amount) }
   claim if fails { @has_done(call, :refused, old self) } else { @has_done(call, result, old self) }
 
   if @is_new_use(call) {
@@ -228,6 +244,7 @@ fn Kitchen.point_at(edit self, call: Call) -> Role {
 fn Kitchen.draw(edit self, call: Call, index: Int) -> Role fails Trouble {
   proved require @keeps_accounts()
   claim @keeps_accounts()
+  claim if succeeds { audit.is_as_asked(result, call.mark, call.amount) }
   claim if fails { @has_done(call, :refused, old self) } else { @has_done(call, result, old self) }
 
   if @plan.supplies[index].stock.left.is_zero() and cues.only_points(call) {
