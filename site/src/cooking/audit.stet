@@ -7,6 +7,7 @@ import ../markup/mark { Mark }
 import ../markup/pieces { Piece }
 import ./ingredients { Ingredient, adds_up }
 import ./plan { Event, Plan, Pour, Role, Subject, Supply, subject_of }
+import ./problems { Problem }
 import ./scaling { scaled_amount }
 
 pub spec fn shares_poured(pours: [Pour], supply: Int) -> [Fraction] {
@@ -98,4 +99,28 @@ pub spec fn is_that_much(taken: Amount?, wanted: Amount?) -> Bool {
   taken is some(got)
     and got.family == asked.family
     and exact.equal(got.size.value(), asked.size.value())
+}
+
+pub spec fn explains_refusals(problems: [Problem], events: [Event]) -> Bool {
+  every event in events {
+    event.role != :refused
+      or any problem in problems { problem.at == event.at and problem.is_error() }
+  }
+}
+
+// Only the last thing that's made can be left without a warning, and only whole, as the dish.
+pub spec fn reports_leftovers(followed: Plan) -> Bool {
+  last = followed.supplies.last() else return true
+  is_served = followed.dish == last.bowl and last.stock.left.is_one()
+  every supply in followed.supplies {
+    supply.stock.left.is_zero()
+      or (is_served and supply.at == last.at)
+      or warns_of(followed.problems, supply)
+  }
+}
+
+pub spec fn warns_of(problems: [Problem], supply: Supply) -> Bool {
+  any problem in problems {
+    problem.at == supply.at and problem.trouble == :unused(supply.stock.left)
+  }
 }

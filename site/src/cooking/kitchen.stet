@@ -86,6 +86,7 @@ spec fn Kitchen.is_in_order(self) -> Bool {
   @keeps_accounts()
     and are_same_uses(@uses, audit.uses_in(@plan.events))
     and audit.pours_match_events(@plan.pours, @plan.events)
+    and audit.explains_refusals(@plan.problems, @plan.events)
 }
 
 pub fn follow(recipe: Recipe, factor: Fraction) -> Plan {
@@ -94,6 +95,8 @@ pub fn follow(recipe: Recipe, factor: Fraction) -> Plan {
   claim audit.lists(result.ingredients, audit.uses_in(result.events))
   claim audit.pours_match_accounts(result.pours, result.supplies)
   claim audit.pours_match_events(result.pours, result.events)
+  claim audit.explains_refusals(result.problems, result.events)
+  claim audit.reports_leftovers(result)
 
   // No more of anything is poured than was made.
   claim every index in 0..result.supplies.size {
@@ -177,7 +180,17 @@ fn Kitchen.follow_call(edit self, call: Call, is_shared: Bool) -> Role fails Tro
   proved require @keeps_accounts()
   claim @keeps_accounts()
   claim if succeeds { audit.is_as_asked(result, call.mark, call.amount) }
+  claim if fails trouble { trouble.is_error() }
   claim if fails { @has_done(call, :refused, old self) } else { @has_done(call, result, old self) }
+
+  // An amount is listed if it's extra or divided, or if none of that ingredient was ever set aside.
+  spec is_fresh = call.mark.is_divided
+    or call.mark.sense == :extra
+    or (not call.is_all_but()
+      and every supply in old @plan.supplies { supply.subject != call.subject })
+  claim if call.mark.kind == :ingredient and call.mark.request is :measured(_) and is_fresh {
+    succeeds and audit.is_use(call.subject, result)
+  }
 
   if @is_new_use(call) {
     return @bring_in(call, is_kept: is_shared or call.mark.is_divided)
@@ -245,6 +258,7 @@ fn Kitchen.draw(edit self, call: Call, index: Int) -> Role fails Trouble {
   proved require @keeps_accounts()
   claim @keeps_accounts()
   claim if succeeds { audit.is_as_asked(result, call.mark, call.amount) }
+  claim if fails trouble { trouble.is_error() }
   claim if fails { @has_done(call, :refused, old self) } else { @has_done(call, result, old self) }
 
   if @plan.supplies[index].stock.left.is_zero() and cues.only_points(call) {
@@ -267,6 +281,18 @@ fn take_share(call: Call, edit supply: Supply) -> Fraction fails Trouble {
     supply.stock.taken == old supply.stock.taken + [result]
   }
 
+  // A step is refused only if it would get nothing, or more than is left.
+  spec left = (old supply).stock.left.value()
+  claim if share_named(call, old supply) returns named {
+    if call.is_all_but() {
+      fails == exact.at_most(left, named.value())
+        and (fails or exact.equal(supply.stock.left.value(), named.value()))
+    } else {
+      succeeds == (named.value().top > 0 and exact.at_most(named.value(), left))
+        and (fails or result == named)
+    }
+  }
+
   share = share_named(call, supply)
   if call.is_all_but() {
     return supply.stock.draw_all_but(share) else fail Trouble.nothing_over(share, supply.stock.left)
@@ -280,6 +306,11 @@ fn take_share(call: Call, edit supply: Supply) -> Fraction fails Trouble {
 }
 
 fn share_named(call: Call, supply: Supply) -> Fraction fails Trouble {
+  claim fails == (call.measure() is some(wanted) and supply.size?.family != wanted.family)
+  claim if succeeds and call.measure() is some(wanted) and supply.size is some(whole) {
+    exact.equal(exact.times(result.value(), whole.size.value()), wanted.size.value())
+  }
+
   if call.measure() is some(wanted) {
     whole = supply.size else fail Trouble.size_unknown
     if whole.family != wanted.family { fail Trouble.other_units }
@@ -326,6 +357,7 @@ fn Kitchen.note_step(edit self, bowl: Int, step: Int) {
 fn Kitchen.finish(edit self, title: Str) {
   proved require @is_in_order()
   claim @is_in_order() and audit.lists(@plan.ingredients, audit.uses_in(@plan.events))
+  claim audit.reports_leftovers(@plan)
 
   @plan.ingredients = ingredients.gather(@uses)
   prove audit.lists(@plan.ingredients, audit.uses_in(@plan.events)) by {
@@ -336,12 +368,16 @@ fn Kitchen.finish(edit self, title: Str) {
   @plan.dish = served?.bowl else @in_hand
   unused =
     @plan.supplies.filter(supply => not supply.stock.left.is_zero() and supply.at != served?.at)
-  for supply in unused {
+  for index, supply in unused {
+    invariant every done in unused[..index] { audit.warns_of(@plan.problems, done) }
+
     trouble = Trouble.unused(supply.stock.left)
     @plan.problems.push(Problem { at: supply.at, step: supply.step, name: supply.name, trouble })
   }
 
   for index in @waiting {
+    invariant every supply in unused { audit.warns_of(@plan.problems, supply) }
+
     (at, step) = (@plan.bowls[index].at, @plan.bowls[index].steps[0])
     @plan.problems.push(Problem { at, step, name: "", trouble: :never_joins })
   }

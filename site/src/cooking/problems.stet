@@ -21,9 +21,9 @@ pub type Trouble =
 pub data Problem { at: Int, step: Int, name: Text, trouble: Trouble }
 
 // An error is something that the recipe can't do. The rest are things that the cook may have meant.
-pub fn Problem.is_error(self) -> Bool {
-  @trouble is not (:unused(_) | :never_joins | :unmarked_amount)
-}
+pub fn Trouble.is_error(self) -> Bool { self is not (:unused(_) | :never_joins | :unmarked_amount) }
+
+pub fn Problem.is_error(self) -> Bool { @trouble.is_error() }
 
 pub fn Problem.message(self) -> Text {
   match @trouble {
