@@ -27,6 +27,15 @@ pub spec fn pours_match_accounts(pours: [Pour], supplies: [Supply]) -> Bool {
   }
 }
 
+// Nothing leaves a supply's bowl without being drawn from an account.
+pub spec fn no_pour_escapes(pours: [Pour], supplies: [Supply]) -> Bool {
+  every pour in pours { pour.supply is not none or is_unnamed(pour.from, supplies) }
+}
+
+pub spec fn is_unnamed(bowl: Int, supplies: [Supply]) -> Bool {
+  every supply in supplies { supply.bowl != bowl }
+}
+
 pub spec fn shares_drawn(pours: [Pour]) -> [Fraction] {
   pours.filter(pour => pour.supply is not none).map(pour => pour.share)
 }

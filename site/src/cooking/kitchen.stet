@@ -24,6 +24,35 @@ type Kitchen {
 
 spec fn Kitchen.keeps_accounts(self) -> Bool {
   audit.pours_match_accounts(@plan.pours, @plan.supplies)
+    and audit.no_pour_escapes(@plan.pours, @plan.supplies)
+    and @has_real_bowls()
+    and @has_bowls_apart()
+}
+
+spec fn Kitchen.has_real_bowls(self) -> Bool {
+  (every supply in @plan.supplies { supply.bowl < @plan.bowls.size })
+    and every pour in @plan.pours { pour.from < @plan.bowls.size }
+}
+
+// A bowl that's waiting has no name, and isn't in hand or anywhere else in the line.
+spec fn Kitchen.has_bowls_apart(self) -> Bool {
+  (if @in_hand is some(bowl) { @is_standing(bowl) }) and every place, bowl in @waiting {
+    @is_standing(bowl)
+      and audit.is_unnamed(bowl, @plan.supplies)
+      and @in_hand != bowl
+      and every earlier in 0..place { @waiting[earlier] != bowl }
+  }
+}
+
+// Whether the bowl hasn't been tipped whole into another.
+spec fn Kitchen.is_standing(self, bowl: Int) -> Bool {
+  bowl < @plan.bowls.size
+    and every pour in @plan.pours { pour.supply is not none or pour.from != bowl }
+}
+
+// This is only false during a step that tends a mixture.
+spec fn Kitchen.holds_no_supply(self) -> Bool {
+  if @in_hand is some(bowl) { audit.is_unnamed(bowl, @plan.supplies) }
 }
 
 // Whether all that has happened since `before` is what `role` says.
@@ -94,6 +123,7 @@ pub fn follow(recipe: Recipe, factor: Fraction) -> Plan {
   claim audit.answers(result.events, marks, factor)
   claim audit.lists(result.ingredients, audit.uses_in(result.events))
   claim audit.pours_match_accounts(result.pours, result.supplies)
+  claim audit.no_pour_escapes(result.pours, result.supplies)
   claim audit.pours_match_events(result.pours, result.events)
   claim audit.explains_refusals(result.problems, result.events)
   claim audit.reports_leftovers(result)
@@ -106,7 +136,7 @@ pub fn follow(recipe: Recipe, factor: Fraction) -> Plan {
   var kitchen = Kitchen {}
   called = calls_of(recipe.steps, factor)
   for index, step in recipe.steps {
-    invariant kitchen.is_in_order()
+    invariant kitchen.is_in_order() and kitchen.holds_no_supply()
     invariant audit.answers(
       kitchen.plan.events,
       recipe.steps[..index].flat_map(it => audit.named_marks(it.pieces)),
@@ -122,8 +152,8 @@ pub fn follow(recipe: Recipe, factor: Fraction) -> Plan {
 }
 
 fn Kitchen.follow_step(edit self, step: Step, called: [Call]) {
-  proved require @is_in_order()
-  claim @is_in_order() and @has_answered(called, old @plan.events)
+  proved require @is_in_order(), @holds_no_supply()
+  claim @is_in_order() and @holds_no_supply() and @has_answered(called, old @plan.events)
 
   tended = @tended_supply(called)
   if tended is not none or (cues.starts_fresh_bowl(step) and not called.is_empty()) {
@@ -134,6 +164,7 @@ fn Kitchen.follow_step(edit self, step: Step, called: [Call]) {
   is_shared = @in_hand is none and cues.prepares_to_share(called, @plan)
   for index, call in called {
     invariant @is_in_order() and @has_answered(called[..index], old @plan.events)
+    invariant tended is not none or @holds_no_supply()
 
     @follow_mark(call, tended?.subject, is_shared)
   }
@@ -146,6 +177,7 @@ fn Kitchen.follow_step(edit self, step: Step, called: [Call]) {
 fn Kitchen.follow_mark(edit self, call: Call, tended: Subject?, is_shared: Bool) {
   proved require @is_in_order(), call.subject != tended or call.is_bare()
   claim @is_in_order() and @has_answered([call], old @plan.events)
+  claim if (old self).holds_no_supply() { @holds_no_supply() }
 
   if call.subject == tended {
     @plan.events.push(call.event(:mentions))
@@ -179,6 +211,7 @@ fn Kitchen.tended_supply(self, called: [Call]) -> Supply? {
 fn Kitchen.follow_call(edit self, call: Call, is_shared: Bool) -> Role fails Trouble {
   proved require @keeps_accounts()
   claim @keeps_accounts()
+  claim if (old self).holds_no_supply() { @holds_no_supply() }
   claim if succeeds { audit.is_as_asked(result, call.mark, call.amount) }
   claim if fails trouble { trouble.is_error() }
   claim if fails { @has_done(call, :refused, old self) } else { @has_done(call, result, old self) }
@@ -257,6 +290,7 @@ fn Kitchen.point_at(edit self, call: Call) -> Role {
 fn Kitchen.draw(edit self, call: Call, index: Int) -> Role fails Trouble {
   proved require @keeps_accounts()
   claim @keeps_accounts()
+  claim if (old self).holds_no_supply() { @holds_no_supply() }
   claim if succeeds { audit.is_as_asked(result, call.mark, call.amount) }
   claim if fails trouble { trouble.is_error() }
   claim if fails { @has_done(call, :refused, old self) } else { @has_done(call, result, old self) }
@@ -327,6 +361,7 @@ fn share_named(call: Call, supply: Supply) -> Fraction fails Trouble {
 fn Kitchen.name_the_bowl(edit self) {
   proved require @keeps_accounts()
   claim @keeps_accounts()
+  claim if (old self).holds_no_supply() { @holds_no_supply() }
 
   if @namings.is_empty() { return }
   named = @in_hand.take()
