@@ -12,6 +12,8 @@ import ./ingredients { Ingredient, Use }
 import ./plan { Bowl, Event, Plan, Pour, Role, Subject, Supply }
 import ./problems { Problem, Trouble }
 
+part proofs/kitchen
+
 type Kitchen {
   plan: Plan = Plan {},
   uses: List<Use> = [],
@@ -20,102 +22,6 @@ type Kitchen {
   waiting: List<Int> = [],
   // The names that this step gives its bowl. There are two in "separate into yolks and whites".
   namings: List<Call> = [],
-}
-
-spec fn Kitchen.keeps_accounts(self) -> Bool {
-  audit.pours_match_accounts(@plan.pours, @plan.supplies)
-    and audit.no_pour_escapes(@plan.pours, @plan.supplies)
-    and @has_real_bowls()
-    and @has_bowls_apart()
-}
-
-spec fn Kitchen.has_real_bowls(self) -> Bool {
-  (every supply in @plan.supplies { supply.bowl < @plan.bowls.size })
-    and every pour in @plan.pours { pour.from < @plan.bowls.size }
-}
-
-// A bowl that's waiting has no name, and isn't in hand or anywhere else in the line.
-spec fn Kitchen.has_bowls_apart(self) -> Bool {
-  (if @in_hand is some(bowl) { @is_standing(bowl) }) and every place, bowl in @waiting {
-    @is_standing(bowl)
-      and audit.is_unnamed(bowl, @plan.supplies)
-      and @in_hand != bowl
-      and every earlier in 0..place { @waiting[earlier] != bowl }
-  }
-}
-
-// Whether the bowl hasn't been tipped whole into another.
-spec fn Kitchen.is_standing(self, bowl: Int) -> Bool {
-  bowl < @plan.bowls.size
-    and every pour in @plan.pours { pour.supply is not none or pour.from != bowl }
-}
-
-// This is only false during a step that tends a mixture.
-spec fn Kitchen.holds_no_supply(self) -> Bool {
-  if @in_hand is some(bowl) { audit.is_unnamed(bowl, @plan.supplies) }
-}
-
-// Whether all that has happened since `before` is what `role` says.
-spec fn Kitchen.has_done(self, call: Call, role: Role, before: Kitchen) -> Bool {
-  is_noted = if audit.is_use(call.subject, role) {
-    @uses.last() is some(use)
-      and @uses == before.uses + [use]
-      and use.key == call.subject.key
-      and use.amount == audit.amount_in(role)
-  } else {
-    @uses == before.uses
-  }
-
-  is_noted
-    and @plan.events == before.plan.events
-    and audit.shares_drawn(@plan.pours)
-      == audit.shares_drawn(before.plan.pours) + audit.shares_taken(role)
-}
-
-spec fn are_same_uses(uses: [Use], events: [Event]) -> Bool {
-  uses.size == events.size and every index, use in uses {
-    use.key == events[index].subject.key and use.amount == audit.amount_in(events[index].role)
-  }
-}
-
-proof fn same_uses_have_same_amounts(uses: [Use], events: [Event], key: Str) {
-  require are_same_uses(uses, events)
-  claim uses.filter(use => use.key == key).filter_map(use => use.amount)
-    == events.filter(use => use.subject.key == key).filter_map(use => audit.amount_in(use.role))
-
-  if uses.size > 0 {
-    same_uses_have_same_amounts(uses[..uses.size - 1], events[..events.size - 1], key)
-  }
-}
-
-proof fn lists_the_same_uses(lines: [Ingredient], uses: [Use], events: [Event]) {
-  require ingredients.is_list_of(lines, uses), are_same_uses(uses, events)
-  claim audit.lists(lines, events)
-
-  prove every line in lines {
-    ingredients.adds_up(
-      line.totals,
-      events
-        .filter(use => use.subject.key == line.key)
-        .filter_map(use => audit.amount_in(use.role)),
-    )
-  } by {
-    same_uses_have_same_amounts(uses, events, line.key)
-  }
-}
-
-spec fn Kitchen.has_answered(self, called: [Call], earlier: [Event]) -> Bool {
-  earlier.is_prefix_of(@plan.events)
-    and @plan.events.size == earlier.size + called.size
-    and every index, call in called { call.is_answered_by(@plan.events[earlier.size + index]) }
-}
-
-// This holds before and after each mark.
-spec fn Kitchen.is_in_order(self) -> Bool {
-  @keeps_accounts()
-    and are_same_uses(@uses, audit.uses_in(@plan.events))
-    and audit.pours_match_events(@plan.pours, @plan.events)
-    and audit.explains_refusals(@plan.problems, @plan.events)
 }
 
 pub fn follow(recipe: Recipe, factor: Fraction) -> Plan {
@@ -157,8 +63,7 @@ fn Kitchen.follow_step(edit self, step: Step, called: [Call]) {
 
   tended = @tended_supply(called)
   if tended is not none or (cues.starts_fresh_bowl(step) and not called.is_empty()) {
-    if @in_hand is some(bowl) { @waiting.push(bowl) }
-    @in_hand = tended?.bowl
+    @turn_to(tended)
   }
 
   is_shared = @in_hand is none and cues.prepares_to_share(called, @plan)
@@ -172,6 +77,16 @@ fn Kitchen.follow_step(edit self, step: Step, called: [Call]) {
   if @in_hand is some(bowl) { @note_step(bowl, step.number) }
   @name_the_bowl()
   if @in_hand is none or tended is not none { @in_hand = @waiting.pop() }
+}
+
+// Puts down the bowl that's in hand, for the tended supply's or else a fresh one.
+fn Kitchen.turn_to(edit self, tended: Supply?) {
+  proved require @is_in_order(), @holds_no_supply()
+  proved require if tended is some(supply) { @plan.supplies.has(supply) }
+  claim @is_in_order() and @in_hand == tended?.bowl
+
+  if @in_hand is some(bowl) { @waiting.push(bowl) }
+  @in_hand = tended?.bowl
 }
 
 fn Kitchen.follow_mark(edit self, call: Call, tended: Subject?, is_shared: Bool) {
@@ -195,6 +110,7 @@ fn Kitchen.follow_mark(edit self, call: Call, tended: Subject?, is_shared: Bool)
 // The supply whose own bowl this step works in, if there is one.
 fn Kitchen.tended_supply(self, called: [Call]) -> Supply? {
   claim every call in called { call.subject != result?.subject or call.is_bare() }
+  claim if result is some(supply) { @plan.supplies.has(supply) }
 
   supply = @plan.supplies[try @plan.supply_of((try cues.tended(called)).subject)]
   is_poured_from = @plan.pours.any(pour => pour.from == supply.bowl)
