@@ -1,6 +1,7 @@
 // Follows the steps as a cook would. Each step carries on in the bowl that's in hand, until a step
 // names what's in it. That sets the bowl aside, for later steps to take from.
 import unicode
+import ../amounts/amount { Amount }
 import ../amounts/exact
 import ../amounts/fraction { Fraction, exact_sum }
 import ../amounts/nouns
@@ -204,7 +205,7 @@ fn Kitchen.point_at(edit self, call: Call) -> Role {
 }
 
 fn Kitchen.draw(edit self, call: Call, index: Int) -> Role fails Trouble {
-  proved require @keeps_accounts()
+  proved require @keeps_accounts(), @plan.supplies.get(index)?.subject == call.subject
   claim @keeps_accounts()
   claim if (old self).holds_no_supply() { @holds_no_supply() }
   claim if succeeds { audit.is_as_asked(result, call.mark, call.amount) }

@@ -4,7 +4,7 @@ import ../amounts/fraction { Fraction }
 import ./leads
 import ./mark { Kind, Mark, Slip, read_mark }
 import ./request { after_words }
-import ./sense { without_hedge }
+import ./sense { before_hedge, before_words, without_hedge }
 import ./settings { Setting, read_setting }
 
 pub type Meaning = prose | setting(Setting) | unmarked_amount | mark(Mark) | slip(Slip)
@@ -18,6 +18,8 @@ pub fn Piece.without_brackets(self) -> Str {
 }
 
 const coolest_oven = 50
+const leads_to_heat = "at,to,reaches,reads,registers"
+const heat_words: List<Text> = ["oven", "heat", "bake", "roast"]
 const brackets = ascii_set("[]\{}")
 
 pub fn read_pieces(text: Str, offset: Int) -> List<Piece> {
@@ -73,13 +75,14 @@ fn read_bracketed(text: Str, prose_start: Int, at: Int, kind: Kind) -> (Int, Int
   (inside, end) = (text[at + 1..close], close + 1)
 
   // Brackets don't make an amount of "[10 minutes]", nor of "[10] minutes".
-  unbracketed = "{inside.trim()}{text[end..].replace("[", "").replace("]", "")}"
+  after = text[end..].replace("[", "").replace("]", "")
+  unbracketed = "{inside.trim()}{after}"
   if read_setting(without_hedge(unbracketed)) is some((setting, rest)) {
     if unbracketed.size - rest.size >= inside.trim().size { return (at, end, :setting(setting)) }
   }
 
   found = read_mark(kind, inside) catch slip { return (at, end, :slip(slip)) }
-  if disguised_setting(found, text[..at], text[end..]) is some(setting) {
+  if disguised_setting(found, text[..at], after) is some(setting) {
     return (at, end, :setting(setting))
   }
 
@@ -105,12 +108,22 @@ fn disguised_setting(found: Mark, before: Str, after: Str) -> Setting? {
   if words.last() is some(noun) { return settings.read_setting_unit(noun)?.0 }
 
   count = try found.amount()
-  if settings.read_setting_unit(after) is some((setting, _)) { return setting }
+  rest = after_between(before, after) else after
+  if settings.read_after(count.size, rest) is some((setting, _)) { return setting }
+  if is_oven_setting(count.size, before) { :temperature } else { none }
+}
 
-  is_hot = Fraction(coolest_oven).is_at_most(count.size)
-  if is_hot and (before.ends_with(" at ") or before.ends_with(" to ")) {
-    :temperature
-  } else {
-    none
-  }
+// Skips to the unit in "between [5] and 8 minutes".
+fn after_between(before: Str, after: Str) -> Str? {
+  if before_words(before, "between") is none { return none }
+  settings.after_number(try after_words(after.trim_start(), "and"))
+}
+
+fn is_oven_setting(number: Fraction, before: Str) -> Bool {
+  if before_words(before, "gas mark,gas") is not none { return true }
+  if not Fraction(coolest_oven).is_at_most(number) { return false }
+
+  // "Up to about [60]" is as likely to be a count, unless the step speaks of heat.
+  is_heating = heat_words.any(word => before.lower_ascii().contains(word))
+  before_words(if is_heating { before_hedge(before) } else { before }, leads_to_heat) is not none
 }

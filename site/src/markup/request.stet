@@ -116,6 +116,16 @@ fn read_words(text: Str) -> (Amount, Str)? {
   none
 }
 
+// What follows a number that's spelled out. The "a" in "to a second tray" isn't one.
+pub fn after_number_word(text: Str) -> Str? {
+  if after_words(text, "a,an") is not none { return none }
+  for number in NumberWord.all {
+    if after_words(text, number.words) is some(rest) { return rest }
+  }
+
+  none
+}
+
 // Skips what joins an amount to its name, as in "2 tbsp. of oil".
 pub fn after_of(text: Str) -> Str {
   rest = (text.strip_prefix(".") else text).trim_start()

@@ -20,6 +20,8 @@ pub fn without_hedge(text: Str) -> Str {
   after_words(text, extras) else after_words(text, hedges) else text
 }
 
+pub fn before_hedge(text: Str) -> Str { before_words(text, hedges) else text }
+
 // What follows "all but", "all but about" or the "all but the last" before a figure.
 pub fn after_all_but(text: Str) -> Str? {
   rest = without_hedge(try after_words(text, all_but))
@@ -44,7 +46,7 @@ pub fn read_sense(phrase: Str) -> (Sense, Str) {
 // The sense that the end of `prose` gives to the request after it, and where its words start.
 pub fn sense_before(prose: Str, asks: Request) -> (Sense, Int)? {
   if asks.is_bare() { return none }
-  unhedged = before_words(prose, hedges) else prose
+  unhedged = before_hedge(prose)
   before_article = before_words(unhedged, articles) else unhedged
   if before_words(before_article, all_but) is some(earlier) { return (Sense.all_but, earlier.size) }
 
@@ -54,7 +56,7 @@ pub fn sense_before(prose: Str, asks: Request) -> (Sense, Int)? {
 }
 
 // What comes before the first of the comma-separated `phrases` that `text` ends with.
-fn before_words(text: Str, phrases: Str) -> Str? {
+pub fn before_words(text: Str, phrases: Str) -> Str? {
   lower = (text.strip_suffix("\u{a0}") else text).trim_end().lower_ascii()
   for phrase in phrases.split(',') {
     earlier = lower.strip_suffix(phrase) else continue

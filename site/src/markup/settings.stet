@@ -3,16 +3,21 @@
 import ../amounts/amount { after_noun }
 import ../amounts/fraction { Fraction }
 import ../amounts/numerals { read_number }
+import ./request { after_number_word, after_words }
 
 pub table Setting | units: Str {
-  time            | "second,sec,s,minute,min,hour,hr,h,day,night,week,month"
-  temperature     | "°f,°c,° f,° c,°,ºf,ºc,℉,℃,degrees f,degrees c,degree,deg,fahrenheit,celsius,f"
+  time            | "second,sec,s,minute,min,hour,hr,h,day,night,week,month,year"
+  temperature     | "°f,°c,° f,° c,°,ºf,ºc,º,˚f,˚c,˚,℉,℃,degrees f,degrees c,degree,deg,fahrenheit,celsius,centigrade,f"
   length          | "inches,inch,cm,mm,\",\u{2033}"
 }
 
-const range_signs: List<Text> = [
-  "-", "–", " - ", " – ", " to ", " or ", "x", "×", " x ", " × ", " by ",
-]
+const range_signs: List<Text> = ["-", "–", "—", "to ", "or ", "x", "×", "by "]
+
+// These can stand between a number and its unit, as in "5 more minutes".
+const qualifiers = "more,extra,additional,further,full,whole,long,or so,or more,and a half"
+
+// Text that's pasted from the web often has one of these before a unit.
+const fixed_spaces: List<Text> = ["\u{a0}", "\u{202f}", "\u{2009}"]
 
 // "2 C" is two cups, but "180 C" is an oven.
 const most_cups_as_c = 20
@@ -23,17 +28,44 @@ pub fn read_setting(text: Str) -> (Setting, Str)? {
     return (Setting.temperature, (try read_number(number.trim_start())).1)
   }
 
-  (number, after_number) = try read_number(text)
-  rest = after_range(after_number) else after_number
+  (number, rest) = try read_number(text)
+  read_after(number, rest)
+}
+
+// Reads the rest of a setting that begins with `number`.
+pub fn read_after(number: Fraction, text: Str) -> (Setting, Str)? {
+  rest = after_range(text) else text
   if read_setting_unit(rest) is some(found) { return found }
+
+  words = after_gap(rest)
+  if number.floor() == 0 { return read_unit_after(words, "of an,of a,an,a") }
   if number.is_at_most(Fraction(most_cups_as_c)) { return none }
-  (Setting.temperature, try after_noun(rest.trim_start(), "c"))
+  (Setting.temperature, after_noun(words, "c") else try after_noun(words, "fan"))
 }
 
 // Reads what comes after a setting's number, such as " minutes" or "-inch".
 pub fn read_setting_unit(text: Str) -> (Setting, Str)? {
-  spaced = text.strip_prefix("-") else text.trim_start()
-  words = spaced.strip_prefix("more ") else spaced
+  words = after_gap(text)
+  read_unit(words) else read_unit_after(words, qualifiers)
+}
+
+fn read_unit_after(words: Str, phrases: Str) -> (Setting, Str)? {
+  (setting, rest) = try read_unit(try after_words(words, phrases))
+
+  // "2 whole day-old rolls" counts rolls.
+  if rest.starts_with("-old") or rest.starts_with(" old") { none } else { (setting, rest) }
+}
+
+fn after_gap(text: Str) -> Str {
+  if text.strip_prefix("-") is some(rest) { return rest }
+  for space in fixed_spaces {
+    if text.strip_prefix(space) is some(rest) { return rest }
+  }
+
+  text.trim_start()
+}
+
+fn read_unit(words: Str) -> (Setting, Str)? {
   for setting in Setting.all {
     for unit in setting.units.split(',') {
       if after_noun(words, unit) is some(rest) { return (setting, rest) }
@@ -46,10 +78,11 @@ pub fn read_setting_unit(text: Str) -> (Setting, Str)? {
 // What follows the second half of a range, such as " to 30", if `text` begins with one.
 pub fn after_range(text: Str) -> Str? {
   for sign in range_signs {
-    if text.strip_prefix(sign) is some(high) and read_number(high) is some((_, rest)) {
-      return rest
-    }
+    high = text.trim_start().strip_prefix(sign) else continue
+    if after_number(high.trim_start()) is some(rest) { return rest }
   }
 
   none
 }
+
+pub fn after_number(text: Str) -> Str? { read_number(text)?.1 else after_number_word(text) }

@@ -46,9 +46,22 @@ spec fn Kitchen.has_done(self, call: Call, role: Role, before: Kitchen) -> Bool 
   }
 
   is_noted
+    and (if role is :takes(share, amount) { @has_just_poured(call.subject, share, amount) })
     and @plan.events == before.plan.events
     and audit.shares_drawn(@plan.pours)
       == audit.shares_drawn(before.plan.pours) + audit.shares_taken(role)
+}
+
+// The last pour is from a supply of this subject, and `amount` is that share of its size.
+spec fn Kitchen.has_just_poured(self, subject: Subject, share: Fraction, amount: Amount?) -> Bool {
+  index = @plan.pours.last()?.supply else return false
+  supply = @plan.supplies.get(index) else return false
+  supply.subject == subject and match (supply.size, amount) {
+    (some(whole), some(taken)) => taken.family == whole.family
+      and exact.equal(taken.size.value(), exact.times(whole.size.value(), share.value()))
+    (none, none) => true
+    else => false
+  }
 }
 
 spec fn are_same_uses(uses: [Use], events: [Event]) -> Bool {

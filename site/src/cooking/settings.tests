@@ -1,0 +1,118 @@
+// Writes times and temperatures as cooks do, with brackets in each place that a cook might put
+// them, and checks that no yield changes them.
+import ../amounts/fraction { Fraction }
+import ../markup/pieces { read_pieces }
+import ./scaling { scaled_piece }
+
+// Returns the marks that change when the recipe is tripled.
+fn changed(step: Str) -> List<Text> {
+  read_pieces(step, 0).filter(it => scaled_piece(it, Fraction(3)) != it).map(it => it.source)
+}
+
+fn expect_kept(before: Str, number: Str, unit: Str) {
+  for marked in ["[{number}]{unit}", "[{number}{unit}]", "[{number}{unit} at the most]"] {
+    expect changed("Bake [2 eggs] {before}{marked}, with [1 cup milk].")
+      == ["[2 eggs]", "[1 cup milk]"]
+  }
+}
+
+test "a number with a unit of time or heat is kept, however it's spaced" {
+  unit = each(
+    "seconds",
+    "sec",
+    "s",
+    "minutes",
+    "Minute",
+    "mins",
+    "HOURS",
+    "hr",
+    "h",
+    "days",
+    "nights",
+    "weeks",
+    "months",
+    "years",
+    "°F",
+    "°C",
+    "° F",
+    "°",
+    "ºC",
+    "º",
+    "˚F",
+    "˚C",
+    "℉",
+    "℃",
+    "degrees",
+    "degrees Celsius",
+    "deg",
+    "Fahrenheit",
+    "celsius",
+    "centigrade",
+    "F",
+    "C",
+    "fan",
+  )
+  for space in ["", " ", "  ", "\t", "-", "\u{a0}", "\u{202f}", "\u{2009}"] {
+    expect_kept("", "45", "{space}{unit}")
+  }
+}
+
+test "so is one with a word before its unit" {
+  word = each(
+    "more",
+    "More",
+    "extra",
+    "additional",
+    "further",
+    "full",
+    "whole",
+    "long",
+    "or so",
+    "or more",
+    "and a half",
+  )
+  for number in ["5", "five"] { expect_kept("for ", number, " {word} minutes") }
+}
+
+test "so is a part of an hour" {
+  expect_kept("for ", each("1/2", "half", "¾", "a quarter"), each(" an hour", " of an hour"))
+}
+
+test "so are both ends of a range" {
+  (low, high) = each(("10", "12"), ("ten", "twelve"))
+  for sign in ["-", "–", "—", " - ", " — ", " -", " to ", " or "] {
+    expect changed("Bake [{low}]{sign}{high} minutes.").is_empty()
+    expect changed("Bake [{low}]{sign}[{high}] minutes.").is_empty()
+  }
+
+  expect changed("Bake between [{low}] and [{high}] minutes.").is_empty()
+}
+
+test "so is an oven's setting that has no unit" {
+  step = each(
+    "Bake on gas mark [4].",
+    "Bake at 180°C (Gas [4]).",
+    "Heat the oven to about [350].",
+    "At [350], bake until done.",
+    "Boil until it reaches [240].",
+  )
+  expect changed(step).is_empty()
+}
+
+test "a count that's only near such words still scales" {
+  step = each(
+    "Cut [12] 2-inch squares.",
+    "Shape [12] one-inch balls.",
+    "Make [12] a day ahead.",
+    "Move [12] to a second tray.",
+    "Fry [12] and 5 minutes later turn them.",
+    "Cut it up to about [60] pieces.",
+    "Cut it into [60] pieces.",
+    "Soak [2 whole day-old rolls].",
+    "Add [2 extra large eggs].",
+    "Add [2 mint leaves].",
+    "Add [2 eggs] minutes before serving.",
+    "Add [2 C flour].",
+  )
+  expect changed(step).size == 1
+}
