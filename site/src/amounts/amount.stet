@@ -104,8 +104,17 @@ fn read_unit(text: Str) -> (Unit, Str)? {
   none
 }
 
+// Whether the text begins with the word or its plural, in any case, and then the word ends.
+pub spec fn begins_with_word(text: [u8], word: [u8]) -> Bool {
+  if text.size < word.size or not text[..word.size].equals_no_case_ascii(word) { return false }
+  end = if text.get(word.size) is some('s' | 'S') { word.size + 1 } else { word.size }
+  text.get(end) is none | some(' ' | '.' | ',' | ';' | ':' | '!' | ')' | '/')
+}
+
 // What follows `noun` or its plural, if `text` begins with that as a whole word.
 pub fn after_noun(text: Str, noun: Str) -> Str? {
+  claim if begins_with_word(text, noun) { result is not none }
+
   if not text.first_bytes(noun.size).equals_no_case_ascii(noun) { return none }
   after = text[noun.size..]
   rest = if after.bytes.first() is some('s' | 'S') { after[1..] } else { after }

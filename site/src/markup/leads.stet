@@ -3,6 +3,7 @@ import ../amounts/amount { Amount }
 import ./mark { Mark, read_mark, starts_word }
 import ./request { after_of, after_words, read_quantity, read_request, the_rest }
 import ./sense { after_all_but, sense_before }
+import ./settings { read_setting }
 
 // No lead, such as "three quarters of what remains of the melted", is longer.
 const longest_lead = 56
@@ -15,12 +16,16 @@ const vague_endings: List<Text> = ["%", "ths", "thirds", "tenth", "ful", "fuls"]
 // Returns how many bytes at the end of `prose` belong to the mark, and the mark with those in it.
 pub fn take_in(plain: Mark, prose: Str, inside: Str) -> (Int, Mark) {
   // An amount is never taken in, or scaling would change a number that the cook didn't mark.
+  claim result.1.amount() == plain.amount()
+  claim result.1 == plain or result.1.amount() is none
+
   if plain.amount() is not none { return (0, plain) }
 
   end = prose.size - adjective_size(prose)
   for start in max(0, prose.size - longest_lead)..end {
     if not starts_word(prose, start) or not is_lead(prose[start..end], plain) { continue }
     led = read_mark(plain.kind, "{prose[start..end]}{inside}") catch _ { continue }
+    if led.amount() is not none { continue }
     return (prose.size - start, Mark { ..led, link: "{led.link}{prose[end..]}" })
   }
 
@@ -53,8 +58,10 @@ fn is_adjective(word: Str) -> Bool { word.ends_with("ed") or states.has(word) }
 
 // Makes one mark of the two in "[1/2 cup] of the {sauce}", if the first is the second's amount.
 pub fn join(measure: Mark, prose: Str, named: Mark) -> Mark? {
+  claim if result is some(whole) { whole.spares_settings() and not whole.name.is_empty() }
+
   if measure.kind != :ingredient or measure.request is not :measured(_) { return none }
-  if not named.figure.is_empty() { return none }
+  if not named.figure.is_empty() or named.name.is_empty() { return none }
 
   // By itself, [2 cloves] was read as a name. With more words to come, the cloves are a unit.
   words = "{measure.figure}{measure.link}{measure.name}"
@@ -68,6 +75,7 @@ pub fn join(measure: Mark, prose: Str, named: Mark) -> Mark? {
   tail = words.strip_prefix(figure) else ""
   if not after_of(tail).is_empty() { return none }
   if not is_link(quantity, if tail == "." { between } else { link }) { return none }
+  if read_setting("{figure}{link}{named.name}") is not none { return none }
 
   Mark {
     ..named,

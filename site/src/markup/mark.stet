@@ -5,6 +5,7 @@ import ../amounts/nouns
 import ../amounts/numerals { read_number }
 import ./request { Request, after_words, read_quantity, read_request }
 import ./sense { Sense, read_sense }
+import ./setting_words { spells_time_or_temperature }
 import ./settings
 
 pub table Kind | opener: Str | closer: Str {
@@ -37,13 +38,16 @@ const package_words: List<Text> = [
 
 // Reads what's between the brackets.
 pub fn read_mark(kind: Kind, inside: Str) -> Mark fails Slip {
+  claim if succeeds { result.spares_settings() }
+
   if has_comma_in_number(inside) { fail Slip.unclear_number }
   clauses = split_clauses(inside)
   phrase = clauses[0]
   (meant, unhedged) = read_sense(phrase)
   asked = after_words(phrase, parts_of_fruit) else unhedged
   (asks, name) = if kind == :mixture { read_mixture_request(asked) } else { read_request(asked) }
-  (lead, figure, link) = split_at_figure(phrase, phrase.size - asked.size, phrase.size - name.size)
+  name_start = phrase.size - name.size
+  (lead, figure, link) = split_at_figure(phrase, phrase.size - asked.size, name_start)
 
   notes = clauses[1..].filter(clause => not clause.is_empty() and clause != "fixed")
   found = Mark {
@@ -53,7 +57,7 @@ pub fn read_mark(kind: Kind, inside: Str) -> Mark fails Slip {
     lead,
     figure,
     link,
-    name,
+    name: phrase[name_start..],
     notes: if notes.is_empty() { "" } else { " ({notes.join(", ")})" },
     is_fixed: clauses.has("fixed"),
     is_divided: clauses.has("divided"),
@@ -81,6 +85,11 @@ pub fn Mark.amount(self) -> Amount? {
 pub fn Mark.is_part(self) -> Bool { @request is :portion(_) or @sense == :all_but }
 
 pub fn Mark.words(self) -> Text { "{@lead}{@figure}{@link}{@name}{@notes}" }
+
+// The figure, which is what scaling replaces, doesn't begin a time or a temperature.
+pub spec fn Mark.spares_settings(self) -> Bool {
+  @figure.is_empty() or not spells_time_or_temperature("{@figure}{@link}{@name}")
+}
 
 // A number that's left in the name wouldn't be scaled, so it's refused and not shown wrongly.
 fn Mark.slip(self) -> Slip? {
@@ -136,6 +145,9 @@ fn split_clauses(inside: Str) -> List<Text> {
 
 // Splits the words before the name into those before the amount, the amount, and those after it.
 fn split_at_figure(phrase: Str, from: Int, name_start: Int) -> (Text, Text, Text) {
+  spec from_figure = "{result.1}{result.2}{phrase[name_start..]}"
+  claim result.1.is_empty() or not spells_time_or_temperature(from_figure)
+
   for at in from..name_start {
     if at > 0 and phrase[at - 1] != ' ' { continue }
     (_, rest) = read_quantity(phrase[at..]) else continue

@@ -5,6 +5,7 @@ import ./leads
 import ./mark { Kind, Mark, Slip, read_mark }
 import ./request { after_words }
 import ./sense { before_hedge, before_words, without_hedge }
+import ./setting_words { begins_with_unit }
 import ./settings { Setting, read_setting }
 
 pub type Meaning = prose | setting(Setting) | unmarked_amount | mark(Mark) | slip(Slip)
@@ -22,9 +23,35 @@ const leads_to_heat = "at,to,reaches,reads,registers"
 const heat_words: List<Text> = ["oven", "heat", "bake", "roast"]
 const brackets = ascii_set("[]\{}")
 
+// Whether no amount was read from a time or a temperature, with its unit in the mark or after it.
+spec fn spares_settings(meaning: Meaning, after: [u8]) -> Bool {
+  :mark(found) = meaning else return true
+  written = found.amount() else return true
+  is_bare_number = found.name.is_empty() and written.family == :count("")
+  found.spares_settings() and not (is_bare_number and begins_with_unit(after))
+}
+
+spec fn Piece.is_read_from(self, text: Str, offset: Int) -> Bool {
+  (start, end) = (@start - offset, @start - offset + @source.size)
+  0 <= start
+    and end <= text.size
+    and @source.bytes == text.bytes[start..end]
+    and spares_settings(@meaning, text.bytes[end..])
+}
+
 pub fn read_pieces(text: Str, offset: Int) -> List<Piece> {
+  claim every piece in result { piece.is_read_from(text, offset) }
+  claim result.flat_map(piece => piece.source.bytes) == text.bytes
+
   var pieces = List<Piece>(), prose_start = 0, at = 0
   while at < text.size {
+    invariant prose_start <= text.size
+      and pieces.flat_map(done => done.source.bytes) == text.bytes[..prose_start]
+    invariant every done in pieces { done.is_read_from(text, offset) }
+    invariant if pieces.last() is some(done) {
+      done.start + done.source.size == offset + prose_start
+    }
+
     (start, end, meaning) = read_special(text, prose_start, at) else {
       at += 1
       continue
@@ -42,6 +69,8 @@ pub fn read_pieces(text: Str, offset: Int) -> List<Piece> {
   }
 
   pieces.push(Piece { start: offset + prose_start, source: text[prose_start..], meaning: :prose })
+  prove pieces.flat_map(piece => piece.source.bytes) == text.bytes
+  proof filter_flat_map(pieces, piece => not piece.source.is_empty(), piece => piece.source.bytes)
   pieces.filter(piece => not piece.source.is_empty())
 }
 
@@ -54,6 +83,10 @@ fn as_one_mark(first: Piece, prose: Piece, second: Piece) -> Piece? {
 
 // If something other than prose is at `at`, returns its start, its end and its meaning.
 fn read_special(text: Str, prose_start: Int, at: Int) -> (Int, Int, Meaning)? {
+  claim if result is some((_, end, meaning)) and 0 <= end <= text.size {
+    spares_settings(meaning, text.bytes[end..])
+  }
+
   if text[at] == '[' { return read_bracketed(text, prose_start, at, :ingredient) }
   if text[at] == '{' { return read_bracketed(text, prose_start, at, :mixture) }
   if not mark.starts_word(text, at) { return none }
@@ -70,19 +103,20 @@ fn read_special(text: Str, prose_start: Int, at: Int) -> (Int, Int, Meaning)? {
 }
 
 fn read_bracketed(text: Str, prose_start: Int, at: Int, kind: Kind) -> (Int, Int, Meaning) {
+  claim if 0 <= result.1 <= text.size { spares_settings(result.2, text.bytes[result.1..]) }
+
   close = at + 1 + (text[at + 1..].bytes.find_in(brackets) else text.size - at - 1)
   if not text[close..].starts_with(kind.closer) { return (at, at + 1, :slip(:unclosed(kind))) }
   (inside, end) = (text[at + 1..close], close + 1)
 
   // Brackets don't make an amount of "[10 minutes]", nor of "[10] minutes".
-  after = text[end..].replace("[", "").replace("]", "")
-  unbracketed = "{inside.trim()}{after}"
+  unbracketed = "{inside.trim()}{without_square_brackets(text[end..])}"
   if read_setting(without_hedge(unbracketed)) is some((setting, rest)) {
     if unbracketed.size - rest.size >= inside.trim().size { return (at, end, :setting(setting)) }
   }
 
   found = read_mark(kind, inside) catch slip { return (at, end, :slip(slip)) }
-  if disguised_setting(found, text[..at], after) is some(setting) {
+  if disguised_setting(found, text[..at], text[end..]) is some(setting) {
     return (at, end, :setting(setting))
   }
 
@@ -99,6 +133,12 @@ fn read_bracketed(text: Str, prose_start: Int, at: Int, kind: Kind) -> (Int, Int
 
 // "[ten] minutes", "[2 full hours]" and "heat to [350]" read as counts of things, but aren't.
 fn disguised_setting(found: Mark, before: Str, after: Str) -> Setting? {
+  claim if found.name.is_empty()
+      and found.amount()?.family == :count("")
+      and begins_with_unit(after) {
+    result is not none
+  }
+
   has_unit = found.amount() is some(written) and written.family != :count("")
   if has_unit { return none }
   words = found.name.words().list()
@@ -108,10 +148,15 @@ fn disguised_setting(found: Mark, before: Str, after: Str) -> Setting? {
   if words.last() is some(noun) { return settings.read_setting_unit(noun)?.0 }
 
   count = try found.amount()
-  rest = after_between(before, after) else after
+  if settings.read_setting_unit(after) is some((setting, _)) { return setting }
+
+  following = without_square_brackets(after)
+  rest = after_between(before, following) else following
   if settings.read_after(count.size, rest) is some((setting, _)) { return setting }
   if is_oven_setting(count.size, before) { :temperature } else { none }
 }
+
+fn without_square_brackets(text: Str) -> Text { text.replace("[", "").replace("]", "") }
 
 // Skips to the unit in "between [5] and 8 minutes".
 fn after_between(before: Str, after: Str) -> Str? {

@@ -1,6 +1,7 @@
 // The words at the front of a mark, which say how much it asks for.
 import ../amounts/amount { Amount, read_amount, with_unit }
 import ../amounts/fraction { Fraction }
+import ./setting_words { is_time_or_temperature }
 import ./settings
 
 pub type Request =
@@ -94,6 +95,8 @@ fn is_share(quantity: Amount) -> Bool {
 
 // Reads an amount in figures or in words. A time or a temperature is never one.
 pub fn read_quantity(text: Str) -> (Amount, Str)? {
+  claim result is none or not is_time_or_temperature(text)
+
   if settings.read_setting(text) is not none { return none }
   (quantity, rest) = read_amount(text) else try read_words(text)
 

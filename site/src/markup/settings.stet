@@ -4,12 +4,17 @@ import ../amounts/amount { after_noun }
 import ../amounts/fraction { Fraction }
 import ../amounts/numerals { read_number }
 import ./request { after_number_word, after_words }
+import ./setting_words { begins_with_unit, is_time_or_temperature, is_unit }
 
 pub table Setting | units: Str {
   time            | "second,sec,s,minute,min,hour,hr,h,day,night,week,month,year"
   temperature     | "°f,°c,° f,° c,°,ºf,ºc,º,˚f,˚c,˚,℉,℃,degrees f,degrees c,degree,deg,fahrenheit,celsius,centigrade,f"
   length          | "inches,inch,cm,mm,\",\u{2033}"
 }
+
+const spellings: List<(Setting, Text)> = Setting.all.flat_map(
+  setting => setting.units.split(',').list().map(unit => (setting, Text(unit)))
+)
 
 const range_signs: List<Text> = ["-", "–", "—", "to ", "or ", "x", "×", "by "]
 
@@ -24,6 +29,8 @@ const most_cups_as_c = 20
 
 // Reads the setting that `text` begins with, and returns it with the text that follows.
 pub fn read_setting(text: Str) -> (Setting, Str)? {
+  claim if is_time_or_temperature(text) { result is not none }
+
   if after_noun(text, "gas mark") is some(number) {
     return (Setting.temperature, (try read_number(number.trim_start())).1)
   }
@@ -34,10 +41,15 @@ pub fn read_setting(text: Str) -> (Setting, Str)? {
 
 // Reads the rest of a setting that begins with `number`.
 pub fn read_after(number: Fraction, text: Str) -> (Setting, Str)? {
-  rest = after_range(text) else text
-  if read_setting_unit(rest) is some(found) { return found }
+  claim if begins_with_unit(text) { result is not none }
 
-  words = after_gap(rest)
+  read_unit_of(number, text) else read_unit_of(number, try after_range(text))
+}
+
+fn read_unit_of(number: Fraction, text: Str) -> (Setting, Str)? {
+  if read_setting_unit(text) is some(found) { return found }
+
+  words = after_gap(text)
   if number.floor() == 0 { return read_unit_after(words, "of an,of a,an,a") }
   if number.is_at_most(Fraction(most_cups_as_c)) { return none }
   (Setting.temperature, after_noun(words, "c") else try after_noun(words, "fan"))
@@ -45,6 +57,8 @@ pub fn read_after(number: Fraction, text: Str) -> (Setting, Str)? {
 
 // Reads what comes after a setting's number, such as " minutes" or "-inch".
 pub fn read_setting_unit(text: Str) -> (Setting, Str)? {
+  claim if begins_with_unit(text) { result is not none }
+
   words = after_gap(text)
   read_unit(words) else read_unit_after(words, qualifiers)
 }
@@ -66,10 +80,10 @@ fn after_gap(text: Str) -> Str {
 }
 
 fn read_unit(words: Str) -> (Setting, Str)? {
-  for setting in Setting.all {
-    for unit in setting.units.split(',') {
-      if after_noun(words, unit) is some(rest) { return (setting, rest) }
-    }
+  claim if is_unit(words) { result is not none }
+
+  for (setting, unit) in spellings {
+    if after_noun(words, unit) is some(rest) { return (setting, rest) }
   }
 
   none
