@@ -31,6 +31,25 @@ test "no yield changes a time, a temperature, a pan or a fixed amount" (top: Par
     .ends_with(" 110°F water (left 5 minutes)")
 }
 
+test "“fixed” keeps an amount wherever it is in the mark, as a whole word" {
+  words = each(
+    ", fixed.",
+    " fixed divided",
+    ", fixed and divided",
+    " (fixed) for the pan",
+    "(FIXED)",
+    ", fixed amount",
+  )
+  expect at("[1 cup oil{words}]", 3).starts_with("1 cup oil")
+  expect at("[1 cup oil{words.lower_ascii().replace("fixed", "unfixed")}]", 3)
+    .starts_with("3 cups oil")
+}
+
+test "“fixed” counts in either half of a mark that has two" {
+  step = each(`[1 cup, fixed] of the {sauce}`, `[1 cup] of the {sauce, fixed}`)
+  expect at(step, 3) == "1 cup of the sauce"
+}
+
 test "a bare number in brackets isn't scaled if the words round it make it a setting" {
   step = each("Heat the oven to [350].", "Bake at [180] until done.", "Wait [ten] minutes.")
   expect at(step, 2) == step

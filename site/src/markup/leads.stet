@@ -59,6 +59,7 @@ fn is_adjective(word: Str) -> Bool { word.ends_with("ed") or states.has(word) }
 // Makes one mark of the two in "[1/2 cup] of the {sauce}", if the first is the second's amount.
 pub fn join(measure: Mark, prose: Str, named: Mark) -> Mark? {
   claim if result is some(whole) { whole.spares_settings() and not whole.name.is_empty() }
+  claim if result is some(whole) { whole.is_fixed == (measure.is_fixed or named.is_fixed) }
 
   if measure.kind != :ingredient or measure.request is not :measured(_) { return none }
   if not named.figure.is_empty() or named.name.is_empty() { return none }

@@ -1,6 +1,6 @@
 // A mark is an ingredient in square brackets or a mixture in braces, such as
 // [about 2 cups of flour, sifted] or {half the sauce}.
-import ../amounts/amount { Amount }
+import ../amounts/amount { Amount, after_noun, begins_with_word }
 import ../amounts/nouns
 import ../amounts/numerals { read_number }
 import ./request { Request, after_words, read_quantity, read_request }
@@ -39,6 +39,7 @@ const package_words: List<Text> = [
 // Reads what's between the brackets.
 pub fn read_mark(kind: Kind, inside: Str) -> Mark fails Slip {
   claim if succeeds { result.spares_settings() }
+  claim if succeeds and has_word(inside, "fixed") { result.is_fixed }
 
   if has_comma_in_number(inside) { fail Slip.unclear_number }
   clauses = split_clauses(inside)
@@ -59,7 +60,7 @@ pub fn read_mark(kind: Kind, inside: Str) -> Mark fails Slip {
     link,
     name: phrase[name_start..],
     notes: if notes.is_empty() { "" } else { " ({notes.join(", ")})" },
-    is_fixed: clauses.has("fixed"),
+    is_fixed: says_fixed(inside),
     is_divided: clauses.has("divided"),
   }
 
@@ -126,13 +127,32 @@ fn Mark.counts_packages(self) -> Bool {
   @amount()?.family is some(:count(_)) and words.any(word => package_words.has(word))
 }
 
+spec fn has_word(text: [u8], word: [u8]) -> Bool {
+  any at in 0..text.size {
+    (at == 0 or text[at - 1] is ' ' | ',' | ';' | '(') and begins_with_word(text[at..], word)
+  }
+}
+
+// No food is called "fixed", so the word counts wherever it is in the mark.
+fn says_fixed(inside: Str) -> Bool {
+  claim if has_word(inside, "fixed") { result }
+
+  for at in 0..inside.size {
+    if inside[at] is not ('f' | 'F') { continue }
+    if at > 0 and inside[at - 1] is 'a'..='z' | 'A'..='Z' { continue }
+    if after_noun(inside[at..], "fixed") is not none { return true }
+  }
+
+  false
+}
+
 // "Fixed" and "divided" count in parentheses or with no comma too, since to miss one spoils a dish.
 fn split_clauses(inside: Str) -> List<Text> {
   var clauses = List<Text>()
   spaced = inside.replace("\u{a0}", " ")
   for clause in spaced.split(',') {
     words = clause.words().list()
-    flag = (words.last() else "").lower_ascii().replace("(", "").replace(")", "")
+    flag = (words.last() else "").lower_ascii().replace("(", "").replace(")", "").replace(".", "")
     if flag == "fixed" or flag == "divided" {
       clauses.append([words[..words.size - 1].join(" "), flag])
     } else {
