@@ -32,6 +32,9 @@ pub type Slip = unclosed(Kind) | nameless | range | unclear_number | second_amou
 const parts_of_fruit =
   "the juice of,juice of,the zest of,zest of,the zest and juice of,zest and juice of"
 
+// Only the first word of "two fifths of" is read as a number, which would leave one of these.
+const unread_fractions = "fourths of,fifths of,sixths of,sevenths of,eighths of,ninths of,tenths of"
+
 const package_words: List<Text> = [
   "bag", "block", "bottle", "box", "can", "each", "jar", "package", "packet", "tin",
 ]
@@ -105,6 +108,7 @@ fn Mark.slip(self) -> Slip? {
   }
 
   if is_part_of_number(@name.cut(' ').0) { return :unclear_number }
+  if after_words(@name, unread_fractions) is not none { return :unclear_number }
   described = "{@name}{@notes}"
   if described.cut_text(" plus ").1 is some(extra) and read_number(extra) is not none {
     return :second_amount
