@@ -26,12 +26,17 @@ type Kitchen {
 }
 
 pub fn follow(recipe: Recipe, factor: Fraction) -> Plan {
+  // Every mark is reported, and the list adds up just those that are reported as uses.
   spec marks = recipe.steps.flat_map(step => audit.named_marks(step.pieces))
   claim audit.answers(result.events, marks, factor)
   claim audit.lists(result.ingredients, audit.uses_in(result.events))
+
+  // The diagram and the steps show just what the accounts allowed.
   claim audit.pours_match_accounts(result.pours, result.supplies)
   claim audit.no_pour_escapes(result.pours, result.supplies)
   claim audit.pours_match_events(result.pours, result.events)
+
+  // The cook is told of each refusal, and of whatever is left over.
   claim audit.explains_refusals(result.problems, result.events)
   claim audit.reports_leftovers(result)
 
@@ -70,6 +75,8 @@ fn Kitchen.follow_step(edit self, step: Step, called: [Call]) {
   is_shared = @in_hand is none and cues.prepares_to_share(called, @plan)
   for index, call in called {
     invariant @is_in_order() and @has_answered(called[..index], old @plan.events)
+
+    // A supply's bowl is only in hand while it's tended, so it's never left waiting.
     invariant tended is not none or @holds_no_supply()
 
     @follow_mark(call, tended?.subject, is_shared)
@@ -328,8 +335,6 @@ fn Kitchen.finish(edit self, title: Str) {
   }
 
   for index in @waiting {
-    invariant every supply in unused { audit.warns_of(@plan.problems, supply) }
-
     (at, step) = (@plan.bowls[index].at, @plan.bowls[index].steps[0])
     @plan.problems.push(Problem { at, step, name: "", trouble: :never_joins })
   }
