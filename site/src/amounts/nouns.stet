@@ -20,7 +20,7 @@ pub fn key(name: Str) -> Text {
 
 // Changes the noun in a name such as "large egg", "rack of lamb" or "lemons (unwaxed)".
 pub fn inflect(name: Str, is_plural: Bool) -> Text {
-  head = name.cut_text(" (").0.cut_text(" of ").0.cut_text(" for ").0
+  head = name.cut_text(" (").0.cut_text(" of ").0.cut_text(" for ").0.cut_text(" at ").0
   start = if head.find_last(' ') is some(space) { space + 1 } else { 0 }
   noun = head[start..]
   if noun.is_empty() { return name }

@@ -7,6 +7,7 @@ import ../amounts/measures
 import ../amounts/nouns
 import ../markup/mark { Mark }
 import ../markup/pieces { Piece }
+import ../markup/settings { read_setting, read_setting_unit }
 
 pub fn scaled_amount(mark: Mark, factor: Fraction) -> Amount? {
   claim (result is none) == (mark.amount() is none)
@@ -80,5 +81,13 @@ pub fn scaled_name(mark: Mark, scaled: Amount) -> Text {
   if written.family != :count("") { return mark.name }
   is_plural = measures.practical(scaled).is_plural
   if is_plural == measures.exact(written).is_plural { return mark.name }
-  nouns.inflect(mark.name, is_plural)
+  inflected_name(mark.name, is_plural)
+}
+
+// The last word is often the noun, but not in "eggs boiled 10 minutes".
+pub fn inflected_name(name: Str, is_plural: Bool) -> Text {
+  inflected = nouns.inflect(name, is_plural)
+  last = name.words().list().last() else ""
+  is_setting = read_setting(last) is not none or read_setting_unit(last) is not none
+  if is_setting and not inflected.ends_with(last) { name } else { inflected }
 }

@@ -62,3 +62,12 @@ test "a fixed portion is refused at a yield that doesn't make enough" {
   expect tab.texts(css("#step-2 .problem"))
     == ["This takes 1½ times the sauce, which is more than there is."]
 }
+
+test "a time or a temperature at the end of a name isn't made singular or plural" {
+  tab = open_with(["Serves 2", "[2 eggs at 70 degrees], [2 leeks boiled 30 s]", "[1 pear at 70°F]"])
+  tab.click("½×")
+  expect steps(tab)[0] == "1 egg at 70 degrees, 1 leeks boiled 30 s"
+  expect ingredients(tab)[..2] == ["1 egg at 70 degrees", "1 leeks boiled 30 s"]
+  tab.click("2×")
+  expect steps(tab)[1] == "2 pears at 70°F"
+}

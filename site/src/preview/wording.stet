@@ -1,10 +1,10 @@
 // The preview's sentences about ingredients and mixtures.
 import ../amounts/amount { Amount }
 import ../amounts/measures { practical }
-import ../amounts/nouns
 import ../cooking/ingredients { Ingredient }
 import ../cooking/plan { Event }
 import ../cooking/problems { share_of }
+import ../cooking/scaling { inflected_name }
 
 pub fn amounts_label(amounts: [Amount]) -> Text { amounts.map(label).join(" and ") }
 
@@ -17,7 +17,7 @@ pub fn listed_name(line: Ingredient) -> Text {
     if use.amount is some(used) and practical(used).is_plural == is_plural { return use.name }
   }
 
-  nouns.inflect(first, is_plural)
+  inflected_name(first, is_plural)
 }
 
 // What the total leaves unsaid: that some of it doesn't scale, or that more is needed.
