@@ -90,6 +90,18 @@ test "a recipe that another tab deletes isn't snatched from its writer" {
   expect titles(first) == ["Sunday lasagna", "Lemon meringue pie", "Jam"]
 }
 
+test "Undo doesn't erase what another tab has written since the delete" {
+  (first, second) = (open_with(["# Toast"]), open_tab("/"))
+  pick(second, "Delete this recipe")
+  wait(1s)
+  first.type("Recipe", "# Toast and jam")
+  wait(1s)
+  second.click("Undo")
+  wait(1s)
+  expect first.value("Recipe") == "# Toast and jam" and second.value("Recipe") == "# Toast and jam"
+  expect titles(second) == ["Sunday lasagna", "Lemon meringue pie", "Toast and jam"]
+}
+
 test "text that can't be saved stays on the page" {
   tab = open_tab("/")
   tab.set_storage_full(true)
