@@ -44,5 +44,7 @@ pub action delete_open_card() {
   deleted = copy @open_card
   @saved.change(it => it.cards.retain(card => card.id != deleted.id))
   @open_card = first_choice("")
-  if await toasts.show_with_button("Deleted “{deleted.title()}”.", "Undo") { keep(deleted) }
+  if await toasts.show_with_button("Deleted “{deleted.title()}”.", "Undo") {
+    @open_card = @saved.change(it => it.restore(deleted))
+  }
 }

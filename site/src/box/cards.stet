@@ -35,3 +35,15 @@ pub fn RecipeBox.put(edit self, card: Card) {
 
   @last_opened = card.id
 }
+
+// Brings back a deleted card, and returns it as the box now has it.
+pub fn RecipeBox.restore(edit self, deleted: Card) -> Card {
+  claim @cards.has(result) and result.id == deleted.id
+  claim result == deleted or (old @cards).has(result)
+
+  // Nothing that's been written is lost.
+  claim every card in old @cards { @cards.has(card) }
+
+  @put(deleted)
+  deleted
+}
