@@ -44,6 +44,10 @@ pub fn RecipeBox.restore(edit self, deleted: Card) -> Card {
   // Nothing that's been written is lost.
   claim every card in old @cards { @cards.has(card) }
 
-  @put(deleted)
+  @last_opened = deleted.id
+
+  // Another tab may have gone on writing it, and then has the newer text.
+  if @cards.first_where(it => it.id == deleted.id) is some(newer) { return newer }
+  @cards.push(deleted)
   deleted
 }
