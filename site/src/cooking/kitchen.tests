@@ -215,3 +215,17 @@ test "“all but” doesn't reach past its own mark" {
   plan = plan_of([make_sauce, `[oil] {dip}`, `all but a third of the {sauce} {dip}`, `{sauce}`])
   expect pours(plan) == ["0>2 ⅔", "1>2 1", "0>2 ⅓"] and plan.problems.is_empty()
 }
+
+test "an amount isn't mistaken for a part of the name" {
+  (step, listed) = each(
+    ("[a heaping tablespoon of sugar]", "sugar: 2 heaping tablespoons"),
+    ("[1 cup flour] [another cup of flour]", "flour: 4 cups"),
+    ("[1 egg] [another egg]", "egg: 4"),
+    ("[an extra large egg]", "extra large egg: 2"),
+    ("[1 egg] [an additional 2 eggs]", "egg: 6"),
+    ("[1 lemon] [juice of 1/2 a lemon]", "lemon: 3"),
+    ("[grated zest of 1 lemon]", "lemon: 2"),
+    ("[1\u{2009}½ cups flour]", "flour: 3 cups"),
+  )
+  expect list(plan_of([step], 2)) == [listed]
+}
