@@ -1,0 +1,57 @@
+// Writes one amount in the ways that cooks do, and checks what the list makes of it. The claims
+// can't, since they start from a mark as it was read.
+import ../amounts/amount { Amount, Family }
+import ../amounts/fraction { Fraction }
+import ../markup/recipe { read_recipe }
+import ./kitchen { follow }
+import ./plan { Plan }
+
+fn tripled(text: Str) -> Plan { follow(read_recipe(text), Fraction(3)) }
+
+fn lines(plan: Plan) -> List<(Text, List<Amount>)> {
+  plan.ingredients.map(line => (line.key, line.totals))
+}
+
+table Number  | words: Str | top: Int | bottom: Int {
+  figure      | "2"        | 2        | 1
+  mixed       | "1 ½"      | 3        | 2
+  word        | "two"      | 2        | 1
+  spoken_half | "half a"   | 1        | 2
+  half        | "1/2 a"    | 1        | 2
+  quarter     | "¼ of a"   | 1        | 4
+}
+
+table Unit | words: Str          | size: Int | family: Family {
+  whole    | ""                  | 1         | :count("")
+  cup      | "cup of "           | 48        | :teaspoons
+  kilo     | "kg "               | 1000      | :grams
+  slice    | "slice of "         | 1         | :count("slice")
+  heaping  | "heaping teaspoon " | 1         | :count("heaping teaspoon")
+  scant    | "scant cup "        | 1         | :count("scant cup")
+  generous | "generous pinch "   | 1         | :count("generous pinch")
+}
+
+fn expect_counted(front: Str, number: Fraction, unit: Unit) {
+  total = Amount { size: number.times(Fraction(3 * unit.size)), family: unit.family }
+  for space in [" ", "\u{a0}", "\u{2009}", "\u{202f}"] {
+    plan = tripled("[{front} {unit.words}lemon]".replace(" ", space))
+    expect lines(plan) == [("lemon", [total])] and plan.problems.is_empty()
+  }
+}
+
+test "any number and unit are counted, whatever leads into them" (number: Number, unit: Unit) {
+  for lead in [
+    "", "about", "another", "an extra", "a further", "an additional", "the juice of",
+    "finely grated zest of", "juice and zest of", "seeds from",
+  ] {
+    expect_counted("{lead} {number.words}", Fraction(number.top, number.bottom), unit)
+  }
+}
+
+test "so is a word that means one" (unit: Unit) {
+  for one in [
+    "a", "A", "about a", "another", "an extra", "a further", "an additional", "zest of a",
+  ] {
+    expect_counted(one, Fraction(1), unit)
+  }
+}
