@@ -43,7 +43,7 @@ const sizes: List<Text> = [
 // Reads the amount that `text` begins with, and returns it with the text that follows.
 pub fn read_amount(text: Str) -> (Amount, Str)? {
   (number, after_number) = try numerals.read_number(text)
-  (first, after_first) = with_unit(number, after_number)
+  (first, after_first) = with_unit(number, after_article(number, after_number))
   var total = first, rest = after_first
   while read_addition(rest) is some((more, after)) and more.family == total.family {
     total.size = total.size.plus(more.size)
@@ -51,6 +51,16 @@ pub fn read_amount(text: Str) -> (Amount, Str)? {
   }
 
   (total, rest)
+}
+
+// The "a" belongs to the fraction in "1/2 a cup" and "¼ of an onion".
+fn after_article(number: Fraction, text: Str) -> Str {
+  if number.floor() != 0 { return text }
+  for article in [" a", " an", " of a", " of an"] {
+    if text.strip_prefix(article) is some(rest) and rest.starts_with(" ") { return rest }
+  }
+
+  text
 }
 
 // Reads the second half of "1 cup plus 2 tbsp" or of "1 lb 2 oz".

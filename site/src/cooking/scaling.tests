@@ -16,6 +16,7 @@ expect at("Add [a pinch of salt].", 4) == "Add ¼ tsp of salt."
 expect at("[1 cup oil (fixed)], [1 cup salt Fixed]", 2) == "1 cup oil, 1 cup salt"
 expect at("[1 heaping tablespoon sugar]", 2) == "2 heaping tablespoons sugar"
 expect at(`Cook to {a roux}.`, 2) == "Cook to a roux."
+expect at(`Add {another cup of the sauce}.`, 2) == "Add another 2 cups of the sauce."
 expect at("Add [6 teaspoons salt].", 1) == "Add 6 teaspoons salt."
 
 expect at("Add [2 of the eggs] and [half the milk].", 1, 2)

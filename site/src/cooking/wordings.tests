@@ -55,3 +55,16 @@ test "so is a word that means one" (unit: Unit) {
     expect_counted(one, Fraction(1), unit)
   }
 }
+
+test "no number is made up for what has none" {
+  mark = each(
+    "[an extra virgin olive oil]",
+    "[another few sprigs thyme]",
+    "[another 2% milk]",
+    "[an extra 2-3 eggs]",
+    "[a generous amount of oil]",
+    "[another minute]",
+    "[juice from the can]",
+  )
+  expect tripled(mark).ingredients.all(line => line.totals.is_empty())
+}

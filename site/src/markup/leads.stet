@@ -3,7 +3,7 @@ import ../amounts/amount { Amount }
 import ./mark { Mark, read_mark, starts_word }
 import ./request { after_of, after_words, read_quantity, read_request, the_rest }
 import ./sense { after_all_but, sense_before }
-import ./settings { read_setting }
+import ./settings { read_setting, with_plain_spaces }
 
 // No lead, such as "three quarters of what remains of the melted", is longer.
 const longest_lead = 56
@@ -66,7 +66,7 @@ pub fn join(measure: Mark, prose: Str, named: Mark) -> Mark? {
 
   // By itself, [2 cloves] was read as a name. With more words to come, the cloves are a unit.
   words = "{measure.figure}{measure.link}{measure.name}"
-  between = "{prose}{named.lead}{named.link}".replace("\u{a0}", " ")
+  between = with_plain_spaces("{prose}{named.lead}{named.link}")
   phrase = "{words}{between}"
   (quantity, link) = try read_quantity(phrase)
   figure = phrase[..phrase.size - link.size]

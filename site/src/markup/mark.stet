@@ -4,7 +4,7 @@ import ../amounts/amount { Amount, after_noun, begins_with_word }
 import ../amounts/nouns
 import ../amounts/numerals { read_number }
 import ./request { Request, after_words, read_quantity, read_request }
-import ./sense { Sense, read_sense }
+import ./sense { Sense, read_sense, with_implied_one }
 import ./setting_words { spells_time_or_temperature }
 import ./settings
 
@@ -29,8 +29,8 @@ pub data Mark {
 
 pub type Slip = unclosed(Kind) | nameless | range | unclear_number | second_amount | vague_share
 
-const parts_of_fruit =
-  "the juice of,juice of,the zest of,zest of,the zest and juice of,zest and juice of"
+const parts_of_fruit = "zest and juice,juice and zest,juice,zest,rind,peel,seeds"
+const before_part_of_fruit = "the,finely,freshly,grated,pared,squeezed"
 
 // Only the first word of "two fifths of" is read as a number, which would leave one of these.
 const unread_fractions = "fourths of,fifths of,sixths of,sevenths of,eighths of,ninths of,tenths of"
@@ -46,9 +46,12 @@ pub fn read_mark(kind: Kind, inside: Str) -> Mark fails Slip {
 
   if has_comma_in_number(inside) { fail Slip.unclear_number }
   clauses = split_clauses(inside)
-  phrase = clauses[0]
+
+  // "Another dough" is just a name, as "a roux" is.
+  can_be_counted = kind == :ingredient or clauses[0].contains(" of the ")
+  phrase = if can_be_counted { with_implied_one(clauses[0]) } else { clauses[0] }
   (meant, unhedged) = read_sense(phrase)
-  asked = after_words(phrase, parts_of_fruit) else unhedged
+  asked = after_part_of_fruit(phrase) else unhedged
   (asks, name) = if kind == :mixture { read_mixture_request(asked) } else { read_request(asked) }
   name_start = phrase.size - name.size
   (lead, figure, link) = split_at_figure(phrase, phrase.size - asked.size, name_start)
@@ -69,6 +72,19 @@ pub fn read_mark(kind: Kind, inside: Str) -> Mark fails Slip {
 
   if found.slip() is some(slip) { fail slip }
   found
+}
+
+// Skips to the fruit in "the grated zest of 2 lemons", since that's what is bought.
+fn after_part_of_fruit(phrase: Str) -> Str? {
+  var part = phrase
+  while after_words(part, before_part_of_fruit) is some(rest) { part = rest }
+
+  link = try after_words(part, parts_of_fruit)
+  if after_words(link, "of") is some(fruit) { return fruit }
+
+  // "Juice from the can" is a name.
+  counted = try after_words(link, "from")
+  if read_quantity(counted) is none { none } else { counted }
 }
 
 // "A roux" is just a name, and doubling the recipe doesn't make two of them.
@@ -153,8 +169,7 @@ fn says_fixed(inside: Str) -> Bool {
 // "Fixed" and "divided" count in parentheses or with no comma too, since to miss one spoils a dish.
 fn split_clauses(inside: Str) -> List<Text> {
   var clauses = List<Text>()
-  spaced = inside.replace("\u{a0}", " ")
-  for clause in spaced.split(',') {
+  for clause in settings.with_plain_spaces(inside).split(',') {
     words = clause.words().list()
     flag = (words.last() else "").lower_ascii().replace("(", "").replace(")", "").replace(".", "")
     if flag == "fixed" or flag == "divided" {

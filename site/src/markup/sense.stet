@@ -1,7 +1,8 @@
 // The words that say how an amount is meant, as in "another [1 tbsp butter]".
-import ../amounts/amount { Amount }
+import ../amounts/amount { Amount, begins_with_letter }
 import ../amounts/numerals { read_number }
-import ./request { Request, after_words, read_request, the_rest }
+import ./request { Request, after_words, read_quantity, read_request, the_rest }
+import ./settings { without_end_space }
 
 pub type Sense =
   | plain
@@ -13,7 +14,11 @@ pub type Sense =
 const all_but = "all but"
 const articles = "{the_rest},the last,the,a"
 const extras = "another,an extra,a further"
-const hedges = "about,around,roughly,approximately,a scant,scant,a generous,a heaping,heaping"
+const hedges = "about,around,roughly,approximately,a scant,scant,a generous,a heaping,heaping,an additional"
+const one_more = "{extras},an additional"
+
+// "An extra virgin olive oil" isn't one more of anything.
+const qualities = "virgin,sharp,firm,lean,fine,dry,dark"
 
 // Drops a word such as "about" or "another" from the front.
 pub fn without_hedge(text: Str) -> Str {
@@ -39,8 +44,24 @@ pub fn read_sense(phrase: Str) -> (Sense, Str) {
     return (Sense.all_but, rest)
   }
 
-  if after_words(phrase, extras) is some(rest) { return (Sense.extra, rest) }
+  if counts_by_article(phrase) { return (Sense.plain, phrase) }
+  if after_words(phrase, extras) is some(rest) { return (Sense.extra, without_hedge(rest)) }
   (Sense.plain, without_hedge(phrase))
+}
+
+// "Another egg" is given its number, so that there's a figure to scale.
+pub fn with_implied_one(phrase: Str) -> Text {
+  rest = after_words(phrase, one_more) else return phrase
+  has_no_number = begins_with_letter(rest) and read_request(without_hedge(rest)).0 == :unmeasured
+  is_countable = read_quantity("a {rest}") is not none and after_words(rest, qualities) is none
+  if not has_no_number or not is_countable or counts_by_article(phrase) { return phrase }
+  "{phrase.trim_suffix(rest)}1 {rest}"
+}
+
+// The "a" is the number in "a heaping cup" and "an extra large egg", but not in "a heaping ½ cup".
+fn counts_by_article(phrase: Str) -> Bool {
+  has_unit = read_quantity(phrase) is some((quantity, _)) and quantity.family != :count("")
+  has_unit or after_words(phrase, "an extra large") is not none
 }
 
 // The sense that the end of `prose` gives to the request after it, and where its words start.
@@ -57,7 +78,7 @@ pub fn sense_before(prose: Str, asks: Request) -> (Sense, Int)? {
 
 // What comes before the first of the comma-separated `phrases` that `text` ends with.
 pub fn before_words(text: Str, phrases: Str) -> Str? {
-  lower = (text.strip_suffix("\u{a0}") else text).trim_end().lower_ascii()
+  lower = without_end_space(text).lower_ascii()
   for phrase in phrases.split(',') {
     earlier = lower.strip_suffix(phrase) else continue
     if earlier.bytes.last() is not some('a'..='z') { return text[..earlier.size] }

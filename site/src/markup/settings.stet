@@ -70,6 +70,21 @@ fn read_unit_after(words: Str, phrases: Str) -> (Setting, Str)? {
   if rest.starts_with("-old") or rest.starts_with(" old") { none } else { (setting, rest) }
 }
 
+pub fn with_plain_spaces(text: Str) -> Text {
+  var plain = Text(text)
+  for space in fixed_spaces { plain = plain.replace(space, " ") }
+
+  plain
+}
+
+pub fn without_end_space(text: Str) -> Str {
+  for space in fixed_spaces {
+    if text.strip_suffix(space) is some(rest) { return rest.trim_end() }
+  }
+
+  text.trim_end()
+}
+
 fn after_gap(text: Str) -> Str {
   if text.strip_prefix("-") is some(rest) { return rest }
   for space in fixed_spaces {
