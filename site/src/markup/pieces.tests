@@ -86,6 +86,11 @@ test "what can't be scaled truthfully is refused" {
     ("[-1 cup milk]", Slip.unclear_number),
     ("[1 stick (113 g) butter]", Slip.second_amount),
     ("[2 eggs plus 1 yolk]", Slip.second_amount),
+    ("[2 eggs, plus 1 yolk]", Slip.second_amount),
+    ("[2 eggs and 1 yolk]", Slip.second_amount),
+    ("[one cup plus two tablespoons flour]", Slip.second_amount),
+    ("[1 lb apples (about 3)]", Slip.second_amount),
+    ("[garlic, 3 cloves]", Slip.second_amount),
     ("[]", Slip.nameless),
     (`{half the}`, Slip.nameless),
     ("[2 eggs and [salt]", Slip.unclosed(:ingredient)),
