@@ -68,3 +68,42 @@ test "no number is made up for what has none" {
   )
   expect tripled(mark).ingredients.all(line => line.totals.is_empty())
 }
+
+fn is_refused(mark: Str) -> Bool {
+  plan = tripled(mark)
+  plan.ingredients.is_empty() and plan.problems.any(problem => problem.is_error())
+}
+
+test "an amount that wouldn't scale with the first is refused, unless the mark is fixed" {
+  second = each("1 yolk", "½ lemon", "two yolks", "3 cloves garlic", "a tablespoon of oil", "50 g")
+  for joiner in ["plus", "Plus", "+", "and", "&", "or", "minus", "less", "from", "about", "up to"] {
+    for frame in ["2 eggs #", "2 eggs, #", "1 cup eggs (#)", "eggs, #"] {
+      inside = frame.replace("#", "{joiner} {second}")
+      expect is_refused("[{inside}]") and not is_refused("[{inside}, fixed]")
+    }
+  }
+}
+
+test "so is a mark's only amount, if it doesn't come first" {
+  frame = each("[garlic, #]", "[garlic (#)]", "[garlic, sliced, #]", "[at least # garlic]")
+  expect is_refused(frame.replace("#", each("3", "three", "½", "3 cloves", "a pinch")))
+}
+
+test "a number that only describes the food is no second amount" {
+  mark = each(
+    "[1 onion, cut into 8 wedges]",
+    "[chicken, cut into 8]",
+    "[1 onion, half diced and half sliced]",
+    "[1 lb ground beef (80/20)]",
+    "[1 cup cream or 2% milk]",
+    "[1 cup flour or 00 flour]",
+    "[2 carrots, about 1/4 inch thick]",
+    "[2 eggs, boiled about 10 minutes]",
+    "[2 cans beans, about 14 oz each]",
+    "[half and half]",
+    "[wine, a dry white]",
+    "[1 tbsp butter or a neutral oil]",
+    "[Chinese 5 spice]",
+  )
+  expect tripled(mark).ingredients.size == 1
+}
