@@ -75,7 +75,15 @@ fn is_refused(mark: Str) -> Bool {
 }
 
 test "an amount that wouldn't scale with the first is refused, unless the mark is fixed" {
-  second = each("1 yolk", "½ lemon", "two yolks", "3 cloves garlic", "a tablespoon of oil", "50 g")
+  second = each(
+    "1 yolk",
+    "½ lemon",
+    "1-2 yolks",
+    "two yolks",
+    "3 cloves garlic",
+    "a tablespoon of oil",
+    "50 g",
+  )
   for joiner in ["plus", "Plus", "+", "and", "&", "or", "minus", "less", "from", "about", "up to"] {
     for frame in ["2 eggs #", "2 eggs, #", "1 cup eggs (#)", "eggs, #"] {
       inside = frame.replace("#", "{joiner} {second}")

@@ -35,6 +35,10 @@ const before_part_of_fruit = "the,finely,freshly,grated,pared,squeezed"
 // Only the first word of "two fifths of" is read as a number, which would leave one of these.
 const unread_fractions = "fourths of,fifths of,sixths of,sevenths of,eighths of,ninths of,tenths of"
 
+// A number after one of these is an amount, where another might only describe the food.
+const joiners = "plus,+,and,&,or,minus,less"
+const estimates = "from,about,up to,at least"
+
 const package_words: List<Text> = [
   "bag", "block", "bottle", "box", "can", "each", "jar", "package", "packet", "tin",
 ]
@@ -118,19 +122,18 @@ fn Mark.slip(self) -> Slip? {
   if @is_fixed { return none }
 
   from_figure = "{@figure}{@link}{@name}"
+  if is_range(from_figure) { return :range }
   if settings.read_setting(from_figure) is none and read_number(from_figure) is some((_, rest)) {
-    if settings.after_range(rest) is not none { return :range }
     if rest.starts_with("/") { return :unclear_number }
   }
 
   if is_part_of_number(@name.cut(' ').0) { return :unclear_number }
   if after_words(@name, unread_fractions) is not none { return :unclear_number }
   described = "{@name}{@notes}"
-  if described.cut_text(" plus ").1 is some(extra) and read_number(extra) is not none {
-    return :second_amount
-  }
-
-  if has_measure(described) and not @counts_packages() { :second_amount } else { none }
+  if has_amount_after(joiners, described) { return :second_amount }
+  if @request.is_bare() and has_amount_as_note(described) { return :second_amount }
+  is_sized = has_measure(described) or has_amount_after(estimates, described)
+  if is_sized and not @counts_packages() { :second_amount } else { none }
 }
 
 // These are what's left of "two and a half", or the whole of "-1" or of a number that's too long.
@@ -197,6 +200,33 @@ fn split_at_figure(phrase: Str, from: Int, name_start: Int) -> (Text, Text, Text
   }
 
   (phrase[..name_start], "", "")
+}
+
+fn has_amount_after(phrases: Str, text: Str) -> Bool {
+  for at in 0..text.size {
+    if not starts_word(text, at) { continue }
+    rest = after_words(text[at..], phrases) else continue
+    is_added = after_words(text[at..], "plus,+") is not none and read_quantity(rest) is not none
+    if is_added or begins_with_amount(rest) { return true }
+  }
+
+  false
+}
+
+fn has_amount_as_note(text: Str) -> Bool {
+  text.split_in(ascii_set(",("))[1..].any(note => begins_with_amount(note.trim_start()))
+}
+
+// With no unit, "a" and "half" are seldom amounts here, as in "or a neutral oil".
+fn begins_with_amount(text: Str) -> Bool {
+  words = text.cut_in(ascii_set(",)")).0
+  (quantity, _) = read_quantity(words) else return is_range(words)
+  quantity.family != :count("") or after_words(words, "a,an,half") is none
+}
+
+fn is_range(text: Str) -> Bool {
+  (_, rest) = read_number(text) else return false
+  settings.read_setting(text) is none and settings.after_range(rest) is not none
 }
 
 fn has_measure(text: Str) -> Bool {

@@ -87,6 +87,7 @@ test "what can't be scaled truthfully is refused" {
     ("[1 stick (113 g) butter]", Slip.second_amount),
     ("[2 eggs plus 1 yolk]", Slip.second_amount),
     ("[2 eggs, plus 1 yolk]", Slip.second_amount),
+    ("[2 eggs plus a yolk]", Slip.second_amount),
     ("[2 eggs and 1 yolk]", Slip.second_amount),
     ("[one cup plus two tablespoons flour]", Slip.second_amount),
     ("[1 lb apples (about 3)]", Slip.second_amount),
