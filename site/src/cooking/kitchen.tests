@@ -229,3 +229,13 @@ test "an amount isn't mistaken for a part of the name" {
   )
   expect list(plan_of([step], 2)) == [listed]
 }
+
+test "half the tomato sauce is half" {
+  plan = plan_of([make_sauce, `Spread half the tomato {sauce} in a dish.`])
+  expect pours(plan) == ["0>1 ½"] and messages(plan) == ["1: ½ of the sauce is never used."]
+}
+
+test "a part that isn't understood doesn't take it all" {
+  step = each(`Add 1/3 of {sauce}.`, `Add some of the remaining {sauce}.`, `Add a little {sauce}.`)
+  expect plan_of([make_sauce, step]).problems.last()?.trouble == :slip(:vague_share)
+}
