@@ -115,3 +115,53 @@ test "a number that only describes the food is no second amount" {
   )
   expect tripled(mark).ingredients.size == 1
 }
+
+// A share of 0 stands for one that can't be worked out.
+table Part | words: Str      | top: Int | bottom: Int {
+  half     | "half"          | 1        | 2
+  half_of  | "Half of"       | 1        | 2
+  third    | "a third of"    | 1        | 3
+  figures  | "2/5 of"        | 2        | 5
+  glyph    | "¾"             | 3        | 4
+  quarters | "3 quarters of" | 0        | 1
+  percent  | "10 percent of" | 0        | 1
+  a_little | "a little of"   | 0        | 1
+  most     | "most of"       | 0        | 1
+}
+
+test "a step that asks for a part gets just that part, or is refused" (part: Part) {
+  for article in ["the ", "this ", "the remaining ", "the leftover ", ""] {
+    whole = if article is "the remaining " | "the leftover " { Fraction(4, 5) } else { Fraction(1) }
+    for described in ["", "warm ", "tomato ", "still-hot ", "finely sieved ", "rich dark meat "] {
+      // Several unknown words could as well be those of "into half the batter whisk {sauce}".
+      is_clear = part.top > 0 and not article.is_empty() and described != "rich dark meat "
+      for space in [" ", "\u{a0}"] {
+        lead = "{part.words} {article}{described}".replace(" ", space)
+        plan = tripled("[milk] \{sauce}\nUse 1/5 of the \{sauce}.\nAdd {lead}\{sauce}.")
+        taken = plan.pours[1..].map(pour => pour.share)
+        expect plan.problems.any(problem => problem.is_error()) == not is_clear
+        expect taken == if is_clear { [whole.times(Fraction(part.top, part.bottom))] } else { [] }
+      }
+    }
+  }
+}
+
+test "a part of something else isn't a part of the mixture" {
+  step = each(
+    `Spread half the bread with {sauce}.`,
+    `Top the other half with {sauce}.`,
+    `To half the batter add {sauce}.`,
+    `Dip some of the rolls in the warm {sauce}.`,
+    `Add half the water, {sauce} and salt.`,
+    `Add half the water and {sauce}.`,
+    `Give half the guests the {sauce}.`,
+    `Cut each in half and add hot {sauce}.`,
+    `After half an hour add {sauce}.`,
+    `Serve any of the remaining {sauce}.`,
+    `Warm the top of the {sauce}.`,
+  )
+  plan = tripled("[milk] \{sauce}\n{step}")
+  expect plan.pours.map(pour => pour.share) == [Fraction(1)] and plan.problems.is_empty()
+}
+
+expect tripled("In the remaining fat fry [onions].").problems.is_empty()
