@@ -1,17 +1,22 @@
 // The words that lead into a mark from outside it, as in "half the [butter]".
 import ../amounts/amount { Amount }
 import ./mark { Mark, read_mark, starts_word }
-import ./request { after_of, after_words, read_quantity, read_request, the_rest }
-import ./sense { after_all_but, sense_before }
-import ./settings { read_setting, with_plain_spaces }
+import ./request { after_of, after_words, is_share, read_quantity, read_request, the_leftovers, the_rest }
+import ./sense { after_all_but, before_words, sense_before }
+import ./settings { read_setting, with_plain_spaces, without_end_space }
 
-// No lead, such as "three quarters of what remains of the melted", is longer.
+// No lead, such as "three quarters of what remains of the", is longer.
 const longest_lead = 56
+const most_describing_words = 3
+
+// These end a description, so that "half the bread with {sauce}" isn't half the sauce.
+const small_words = "{articles},a,an,of,and,or,but,then,add,with,in,into,to,on,onto,over,under,for,from,at,by,as,around,between"
+const articles = "the,this,that,your"
 
 const states: List<Text> = ["warm", "hot", "cold", "cool", "soft", "fresh", "beaten"]
 const punctuation = ascii_set(".,;:!?()[]\{}")
 const vague_words: List<Text> = ["some", "most", "part", "little", "bit", "more", "few", "any"]
-const vague_endings: List<Text> = ["%", "ths", "thirds", "tenth", "ful", "fuls"]
+const vague_endings: List<Text> = ["%", "percent", "ths", "third", "thirds", "quarters", "tenth", "ful", "fuls"]
 
 // Returns how many bytes at the end of `prose` belong to the mark, and the mark with those in it.
 pub fn take_in(plain: Mark, prose: Str, inside: Str) -> (Int, Mark) {
@@ -21,12 +26,18 @@ pub fn take_in(plain: Mark, prose: Str, inside: Str) -> (Int, Mark) {
 
   if plain.amount() is not none { return (0, plain) }
 
-  end = prose.size - adjective_size(prose)
-  for start in max(0, prose.size - longest_lead)..end {
-    if not starts_word(prose, start) or not is_lead(prose[start..end], plain) { continue }
-    led = read_mark(plain.kind, "{prose[start..end]}{inside}") catch _ { continue }
-    if led.amount() is not none { continue }
-    return (prose.size - start, Mark { ..led, link: "{led.link}{prose[end..]}" })
+  for end in description_starts(prose) {
+    description = with_plain_spaces(prose[end..]).trim()
+    if not is_description(description) { break }
+    for start in max(0, end - longest_lead)..end {
+      if not starts_word(prose, start) or not is_lead(prose[start..end], plain) { continue }
+      led = read_mark(plain.kind, "{prose[start..end]}{inside}") catch _ { continue }
+      if led.amount() is not none { continue }
+
+      // "The olive [oil]" needn't be the oil that an earlier step used.
+      if led.request == :mentioned and not are_adjectives(description) { continue }
+      return (prose.size - start, Mark { ..led, link: "{led.link}{prose[end..]}" })
+    }
   }
 
   (0, plain)
@@ -43,18 +54,33 @@ fn is_lead(words: Str, plain: Mark) -> Bool {
   // To quarter the potatoes is to cut them up.
   if after_words(words, "quarter the") is not none { return false }
 
-  phrase = "{words}{plain.lead}{plain.figure}{plain.link}{plain.name}"
+  phrase = "{with_plain_spaces(words)}{plain.lead}{plain.figure}{plain.link}{plain.name}"
   (asks, name) = read_request(phrase)
   name == plain.name and asks is :mentioned | :portion(:share(_) | :share_of_rest(_))
 }
 
-// The size of "melted " in "half the melted ", or 0 if the prose doesn't end with such a word.
-fn adjective_size(prose: Str) -> Int {
-  word = prose.words().list().last() else return 0
-  if is_adjective(word) and prose.ends_with("{word} ") { word.size + 1 } else { 0 }
+// Where the words that describe a name might start, as in "half the hot tomato ", the last first.
+fn description_starts(prose: Str) -> List<Int> {
+  var starts: List<Int> = [prose.size], rest = prose
+  for _ in 0..most_describing_words {
+    word = with_plain_spaces(rest.last_bytes(longest_lead)).words().list().last() else break
+    if word.bytes.find_in(punctuation) is not none { break }
+    if after_words(word, small_words) is not none { break }
+    rest = without_end_space(rest).strip_suffix(word) else break
+    starts.push(rest.size)
+  }
+
+  starts
 }
 
-fn is_adjective(word: Str) -> Bool { word.ends_with("ed") or states.has(word) }
+// After "the", any word that's just before the name describes it.
+fn is_description(words: Str) -> Bool {
+  if words.cut_last(' ') is (earlier, some(_)) { are_adjectives(earlier) } else { true }
+}
+
+fn is_adjective(word: Str) -> Bool {
+  word.ends_with("ed") or word.ends_with("ly") or states.has(word)
+}
 
 // Makes one mark of the two in "[1/2 cup] of the {sauce}", if the first is the second's amount.
 pub fn join(measure: Mark, prose: Str, named: Mark) -> Mark? {
@@ -117,19 +143,38 @@ fn is_link(quantity: Amount, text: Str) -> Bool {
     else after_words(rest, "the")
     else return are_adjectives(after_words(rest, "this,that,your") else rest)
 
-  // After "the", any word that's just before the name describes it.
-  if described.cut_last(' ') is (earlier, some(_)) { are_adjectives(earlier) } else { true }
+  is_description(described)
 }
 
 fn are_adjectives(text: Str) -> Bool { text.words().list().all(is_adjective) }
 
 // Whether the prose asks for a part that can't be worked out, as in "some of the {sauce}".
-pub fn is_vague(found: Mark, prose: Str) -> Bool {
-  lower = prose.lower_ascii()
-  match lower.words().list().reversed() {
-    ["half", ..] => found.kind == :mixture and found.request == :unmeasured
-    ["of", word, ..] if found.request == :mentioned =>
-      vague_words.has(word) or vague_endings.any(ending => word.ends_with(ending))
+pub fn is_vague(found: Mark, before: Str) -> Bool {
+  prose = with_plain_spaces(before)
+  match found.request {
+    :mentioned => ends_with_part_of(prose)
+    :portion(:share_of_rest(share)) =>
+      share.is_one() and ends_with_part_of(prose) and before_words(prose, "any of") is none
+    :unmeasured =>
+      found.kind == :mixture and description_starts(prose).any(end => ends_with_part(prose[..end]))
     else => false
   }
+}
+
+fn ends_with_part(prose: Str) -> Bool {
+  words = before_words(prose, "{the_leftovers},{articles}") else prose
+  is_fraction(words.words().list().last() else "")
+    or before_words(words, "a little") is not none
+    or ends_with_part_of(words)
+}
+
+fn ends_with_part_of(prose: Str) -> Bool {
+  lower = prose.lower_ascii()
+  ["of", word, ..] = lower.words().list().reversed() else return false
+  is_fraction(word) or vague_words.has(word) or vague_endings.any(ending => word.ends_with(ending))
+}
+
+// "A third {batter}" comes after a second.
+fn is_fraction(word: Str) -> Bool {
+  word != "third" and read_quantity(word) is some((quantity, "")) and is_share(quantity)
 }

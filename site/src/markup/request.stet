@@ -48,6 +48,9 @@ const not_numbers =
 
 pub const the_rest = "the rest of the,the rest of,rest of the,the remainder of the,the remaining,remaining,the other,the last of the,what remains of the,what's left of the,what’s left of the"
 
+// "The leftover [rice]" can be yesterday's, so those words only count after a share.
+pub const the_leftovers = "{the_rest},the leftover"
+
 // Reads a request from the front of `text`, and returns it with the name that follows.
 pub fn read_request(text: Str) -> (Request, Str) {
   if after_words(text, "all of,all") is some(rest)
@@ -73,7 +76,7 @@ pub fn read_request(text: Str) -> (Request, Str) {
 }
 
 fn read_share(share: Fraction, text: Str) -> (Request, Str)? {
-  if after_words(text, the_rest) is some(name) {
+  if after_words(text, the_leftovers) is some(name) {
     return (Request.portion(:share_of_rest(share)), name)
   }
 
@@ -89,7 +92,7 @@ fn read_named_portion(text: Str) -> (Request, Str)? {
 }
 
 // "1/3 of the eggs" is a share of them, but "3 of the eggs" is three eggs.
-fn is_share(quantity: Amount) -> Bool {
+pub fn is_share(quantity: Amount) -> Bool {
   quantity.family == :count("") and quantity.size.floor() == 0
 }
 
