@@ -116,3 +116,8 @@ test "a count that's only near such words still scales" {
   )
   expect changed(step).size == 1
 }
+
+test "a cool temperature and a pan's size are kept" {
+  step = each("Chill to [4 C].", "Let it cool to [40].", "Butter a [9]x[13] pan.")
+  expect changed(step).is_empty()
+}
