@@ -113,6 +113,14 @@ test "a count that's only near such words still scales" {
     "Add [2 mint leaves].",
     "Add [2 eggs] minutes before serving.",
     "Add [2 C flour].",
+    "Reduce to [2 C].",
+    "Heat until it's reduced to [2 C].",
+    "Boil over a high heat to [2 C].",
+    "Cool and trim to [12].",
+    "Cool, then move to [4] plates.",
+    "Add the warm milk to [4] bowls.",
+    "Freeze up to [12] at a time.",
+    "Open [2] x 400 g cans.",
   )
   expect changed(step).size == 1
 }
@@ -120,4 +128,33 @@ test "a count that's only near such words still scales" {
 test "a cool temperature and a pan's size are kept" {
   step = each("Chill to [4 C].", "Let it cool to [40].", "Butter a [9]x[13] pan.")
   expect changed(step).is_empty()
+}
+
+test "whatever is cooled or warmed to a bare number keeps it" {
+  verb = each("Cool", "chill", "Warm", "heat", "Reheat", "preheat", "Refrigerate", "freeze")
+  for thing in ["", " it", " the milk", ` the {custard}`, " [milk, skimmed]"] {
+    for lead in ["to", "down to", "to about", "to below", "at"] {
+      for number in ["[4]", "[4 C]", "[4c]", "[4] C", "[40]"] {
+        expect changed("Stir [2 eggs], and {verb}{thing} {lead} {number} first.") == ["[2 eggs]"]
+      }
+    }
+  }
+}
+
+test "so does a number that the words round it make a setting" {
+  step = each(
+    "Keep it at [4 C].",
+    "Serve below [8] C.",
+    "Bake in a [350] oven.",
+    "Rest [5]+ minutes.",
+    "Rest [10]-ish minutes.",
+  )
+  expect changed(step).is_empty()
+}
+
+test "so do both sides of a pan" {
+  sign = each("x", " x ", "×", " × ", " by ")
+  for size in ["[9]{sign}[13]", "[9]{sign}13", "9{sign}[13]"] {
+    expect changed("Butter a {size} pan, or a dish ({size}).").is_empty()
+  }
 }
