@@ -144,6 +144,7 @@ test "whatever is cooled or warmed to a bare number keeps it" {
 test "so does a number that the words round it make a setting" {
   step = each(
     "Keep it at [4 C].",
+    "Gently warm to [40].",
     "Serve below [8] C.",
     "Bake in a [350] oven.",
     "Rest [5]+ minutes.",

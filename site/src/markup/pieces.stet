@@ -1,12 +1,12 @@
 // Cuts a step into its marks, its times and temperatures, and the prose between them.
 import ../amounts/amount { read_amount }
-import ../amounts/fraction { Fraction }
 import ./leads
 import ./mark { Kind, Mark, Slip, read_mark }
 import ./request { after_words }
-import ./sense { before_hedge, before_words, without_hedge }
+import ./sense { before_words, without_hedge }
 import ./setting_words { begins_with_unit }
 import ./settings { Setting, read_setting }
+import ./surroundings
 
 pub type Meaning = prose | setting(Setting) | unmarked_amount | mark(Mark) | slip(Slip)
 
@@ -18,9 +18,6 @@ pub fn Piece.without_brackets(self) -> Str {
   if is_bracketed { @source[1..@source.size - 1] } else { @source }
 }
 
-const coolest_oven = 50
-const leads_to_heat = "at,to,reaches,reads,registers"
-const heat_words: List<Text> = ["oven", "heat", "bake", "roast"]
 const brackets = ascii_set("[]\{}")
 
 // Whether no amount was read from a time or a temperature, with its unit in the mark or after it.
@@ -139,6 +136,11 @@ fn disguised_setting(found: Mark, before: Str, after: Str) -> Setting? {
     result is not none
   }
 
+  following = without_square_brackets(after)
+  if found.name.is_empty() and surroundings.is_celsius(before, "{found.figure}{following}") {
+    return :temperature
+  }
+
   has_unit = found.amount() is some(written) and written.family != :count("")
   if has_unit { return none }
   words = found.name.words().list()
@@ -150,10 +152,10 @@ fn disguised_setting(found: Mark, before: Str, after: Str) -> Setting? {
   count = try found.amount()
   if settings.read_setting_unit(after) is some((setting, _)) { return setting }
 
-  following = without_square_brackets(after)
   rest = after_between(before, following) else following
   if settings.read_after(count.size, rest) is some((setting, _)) { return setting }
-  if is_oven_setting(count.size, before) { :temperature } else { none }
+  if surroundings.is_side(without_square_brackets(before), following) { return :length }
+  if surroundings.is_temperature(count.size, before, following) { :temperature } else { none }
 }
 
 fn without_square_brackets(text: Str) -> Text { text.replace("[", "").replace("]", "") }
@@ -162,13 +164,4 @@ fn without_square_brackets(text: Str) -> Text { text.replace("[", "").replace("]
 fn after_between(before: Str, after: Str) -> Str? {
   if before_words(before, "between") is none { return none }
   settings.after_number(try after_words(after.trim_start(), "and"))
-}
-
-fn is_oven_setting(number: Fraction, before: Str) -> Bool {
-  if before_words(before, "gas mark,gas") is not none { return true }
-  if not Fraction(coolest_oven).is_at_most(number) { return false }
-
-  // "Up to about [60]" is as likely to be a count, unless the step speaks of heat.
-  is_heating = heat_words.any(word => before.lower_ascii().contains(word))
-  before_words(if is_heating { before_hedge(before) } else { before }, leads_to_heat) is not none
 }

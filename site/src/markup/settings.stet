@@ -19,7 +19,7 @@ const spellings: List<(Setting, Text)> = Setting.all.flat_map(
 const range_signs: List<Text> = ["-", "–", "—", "to ", "or ", "x", "×", "by "]
 
 // These can stand between a number and its unit, as in "5 more minutes".
-const qualifiers = "more,extra,additional,further,full,whole,long,or so,or more,and a half"
+const qualifiers = "more,extra,additional,further,full,whole,long,or so,or more,and a half,+,ish"
 
 // Text that's pasted from the web often has one of these before a unit.
 const fixed_spaces: List<Text> = ["\u{a0}", "\u{202f}", "\u{2009}"]
