@@ -239,3 +239,7 @@ test "a part that isn't understood doesn't take it all" {
   step = each(`Add 1/3 of {sauce}.`, `Add some of the remaining {sauce}.`, `Add a little {sauce}.`)
   expect plan_of([make_sauce, step]).problems.last()?.trouble == :slip(:vague_share)
 }
+
+test "triple sec is listed, and a temperature isn't" {
+  expect list(plan_of(["Add [triple sec], and bake at [350°F, fixed]."])) == ["triple sec: "]
+}
