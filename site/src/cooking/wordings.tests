@@ -3,6 +3,7 @@
 import ../amounts/amount { Amount, Family }
 import ../amounts/fraction { Fraction }
 import ../markup/recipe { read_recipe }
+import ../markup/settings { Setting }
 import ./kitchen { follow }
 import ./plan { Plan }
 
@@ -165,3 +166,21 @@ test "a part of something else isn't a part of the mixture" {
 }
 
 expect tripled("In the remaining fat fry [onions].").problems.is_empty()
+
+test "no unit of time or heat takes a food off the list by ending its name" (setting: Setting) {
+  for unit in setting.units.split(',') {
+    expect tripled("Add [triple {unit}].").ingredients.size == 1
+  }
+}
+
+test "a mark that has only settings in it is never listed" {
+  setting = each("350°F", "180 C", "-18°C", "gas mark 4", "10 minutes", "1-2 hours", "9 inches")
+  for frame in [
+    "#", "about #", "#, fixed", "#, at most", "#/#", "# (#)", "# or #", "# or so", "# fan",
+  ] {
+    plan = tripled("[{frame.replace("#", setting)}]")
+    expect plan.ingredients.is_empty() and plan.problems.is_empty()
+  }
+}
+
+expect tripled("[ten minutes] [several hours] [a few minutes] [an hour]").ingredients.is_empty()
