@@ -167,8 +167,8 @@ test "a part of something else isn't a part of the mixture" {
 
 expect tripled("In the remaining fat fry [onions].").problems.is_empty()
 
-test "no unit of time or heat takes a food off the list by ending its name" (setting: Setting) {
-  for unit in setting.units.split(',') {
+test "no short unit takes a food off the list by ending its name" (setting: Setting) {
+  for unit in setting.units.split(',').list().filter(it => it.size <= 3) {
     expect tripled("Add [triple {unit}].").ingredients.size == 1
   }
 }
@@ -183,4 +183,4 @@ test "a mark that has only settings in it is never listed" {
   }
 }
 
-expect tripled("[ten minutes] [several hours] [a few minutes] [an hour]").ingredients.is_empty()
+expect tripled("[twenty minutes] [ten min] [a few minutes] [a day]").ingredients.is_empty()

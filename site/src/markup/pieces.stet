@@ -18,6 +18,9 @@ pub fn Piece.without_brackets(self) -> Str {
   if is_bracketed { @source[1..@source.size - 1] } else { @source }
 }
 
+const between_settings = ascii_set(" /()-")
+const beside_settings = "or so,or,fan"
+const vague_numbers = "a few,few,several,some,a couple of"
 const brackets = ascii_set("[]\{}")
 
 // Whether no amount was read from a time or a temperature, with its unit in the mark or after it.
@@ -112,6 +115,8 @@ fn read_bracketed(text: Str, prose_start: Int, at: Int, kind: Kind) -> (Int, Int
     if unbracketed.size - rest.size >= inside.trim().size { return (at, end, :setting(setting)) }
   }
 
+  if only_settings(inside.cut(',').0) is some(setting) { return (at, end, :setting(setting)) }
+
   found = read_mark(kind, inside) catch slip { return (at, end, :slip(slip)) }
   if disguised_setting(found, text[..at], text[end..]) is some(setting) {
     return (at, end, :setting(setting))
@@ -126,6 +131,23 @@ fn read_bracketed(text: Str, prose_start: Int, at: Int, kind: Kind) -> (Int, Int
 
   (sense_size, sensed) = leads.take_in_sense(led, text[prose_start..start])
   (start - sense_size, end, :mark(sensed))
+}
+
+// The first of the settings in "350°F (180°C)" or "a few minutes", if there's nothing else.
+fn only_settings(phrase: Str) -> Setting? {
+  var first: Setting? = none, rest = without_hedge(phrase.trim())
+  loop {
+    rest = rest.trim_start_chars(between_settings)
+    if rest.is_empty() { return first }
+    if after_words(rest, beside_settings) is some(after) {
+      rest = after
+      continue
+    }
+
+    (setting, after) =
+      read_setting(rest) else try settings.read_setting_unit(try after_words(rest, vague_numbers))
+    (first, rest) = (first else setting, after)
+  }
 }
 
 // "[ten] minutes", "[2 full hours]" and "heat to [350]" read as counts of things, but aren't.
@@ -144,6 +166,11 @@ fn disguised_setting(found: Mark, before: Str, after: Str) -> Setting? {
   has_unit = found.amount() is some(written) and written.family != :count("")
   if has_unit { return none }
   words = found.name.words().list()
+
+  // A short unit needs a number before it, since "triple sec" is a drink.
+  has_number = found.amount() is not none
+    or (settings.after_number(found.name) else after_words(found.name, "a,an")) is not none
+  if not has_number and words is [_, unit] and unit.size <= "sec".size { return none }
 
   // A longer name, such as "eggs at 70 degrees", is a real ingredient's.
   if words.size > 2 and read_setting(found.name) is none { return none }
