@@ -101,3 +101,17 @@ test "in any wording, the whole figure is scaled and nothing else is" (
       == unmarked.replace("#", if top == bottom { figure.words } else { scaled })
   }
 }
+
+test "a scaled amount never reads as a share of the whole" {
+  bottom = each(2, 5, 8, 16, 50)
+  for figure in Figure.all {
+    for frame in frames {
+      // The words are read back as they would be before a mark of the name alone.
+      shown = at(frame.replace("#", figure.words), 1, bottom).replace("≈", "")
+      for piece in read_pieces(shown.replace("shrimp", "[shrimp]"), 0) {
+        :mark(mark) = piece.meaning else continue
+        expect mark.request is not :portion(:share(_))
+      }
+    }
+  }
+}
