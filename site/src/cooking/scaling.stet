@@ -54,8 +54,14 @@ spec fn shows(mark: Mark, amount: Amount) -> Bool {
 // This covers a time or a temperature in the name or the notes, as in "1 cup 110°F water".
 spec fn keeps_words(shown: Mark, written: Mark) -> Bool {
   shown == Mark { ..written, figure: shown.figure, link: shown.link, name: shown.name }
-    and (written.link == shown.link or written.link == ".{shown.link}")
+    and keeps_link(shown.link, written)
     and (written.name == shown.name or is_inflected(shown.name, written))
+}
+
+spec fn keeps_link(link: Str, written: Mark) -> Bool {
+  written.link == link
+    or written.link == ".{link}"
+    or (written.amount()?.family == :count("") and link == " of one{written.link}")
 }
 
 spec fn is_inflected(name: Str, written: Mark) -> Bool {
@@ -67,10 +73,19 @@ fn reworded(mark: Mark, scaled: Amount) -> Mark {
   claim shows(result, scaled) and keeps_words(result, mark)
 
   measure = measures.practical(scaled)
+  link = scaled_link(mark, measure.size)
+  Mark { ..mark, figure: measure.label(), link, name: scaled_name(mark, scaled) }
+}
+
+fn scaled_link(mark: Mark, shown: Fraction) -> Text {
+  claim keeps_link(result, mark)
+
+  // "½ of the eggs" would be half of them, and not half an egg.
+  is_part_of_one = mark.amount()?.family == :count("") and shown.floor() == 0
+  if is_part_of_one and mark.link.lower_ascii().starts_with(" of ") { return " of one{mark.link}" }
 
   // The dot in "2 tbsp. oil" belongs to the old unit.
-  link = mark.link.strip_prefix(".") else mark.link
-  Mark { ..mark, figure: measure.label(), link, name: scaled_name(mark, scaled) }
+  mark.link.strip_prefix(".") else mark.link
 }
 
 // The cook's own spelling is kept, unless one egg has become several or several have become one.

@@ -94,9 +94,12 @@ test "in any wording, the whole figure is scaled and nothing else is" (
   bottom: Part,
 ) {
   size = Fraction(figure.top * top, figure.bottom * bottom)
-  scaled = measures.practical(Amount { size, family: figure.family }).label()
+  measure = measures.practical(Amount { size, family: figure.family })
+  is_part_of_one = figure.family == :count("") and not Fraction(1).is_at_most(measure.size)
   for frame in frames {
     unmarked = frame.replace("[", "").replace("]", "").replace("\{", "").replace("}", "")
+    of_one = if is_part_of_one and unmarked.contains("# of") { " of one" } else { "" }
+    scaled = "{measure.label()}{of_one}"
     expect at(frame.replace("#", figure.words), top, bottom)
       == unmarked.replace("#", if top == bottom { figure.words } else { scaled })
   }
