@@ -243,3 +243,9 @@ test "a part that isn't understood doesn't take it all" {
 test "triple sec is listed, and a temperature isn't" {
   expect list(plan_of(["Add [triple sec], and bake at [350°F, fixed]."])) == ["triple sec: "]
 }
+
+test "divided butter is listed once, among other notes too" {
+  notes = each(", divided use", " (melted, divided)", "; divided")
+  plan = plan_of(["Melt [1 cup butter{notes}].", "[1/2 cup butter] [1/2 cup butter]"])
+  expect list(plan) == ["butter: 1 cup"] and plan.problems.is_empty()
+}
