@@ -184,3 +184,25 @@ test "a mark that has only settings in it is never listed" {
 }
 
 expect tripled("[twenty minutes] [ten min] [a few minutes] [a day]").ingredients.is_empty()
+
+type Note = fixed | divided | melted
+
+test "“fixed” and “divided” count among any notes, and leave the name alone" (
+  flag: Note,
+  before: Note?,
+  after: Note?,
+) {
+  notes = [before, some(flag), after].filter_map(note => note)
+  (is_fixed, is_divided) = (notes.has(:fixed), notes.has(:divided))
+  if not is_fixed and not is_divided { return }
+
+  total = Amount { size: Fraction(if is_fixed { 50 } else { 150 }), family: :grams }
+  for frame in [", #", "; #", " (#)", "(#)", ", #.", ", # as below"] {
+    for joiner in [", ", "; ", " and "] {
+      plan = tripled("[50 g butter{frame.replace("#", notes.map(it => it.name).join(joiner))}]")
+      expect lines(plan) == [("butter", [total])] and plan.supplies.is_empty() != is_divided
+    }
+  }
+}
+
+expect tripled("[1 pear, divided in two] [1 cauliflower, divided into florets]").supplies.is_empty()
