@@ -197,7 +197,7 @@ test "“fixed” and “divided” count among any notes, and leave the name al
   if not is_fixed and not is_divided { return }
 
   total = Amount { size: Fraction(if is_fixed { 50 } else { 150 }), family: :grams }
-  for frame in [", #", "; #", " (#)", "(#)", ", #.", ", # as below"] {
+  for frame in [", #", "; #", " (#)", "(#).", ", #.", ", # as below"] {
     for joiner in [", ", "; ", " and "] {
       plan = tripled("[50 g butter{frame.replace("#", notes.map(it => it.name).join(joiner))}]")
       expect lines(plan) == [("butter", [total])] and plan.supplies.is_empty() != is_divided
@@ -206,3 +206,4 @@ test "“fixed” and “divided” count among any notes, and leave the name al
 }
 
 expect tripled("[1 pear, divided in two] [1 cauliflower, divided into florets]").supplies.is_empty()
+expect tripled("[1 can (14 oz, drained) beans] [1 can (14 oz, whole) plums]").ingredients.size == 2

@@ -71,7 +71,7 @@ pub fn read_mark(kind: Kind, inside: Str) -> Mark fails Slip {
     name: phrase[name_start..],
     notes: if notes.is_empty() { "" } else { " ({notes.join(", ")})" },
     is_fixed: says_fixed(inside),
-    is_divided: clauses.has("divided"),
+    is_divided: clauses[1..].any(says_divided),
   }
 
   if found.slip() is some(slip) { fail slip }
@@ -169,10 +169,38 @@ fn says_fixed(inside: Str) -> Bool {
   false
 }
 
+// A pear that's "divided in two" is only cut up.
+fn says_divided(note: Str) -> Bool {
+  spaced = " {note.lower_ascii()}"
+  after = spaced.cut_text(" divided").1 else return false
+  after_words(after.trim_start(), "in,into,between,among,evenly,equally") is none
+}
+
+// Turns "butter (melted, divided)" into "butter, melted, divided".
+fn with_flags_last(inside: Str) -> Text {
+  (before, some(rest)) = inside.cut_last('(') else return inside
+  (aside, some(after)) = rest.cut(')') else return inside
+  if says_fixed(aside) or says_divided(aside) { "{before}{after.trim_suffix(".")},{aside}" } else { inside }
+}
+
+fn split_outside_parentheses(text: Str) -> List<Text> {
+  var parts = List<Text>(), start = 0, is_aside = false
+  for at, byte in text.bytes {
+    if byte is '(' | ')' { is_aside = byte == '(' and text[at..].has(')') }
+    if byte is ',' | ';' and not is_aside {
+      parts.push(text[start..at])
+      start = at + 1
+    }
+  }
+
+  parts.push(text[start..])
+  parts
+}
+
 // "Fixed" and "divided" count in parentheses or with no comma too, since to miss one spoils a dish.
 fn split_clauses(inside: Str) -> List<Text> {
   var clauses = List<Text>()
-  for clause in settings.with_plain_spaces(inside).split(',') {
+  for clause in split_outside_parentheses(with_flags_last(settings.with_plain_spaces(inside))) {
     words = clause.words().list()
     flag = (words.last() else "").lower_ascii().replace("(", "").replace(")", "").replace(".", "")
     if flag == "fixed" or flag == "divided" {
