@@ -71,3 +71,9 @@ test "a time or a temperature at the end of a name isn't made singular or plural
   tab.click("2×")
   expect steps(tab)[1] == "2 pears at 70°F"
 }
+
+test "the size of a pie isn't its yield" {
+  tab = open_with(["Makes 9-inch pie", "[2 eggs]"])
+  tab.click("2×")
+  expect tab.value("Yield") == "2" and tab.texts(css(".noun")) == ["batches"]
+}
