@@ -22,3 +22,21 @@ expect read_yield("Serves 0") is none
 expect read_yield("Makes a fine gift") is none
 expect read_yield("Serves 4 with [1 cup rice]") is none
 expect read_recipe("").yield() == Yield { count: Fraction(1), noun: "batch" }
+
+test "only a count is a yield, and any other line is kept as a step" {
+  words = each("9-inch pie", "23 cm tart", "9x13 inch pan", "2 days of lunches", "1,000", "a crowd")
+  for opening in ["Makes", "Makes about", "Yield:", "Serves"] {
+    recipe = read_recipe("{opening} {words}")
+    expect recipe.stated_yield is none and recipe.steps.size == 1
+  }
+}
+
+test "what a recipe makes keeps all of its words" {
+  noun = each("x 450g loaves", "× 1 lb jars", "9-inch pies", "dozen cookies")
+  expect read_yield("Makes 2 {noun}") == Yield { count: Fraction(2), noun }
+}
+
+test "a sentence after the servings is still shown" {
+  recipe = read_recipe("{each("Serves 4", "Servings: 4-6", "Serves four people")}. Heat the oven.")
+  expect recipe.yield().count == Fraction(4) and recipe.lines[0].content == :note("Heat the oven.")
+}
