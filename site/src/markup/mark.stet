@@ -275,7 +275,7 @@ pub fn starts_word(text: Str, at: Int) -> Bool {
 }
 
 // 1,500 is fifteen hundred to some cooks, and one and a half to others.
-fn has_comma_in_number(text: Str) -> Bool {
+pub fn has_comma_in_number(text: Str) -> Bool {
   for at in 2..text.size {
     if text[at - 1] == ',' and text[at - 2].is_digit() and text[at].is_digit() { return true }
   }

@@ -1,6 +1,7 @@
 // Reads a whole recipe, a line at a time.
 import ../amounts/fraction { Fraction }
 import ../amounts/numerals { read_number }
+import ./mark { has_comma_in_number }
 import ./pieces { Piece, read_pieces }
 import ./request { after_words, read_quantity }
 import ./sense { without_hedge }
@@ -55,9 +56,12 @@ fn Recipe.read_line(edit self, line: Str, start: Int) -> Content {
     return :section(text[text.bytes.skip(0, ascii_set("#"))..].trim())
   }
 
-  if @stated_yield is none and read_yield(text) is some(found) {
+  // A line that has a mark in it is a step, or its ingredient would go missing from the list.
+  has_mark = text.has('[') or text.has('{')
+  (sentence, more) = cut_sentence(text)
+  if @stated_yield is none and not has_mark and read_yield(sentence) is some(found) {
     @stated_yield = found
-    return :yield
+    return if more is some(note) { :note(note) } else { :yield }
   }
 
   words = without_numbering(line.trim_start())
@@ -75,18 +79,35 @@ fn read_title(text: Str) -> Text? {
   if title.is_empty() or title.starts_with("#") { none } else { title }
 }
 
+// The dot in "1 lb. fudge" ends no sentence.
+fn cut_sentence(text: Str) -> (Str, Str?) {
+  (first, rest) = text.cut_text(". ")
+  if rest?.bytes.first() is some('A'..='Z') { (first, rest) } else { (text, none) }
+}
+
 fn read_yield(text: Str) -> Yield? {
-  // A line that has a mark in it is a step, or its ingredient would go missing from the list.
-  if text.has('[') or text.has('{') { return none }
   words = (text.strip_suffix(".") else text).replace(":", " ")
   if after_words(words, "serves,servings") is some(people) {
     figure = without_hedge(people)
+    if is_no_count(figure) { return none }
     count = read_number(figure)?.0 else (try read_quantity(figure)).0.size
     return yield_of(count, "")
   }
 
-  (count, rest) = try read_number(without_hedge(try after_words(words, "makes,yield,yields")))
-  yield_of(count, (settings.after_range(rest) else rest).trim())
+  made = without_hedge(try after_words(words, "makes,yield,yields"))
+  if is_no_count(made) { return none }
+  (count, rest) = try read_number(made)
+
+  // "2 x 450 g loaves" isn't a range.
+  is_times = rest.trim().starts_with("x") or rest.trim().starts_with("×")
+  yield_of(count, (if is_times { rest } else { settings.after_range(rest) else rest }).trim())
+}
+
+// "9-inch pie", "1,000" and "a crowd" only begin as a count does.
+fn is_no_count(text: Str) -> Bool {
+  settings.read_setting(text) is not none
+    or has_comma_in_number(text.cut(' ').0)
+    or (after_words(text, "a,an") is some(rest) and after_words(rest, "dozen") is none)
 }
 
 fn yield_of(count: Fraction, noun: Str) -> Yield? {

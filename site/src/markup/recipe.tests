@@ -20,7 +20,7 @@ expect read_yield("Serves: 4-6") == Yield { count: Fraction(4), noun: "servings"
 expect read_yield("Serves two") == Yield { count: Fraction(2), noun: "servings" }
 expect read_yield("Serves 0") is none
 expect read_yield("Makes a fine gift") is none
-expect read_yield("Serves 4 with [1 cup rice]") is none
+expect read_recipe("Serves 4 with [1 cup rice]").stated_yield is none
 expect read_recipe("").yield() == Yield { count: Fraction(1), noun: "batch" }
 
 test "only a count is a yield, and any other line is kept as a step" {
