@@ -91,14 +91,16 @@ pub spec fn is_answer(event: Event, piece: Piece, factor: Fraction) -> Bool {
     and is_as_asked(event.role, mark, scaled_amount(mark, factor))
 }
 
-// An amount is never changed or dropped in silence, and a part of something is never listed.
+// No amount or share is changed or dropped in silence, and a part of something is never listed.
 pub spec fn is_as_asked(role: Role, mark: Mark, amount: Amount?) -> Bool {
   match role {
     :adds(used) => used == amount and mark.request is not :portion(_) and mark.kind == :ingredient
     :sets_aside(used) => used == amount and mark.request is not :portion(_)
-    :takes(_, taken) => mark.sense is :all_but | :all_but_unmarked(_) or is_that_much(taken, amount)
+    :takes(share, taken) => mark.sense is :all_but | :all_but_unmarked(_)
+      or (is_that_much(taken, amount) and is_that_share(share, mark))
     // After an unmarked "all but 1 cup of", the amount that counts is the one outside the mark.
-    :mentions => amount is none or mark.sense is :all_but_unmarked(_)
+    :mentions => (amount is none and mark.request is :mentioned | :unmeasured)
+      or mark.sense is :all_but_unmarked(_)
     :refused => true
   }
 }
@@ -108,6 +110,10 @@ pub spec fn is_that_much(taken: Amount?, wanted: Amount?) -> Bool {
   taken is some(got)
     and got.family == asked.family
     and exact.equal(got.size.value(), asked.size.value())
+}
+
+pub spec fn is_that_share(taken: Fraction, mark: Mark) -> Bool {
+  if mark.request is :portion(:share(asked)) { taken == asked }
 }
 
 pub spec fn explains_refusals(problems: [Problem], events: [Event]) -> Bool {

@@ -1,7 +1,9 @@
 // The words that lead into a mark from outside it, as in "half the [butter]".
 import ../amounts/amount { Amount }
 import ./mark { Mark, read_mark, starts_word }
-import ./request { after_of, after_words, is_share, read_quantity, read_request, the_leftovers, the_rest }
+import ./request {
+  after_of, after_words, is_share, read_quantity, read_request, the_leftovers, the_rest,
+}
 import ./sense { after_all_but, before_words, sense_before }
 import ./settings { read_setting, with_plain_spaces, without_end_space }
 
@@ -16,7 +18,10 @@ const articles = "the,this,that,your"
 const states: List<Text> = ["warm", "hot", "cold", "cool", "soft", "fresh", "beaten"]
 const punctuation = ascii_set(".,;:!?()[]\{}")
 const vague_words: List<Text> = ["some", "most", "part", "little", "bit", "more", "few", "any"]
-const vague_endings: List<Text> = ["%", "percent", "ths", "third", "thirds", "quarters", "tenth", "ful", "fuls"]
+
+const vague_endings: List<Text> = [
+  "%", "percent", "ths", "third", "thirds", "quarters", "tenth", "ful", "fuls",
+]
 
 // Returns how many bytes at the end of `prose` belong to the mark, and the mark with those in it.
 pub fn take_in(plain: Mark, prose: Str, inside: Str) -> (Int, Mark) {

@@ -150,7 +150,7 @@ fn Mark.counts_packages(self) -> Bool {
   @amount()?.family is some(:count(_)) and words.any(word => package_words.has(word))
 }
 
-spec fn has_word(text: [u8], word: [u8]) -> Bool {
+pub spec fn has_word(text: [u8], word: [u8]) -> Bool {
   any at in 0..text.size {
     (at == 0 or text[at - 1] is ' ' | ',' | ';' | '(') and begins_with_word(text[at..], word)
   }
@@ -180,7 +180,11 @@ fn says_divided(note: Str) -> Bool {
 fn with_flags_last(inside: Str) -> Text {
   (before, some(rest)) = inside.cut_last('(') else return inside
   (aside, some(after)) = rest.cut(')') else return inside
-  if says_fixed(aside) or says_divided(aside) { "{before}{after.trim_suffix(".")},{aside}" } else { inside }
+  if says_fixed(aside) or says_divided(aside) {
+    "{before}{after.trim_suffix(".")},{aside}"
+  } else {
+    inside
+  }
 }
 
 fn split_outside_parentheses(text: Str) -> List<Text> {

@@ -105,6 +105,12 @@ fn read_special(text: Str, prose_start: Int, at: Int) -> (Int, Int, Meaning)? {
 fn read_bracketed(text: Str, prose_start: Int, at: Int, kind: Kind) -> (Int, Int, Meaning) {
   claim if 0 <= result.1 <= text.size { spares_settings(result.2, text.bytes[result.1..]) }
 
+  // No words before the brackets can unfix an amount.
+  claim if result.2 is :mark(whole) and whole.amount() is not none {
+    at + 1 < result.1 <= text.size
+      and (whole.is_fixed or not mark.has_word(text.bytes[at + 1..result.1 - 1], "fixed"))
+  }
+
   close = at + 1 + (text[at + 1..].bytes.find_in(brackets) else text.size - at - 1)
   if not text[close..].starts_with(kind.closer) { return (at, at + 1, :slip(:unclosed(kind))) }
   (inside, end) = (text[at + 1..close], close + 1)

@@ -14,7 +14,10 @@ pub type Sense =
 const all_but = "all but"
 const articles = "{the_rest},the last,the,a"
 const extras = "another,an extra,a further"
-const hedges = "about,around,roughly,approximately,a scant,scant,a generous,a heaping,heaping,an additional"
+
+const hedges =
+  "about,around,roughly,approximately,a scant,scant,a generous,a heaping,heaping,an additional"
+
 const one_more = "{extras},an additional"
 
 // "An extra virgin olive oil" isn't one more of anything.
