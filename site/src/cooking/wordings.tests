@@ -102,6 +102,9 @@ test "a number that only describes the food is no second amount" {
   mark = each(
     "[1 onion, cut into 8 wedges]",
     "[chicken, cut into 8]",
+    "[1 chicken, cut into about 8 pieces]",
+    "[1 onion, cut in 6 or 8]",
+    "[1 cup rice, rinsed at least 3 times]",
     "[1 onion, half diced and half sliced]",
     "[1 lb ground beef (80/20)]",
     "[1 cup cream or 2% milk]",

@@ -4,7 +4,7 @@ import ../amounts/amount { Amount, after_noun, begins_with_word }
 import ../amounts/nouns
 import ../amounts/numerals { read_number }
 import ./request { Request, after_words, read_quantity, read_request }
-import ./sense { Sense, read_sense, with_implied_one }
+import ./sense { Sense, before_words, read_sense, with_implied_one }
 import ./setting_words { spells_time_or_temperature }
 import ./settings
 
@@ -238,11 +238,17 @@ fn has_amount_after(phrases: Str, text: Str) -> Bool {
   for at in 0..text.size {
     if not starts_word(text, at) { continue }
     rest = after_words(text[at..], phrases) else continue
+    if is_about_cutting(text[..at]) { continue }
     is_added = after_words(text[at..], "plus,+") is not none and read_quantity(rest) is not none
     if is_added or begins_with_amount(rest) { return true }
   }
 
   false
+}
+
+// Whether it ends as "cut into" and "cut in 6" do, before "about 8" and "or 8".
+fn is_about_cutting(before: Str) -> Bool {
+  before_words(before.trim_end_chars(ascii_set("0123456789 ")), "in,into") is not none
 }
 
 fn has_amount_as_note(text: Str) -> Bool {
@@ -252,7 +258,8 @@ fn has_amount_as_note(text: Str) -> Bool {
 // With no unit, "a" and "half" are seldom amounts here, as in "or a neutral oil".
 fn begins_with_amount(text: Str) -> Bool {
   words = text.cut_in(ascii_set(",)")).0
-  (quantity, _) = read_quantity(words) else return is_range(words)
+  (quantity, rest) = read_quantity(words) else return is_range(words)
+  if rest.starts_with(" times") { return false }
   quantity.family != :count("") or after_words(words, "a,an,half") is none
 }
 
