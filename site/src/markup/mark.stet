@@ -33,7 +33,7 @@ const parts_of_fruit = "zest and juice,juice and zest,juice,zest,rind,peel,seeds
 const before_part_of_fruit = "the,finely,freshly,grated,pared,squeezed"
 
 // Only the first word of "two fifths of" is read as a number, which would leave one of these.
-const unread_fractions = "fourths of,fifths of,sixths of,sevenths of,eighths of,ninths of,tenths of"
+const unread_fractions = "thirds of the,quarters of the,fourths of,fifths of,sixths of,sevenths of,eighths of,ninths of,tenths of"
 
 // A number after one of these is an amount, where another might only describe the food.
 const joiners = "plus,+,and,&,or,minus,less"

@@ -83,6 +83,7 @@ test "what can't be scaled truthfully is refused" {
     ("[two and a half cups milk]", Slip.unclear_number),
     ("[two fifths of the milk]", Slip.unclear_number),
     (`{three fourths of the sauce}`, Slip.unclear_number),
+    ("[3 quarters of the milk]", Slip.unclear_number),
     ("[-1 cup milk]", Slip.unclear_number),
     ("[1 stick (113 g) butter]", Slip.second_amount),
     ("[2 eggs plus 1 yolk]", Slip.second_amount),
