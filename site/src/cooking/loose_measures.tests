@@ -1,0 +1,99 @@
+// Puts a measure outside the mark that it measures, in the ways that cooks do, and checks that the
+// step never gets all of the thing instead.
+import ../amounts/amount { Unit }
+import ../amounts/fraction { Fraction }
+import ../markup/recipe { read_recipe }
+import ./kitchen { follow }
+import ./plan { Plan }
+
+fn doubled(steps: [Str]) -> Plan { follow(read_recipe(steps.join("\n")), Fraction(2)) }
+
+fn refused_steps(plan: Plan) -> List<Int> {
+  plan.problems.filter(problem => problem.is_error()).map(problem => problem.step)
+}
+
+const make_sauce = `Simmer [milk] to make {2 cups of sauce}.`
+const melt_butter = "Melt [1 cup butter, divided]."
+
+fn expect_refused(lead: Str, first_step: Str, name: Str) {
+  plan = doubled([first_step, "Add {lead}{name}.", "Add the remaining {name}."])
+  expect refused_steps(plan) == [2]
+  expect plan.pours.map(pour => pour.share) == [Fraction(1)]
+}
+
+fn expect_both_refused(lead: Str) {
+  expect_refused(lead, make_sauce, `{sauce}`)
+  expect_refused(lead, melt_butter, "[butter]")
+}
+
+test "any unit is refused" (unit: Unit) {
+  for spelling in unit.spellings.split(',') { expect_both_refused("one {spelling} of the ") }
+}
+
+test "so is any number of any spoon" {
+  spoon = each("cups", "tbsp.", "ladles", "spoonful", "scoop", "dollops", "handful", "sticks")
+  for number in [
+    "1", "1 1/2", "½", "2-3", "~2", "a", "A", "three", "half a", "a quarter of a", "twenty",
+    "twenty-five", "one and a half", "another", "an extra", "one more", "a few", "a couple of",
+    "a generous", "two good big",
+  ] {
+    expect_both_refused("{number} {spoon} of the ")
+  }
+}
+
+test "so is any way of leading from the measure to the name" {
+  measure = each("a cup", "250ml", "a ladle or two", "a cup or so", "1 cup (240 ml)", "a half-cup")
+  for article in ["the ", "this ", "the remaining ", "the rest of the ", ""] {
+    for described in ["", "warm ", "rich dark red meat ", "warm, thick ", "sweet and sour "] {
+      for space in [" ", "\u{a0}"] {
+        expect_both_refused("{measure} of {article}{described}".replace(" ", space))
+      }
+    }
+  }
+}
+
+test "a mixture is never all taken by a measure that can't be counted, however it's marked" {
+  lead = each(
+    "two cups ",
+    "a cup and a half of the ",
+    "[2] ladles of the ",
+    "[2] scoops of the ",
+    "[a ladle] of the ",
+    "[1 cup] of the rich dark meat ",
+    "[1 cup, fixed] of the rich dark meat ",
+  )
+  expect_refused(lead, make_sauce, `{sauce}`)
+}
+
+test "it's refused even if its step has named the mixture already" {
+  text = each(
+    "{make_sauce} Add a ladle of the \{sauce}.",
+    "{make_sauce}\nWarm the \{sauce}, and add a ladle of the \{sauce}.",
+  )
+  plan = doubled([text, `Add the remaining {sauce}.`])
+  expect refused_steps(plan).size == 1 and plan.pours.map(pour => pour.share) == [Fraction(1)]
+}
+
+test "a measure of something else isn't a measure of the mixture" {
+  step = each(
+    `Thin a cup of water with the {sauce}.`,
+    `Add a cup of the water and {sauce}.`,
+    `Add a cup of the water, {sauce} and salt.`,
+    `Add a cup of water. Spoon {sauce} on top.`,
+    `Add [1 cup of cream] {sauce}.`,
+    `Use a ladle to pour the {sauce}.`,
+    `Use every drop of the {sauce}.`,
+    `Cut in two, then roll each piece of the {sauce}.`,
+    `Cut [8] slices of the {sauce}.`,
+  )
+  plan = doubled([make_sauce, step])
+  expect plan.pours.map(pour => pour.share) == [Fraction(1)] and plan.problems.is_empty()
+}
+
+test "a measure is only prose if nothing was set aside for it to take" {
+  plan = doubled([
+    `Boil [1 quart milk] with a pinch of [salt], to make two cups of {sauce}.`,
+    `Thin the {sauce} with a cup of the [milk].`,
+  ])
+  expect plan.ingredients.size == 2 and plan.pours.size == 1 and plan.problems.is_empty()
+}
