@@ -96,14 +96,18 @@ pub spec fn is_as_asked(role: Role, mark: Mark, amount: Amount?) -> Bool {
   match role {
     :adds(used) => used == amount and mark.request is not :portion(_) and mark.kind == :ingredient
     :sets_aside(used) => used == amount and mark.request is not :portion(_)
-    :takes(share, taken) => mark.sense is :all_but | :all_but_unmarked(_)
-      or (is_that_much(taken, amount) and is_that_share(share, mark))
+    :takes(share, taken) => (amount is not none or not needs_amount(mark))
+      and (mark.sense is :all_but | :all_but_unmarked(_)
+        or (is_that_much(taken, amount) and is_that_share(share, mark)))
     // After an unmarked "all but 1 cup of", the amount that counts is the one outside the mark.
     :mentions => (amount is none and mark.request is :mentioned | :unmeasured)
       or mark.sense is :all_but_unmarked(_)
     :refused => true
   }
 }
+
+// Such a mark never gets a share, or all that's left.
+pub spec fn needs_amount(mark: Mark) -> Bool { mark.sense == :loosely_measured }
 
 pub spec fn is_that_much(taken: Amount?, wanted: Amount?) -> Bool {
   asked = wanted else return true

@@ -102,7 +102,7 @@ fn Kitchen.follow_mark(edit self, call: Call, tended: Subject?, is_shared: Bool)
   claim @is_in_order() and @has_answered([call], old @plan.events)
   claim if (old self).holds_no_supply() { @holds_no_supply() }
 
-  if call.subject == tended {
+  if call.subject == tended and not call.is_loosely_measured() {
     @plan.events.push(call.event(:mentions))
     return
   }
@@ -149,6 +149,10 @@ fn Kitchen.follow_call(edit self, call: Call, is_shared: Bool) -> Role fails Tro
     succeeds and audit.is_use(call.subject, result)
   }
 
+  if call.is_loosely_measured() and @has_set_aside(call.subject) {
+    fail Trouble.loose_measure(call.mark.kind)
+  }
+
   if @is_new_use(call) {
     return @bring_in(call, is_kept: is_shared or call.mark.is_divided)
   }
@@ -165,13 +169,17 @@ fn Kitchen.follow_call(edit self, call: Call, is_shared: Bool) -> Role fails Tro
   :sets_aside(call.amount)
 }
 
+fn Kitchen.has_set_aside(self, subject: Subject) -> Bool {
+  @plan.supply_of(subject) is not none or @namings.any(naming => naming.subject == subject)
+}
+
 // Whether the call adds to the list, and takes nothing from what an earlier one set aside.
 fn Kitchen.is_new_use(self, call: Call) -> Bool {
   if call.mark.kind == :mixture or call.mark.request is :mentioned | :portion(_) { return false }
   if call.measure() is none or call.mark.is_divided { return true }
   match call.mark.sense {
     :extra => true
-    :plain => not @plan.has_left(call.subject, call.amount)
+    :plain | :loosely_measured => not @plan.has_left(call.subject, call.amount)
     :remaining => not @plan.supplies.any(supply => supply.suits(call.subject, call.amount))
     // In "pour off all but [2 tbsp fat]", no step has measured the fat.
     :all_but | :all_but_unmarked(_) =>

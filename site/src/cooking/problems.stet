@@ -1,7 +1,7 @@
 // What can be wrong with a recipe, and how to tell its cook.
 import ../amounts/fraction { Fraction }
 import ../amounts/numerals { write_number }
-import ../markup/mark { Slip }
+import ../markup/mark { Kind, Slip }
 
 pub type Trouble =
   | slip(Slip)
@@ -12,6 +12,7 @@ pub type Trouble =
   | needs_braces
   | size_unknown
   | other_units
+  | loose_measure(Kind)
   | empty_bowl
   | unused(left: Fraction)
   | never_joins
@@ -41,6 +42,8 @@ pub fn Problem.message(self) -> Text {
       "Say how much {@name} there is where it’s first named, or take a share such as half."
     :other_units =>
       "The {@name} was measured in another kind of unit. Use that, or take a share such as half."
+    :loose_measure(kind) =>
+      "This measure can’t be counted. Write it like “[1 cup] of the {kind.opener}{@name}{kind.closer}”, or take a share such as half."
     :empty_bowl => "Nothing goes into the {@name}, and no earlier step makes it."
     :unused(left) if left.is_one() => "No later step uses the {@name}."
     :unused(left) => "{write_number(left)} of the {@name} is never used."

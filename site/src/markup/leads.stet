@@ -12,11 +12,11 @@ const longest_lead = 56
 const most_describing_words = 3
 
 // These end a description, so that "half the bread with {sauce}" isn't half the sauce.
-const small_words = "{articles},a,an,of,and,or,but,then,add,with,in,into,to,on,onto,over,under,for,from,at,by,as,around,between"
-const articles = "the,this,that,your"
+pub const small_words = "{articles},a,an,of,and,or,but,then,add,with,in,into,to,on,onto,over,under,for,from,at,by,as,around,between"
+pub const articles = "the,this,that,your"
 
 const states: List<Text> = ["warm", "hot", "cold", "cool", "soft", "fresh", "beaten"]
-const punctuation = ascii_set(".,;:!?()[]\{}")
+pub const punctuation = ascii_set(".,;:!?()[]\{}")
 const vague_words: List<Text> = ["some", "most", "part", "little", "bit", "more", "few", "any"]
 
 const vague_endings: List<Text> = [
@@ -79,11 +79,11 @@ fn description_starts(prose: Str) -> List<Int> {
 }
 
 // After "the", any word that's just before the name describes it.
-fn is_description(words: Str) -> Bool {
+pub fn is_description(words: Str) -> Bool {
   if words.cut_last(' ') is (earlier, some(_)) { are_adjectives(earlier) } else { true }
 }
 
-fn is_adjective(word: Str) -> Bool {
+pub fn is_adjective(word: Str) -> Bool {
   word.ends_with("ed") or word.ends_with("ly") or states.has(word)
 }
 

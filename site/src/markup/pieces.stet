@@ -1,6 +1,7 @@
 // Cuts a step into its marks, its times and temperatures, and the prose between them.
 import ../amounts/amount { read_amount }
 import ./leads
+import ./loose_measures
 import ./mark { Kind, Mark, Slip, read_mark }
 import ./request { after_words }
 import ./sense { before_words, without_hedge }
@@ -133,6 +134,10 @@ fn read_bracketed(text: Str, prose_start: Int, at: Int, kind: Kind) -> (Int, Int
   if leads.is_vague(led, text[prose_start..start]) { return (start, end, :slip(:vague_share)) }
   if leads.unmarked_all_but(text[..start], led) is some(kept) {
     return (start, end, :mark(Mark { ..led, sense: :all_but_unmarked(kept) }))
+  }
+
+  if loose_measures.leads_into(text[..start], led) {
+    return (start, end, :mark(Mark { ..led, sense: :loosely_measured }))
   }
 
   (sense_size, sensed) = leads.take_in_sense(led, text[prose_start..start])

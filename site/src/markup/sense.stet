@@ -10,6 +10,7 @@ pub type Sense =
   | remaining                 // the remaining 3 tbsp butter
   | all_but                   // all but a quarter of the sauce
   | all_but_unmarked(Amount)  // all but 1 cup of the {sauce}, where the cup doesn't scale
+  | loosely_measured          // a ladle of the {sauce}
 
 const all_but = "all but"
 const articles = "{the_rest},the last,the,a"

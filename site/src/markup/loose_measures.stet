@@ -1,0 +1,107 @@
+// A measure that leads into a mark but is no part of it, as in "a ladle of the {sauce}". It can't be
+// counted, so it's only looked for to keep the step from taking all of the sauce.
+import ../amounts/amount { with_unit }
+import ../amounts/fraction { Fraction }
+import ../amounts/nouns
+import ./leads { articles, is_adjective, punctuation, small_words }
+import ./mark { Mark }
+import ./request { after_words, the_leftovers }
+import ./sense { after_all_but }
+import ./settings { with_plain_spaces }
+import ./words { after_loose_number, joining_words }
+
+// In bytes, with all the words between the measure and the mark.
+const longest_phrase = 120
+
+// As in "a good big ladle".
+const most_sizing_words = 2
+
+const spoons: List<Text> = ["ladle", "ladleful", "spoonful", "scoop", "dollop", "handful"]
+const after_unit: List<Text> = ["", "more", "each", "or so", "or two", "or more", "and a half"]
+const flavors: List<Text> = ["sweet", "rich", "thick", "thin", "smooth", "creamy", "spicy"]
+const between_words = ascii_set(" -~()[]")
+
+// "[8] slices of the {cake}" only says how to cut it.
+const cuts: List<Text> = ["] slices", "] pieces", "] strips", "] cubes", "] sheets"]
+
+// `before` is all of the step that's before the mark.
+pub fn leads_into(before: Str, named: Mark) -> Bool {
+  if named.amount() is not none { return false }
+  text = "{before.last_bytes(longest_phrase)}{named.lead}{named.figure}{named.link}"
+  phrase = with_plain_spaces(text).lower_ascii()
+  for end, byte in reverse phrase.bytes {
+    if byte != ' ' { continue }
+    (measure, link) = (phrase[..end], phrase[end..].trim())
+    is_measured = match after_words(link, "of") {
+      some(rest) => only_describes(rest) and ends_with_measure(measure.trim_suffix("."))
+      none => named.kind == :mixture
+        and leads.is_description(link)
+        and are_describing(link)
+        and ends_with_measure(measure)
+    }
+
+    if is_measured { return true }
+  }
+
+  false
+}
+
+fn only_describes(text: Str) -> Bool {
+  are_describing(after_words(text, the_leftovers) else after_words(text, articles) else text)
+}
+
+// "Sweet and sour" describes the next name, but "water and" doesn't.
+fn are_describing(text: Str) -> Bool {
+  var can_go_on = false
+  for word in text.replace(",", " and").words() {
+    if not is_plain(word) and not (word == "and" and can_go_on) { return false }
+    can_go_on = is_adjective(word) or flavors.has(word)
+  }
+
+  true
+}
+
+fn is_plain(word: Str) -> Bool {
+  word.bytes.find_in(punctuation) is none
+    and not joining_words.has(word)
+    and after_words(word, small_words) is none
+}
+
+fn ends_with_measure(text: Str) -> Bool {
+  if cuts.any(cut => text.ends_with(cut)) { return false }
+  unfixed = text.replace(", fixed", "").replace("–", "-")
+  parts = unfixed.split_in(between_words).filter(word => not word.is_empty())
+  for start in 0..parts.size {
+    ending = parts[start..].join(" ")
+
+    // "All but" has its own rules.
+    if after_all_but(ending) is some(kept) and is_measure(kept) { return false }
+    if is_measure(ending) { return true }
+  }
+
+  false
+}
+
+fn is_measure(text: Str) -> Bool {
+  var rest = after_loose_number(text) else return false
+  while after_loose_number(rest) is some(after) { rest = after }
+
+  for _ in 0..=most_sizing_words {
+    if is_unit(rest) { return true }
+    (word, some(after)) = rest.cut(' ') else return false
+    if not is_plain(word) { return false }
+    rest = after
+  }
+
+  false
+}
+
+fn is_unit(text: Str) -> Bool {
+  (word, after) = text.cut(' ')
+  if spoons.has(nouns.key(word)) { return after_unit.has(after else "") }
+
+  // A word such as "sticks" is only a unit if more is to come.
+  unfinished = "{text} "
+  (measure, rest) = with_unit(Fraction(1), unfinished)
+  measure.family != :count("") and after_unit.has(rest.trim())
+}
