@@ -2,6 +2,8 @@
 // them, and checks that no yield changes them.
 import ../amounts/fraction { Fraction }
 import ../markup/pieces { read_pieces }
+import ../markup/recipe { read_recipe }
+import ./kitchen { follow }
 import ./scaling { scaled_piece }
 
 // Returns the marks that change when the recipe is tripled.
@@ -159,3 +161,35 @@ test "so do both sides of a pan" {
     expect changed("Butter a {size} pan, or a dish ({size}).").is_empty()
   }
 }
+
+fn warnings(step: Str) -> Int {
+  follow(read_recipe(step), Fraction(3)).problems.count(problem => not problem.is_error())
+}
+
+test "a number that counts nothing is kept, with a warning unless it's fixed or a known setting" {
+  number = each("8", "350", "1 1/2", "ten", "about 20")
+  for after in [
+    "", " ", ".", ", turning once", ";", ":", "!", "?", ")", " (or so)", " — no more", "…", "%",
+    "-12", " and serve", " Then cool", " until set", "\u{a0}until set", " or so", " for now",
+    " with the lid on", " per side", " a side", " each side", " at a time", " more.", " longer",
+  ] {
+    step = "Give it [{number}]{after}"
+    expect changed(step).is_empty() and warnings(step) == 1
+    for quiet in ["Give it [{number}, fixed]{after}", "Cool to [{number}]{after}"] {
+      expect changed(quiet).is_empty() and warnings(quiet) == 0
+    }
+  }
+}
+
+test "a number scales before whatever it counts" {
+  number = each("8", "350", "1 1/2", "ten", "about 20")
+  for after in [
+    " balls", "\u{a0}balls", " more balls", " of them", " of the [eggs]", " [cheese] pies",
+    " 2-inch squares", " éclairs", " andouilles", " toasts", " orders", " over-easy eggs",
+  ] {
+    step = "Serve [{number}]{after}."
+    expect changed(step).size == 1 and warnings(step) == 0
+  }
+}
+
+expect changed("Pour out [1 cup], and then [1/2] a cup.").size == 2

@@ -5,7 +5,7 @@ import ./loose_measures
 import ./mark { Kind, Mark, Slip, read_mark }
 import ./request { after_words }
 import ./sense { before_words, without_hedge }
-import ./setting_words { begins_with_unit }
+import ./setting_words { begins_with_unit, ends_phrase }
 import ./settings { Setting, read_setting }
 import ./surroundings
 
@@ -25,11 +25,13 @@ const vague_numbers = "a few,few,several,some,a couple of"
 const brackets = ascii_set("[]\{}")
 
 // Whether no amount was read from a time or a temperature, with its unit in the mark or after it.
+// Nor is there one to scale in a number that could be either, since nothing says what it counts.
 spec fn spares_settings(meaning: Meaning, after: [u8]) -> Bool {
   :mark(found) = meaning else return true
   written = found.amount() else return true
   is_bare_number = found.name.is_empty() and written.family == :count("")
-  found.spares_settings() and not (is_bare_number and begins_with_unit(after))
+  may_be_setting = begins_with_unit(after) or (ends_phrase(after) and not found.is_fixed)
+  found.spares_settings() and not (is_bare_number and may_be_setting)
 }
 
 spec fn Piece.is_read_from(self, text: Str, offset: Int) -> Bool {

@@ -8,6 +8,14 @@ const words: List<Text> = [
   "fahrenheit", "celsius",
 ]
 
+const phrase_enders: List<Text> = ["and", "then", "until", "or", "for"]
+
+// Whether the text after a number gives it nothing to count, so that it could be either.
+pub spec fn ends_phrase(text: [u8]) -> Bool {
+  text.first() is none | some('.' | ',' | ';' | ':' | '!' | '?' | ')')
+    or (text.first() == ' ' and any word in phrase_enders { begins_with_word(text[1..], word) })
+}
+
 pub spec fn is_unit(text: [u8]) -> Bool {
   any word in words { begins_with_word(text, word) }
 }
