@@ -134,17 +134,19 @@ test "all but a quarter leaves too little for half" {
 }
 
 test "an unbracketed measure of the sauce is refused, and takes none" {
-  measure = each("three cups", "a cup", "1 cup", "half a cup", "a ladle")
-  toss = "Toss [1 lb pasta] with # of the \{sauce}.\nTop with the remaining \{sauce}."
-  tab = open_with([simmer, toss.replace("#", measure)])
+  toss = "{simmer}\nToss [1 lb pasta] with # of the \{sauce}.\nTop with the remaining \{sauce}."
+  tab = open_with([toss.replace("#", "[1 cup]")])
   tab.type("Yield", "8")
-  expect refused(tab) == ["the sauce"]
-  expect problems(tab).last()
-    == `Step 2: This measure can’t be counted. Write it like “[1 cup] of the {sauce}”, or take a share such as half.`
-  tab.click("4 cups sauce")
-  expect tab.texts(css(".uses p"))[1..]
-    == ["Step 2 can’t have what it asks for", "Step 3 takes all of that (4 cups)"]
-
-  tab.type("Recipe", "{simmer}\n{toss.replace("#", "[1 cup]")}")
   expect underlined(tab).is_empty() and tab.texts(css(".share")) == ["½ + ½"]
+
+  tab.click("4 cups sauce")
+  for measure in ["three cups", "a cup", "1 cup", "half a cup", "a ladle"] {
+    tab.type("Recipe", "")
+    tab.paste("Recipe", toss.replace("#", measure))
+    expect refused(tab) == ["the sauce"]
+    expect problems(tab).last()
+      == `Step 2: This measure can’t be counted. Write it like “[1 cup] of the {sauce}”, or take a share such as half.`
+    expect tab.texts(css(".uses p"))[1..]
+      == ["Step 2 can’t have what it asks for", "Step 3 takes all of that (4 cups)"]
+  }
 }
