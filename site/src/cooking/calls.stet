@@ -76,6 +76,7 @@ pub fn markup_problems(step: Step) -> List<Problem> {
     trouble: Trouble = match piece.meaning {
       :slip(slip) => :slip(slip)
       :unmarked_amount => :unmarked_amount
+      :lone_number => :lone_number
       else => return none
     }
 

@@ -17,12 +17,13 @@ pub type Trouble =
   | unused(left: Fraction)
   | never_joins
   | unmarked_amount
+  | lone_number
 
 // `at` is the start of the piece to underline, and `name` is what that piece is about.
 pub data Problem { at: Int, step: Int, name: Text, trouble: Trouble }
 
 // An error is something that the recipe can't do. The rest are things that the cook may have meant.
-pub fn Trouble.is_error(self) -> Bool { self is not (:unused(_) | :never_joins | :unmarked_amount) }
+pub fn Trouble.is_error(self) -> Bool { self is not (:unused(_) | :never_joins | :unmarked_amount | :lone_number) }
 
 pub fn Problem.is_error(self) -> Bool { @trouble.is_error() }
 
@@ -51,6 +52,7 @@ pub fn Problem.message(self) -> Text {
       "What’s prepared here never joins the rest. Name it in braces, and use it later."
     :unmarked_amount =>
       "“{@name}” won’t scale outside a mark. Bracket it, with “, fixed” if it shouldn’t scale."
+    :lone_number => "This number won’t scale. Say what it counts, as in “[12] balls”, or add “, fixed”."
   }
 }
 

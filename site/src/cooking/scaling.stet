@@ -23,7 +23,10 @@ pub fn scaled_amount(mark: Mark, factor: Fraction) -> Amount? {
 
 // The piece as it reads at this yield.
 pub fn scaled_piece(piece: Piece, factor: Fraction) -> Piece {
-  claim if piece.meaning is :setting(_) | :prose | :unmarked_amount { result == piece }
+  claim if piece.meaning is :setting(_) | :prose | :unmarked_amount | :lone_number {
+    result == piece
+  }
+
   claim if piece.meaning is :mark(mark) and (mark.is_fixed or mark.amount() is none) {
     result == piece
   }

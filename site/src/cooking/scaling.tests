@@ -84,6 +84,7 @@ const frames: List<Text> = [
   "Add [#] of the cooked [shrimp].",
   `Add [#] of the {shrimp}.`,
   `Cook down to {# of shrimp}.`,
+  "Spoon out [#] shrimp.",
   "Spoon out [#].",
 ]
 
@@ -97,6 +98,12 @@ test "in any wording, the whole figure is scaled and nothing else is" (
   measure = measures.practical(Amount { size, family: figure.family })
   is_part_of_one = figure.family == :count("") and not Fraction(1).is_at_most(measure.size)
   for frame in frames {
+    if figure.family == :count("") and frame.ends_with("[#].") {
+      step = frame.replace("#", figure.words)
+      expect at(step, top, bottom) == step
+      continue
+    }
+
     unmarked = frame.replace("[", "").replace("]", "").replace("\{", "").replace("}", "")
     of_one = if is_part_of_one and unmarked.contains("# of") { " of one" } else { "" }
     scaled = "{measure.label()}{of_one}"

@@ -105,9 +105,9 @@ test "a count that's only near such words still scales" {
   step = each(
     "Cut [12] 2-inch squares.",
     "Shape [12] one-inch balls.",
-    "Make [12] a day ahead.",
-    "Move [12] to a second tray.",
-    "Fry [12] and 5 minutes later turn them.",
+    "Make [12] buns a day ahead.",
+    "Move [12] buns to a second tray.",
+    "Fry [12] buns and 5 minutes later turn them.",
     "Cut it up to about [60] pieces.",
     "Cut it into [60] pieces.",
     "Soak [2 whole day-old rolls].",
@@ -118,10 +118,10 @@ test "a count that's only near such words still scales" {
     "Reduce to [2 C].",
     "Heat until it's reduced to [2 C].",
     "Boil over a high heat to [2 C].",
-    "Cool and trim to [12].",
+    "Cool and trim to [12] spears.",
     "Cool, then move to [4] plates.",
     "Add the warm milk to [4] bowls.",
-    "Freeze up to [12] at a time.",
+    "Freeze up to [12] buns at a time.",
     "Open [2] x 400 g cans.",
   )
   expect changed(step).size == 1
@@ -179,6 +179,17 @@ test "a number that counts nothing is kept, with a warning unless it's fixed or 
       expect changed(quiet).is_empty() and warnings(quiet) == 0
     }
   }
+}
+
+test "a count with no noun gets that warning, even near the words of a setting" {
+  step = each(
+    "Make [12] a day ahead.",
+    "Move [12] to a second tray.",
+    "Fry [12] and 5 minutes later turn them.",
+    "Cool and trim to [12].",
+    "Freeze up to [12] at a time.",
+  )
+  expect changed(step).is_empty() and warnings(step) == 1
 }
 
 test "a number scales before whatever it counts" {

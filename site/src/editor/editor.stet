@@ -56,7 +56,7 @@ view ColoredPiece(piece: Piece) {
       >
         {piece.source}
       </span>
-      :setting(_) => <span class="is-setting">{piece.source}</span>
+      :setting(_) | :lone_number => <span class="is-setting">{piece.source}</span>
       else => "{piece.source}"
     }
   </span>

@@ -3,13 +3,20 @@ import ../amounts/amount { read_amount }
 import ./leads
 import ./loose_measures
 import ./mark { Kind, Mark, Slip, read_mark }
-import ./request { after_words }
+import ./request { after_words, is_share }
 import ./sense { before_words, without_hedge }
 import ./setting_words { begins_with_unit, ends_phrase }
 import ./settings { Setting, read_setting }
 import ./surroundings
+import ./words { names_something }
 
-pub type Meaning = prose | setting(Setting) | unmarked_amount | mark(Mark) | slip(Slip)
+pub type Meaning =
+  | prose
+  | setting(Setting)
+  | unmarked_amount
+  | lone_number  // cut into [8]
+  | mark(Mark)
+  | slip(Slip)
 
 // `source` is exactly what was typed, and `start` is where that is in the whole recipe.
 pub data Piece { key start: Int, source: Text, meaning: Meaning }
@@ -131,6 +138,8 @@ fn read_bracketed(text: Str, prose_start: Int, at: Int, kind: Kind) -> (Int, Int
     return (at, end, :setting(setting))
   }
 
+  if counts_nothing(found, text[end..]) { return (at, end, :lone_number) }
+
   (lead_size, led) = leads.take_in(found, text[prose_start..at], inside)
   start = at - lead_size
   if leads.is_vague(led, text[prose_start..start]) { return (start, end, :slip(:vague_share)) }
@@ -196,6 +205,15 @@ fn disguised_setting(found: Mark, before: Str, after: Str) -> Setting? {
   if settings.read_after(count.size, rest) is some((setting, _)) { return setting }
   if surroundings.is_side(without_square_brackets(before), following) { return :length }
   if surroundings.is_temperature(count.size, before, following) { :temperature } else { none }
+}
+
+fn counts_nothing(found: Mark, after: Str) -> Bool {
+  number = found.amount() else return false
+  if found.is_fixed or not found.name.is_empty() or number.family != :count("") { return false }
+
+  // The "a" belongs to the fraction in "[1/2] a cup".
+  if is_share(number) and after_words(after.trim_start(), "a,an") is not none { return false }
+  not names_something(after)
 }
 
 fn without_square_brackets(text: Str) -> Text { text.replace("[", "").replace("]", "") }

@@ -3,6 +3,7 @@ fn outline(text: Str) -> List<Text> {
     :prose => none
     :setting(setting) => "{setting.name}: {piece.source}"
     :unmarked_amount => "unmarked: {piece.source}"
+    :lone_number => "lone: {piece.source}"
     :mark(m) => "{m.lead}|{m.figure}|{m.link}|{m.name}|{m.notes}"
     :slip(_) => "slip: {piece.source}"
   })

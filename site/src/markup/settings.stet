@@ -85,7 +85,7 @@ pub fn without_end_space(text: Str) -> Str {
   text.trim_end()
 }
 
-fn after_gap(text: Str) -> Str {
+pub fn after_gap(text: Str) -> Str {
   if text.strip_prefix("-") is some(rest) { return rest }
   for space in fixed_spaces {
     if text.strip_prefix(space) is some(rest) { return rest }

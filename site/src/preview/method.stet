@@ -47,7 +47,7 @@ view PieceView(piece: Piece) {
   <span data-underline={desk.plan.underline_at(piece.start)}>
     match piece.meaning {
       :mark(mark) => <MarkView mark={mark} at={piece.start}/>
-      :setting(_) => <span class="setting">{piece.without_brackets()}</span>
+      :setting(_) | :lone_number => <span class="setting">{piece.without_brackets()}</span>
       else => "{piece.source}"
     }
   </span>
