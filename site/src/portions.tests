@@ -150,3 +150,20 @@ test "an unbracketed measure of the sauce is refused, and takes none" {
       == ["Step 2 can’t have what it asks for", "Step 3 takes all of that (4 cups)"]
   }
 }
+
+test "a share that's marked fixed is refused, and a fixed amount is taken" {
+  tab = open_with([melt, "Grease a pan with [half the butter, fixed]."])
+  for servings in ["4", "8"] {
+    tab.type("Yield", servings)
+    expect refused(tab) == ["half the butter fixed"]
+    expect problems(tab).last()
+      == "Step 2: A share of the butter can’t be fixed. Give an amount instead, such as 2 tbsp."
+  }
+
+  tab.type("Recipe", "{melt}\nGrease a pan with [2 tbsp butter, fixed].")
+  tab.click("½ cup butter")
+  for (servings, share) in [("8", "¼"), ("4", "½")] {
+    tab.type("Yield", servings)
+    expect tab.texts(css(".uses p"))[1] == "Step 2 takes {share} of that (2 tbsp), fixed"
+  }
+}
