@@ -89,6 +89,12 @@ pub spec fn is_answer(event: Event, piece: Piece, factor: Fraction) -> Bool {
   event.at == piece.start
     and event.subject == subject_of(mark)
     and is_as_asked(event.role, mark, scaled_amount(mark, factor))
+    // What's reported as fixed is the amount that's written, and so is the same at any yield.
+    and (if event.is_fixed { shows_only(event.role, mark.amount()) })
+}
+
+pub spec fn shows_only(role: Role, amount: Amount?) -> Bool {
+  amount_in(role) is none or (amount is not none and is_that_much(amount_in(role), amount))
 }
 
 // No amount or share is changed or dropped in silence, and a part of something is never listed.
@@ -107,7 +113,7 @@ pub spec fn is_as_asked(role: Role, mark: Mark, amount: Amount?) -> Bool {
 }
 
 // Such a mark never gets a share, or all that's left.
-pub spec fn needs_amount(mark: Mark) -> Bool { mark.sense == :loosely_measured }
+pub spec fn needs_amount(mark: Mark) -> Bool { mark.is_fixed or mark.sense == :loosely_measured }
 
 pub spec fn is_that_much(taken: Amount?, wanted: Amount?) -> Bool {
   asked = wanted else return true

@@ -34,7 +34,7 @@ spec fn Call.is_for(self, piece: Piece, factor: Fraction) -> Bool {
 }
 
 pub spec fn Call.is_answered_by(self, event: Event) -> Bool {
-  event.at == @at and event.subject == @subject and audit.is_as_asked(event.role, @mark, @amount)
+  event.at == @at and event.subject == @subject and audit.is_as_asked(event.role, @mark, @amount) and (if event.is_fixed { @mark.is_fixed and audit.shows_only(event.role, @amount) })
 }
 
 // Returns each step's calls.

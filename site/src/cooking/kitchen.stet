@@ -221,6 +221,7 @@ fn Kitchen.point_at(edit self, call: Call) -> Role {
 
 fn Kitchen.draw(edit self, call: Call, index: Int) -> Role fails Trouble {
   proved require @keeps_accounts(), @plan.supplies.get(index)?.subject == call.subject
+  proved require not call.is_loosely_measured()
   claim @keeps_accounts()
   claim if (old self).holds_no_supply() { @holds_no_supply() }
   claim if succeeds { audit.is_as_asked(result, call.mark, call.amount) }

@@ -2,6 +2,7 @@
 // can't, since they start from a mark as it was read.
 import ../amounts/amount { Amount, Family }
 import ../amounts/fraction { Fraction }
+import ../markup/mark { Kind }
 import ../markup/recipe { read_recipe }
 import ../markup/settings { Setting }
 import ./kitchen { follow }
@@ -210,3 +211,26 @@ test "“fixed” and “divided” count among any notes, and leave the name al
 
 expect tripled("[1 pear, divided in two] [1 cauliflower, divided into florets]").supplies.is_empty()
 expect tripled("[1 can (14 oz, drained) beans] [1 can (14 oz, whole) plums]").ingredients.size == 2
+
+test "any share that's marked fixed is refused, and takes nothing" (kind: Kind) {
+  for share in [
+    "<half the jam, fixed>",
+    "half the <jam, fixed>",
+    "[1/2, fixed] of the <jam>",
+    "<a third of the remaining jam (fixed)>",
+    "the remaining <jam, fixed>",
+    "all the <jam, fixed>",
+    "the <jam, fixed>",
+    "all but a quarter of the <jam, fixed>",
+    "all but 1 tbsp of the <jam, fixed>",
+  ] {
+    text = "[plums] <1 cup jam, divided>\nUse {share}."
+    plan = tripled(text.replace("<", kind.opener).replace(">", kind.closer))
+    expect plan.events.last()?.role == :refused and plan.pours.is_empty()
+  }
+}
+
+test "all but a fixed amount isn't said to be fixed, since it grows" {
+  plan = tripled("[4 tbsp butter, divided]\nUse all but [1 tbsp butter, fixed].")
+  expect plan.pours.map(pour => pour.share) == [Fraction(11, 12)] and not plan.events[1].is_fixed
+}
