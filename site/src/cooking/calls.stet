@@ -108,7 +108,9 @@ pub fn Call.supply(self, bowl: Int) -> Supply {
 }
 
 pub fn Call.event(self, role: Role) -> Event {
-  Event { at: @at, step: @step, subject: @subject, role, is_fixed: @mark.is_fixed }
+  // After "all but", it's what the step leaves that is fixed, and not what it takes.
+  is_fixed = @mark.is_fixed and not (@is_all_but() and role is :takes(_, _))
+  Event { at: @at, step: @step, subject: @subject, role, is_fixed }
 }
 
 pub fn Call.problem(self, trouble: Trouble) -> Problem {

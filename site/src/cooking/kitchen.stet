@@ -232,6 +232,7 @@ fn Kitchen.draw(edit self, call: Call, index: Int) -> Role fails Trouble {
     return @point_at(call)
   }
 
+  if call.mark.is_fixed and call.amount is none { fail Trouble.fixed_share }
   edit supply = @plan.supplies[index]
   share = take_share(call, edit supply)
   (from, amount) = (supply.bowl, supply.amount_of(share))
