@@ -167,3 +167,22 @@ test "a share that's marked fixed is refused, and a fixed amount is taken" {
     expect tab.texts(css(".uses p"))[1] == "Step 2 takes {share} of that (2 tbsp), fixed"
   }
 }
+
+test "noodles that are laid on the sauce leave the rest of it for the next layer" {
+  layers = [
+    "Serves 4",
+    `Simmer [3 cups tomatoes] to make the {sauce}.`,
+    `Spread half the {sauce} in a dish.`,
+    `Lay [6 noodles] on the {sauce}.`,
+    `Top with the remaining {sauce}.`,
+  ]
+  tab = open_with(layers)
+  tab.type("Yield", "8")
+  tab.click(css(".mixtures .entry"))
+  expect tab.texts(css(".uses p"))[1..]
+    == ["Step 2 takes ½ of that", "Step 3 mentions it", "Step 4 takes ½ of that"]
+  expect underlined(tab).is_empty()
+
+  tab.type("Recipe", layers[..4].join("\n"))
+  expect problems(tab) == ["Step 1: ½ of the sauce is never used."]
+}
