@@ -234,3 +234,56 @@ test "all but a fixed amount isn't said to be fixed, since it grows" {
   plan = tripled("[4 tbsp butter, divided]\nUse all but [1 tbsp butter, fixed].")
   expect plan.pours.map(pour => pour.share) == [Fraction(11, 12)] and not plan.events[1].is_fixed
 }
+
+// What's poured from the sauce, by steps of which none is refused.
+fn shares_of_sauce(steps: [Str]) -> List<Fraction> {
+  plan = tripled("[milk] \{3 cups sauce}\n{steps.join("\n")}")
+  expect not plan.problems.any(problem => problem.is_error())
+  plan.pours.map(pour => pour.share)
+}
+
+const spread_a_third = `Spread a third of the {sauce}.`
+
+test "to put something on a mixture takes it only if it's untouched" {
+  place = each("on", "On", "onto", "on top of", "over", "all over")
+  for name in [
+    `the {sauce}`,
+    `{the sauce}`,
+    `{sauce}`,
+    `this {sauce}`,
+    `the warm {sauce}`,
+    `warm {sauce}`,
+    `the hot tomato {sauce}`,
+  ] {
+    for space in [" ", "\u{a0}"] {
+      lay = "Lay [fish] {place} {name}.".replace(" ", space)
+      expect shares_of_sauce([lay]) == [Fraction(1)]
+      expect shares_of_sauce([`Spread the {sauce}.`, lay]) == [Fraction(1)]
+      expect shares_of_sauce([spread_a_third, lay, lay]) == [Fraction(1, 3)]
+    }
+  }
+}
+
+test "a mixture that's partly used is still taken by a step that asks for it" {
+  (step, thirds) = each(
+    (`Pour over the remaining {sauce}.`, 2),
+    (`Spoon on {the rest of the sauce}.`, 2),
+    (`Spoon on a third of the {sauce}.`, 1),
+    (`Spoon on [1 cup] of the {sauce}.`, 1),
+    (`Spoon on all but {1 cup of the sauce}.`, 1),
+    (`Top with the {sauce}.`, 2),
+    (`Spoon {sauce} on top.`, 2),
+    (`Over the fish pour {sauce}.`, 2),
+    (`Pour over it the {sauce}.`, 2),
+    (`Add the left-over {sauce}.`, 2),
+    (`Lay [fish] on the {sauce}, and cover it with the {sauce}.`, 2),
+  )
+  expect shares_of_sauce([spread_a_third, step]) == [Fraction(1, 3), Fraction(thirds, 3)]
+}
+
+expect shares_of_sauce([
+  spread_a_third,
+  `Press [fish] on the {sauce} until the {sauce} oozes.`,
+]).size == 1
+
+expect tripled("[oats, divided]\nUse half the [oats].\nScatter over the [oats].").pours.size == 2
