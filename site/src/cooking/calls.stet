@@ -1,6 +1,7 @@
 // A step, reduced to what it calls for.
 import ../amounts/amount { Amount }
 import ../amounts/fraction { Fraction }
+import ../markup/leads
 import ../markup/mark { Mark }
 import ../markup/pieces { Piece }
 import ../markup/recipe { Step }
@@ -18,6 +19,8 @@ pub data Call {
   subject: Subject,
   amount: Amount?,
   word_before: Text,
+  // Whether the step puts something on this mixture.
+  is_underneath: Bool,
   // How the next step to mark the same subject marks it.
   next_mark: Mark? = none,
 } where subject.kind == mark.kind and (amount is none) == (mark.amount() is none)
@@ -56,16 +59,18 @@ pub fn calls_of(steps: [Step], factor: Fraction) -> List<List<Call>> {
 fn calls_in(step: Step, factor: Fraction) -> List<Call> {
   claim are_calls_for(result, named_marks(step.pieces), factor)
 
-  var calls = List<Call>(), word_before = ""
+  var calls = List<Call>(), before: Str = ""
   for index, piece in step.pieces {
     invariant are_calls_for(calls, named_marks(step.pieces[..index]), factor)
 
     if piece.meaning is :mark(mark) and not mark.name.is_empty() {
       (subject, amount) = (subject_of(mark), scaled_amount(mark, factor))
-      calls.push(Call { at: piece.start, step: step.number, mark, subject, amount, word_before })
+      word_before = (before.words().list().last() else "").lower_ascii()
+      is_underneath = mark.kind == :mixture and leads.is_underneath(mark, before)
+      calls.push(Call { at: piece.start, step: step.number, mark, subject, amount, word_before, is_underneath })
     }
 
-    word_before = (piece.source.words().list().last() else "").lower_ascii()
+    before = piece.source
   }
 
   calls

@@ -157,10 +157,7 @@ fn Kitchen.follow_call(edit self, call: Call, is_shared: Bool) -> Role fails Tro
     return @bring_in(call, is_kept: is_shared or call.mark.is_divided)
   }
 
-  // In "add the sauce, and stir until the sauce bubbles", only the first mark takes any.
-  is_repeat = @plan.events.any(event => event.step == call.step and event.subject == call.subject)
-  if call.is_bare() and is_repeat { return :mentions }
-
+  if cues.only_repeats(call, @plan) { return :mentions }
   if @namings.any(naming => naming.subject == call.subject) { @name_the_bowl() }
   if @plan.supply_for(call.subject, call.measure()) is some(supply) { return @draw(call, supply) }
   if call.mark.kind == :ingredient { return @recall(call) }
@@ -228,9 +225,7 @@ fn Kitchen.draw(edit self, call: Call, index: Int) -> Role fails Trouble {
   claim if fails trouble { trouble.is_error() }
   claim if fails { @has_done(call, :refused, old self) } else { @has_done(call, result, old self) }
 
-  if @plan.supplies[index].stock.left.is_zero() and cues.only_points(call) {
-    return @point_at(call)
-  }
+  if cues.only_points(call, @plan.supplies[index].stock) { return @point_at(call) }
 
   if call.mark.is_fixed and call.amount is none { fail Trouble.fixed_share }
   edit supply = @plan.supplies[index]

@@ -15,6 +15,8 @@ const most_describing_words = 3
 pub const small_words = "{articles},a,an,of,and,or,but,then,add,with,in,into,to,on,onto,over,under,for,from,at,by,as,around,between"
 pub const articles = "the,this,that,your"
 
+const on_top = "on,onto,on top of,over"
+
 const states: List<Text> = ["warm", "hot", "cold", "cool", "soft", "fresh", "beaten"]
 pub const punctuation = ascii_set(".,;:!?()[]\{}")
 const vague_words: List<Text> = ["some", "most", "part", "little", "bit", "more", "few", "any"]
@@ -152,6 +154,20 @@ fn is_link(quantity: Amount, text: Str) -> Bool {
 }
 
 fn are_adjectives(text: Str) -> Bool { text.words().list().all(is_adjective) }
+
+// Whether the prose puts something on what the mark names, as in "on top of the hot {sauce}".
+pub fn is_underneath(found: Mark, before: Str) -> Bool {
+  prose = with_plain_spaces(before)
+  if found.request == :mentioned { return ends_on_top(prose) }
+  description_starts(prose).any(end => match before_words(prose[..end], articles) {
+    some(earlier) => ends_on_top(earlier) and is_description(prose[end..].trim())
+    none => ends_on_top(prose[..end]) and are_adjectives(prose[end..])
+  })
+}
+
+fn ends_on_top(prose: Str) -> Bool {
+  before_words(prose, on_top) is not none and before_words(prose, "left over,left-over") is none
+}
 
 // Whether the prose asks for a part that can't be worked out, as in "some of the {sauce}".
 pub fn is_vague(found: Mark, before: Str) -> Bool {
