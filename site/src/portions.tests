@@ -186,3 +186,22 @@ test "noodles that are laid on the sauce leave the rest of it for the next layer
   tab.type("Recipe", layers[..4].join("\n"))
   expect problems(tab) == ["Step 1: ½ of the sauce is never used."]
 }
+
+test "whether butter is new is settled at the written yield" {
+  tab = open_with([
+    "Serves 4",
+    "Melt [4 tbsp butter, divided, fixed].",
+    "Mix [2 tbsp butter] with [1 cup flour].",
+    "Add [2 tbsp butter].",
+    "Dot with [1 tbsp butter].",
+  ])
+  expect ingredients(tab)[0] == "¼ cup + 1 tbsp butter ¼ cup fixed" and underlined(tab).is_empty()
+
+  tab.type("Yield", "8")
+  expect ingredients(tab)[0] == "¼ cup + 2 tbsp butter ¼ cup fixed"
+  expect problems(tab) == ["Step 3: This takes more of the butter, but none remains."]
+
+  tab.type("Yield", "2")
+  expect ingredients(tab)[0] == "¼ cup + 1½ tsp butter ¼ cup fixed"
+  expect problems(tab) == ["Step 1: ½ of the butter is never used."]
+}
