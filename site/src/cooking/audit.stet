@@ -126,6 +126,20 @@ pub spec fn is_that_share(taken: Fraction, mark: Mark) -> Bool {
   if mark.request is :portion(:share(asked)) { taken == asked }
 }
 
+// Each amount is new in both or in neither, and is set aside in both or in neither.
+pub spec fn have_same_sources(events: [Event], others: [Event], marks: [Piece]) -> Bool {
+  every index, piece in marks {
+    if piece.meaning is :mark(mark) and mark.amount() is not none {
+      is_same_source(events.get(index)?.role, others.get(index)?.role)
+    }
+  }
+}
+
+pub spec fn is_same_source(role: Role?, other: Role?) -> Bool {
+  (role is some(:adds(_))) == (other is some(:adds(_)))
+    and (role is some(:sets_aside(_))) == (other is some(:sets_aside(_)))
+}
+
 pub spec fn explains_refusals(problems: [Problem], events: [Event]) -> Bool {
   every event in events {
     event.role != :refused

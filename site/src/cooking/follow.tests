@@ -1,6 +1,7 @@
 // Follows recipes that are put together at random, and checks each against a plain count.
 import ../amounts/fraction { Fraction, sum }
 import ../markup/recipe { read_recipe }
+import ./ingredients { Use }
 import ./kitchen { follow }
 import ./plan { Plan }
 
@@ -85,4 +86,18 @@ test "bowls never pour in a circle, and none goes missing" (phrases: List<Phrase
     is_poured = plan.pours.any(pour => pour.from == index)
     expect is_kept or is_poured or plan.problems.any(problem => problem.at == bowl.at)
   }
+}
+
+// The marks that add to the list, and what the list calls fixed.
+fn new_and_fixed(plan: Plan) -> (List<Int>, List<Use>) {
+  new = plan.events.filter(it => it.role is :adds(some(_)) | :sets_aside(some(_))).map(it => it.at)
+  (new, plan.ingredients.flat_map(line => line.uses).filter(use => use.is_fixed))
+}
+
+test "no yield changes which amounts are new, or the list's fixed ones" (
+  phrases: List<Phrase>,
+  servings: Servings,
+) {
+  expect new_and_fixed(plan_of(phrases, Fraction(servings, 4)))
+    == new_and_fixed(plan_of(phrases, Fraction(1)))
 }

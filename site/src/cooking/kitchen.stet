@@ -63,6 +63,12 @@ pub fn follow(recipe: Recipe, factor: Fraction) -> Plan {
   kitchen.plan
 }
 
+// No yield changes whether an amount is new or comes from what's set aside.
+pub proof fn yield_keeps_sources(recipe: Recipe, factor: Fraction) {
+  spec marks = recipe.steps.flat_map(step => audit.named_marks(step.pieces))
+  claim audit.have_same_sources(follow(recipe, factor).events, follow(recipe, Fraction(1)).events, marks)
+}
+
 fn Kitchen.follow_step(edit self, step: Step, called: [Call]) {
   proved require @is_in_order(), @holds_no_supply()
   claim @is_in_order() and @holds_no_supply() and @has_answered(called, old @plan.events)

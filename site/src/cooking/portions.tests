@@ -126,6 +126,8 @@ data Dish { step: Int, whole: Amount, left: Fraction }
 // The recipe is written for 4. Each step has one mark, and so one role.
 data Cook {
   servings: Int,
+  // What each step did for 4, if this cook has read that through first.
+  as_written: List<Role> = [],
   dishes: List<Dish> = [],
   bought: List<Amount> = [],
   roles: List<Role> = [],
@@ -159,7 +161,7 @@ fn Cook.act_by_measure(edit self, act: Act, amount: Amount) -> Role {
   open = @dishes.find_last_where(it => it.whole.family == amount.family and not it.left.is_zero())
   is_new = match act {
     :divide(_) | :extra(_) => true
-    :plain(_) => open is none
+    :plain(_) => if @servings == 4 { open is none } else { @as_written[@roles.size] is :adds(_) }
     :remaining(_) => not was_set_aside
     else => false
   }
@@ -218,7 +220,10 @@ fn total(amounts: [Amount], unit: Unit) -> Fraction {
 }
 
 fn expect_ingredient_counted(acts: [(Act, u8)], servings: Servings) {
-  var cook = Cook { servings }, text = "Start with [salt]. "
+  var reader = Cook { servings: 4 }
+  for (act, _) in acts { reader.follow(act) }
+
+  var cook = Cook { servings, as_written: reader.roles }, text = "Start with [salt]. "
   for (act, pick) in acts {
     text.add("Use {write(act, pick)}.\n")
     cook.follow(act)
