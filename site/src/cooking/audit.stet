@@ -126,18 +126,18 @@ pub spec fn is_that_share(taken: Fraction, mark: Mark) -> Bool {
   if mark.request is :portion(:share(asked)) { taken == asked }
 }
 
-// Each amount is new in both or in neither, and is set aside in both or in neither.
+// Each amount is new in both or in neither. A part is never new, by `is_as_asked`.
 pub spec fn have_same_sources(events: [Event], others: [Event], marks: [Piece]) -> Bool {
-  every index, piece in marks {
-    if piece.meaning is :mark(mark) and mark.amount() is not none {
-      is_same_source(events.get(index)?.role, others.get(index)?.role)
+  events.size == marks.size and every index, piece in marks {
+    if piece.meaning is :mark(mark) and mark.request is :measured(_) and index < others.size {
+      is_same_source(mark, events[index].role, others[index].role)
     }
   }
 }
 
-pub spec fn is_same_source(role: Role?, other: Role?) -> Bool {
-  (role is some(:adds(_))) == (other is some(:adds(_)))
-    and (role is some(:sets_aside(_))) == (other is some(:sets_aside(_)))
+pub spec fn is_same_source(mark: Mark, role: Role, other: Role) -> Bool {
+  (role is :adds(_) | :sets_aside(_)) == (other is :adds(_) | :sets_aside(_))
+    and (mark.kind == :mixture or (role is :sets_aside(_)) == (other is :sets_aside(_)))
 }
 
 pub spec fn explains_refusals(problems: [Problem], events: [Event]) -> Bool {

@@ -37,7 +37,16 @@ spec fn Call.is_for(self, piece: Piece, factor: Fraction) -> Bool {
 }
 
 pub spec fn Call.is_answered_by(self, event: Event) -> Bool {
-  event.at == @at and event.subject == @subject and audit.is_as_asked(event.role, @mark, @amount) and (if event.is_fixed { @mark.is_fixed and audit.shows_only(event.role, @amount) })
+  event.at == @at
+    and event.subject == @subject
+    and audit.is_as_asked(event.role, @mark, @amount)
+    and (if event.is_fixed { @mark.is_fixed and audit.shows_only(event.role, @amount) })
+}
+
+pub spec fn Call.keeps_source(self, role: Role, settled: Role?) -> Bool {
+  if @mark.request is :measured(_) and settled is some(written) {
+    audit.is_same_source(@mark, role, written)
+  }
 }
 
 // Returns each step's calls.
@@ -67,7 +76,15 @@ fn calls_in(step: Step, factor: Fraction) -> List<Call> {
       (subject, amount) = (subject_of(mark), scaled_amount(mark, factor))
       word_before = (before.words().list().last() else "").lower_ascii()
       is_underneath = mark.kind == :mixture and leads.is_underneath(mark, before)
-      calls.push(Call { at: piece.start, step: step.number, mark, subject, amount, word_before, is_underneath })
+      calls.push(Call {
+        at: piece.start,
+        step: step.number,
+        mark,
+        subject,
+        amount,
+        word_before,
+        is_underneath,
+      })
     }
 
     before = piece.source
@@ -96,11 +113,18 @@ pub fn Call.is_bare(self) -> Bool { @mark.request.is_bare() and not @is_all_but(
 pub fn Call.is_all_but(self) -> Bool { @mark.sense is :all_but | :all_but_unmarked(_) }
 
 // Whether its only measure is one that can't be counted.
-pub fn Call.is_loosely_measured(self) -> Bool { @mark.sense == :loosely_measured and @amount is none }
+pub fn Call.is_loosely_measured(self) -> Bool {
+  @mark.sense == :loosely_measured and @amount is none
+}
 
 // The amount to take from a supply, or to leave in it.
 pub fn Call.measure(self) -> Amount? {
   if @mark.sense is :all_but_unmarked(kept) { kept } else { @amount }
+}
+
+// The role that an amount had at the written yield. A share or a part has nothing to settle.
+pub fn Call.settled_by(self, written: read Event?) -> Role? {
+  if @mark.request is :measured(_) { written?.role } else { none }
 }
 
 pub fn Call.use(self) -> Use {

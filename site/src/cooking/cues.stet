@@ -35,12 +35,16 @@ fn can_point(call: Call) -> Bool {
   places_and_moments.has(call.word_before) or tending_verbs.has(call.word_before)
 }
 
-// In "add the sauce, and stir until the sauce bubbles", only the first mark takes any. But in "lay it
-// on the sauce, and top with the sauce", the first has left the rest for the second.
+// In "add the sauce, and stir until the sauce bubbles", only the first mark takes any. But in "lay
+// it on the sauce, and top with the sauce", the first has left the rest for the second.
 pub fn only_repeats(call: Call, so_far: Plan) -> Bool {
   if not call.is_bare() { return false }
   wants_rest = so_far.has_left(call.subject, none) and not can_point(call)
-  so_far.events.any(event => event.step == call.step and event.subject == call.subject and not (wants_rest and event.role == :mentions))
+  so_far.events.any(
+    event => event.step == call.step
+      and event.subject == call.subject
+      and not (wants_rest and event.role == :mentions)
+  )
 }
 
 // The mixture that a step works on and leaves for later, as in "stir the cheese into the sauce".

@@ -45,6 +45,23 @@ pub fn follow(recipe: Recipe, factor: Fraction) -> Plan {
     exact.at_most(exact_sum(audit.shares_poured(result.pours, index)), exact.whole(1))
   }
 
+  // Whether an amount is new is settled at the written yield.
+  claim if follow_steps(recipe, Fraction(1), []) returns written {
+    audit.have_same_sources(result.events, written.plan.events, marks)
+  }
+
+  var kitchen = follow_steps(recipe, Fraction(1), [])
+  if factor != Fraction(1) { kitchen = follow_steps(recipe, factor, kitchen.plan.events) }
+  kitchen.finish(recipe.title else "")
+  kitchen.plan
+}
+
+// `as_written` has what each mark did at the written yield, or is empty while that's found out.
+fn follow_steps(recipe: Recipe, factor: Fraction, as_written: [Event]) -> Kitchen {
+  spec marks = recipe.steps.flat_map(step => audit.named_marks(step.pieces))
+  claim result.is_in_order() and audit.answers(result.plan.events, marks, factor)
+  claim audit.have_same_sources(result.plan.events, as_written, marks)
+
   var kitchen = Kitchen {}
   called = calls_of(recipe.steps, factor)
   for index, step in recipe.steps {
@@ -54,24 +71,34 @@ pub fn follow(recipe: Recipe, factor: Fraction) -> Plan {
       recipe.steps[..index].flat_map(it => audit.named_marks(it.pieces)),
       factor,
     )
+    invariant audit.have_same_sources(
+      kitchen.plan.events,
+      as_written,
+      recipe.steps[..index].flat_map(it => audit.named_marks(it.pieces)),
+    )
 
     kitchen.plan.problems.append(markup_problems(step))
-    kitchen.follow_step(step, called[index])
+    kitchen.follow_step(step, called[index], as_written)
   }
 
-  kitchen.finish(recipe.title else "")
-  kitchen.plan
+  kitchen
 }
 
 // No yield changes whether an amount is new or comes from what's set aside.
 pub proof fn yield_keeps_sources(recipe: Recipe, factor: Fraction) {
   spec marks = recipe.steps.flat_map(step => audit.named_marks(step.pieces))
-  claim audit.have_same_sources(follow(recipe, factor).events, follow(recipe, Fraction(1)).events, marks)
+  claim if follow(recipe, Fraction(1)) returns written {
+    if follow(recipe, factor) returns scaled {
+      audit.have_same_sources(scaled.events, written.events, marks)
+    }
+  }
 }
 
-fn Kitchen.follow_step(edit self, step: Step, called: [Call]) {
+fn Kitchen.follow_step(edit self, step: Step, called: [Call], as_written: [Event]) {
   proved require @is_in_order(), @holds_no_supply()
-  claim @is_in_order() and @holds_no_supply() and @has_answered(called, old @plan.events)
+  claim @is_in_order()
+    and @holds_no_supply()
+    and @has_answered(called, old @plan.events, as_written)
 
   tended = @tended_supply(called)
   if tended is not none or (cues.starts_fresh_bowl(step) and not called.is_empty()) {
@@ -80,12 +107,12 @@ fn Kitchen.follow_step(edit self, step: Step, called: [Call]) {
 
   is_shared = @in_hand is none and cues.prepares_to_share(called, @plan)
   for index, call in called {
-    invariant @is_in_order() and @has_answered(called[..index], old @plan.events)
+    invariant @is_in_order() and @has_answered(called[..index], old @plan.events, as_written)
 
     // A supply's bowl is only in hand while it's tended, so it's never left waiting.
     invariant tended is not none or @holds_no_supply()
 
-    @follow_mark(call, tended?.subject, is_shared)
+    @follow_mark(call, tended?.subject, is_shared, as_written)
   }
 
   if @in_hand is some(bowl) { @note_step(bowl, step.number) }
@@ -103,9 +130,15 @@ fn Kitchen.turn_to(edit self, tended: Supply?) {
   @in_hand = tended?.bowl
 }
 
-fn Kitchen.follow_mark(edit self, call: Call, tended: Subject?, is_shared: Bool) {
+fn Kitchen.follow_mark(
+  edit self,
+  call: Call,
+  tended: Subject?,
+  is_shared: Bool,
+  as_written: [Event],
+) {
   proved require @is_in_order(), call.subject != tended or call.is_bare()
-  claim @is_in_order() and @has_answered([call], old @plan.events)
+  claim @is_in_order() and @has_answered([call], old @plan.events, as_written)
   claim if (old self).holds_no_supply() { @holds_no_supply() }
 
   if call.subject == tended and not call.is_loosely_measured() {
@@ -113,7 +146,8 @@ fn Kitchen.follow_mark(edit self, call: Call, tended: Subject?, is_shared: Bool)
     return
   }
 
-  role = @follow_call(call, is_shared) catch trouble {
+  settled = call.settled_by(as_written.get(@plan.events.size))
+  role = @follow_call(call, is_shared, settled) catch trouble {
     @plan.problems.push(call.problem(trouble))
     Role.refused
   }
@@ -138,8 +172,9 @@ fn Kitchen.tended_supply(self, called: [Call]) -> Supply? {
   supply
 }
 
-fn Kitchen.follow_call(edit self, call: Call, is_shared: Bool) -> Role fails Trouble {
-  proved require @keeps_accounts()
+fn Kitchen.follow_call(edit self, call: Call, is_shared: Bool, settled: Role?) -> Role
+    fails Trouble {
+  proved require @keeps_accounts(), settled is none or call.mark.request is :measured(_)
   claim @keeps_accounts()
   claim if (old self).holds_no_supply() { @holds_no_supply() }
   claim if succeeds { audit.is_as_asked(result, call.mark, call.amount) }
@@ -152,14 +187,26 @@ fn Kitchen.follow_call(edit self, call: Call, is_shared: Bool) -> Role fails Tro
     or (not call.is_all_but()
       and every supply in old @plan.supplies { supply.subject != call.subject })
   claim if call.mark.kind == :ingredient and call.mark.request is :measured(_) and is_fresh {
-    succeeds and audit.is_use(call.subject, result)
+    settled is not none or (succeeds and audit.is_use(call.subject, result))
+  }
+
+  // That's at the written yield, and every other does as that did.
+  claim if fails {
+    call.keeps_source(:refused, settled)
+  } else {
+    call.keeps_source(result, settled)
   }
 
   if call.is_loosely_measured() and @has_set_aside(call.subject) {
     fail Trouble.loose_measure(call.mark.kind)
   }
 
-  if @is_new_use(call) {
+  if settled is some(:adds(_) | :sets_aside(_)) {
+    if call.mark.kind == :mixture { return @give_name(call) }
+    return @bring_in(call, is_kept: settled is some(:sets_aside(_)))
+  }
+
+  if settled is none and @is_new_use(call) {
     return @bring_in(call, is_kept: is_shared or call.mark.is_divided)
   }
 
@@ -167,7 +214,11 @@ fn Kitchen.follow_call(edit self, call: Call, is_shared: Bool) -> Role fails Tro
   if @namings.any(naming => naming.subject == call.subject) { @name_the_bowl() }
   if @plan.supply_for(call.subject, call.measure()) is some(supply) { return @draw(call, supply) }
   if call.mark.kind == :ingredient { return @recall(call) }
-  if call.mark.request is :portion(_) { fail Trouble.not_made }
+  if call.mark.request is :portion(_) or settled is not none { fail Trouble.not_made }
+  @give_name(call)
+}
+
+fn Kitchen.give_name(edit self, call: Call) -> Role {
   @namings.push(call)
   :sets_aside(call.amount)
 }
@@ -207,7 +258,7 @@ fn Kitchen.recall(edit self, call: Call) -> Role fails Trouble {
     fail Trouble.needs_braces
   }
 
-  if call.mark.is_part() { fail Trouble.not_divided }
+  if call.mark.is_part() or call.amount is not none { fail Trouble.not_divided }
   if is_known { @point_at(call) } else { @bring_in(call) }
 }
 

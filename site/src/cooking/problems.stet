@@ -24,7 +24,9 @@ pub type Trouble =
 pub data Problem { at: Int, step: Int, name: Text, trouble: Trouble }
 
 // An error is something that the recipe can't do. The rest are things that the cook may have meant.
-pub fn Trouble.is_error(self) -> Bool { self is not (:unused(_) | :never_joins | :unmarked_amount | :lone_number) }
+pub fn Trouble.is_error(self) -> Bool {
+  self is not (:unused(_) | :never_joins | :unmarked_amount | :lone_number)
+}
 
 pub fn Problem.is_error(self) -> Bool { @trouble.is_error() }
 
@@ -44,8 +46,7 @@ pub fn Problem.message(self) -> Text {
       "Say how much {@name} there is where it’s first named, or take a share such as half."
     :other_units =>
       "The {@name} was measured in another kind of unit. Use that, or take a share such as half."
-    :loose_measure(kind) =>
-      "This measure can’t be counted. Write it like “[1 cup] of the {kind.opener}{@name}{kind.closer}”, or take a share such as half."
+    :loose_measure(kind) => "This measure can’t be counted. Write it like “[1 cup] of the {kind.opener}{@name}{kind.closer}”, or take a share such as half."
     :fixed_share => "A share of the {@name} can’t be fixed. Give an amount instead, such as 2 tbsp."
     :empty_bowl => "Nothing goes into the {@name}, and no earlier step makes it."
     :unused(left) if left.is_one() => "No later step uses the {@name}."
@@ -54,7 +55,8 @@ pub fn Problem.message(self) -> Text {
       "What’s prepared here never joins the rest. Name it in braces, and use it later."
     :unmarked_amount =>
       "“{@name}” won’t scale outside a mark. Bracket it, with “, fixed” if it shouldn’t scale."
-    :lone_number => "This number won’t scale. Say what it counts, as in “[12] balls”, or add “, fixed”."
+    :lone_number =>
+      "This number won’t scale. Say what it counts, as in “[12] balls”, or add “, fixed”."
   }
 }
 

@@ -1,5 +1,5 @@
-// A measure that leads into a mark but is no part of it, as in "a ladle of the {sauce}". It can't be
-// counted, so it's only looked for to keep the step from taking all of the sauce.
+// A measure that leads into a mark but is no part of it, as in "a ladle of the {sauce}". It can't
+// be counted, so it's only looked for to keep the step from taking all of the sauce.
 import ../amounts/amount { with_unit }
 import ../amounts/fraction { Fraction }
 import ../amounts/nouns

@@ -13,7 +13,9 @@ pub const joining_words: List<Text> = [
 ]
 
 // Nor do these name what a number counts, as in "[5] a side" and "[10] longer".
-const afterthoughts: List<Text> = ["a", "an", "the", "longer", "again", "ahead", "total", "uncovered"]
+const afterthoughts: List<Text> = [
+  "a", "an", "the", "longer", "again", "ahead", "total", "uncovered",
+]
 
 // These are never read as an amount.
 const large_numbers = "eleven,thirteen,fourteen,fifteen,sixteen,seventeen,eighteen,nineteen,twenty,thirty,forty,fifty,sixty,seventy,eighty,ninety"

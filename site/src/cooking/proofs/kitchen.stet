@@ -96,10 +96,14 @@ proof fn lists_the_same_uses(lines: [Ingredient], uses: [Use], events: [Event]) 
   }
 }
 
-spec fn Kitchen.has_answered(self, called: [Call], earlier: [Event]) -> Bool {
+spec fn Kitchen.has_answered(self, called: [Call], earlier: [Event], as_written: [Event]) -> Bool {
   earlier.is_prefix_of(@plan.events)
     and @plan.events.size == earlier.size + called.size
-    and every index, call in called { call.is_answered_by(@plan.events[earlier.size + index]) }
+    and every index, call in called {
+      place = earlier.size + index
+      call.is_answered_by(@plan.events[place])
+        and call.keeps_source(@plan.events[place].role, as_written.get(place)?.role)
+    }
 }
 
 // This holds before and after each mark.
