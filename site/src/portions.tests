@@ -205,3 +205,18 @@ test "whether butter is new is settled at the written yield" {
   expect ingredients(tab)[0] == "¼ cup + 1½ tsp butter ¼ cup fixed"
   expect problems(tab) == ["Step 1: ½ of the butter is never used."]
 }
+
+test "“an additional” spoon and a spoon “more” are added to the butter's line" {
+  tab = open_with([
+    melt,
+    "Mix [2 tbsp butter] with [1 cup flour].",
+    "Add an additional [1 tbsp butter], then [1 tbsp more butter].",
+    "Top with the remaining [butter].",
+  ])
+  tab.type("Yield", "8")
+  expect ingredients(tab) == ["¾ cup butter", "2 cups flour"] and underlined(tab).is_empty()
+  expect steps(tab)[2..] == [
+    "Add an additional 2 tbsp butter, then 2 tbsp more butter.",
+    "Top with the remaining butter (¼ cup).",
+  ]
+}
