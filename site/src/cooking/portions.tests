@@ -51,6 +51,13 @@ fn wordings(act: Act) -> List<Text> {
       "<A further # of butter!>",
       "another scant <# butter!>",
       "another [#!] of <butter>",
+      "an additional <# butter!>",
+      "<An additional # butter!>",
+      "an additional [#!] of <butter>",
+      "<# more butter!>",
+      "<about # additional butter!>",
+      "[#!] more <butter>",
+      "[# more!] <butter>",
     ]
     :remaining(_) => [
       "the remaining <# butter!>",
@@ -61,6 +68,8 @@ fn wordings(act: Act) -> List<Text> {
       "<# of the butter!>",
       "<the remaining # butter!>",
       "another <# of the butter!>",
+      "<# more of the butter!>",
+      "[#!] more of the <butter>",
       "[#!] of the <butter>",
       "[about #!] of <the butter>",
       "[#] of the melted <butter!>",

@@ -58,6 +58,14 @@ test "so is a word that means one" (unit: Unit) {
   }
 }
 
+test "“more” adds to the same line, on either side of the unit" (number: Number, unit: Unit) {
+  size = Fraction(number.top, number.bottom).plus(Fraction(9)).times(Fraction(3 * unit.size))
+  for words in ["more {unit.words}", "{unit.words.replace("of ", "")}More "] {
+    plan = tripled("[9 {unit.words}lemons, divided]\n[{number.words} {words}lemon]")
+    expect lines(plan) == [("lemon", [Amount { size, family: unit.family }])]
+  }
+}
+
 test "no number is made up for what has none" {
   mark = each(
     "[an extra virgin olive oil]",
