@@ -69,7 +69,7 @@ fn wordings(act: Act) -> List<Text> {
       "<the remaining # butter!>",
       "another <# of the butter!>",
       "<# more of the butter!>",
-      "[#!] more of the <butter>",
+      "[# more!] of the <butter>",
       "[#!] of the <butter>",
       "[about #!] of <the butter>",
       "[#] of the melted <butter!>",

@@ -85,7 +85,7 @@ fn scaled_link(mark: Mark, shown: Fraction) -> Text {
 
   // "½ of the eggs" would be half of them, and not half an egg.
   is_part_of_one = mark.amount()?.family == :count("") and shown.floor() == 0
-  if is_part_of_one and mark.link.lower_ascii().starts_with(" of ") { return " of one{mark.link}" }
+  if is_part_of_one and mark.link.lower_ascii().contains(" of ") { return " of one{mark.link}" }
 
   // The dot in "2 tbsp. oil" belongs to the old unit.
   mark.link.strip_prefix(".") else mark.link

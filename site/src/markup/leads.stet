@@ -2,7 +2,7 @@
 import ../amounts/amount { Amount }
 import ./mark { Mark, read_mark, starts_word }
 import ./request {
-  after_of, after_words, is_share, read_quantity, read_request, the_leftovers, the_rest,
+  after_more, after_of, after_words, is_share, read_quantity, read_request, the_leftovers, the_rest,
 }
 import ./sense { after_all_but, before_words, sense_before }
 import ./settings { read_setting, with_plain_spaces, without_end_space }
@@ -108,13 +108,14 @@ pub fn join(measure: Mark, prose: Str, named: Mark) -> Mark? {
   if figure.size > words.size and quantity.family is :count(_) { return none }
   tail = words.strip_prefix(figure) else ""
   if not after_of(tail).is_empty() { return none }
-  if not is_link(quantity, if tail == "." { between } else { link }) { return none }
+  tie = after_more(link) else if tail == "." { between[..] } else { link }
+  if not is_link(quantity, tie) { return none }
   if read_setting("{figure}{link}{named.name}") is not none { return none }
 
   Mark {
     ..named,
     request: read_request("{phrase}{named.name}").0,
-    sense: measure.sense,
+    sense: measure.sense.with_link(link),
     lead: measure.lead,
     figure,
     link,

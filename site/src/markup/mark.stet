@@ -4,7 +4,7 @@ import ../amounts/amount { Amount, after_noun, begins_with_word }
 import ../amounts/nouns
 import ../amounts/numerals { read_number }
 import ./request { Request, after_words, read_quantity, read_request }
-import ./sense { Sense, before_words, read_sense, with_implied_one }
+import ./sense { Sense, before_words, read_sense, with_implied_one, with_more_after_unit }
 import ./setting_words { spells_time_or_temperature }
 import ./settings
 
@@ -53,7 +53,8 @@ pub fn read_mark(kind: Kind, inside: Str) -> Mark fails Slip {
 
   // "Another dough" is just a name, as "a roux" is.
   can_be_counted = kind == :ingredient or clauses[0].contains(" of the ")
-  phrase = if can_be_counted { with_implied_one(clauses[0]) } else { clauses[0] }
+  worded = with_more_after_unit(clauses[0])
+  phrase = if can_be_counted { with_implied_one(worded) } else { worded }
   (meant, unhedged) = read_sense(phrase)
   asked = after_part_of_fruit(phrase) else unhedged
   (asks, name) = if kind == :mixture { read_mixture_request(asked) } else { read_request(asked) }
@@ -64,7 +65,7 @@ pub fn read_mark(kind: Kind, inside: Str) -> Mark fails Slip {
   found = Mark {
     kind,
     request: asks,
-    sense: meant,
+    sense: meant.with_link(link),
     lead,
     figure,
     link,

@@ -132,10 +132,16 @@ pub fn after_number_word(text: Str) -> Str? {
   none
 }
 
-// Skips what joins an amount to its name, as in "2 tbsp. of oil".
+// Skips what joins an amount to its name, as in "2 tbsp. of oil" or "1 cup more of the sauce".
 pub fn after_of(text: Str) -> Str {
-  rest = (text.strip_prefix(".") else text).trim_start()
+  rest = after_more(text) else text.trim_prefix(".").trim_start()
   after_words(rest, "of") else rest
+}
+
+// What follows "more", if that comes first in the text after an amount.
+pub fn after_more(text: Str) -> Str? {
+  rest = try after_words(text.trim_prefix(".").trim_start(), "more,additional")
+  if after_words(rest, "or less") is none { rest } else { none }
 }
 
 // What follows the first of the comma-separated `phrases` that `text` begins with.

@@ -1,7 +1,7 @@
 // The words that say how an amount is meant, as in "another [1 tbsp butter]".
 import ../amounts/amount { Amount, begins_with_letter }
 import ../amounts/numerals { read_number }
-import ./request { Request, after_words, read_quantity, read_request, the_rest }
+import ./request { Request, after_more, after_words, read_quantity, read_request, the_rest }
 import ./settings { without_end_space }
 
 pub type Sense =
@@ -14,12 +14,9 @@ pub type Sense =
 
 const all_but = "all but"
 const articles = "{the_rest},the last,the,a"
-const extras = "another,an extra,a further"
+const extras = "another,an extra,a further,an additional"
 
-const hedges =
-  "about,around,roughly,approximately,a scant,scant,a generous,a heaping,heaping,an additional"
-
-const one_more = "{extras},an additional"
+const hedges = "about,around,roughly,approximately,a scant,scant,a generous,a heaping,heaping"
 
 // "An extra virgin olive oil" isn't one more of anything.
 const qualities = "virgin,sharp,firm,lean,fine,dry,dark"
@@ -55,11 +52,31 @@ pub fn read_sense(phrase: Str) -> (Sense, Str) {
 
 // "Another egg" is given its number, so that there's a figure to scale.
 pub fn with_implied_one(phrase: Str) -> Text {
-  rest = after_words(phrase, one_more) else return phrase
+  rest = after_words(phrase, extras) else return phrase
   has_no_number = begins_with_letter(rest) and read_request(without_hedge(rest)).0 == :unmeasured
   is_countable = read_quantity("a {rest}") is not none and after_words(rest, qualities) is none
   if not has_no_number or not is_countable or counts_by_article(phrase) { return phrase }
   "{phrase.trim_suffix(rest)}1 {rest}"
+}
+
+// "1 more tbsp butter" becomes "1 tbsp more butter", so that its figure is in one piece.
+pub fn with_more_after_unit(phrase: Str) -> Text {
+  for at, byte in phrase.bytes {
+    if byte != ' ' { continue }
+    after = after_more(phrase[at..]) else continue
+    joined = "{phrase[..at]} {after}"
+    (_, rest) = read_quantity(without_hedge(joined)) else break
+    if rest.size >= after.size { break }
+    more = phrase[at..].trim_suffix(after).trim()
+    return "{joined.trim_suffix(rest)} {more}{rest.trim_prefix(".")}"
+  }
+
+  phrase
+}
+
+// "1 tbsp more butter" is another tablespoon. `link` is what's between the figure and the name.
+pub fn Sense.with_link(self, link: Str) -> Sense {
+  if self == :plain and after_more(link) is not none { :extra } else { self }
 }
 
 // The "a" is the number in "a heaping cup" and "an extra large egg", but not in "a heaping ½ cup".
