@@ -34,3 +34,22 @@ test "a bare number scales only if what it counts comes next" {
   expect tab.texts(css("#step-4 .problem"))
     == ["This number won’t scale. Say what it counts, as in “[12] balls”, or add “, fixed”."]
 }
+
+test "day-old rolls and s'mores are counted" {
+  tab = doubled(["Tear [2 day-old rolls] and [2 s'mores] into [2% milk] with [500 g 00 flour]."])
+  expect ingredients(tab) == ["4 day-old rolls", "4 s'mores", "2% milk", "1 kg 00 flour"]
+  expect underlined(tab).is_empty()
+}
+
+test "a listed number that won't scale gets a warning" {
+  tab = doubled([
+    "Add [twenty almonds], [~2 eggs] and [1 inch ginger].",
+    "Add [1 lb apples (3 medium)].",
+    "Add [1 onion, cut into 8] and [2 cans (14 oz each) beans].",
+  ])
+  expect warned(tab) == ["twenty almonds", "~2 eggs", "1 inch ginger", "2 lb apples (3 medium)"]
+  expect underlined(tab) == warned(tab) and ingredients(tab)[3] == "2 lb apples (3 medium)"
+  expect tab.texts(css("#step-2 .problem")) == [
+    "The number in “3 medium” won’t scale. Give one plain amount, as in [3 eggs] or [50 g ginger].",
+  ]
+}
