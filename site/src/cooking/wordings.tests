@@ -295,3 +295,85 @@ expect shares_of_sauce([
 ]).size == 1
 
 expect tripled("[oats, divided]\nUse half the [oats].\nScatter over the [oats].").pours.size == 2
+
+test "a food that begins as a unit of time does is counted" (number: Number) {
+  total = Amount { size: Fraction(3 * number.top, number.bottom), family: :count("") }
+  for food in ["day-old roll", "Day-old roll", "s'more", "s’more", "mint", "hourglass bun"] {
+    plan = tripled("Add [{number.words} {food}].")
+    expect lines(plan) == [(food.lower_ascii(), [total])] and plan.problems.is_empty()
+  }
+}
+
+fn is_warned_of(mark: Str) -> Bool {
+  plan = tripled(mark)
+  expect plan.ingredients.size == 1 and not plan.problems.any(problem => problem.is_error())
+  not plan.problems.is_empty()
+}
+
+test "the number that begins a listed mark either scales or gets a warning" {
+  number = each(
+    "2",
+    "two",
+    "twelve",
+    "eleven",
+    "Twenty",
+    "twenty-four",
+    "~2",
+    "~ 2",
+    "≈2",
+    "2+",
+    "2x",
+    "~½ cup",
+    "1 inch",
+    "one inch",
+    "an inch of",
+    "half an inch of",
+    "2cm",
+    "2-inch",
+    "two-inch",
+    "3 day old",
+  )
+  for lead in ["", "about ", "another ", "juice of "] {
+    inside = "{lead}{number} limes"
+    is_scaled = tripled("[{inside}]").ingredients.any(line => not line.totals.is_empty())
+    expect is_warned_of("[{inside}]") != is_scaled and not is_warned_of("[{inside}, fixed]")
+  }
+}
+
+test "so does a count that opens its parentheses" {
+  count = each("3", "3 medium", "three large", "twenty", "~3", "3-4", "1 1/2 large", "2 bags")
+  for frame in [
+    "1 lb apples (#)",
+    "1 lb apples, peeled (#)",
+    "1 lb (#) apples",
+    "1 bag apples (#)",
+  ] {
+    inside = frame.replace("#", count)
+    expect is_warned_of("[{inside}]") and not is_warned_of("[{inside}, fixed]")
+  }
+}
+
+test "a number that rightly stays the same gets none" {
+  mark = each(
+    "[2% milk]",
+    "[1.5% milk]",
+    "[seventy percent chocolate]",
+    "[1 cup 00 flour]",
+    "[half-and-half]",
+    "[five-spice powder]",
+    "[a little oil]",
+    "[2 9-inch crusts]",
+    "[2 crusts (9-inch)]",
+    "[1 cup milk (2%)]",
+    "[1 lb beef (80/20)]",
+    "[1 cup water (110°F)]",
+    "[2 cans beans (14 oz)]",
+    "[2 packs buns (6 each)]",
+    "[1 box (12) shells]",
+    "[1 cup wine (a dry white)]",
+    "[1 onion (half diced)]",
+    "[1 onion (cut into 8)]",
+    "[1 kg flour (00)]",
+  )
+  expect not is_warned_of(mark)
+}
