@@ -53,3 +53,10 @@ test "a listed number that won't scale gets a warning" {
     "The number in “3 medium” won’t scale. Give one plain amount, as in [3 eggs] or [50 g ginger].",
   ]
 }
+
+test "that warning doesn't make what's set aside look left over" {
+  tab = doubled(["Slice [1 lb apples, 3 medium, divided].", "Bake the [apples] with [sugar]."])
+  expect warned(tab) == ["2 lb apples (3 medium, divided)"]
+    and not tab.screen().contains("never used")
+  expect tab.count(css(".ingredients [data-underline]")) == 0
+}

@@ -6,6 +6,7 @@ import ../amounts/exact
 import ../amounts/fraction { Fraction, exact_sum }
 import ../amounts/nouns
 import ../markup/recipe { Recipe, Step }
+import ../markup/stray_numbers
 import ./audit
 import ./calls { Call, calls_of, markup_problems }
 import ./cues
@@ -242,6 +243,10 @@ fn Kitchen.is_new_use(self, call: Call) -> Bool {
 }
 
 fn Kitchen.bring_in(edit self, call: Call, is_kept: Bool = false) -> Role {
+  if stray_numbers.find(call.mark) is some(words) {
+    @plan.problems.push(call.problem(:stray_number(words)))
+  }
+
   bowl = if is_kept { @new_bowl(call) } else { @bowl_in_hand(call) }
   @uses.push(call.use())
   @plan.bowls[bowl].additions.push(call.use())

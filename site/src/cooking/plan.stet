@@ -58,7 +58,11 @@ pub fn Plan.underline_at(self, at: Int) -> Underline? {
 }
 
 pub fn Plan.underline_of(self, subject: Subject) -> Underline? {
-  @supplies.filter(it => it.subject == subject).filter_map(it => @underline_at(it.at)).first()
+  if @supplies.any(it => it.subject == subject and @is_left_over(it)) { :warning } else { none }
+}
+
+pub fn Plan.is_left_over(self, supply: Supply) -> Bool {
+  @problems.any(problem => problem.at == supply.at and problem.trouble is :unused(_))
 }
 
 // Which of the style sheet's colors a bowl has.

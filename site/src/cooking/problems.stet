@@ -19,13 +19,14 @@ pub type Trouble =
   | never_joins
   | unmarked_amount
   | lone_number
+  | stray_number(words: Text)
 
 // `at` is the start of the piece to underline, and `name` is what that piece is about.
 pub data Problem { at: Int, step: Int, name: Text, trouble: Trouble }
 
 // An error is something that the recipe can't do. The rest are things that the cook may have meant.
 pub fn Trouble.is_error(self) -> Bool {
-  self is not (:unused(_) | :never_joins | :unmarked_amount | :lone_number)
+  self is not (:unused(_) | :never_joins | :unmarked_amount | :lone_number | :stray_number(_))
 }
 
 pub fn Problem.is_error(self) -> Bool { @trouble.is_error() }
@@ -57,6 +58,8 @@ pub fn Problem.message(self) -> Text {
       "“{@name}” won’t scale outside a mark. Bracket it, with “, fixed” if it shouldn’t scale."
     :lone_number =>
       "This number won’t scale. Say what it counts, as in “[12] balls”, or add “, fixed”."
+    :stray_number(words) =>
+      "The number in “{words}” won’t scale. Give one plain amount, as in [3 eggs] or [50 g ginger]."
   }
 }
 

@@ -110,7 +110,7 @@ fn leftovers(plan: Plan, bowl: Int, supplies: [Supply]) -> List<Text> {
     return ["never used"]
   }
 
-  supplies.filter(supply => plan.underline_at(supply.at) is not none).map(supply => {
+  supplies.filter(supply => plan.is_left_over(supply)).map(supply => {
     share = if supply.stock.left.is_one() { "" } else { "{write_number(supply.stock.left)} " }
     if supplies.size > 1 { "{share}{supply.name} never used" } else { "{share}never used" }
   })

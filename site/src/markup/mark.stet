@@ -146,7 +146,7 @@ fn is_part_of_number(word: Str) -> Bool {
 }
 
 // The size of each can in "2 cans (14 oz) tomatoes" rightly stays the same.
-fn Mark.counts_packages(self) -> Bool {
+pub fn Mark.counts_packages(self) -> Bool {
   words = @words().replace(")", "").words().list().map(word => nouns.key(word))
   @amount()?.family is some(:count(_)) and words.any(word => package_words.has(word))
 }

@@ -43,7 +43,7 @@ table NumberWord | words: Str                          | top: Int               
 }
 
 // These begin as a number does, but aren't one.
-const not_numbers =
+pub const not_numbers =
   "a little,a few,a bit,a couple,a touch,a drizzle,half and half,half & half,five spice"
 
 pub const the_rest = "the rest of the,the rest of,rest of the,the remainder of the,the remaining,remaining,the other,the last of the,what remains of the,what's left of the,what’s left of the"

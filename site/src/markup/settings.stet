@@ -16,6 +16,9 @@ const spellings: List<(Setting, Text)> = Setting.all.flat_map(
   setting => setting.units.split(',').list().map(unit => (setting, Text(unit)))
 )
 
+// These begin as a unit does.
+const foods: List<Text> = ["day-old", "s'more", "s’more"]
+
 const range_signs: List<Text> = ["-", "–", "—", "to ", "or ", "x", "×", "by "]
 
 // These can stand between a number and its unit, as in "5 more minutes".
@@ -97,6 +100,7 @@ pub fn after_gap(text: Str) -> Str {
 fn read_unit(words: Str) -> (Setting, Str)? {
   claim if is_unit(words) { result is not none }
 
+  if foods.any(food => after_noun(words, food) is not none) { return none }
   for (setting, unit) in spellings {
     if after_noun(words, unit) is some(rest) { return (setting, rest) }
   }
