@@ -60,3 +60,17 @@ test "that warning doesn't make what's set aside look left over" {
     and not tab.screen().contains("never used")
   expect tab.count(css(".ingredients [data-underline]")) == 0
 }
+
+test "a time in a cook's own words is neither listed nor scaled" {
+  tab = doubled([
+    "Fry [1 onion] for [half an hour].",
+    "Cook for [10 minutes per side], then [2 minutes more].",
+    "Rest for [a good ten minutes].",
+  ])
+  expect ingredients(tab) == ["2 onions"] and underlined(tab).is_empty()
+  expect steps(tab) == [
+    "Fry 2 onions for half an hour.",
+    "Cook for 10 minutes per side, then 2 minutes more.",
+    "Rest for a good ten minutes.",
+  ]
+}
