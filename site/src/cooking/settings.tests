@@ -204,3 +204,57 @@ test "a number scales before whatever it counts" {
 }
 
 expect changed("Pour out [1 cup], and then [1/2] a cup.").size == 2
+
+fn is_read_as_time(step: Str) -> Bool { read_pieces(step, 0)[0].meaning == :setting(:time) }
+
+test "a time is only a time, whatever words come before and after it" {
+  time = each(
+    "10 minutes",
+    "10 min",
+    "ten minutes",
+    "twenty-five seconds",
+    "ten to twelve minutes",
+    "half an hour",
+    "a half-hour",
+    "a quarter of an hour",
+    "an hour and a half",
+    "two and a half hours",
+    "1 hour and 10 minutes",
+    "a few more minutes",
+    "a couple of days",
+    "a minute or two",
+  )
+  for lead in [
+    "", "about ", "a good ", "A full ", "at least ", "up to ", "another ", "just ", "the last ",
+  ] {
+    for tail in [
+      "", " per side", " on each side", " a side", " (per side)", " more", " longer", " ahead",
+      " or until set", " in total", ", turning once", " more, fixed",
+    ] {
+      expect is_read_as_time("[{lead}{time}{tail}]")
+    }
+  }
+}
+
+test "so is one that the brackets cut short, or that would otherwise scale" {
+  expect is_read_as_time(
+    each("[twenty] minutes", "[a good 10] minutes", "[a good hour]", "[a good ten minutes resting]")
+  )
+}
+
+test "a food that has a time in its name is still listed" {
+  mark = each(
+    "[minute steaks]",
+    "[two 3-minute eggs]",
+    "[a good minute steak]",
+    "[10 minute rice]",
+    "[5-minute (quick) oats]",
+    "[12-year-old whisky]",
+    "[3 days old bread]",
+    "[a second egg]",
+    "[2 eggs boiled for 10 minutes]",
+    "[a good handful of mint]",
+    "[half an onion]",
+  )
+  expect follow(read_recipe(mark), Fraction(3)).ingredients.size == 1
+}
