@@ -269,7 +269,7 @@ fn is_range(text: Str) -> Bool {
   settings.read_setting(text) is none and settings.after_range(rest) is not none
 }
 
-fn has_measure(text: Str) -> Bool {
+pub fn has_measure(text: Str) -> Bool {
   for at in 0..text.size {
     if not starts_word(text, at) { continue }
     if amount.read_amount(text[at..]) is some((found, _)) and found.family is not :count(_) {

@@ -8,6 +8,7 @@ import ./sense { before_words, without_hedge }
 import ./setting_words { begins_with_unit, ends_phrase }
 import ./settings { Setting, read_setting }
 import ./surroundings
+import ./times
 import ./words { names_something }
 
 pub type Meaning =
@@ -132,6 +133,7 @@ fn read_bracketed(text: Str, prose_start: Int, at: Int, kind: Kind) -> (Int, Int
   }
 
   if only_settings(inside.cut(',').0) is some(setting) { return (at, end, :setting(setting)) }
+  if times.is_time(inside, text[end..]) { return (at, end, :setting(:time)) }
 
   found = read_mark(kind, inside) catch slip { return (at, end, :slip(slip)) }
   if disguised_setting(found, text[..at], text[end..]) is some(setting) {
