@@ -74,3 +74,16 @@ test "a time in a cook's own words is neither listed nor scaled" {
     "Rest for a good ten minutes.",
   ]
 }
+
+test "“chopped” and “beaten” are notes without their commas" {
+  tab = doubled([
+    "Fry [1 onion chopped] and [1 egg beaten] for [half an hour].",
+    "Add [1 more onion], and cook for [10 minutes per side], then [2 minutes more].",
+    "Rest for [a good ten minutes].",
+  ])
+  expect ingredients(tab) == ["4 onions", "2 eggs"] and underlined(tab).is_empty()
+  expect steps(tab)[..2] == [
+    "Fry 2 onions (chopped) and 2 eggs (beaten) for half an hour.",
+    "Add 2 more onions, and cook for 10 minutes per side, then 2 minutes more.",
+  ]
+}
