@@ -377,3 +377,44 @@ test "a number that rightly stays the same gets none" {
   )
   expect not is_warned_of(mark)
 }
+
+test "words of preparation that end a name mean the same with no comma" {
+  note = each(
+    "chopped",
+    "Beaten",
+    "finely diced",
+    "very thinly sliced",
+    "peeled and grated",
+    "chopped fine",
+    "hard-boiled",
+    "well beaten",
+    "freshly ground",
+    "halved or quartered",
+    "sliced for garnish",
+    "minced (see note)",
+  )
+  for front in [
+    "1 onion", "2 large eggs", "1 cup of red jelly", "3 cloves garlic", "2 cloves", "pepper",
+  ] {
+    for flag in ["", ", divided", " fixed"] {
+      (without, with_comma) =
+        (tripled("[{front} {note}{flag}]"), tripled("[{front}, {note}{flag}]"))
+      expect without == with_comma
+    }
+  }
+}
+
+test "such a word elsewhere stays in the name" {
+  name = each(
+    "chopped tomato",
+    "finely chopped onion",
+    "canned diced tomato",
+    "lean ground beef",
+    "poppy seed",
+    "flatbread",
+    "seaweed",
+    "coffee ground",
+    "wheat thin",
+  )
+  expect tripled("[2 {name}s]").ingredients.map(line => line.key) == [name]
+}
