@@ -385,6 +385,7 @@ test "words of preparation that end a name mean the same with no comma" {
     "finely diced",
     "very thinly sliced",
     "peeled and grated",
+    "cleaned and sliced",
     "chopped fine",
     "hard-boiled",
     "well beaten",
@@ -410,11 +411,15 @@ test "such a word elsewhere stays in the name" {
     "finely chopped onion",
     "canned diced tomato",
     "lean ground beef",
+    "cooked (or canned) bean",
+    "fresh chopped (or dried) herb",
     "poppy seed",
     "flatbread",
     "seaweed",
     "coffee ground",
     "wheat thin",
   )
-  expect tripled("[2 {name}s]").ingredients.map(line => line.key) == [name]
+  expect tripled("[2 {name}s]").ingredients.map(line => line.uses[0].name) == ["{name}s"]
 }
+
+expect tripled("[1 cup chopped] onions and [finely diced] ham").ingredients.size == 2

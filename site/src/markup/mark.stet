@@ -3,6 +3,7 @@
 import ../amounts/amount { Amount, after_noun, begins_with_word }
 import ../amounts/nouns
 import ../amounts/numerals { read_number }
+import ./preparations
 import ./request { Request, after_words, read_quantity, read_request }
 import ./sense { Sense, before_words, read_sense, with_implied_one, with_more_after_unit }
 import ./setting_words { spells_time_or_temperature }
@@ -213,6 +214,11 @@ fn split_clauses(inside: Str) -> List<Text> {
     } else {
       clauses.push(words.join(" "))
     }
+  }
+
+  if preparations.cut_note(clauses[0]) is (named, some(note)) {
+    clauses[0] = named
+    clauses.insert(1, note)
   }
 
   clauses
