@@ -27,6 +27,7 @@ expect at("Add [1 more of the eggs].", 1, 2) == "Add ½ of one more of the eggs.
 expect at("Add [1 more onion] and [1 more tbsp. oil].", 2)
   == "Add 2 more onions and 2 tbsp more oil."
 
+expect at("Add [an additional cup of oil].", 2) == "Add an additional 2 cups of oil."
 expect at("Add [1 of the eggs].", 1, 2) == "Add ½ of one of the eggs."
 
 expect at(`Spread {1 cup of the sauce} on [12] toasts.`, 3, 2)

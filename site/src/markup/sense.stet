@@ -64,6 +64,7 @@ pub fn with_more_after_unit(phrase: Str) -> Text {
   for at, byte in phrase.bytes {
     if byte != ' ' { continue }
     after = after_more(phrase[at..]) else continue
+    if before_words(phrase[..at], "an") is not none { break }
     joined = "{phrase[..at]} {after}"
     (_, rest) = read_quantity(without_hedge(joined)) else break
     if rest.size >= after.size { break }
