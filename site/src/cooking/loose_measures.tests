@@ -55,6 +55,11 @@ test "so is any way of leading from the measure to the name" {
 test "a mixture is never all taken by a measure that can't be counted, however it's marked" {
   lead = each(
     "two cups ",
+    "250ml warm ",
+    "[1 cup] tomato ",
+    "a cup, or more, of the ",
+    "this—a spoon of the ",
+    "[salt],a cup of the ",
     "a cup and a half of the ",
     "[2] ladles of the ",
     "[2] scoops of the ",
@@ -82,6 +87,9 @@ test "a measure of something else isn't a measure of the mixture" {
     `Add a cup of water. Spoon {sauce} on top.`,
     `Add [1 cup of cream] {sauce}.`,
     `Use a ladle to pour the {sauce}.`,
+    `With a ladle spread {sauce}.`,
+    `Into a dish ladle remaining {sauce}.`,
+    `In a small cup whisk {sauce}.`,
     `Use every drop of the {sauce}.`,
     `Cut in two, then roll each piece of the {sauce}.`,
     `Cut [8] slices of the {sauce}.`,

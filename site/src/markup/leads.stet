@@ -154,7 +154,7 @@ fn is_link(quantity: Amount, text: Str) -> Bool {
   is_description(described)
 }
 
-fn are_adjectives(text: Str) -> Bool { text.words().list().all(is_adjective) }
+pub fn are_adjectives(text: Str) -> Bool { text.words().list().all(is_adjective) }
 
 // Whether the prose puts something on what the mark names, as in "on top of the hot {sauce}".
 pub fn is_underneath(found: Mark, before: Str) -> Bool {

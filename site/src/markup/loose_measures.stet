@@ -3,7 +3,7 @@
 import ../amounts/amount { with_unit }
 import ../amounts/fraction { Fraction }
 import ../amounts/nouns
-import ./leads { articles, is_adjective, punctuation, small_words }
+import ./leads { are_adjectives, articles, is_adjective, is_description, punctuation, small_words }
 import ./mark { Mark }
 import ./request { after_words, the_leftovers }
 import ./sense { after_all_but }
@@ -16,7 +16,7 @@ const longest_phrase = 120
 // As in "a good big ladle".
 const most_sizing_words = 2
 
-const spoons: List<Text> = ["ladle", "ladleful", "spoonful", "scoop", "dollop", "handful"]
+const spoons: List<Text> = ["ladle", "ladleful", "spoon", "spoonful", "scoop", "dollop", "handful"]
 const after_unit: List<Text> = ["", "more", "each", "or so", "or two", "or more", "and a half"]
 const flavors: List<Text> = ["sweet", "rich", "thick", "thin", "smooth", "creamy", "spicy"]
 const between_words = ascii_set(" -~()[]")
@@ -33,17 +33,25 @@ pub fn leads_into(before: Str, named: Mark) -> Bool {
     if byte != ' ' { continue }
     (measure, link) = (phrase[..end], phrase[end..].trim())
     is_measured = match after_words(link, "of") {
-      some(rest) => only_describes(rest) and ends_with_measure(measure.trim_suffix("."))
-      none => named.kind == :mixture
-        and leads.is_description(link)
-        and are_describing(link)
-        and ends_with_measure(measure)
+      some(rest) =>
+        only_describes(rest) and ends_with_measure(measure.trim_end_chars(ascii_set(".,")))
+      none => named.kind == :mixture and measures_without_of(measure, link)
     }
 
     if is_measured { return true }
   }
 
   false
+}
+
+// "Two cups warm {sauce}" is a measure, but "in a cup whisk {sauce}" and "in a bowl scoop {sauce}"
+// aren't.
+fn measures_without_of(measure: Str, link: Str) -> Bool {
+  is_close = if measure.ends_with("]") { is_description(link) } else { are_adjectives(link) }
+  if not is_close or not are_describing(link) { return false }
+  last = words_of(measure).last() else return false
+  with_unit(Fraction(1), after_loose_number(last) else last).0.family is not :count(_)
+    and ends_with_measure(measure)
 }
 
 fn only_describes(text: Str) -> Bool {
@@ -67,15 +75,24 @@ fn is_plain(word: Str) -> Bool {
     and after_words(word, small_words) is none
 }
 
+// A comma stays on its word, unless the measure goes on past it.
+fn words_of(text: Str) -> List<Text> {
+  whole = text.replace(", fixed", "").replace(", or ", " or ")
+  spaced = whole.replace(",", ", ").replace("–", " ").replace("—", " ")
+  spaced.split_in(between_words).filter(word => not word.is_empty()).map(word => Text(word))
+}
+
 fn ends_with_measure(text: Str) -> Bool {
   if cuts.any(cut => text.ends_with(cut)) { return false }
-  unfixed = text.replace(", fixed", "").replace("–", "-")
-  parts = unfixed.split_in(between_words).filter(word => not word.is_empty())
+  parts = words_of(text)
   for start in 0..parts.size {
     ending = parts[start..].join(" ")
 
     // "All but" has its own rules.
-    if after_all_but(ending) is some(kept) and is_measure(kept) { return false }
+    if after_all_but(ending) is some(kept) {
+      if is_measure(after_words(kept, "the last,{the_leftovers},the") else kept) { return false }
+    }
+
     if is_measure(ending) { return true }
   }
 
