@@ -210,11 +210,15 @@ fn disguised_setting(found: Mark, before: Str, after: Str) -> Setting? {
 }
 
 fn counts_nothing(found: Mark, after: Str) -> Bool {
+  claim if found.name.is_empty() and found.amount()?.family == :count("") and ends_phrase(after) {
+    result or found.is_fixed
+  }
+
   number = found.amount() else return false
   if found.is_fixed or not found.name.is_empty() or number.family != :count("") { return false }
 
   // The "a" belongs to the fraction in "[1/2] a cup".
-  if is_share(number) and after_words(after.trim_start(), "a,an") is not none { return false }
+  if is_share(number) and (after.starts_with(" a ") or after.starts_with(" an ")) { return false }
   not names_something(after)
 }
 

@@ -1,5 +1,5 @@
 // Everyday words that say where a number is, and where its phrase ends.
-import ../amounts/amount { after_noun, begins_with_letter }
+import ../amounts/amount { after_noun, begins_with_letter, begins_with_word }
 import ../amounts/numerals { read_number }
 import ./request { after_words }
 import ./setting_words { ends_phrase }
@@ -26,7 +26,10 @@ const loose_numbers = "a,an,another,few,several,couple of,couple"
 pub fn names_something(text: Str) -> Bool {
   claim if ends_phrase(text) { not result }
 
-  if text.bytes.first() is some('-' | '.') { return false }
+  if text.bytes.first() is none | some('-' | '.' | ',' | ';' | ':' | '!' | '?' | ')') {
+    return false
+  }
+
   name = after_gap(text)
   if begins_with_any(name, joining_words) or begins_with_any(name, afterthoughts) { return false }
   if not begins_as_name(name) { return false }
@@ -42,6 +45,8 @@ fn begins_as_name(text: Str) -> Bool {
 
 // "Over-easy" doesn't begin with the word "over".
 fn begins_with_any(text: Str, choices: [Text]) -> Bool {
+  claim if (any word in choices { begins_with_word(text, word) }) { result }
+
   choices.any(word => after_noun(text, word) is some(rest) and not rest.starts_with("-"))
 }
 
