@@ -31,23 +31,30 @@ view Guide(on.close) {
     <dl>
       <Example text="[1 1/2 cups flour]">"Each use is added to the list."</Example>
       <Example text="[2 onions, diced] [salt]">
-        "Notes follow a comma. Amounts are optional."
+        "Notes follow a comma, though a word such as “diced” can do without. Amounts are optional."
       </Example>
-      <Example text="[1 tbsp oil, fixed]">"This stays the same at any yield."</Example>
+      <Example text="[1 tbsp oil, fixed]">
+        "This stays the same at any yield. Only an amount can be fixed, and not a share such as half."
+      </Example>
       <Example text="[1 cup butter, divided]">
         "This is set aside, for later steps to share."
       </Example>
       <Example text="[2 tbsp butter]">
-        "While some is left, an amount in the same kind of unit takes from it."
+        "While some is left, an amount in the same kind of unit takes from it. That’s settled at the written yield, so another yield can run short."
       </Example>
       <Example text="another [1 tbsp butter]">
-        "This is added to the list instead. So is “an extra” or “a further”."
+        "This is added to the list instead. So is “an extra”, “a further” or “an additional”, and so is “[1 tbsp more butter]”."
       </Example>
       <Example text="half the [butter] … the remaining [6 tbsp butter]">
         "These take from it too, and so does “the rest of the [butter]”."
       </Example>
-      <Example text="Shape [12] balls">"A bare amount is scaled, but isn’t listed."</Example>
+      <Example text="Shape [12] balls">
+        "A bare number is scaled if what it counts comes next, but isn’t listed. In “cut into [8].” it stays as it is."
+      </Example>
     </dl>
+    <p>
+      "Begin a mark with one plain amount. The numbers in “[twenty almonds]”, “[1 inch ginger]” and “(3 medium)” don’t scale, and get a warning."
+    </p>
     <h3>"Mixtures go in braces"</h3>
     <p>
       "Steps carry on in one bowl until you name it. To start another sooner, begin a step with “Meanwhile”, “For the” or “In a bowl”."
@@ -59,7 +66,7 @@ view Guide(on.close) {
       </Example>
       <Example text="\{1 cup of the sauce}">"Then a step can take it by measure."</Example>
       <Example text="[1/2 cup] of the \{sauce}">
-        "The amount can have its own brackets, as it can in “[2 tbsp] of the [butter]”."
+        "The amount can have its own brackets, as it can in “[2 tbsp] of the [butter]”. With none, as in “a cup of the \{sauce}”, it’s refused."
       </Example>
       <Example text="a third of the \{sauce}">"This is a third of all that was made."</Example>
       <Example text="all but \{1/4 cup of the sauce}">
@@ -68,6 +75,9 @@ view Guide(on.close) {
       <Example text="half the remaining \{sauce}">"This is half of what’s left."</Example>
       <Example text="Chill the \{dough}">
         "Chilling it, resting it or stirring things into it leaves it for later steps."
+      </Example>
+      <Example text="Lay it on the \{sauce}">
+        "Once some has been taken, “on”, “onto”, “on top of” and “over” only point at it."
       </Example>
       <Example text="Top the \{dough} with the \{sauce}">
         "Otherwise a name takes all that’s left."
@@ -79,7 +89,7 @@ view Guide(on.close) {
       <Example text="Serves 4">"Or write “Makes 24 cookies”."</Example>
     </dl>
     <p>
-      "Times, temperatures and pan sizes never change, so watch a larger batch as it cooks. A ≈ means that an amount was rounded. Click the ingredient for its exact total."
+      "Times, temperatures and pan sizes never change, even in brackets, so watch a larger batch as it cooks. A ≈ means that an amount was rounded. Click the ingredient for its exact total."
     </p>
   </dialog.Sheet>
 }

@@ -29,6 +29,7 @@ test "the guide's examples, written out in order, do what it says" {
     "Step 13 takes ⅓ of that (2 cups)",
     "Step 14 takes 1/12 of that (½ cup)",
     "Step 15 takes 1/24 of that (¼ cup)",
-    "Step 17 takes 1/24 of that (¼ cup)",
+    "Step 17 mentions it",
+    "Step 18 takes 1/24 of that (¼ cup)",
   ]
 }
