@@ -66,6 +66,7 @@ fn follow_steps(recipe: Recipe, factor: Fraction, as_written: [Event]) -> Kitche
   var kitchen = Kitchen {}
   called = calls_of(recipe.steps, factor)
   for index, step in recipe.steps {
+    // Each step leaves the kitchen as the next one needs it.
     invariant kitchen.is_in_order() and kitchen.holds_no_supply()
     invariant audit.answers(
       kitchen.plan.events,
