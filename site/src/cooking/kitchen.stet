@@ -5,6 +5,7 @@ import ../amounts/amount { Amount }
 import ../amounts/exact
 import ../amounts/fraction { Fraction, exact_sum }
 import ../amounts/nouns
+import ../markup/loose_measures
 import ../markup/recipe { Recipe, Step }
 import ../markup/stray_numbers
 import ./audit
@@ -338,8 +339,8 @@ fn share_named(call: Call, supply: Supply) -> Fraction fails Trouble {
   }
 
   if call.measure() is some(wanted) {
-    whole = supply.size else fail Trouble.size_unknown
-    if whole.family != wanted.family { fail Trouble.other_units }
+    whole = supply.size else fail mismatch(call, :size_unknown)
+    if whole.family != wanted.family { fail mismatch(call, :other_units) }
     return wanted.size.over(whole.size) else panic("no amount is zero")
   }
 
@@ -348,6 +349,12 @@ fn share_named(call: Call, supply: Supply) -> Fraction fails Trouble {
     :portion(:share_of_rest(share)) => supply.stock.left.times(share)
     else => supply.stock.left
   }
+}
+
+// "All but a scoop of the {sauce}" gets the same advice as "a scoop of" does.
+fn mismatch(call: Call, take trouble: Trouble) -> Trouble {
+  is_loose = call.mark.sense is :all_but_unmarked(kept) and loose_measures.has_no_size(kept)
+  if is_loose { :loose_measure(call.mark.kind) } else { trouble }
 }
 
 fn Kitchen.name_the_bowl(edit self) {

@@ -70,6 +70,29 @@ test "a mixture is never all taken by a measure that can't be counted, however i
   expect_refused(lead, make_sauce, `{sauce}`)
 }
 
+test "“all but” a measure with no size is refused, with the advice that the measure alone gets" {
+  spoon = each("ladle", "ladleful", "spoon", "spoonful", "scoop", "dollop", "handful")
+  for measure in ["a #", "2 #s", "about a #", "a large #", "a few #s", "[2] #s", "a # or two"] {
+    lead = "{measure.replace("#", spoon)} of the "
+    expect_both_refused("all but {lead}")
+    advice = ["all but ", ""].map(
+      words => doubled([make_sauce, "Add {words}{lead}\{sauce}."]).problems
+        .filter_map(problem => if problem.is_error() { problem.message() } else { none })
+    )
+    expect advice[0] == advice[1]
+  }
+}
+
+test "so is “all but” any other measure that can't be counted" {
+  measure = each("the last ladle", "the last 2 ladles", "a few tbsp", "2-3 tbsp", "a cup or so")
+  expect_both_refused("all but {measure} of the ")
+}
+
+test "a scoop has a size in something that was measured in scoops" {
+  plan = doubled([`Churn [cream] to {4 scoops of ice}.`, `Serve all but a scoop of the {ice}.`])
+  expect plan.pours.map(pour => pour.share) == [Fraction(7, 8)]
+}
+
 test "it's refused even if its step has named the mixture already" {
   text = each(
     "{make_sauce} Add a ladle of the \{sauce}.",

@@ -1,6 +1,6 @@
 // A measure that leads into a mark but is no part of it, as in "a ladle of the {sauce}". It can't
 // be counted, so it's only looked for to keep the step from taking all of the sauce.
-import ../amounts/amount { with_unit }
+import ../amounts/amount { Amount, with_unit }
 import ../amounts/fraction { Fraction }
 import ../amounts/nouns
 import ./leads { are_adjectives, articles, is_adjective, is_description, punctuation, small_words }
@@ -42,6 +42,11 @@ pub fn leads_into(before: Str, named: Mark) -> Bool {
   }
 
   false
+}
+
+// A scoop or a handful is read as a count, but says nothing of how much it holds.
+pub fn has_no_size(measure: Amount) -> Bool {
+  measure.family is :count(noun) and spoons.any(spoon => noun.ends_with(spoon))
 }
 
 // "Two cups warm {sauce}" is a measure, but "in a cup whisk {sauce}" and "in a bowl scoop {sauce}"
@@ -88,12 +93,12 @@ fn ends_with_measure(text: Str) -> Bool {
   for start in 0..parts.size {
     ending = parts[start..].join(" ")
 
-    // "All but" has its own rules.
-    if after_all_but(ending) is some(kept) {
-      if is_measure(after_words(kept, "the last,{the_leftovers},the") else kept) { return false }
-    }
-
     if is_measure(ending) { return true }
+
+    // "The last ladle" is all that's left, but "all but the last ladle" isn't.
+    if after_all_but(ending) is some(kept) and after_words(kept, "the last") is some(unit) {
+      if is_unit(unit) { return true }
+    }
   }
 
   false
