@@ -4,8 +4,8 @@ import ./fraction { Fraction }
 import ./nouns
 import ./numerals
 
-// Amounts only add up within one family, since nobody can say what a cup weighs in general. A
-// count's noun is a word such as "clove", or is empty when the things themselves are counted.
+// Amounts only add up within one family, and conversion.stet moves them to another. A count's noun
+// is a word such as "clove", or is empty when the things themselves are counted.
 pub type Family = teaspoons | milliliters | grams | ounces | count(noun: Text)
 
 // The size is in the unit that the family is named for, so a cup has a size of 48.

@@ -20,11 +20,16 @@ pub fn key(name: Str) -> Text {
 
 // Changes the noun in a name such as "large egg", "rack of lamb" or "lemons (unwaxed)".
 pub fn inflect(name: Str, is_plural: Bool) -> Text {
-  head = name.cut_text(" (").0.cut_text(" of ").0.cut_text(" for ").0.cut_text(" at ").0
-  start = if head.find_last(' ') is some(space) { space + 1 } else { 0 }
-  noun = head[start..]
+  front = head(name)
+  start = if front.find_last(' ') is some(space) { space + 1 } else { 0 }
+  noun = front[start..]
   if noun.is_empty() { return name }
-  "{name[..start]}{if is_plural { plural(noun) } else { singular(noun) }}{name[head.size..]}"
+  "{name[..start]}{if is_plural { plural(noun) } else { singular(noun) }}{name[front.size..]}"
+}
+
+// The words of a name as far as its noun.
+pub fn head(name: Str) -> Str {
+  name.cut_text(" (").0.cut_text(" of ").0.cut_text(" for ").0.cut_text(" at ").0
 }
 
 fn singular(noun: Str) -> Text {

@@ -122,6 +122,15 @@ pub spec fn is_that_much(taken: Amount?, wanted: Amount?) -> Bool {
     and exact.equal(got.size.value(), asked.size.value())
 }
 
+// Whether the amount, in whatever unit, is exactly that share of the supply.
+pub spec fn is_share_of(supply: Supply, share: Fraction, amount: Amount) -> Bool {
+  whole = supply.size else return false
+  supply.substance.is_convertible(amount.family, whole.family) and exact.equal(
+    supply.substance.quantity(amount),
+    exact.times(supply.substance.quantity(whole), share.value()),
+  )
+}
+
 pub spec fn is_that_share(taken: Fraction, mark: Mark) -> Bool {
   if mark.request is :portion(:share(asked)) { taken == asked }
 }

@@ -10,6 +10,7 @@ import ./ingredients { Use }
 import ./plan { Event, Role, Subject, Supply, subject_of }
 import ./problems { Problem, Trouble }
 import ./scaling { scaled_amount, scaled_name }
+import ./weights
 
 // A mark, with its place in the recipe and its amount at this yield.
 pub data Call {
@@ -133,7 +134,8 @@ pub fn Call.use(self) -> Use {
 }
 
 pub fn Call.supply(self, bowl: Int) -> Supply {
-  Supply { at: @at, step: @step, subject: @subject, name: @mark.name, bowl, size: @amount }
+  substance = weights.substance_of(@subject)
+  Supply { at: @at, step: @step, subject: @subject, name: @mark.name, bowl, size: @amount, substance }
 }
 
 pub fn Call.event(self, role: Role) -> Event {

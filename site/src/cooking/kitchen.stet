@@ -294,7 +294,10 @@ fn Kitchen.draw(edit self, call: Call, index: Int) -> Role fails Trouble {
   if call.mark.is_fixed and call.amount is none { fail Trouble.fixed_share }
   edit supply = @plan.supplies[index]
   share = take_share(call, edit supply)
-  (from, amount) = (supply.bowl, supply.amount_of(share))
+
+  // An amount is reported in the unit that it was asked for in.
+  asked = if call.is_all_but() { none } else { call.amount }
+  (from, amount) = (supply.bowl, if asked is none { supply.amount_of(share) } else { asked })
   to = @bowl_in_hand(call)
   @plan.pours.push(Pour { from, to, share, supply: index })
   :takes(share, amount)
@@ -333,15 +336,17 @@ fn take_share(call: Call, edit supply: Supply) -> Fraction fails Trouble {
 }
 
 fn share_named(call: Call, supply: Supply) -> Fraction fails Trouble {
-  claim fails == (call.measure() is some(wanted) and supply.size?.family != wanted.family)
-  claim if succeeds and call.measure() is some(wanted) and supply.size is some(whole) {
-    exact.equal(exact.times(result.value(), whole.size.value()), wanted.size.value())
-  }
+  claim fails
+    == (call.measure() is some(wanted)
+      and not (supply.size is some(whole)
+        and supply.substance.is_convertible(wanted.family, whole.family)))
+  claim if succeeds and call.measure() is some(wanted) { audit.is_share_of(supply, result, wanted) }
 
   if call.measure() is some(wanted) {
     whole = supply.size else fail mismatch(call, :size_unknown)
-    if whole.family != wanted.family { fail mismatch(call, :other_units) }
-    return wanted.size.over(whole.size) else panic("no amount is zero")
+    converted =
+      supply.substance.convert(wanted, whole.family) else fail mismatch(call, :other_units)
+    return converted.size.over(whole.size) else panic("no amount is zero")
   }
 
   match call.mark.request {

@@ -112,7 +112,8 @@ test "butter that's alone in a step doesn't take the place of what's still set a
   (step, listed, poured) = each(
     ("Brown [1 tbsp butter].", "butter: ¼ cup", "0>1 ¼, 0>1 ¾"),
     ("Brown another [1 tbsp butter].", "butter: ¼ cup + 1 tbsp", "0>1 1"),
-    ("Brown [10 g butter].", "butter: ¼ cup, 10 g", "0>1 1"),
+    ("Brown [14.1875 g butter].", "butter: ¼ cup", "0>1 ¼, 0>1 ¾"),
+    ("Brown [1 knob butter].", "butter: ¼ cup, 1 knob", "0>1 1"),
   )
   plan = plan_of([melt, step, rest])
   expect list(plan) == [listed] and pours(plan).join(", ") == poured and plan.problems.is_empty()
@@ -248,4 +249,34 @@ test "divided butter is listed once, among other notes too" {
   notes = each(", divided use", " (melted, divided)", "; divided")
   plan = plan_of(["Melt [1 cup butter{notes}].", "[1/2 cup butter] [1/2 cup butter]"])
   expect list(plan) == ["butter: 1 cup"] and plan.problems.is_empty()
+}
+
+test "an amount takes from whatever it converts to" {
+  (made, quarter) = each(
+    ("[200 g sugar, divided]", "[1/4 cup sugar]"),
+    ("[2 cups flour, divided]", "[60 g of the flour]"),
+    ("[1 cup honey, divided]", "the remaining [85 g honey]"),
+    ("[2 sticks butter, divided]", "[4 tbsp butter]"),
+    ("[2 cups cold butter, divided]", "[1 stick] of the [cold butter]"),
+    ("[1 lb beef, divided]", "[113.4 g beef]"),
+    ("Melt [227 g butter].", "[1/4 cup of the butter]"),
+    (make_sauce, `{180 ml of the sauce}`),
+    (make_sauce, `all but {540 ml of the sauce}`),
+    (make_sauce, `all but 540 ml of the {sauce}`),
+  )
+  plan = plan_of([made, "Use {quarter}."])
+  expect pours(plan) == ["0>1 ¼"] and list(plan) == list(plan_of([made]))
+}
+
+test "cups and grams stay apart with no known weight, and in any mixture" {
+  expect list(plan_of(["[200 g almond flour, divided]", "[1/4 cup almond flour]"]))
+    == ["almond flour: 200 g, ¼ cup"]
+
+  plan = plan_of([`Grind [oats] to {2 cups of flour}.`, `Use {60 g of the flour}.`])
+  expect plan.pours.is_empty() and plan.problems.last()?.trouble == :other_units
+}
+
+test "an amount takes from the latest lot that it converts to" {
+  lots = ["[1 cup rice, divided]", "[480 ml rice, divided]", "[100 g rice, divided]"]
+  expect pours(plan_of(lots + ["[2 cups rice]", "[120 ml rice]"])) == ["1>3 1", "0>3 ½"]
 }

@@ -1,5 +1,6 @@
 // What comes of following a recipe at one yield: the list, the bowls, and anything that's amiss.
 import ../amounts/amount { Amount }
+import ../amounts/conversion { Substance }
 import ../amounts/fraction { Fraction }
 import ../amounts/nouns
 import ../markup/mark { Kind, Mark }
@@ -23,8 +24,9 @@ pub data Supply {
   name: Text,
   bowl: Int,
   size: Amount?,
+  substance: Substance,
   stock: Stock = Stock(),
-}
+} where subject.kind == :ingredient or substance.grams_per_cup is none
 
 // A share of one bowl goes into another. Once a bowl has been poured from, nothing more goes in.
 pub data Pour { from: Int, to: Int, share: Fraction, supply: Int? }
@@ -84,8 +86,8 @@ pub fn Plan.supply_of(self, subject: Subject) -> Int? {
   @supplies.find_last_where(supply => supply.subject == subject)
 }
 
-// An ingredient can be set aside more than once. An amount comes from the latest lot in its kind of
-// unit that has some left, if there is one, and a share is always of the latest.
+// An ingredient can be set aside more than once. An amount comes from the latest lot that it
+// converts to and that has some left, if there is one, and a share is always of the latest.
 pub fn Plan.supply_for(self, subject: Subject, wanted: Amount?) -> Int? {
   if wanted is none { return @supply_of(subject) }
   @supplies.find_last_where(it => it.suits(subject, wanted) and not it.stock.left.is_zero())
@@ -107,9 +109,11 @@ pub fn Plan.goes_into(self, subject: Subject, bowl: Int) -> Bool {
 
 pub fn Plan.poured(self, pour: Pour) -> read Supply? { @supplies[try pour.supply] }
 
-// Whether this is the subject, measured in the same kind of unit as any amount that's wanted.
+// Whether this is the subject, measured in a unit that any amount that's wanted converts to.
 pub fn Supply.suits(self, subject: Subject, wanted: Amount?) -> Bool {
-  @subject == subject and (wanted is none or wanted?.family == @size?.family)
+  if @subject != subject { return false }
+  asked = wanted else return true
+  @size is some(whole) and @substance.converts(asked.family, whole.family)
 }
 
 pub fn Supply.amount_of(self, share: Fraction) -> Amount? {

@@ -10,9 +10,13 @@ import ./plan { Plan, Role }
 type Count = Int where 1 <= it <= 4
 type Servings = Int where 1 <= it <= 9
 
-table Unit | words: Str | family: Family {
-  spoons   | "tsp"      | :teaspoons
-  sticks   | "sticks"   | :count("stick")
+// A count of one is `step` of the unit, so that amounts in different units are alike in size.
+table Unit    | words: Str | step: Int | family: Family {
+  spoons      | "tsp"      | 1         | :teaspoons
+  milliliters | "ml"       | 5         | :milliliters
+  grams       | "g"        | 5         | :grams
+  sticks      | "sticks"   | 1         | :count("stick")
+  knobs       | "knobs"    | 1         | :count("knob")
 }
 
 data Measure { count: Count, unit: Unit, is_fixed: Bool }
@@ -126,7 +130,7 @@ fn write(act: Act, pick: u8, kind: Kind = :ingredient) -> Text {
   words = choices[pick % choices.size].replace("<", kind.opener).replace(">", kind.closer)
   measure = act.measure() else return words
   words
-    .replace("#", "{measure.count} {measure.unit.words}")
+    .replace("#", "{measure.count * measure.unit.step} {measure.unit.words}")
     .replace("!", if measure.is_fixed { ", fixed" } else { "" })
 }
 
@@ -135,6 +139,7 @@ data Dish { step: Int, whole: Amount, left: Fraction }
 // The recipe is written for 4. Each step has one mark, and so one role.
 data Cook {
   servings: Int,
+  kind: Kind = :ingredient,
   // What each step did for 4, if this cook has read that through first.
   as_written: List<Role> = [],
   dishes: List<Dish> = [],
@@ -143,8 +148,26 @@ data Cook {
 }
 
 fn Cook.amount(self, measure: Measure) -> Amount {
-  size = Fraction(measure.count * if measure.is_fixed { 4 } else { @servings }, 4)
+  written = measure.count * measure.unit.step
+  size = Fraction(written * if measure.is_fixed { 4 } else { @servings }, 4)
   Amount { size, family: measure.unit.family }
+}
+
+// How many of the unit fill a cup. A mixture's weight is never known.
+fn Cook.in_a_cup(self, family: Family) -> Int? {
+  match family {
+    :teaspoons => 48
+    :milliliters => 240
+    :grams if @kind == :ingredient => 227
+    :count("stick") => 2
+    else => none
+  }
+}
+
+// The amount's size in the unit that the dish was measured in.
+fn Cook.size_in(self, dish: Dish, amount: Amount) -> Fraction? {
+  if amount.family == dish.whole.family { return amount.size }
+  amount.size.times(Fraction(try @in_a_cup(dish.whole.family), try @in_a_cup(amount.family)))
 }
 
 fn Cook.follow(edit self, act: Act) {
@@ -166,8 +189,8 @@ fn Cook.act(edit self, act: Act) -> Role {
 }
 
 fn Cook.act_by_measure(edit self, act: Act, amount: Amount) -> Role {
-  was_set_aside = @dishes.any(it => it.whole.family == amount.family)
-  open = @dishes.find_last_where(it => it.whole.family == amount.family and not it.left.is_zero())
+  was_set_aside = @dishes.any(it => @size_in(it, amount) is not none)
+  open = @dishes.find_last_where(it => @size_in(it, amount) is not none and not it.left.is_zero())
   is_new = match act {
     :divide(_) | :extra(_) => true
     :plain(_) => if @servings == 4 { open is none } else { @as_written[@roles.size] is :adds(_) }
@@ -183,11 +206,9 @@ fn Cook.act_by_measure(edit self, act: Act, amount: Amount) -> Role {
   }
 
   index = open else return :refused
-  if act.leaves_measure() {
-    @spoon_down_to(index, amount.size)
-  } else {
-    @spoon_out(index, amount.size)
-  }
+  size = @size_in(@dishes[index], amount) else panic("an open dish suits the amount")
+  if act.leaves_measure() { return @spoon_down_to(index, size) }
+  if @spoon_out(index, size) is :takes(share, _) { :takes(share, amount) } else { :refused }
 }
 
 fn Cook.spoon_down_to(edit self, index: Int, size: Fraction) -> Role {
@@ -261,7 +282,7 @@ test "so is a mixture, of which every amount is a part" (
   acts: List<(Act, u8)>,
   servings: Servings,
 ) {
-  var cook = Cook { servings }
+  var cook = Cook { servings, kind: :mixture }
   var text = "Churn [cream] to {write(:plain(made), 0, kind: :mixture)}.\n"
   cook.follow(:divide(made))
   cook.bought.clear()  // A mixture is made, and never listed.
@@ -280,7 +301,7 @@ test "butter that's measured out once is listed once, and the steps never get mo
   servings: Servings,
 ) {
   // The plain amounts go first, and there's plenty for them, so that none asks for new butter.
-  in_spoons = acts.filter(((act, _)) => act.measure()?.unit != :sticks)
+  in_spoons = acts.filter(((act, _)) => act.measure()?.unit is none | some(:spoons | :milliliters))
   sharing = in_spoons
     .filter(((act, _)) => act is not (:divide(_) | :extra(_)))
     .sorted_by(((act, _)) => act is not :plain(_))
@@ -292,5 +313,6 @@ test "butter that's measured out once is listed once, and the steps never get mo
   whole = Amount { size: Fraction(written * servings, 4), family: :teaspoons }
   expect plan.ingredients.flat_map(line => line.totals) == [whole]
   taken = plan.events.filter_map(it => if it.role is :takes(_, amount) { amount } else { none })
-  expect total(taken, :spoons).is_at_most(whole.size)
+  poured = total(taken, :spoons).plus(total(taken, :milliliters).times(Fraction(1, 5)))
+  expect poured.is_at_most(whole.size)
 }

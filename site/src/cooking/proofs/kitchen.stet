@@ -56,11 +56,9 @@ spec fn Kitchen.has_done(self, call: Call, role: Role, before: Kitchen) -> Bool 
 spec fn Kitchen.has_just_poured(self, subject: Subject, share: Fraction, amount: Amount?) -> Bool {
   index = @plan.pours.last()?.supply else return false
   supply = @plan.supplies.get(index) else return false
-  supply.subject == subject and match (supply.size, amount) {
-    (some(whole), some(taken)) => taken.family == whole.family
-      and exact.equal(taken.size.value(), exact.times(whole.size.value(), share.value()))
-    (none, none) => true
-    else => false
+  supply.subject == subject and match amount {
+    some(taken) => audit.is_share_of(supply, share, taken)
+    none => supply.size is none
   }
 }
 
