@@ -57,6 +57,8 @@ test "a mixture is never all taken by a measure that can't be counted, however i
     "two cups ",
     "250ml warm ",
     "[1 cup] tomato ",
+    "[1 cup (240 ml)] ",
+    "[1 cup (240 ml)] of the ",
     "a cup, or more, of the ",
     "this—a spoon of the ",
     "[salt],a cup of the ",

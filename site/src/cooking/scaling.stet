@@ -6,6 +6,7 @@ import ../amounts/fraction { Fraction }
 import ../amounts/measures
 import ../amounts/nouns
 import ../markup/mark { Mark }
+import ../markup/pairs { Second }
 import ../markup/pieces { Piece }
 import ../markup/settings { read_setting, read_setting_unit }
 
@@ -37,26 +38,54 @@ pub fn scaled_piece(piece: Piece, factor: Fraction) -> Piece {
   // Every other mark gets a figure for its scaled amount, and keeps the rest of its words.
   claim if piece.meaning is :mark(mark) and not mark.is_fixed and not factor.is_one() {
     if scaled_amount(mark, factor) returns some(scaled) {
-      result.meaning is :mark(shown) and shows(shown, scaled) and keeps_words(shown, mark)
+      result.meaning is :mark(shown)
+        and shows(shown.figure, scaled)
+        and is_scaled(shown.second, mark.second, factor)
+        and keeps_words(shown, mark)
     }
   }
 
   :mark(written) = piece.meaning else return piece
   if written.is_fixed or factor.is_one() { return piece }
   scaled = scaled_amount(written, factor) else return piece
-  Piece { ..piece, meaning: :mark(reworded(written, scaled)) }
+  second = written.second.map(it => scaled_second(it, factor))
+  Piece { ..piece, meaning: :mark(Mark { ..reworded(written, scaled), second }) }
 }
 
-spec fn shows(mark: Mark, amount: Amount) -> Bool {
+fn scaled_second(written: Second, factor: Fraction) -> Second {
+  claim is_scaled(result, written, factor)
+
+  amount = Amount { ..written.amount, size: written.amount.size.times(factor) }
+  Second { ..written, amount, figure: measures.practical(amount).label() }
+}
+
+spec fn is_scaled(shown: Second?, written: Second?, factor: Fraction) -> Bool {
+  before = written else return shown is none
+  after = shown else return false
+  after.amount.family == before.amount.family
+    and exact.equal(
+      after.amount.size.value(),
+      exact.times(before.amount.size.value(), factor.value()),
+    )
+    and shows(after.figure, after.amount)
+}
+
+spec fn shows(figure: Str, amount: Amount) -> Bool {
   if measures.practical(amount) returns measure {
     sign = if measure.is_exact { "" } else { "≈" }
-    measure.is_fair(amount) and mark.figure == "{sign}{measure.text}"
+    measure.is_fair(amount) and figure == "{sign}{measure.text}"
   }
 }
 
 // This covers a time or a temperature in the name or the notes, as in "1 cup 110°F water".
 spec fn keeps_words(shown: Mark, written: Mark) -> Bool {
-  shown == Mark { ..written, figure: shown.figure, link: shown.link, name: shown.name }
+  shown == Mark {
+    ..written,
+    figure: shown.figure,
+    link: shown.link,
+    name: shown.name,
+    second: shown.second,
+  }
     and keeps_link(shown.link, written)
     and (written.name == shown.name or is_inflected(shown.name, written))
 }
@@ -73,7 +102,7 @@ spec fn is_inflected(name: Str, written: Mark) -> Bool {
 }
 
 fn reworded(mark: Mark, scaled: Amount) -> Mark {
-  claim shows(result, scaled) and keeps_words(result, mark)
+  claim shows(result.figure, scaled) and keeps_words(result, mark)
 
   measure = measures.practical(scaled)
   link = scaled_link(mark, measure.size)

@@ -33,6 +33,15 @@ expect at("Add [1 of the eggs].", 1, 2) == "Add ½ of one of the eggs."
 expect at(`Spread {1 cup of the sauce} on [12] toasts.`, 3, 2)
   == "Spread 1½ cups of the sauce on 18 toasts."
 
+test "both amounts of a pair scale, unless it's fixed" {
+  expect at("[1 cup (130 g) flour], [1 cup milk (240 ml)]", 2)
+    == "2 cups (260 g) flour, 2 cups milk (480 ml)"
+  expect at("[1 tbsp. (1/2 oz.) of oil], [1/2 cup (1 stick) butter]", 3)
+    == "3 tbsp (1½ oz) of oil, 1½ cups (3 sticks) butter"
+  expect at("[1 cup (250 g) milk]", 1, 3) == "⅓ cup (≈83 g) milk"
+  expect at("[1 cup (130 g) flour, fixed]", 2) == "1 cup (130 g) flour"
+}
+
 test "no yield changes a time, a temperature, a pan or a fixed amount" (top: Part, bottom: Part) {
   step = "Bake [10 minutes] at [180 C], then [5] more minutes at 425°F in a [9 inch] pan with [1 tbsp oil, fixed]."
   expect at(step, top, bottom) == step.replace("[1 tbsp oil, fixed]", "1 tbsp oil")

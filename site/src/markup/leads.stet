@@ -91,11 +91,13 @@ pub fn is_adjective(word: Str) -> Bool {
 
 // Makes one mark of the two in "[1/2 cup] of the {sauce}", if the first is the second's amount.
 pub fn join(measure: Mark, prose: Str, named: Mark) -> Mark? {
-  claim if result is some(whole) { whole.spares_settings() and not whole.name.is_empty() }
+  claim if result is some(whole) and measure.spares_settings() { whole.spares_settings() }
+  claim if result is some(whole) { not whole.name.is_empty() }
   claim if result is some(whole) { whole.is_fixed == (measure.is_fixed or named.is_fixed) }
 
   if measure.kind != :ingredient or measure.request is not :measured(_) { return none }
   if not named.figure.is_empty() or named.name.is_empty() { return none }
+  if measure.second is not none and named.kind == :mixture { return none }
 
   // By itself, [2 cloves] was read as a name. With more words to come, the cloves are a unit.
   words = "{measure.figure}{measure.link}{measure.name}"
@@ -122,6 +124,7 @@ pub fn join(measure: Mark, prose: Str, named: Mark) -> Mark? {
     notes: "{measure.notes}{named.notes}",
     is_fixed: measure.is_fixed or named.is_fixed,
     is_divided: measure.is_divided or named.is_divided,
+    second: measure.second,
   }
 }
 

@@ -2,11 +2,12 @@
 // [about 2 cups of flour, sifted] or {half the sauce}.
 import ../amounts/amount { Amount, after_noun, begins_with_word }
 import ../amounts/nouns
-import ../amounts/numerals { read_number }
+import ../amounts/numerals { read_number, typeset }
+import ./pairs { Second }
 import ./preparations
 import ./request { Request, after_words, read_quantity, read_request }
 import ./sense { Sense, before_words, read_sense, with_implied_one, with_more_after_unit }
-import ./setting_words { spells_time_or_temperature }
+import ./setting_words { is_time_or_temperature, spells_time_or_temperature }
 import ./settings
 
 pub table Kind | opener: Str | closer: Str {
@@ -26,6 +27,7 @@ pub data Mark {
   notes: Text,
   is_fixed: Bool,
   is_divided: Bool,
+  second: Second? = none,
 }
 
 pub type Slip = unclosed(Kind) | nameless | range | unclear_number | second_amount | vague_share
@@ -56,14 +58,25 @@ pub fn read_mark(kind: Kind, inside: Str) -> Mark fails Slip {
   can_be_counted = kind == :ingredient or clauses[0].contains(" of the ")
   worded = with_more_after_unit(clauses[0])
   phrase = if can_be_counted { with_implied_one(worded) } else { worded }
+  paired = if kind == :ingredient { pairs.read(phrase, clauses[1..]) } else { none }
+  worded_mark = paired else read_phrase(kind, phrase, clauses[1..])
+  found = Mark { ..worded_mark, is_fixed: says_fixed(inside) }
+  if found.slip() is some(slip) { fail slip }
+  found
+}
+
+// `clauses` are those that follow the phrase. It's for the caller to look for "fixed".
+pub fn read_phrase(kind: Kind, phrase: Str, clauses: [Text]) -> Mark {
+  claim result.spares_settings()
+
   (meant, unhedged) = read_sense(phrase)
   asked = after_part_of_fruit(phrase) else unhedged
   (asks, name) = if kind == :mixture { read_mixture_request(asked) } else { read_request(asked) }
   name_start = phrase.size - name.size
   (lead, figure, link) = split_at_figure(phrase, phrase.size - asked.size, name_start)
 
-  notes = clauses[1..].filter(clause => not clause.is_empty() and clause != "fixed")
-  found = Mark {
+  notes = clauses.filter(clause => not clause.is_empty() and clause != "fixed")
+  Mark {
     kind,
     request: asks,
     sense: meant.with_link(link),
@@ -72,12 +85,9 @@ pub fn read_mark(kind: Kind, inside: Str) -> Mark fails Slip {
     link,
     name: phrase[name_start..],
     notes: if notes.is_empty() { "" } else { " ({notes.join(", ")})" },
-    is_fixed: says_fixed(inside),
-    is_divided: clauses[1..].any(says_divided),
+    is_fixed: false,
+    is_divided: clauses.any(says_divided),
   }
-
-  if found.slip() is some(slip) { fail slip }
-  found
 }
 
 // Skips to the fruit in "the grated zest of 2 lemons", since that's what is bought.
@@ -110,11 +120,26 @@ pub fn Mark.amount(self) -> Amount? {
 // Whether it asks for a part of something, which an earlier step has to set aside.
 pub fn Mark.is_part(self) -> Bool { @request is :portion(_) or @sense == :all_but }
 
-pub fn Mark.words(self) -> Text { "{@lead}{@figure}{@link}{@name}{@notes}" }
+pub fn Mark.words(self) -> Text { "{@lead}{@figure}{@before_name()}{@name}{@after_name()}{@notes}" }
 
-// The figure, which is what scaling replaces, doesn't begin a time or a temperature.
+// The link, with any second amount that goes there. The dot of "1 tbsp." stays on its unit.
+pub fn Mark.before_name(self) -> Text {
+  if @second is some(second) and not second.follows_name {
+    dot = if @link.starts_with(".") { "." } else { "" }
+    return "{dot} ({typeset(second.figure)}){@link.trim_prefix(".")}"
+  }
+
+  @link
+}
+
+pub fn Mark.after_name(self) -> Text {
+  if @second is some(second) and second.follows_name { " ({typeset(second.figure)})" } else { "" }
+}
+
+// The figures, which are what scaling replaces, don't begin a time or a temperature.
 pub spec fn Mark.spares_settings(self) -> Bool {
-  @figure.is_empty() or not spells_time_or_temperature("{@figure}{@link}{@name}")
+  (@figure.is_empty() or not spells_time_or_temperature("{@figure}{@link}{@name}"))
+    and (if @second is some(second) { not is_time_or_temperature("{second.figure} ") })
 }
 
 // A number that's left in the name wouldn't be scaled, so it's refused and not shown wrongly.

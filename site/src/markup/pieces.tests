@@ -79,14 +79,12 @@ test "what can't be scaled truthfully is refused" {
     ("[1,5 l milk]", Slip.unclear_number),
     ("[1/0 cup milk]", Slip.unclear_number),
     ("[flour, 2 cups]", Slip.second_amount),
-    ("[1 cup (120 g) flour]", Slip.second_amount),
     ("[1 and 1/2 cups flour]", Slip.unclear_number),
     ("[two and a half cups milk]", Slip.unclear_number),
     ("[two fifths of the milk]", Slip.unclear_number),
     (`{three fourths of the sauce}`, Slip.unclear_number),
     ("[3 quarters of the milk]", Slip.unclear_number),
     ("[-1 cup milk]", Slip.unclear_number),
-    ("[1 stick (113 g) butter]", Slip.second_amount),
     ("[2 eggs plus 1 yolk]", Slip.second_amount),
     ("[2 eggs, plus 1 yolk]", Slip.second_amount),
     ("[2 eggs plus a yolk]", Slip.second_amount),

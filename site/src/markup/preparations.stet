@@ -37,7 +37,7 @@ fn ends_with_name(text: Str) -> Bool {
 }
 
 // A note can go on, as in "sliced for garnish" or "minced (see below)".
-fn is_note(words: [Str]) -> Bool {
+pub fn is_note(words: [Str]) -> Bool {
   ends_in_aside = words.last() is some(last) and last.ends_with(")")
   var is_prepared = false
   for word in words {

@@ -58,7 +58,7 @@ view MarkView(mark: Mark, at: Int) {
 
   {mark.lead}
   if mark.amount() is none { "{typeset(mark.figure)}" } else { <b>{typeset(mark.figure)}</b> }
-  {mark.link}
+  {mark.before_name()}
   if not mark.name.is_empty() {
     <button
       class="plain mark-{mark.kind.name}"
@@ -69,6 +69,7 @@ view MarkView(mark: Mark, at: Int) {
       {mark.name}
     </button>
   }
+  {mark.after_name()}
   if mark.amount() is none and desk.plan.amount_taken_at(at) is some(amount) {
     " (" <b>{wording.label(amount)}</b> ")"
   }

@@ -1,0 +1,86 @@
+// A volume or a weight that's given twice, as in [1 cup (120 g) flour].
+import ../amounts/amount { Amount }
+import ../amounts/conversion { Substance, is_butter }
+import ./mark { Mark, read_phrase }
+import ./preparations
+import ./request { read_quantity }
+import ./setting_words { is_time_or_temperature }
+
+// The one in parentheses, which is shown but never counted.
+pub data Second { amount: Amount, figure: Text, follows_name: Bool }
+
+// Like the words of preparation, these are about all of the mark's amount.
+const plain_notes: List<Text> = [
+  "",
+  "fixed",
+  "divided",
+  "packed",
+  "room temperature",
+  "at room temperature",
+]
+
+// Reads an ingredient's phrase and notes, if they have a pair.
+pub fn read(phrase: Str, notes: [Text]) -> Mark? {
+  claim if result is some(found) { found.spares_settings() }
+
+  if read_in_phrase(phrase, notes) is some(found) { return found }
+
+  // In "1 cup flour, plus more (30 g)", the weight isn't the cup's.
+  for index, note in notes {
+    (words, aside) = note.cut('(')
+    if not is_plain_note(words.trim().lower_ascii()) { break }
+    rest = aside else continue
+    if not rest.ends_with(")") { break }
+    others = notes[..index] + [Text(words.trim())] + notes[index + 1..]
+    return read_in_phrase("{phrase} ({rest}", others)
+  }
+
+  none
+}
+
+fn is_plain_note(note: Str) -> Bool {
+  plain_notes.has(note) or preparations.is_note(note.words().list())
+}
+
+fn read_in_phrase(phrase: Str, notes: [Text]) -> Mark? {
+  claim if result is some(found) { found.spares_settings() }
+
+  for at, byte in phrase.bytes {
+    if byte != '(' { continue }
+    (aside, some(after)) = phrase[at + 1..].cut(')') else break
+    figure = aside.trim()
+    other = read_alone(figure) else continue
+    before = phrase[..at].trim_end()
+    gap = if after.is_empty() or after.starts_with(" ") or after.starts_with(".") {
+      ""
+    } else {
+      " "
+    }
+
+    found = read_phrase(:ingredient, "{before}{gap}{after}", notes)
+
+    // The ounces in "2 (6 oz) cups yogurt" are the size of each cup.
+    figure_end = found.lead.size + found.figure.size
+    if before.size < figure_end or not is_pair(found, other) { break }
+    follows_name = before.size > figure_end + found.link.size
+    return Mark { ..found, second: Second { amount: other, figure, follows_name } }
+  }
+
+  none
+}
+
+// The amount, if there's nothing else in the text.
+fn read_alone(text: Str) -> Amount? {
+  claim result is none or not is_time_or_temperature("{text} ")
+
+  // A word such as "stick" is only a unit if more is to come.
+  (found, rest) = try read_quantity("{text} ")
+  if rest is " " | ". " { found } else { none }
+}
+
+fn is_pair(found: Mark, other: Amount) -> Bool {
+  first = found.amount() else return false
+  if found.name.words().list().any(word => word is "each" | "per") { return false }
+  substance = Substance { is_butter: is_butter(found.name) }
+  substance.dimension(first.family) is not none and substance.dimension(other.family) is not none
+}
