@@ -10,7 +10,7 @@ import ./ingredients { Use }
 import ./plan { Event, Role, Subject, Supply, subject_of }
 import ./problems { Problem, Trouble }
 import ./scaling { scaled_amount, scaled_name }
-import ./weights
+import ./weights { Weights }
 
 // A mark, with its place in the recipe and its amount at this yield.
 pub data Call {
@@ -94,12 +94,13 @@ fn calls_in(step: Step, factor: Fraction) -> List<Call> {
   calls
 }
 
-pub fn markup_problems(step: Step) -> List<Problem> {
+pub fn markup_problems(step: Step, weights: Weights) -> List<Problem> {
   step.pieces.filter_map(piece => {
     trouble: Trouble = match piece.meaning {
       :slip(slip) => :slip(slip)
       :unmarked_amount => :unmarked_amount
       :lone_number => :lone_number
+      :mark(mark) if weights.disagrees_with(mark) => :pair_disagrees
       else => return none
     }
 
@@ -133,8 +134,8 @@ pub fn Call.use(self) -> Use {
   Use { key: @subject.key, name, amount: @amount, is_fixed: @mark.is_fixed }
 }
 
-pub fn Call.supply(self, bowl: Int) -> Supply {
-  substance = weights.substance_of(@subject)
+pub fn Call.supply(self, bowl: Int, weights: Weights) -> Supply {
+  substance = weights.substance(@subject)
   Supply { at: @at, step: @step, subject: @subject, name: @mark.name, bowl, size: @amount, substance }
 }
 

@@ -14,10 +14,12 @@ import ./cues
 import ./ingredients { Ingredient, Use }
 import ./plan { Bowl, Event, Plan, Pour, Role, Subject, Supply }
 import ./problems { Problem, Trouble }
+import ./weights { Weights, weights_in }
 
 part proofs/kitchen
 
 type Kitchen {
+  weights: Weights,
   plan: Plan = Plan {},
   uses: List<Use> = [],
   in_hand: Int? = none,
@@ -64,7 +66,7 @@ fn follow_steps(recipe: Recipe, factor: Fraction, as_written: [Event]) -> Kitche
   claim result.is_in_order() and audit.answers(result.plan.events, marks, factor)
   claim audit.have_same_sources(result.plan.events, as_written, marks)
 
-  var kitchen = Kitchen {}
+  var kitchen = Kitchen { weights: weights_in(recipe) }
   called = calls_of(recipe.steps, factor)
   for index, step in recipe.steps {
     // Each step leaves the kitchen as the next one needs it.
@@ -80,7 +82,7 @@ fn follow_steps(recipe: Recipe, factor: Fraction, as_written: [Event]) -> Kitche
       recipe.steps[..index].flat_map(it => audit.named_marks(it.pieces)),
     )
 
-    kitchen.plan.problems.append(markup_problems(step))
+    kitchen.plan.problems.append(markup_problems(step, kitchen.weights))
     kitchen.follow_step(step, called[index], as_written)
   }
 
@@ -254,7 +256,7 @@ fn Kitchen.bring_in(edit self, call: Call, is_kept: Bool = false) -> Role {
   @plan.bowls[bowl].additions.push(call.use())
   if not is_kept { return :adds(call.amount) }
 
-  @plan.supplies.push(call.supply(bowl))
+  @plan.supplies.push(call.supply(bowl, @weights))
   :sets_aside(call.amount)
 }
 
@@ -371,7 +373,7 @@ fn Kitchen.name_the_bowl(edit self) {
   named = @in_hand.take()
   for call in replace(edit @namings, []) {
     match named {
-      some(bowl) => @plan.supplies.push(call.supply(bowl))
+      some(bowl) => @plan.supplies.push(call.supply(bowl, @weights))
       none => @plan.problems.push(call.problem(:empty_bowl))
     }
   }

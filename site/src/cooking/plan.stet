@@ -55,8 +55,8 @@ pub data Plan {
 pub type Underline = warning | error
 
 pub fn Plan.underline_at(self, at: Int) -> Underline? {
-  problem = try @problems.first_where(it => it.at == at)
-  if problem.is_error() { :error } else { :warning }
+  if not @problems.any(it => it.at == at) { return none }
+  if @problems.any(it => it.at == at and it.is_error()) { :error } else { :warning }
 }
 
 pub fn Plan.underline_of(self, subject: Subject) -> Underline? {

@@ -20,13 +20,14 @@ pub type Trouble =
   | unmarked_amount
   | lone_number
   | stray_number(words: Text)
+  | pair_disagrees
 
 // `at` is the start of the piece to underline, and `name` is what that piece is about.
 pub data Problem { at: Int, step: Int, name: Text, trouble: Trouble }
 
 // An error is something that the recipe can't do. The rest are things that the cook may have meant.
 pub fn Trouble.is_error(self) -> Bool {
-  self is not (:unused(_) | :never_joins | :unmarked_amount | :lone_number | :stray_number(_))
+  self is not (:unused(_) | :never_joins | :unmarked_amount | :lone_number | :stray_number(_) | :pair_disagrees)
 }
 
 pub fn Problem.is_error(self) -> Bool { @trouble.is_error() }
@@ -60,6 +61,8 @@ pub fn Problem.message(self) -> Text {
       "This number won’t scale. Say what it counts, as in “[12] balls”, or add “, fixed”."
     :stray_number(words) =>
       "The number in “{words}” won’t scale. Give one plain amount, as in [3 eggs] or [50 g ginger]."
+    :pair_disagrees =>
+      "The two amounts in “{@name}” are more than 10% apart. Only the first is counted."
   }
 }
 
