@@ -40,10 +40,11 @@ pub fn Measure.label(self) -> Text {
   if @is_exact { @text } else { "≈{@text}" }
 }
 
-pub fn practical(amount: Amount) -> Measure {
+// The Metric view is for a cook with scales, and rounds grams and milliliters more finely.
+pub fn practical(amount: Amount, is_metric: Bool = false) -> Measure {
   claim result.is_fair(amount)
 
-  (text, ticks) = rounded(amount) else return exact(amount)
+  (text, ticks) = rounded(amount, is_metric) else return exact(amount)
   size = Fraction(ticks, one)
   Measure { text, size, is_exact: size == amount.size, is_plural: ticks > one }
 }
@@ -64,7 +65,7 @@ pub fn exact(amount: Amount) -> Measure {
 }
 
 // The words, and the size that they stand for. It's none if no handy figure is close enough.
-fn rounded(amount: Amount) -> (Text, Int)? {
+fn rounded(amount: Amount, is_metric: Bool) -> (Text, Int)? {
   claim if result is some((_, ticks)) {
     ticks > 0 and is_near(Ratio { top: ticks, bottom: one }, amount.size.value(), amount.family)
   }
@@ -72,8 +73,8 @@ fn rounded(amount: Amount) -> (Text, Int)? {
   size = try span_of(amount.size)
   found = match amount.family {
     :teaspoons => in_spoonfuls(size)
-    :milliliters => try in_metric(size, "ml", "l")
-    :grams => try in_metric(size, "g", "kg")
+    :milliliters => try in_metric(size, "ml", "l", is_metric)
+    :grams => try in_metric(size, "g", "kg", is_metric)
     :ounces => try in_pounds(size)
     :count(_) => {
       ticks = try round_count(size)
@@ -122,8 +123,13 @@ fn in_spoonfuls(size: Span) -> (Text, Int) {
   (parts.join(" + "), way.total())
 }
 
-fn in_metric(size: Span, small_unit: Str, large_unit: Str) -> (Text, Int)? {
-  ticks = try rounding.to_steps(size, metric_steps, if size.low < 50 * one { 4 } else { 1 })
+fn in_metric(size: Span, small_unit: Str, large_unit: Str, is_fine: Bool) -> (Text, Int)? {
+  ticks = if is_fine and size.low >= 20 * one {
+    rounding.to_whole(size)
+  } else {
+    try rounding.to_steps(size, metric_steps, if size.low < 50 * one { 4 } else { 1 })
+  }
+
   if ticks >= 1000 * one and ticks % (10 * one) == 0 {
     return ("{decimal(ticks / 1000)} {large_unit}", ticks)
   }

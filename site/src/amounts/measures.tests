@@ -50,6 +50,22 @@ test "weights, metric measures and counts keep to their own units" {
   expect shown("1 egg", 1, 12) == "1/12"
 }
 
+test "from 20 up, Metric rounds to whole grams and milliliters, halves up" {
+  (written, label) = each(
+    ("14.1875 g", "≈14 g"),
+    ("19.5 g", "19.5 g"),
+    ("20.4999 g", "≈20 g"),
+    ("20.5 ml", "≈21 ml"),
+    ("166.667 g", "≈167 g"),
+    ("999.5 g", "≈1 kg"),
+    ("1250 ml", "1.25 l"),
+    ("1254 g", "1254 g"),
+    ("20.5 oz", "1 lb 4½ oz"),
+  )
+  (found, _) = read_amount(written) else panic("not an amount")
+  expect practical(found, is_metric: true).label() == label
+}
+
 test "the words read back as the amount, or close to it and marked" (top: Top, bottom: Bottom) {
   (family, percent) = each(
     (Family.teaspoons, 4),
@@ -73,9 +89,10 @@ test "the words read back as the amount, or close to it and marked" (top: Top, b
 // The claims stop at a measure's size, so this is what ties them to its words.
 test "from a speck to a sackful, the words say just the measure's size" {
   family = each(Family.teaspoons, :grams, :milliliters, :ounces, :count(""), :count("clove"))
+  is_metric = each(false, true)
   var thousandths = 1
   while thousandths < 100_000_000 {
-    measure = practical(Amount { size: Fraction(thousandths, 1000), family })
+    measure = practical(Amount { size: Fraction(thousandths, 1000), family }, is_metric)
     expect read_amount("{measure.text} salt")
       == some((Amount { size: measure.size, family }, " salt"))
     expect measure.is_plural == not measure.size.is_at_most(Fraction(1))

@@ -30,6 +30,13 @@ pub fn to_steps(size: Span, steps: [Step], tolerance: Percent) -> Int? {
   steps.map(step => nearest(size.low, step)).first_where(near => is_close(near, size, tolerance))
 }
 
+// Halves go up.
+pub fn to_whole(size: Span) -> Int {
+  claim result % one == 0 and result - one / 2 <= size.low < result + one / 2
+
+  nearest(size.low, one)
+}
+
 pub fn to_spoonfuls(size: Span) -> Spoonfuls {
   spec total = result.total()
   claim is_within(4, total, size) or size.high - pinch <= total <= size.low + pinch

@@ -43,11 +43,17 @@ fn ingredient(key: Str, take uses: List<Use>) -> Ingredient {
   claim result.key == key and result.uses == uses
   claim adds_up(result.totals, uses.filter_map(use => use.amount))
 
-  amounts = uses.filter_map(use => use.amount)
+  totals = totals_of(uses.filter_map(use => use.amount))
+  Ingredient { key, uses, totals }
+}
+
+pub fn totals_of(amounts: [Amount]) -> List<Amount> {
+  claim adds_up(result, amounts)
+
   families = distinct(amounts.map(used => used.family))
   totals = families.map(family => total_in(family, amounts))
   prove totals.map(total => total.family) == families
-  Ingredient { key, uses, totals }
+  totals
 }
 
 fn total_in(family: Family, amounts: [Amount]) -> Amount {
