@@ -114,6 +114,22 @@ fn read_unit(text: Str) -> (Unit, Str)? {
   none
 }
 
+// Whether an amount's words, such as "1 cup plus 2tbsp", name one of these units.
+pub fn has_unit(figure: Str, units: [Unit]) -> Bool {
+  for at, byte in figure.bytes {
+    if not is_letter(byte) or (at > 0 and is_letter(figure[at - 1])) { continue }
+    for unit in units {
+      for spelling in unit.spellings.split(',') {
+        if after_noun(figure[at..], spelling) is not none { return true }
+      }
+    }
+  }
+
+  false
+}
+
+fn is_letter(byte: u8) -> Bool { byte is 'a'..='z' | 'A'..='Z' }
+
 // Whether the text begins with the word or its plural, in any case, and then the word ends.
 pub spec fn begins_with_word(text: [u8], word: [u8]) -> Bool {
   if text.size < word.size or not text[..word.size].equals_no_case_ascii(word) { return false }

@@ -1,14 +1,17 @@
-// What a change of yield does to a step. The list, the diagram and the method all get their
-// amounts from here.
-import ../amounts/amount { Amount }
+// What a change of yield or of view does to a step. The list, the diagram and the method all get
+// their amounts from here.
+import ../amounts/amount { Amount, has_unit }
 import ../amounts/exact
 import ../amounts/fraction { Fraction }
-import ../amounts/measures
+import ../amounts/measures { Measure }
 import ../amounts/nouns
 import ../markup/mark { Mark }
 import ../markup/pairs { Second }
 import ../markup/pieces { Piece }
 import ../markup/settings { read_setting, read_setting_unit }
+import ./plan { subject_of }
+import ./unit_views { Lens, UnitView }
+import ./weights { Weights }
 
 pub fn scaled_amount(mark: Mark, factor: Fraction) -> Amount? {
   claim (result is none) == (mark.amount() is none)
@@ -49,7 +52,58 @@ pub fn scaled_piece(piece: Piece, factor: Fraction) -> Piece {
   if written.is_fixed or factor.is_one() { return piece }
   scaled = scaled_amount(written, factor) else return piece
   second = written.second.map(it => scaled_second(it, factor))
-  Piece { ..piece, meaning: :mark(Mark { ..reworded(written, scaled), second }) }
+  shown = reworded(written, scaled, measures.practical(scaled))
+  Piece { ..piece, meaning: :mark(Mark { ..shown, second }) }
+}
+
+// The piece as it reads at this yield and in this view.
+pub fn shown_piece(piece: Piece, factor: Fraction, unit_view: UnitView, weights: Weights) -> Piece {
+  claim if unit_view == :as_written and scaled_piece(piece, factor) returns scaled {
+    result == scaled
+  }
+
+  // A view changes nothing but the words of a mark's amount.
+  claim result.start == piece.start and result.source == piece.source
+  claim if piece.meaning is :mark(mark) and mark.amount() is not none {
+    result.meaning is :mark(shown) and keeps_words(shown, mark)
+  } else {
+    result == piece
+  }
+
+  // Metric and US show one figure, and it's the written one only if that's still true.
+  claim if unit_view != :as_written and piece.meaning is :mark(mark) {
+    if scaled_amount(mark, factor) returns some(scaled)
+        and weights.substance(subject_of(mark)) returns substance {
+      result.meaning is :mark(shown)
+        and shown.second is none
+        and (shows_in(Lens { unit_view, substance }, shown.figure, scaled)
+          or (shown.figure == mark.figure and (mark.is_fixed or factor.is_one())))
+    }
+  }
+
+  if unit_view == :as_written { return scaled_piece(piece, factor) }
+  :mark(written) = piece.meaning else return piece
+  scaled = scaled_amount(written, factor) else return piece
+  lens = Lens { unit_view, substance: weights.substance(subject_of(written)) }
+  converted = lens.convert(scaled, written.has_fluid_unit())
+  single = Mark { ..written, second: none }
+
+  // What stays in spoons is shown in spoons, even if it was written as ⅛ cup.
+  is_in_units = converted.family == scaled.family
+    and not (unit_view == :metric and has_unit(written.figure, [:cup]))
+  if is_in_units and (written.is_fixed or factor.is_one()) {
+    return Piece { ..piece, meaning: :mark(single) }
+  }
+
+  Piece { ..piece, meaning: :mark(reworded(single, converted, lens.measure(converted))) }
+}
+
+// Whether the figure is a fair measure of the amount, once that's in the view's units.
+spec fn shows_in(lens: Lens, figure: Str, amount: Amount) -> Bool {
+  any converted: Amount {
+    lens.is_true_to(converted, amount)
+      and if lens.measure(converted) returns measure { is_label(figure, measure, converted) }
+  }
 }
 
 fn scaled_second(written: Second, factor: Fraction) -> Second {
@@ -71,10 +125,12 @@ spec fn is_scaled(shown: Second?, written: Second?, factor: Fraction) -> Bool {
 }
 
 spec fn shows(figure: Str, amount: Amount) -> Bool {
-  if measures.practical(amount) returns measure {
-    sign = if measure.is_exact { "" } else { "≈" }
-    measure.is_fair(amount) and figure == "{sign}{measure.text}"
-  }
+  if measures.practical(amount) returns measure { is_label(figure, measure, amount) }
+}
+
+spec fn is_label(figure: Str, measure: Measure, amount: Amount) -> Bool {
+  sign = if measure.is_exact { "" } else { "≈" }
+  measure.is_fair(amount) and figure == "{sign}{measure.text}"
 }
 
 // This covers a time or a temperature in the name or the notes, as in "1 cup 110°F water".
@@ -101,10 +157,10 @@ spec fn is_inflected(name: Str, written: Mark) -> Bool {
     and any is_plural: Bool { name == nouns.inflect(written.name, is_plural) }
 }
 
-fn reworded(mark: Mark, scaled: Amount) -> Mark {
-  claim shows(result.figure, scaled) and keeps_words(result, mark)
+fn reworded(mark: Mark, scaled: Amount, measure: Measure) -> Mark {
+  proved require measure.is_fair(scaled)
+  claim is_label(result.figure, measure, scaled) and keeps_words(result, mark)
 
-  measure = measures.practical(scaled)
   link = scaled_link(mark, measure.size)
   Mark { ..mark, figure: measure.label(), link, name: scaled_name(mark, scaled) }
 }

@@ -1,10 +1,15 @@
 import ../amounts/amount { Family }
 import ../markup/pieces { read_pieces }
+import ../markup/recipe { read_recipe }
+import ./unit_views { UnitView }
+import ./weights { weights_in }
 
 type Part = Int where 1 <= it <= 60
 
-fn at(step: Str, top: Int, bottom: Int = 1) -> Text {
-  scaled = read_pieces(step, 0).map(piece => scaled_piece(piece, Fraction(top, bottom)))
+fn at(step: Str, top: Int, bottom: Int = 1, unit_view: UnitView = :as_written) -> Text {
+  weights = weights_in(read_recipe(step))
+  scaled =
+    read_pieces(step, 0).map(piece => shown_piece(piece, Fraction(top, bottom), unit_view, weights))
   scaled
     .map(piece => if piece.meaning is :mark(mark) { mark.words() } else { piece.source })
     .join("")
@@ -40,6 +45,36 @@ test "both amounts of a pair scale, unless it's fixed" {
     == "3 tbsp (1½ oz) of oil, 1½ cups (3 sticks) butter"
   expect at("[1 cup (250 g) milk]", 1, 3) == "⅓ cup (≈83 g) milk"
   expect at("[1 cup (130 g) flour, fixed]", 2) == "1 cup (130 g) flour"
+}
+
+test "at 1×, a mark keeps its figure only if that's in the view's units" {
+  (mark, metric, us) = each(
+    ("[1500g flour]", "1500g flour", "12½ cups flour"),
+    ("[28.5 g salt]", "28.5 g salt", "≈1 oz salt"),
+    // No eighth of an ounce is within 4% of this, so it isn't rounded.
+    ("[22.5 g salt]", "22.5 g salt", "50/63 oz salt"),
+    ("[2 dl milk]", "2 dl milk", "≈¾ cup + 1 tbsp milk"),
+    ("[240 ml honey]", "340 g honey", "1 cup honey"),
+    ("[20 ounces beef]", "567 g beef", "20 ounces beef"),
+    ("[6 teaspoons salt]", "6 teaspoons salt", "6 teaspoons salt"),
+    ("[a pinch of salt]", "a pinch of salt", "a pinch of salt"),
+    ("[1/8 cup oil]", "2 tbsp oil", "1/8 cup oil"),
+    ("[1 fl. oz gin]", "30 ml gin", "1 fl. oz gin"),
+    ("[a quarter of a tsp of salt]", "a quarter of a tsp of salt", "a quarter of a tsp of salt"),
+    ("[1 quart stock]", "960 ml stock", "1 quart stock"),
+    ("[a stick of cold butter]", "120 ml of cold butter", "½ cup of cold butter"),
+    ("[4 tbsp. (60 g) of butter]", "60 g of butter", "4 tbsp. of butter"),
+    (`[1 cup] of the {flour}`, "240 ml of the flour", "1 cup of the flour"),
+  )
+  expect at(mark, 1, unit_view: :metric) == metric and at(mark, 1, unit_view: :us) == us
+
+  fixed = mark.replace("]", ", fixed]")
+  expect at(fixed, 3, unit_view: :metric) == metric and at(fixed, 3, unit_view: :us) == us
+}
+
+test "no view converts a count, a package, a setting or an unmarked amount" (unit_view: UnitView) {
+  step = "Put [2 cans (14 oz each) beans], [1 egg] and 2 cups water in a [9 inch] pan at 180°C."
+  expect at(step, 3, unit_view: unit_view) == at(step, 3)
 }
 
 test "no yield changes a time, a temperature, a pan or a fixed amount" (top: Part, bottom: Part) {

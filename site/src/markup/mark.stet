@@ -1,6 +1,6 @@
 // A mark is an ingredient in square brackets or a mixture in braces, such as
 // [about 2 cups of flour, sifted] or {half the sauce}.
-import ../amounts/amount { Amount, after_noun, begins_with_word }
+import ../amounts/amount { Amount, Unit, after_noun, begins_with_word, has_unit }
 import ../amounts/nouns
 import ../amounts/numerals { read_number, typeset }
 import ./pairs { Second }
@@ -41,6 +41,8 @@ const unread_fractions = "thirds of the,quarters of the,fourths of,fifths of,six
 // A number after one of these is an amount, where another might only describe the food.
 const joiners = "plus,+,and,&,or,minus,less"
 const estimates = "from,about,up to,at least"
+
+const fluid_units: List<Unit> = [:fluid_ounce, :pint, :quart, :gallon]
 
 const package_words: List<Text> = [
   "bag", "block", "bottle", "box", "can", "each", "jar", "package", "packet", "tin",
@@ -116,6 +118,9 @@ pub fn Mark.amount(self) -> Amount? {
     else => none
   }
 }
+
+// Whether its amount adds up with cups and spoons, but wasn't written in them.
+pub fn Mark.has_fluid_unit(self) -> Bool { has_unit(@figure, fluid_units) }
 
 // Whether it asks for a part of something, which an earlier step has to set aside.
 pub fn Mark.is_part(self) -> Bool { @request is :portion(_) or @sense == :all_but }
