@@ -1,16 +1,22 @@
 // The recipe that's open, and how the cook is looking at it. All else is worked out from its text.
+import storage
 import ./amounts/fraction { Fraction }
 import ./box/box
 import ./cooking/kitchen
 import ./cooking/plan as planned { Subject }
+import ./cooking/unit_views { Lens, UnitView }
+import ./cooking/weights as weighing
 import ./cooking/yields
 import ./markup/recipe as markup
 
 // This is none while the recipe is shown as it's written, whatever its yield is changed to.
 var chosen_count: Fraction? = none
 var clicked: Subject? = none
+live saved_unit_view = storage.slot("units", UnitView.as_written)
 
+pub live unit_view = @saved_unit_view.value
 pub live recipe = markup.read_recipe(box.open_card.source)
+pub live weights = weighing.weights_in(@recipe)
 pub live count = @chosen_count else @recipe.yield().count
 pub live factor = yields.factor(@recipe.yield(), @count)
 pub live plan = kitchen.follow(@recipe, @factor)
@@ -25,6 +31,10 @@ task start_afresh {
 pub fn set_count(wanted: Fraction) {
   @chosen_count = if wanted == @recipe.yield().count { none } else { wanted }
 }
+
+pub fn set_unit_view(choice: UnitView) { @saved_unit_view.set(choice) }
+
+pub fn lens(subject: Subject) -> Lens { @unit_view.lens(subject, @weights) }
 
 pub fn toggle(subject: Subject) {
   @clicked = if @clicked == subject { none } else { subject }

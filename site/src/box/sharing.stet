@@ -35,6 +35,10 @@ fn link() -> Text {
   "{window.location.href.cut('#').0}#recipe={pack(box.open_card.source)}"
 }
 
+fn shopping_list() -> Text {
+  wording.shopping_list(desk.plan.ingredients, desk.unit_view, desk.weights)
+}
+
 action copy_text(text: Text, confirmation: Text) {
   queue if running
 
@@ -57,9 +61,7 @@ pub view ShareMenu(on.print) {
     <MenuItem on.click={copy_text(link(), "The link is copied.")}>
       <Icon name={icons.link}/>"Copy a link"
     </MenuItem>
-    <MenuItem
-      on.click={copy_text(wording.shopping_list(desk.plan.ingredients), "The list is copied.")}
-    >
+    <MenuItem on.click={copy_text(shopping_list(), "The list is copied.")}>
       <Icon name={icons.shopping_basket}/>"Copy the ingredient list"
     </MenuItem>
     <MenuItem on.click={download()}><Icon name={icons.download}/>"Download the text"</MenuItem>

@@ -69,7 +69,10 @@ pub spec fn lists(lines: [Ingredient], uses: [Event]) -> Bool {
   has_all = every use in uses { lines.count(line => line.key == use.subject.key) == 1 }
   has_all and every line in lines {
     own = uses.filter(use => use.subject.key == line.key)
-    own.size > 0 and adds_up(line.totals, own.filter_map(use => amount_in(use.role)))
+    amounts = own.filter_map(use => amount_in(use.role))
+    own.size > 0
+      and line.uses.filter_map(use => use.amount) == amounts
+      and adds_up(line.totals, amounts)
   }
 }
 
@@ -125,10 +128,11 @@ pub spec fn is_that_much(taken: Amount?, wanted: Amount?) -> Bool {
 // Whether the amount, in whatever unit, is exactly that share of the supply.
 pub spec fn is_share_of(supply: Supply, share: Fraction, amount: Amount) -> Bool {
   whole = supply.size else return false
-  supply.substance.is_convertible(amount.family, whole.family) and exact.equal(
-    supply.substance.quantity(amount),
-    exact.times(supply.substance.quantity(whole), share.value()),
-  )
+  supply.substance.is_convertible(amount.family, whole.family)
+    and exact.equal(
+      supply.substance.quantity(amount),
+      exact.times(supply.substance.quantity(whole), share.value()),
+    )
 }
 
 pub spec fn is_that_share(taken: Fraction, mark: Mark) -> Bool {

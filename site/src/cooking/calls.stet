@@ -124,6 +124,11 @@ pub fn Call.measure(self) -> Amount? {
   if @mark.sense is :all_but_unmarked(kept) { kept } else { @amount }
 }
 
+// The amount to take, unless that has to be worked out from the supply's size.
+pub fn Call.amount_to_take(self) -> Amount? {
+  if @is_all_but() { none } else { @amount }
+}
+
 // The role that an amount had at the written yield. A share or a part has nothing to settle.
 pub fn Call.settled_by(self, written: read Event?) -> Role? {
   if @mark.request is :measured(_) { written?.role } else { none }
@@ -131,18 +136,42 @@ pub fn Call.settled_by(self, written: read Event?) -> Role? {
 
 pub fn Call.use(self) -> Use {
   name = if @amount is some(scaled) { scaled_name(@mark, scaled) } else { @mark.name }
-  Use { key: @subject.key, name, amount: @amount, is_fixed: @mark.is_fixed }
+  Use {
+    key: @subject.key,
+    name,
+    amount: @amount,
+    is_fixed: @mark.is_fixed,
+    has_fluid_unit: @mark.has_fluid_unit(),
+  }
 }
 
 pub fn Call.supply(self, bowl: Int, weights: Weights) -> Supply {
   substance = weights.substance(@subject)
-  Supply { at: @at, step: @step, subject: @subject, name: @mark.name, bowl, size: @amount, substance }
+  Supply {
+    at: @at,
+    step: @step,
+    subject: @subject,
+    name: @mark.name,
+    bowl,
+    size: @amount,
+    has_fluid_unit: @mark.has_fluid_unit(),
+    substance,
+  }
 }
 
-pub fn Call.event(self, role: Role) -> Event {
+pub fn Call.event(self, role: Role, last_poured: read Supply? = none) -> Event {
   // After "all but", it's what the step leaves that is fixed, and not what it takes.
   is_fixed = @mark.is_fixed and not (@is_all_but() and role is :takes(_, _))
-  Event { at: @at, step: @step, subject: @subject, role, is_fixed }
+
+  // What a share comes to is in the unit of the supply that it was poured from.
+  is_share = role is :takes(_, _) and @amount_to_take() is none
+  has_fluid_unit = if is_share {
+    last_poured?.has_fluid_unit == true
+  } else {
+    @mark.has_fluid_unit()
+  }
+
+  Event { at: @at, step: @step, subject: @subject, role, is_fixed, has_fluid_unit }
 }
 
 pub fn Call.problem(self, trouble: Trouble) -> Problem {

@@ -4,7 +4,13 @@ import ../amounts/exact
 import ../amounts/fraction { Fraction, exact_sum }
 
 // One mark that brings an ingredient into the recipe. `key` is the same for "egg" and "Eggs".
-pub data Use { key: Text, name: Text, amount: Amount?, is_fixed: Bool = false }
+pub data Use {
+  key: Text,
+  name: Text,
+  amount: Amount?,
+  is_fixed: Bool = false,
+  has_fluid_unit: Bool = false,
+}
 
 // A line of the list. It has a total for each family of units that its uses are measured in.
 pub data Ingredient { key: Text, uses: List<Use>, totals: List<Amount> }

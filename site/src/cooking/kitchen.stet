@@ -157,7 +157,8 @@ fn Kitchen.follow_mark(
     Role.refused
   }
 
-  @plan.events.push(call.event(role))
+  event = call.event(role, @plan.last_poured())
+  @plan.events.push(event)
 }
 
 // The supply whose own bowl this step works in, if there is one.
@@ -298,7 +299,7 @@ fn Kitchen.draw(edit self, call: Call, index: Int) -> Role fails Trouble {
   share = take_share(call, edit supply)
 
   // An amount is reported in the unit that it was asked for in.
-  asked = if call.is_all_but() { none } else { call.amount }
+  asked = call.amount_to_take()
   (from, amount) = (supply.bowl, if asked is none { supply.amount_of(share) } else { asked })
   to = @bowl_in_hand(call)
   @plan.pours.push(Pour { from, to, share, supply: index })

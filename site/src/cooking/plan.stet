@@ -24,6 +24,7 @@ pub data Supply {
   name: Text,
   bowl: Int,
   size: Amount?,
+  has_fluid_unit: Bool,
   substance: Substance,
   stock: Stock = Stock(),
 } where subject.kind == :ingredient or substance.grams_per_cup is none
@@ -39,7 +40,14 @@ pub type Role =
   | refused
 
 // What one mark did.
-pub data Event { at: Int, step: Int, subject: Subject, role: Role, is_fixed: Bool }
+pub data Event {
+  at: Int,
+  step: Int,
+  subject: Subject,
+  role: Role,
+  is_fixed: Bool,
+  has_fluid_unit: Bool,
+}
 
 pub data Plan {
   ingredients: List<Ingredient> = [],
@@ -76,10 +84,13 @@ pub fn Plan.hue_of_step(self, step: Int) -> Int? {
   hue(try @bowls.find_last_where(bowl => bowl.steps.has(step)))
 }
 
+pub fn Plan.event_at(self, at: Int) -> read Event? {
+  @events[try @events.find_where(it => it.at == at)]
+}
+
 // What a share such as "half the butter" comes to, if the whole was measured.
-pub fn Plan.amount_taken_at(self, at: Int) -> Amount? {
-  event = @events.first_where(it => it.at == at) else return none
-  if event.role is :takes(share, amount) and not share.is_one() { amount } else { none }
+pub fn Event.part_taken(self) -> Amount? {
+  if @role is :takes(share, amount) and not share.is_one() { amount } else { none }
 }
 
 pub fn Plan.supply_of(self, subject: Subject) -> Int? {
@@ -108,6 +119,8 @@ pub fn Plan.goes_into(self, subject: Subject, bowl: Int) -> Bool {
 }
 
 pub fn Plan.poured(self, pour: Pour) -> read Supply? { @supplies[try pour.supply] }
+
+pub fn Plan.last_poured(self) -> read Supply? { @poured(try @pours.last()) }
 
 // Whether this is the subject, measured in a unit that any amount that's wanted converts to.
 pub fn Supply.suits(self, subject: Subject, wanted: Amount?) -> Bool {

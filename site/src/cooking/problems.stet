@@ -27,7 +27,12 @@ pub data Problem { at: Int, step: Int, name: Text, trouble: Trouble }
 
 // An error is something that the recipe can't do. The rest are things that the cook may have meant.
 pub fn Trouble.is_error(self) -> Bool {
-  self is not (:unused(_) | :never_joins | :unmarked_amount | :lone_number | :stray_number(_) | :pair_disagrees)
+  self is not (:unused(_)
+    | :never_joins
+    | :unmarked_amount
+    | :lone_number
+    | :stray_number(_)
+    | :pair_disagrees)
 }
 
 pub fn Problem.is_error(self) -> Bool { @trouble.is_error() }

@@ -84,7 +84,7 @@ pub fn shown_piece(piece: Piece, factor: Fraction, unit_view: UnitView, weights:
   if unit_view == :as_written { return scaled_piece(piece, factor) }
   :mark(written) = piece.meaning else return piece
   scaled = scaled_amount(written, factor) else return piece
-  lens = Lens { unit_view, substance: weights.substance(subject_of(written)) }
+  lens = unit_view.lens(subject_of(written), weights)
   converted = lens.convert(scaled, written.has_fluid_unit())
   single = Mark { ..written, second: none }
 

@@ -5,7 +5,9 @@ import ../amounts/amount { Amount, Family }
 import ../amounts/conversion { Substance }
 import ../amounts/fraction { Fraction }
 import ../amounts/measures { Measure }
-import ./ingredients { adds_up, totals_of }
+import ./ingredients { Ingredient, adds_up, totals_of }
+import ./plan { Subject }
+import ./weights { Weights }
 
 pub table UnitView | label: Str {
   as_written       | "As written"
@@ -19,16 +21,26 @@ UnitView is Json
 // amount was written in fluid ounces, pints or the like, which add up with spoons but aren't ones.
 pub data Lens { unit_view: UnitView, substance: Substance }
 
-pub fn Lens.totals(self, uses: [Amount], has_fluid_unit: Bool) -> List<Amount> {
-  claim if @convert_all(uses, has_fluid_unit) returns converted { adds_up(result, converted) }
+pub fn UnitView.lens(self, subject: Subject, weights: Weights) -> Lens {
+  Lens { unit_view: self, substance: weights.substance(subject) }
+}
 
+// What the list gives for an ingredient.
+pub fn Lens.listed(self, line: Ingredient) -> List<Amount> {
+  claim any converted: List<Amount> {
+    @are_true_to(converted, line.uses.filter_map(use => use.amount)) and adds_up(result, converted)
+  }
+
+  @totals(line.uses.filter_map(use => use.amount), line.uses.any(use => use.has_fluid_unit))
+}
+
+fn Lens.totals(self, uses: [Amount], has_fluid_unit: Bool) -> List<Amount> {
   totals_of(@convert_all(uses, has_fluid_unit))
 }
 
 // Converts amounts that are to be added up.
 fn Lens.convert_all(self, uses: [Amount], has_fluid_unit: Bool) -> List<Amount> {
-  claim result.size == uses.size
-  claim every index, use in uses { @is_true_to(result[index], use) }
+  claim @are_true_to(result, uses)
 
   // Those that convert to each other come to one total.
   claim if @unit_view != :as_written {
@@ -84,6 +96,15 @@ pub fn Lens.measure(self, amount: Amount) -> Measure {
   claim result.is_fair(amount)
 
   measures.practical(amount, is_metric: @unit_view == :metric)
+}
+
+// The words for an amount that's shown by itself.
+pub fn Lens.label(self, amount: Amount, has_fluid_unit: Bool) -> Text {
+  @measure(@convert(amount, has_fluid_unit)).label()
+}
+
+spec fn Lens.are_true_to(self, shown: [Amount], uses: [Amount]) -> Bool {
+  shown.size == uses.size and every index, use in uses { @is_true_to(shown[index], use) }
 }
 
 // What's shown is the very same quantity, in the view's units. A count stays a count, and cups

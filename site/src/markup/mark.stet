@@ -125,7 +125,9 @@ pub fn Mark.has_fluid_unit(self) -> Bool { has_unit(@figure, fluid_units) }
 // Whether it asks for a part of something, which an earlier step has to set aside.
 pub fn Mark.is_part(self) -> Bool { @request is :portion(_) or @sense == :all_but }
 
-pub fn Mark.words(self) -> Text { "{@lead}{@figure}{@before_name()}{@name}{@after_name()}{@notes}" }
+pub fn Mark.words(self) -> Text {
+  "{@lead}{@figure}{@before_name()}{@name}{@after_name()}{@notes}"
+}
 
 // The link, with any second amount that goes there. The dot of "1 tbsp." stays on its unit.
 pub fn Mark.before_name(self) -> Text {

@@ -14,11 +14,13 @@ pub view IngredientList() {
     }
     <ul class="ingredients">
       for line in desk.plan.ingredients key line.key {
+        subject = Subject { kind: :ingredient, key: line.key }
+        lens = desk.lens(subject)
         <Entry
-          subject={Subject { kind: :ingredient, key: line.key }}
-          totals={line.totals}
+          subject={subject}
+          totals={lens.listed(line)}
           name={wording.listed_name(line)}
-          remarks={wording.remarks(line)}
+          remarks={wording.remarks(line, lens)}
         />
       }
     </ul>
@@ -29,9 +31,10 @@ pub view IngredientList() {
       <h2 class="caption">"Made along the way"</h2>
       <ul class="mixtures">
         for supply in @mixtures key supply.subject.key {
+          lens = desk.lens(supply.subject)
           <Entry
             subject={supply.subject}
-            totals={[supply.size].filter_map(size => size)}
+            totals={[supply.size].filter_map(size => lens.convert(try size, supply.has_fluid_unit))}
             name={supply.name}
           />
         }
@@ -45,7 +48,7 @@ view Entry(subject: Subject, totals: [Amount], name: Str, remarks: [Text] = []) 
 
   <li class.chosen={@is_chosen} data-hue={desk.plan.hue_of(subject)}>
     <button class="plain entry" aria-expanded={@is_chosen} on.click={desk.toggle(subject)}>
-      <b>"{wording.amounts_label(totals)} "</b>
+      <b>"{wording.totals_label(totals, desk.lens(subject))} "</b>
       <span>
         <span class="name" data-underline={desk.plan.underline_of(subject)}>{name}</span>
         for remark in remarks { " " <small class="remark">{remark}</small> }
@@ -56,15 +59,17 @@ view Entry(subject: Subject, totals: [Amount], name: Str, remarks: [Text] = []) 
 }
 
 view Uses(subject: Subject, totals: [Amount]) {
+  live lens = desk.lens(subject)
+
   <div class="uses">
     for use in desk.plan.events.filter(it => it.subject == subject) key use.at {
       <p>
         <button class="link" on.click={Window.scroll_into_view("step-{use.step}")}>
           "Step {use.step}"
         </button>
-        " {wording.describe(use)}"
+        " {wording.describe(use, @lens)}"
       </p>
     }
-    if wording.exactly(totals) is some(sentence) { <p>{sentence}</p> }
+    if wording.exactly(totals, @lens) is some(sentence) { <p>{sentence}</p> }
   </div>
 }

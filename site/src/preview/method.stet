@@ -1,12 +1,11 @@
-// The steps, reworded for the chosen yield.
+// The steps, reworded for the chosen yield and view.
 import ../amounts/numerals { typeset }
 import ../cooking/plan { subject_of }
-import ../cooking/scaling { scaled_piece }
+import ../cooking/scaling { shown_piece }
 import ../desk
 import ../markup/mark { Mark }
 import ../markup/pieces { Piece }
 import ../markup/recipe { Step }
-import ./wording
 
 pub view Method() {
   <section class="method">
@@ -34,7 +33,7 @@ view StepView(step: Step) {
     <span class="step-number" data-hue={desk.plan.hue_of_step(step.number)}>"{step.number}"</span>
     <p class="words">
       for index, piece in step.pieces key index {
-        <PieceView piece={scaled_piece(piece, desk.factor)}/>
+        <PieceView piece={shown_piece(piece, desk.factor, desk.unit_view, desk.weights)}/>
       }
     </p>
     for index, problem in desk.plan.problems.filter(it => it.step == step.number) key index {
@@ -70,8 +69,10 @@ view MarkView(mark: Mark, at: Int) {
     </button>
   }
   {mark.after_name()}
-  if mark.amount() is none and desk.plan.amount_taken_at(at) is some(amount) {
-    " (" <b>{wording.label(amount)}</b> ")"
+  if mark.amount() is none
+      and desk.plan.event_at(at) is some(event)
+      and event.part_taken() is some(amount) {
+    " (" <b>{desk.lens(@subject).label(amount, event.has_fluid_unit)}</b> ")"
   }
   {mark.notes}
   if mark.is_fixed { " " <small class="remark">"fixed"</small> }

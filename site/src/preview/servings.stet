@@ -1,6 +1,7 @@
 import icons { Icon }
 import ../amounts/fraction { Fraction }
 import ../amounts/numerals { write_number }
+import ../cooking/unit_views { UnitView }
 import ../cooking/yields
 import ../desk
 
@@ -63,8 +64,19 @@ pub view Servings() {
         </button>
       }
     </div>
+    <UnitSwitch/>
     if @is_unreadable {
       <small role="alert">"Type a number, such as 6 or 1/2."</small>
+    }
+  </div>
+}
+
+view UnitSwitch() {
+  <div class="segmented" role="group" aria-label="Units">
+    for choice in UnitView.all {
+      <button aria-pressed={desk.unit_view == choice} on.click={desk.set_unit_view(choice)}>
+        {choice.label}
+      </button>
     }
   </div>
 }

@@ -2,11 +2,16 @@
 import ../amounts/amount { Amount }
 import ../amounts/measures { practical }
 import ../cooking/ingredients { Ingredient }
-import ../cooking/plan { Event }
+import ../cooking/plan { Event, Subject }
 import ../cooking/problems { share_of }
 import ../cooking/scaling { inflected_name }
+import ../cooking/unit_views { Lens, UnitView }
+import ../cooking/weights { Weights }
 
-pub fn amounts_label(amounts: [Amount]) -> Text { amounts.map(label).join(" and ") }
+// `totals` are already in the view's units, here and below.
+pub fn totals_label(totals: [Amount], lens: Lens) -> Text {
+  totals.map(total => lens.measure(total).label()).join(" and ")
+}
 
 // The cook's own spelling is used if one of the steps has it in the right number.
 pub fn listed_name(line: Ingredient) -> Text {
@@ -21,12 +26,14 @@ pub fn listed_name(line: Ingredient) -> Text {
 }
 
 // What the total leaves unsaid: that some of it doesn't scale, or that more is needed.
-pub fn remarks(line: Ingredient) -> List<Text> {
+pub fn remarks(line: Ingredient, lens: Lens) -> List<Text> {
   measured = line.uses.filter_map(use => use.amount)
-  fixed = line.uses.filter(use => use.is_fixed).filter_map(use => use.amount)
+  fixed = line.uses
+    .filter(use => use.is_fixed)
+    .filter_map(use => lens.label(try use.amount, use.has_fluid_unit))
   var found = List<Text>()
   if not fixed.is_empty() {
-    found.push(if fixed.size == measured.size { "fixed" } else { "{amounts_label(fixed)} fixed" })
+    found.push(if fixed.size == measured.size { "fixed" } else { "{fixed.join(" and ")} fixed" })
   }
 
   if 0 < measured.size < line.uses.size { found.push("plus more") }
@@ -34,15 +41,16 @@ pub fn remarks(line: Ingredient) -> List<Text> {
 }
 
 // Finishes a sentence that begins "Step 3".
-pub fn describe(event: Event) -> Text {
+pub fn describe(event: Event, lens: Lens) -> Text {
   words = match event.role {
-    :adds(some(amount)) => "uses {label(amount)}"
+    :adds(some(amount)) => "uses {lens.label(amount, event.has_fluid_unit)}"
     :adds(none) => "uses some"
     :sets_aside(amount) => {
       verb = if event.subject.kind == :mixture { "makes" } else { "measures out" }
-      "{verb} {amount.map(label) else "some"}"
+      "{verb} {amount.map(it => lens.label(it, event.has_fluid_unit)) else "some"}"
     }
-    :takes(share, some(amount)) => "takes {share_of(share)} that ({label(amount)})"
+    :takes(share, some(amount)) =>
+      "takes {share_of(share)} that ({lens.label(amount, event.has_fluid_unit)})"
     :takes(share, none) => "takes {share_of(share)} that"
     :mentions => "mentions it"
     :refused => "can’t have what it asks for"
@@ -52,17 +60,16 @@ pub fn describe(event: Event) -> Text {
 }
 
 // The totals with no rounding, if any of them was rounded.
-pub fn exactly(totals: [Amount]) -> Text? {
-  if totals.all(total => practical(total).is_exact) { return none }
+pub fn exactly(totals: [Amount], lens: Lens) -> Text? {
+  if totals.all(total => lens.measure(total).is_exact) { return none }
   "Exactly {totals.map(total => measures.exact(total).text).join(" and ")} in all"
 }
 
-pub fn label(amount: Amount) -> Text { practical(amount).label() }
-
-pub fn shopping_list(lines: [Ingredient]) -> Text {
+pub fn shopping_list(lines: [Ingredient], unit_view: UnitView, weights: Weights) -> Text {
   rows = lines.map(line => {
-    notes = remarks(line).map(remark => " ({remark})").join("")
-    "{amounts_label(line.totals)} {listed_name(line)}{notes}"
+    lens = unit_view.lens(Subject { kind: :ingredient, key: line.key }, weights)
+    notes = remarks(line, lens).map(remark => " ({remark})").join("")
+    "{totals_label(lens.listed(line), lens)} {listed_name(line)}{notes}"
   })
 
   rows.map(row => row.trim()).join("\n")

@@ -83,12 +83,10 @@ proof fn lists_the_same_uses(lines: [Ingredient], uses: [Use], events: [Event]) 
   claim audit.lists(lines, events)
 
   prove every line in lines {
-    ingredients.adds_up(
-      line.totals,
-      events
+    line.uses.filter_map(use => use.amount)
+      == events
         .filter(use => use.subject.key == line.key)
-        .filter_map(use => audit.amount_in(use.role)),
-    )
+        .filter_map(use => audit.amount_in(use.role))
   } by {
     same_uses_have_same_amounts(uses, events, line.key)
   }

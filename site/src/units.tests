@@ -1,0 +1,153 @@
+// A recipe in grams or in cups, as the page shows it.
+import test_tabs { BrowserTab, css, open_blank_tab, open_tab }
+import ./reading { ingredients, open_with, steps, underlined }
+
+with test_tabs
+
+const views: List<Text> = ["As written", "Metric", "US"]
+
+const cake = """
+  Serves 4
+  Beat [2 sticks butter] with [3/4 cup sugar], [2 eggs] and [1 tsp vanilla].
+  Add [2 cups flour], [50 g flour], [1 cup milk] and [1 lb apples].
+  Grease a 9-inch pan with [1 tbsp butter, fixed], and bake at 350°F for [25 minutes].
+  """
+
+fn paste(tab: BrowserTab, lines: [Str]) {
+  tab.type("Recipe", "")
+  tab.paste("Recipe", lines.join("\n"))
+}
+
+fn open_in(choice: Str, lines: [Str]) -> BrowserTab {
+  tab = open_with([])
+  paste(tab, lines)
+  tab.click(choice)
+  tab
+}
+
+fn chosen_view(tab: BrowserTab) -> List<Text> {
+  tab.texts(css("[aria-label=Units] [aria-pressed=true]"))
+}
+
+fn uses(tab: BrowserTab) -> List<Text> { tab.texts(css(".uses p")) }
+
+test "Metric weighs what it can, and adds up sticks, cups and grams" {
+  tab = open_in("Metric", [cake])
+  expect ingredients(tab) == [
+    "≈241 g butter ≈14 g fixed", "150 g sugar", "2 eggs", "1 tsp vanilla", "290 g flour",
+    "240 ml milk", "≈454 g apples",
+  ]
+  tab.click(css("#step-1 button", text: "butter"))
+  expect uses(tab) == ["Step 1 uses 227 g", "Step 3 uses ≈14 g, fixed", "Exactly 241 3/16 g in all"]
+
+  tab.type("Yield", "8")
+  expect ingredients(tab) == [
+    "≈468 g butter ≈14 g fixed", "300 g sugar", "4 eggs", "2 tsp vanilla", "580 g flour",
+    "480 ml milk", "≈907 g apples",
+  ]
+  expect steps(tab)[2]
+    == "Grease a 9-inch pan with ≈14 g butter fixed, and bake at 350°F for 25 minutes."
+
+  tab.click("1×")
+  tab.click("As written")
+  expect ingredients(tab)[4] == "2 cups and 50 g flour"
+}
+
+test "US has cups for what it can, and ounces for the rest" {
+  tab = open_in("US", [
+    "Serves 4",
+    "Mix [180 g flour], [100 g sugar], [360 ml milk], [567 g potatoes] and [120 g almond flour].",
+  ])
+  expect ingredients(tab)
+    == ["1½ cups flour", "½ cup sugar", "1½ cups milk", "1¼ lb potatoes", "≈4¼ oz almond flour"]
+  expect steps(tab)
+    == ["Mix 1½ cups flour, ½ cup sugar, 1½ cups milk, 1¼ lb potatoes and ≈4¼ oz almond flour."]
+}
+
+test "small amounts stay in spoons, by their size at the yield that's shown" {
+  tab = open_in("Metric", [
+    "Serves 4",
+    "Mix [2 tbsp oil], [1/2 tsp sugar], [2 tsp (7 g) yeast] and [10 ml rum].",
+  ])
+  expect ingredients(tab) == ["2 tbsp oil", "½ tsp sugar", "7 g yeast", "10 ml rum"]
+  expect steps(tab) == ["Mix 2 tbsp oil, ½ tsp sugar, 7 g yeast and 10 ml rum."]
+  tab.type("Yield", "8")
+  expect ingredients(tab) == ["60 ml oil", "≈4 g sugar", "14 g yeast", "20 ml rum"]
+  expect steps(tab) == ["Mix 60 ml oil, ≈4 g sugar, 14 g yeast and 20 ml rum."]
+}
+
+test "a share stays in spoons if its whole was written in them, and not in fluid ounces" {
+  (whole, total, half) = each(("3 tbsp", "3 tbsp", "1½ tbsp"), ("1 1/2 fl oz", "45 ml", "≈23 ml"))
+  tab = open_in("Metric", [
+    "Pour [{whole} gin, divided].",
+    "Shake half the [gin] to \{{whole} of sour}, with [{whole} rum, fixed] and [1 cup rum].",
+  ])
+  expect ingredients(tab) == ["{total} gin", "285 ml rum {total} fixed"]
+  expect tab.texts(css(".mixtures .entry")) == ["{total} sour"]
+  expect steps(tab)[1].starts_with("Shake half the gin ({half})")
+  tab.click("{total} gin")
+  expect uses(tab) == ["Step 1 measures out {total}", "Step 2 takes ½ of that ({half})"]
+}
+
+test "counts aren't converted, and a fixed pair is, but doesn't scale" {
+  tab = open_in("2×", [
+    "Serves 4",
+    "Add [2 cans (14 oz each) beans], [3 cloves garlic], [1 heaping tbsp flour] and [2 sticks cinnamon].",
+    "Dust with [1/4 cup (30 g) flour, fixed].",
+  ])
+  for index, dusted in ["¼ cup (30 g)", "30 g", "¼ cup"] {
+    tab.click(views[index])
+    expect steps(tab) == [
+      "Add 4 cans (14 oz each) beans, 6 cloves garlic, 2 heaping tbsps flour and 4 sticks cinnamon.",
+      "Dust with {dusted} flour fixed.",
+    ]
+  }
+}
+
+fn share(tab: BrowserTab, item: Str) -> Text {
+  tab.click("Share")
+  tab.click(item)
+  tab.copied() else ""
+}
+
+test "the view is in the copied list, and never in the recipe's text" {
+  tab = open_in("Metric", [cake])
+  expect share(tab, "Copy the ingredient list").lines() == [
+    "≈241 g butter (≈14 g fixed)", "150 g sugar", "2 eggs", "1 tsp vanilla", "290 g flour",
+    "240 ml milk", "≈454 g apples",
+  ]
+  _ = share(tab, "Download the text")
+  expect tab.value("Recipe") == cake and tab.downloads().map(file => file.text()) == [cake]
+
+  friend = open_tab("/#{share(tab, "Copy a link").cut('#').1 else ""}", browser: "friend")
+  expect friend.value("Recipe") == cake and chosen_view(friend) == ["As written"]
+}
+
+test "the browser remembers the view, for every recipe and tab" {
+  tab = open_in("Metric", [cake])
+  tab.click("Recipes")
+  tab.click("Sunday lasagna")
+  tab.reload()
+  expect chosen_view(tab) == ["Metric"] and ingredients(tab).has("720 ml milk")
+
+  open_tab("/").click("US")
+  expect chosen_view(tab) == ["US"]
+}
+
+test "the switch works when nothing more can be saved" {
+  tab = open_tab("/")
+  tab.set_storage_full(true)
+  tab.click("Metric")
+  expect ingredients(tab).has("300 g flour")
+}
+
+test "the switch and the servings both fit a phone" {
+  set_time_limit(120s)
+  tab = open_blank_tab()
+  tab.resize(390, 800)
+  tab.visit("/")
+  tab.click("Metric")
+  for part in ["html", ".recipe", ".servings", ".stepper", "[aria-label=Units]"] {
+    expect not tab.overflows_horizontally(css(part))
+  }
+}
