@@ -64,6 +64,107 @@ test "US has cups for what it can, and ounces for the rest" {
     == ["Mix 1½ cups flour, ½ cup sugar, 1½ cups milk, 1¼ lb potatoes and ≈4¼ oz almond flour."]
 }
 
+test "a pair scales, sets the weight, and is one amount in the other views" {
+  whisk = "Serves 4\nWhisk [1 cup (130 g) flour] with [1 cup milk (240 ml)]."
+  tab = open_in("2×", [whisk, "Add [1/2 cup flour]."])
+  expect steps(tab)[0] == "Whisk 2 cups (260 g) flour with 2 cups milk (480 ml)."
+  expect ingredients(tab) == ["3 cups flour", "2 cups milk"]
+
+  tab.click("Metric")
+  expect steps(tab) == ["Whisk 260 g flour with 480 ml milk.", "Add 130 g flour."]
+  tab.click("390 g flour")
+  expect tab.texts(css(".weight")) == ["A cup is 130 g, from this recipe."]
+
+  paste(tab, [whisk, "Add [1/2 cup (60 g) flour]."])
+  expect ingredients(tab)[0] == "390 g flour" and underlined(tab).is_empty()
+  paste(tab, [whisk, "Add [1/2 cup (100 g) flour]."])
+  expect ingredients(tab)[0] == "390 g flour" and underlined(tab) == ["130 g flour"]
+  expect tab.texts(css("#step-2 .problem")) == [
+    "The two amounts in “[1/2 cup (100 g) flour]” are more than 10% apart. Only the first is counted.",
+  ]
+}
+
+test "only an ingredient with a known weight says what a cup weighs" {
+  tab = open_in("US", [`Mix [1 cup sugar], [3/4 cup (100 g) meal] and [1 cup milk] to {flour}.`])
+  tab.click("1 cup sugar")
+  expect tab.texts(css(".weight")) == ["A cup is 200 g, from the table of known weights."]
+  tab.click("¾ cup meal")
+  expect tab.texts(css(".weight")) == ["A cup is ≈133 g, from this recipe."]
+  for entry in [css(".entry", text: "1 cup milk"), css(".mixtures .entry")] {
+    tab.click(entry)
+    expect uses(tab).size == 1 and tab.count(css(".weight")) == 0
+  }
+}
+
+fn refused_steps(tab: BrowserTab) -> List<Text> {
+  tab.texts(css(".step:has([data-underline=error]) .step-number"))
+}
+
+test "cups take from sugar that was weighed out, in every view" {
+  (choice, listed, rest, with_another) = each(
+    ("As written", "200 g", "150 g", "200 g and ¼ cup"),
+    ("Metric", "200 g", "150 g", "250 g"),
+    ("US", "1 cup", "¾ cup", "1¼ cups"),
+  )
+  text = "Serves 4\nWeigh [200 g sugar, divided].\nBeat # with [2 eggs].\nTop with the remaining [sugar]."
+  tab = open_in(choice, [text.replace("#", "[1/4 cup sugar]")])
+  expect ingredients(tab) == ["{listed} sugar", "2 eggs"] and underlined(tab).is_empty()
+  expect steps(tab)[2] == "Top with the remaining sugar ({rest})."
+
+  paste(tab, [text.replace("#", "[1 1/4 cups sugar]")])
+  expect refused_steps(tab) == ["2"]
+  paste(tab, [text.replace("#", "another [1/4 cup sugar]")])
+  expect ingredients(tab)[0] == "{with_another} sugar"
+}
+
+test "milliliters take from cups of sauce, but grams and ladles don't, in every view" {
+  (choice, rest, whole) = each(
+    ("As written", "1½ cups", "2 cups"),
+    ("Metric", "360 ml", "480 ml"),
+    ("US", "1½ cups", "2 cups"),
+  )
+  simmer = "Serves 4\nSimmer [3 cups tomatoes] to make \{2 cups of sauce}."
+  top = `Top with the remaining {sauce}.`
+  tab = open_in(choice, [simmer, `Toss [1 lb pasta] with {120 ml of the sauce}.`, top])
+  expect underlined(tab).is_empty() and steps(tab)[2] == "Top with the remaining sauce ({rest})."
+
+  tab.click("{whole} sauce")
+  for part in [`{120 g of the sauce}`, `all but a ladle of the {sauce}`] {
+    paste(tab, [simmer, "Toss [1 lb pasta] with {part}.", top])
+    expect refused_steps(tab) == ["2"] and uses(tab)[2] == "Step 3 takes all of that ({whole})"
+  }
+}
+
+// All that the page says of a recipe, apart from its amounts.
+fn findings(tab: BrowserTab) -> List<List<Text>> {
+  [
+    ".problems button",
+    ".step .problem",
+    ".share",
+    ".leftover",
+    ".entry .name",
+    ".entry [data-underline]",
+    ".colors [data-underline=warning]",
+    ".colors [data-underline=error]",
+    ".step:has([data-underline]) .step-number",
+  ].map(part => tab.texts(css(part)))
+}
+
+test "no view changes what's new, taken, left over, refused or underlined" {
+  set_time_limit(120s)
+  tab = open_in(each("½×", "1×", "3×"), [
+    "Melt [2 sticks butter, divided, fixed].",
+    `Beat [100 g butter] with [1 cup (300 ml) milk] into {1 pint of cream}.`,
+    `Fold [1/4 cup butter] and {100 ml of the cream} into [3 oz flour], with {9 g of the cream}.`,
+  ])
+  as_written = findings(tab)
+  expect as_written.all(found => not found.is_empty())
+  for choice in views[1..] {
+    tab.click(choice)
+    expect findings(tab) == as_written
+  }
+}
+
 test "small amounts stay in spoons, by their size at the yield that's shown" {
   tab = open_in("Metric", [
     "Serves 4",

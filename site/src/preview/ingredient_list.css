@@ -23,3 +23,4 @@ ul + .caption { margin-top: 1.5rem }
 .chosen, .chosen .entry:hover { border-radius: var(--radius); background: var(--highlight) }
 .uses { grid-column: 1 / -1; padding: 0 0.75rem 0.5rem; font-size: 0.875rem }
 .uses p { margin: 0.15rem 0 }
+.weight { display: block; margin-top: 0.35rem; font-size: inherit; font-style: italic }

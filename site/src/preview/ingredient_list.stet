@@ -71,5 +71,8 @@ view Uses(subject: Subject, totals: [Amount]) {
       </p>
     }
     if wording.exactly(totals, @lens) is some(sentence) { <p>{sentence}</p> }
+    if wording.cup_weight(subject, desk.weights) is some(sentence) {
+      <small class="weight">{sentence}</small>
+    }
   </div>
 }

@@ -65,6 +65,14 @@ pub fn exactly(totals: [Amount], lens: Lens) -> Text? {
   "Exactly {totals.map(total => measures.exact(total).text).join(" and ")} in all"
 }
 
+// What a cup of the ingredient weighs, and who says so.
+pub fn cup_weight(subject: Subject, weights: Weights) -> Text? {
+  grams = try weights.substance(subject).grams_per_cup
+  weight = practical(Amount { size: grams, family: :grams }, is_metric: true).label()
+  source = if weights.is_stated(subject) { "this recipe" } else { "the table of known weights" }
+  "A cup is {weight}, from {source}."
+}
+
 pub fn shopping_list(lines: [Ingredient], unit_view: UnitView, weights: Weights) -> Text {
   rows = lines.map(line => {
     lens = unit_view.lens(Subject { kind: :ingredient, key: line.key }, weights)
