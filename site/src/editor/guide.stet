@@ -40,7 +40,7 @@ view Guide(on.close) {
         "This is set aside, for later steps to share."
       </Example>
       <Example text="[2 tbsp butter]">
-        "While some is left, an amount in the same kind of unit takes from it. That’s settled at the written yield, so another yield can run short."
+        "While some is left, an amount that converts to its unit takes from it. That’s settled at the written yield, so another yield can run short."
       </Example>
       <Example text="another [1 tbsp butter]">
         "This is added to the list instead. So is “an extra”, “a further” or “an additional”, and so is “[1 tbsp more butter]”."
@@ -64,9 +64,11 @@ view Guide(on.close) {
       <Example text="Boil [1 quart stock] down to \{3 cups of sauce}">
         "You can say how much it makes."
       </Example>
-      <Example text="\{1 cup of the sauce}">"Then a step can take it by measure."</Example>
+      <Example text="\{1 cup of the sauce}">
+        "Then a step can take it by measure, in cups or in milliliters."
+      </Example>
       <Example text="[1/2 cup] of the \{sauce}">
-        "The amount can have its own brackets, as it can in “[2 tbsp] of the [butter]”. With none, as in “a cup of the \{sauce}”, it’s refused."
+        "The amount can have its own brackets, as it can in “[2 tbsp] of the [butter]”. With none, as in “a cup of the \{sauce}”, it’s refused. So is “all but a ladle of the \{sauce}”."
       </Example>
       <Example text="a third of the \{sauce}">"This is a third of all that was made."</Example>
       <Example text="all but \{1/4 cup of the sauce}">
@@ -81,6 +83,21 @@ view Guide(on.close) {
       </Example>
       <Example text="Top the \{dough} with the \{sauce}">
         "Otherwise a name takes all that’s left."
+      </Example>
+    </dl>
+    <h3>"Grams or cups"</h3>
+    <p>
+      "The switch by the servings shows the amounts As written, in Metric or in US measures, and leaves your text alone. A teaspoon is 5 ml, an ounce is 28.35 g, and a stick of butter is ½ cup. In Metric, small spoonfuls stay in spoons."
+    </p>
+    <p>
+      "Cups only become grams, or grams cups, for an ingredient whose weight is known. Plain flour, the usual sugars, butter, cocoa powder, rolled oats, chocolate chips and honey are, by their whole names. Click an ingredient to see its weight."
+    </p>
+    <dl>
+      <Example text="[1 cup (96 g) almond flour]">
+        "An ingredient’s first pair of a volume and a weight sets its weight for the whole recipe. Both amounts scale, and only the first is counted."
+      </Example>
+      <Example text="[1 cup milk (240 ml)]">
+        "The second amount can follow the name. It gets a warning if it’s more than 10% off the first."
       </Example>
     </dl>
     <h3>"Other lines"</h3>

@@ -20,6 +20,8 @@ test "the guide's examples, written out in order, do what it says" {
     "1 tbsp oil fixed",
     "2 cups + 2 tbsp butter",
     "8 cups stock",
+    "2 cups almond flour",
+    "2 cups milk",
   ]
   tab.click("6 cups sauce")
   expect tab.texts(css(".uses p")) == [
@@ -32,4 +34,6 @@ test "the guide's examples, written out in order, do what it says" {
     "Step 17 mentions it",
     "Step 18 takes 1/24 of that (¼ cup)",
   ]
+  tab.click("Metric")
+  expect ingredients(tab)[6..] == ["192 g almond flour", "480 ml milk"]
 }
