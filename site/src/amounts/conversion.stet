@@ -52,8 +52,19 @@ pub fn Substance.convert(self, amount: Amount, family: Family) -> Amount? {
 
   if amount.family == family { return amount }
   if not @converts(amount.family, family) { return none }
-  base = amount.size.times(@unit_size(amount.family))
-  Amount { size: base.over(@unit_size(family)) else panic("no unit is zero"), family }
+  (from, to) = (@unit_size(amount.family), @unit_size(family))
+  base = amount.size.times(from)
+  size = base.over(to) else panic("no unit is zero")
+
+  // Both quantities come to `base`.
+  proof is_quantity(base.value(), amount.size.value(), from.value(), @worth(amount.family))
+  proof is_quantity(base.value(), size.value(), to.value(), @worth(family))
+  proof exact.equal_is_transitive(
+    @quantity(Amount { size, family }),
+    base.value(),
+    @quantity(amount),
+  )
+  Amount { size, family }
 }
 
 // In grams if it can be weighed, and otherwise in milliliters.
@@ -107,4 +118,13 @@ spec fn Substance.cups_in(self, family: Family) -> Ratio? {
   if family == :teaspoons { return Ratio { top: 1, bottom: 48 } }
   if family == :milliliters { return Ratio { top: 1, bottom: 48 * 5 } }
   if family == :count("stick") and @is_butter { Ratio { top: 1, bottom: 2 } } else { none }
+}
+
+proof fn is_quantity(base: Ratio, size: Ratio, unit: Ratio, worth: Ratio) {
+  require size.bottom > 0, unit.bottom > 0
+  require exact.equal(base, exact.times(size, unit)), exact.equal(unit, worth)
+  claim exact.equal(base, exact.times(size, worth))
+
+  exact.times_keeps_equal(size, size, unit, worth)
+  exact.equal_is_transitive(base, exact.times(size, unit), exact.times(size, worth))
 }

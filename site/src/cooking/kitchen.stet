@@ -2,7 +2,7 @@
 // names what's in it. That sets the bowl aside, for later steps to take from.
 import unicode
 import ../amounts/amount { Amount }
-import ../amounts/exact
+import ../amounts/exact { Ratio }
 import ../amounts/fraction { Fraction, exact_sum }
 import ../amounts/nouns
 import ../markup/loose_measures
@@ -349,7 +349,15 @@ fn share_named(call: Call, supply: Supply) -> Fraction fails Trouble {
     whole = supply.size else fail mismatch(call, :size_unknown)
     converted =
       supply.substance.convert(wanted, whole.family) else fail mismatch(call, :other_units)
-    return converted.size.over(whole.size) else panic("no amount is zero")
+    share = converted.size.over(whole.size) else panic("no amount is zero")
+    proof share_in_any_unit(
+      share.value(),
+      whole.size.value(),
+      converted.size.value(),
+      supply.substance.worth(whole.family),
+      supply.substance.quantity(wanted),
+    )
+    return share
   }
 
   match call.mark.request {

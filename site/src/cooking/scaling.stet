@@ -74,10 +74,11 @@ pub fn shown_piece(piece: Piece, factor: Fraction, unit_view: UnitView, weights:
   claim if unit_view != :as_written and piece.meaning is :mark(mark) {
     if scaled_amount(mark, factor) returns some(scaled)
         and weights.substance(subject_of(mark)) returns substance {
+      lens = Lens { unit_view, substance }
+      can_stay = (mark.is_fixed or factor.is_one()) and lens.has_unit_for(scaled.family)
       result.meaning is :mark(shown)
         and shown.second is none
-        and (shows_in(Lens { unit_view, substance }, shown.figure, scaled)
-          or (shown.figure == mark.figure and (mark.is_fixed or factor.is_one())))
+        and (shows_in(lens, shown.figure, scaled) or (can_stay and shown.figure == mark.figure))
     }
   }
 
@@ -160,6 +161,7 @@ spec fn is_inflected(name: Str, written: Mark) -> Bool {
 fn reworded(mark: Mark, scaled: Amount, measure: Measure) -> Mark {
   proved require measure.is_fair(scaled)
   claim is_label(result.figure, measure, scaled) and keeps_words(result, mark)
+  claim result.second == mark.second
 
   link = scaled_link(mark, measure.size)
   Mark { ..mark, figure: measure.label(), link, name: scaled_name(mark, scaled) }

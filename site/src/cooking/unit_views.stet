@@ -107,21 +107,26 @@ spec fn Lens.are_true_to(self, shown: [Amount], uses: [Amount]) -> Bool {
   shown.size == uses.size and every index, use in uses { @is_true_to(shown[index], use) }
 }
 
-// What's shown is the very same quantity, in the view's units. A count stays a count, and cups
-// never become grams, or grams cups, without a known weight.
+// What's shown is the very same quantity, in one of the view's units. Cups never become grams, or
+// grams cups, without a known weight.
 pub spec fn Lens.is_true_to(self, shown: Amount, real: Amount) -> Bool {
-  is_weighed = @substance.grams_per_cup is not none
-  is_in_units = match @unit_view {
-    :as_written => shown == real
-    :metric => shown.family == :grams
-      or (shown.family == :milliliters and not is_weighed)
-      or (shown == real and real.family is :teaspoons | :count(_))
-    :us => shown.family == :teaspoons
-      or (shown.family == :ounces and not is_weighed)
-      or (shown == real and real.family is :count(_))
-  }
+  crosses_over = (shown.family is :grams | :ounces) != (real.family is :grams | :ounces)
+  can_only_stay =
+    @unit_view == :as_written or (@unit_view == :metric and shown.family == :teaspoons)
+  @substance.is_as_much(shown, real)
+    and @has_unit_for(shown.family)
+    and (if crosses_over { @substance.grams_per_cup is not none })
+    and (if can_only_stay { shown == real })
+}
 
-  is_in_units
-    and @substance.is_as_much(shown, real)
-    and (is_weighed or (shown.family is :grams | :ounces) == (real.family is :grams | :ounces))
+// Metric has spoons too, for small amounts.
+pub spec fn Lens.has_unit_for(self, family: Family) -> Bool {
+  is_weighed = @substance.grams_per_cup is not none
+  @unit_view == :as_written or match family {
+    :teaspoons => true
+    :grams => @unit_view == :metric
+    :milliliters => @unit_view == :metric and not is_weighed
+    :ounces => @unit_view == :us and not is_weighed
+    :count(_) => not @substance.is_convertible(family, :teaspoons)
+  }
 }

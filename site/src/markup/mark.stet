@@ -7,7 +7,7 @@ import ./pairs { Second }
 import ./preparations
 import ./request { Request, after_words, read_quantity, read_request }
 import ./sense { Sense, before_words, read_sense, with_implied_one, with_more_after_unit }
-import ./setting_words { is_time_or_temperature, spells_time_or_temperature }
+import ./setting_words { spells_time_or_temperature }
 import ./settings
 
 pub table Kind | opener: Str | closer: Str {
@@ -146,7 +146,7 @@ pub fn Mark.after_name(self) -> Text {
 // The figures, which are what scaling replaces, don't begin a time or a temperature.
 pub spec fn Mark.spares_settings(self) -> Bool {
   (@figure.is_empty() or not spells_time_or_temperature("{@figure}{@link}{@name}"))
-    and (if @second is some(second) { not is_time_or_temperature("{second.figure} ") })
+    and (if @second is some(second) { not spells_time_or_temperature("{second.figure} ") })
 }
 
 // A number that's left in the name wouldn't be scaled, so it's refused and not shown wrongly.

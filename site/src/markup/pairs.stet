@@ -4,7 +4,7 @@ import ../amounts/conversion { Substance, is_butter }
 import ./mark { Mark, read_phrase }
 import ./preparations
 import ./request { read_quantity }
-import ./setting_words { is_time_or_temperature }
+import ./setting_words { spells_time_or_temperature }
 
 // The one in parentheses, which is shown but never counted.
 pub data Second { amount: Amount, figure: Text, follows_name: Bool }
@@ -71,7 +71,7 @@ fn read_in_phrase(phrase: Str, notes: [Text]) -> Mark? {
 
 // The amount, if there's nothing else in the text.
 fn read_alone(text: Str) -> Amount? {
-  claim result is none or not is_time_or_temperature("{text} ")
+  claim result is none or not spells_time_or_temperature("{text} ")
 
   // A word such as "stick" is only a unit if more is to come.
   (found, rest) = try read_quantity("{text} ")

@@ -62,6 +62,21 @@ spec fn Kitchen.has_just_poured(self, subject: Subject, share: Fraction, amount:
   }
 }
 
+// `part` and `whole` are sizes in the supply's unit, of which one is worth `worth`.
+proof fn share_in_any_unit(share: Ratio, whole: Ratio, part: Ratio, worth: Ratio, wanted: Ratio) {
+  require part.bottom > 0, worth.bottom > 0
+  require exact.equal(exact.times(share, whole), part),
+    exact.equal(exact.times(part, worth), wanted)
+  claim exact.equal(wanted, exact.times(exact.times(whole, worth), share))
+
+  exact.times_keeps_equal(part, exact.times(share, whole), worth, worth)
+  exact.equal_is_transitive(
+    wanted,
+    exact.times(part, worth),
+    exact.times(exact.times(share, whole), worth),
+  )
+}
+
 spec fn are_same_uses(uses: [Use], events: [Event]) -> Bool {
   uses.size == events.size and every index, use in uses {
     use.key == events[index].subject.key and use.amount == audit.amount_in(events[index].role)
