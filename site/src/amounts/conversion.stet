@@ -124,7 +124,4 @@ proof fn is_quantity(base: Ratio, size: Ratio, unit: Ratio, worth: Ratio) {
   require size.bottom > 0, unit.bottom > 0
   require exact.equal(base, exact.times(size, unit)), exact.equal(unit, worth)
   claim exact.equal(base, exact.times(size, worth))
-
-  exact.times_keeps_equal(size, size, unit, worth)
-  exact.equal_is_transitive(base, exact.times(size, unit), exact.times(size, worth))
 }

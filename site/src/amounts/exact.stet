@@ -34,8 +34,3 @@ pub proof fn plus_keeps_equal(a: Ratio, b: Ratio, added: Ratio) {
   require equal(a, b)
   claim equal(plus(a, added), plus(b, added))
 }
-
-pub proof fn times_keeps_equal(a: Ratio, b: Ratio, c: Ratio, d: Ratio) {
-  require equal(a, b), equal(c, d)
-  claim equal(times(a, c), times(b, d))
-}

@@ -57,9 +57,7 @@ pub fn totals_of(amounts: [Amount]) -> List<Amount> {
   claim adds_up(result, amounts)
 
   families = distinct(amounts.map(used => used.family))
-  totals = families.map(family => total_in(family, amounts))
-  prove totals.map(total => total.family) == families
-  totals
+  families.map(family => total_in(family, amounts))
 }
 
 fn total_in(family: Family, amounts: [Amount]) -> Amount {

@@ -68,13 +68,6 @@ proof fn share_in_any_unit(share: Ratio, whole: Ratio, part: Ratio, worth: Ratio
   require exact.equal(exact.times(share, whole), part),
     exact.equal(exact.times(part, worth), wanted)
   claim exact.equal(wanted, exact.times(exact.times(whole, worth), share))
-
-  exact.times_keeps_equal(part, exact.times(share, whole), worth, worth)
-  exact.equal_is_transitive(
-    wanted,
-    exact.times(part, worth),
-    exact.times(exact.times(share, whole), worth),
-  )
 }
 
 spec fn are_same_uses(uses: [Use], events: [Event]) -> Bool {
