@@ -14,6 +14,9 @@ pub data Measure { text: Text, size: Fraction, is_exact: Bool, is_plural: Bool }
 const metric_steps: List<Step> = [50 * one, 10 * one, 5 * one, one, one / 2, one / 10, one / 100]
 const ounce_steps: List<Step> = [4 * one, one, one / 2, one / 4, one / 8]
 
+// An exact fraction of an ounce is still readable with this under the line.
+const largest_bottom = 48
+
 // How far a figure may be from the real amount.
 pub spec fn is_near(figure: Ratio, real: Ratio, family: Family) -> Bool {
   a_pinch = Ratio { top: 1, bottom: 16 }
@@ -47,6 +50,21 @@ pub fn practical(amount: Amount, is_metric: Bool = false) -> Measure {
   (text, ticks) = rounded(amount, is_metric) else return exact(amount)
   size = Fraction(ticks, one)
   Measure { text, size, is_exact: size == amount.size, is_plural: ticks > one }
+}
+
+// A few grams are seldom near an eighth of an ounce, and nobody can weigh 200/567 oz. So the US
+// view has decimals where it would otherwise have such a fraction.
+pub fn practical_in_us(amount: Amount) -> Measure {
+  claim result.is_fair(amount)
+
+  usual = practical(amount)
+  is_readable = usual.size.bottom.to_u64() is some(bottom) and bottom <= largest_bottom
+  if amount.family != :ounces or is_readable { return usual }
+  span = span_of(amount.size) else return usual
+  ticks = rounding.to_decimals(span) else return usual
+  proof near_both_ends(ticks, span, amount.size.value(), 4)
+  size = Fraction(ticks, one)
+  Measure { ..usual, text: "{decimal(ticks)} oz", size, is_exact: size == amount.size }
 }
 
 // The amount with no rounding at all, in its family's own unit.
@@ -150,13 +168,10 @@ fn counted(ticks: Int, unit_ticks: Int, unit: Str) -> Text {
   "{write_number(Fraction(ticks, unit_ticks))} {unit}"
 }
 
-// Every metric step is a whole number of hundredths, so two places lose nothing.
+// Every decimal step is a whole number of thousandths, so three places lose nothing.
 fn decimal(ticks: Int) -> Text {
-  (whole, hundredths) = (ticks / one, ticks % one * 100 / one)
-  if hundredths == 0 { return "{whole}" }
-  if hundredths % 10 == 0 {
-    "{whole}.{hundredths / 10}"
-  } else {
-    "{whole}.{hundredths.zero_pad(2)}"
-  }
+  (whole, thousandths) = (ticks / one, ticks % one * 1000 / one)
+  if thousandths == 0 { return "{whole}" }
+  places = thousandths.zero_pad(3)
+  "{whole}.{places.trim_end_chars(ascii_set("0"))}"
 }

@@ -66,6 +66,28 @@ test "from 20 up, Metric rounds to whole grams and milliliters, halves up" {
   expect practical(found, is_metric: true).label() == label
 }
 
+fn in_ounces(size: Fraction) -> Measure { practical_in_us(Amount { size, family: :ounces }) }
+
+test "US has decimal ounces only where no handy figure or short fraction will do" {
+  (size, label) = each(
+    (Fraction(1000, 2835), "≈0.35 oz"),
+    (Fraction(100, 2835), "≈0.035 oz"),
+    (Fraction(3000, 2835), "≈1.06 oz"),
+    (Fraction(700, 2835), "≈¼ oz"),
+    (Fraction(1, 3), "⅓ oz"),
+    (Fraction(1, 48), "1/48 oz"),
+  )
+  expect in_ounces(size).label() == label
+}
+
+test "from half a gram up, the ounces are readable, and say just the measure's size" {
+  for halves in 1..2000 {
+    measure = in_ounces(Fraction(halves * 50, 2835))
+    expect not measure.text.has('/') or measure.size.bottom.to_u64() is some(1..=48)
+    expect read_amount(measure.text) == some((Amount { size: measure.size, family: :ounces }, ""))
+  }
+}
+
 test "the words read back as the amount, or close to it and marked" (top: Top, bottom: Bottom) {
   (family, percent) = each(
     (Family.teaspoons, 4),

@@ -37,6 +37,14 @@ pub fn to_whole(size: Span) -> Int {
   nearest(size.low, one)
 }
 
+// Rounds to two places, or to three if that's too far off.
+pub fn to_decimals(size: Span) -> Int? {
+  claim if result is some(rounded) { rounded > 0 and is_within(4, rounded, size) }
+
+  choices = [nearest(size.low, one / 100), nearest(size.low, one / 1000)]
+  choices.first_where(near => is_close(near, size, 4))
+}
+
 pub fn to_spoonfuls(size: Span) -> Spoonfuls {
   spec total = result.total()
   claim is_within(4, total, size) or size.high - pinch <= total <= size.low + pinch

@@ -51,8 +51,7 @@ test "at 1×, a mark keeps its figure only if that's in the view's units" {
   (mark, metric, us) = each(
     ("[1500g flour]", "1500g flour", "12½ cups flour"),
     ("[28.5 g salt]", "28.5 g salt", "≈1 oz salt"),
-    // No eighth of an ounce is within 4% of this, so it isn't rounded.
-    ("[22.5 g salt]", "22.5 g salt", "50/63 oz salt"),
+    ("[22.5 g salt]", "22.5 g salt", "≈0.79 oz salt"),
     ("[2 dl milk]", "2 dl milk", "≈¾ cup + 1 tbsp milk"),
     ("[240 ml honey]", "340 g honey", "1 cup honey"),
     ("[20 ounces beef]", "567 g beef", "20 ounces beef"),

@@ -95,7 +95,11 @@ fn Lens.stay_in_spoons(self, uses: [Amount]) -> Bool {
 pub fn Lens.measure(self, amount: Amount) -> Measure {
   claim result.is_fair(amount)
 
-  measures.practical(amount, is_metric: @unit_view == :metric)
+  match @unit_view {
+    :as_written => measures.practical(amount)
+    :metric => measures.practical(amount, is_metric: true)
+    :us => measures.practical_in_us(amount)
+  }
 }
 
 // The words for an amount that's shown by itself.
