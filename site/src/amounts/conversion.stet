@@ -10,12 +10,12 @@ pub data Substance { grams_per_cup: Fraction? = none, is_butter: Bool = false }
 
 pub type Dimension = volume | weight
 
-const other_butters: List<Text> = ["almond", "apple", "cashew", "cocoa", "nut", "peanut"]
+const other_butters: List<Text> = ["almond", "apple", "cashew", "cocoa", "pecan", "pistachio"]
 
 pub fn is_butter(name: Str) -> Bool {
   match nouns.key(nouns.head(name)).words().list().reversed() {
     ["butter"] => true
-    ["butter", kind, ..] => not other_butters.has(kind)
+    ["butter", kind, ..] => not other_butters.has(kind) and not kind.ends_with("nut")
     else => false
   }
 }

@@ -40,4 +40,7 @@ test "a count never converts, nor a volume to a weight that isn't known" {
 }
 
 expect is_butter(each("butter", "Salted Butter", "cold butter", "butter at room temperature"))
-expect not is_butter(each("", "cinnamon", "cocoa butter", "butter lettuce", "buttermilk"))
+
+expect not is_butter(
+  each("", "cinnamon", "cocoa butter", "hazelnut butter", "butter lettuce", "buttermilk")
+)
