@@ -84,6 +84,18 @@ test "a pair scales, sets the weight, and is one amount in the other views" {
   ]
 }
 
+test "a pair with a range or a ~ is refused in every view, and a package's size isn't" {
+  tab = open_in(each("As written", "Metric", "US"), [
+    "Serves 4",
+    "Sift [1 cup (120-130 g) flour].",
+    "Sift [1 cup flour (~120 g)].",
+    "Add [2 cans (14-15 oz each) beans] and [1 can (14-15 oz) tomatoes].",
+  ])
+  tab.type("Yield", "8")
+  expect refused_steps(tab) == ["1", "2"]
+  expect ingredients(tab) == ["4 cans (14-15 oz each) beans", "2 cans (14-15 oz) tomatoes"]
+}
+
 test "only an ingredient with a known weight says what a cup weighs" {
   tab = open_in("US", [`Mix [1 cup sugar], [3/4 cup (100 g) meal] and [1 cup milk] to {flour}.`])
   tab.click("1 cup sugar")

@@ -166,6 +166,7 @@ fn Mark.slip(self) -> Slip? {
   described = "{@name}{@notes}"
   if has_amount_after(joiners, described) { return :second_amount }
   if @request.is_bare() and has_amount_as_note(described) { return :second_amount }
+  if pairs.has_estimate(self) { return :second_amount }
   is_sized = has_measure(described) or has_amount_after(estimates, described)
   if is_sized and not @counts_packages() { :second_amount } else { none }
 }
@@ -180,8 +181,11 @@ fn is_part_of_number(word: Str) -> Bool {
 
 // The size of each can in "2 cans (14 oz) tomatoes" rightly stays the same.
 pub fn Mark.counts_packages(self) -> Bool {
-  words = @words().replace(")", "").words().list().map(word => nouns.key(word))
-  @amount()?.family is some(:count(_)) and words.any(word => package_words.has(word))
+  @amount()?.family is some(:count(_)) and names_package(@words())
+}
+
+pub fn names_package(text: Str) -> Bool {
+  text.replace(")", "").words().list().any(word => package_words.has(nouns.key(word)))
 }
 
 pub spec fn has_word(text: [u8], word: [u8]) -> Bool {

@@ -1,9 +1,10 @@
 // A volume or a weight that's given twice, as in [1 cup (120 g) flour].
 import ../amounts/amount { Amount }
 import ../amounts/conversion { Substance, is_butter }
-import ./mark { Mark, read_phrase }
+import ../amounts/numerals { read_number }
+import ./mark { Mark, names_package, read_phrase, starts_word }
 import ./preparations
-import ./request { read_quantity }
+import ./request { after_of, read_quantity }
 import ./setting_words { spells_time_or_temperature }
 
 // The one in parentheses, which is shown but never counted.
@@ -18,6 +19,11 @@ const plain_notes: List<Text> = [
   "room temperature",
   "at room temperature",
 ]
+
+const rough_signs: List<Text> = ["~", "≈"]
+
+// The "x" of "(2x400g)" isn't one of these.
+const range_signs: List<Text> = ["-", "–", "—", "~", "to ", "or "]
 
 // Reads an ingredient's phrase and notes, if they have a pair.
 pub fn read(phrase: Str, notes: [Text]) -> Mark? {
@@ -76,6 +82,51 @@ fn read_alone(text: Str) -> Amount? {
   // A word such as "stick" is only a unit if more is to come.
   (found, rest) = try read_quantity("{text} ")
   if rest is " " | ". " { found } else { none }
+}
+
+// Whether a range or a ~ stands where a pair's second amount would, as in [1 cup (~120 g) flour].
+pub fn has_estimate(found: Mark) -> Bool {
+  if found.kind != :ingredient { return false }
+
+  // Parentheses that aren't a pair's are read into the name, as in "(~1 stick) of butter".
+  name = found.name.strip_prefix("(")?.cut(')').1 else found.name
+  named = Mark { ..found, name: after_of(name) }
+  for part in "{found.name}{found.notes}".split('(').list()[1..] {
+    aside = part.cut(')').0
+    if names_package(aside) or aside.words().list().has("per") { continue }
+    for clause in aside.split(',') {
+      if estimate_in(clause.trim()) is some(other) and is_pair(named, other) { return true }
+    }
+  }
+
+  false
+}
+
+// It has to open or close the clause, since "cut into 2-3 oz pieces" is as true at any yield.
+fn estimate_in(clause: Str) -> Amount? {
+  for at in 0..clause.size {
+    if not starts_word(clause, at) { continue }
+    (found, rest) = read_estimate("{clause[at..]} ") else continue
+    if at == 0 or rest is " " | ". " { return found }
+  }
+
+  none
+}
+
+// Reads "~120 g", or the upper end of "120-130 g".
+fn read_estimate(text: Str) -> (Amount, Str)? {
+  rough = after_sign(text, rough_signs)
+  read_quantity(after_lower_end(rough else text) else try rough)
+}
+
+fn after_lower_end(text: Str) -> Str? { after_sign((try read_number(text)).1, range_signs) }
+
+fn after_sign(text: Str, signs: [Text]) -> Str? {
+  for sign in signs {
+    if text.trim_start().strip_prefix(sign) is some(rest) { return rest.trim_start() }
+  }
+
+  none
 }
 
 fn is_pair(found: Mark, other: Amount) -> Bool {

@@ -84,3 +84,57 @@ test "a package's size, a setting or a count is no second amount" {
   step = each("[2 cans (14 oz) beans]", "[1 cup water (110°F)]", "[1 lb apples (3)]")
   expect mark_in(step).second is none
 }
+
+test "a range or a ~ in a pair's parentheses is refused" {
+  estimate = each(
+    "120-130 g",
+    "120–130g",
+    "120 - 130 g",
+    "120~130 g",
+    "~120 g",
+    "~ 120 g",
+    "≈120 g",
+    "~120-130 g",
+    "1/2-3/4 cup",
+    "4-4.5 oz.",
+    "~1 stick",
+    "1 to 2 sticks",
+    "approx. 120-130 g",
+    "120-130 g in all",
+    "4-5 oz/120-140 g",
+    "cold, ~120 g",
+  )
+  for frame in frames.filter(it => not it.contains("fixed")) {
+    step = frame.replace("#", "1 cup").replace("@", " ({estimate})")
+    expect read_pieces(step, 0).any(piece => piece.meaning == :slip(:second_amount))
+  }
+}
+
+test "a fixed mark keeps a range or a ~ in its name, as it keeps “about”" {
+  estimate = each("about 120 g", "120-130 g", "~120 g")
+  expect mark_in("[1 cup flour ({estimate}), fixed]").name == "flour ({estimate})"
+}
+
+test "a range or a ~ that's a size, a setting or a count stays as it's written" {
+  words = each(
+    "2 cans (14-15 oz each) beans",
+    "1 can (14-15 oz) tomatoes",
+    "1 (~400 g) tin tomatoes",
+    "1 chicken (3-4 lb)",
+    "2 cups beans (14-15 oz can)",
+    "800 g tomatoes (2x400g)",
+    "2 lb steaks (8-10 oz each)",
+    "2 lb steaks (8-10 oz) each",
+    "1 lb dough (cut into 2-3 oz pieces)",
+    "1 lb shrimp (21-25)",
+    "1 cup water (105-110°F)",
+    "1 cup water (40-43 C)",
+    "1 cup water (~43 C)",
+  )
+  expect mark_in("[{words}]").words() == words and mark_in("[{words}]").second is none
+}
+
+expect meaning("[1 cup (120-130 g)] flour") == :slip(:second_amount)
+expect meaning("[2 sticks (~227 g) of butter]") == :slip(:second_amount)
+expect mark_in("[1 lb pasta, dried (~100 g per head)]").name == "pasta"
+expect mark_in("[12 oz milk (1-1/2 cups)]").second?.figure == "1-1/2 cups"
