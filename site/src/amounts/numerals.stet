@@ -76,6 +76,16 @@ pub fn write_number(number: Fraction) -> Text {
   }
 }
 
+// Writes a number to two decimals, as in 0.05 or ≈17.65. Halves go up.
+pub fn write_hundredths(number: Fraction) -> Text {
+  hundredths = number.times(Fraction(100))
+  raised = hundredths.plus(Fraction(1, 2))
+  rounded = raised.top.div_rem(raised.bottom) else panic("a fraction's bottom isn't zero")
+  figures = rounded.quotient.decimal().pad_start(3, fill: '0')
+  point = figures.size - 2
+  "{if hundredths.is_whole() { "" } else { "≈" }}{figures[..point]}.{figures[point..]}"
+}
+
 // Sets "1 1/2 cups" as "1½ cups", and leaves decimals and words as they are.
 pub fn typeset(figure: Str) -> Text {
   if figure.has('/') and read_number(figure) is some((number, rest)) {

@@ -19,3 +19,13 @@ test "a number that's written reads back exactly" (top: u16, bottom: u8) {
   number = Fraction(top, Int(bottom) + 1)
   expect read_number(write_number(number)) == some((number, ""))
 }
+
+test "two decimals are the nearest, and have a ≈ just if they round" (top: u16, under: u8) {
+  bottom = Int(under) + 1
+  nearest = (200 * Int(top) + bottom) / (2 * bottom)
+  sign = if 100 * Int(top) % bottom == 0 { "" } else { "≈" }
+  expect write_hundredths(Fraction(top, bottom))
+    == "{sign}{nearest / 100}.{(nearest % 100).zero_pad(2)}"
+}
+
+expect write_hundredths(Fraction(1 << 62).times(Fraction(100, 3))) == "≈153722867280912930133.33"

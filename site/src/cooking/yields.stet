@@ -2,8 +2,11 @@
 import ../amounts/exact
 import ../amounts/fraction { Fraction }
 import ../amounts/nouns
-import ../amounts/numerals { read_number }
+import ../amounts/numerals { read_number, write_hundredths, write_number }
 import ../markup/recipe { Yield }
+
+// A yield is shown as a fraction with up to this much under the line.
+const largest_bottom = 16
 
 pub fn factor(written: Yield, wanted: Fraction) -> Fraction {
   claim exact.equal(exact.times(result.value(), written.count.value()), wanted.value())
@@ -14,6 +17,11 @@ pub fn factor(written: Yield, wanted: Fraction) -> Fraction {
 pub fn read_count(text: Str) -> Fraction? {
   (count, rest) = try read_number(text.trim())
   if rest.is_empty() and not count.is_zero() { count } else { none }
+}
+
+pub fn write_count(count: Fraction) -> Text {
+  is_readable = count.bottom.to_u64() is some(bottom) and bottom <= largest_bottom
+  if is_readable { write_number(count) } else { write_hundredths(count) }
 }
 
 pub fn one_more(count: Fraction) -> Fraction? { Fraction((try count.floor()) + 1) }

@@ -11,7 +11,7 @@
 }
 
 .stepper button { flex: none; border-radius: 50% }
-input { width: 3rem; padding-inline: 0; border-color: var(--rule); font-size: 1.0625rem; font-weight: 700; text-align: center }
+input { min-width: 3rem; max-width: 8rem; padding-inline: 0; border-color: var(--rule); font-size: 1.0625rem; font-weight: 700; text-align: center }
 .noun { padding-inline-start: 0.2rem }
 small { position: absolute; top: 100%; color: var(--destructive); white-space: nowrap }
 

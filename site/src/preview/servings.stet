@@ -13,6 +13,7 @@ pub view Servings() {
 
   // An entry that turns out not to be a number goes back to this, and not to its own first digits.
   var count_before = desk.count
+  live shown = yields.write_count(desk.count)
   live is_unreadable = @typed is some(text) and yields.read_count(text) is none
 
   fn type_count(text: Str) {
@@ -41,7 +42,8 @@ pub view Servings() {
         inputmode="decimal"
         autocomplete="off"
         aria-invalid={@is_unreadable}
-        value={@typed else write_number(desk.count)}
+        style.width="{@shown.char_count() + 1}ch"
+        value={@typed else @shown}
         on.input={type_count(value)}
         on.blur={@typed = none}
       />

@@ -44,6 +44,34 @@ test "a yield that isn't a number changes nothing" {
   expect tab.value("Yield") == "1" and tab.texts(css(".noun")) == ["serving"]
 }
 
+test "a yield with more than 16 under the line is shown to two decimals" {
+  (typed, shown) = each(
+    ("17/16", "1 1/16"),
+    ("18/17", "≈1.06"),
+    ("2.1", "2 1/10"),
+    ("17.65", "17.65"),
+    ("1/20", "0.05"),
+    ("1.025", "≈1.03"),
+    ("2.999", "≈3.00"),
+    ("1/300", "≈0.00"),
+  )
+  tab = open_with(["Serves 1", "[2 eggs]"])
+  tab.type("Yield", typed)
+  expect tab.value("Yield") == typed
+  tab.focus("Recipe")
+  expect tab.value("Yield") == shown
+}
+
+test "the amounts use the exact yield, and not its decimals" {
+  tab = open_with(["Serves 1", "[17 eggs]"])
+  tab.type("Yield", "18/17")
+  for target in ["Recipe", "Yield", "Recipe"] { tab.focus(target) }
+
+  expect tab.value("Yield") == "≈1.06" and ingredients(tab) == ["18 eggs"]
+  tab.type("Yield", "lots")
+  expect ingredients(tab) == ["18 eggs"]
+}
+
 test "once it's back at 1×, the yield follows the recipe's own" {
   tab = open_with(["Serves 2", "[2 eggs]"])
   tab.click("2×")
