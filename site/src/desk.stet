@@ -1,8 +1,10 @@
 // The recipe that's open, and how the cook is looking at it. All else is worked out from its text.
 import storage
+import ./amounts/amount { Amount }
 import ./amounts/fraction { Fraction }
 import ./box/box
 import ./cooking/kitchen
+import ./cooking/on_hand { Refusal }
 import ./cooking/plan as planned { Subject }
 import ./cooking/unit_views { Lens, UnitView }
 import ./cooking/weights as weighing
@@ -30,6 +32,11 @@ task start_afresh {
 
 pub fn set_count(wanted: Fraction) {
   @chosen_count = if wanted == @recipe.yield().count { none } else { wanted }
+}
+
+// Scales to what the cook has of the subject, for which the list shows `listed`.
+pub fn scale_to(subject: Subject, typed: Str, listed: [Amount]) fails Refusal {
+  set_count(on_hand.count_for(@recipe, subject, on_hand.read(typed, subject, listed)))
 }
 
 pub fn set_unit_view(choice: UnitView) { @saved_unit_view.set(choice) }

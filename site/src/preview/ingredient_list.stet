@@ -2,6 +2,7 @@
 import ../amounts/amount { Amount }
 import ../cooking/plan { Subject }
 import ../desk
+import ./on_hand_field { OnHandField }
 import ./wording
 
 pub view IngredientList() {
@@ -73,6 +74,9 @@ view Uses(subject: Subject, totals: [Amount]) {
     if wording.exactly(totals, @lens) is some(sentence) { <p>{sentence}</p> }
     if wording.cup_weight(subject, desk.weights) is some(sentence) {
       <small class="weight">{sentence}</small>
+    }
+    if subject.kind == :ingredient and not totals.is_empty() {
+      <OnHandField subject={subject} totals={totals}/>
     }
   </div>
 }

@@ -2,6 +2,7 @@
 import ../amounts/amount { Amount }
 import ../amounts/measures { practical }
 import ../cooking/ingredients { Ingredient }
+import ../cooking/on_hand { Refusal }
 import ../cooking/plan { Event, Subject }
 import ../cooking/problems { share_of }
 import ../cooking/scaling { inflected_name }
@@ -71,6 +72,19 @@ pub fn cup_weight(subject: Subject, weights: Weights) -> Text? {
   weight = practical(Amount { size: grams, family: :grams }, is_metric: true).label()
   source = if weights.is_stated(subject) { "this recipe" } else { "the table of known weights" }
   "A cup is {weight}, from {source}."
+}
+
+// Why the recipe can't be scaled to what the cook has.
+pub fn explain(refusal: Refusal, lens: Lens) -> Text {
+  match refusal {
+    :unreadable => "Type one amount, such as 3, 300 g or 1 1/2 cups."
+    :zero => "It has to be more than zero."
+    :needs_unit => "Give its unit too, as the list does."
+    :other_units => "That doesn’t convert to what’s listed. Use the list’s unit."
+    :all_fixed => "The recipe’s amount is fixed, so no yield changes it."
+    :too_little(fixed) =>
+      "It has to be more than the {lens.label(fixed, has_fluid_unit: false)} that’s fixed."
+  }
 }
 
 pub fn shopping_list(lines: [Ingredient], unit_view: UnitView, weights: Weights) -> Text {
