@@ -100,6 +100,16 @@ view Guide(on.close) {
         "The second amount can follow the name. It gets a warning if it’s more than 10% off the first."
       </Example>
     </dl>
+    <p>
+      "Give just one amount in a pair’s parentheses. “(about 120 g)”, “(~120 g)” and “(120-130 g)” are refused. A package’s size can be a range, as in “[1 can (14-15 oz) tomatoes]”, and doesn’t scale."
+    </p>
+    <h3>"Scale to what you have"</h3>
+    <p>
+      "Click an ingredient, type an amount such as “3” or “300 g” in “I have”, and press Enter. The yield becomes the one that calls for exactly that much, even if it isn’t a whole number of servings. Any unit that converts will do, and a count takes a plain number."
+    </p>
+    <p>
+      "A fixed amount counts toward what you have, and stays as it is. Your text doesn’t change, and 1× brings back the written yield."
+    </p>
     <h3>"Other lines"</h3>
     <dl>
       <Example text="# Title">"Use ## for a section, and > for a note."</Example>
