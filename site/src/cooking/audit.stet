@@ -73,8 +73,12 @@ pub spec fn lists(lines: [Ingredient], uses: [Event]) -> Bool {
     own.size > 0
       and line.uses.filter_map(use => use.amount) == amounts
       and adds_up(line.totals, amounts)
+      and line.uses.map(use => (use.amount, use.is_fixed)) == own.map(need_of)
   }
 }
+
+// What a use asks of the list, and whether that's fixed.
+pub spec fn need_of(use: Event) -> (Amount?, Bool) { (amount_in(use.role), use.is_fixed) }
 
 // A bare amount, as in "shape [12] balls", is only scaled.
 pub spec fn named_marks(pieces: [Piece]) -> [Piece] {
@@ -94,6 +98,7 @@ pub spec fn is_answer(event: Event, piece: Piece, factor: Fraction) -> Bool {
     and is_as_asked(event.role, mark, scaled_amount(mark, factor))
     // What's reported as fixed is the amount that's written, and so is the same at any yield.
     and (if event.is_fixed { shows_only(event.role, mark.amount()) })
+    and (if is_use(event.subject, event.role) { event.is_fixed == mark.is_fixed })
 }
 
 pub spec fn shows_only(role: Role, amount: Amount?) -> Bool {

@@ -42,6 +42,7 @@ pub spec fn Call.is_answered_by(self, event: Event) -> Bool {
     and event.subject == @subject
     and audit.is_as_asked(event.role, @mark, @amount)
     and (if event.is_fixed { @mark.is_fixed and audit.shows_only(event.role, @amount) })
+    and (if audit.is_use(event.subject, event.role) { event.is_fixed == @mark.is_fixed })
 }
 
 pub spec fn Call.keeps_source(self, role: Role, settled: Role?) -> Bool {

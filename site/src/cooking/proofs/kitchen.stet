@@ -41,6 +41,7 @@ spec fn Kitchen.has_done(self, call: Call, role: Role, before: Kitchen) -> Bool 
       and @uses == before.uses + [use]
       and use.key == call.subject.key
       and use.amount == audit.amount_in(role)
+      and use.is_fixed == call.mark.is_fixed
   } else {
     @uses == before.uses
   }
@@ -72,7 +73,8 @@ proof fn share_in_any_unit(share: Ratio, whole: Ratio, part: Ratio, worth: Ratio
 
 spec fn are_same_uses(uses: [Use], events: [Event]) -> Bool {
   uses.size == events.size and every index, use in uses {
-    use.key == events[index].subject.key and use.amount == audit.amount_in(events[index].role)
+    use.key == events[index].subject.key
+      and (use.amount, use.is_fixed) == audit.need_of(events[index])
   }
 }
 
@@ -80,6 +82,8 @@ proof fn same_uses_have_same_amounts(uses: [Use], events: [Event], key: Str) {
   require are_same_uses(uses, events)
   claim uses.filter(use => use.key == key).filter_map(use => use.amount)
     == events.filter(use => use.subject.key == key).filter_map(use => audit.amount_in(use.role))
+  claim uses.filter(use => use.key == key).map(use => (use.amount, use.is_fixed))
+    == events.filter(use => use.subject.key == key).map(audit.need_of)
 
   if uses.size > 0 {
     same_uses_have_same_amounts(uses[..uses.size - 1], events[..events.size - 1], key)
@@ -92,9 +96,11 @@ proof fn lists_the_same_uses(lines: [Ingredient], uses: [Use], events: [Event]) 
 
   prove every line in lines {
     line.uses.filter_map(use => use.amount)
-      == events
-        .filter(use => use.subject.key == line.key)
-        .filter_map(use => audit.amount_in(use.role))
+        == events
+          .filter(use => use.subject.key == line.key)
+          .filter_map(use => audit.amount_in(use.role))
+      and line.uses.map(use => (use.amount, use.is_fixed))
+        == events.filter(use => use.subject.key == line.key).map(audit.need_of)
   } by {
     same_uses_have_same_amounts(uses, events, line.key)
   }
