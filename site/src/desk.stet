@@ -36,6 +36,8 @@ pub fn set_count(wanted: Fraction) {
 
 // Scales to what the cook has of the subject, for which the list shows `listed`.
 pub fn scale_to(subject: Subject, typed: Str, listed: [Amount]) fails Refusal {
+  claim if fails { set_count never called }
+
   set_count(on_hand.count_for(@recipe, subject, on_hand.read(typed, subject, listed)))
 }
 

@@ -98,7 +98,9 @@ pub spec fn is_answer(event: Event, piece: Piece, factor: Fraction) -> Bool {
     and is_as_asked(event.role, mark, scaled_amount(mark, factor))
     // What's reported as fixed is the amount that's written, and so is the same at any yield.
     and (if event.is_fixed { shows_only(event.role, mark.amount()) })
-    and (if is_use(event.subject, event.role) { event.is_fixed == mark.is_fixed })
+    and (if is_use(event.subject, event.role) {
+      event.is_fixed == mark.is_fixed and (amount_in(event.role) is none) == (mark.amount() is none)
+    })
 }
 
 pub spec fn shows_only(role: Role, amount: Amount?) -> Bool {
