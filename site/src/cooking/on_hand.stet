@@ -90,6 +90,7 @@ fn factor_for(uses: [Use], substance: Substance, had: Amount) -> Fraction fails 
   claim succeeds == can_match(needs, substance, had)
   claim if succeeds {
     not result.is_zero()
+      and not had.size.is_zero()
       and exact.equal(
         scaled_quantity(needs, substance, had.family, result.value()),
         substance.quantity(had),

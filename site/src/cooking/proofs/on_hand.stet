@@ -51,8 +51,7 @@ proof fn scales_to(
   multiple: Fraction,
   factor: Fraction,
 ) {
-  require exact.equal(factor.value(), multiple.value())
-  require can_match(needs_of(line.uses), substance, had)
+  require exact.equal(factor.value(), multiple.value()), not had.size.is_zero()
   require exact.equal(
     scaled_quantity(needs_of(line.uses), substance, had.family, multiple.value()),
     substance.quantity(had),
@@ -88,13 +87,31 @@ proof fn scales_to(
         scaled_quantity(needs_of(line.uses), substance, had.family, multiple.value()),
         substance.quantity(had),
       )
-      prove quantity_of(needs_in(scaled.events, line.key), substance, had.family).top > 0
-      prove needs_in(scaled.events, line.key).size > 0
-      spec use = audit.uses_in(scaled.events).filter(it => it.subject.key == line.key)[0]
-      prove audit.uses_in(scaled.events).has(use) and use.subject.key == line.key
-      prove scaled.ingredients.count(it => it.key == line.key) == 1
+      lists_that_much(scaled.ingredients, scaled.events, line.key, substance, had)
     }
   }
+}
+
+proof fn lists_that_much(
+  lines: [Ingredient],
+  events: [Event],
+  key: Str,
+  substance: Substance,
+  had: Amount,
+) {
+  require audit.lists(lines, audit.uses_in(events)), not had.size.is_zero()
+  require exact.equal(
+    quantity_of(needs_in(events, key), substance, had.family),
+    substance.quantity(had),
+  )
+  claim calls_for(lines, key, substance, had)
+
+  // It comes to something, so there's a use, and so a line.
+  prove needs_in(events, key).size > 0
+
+  spec use = audit.uses_in(events).filter(it => it.subject.key == key)[0]
+  prove audit.uses_in(events).has(use) and use.subject.key == key
+  prove lines.count(it => it.key == key) == 1
 }
 
 proof fn mark_is_rescaled(
