@@ -76,6 +76,7 @@ pub fn count_for(recipe: Recipe, subject: Subject, had: Amount) -> Fraction fail
   line = written.ingredients.first_where(it => it.key == subject.key) else fail Refusal.other_units
   multiple = factor_for(line.uses, substance, had)
   count = recipe.yield().count.times(multiple)
+  proof is_something(count.value(), recipe.yield().count.value(), multiple.value())
   proof if yields.factor(recipe.yield(), count) returns factor {
     is_same_factor(factor.value(), multiple.value(), recipe.yield().count.value(), count.value())
     scales_to(recipe, line, substance, had, multiple, factor)
@@ -138,7 +139,6 @@ fn total_of(uses: [Use], substance: Substance, family: Family, is_fixed: Bool) -
       part_of(needs_of(uses[..at]), substance, family, is_fixed),
     )
 
-    proof one_more_need(needs_of(uses[..at]), (use.amount, use.is_fixed), substance, family)
     prove needs_of(uses[..at + 1]) == needs_of(uses[..at]) + [(use.amount, use.is_fixed)]
     if use.is_fixed != is_fixed { continue }
     used = use.amount else continue

@@ -108,10 +108,6 @@ proof fn lists_that_much(
 
   // It comes to something, so there's a use, and so a line.
   prove needs_in(events, key).size > 0
-
-  spec use = audit.uses_in(events).filter(it => it.subject.key == key)[0]
-  prove audit.uses_in(events).has(use) and use.subject.key == key
-  prove lines.count(it => it.key == key) == 1
 }
 
 proof fn mark_is_rescaled(
@@ -132,12 +128,7 @@ proof fn mark_is_rescaled(
   claim is_rescaled(scaled, written, key, multiple)
 
   if piece.meaning is :mark(mark) {
-    prove scaled.subject == written.subject
-    prove if added_by(written, key) is not none { mark.amount() is not none }
-    prove if added_by(scaled, key) is not none { mark.amount() is not none }
     if mark.amount() is some(amount) and added_by(written, key) is some(before) {
-      prove mark.request is :measured(_)
-      prove audit.is_use(scaled.subject, scaled.role)
       if added_by(scaled, key) is some(after) and not mark.is_fixed {
         rescales(
           amount.size.value(),
@@ -196,17 +187,6 @@ proof fn uses_scale(
   }
 }
 
-proof fn is_same_factor(factor: Ratio, multiple: Ratio, written: Ratio, count: Ratio) {
-  require written.top > 0, written.bottom > 0, count.bottom > 0
-  require exact.equal(exact.times(factor, written), count)
-  require exact.equal(count, exact.times(written, multiple))
-  claim exact.equal(factor, multiple)
-
-  exact.equal_is_transitive(exact.times(factor, written), count, exact.times(written, multiple))
-  prove written.top * written.bottom * (factor.top * multiple.bottom - multiple.top * factor.bottom)
-    == 0
-}
-
 spec fn with_amount(total: Ratio, amount: Amount?, substance: Substance, family: Family) -> Ratio {
   used = amount else return total
   if substance.is_convertible(used.family, family) {
@@ -256,6 +236,21 @@ proof fn one_more_event(events: [Event], key: Str, substance: Substance, family:
 
 // The rest is arithmetic.
 
+proof fn is_same_factor(factor: Ratio, multiple: Ratio, written: Ratio, count: Ratio) {
+  require written.top > 0, written.bottom > 0, count.bottom > 0
+  require exact.equal(exact.times(factor, written), count)
+  require exact.equal(count, exact.times(written, multiple))
+  claim exact.equal(factor, multiple)
+
+  prove written.top * written.bottom * (factor.top * multiple.bottom - multiple.top * factor.bottom)
+    == 0
+}
+
+proof fn is_something(product: Ratio, a: Ratio, b: Ratio) {
+  require a.top > 0, b.top > 0, product.bottom > 0, exact.equal(product, exact.times(a, b))
+  claim product.top != 0
+}
+
 proof fn rescales(
   amount: Ratio,
   one: Ratio,
@@ -271,9 +266,6 @@ proof fn rescales(
   claim exact.equal(after, exact.times(before, multiple))
 
   prove exact.equal(before, amount)
-  prove exact.equal(exact.times(amount, factor), exact.times(before, multiple))
-
-  exact.equal_is_transitive(after, exact.times(amount, factor), exact.times(before, multiple))
 }
 
 proof fn adds_fixed(total: Ratio, fixed: Ratio, scaling: Ratio, factor: Ratio, added: Ratio) {
@@ -306,9 +298,6 @@ proof fn adds_scaling(
   )
 
   spec added = exact.times(before, worth)
-  spec middle =
-    exact.plus(exact.plus(fixed, exact.times(scaling, factor)), exact.times(added, factor))
-  spec goal = exact.plus(fixed, exact.times(exact.plus(scaling, added), factor))
   plus_of_equals(
     total,
     exact.plus(fixed, exact.times(scaling, factor)),
@@ -316,7 +305,6 @@ proof fn adds_scaling(
     exact.times(added, factor),
   )
   distributes(fixed, scaling, added, factor)
-  exact.equal_is_transitive(exact.plus(total, exact.times(after, worth)), middle, goal)
 }
 
 proof fn distributes(start: Ratio, a: Ratio, b: Ratio, factor: Ratio) {
@@ -349,8 +337,6 @@ proof fn adds_in_any_unit(
 
   spec middle = exact.plus(exact.times(before, worth), exact.times(size, worth))
   prove exact.equal(exact.times(total, worth), middle)
-  prove exact.equal(middle, exact.plus(earlier, added))
-  exact.equal_is_transitive(exact.times(total, worth), middle, exact.plus(earlier, added))
 }
 
 proof fn keeps_order(had: Ratio, fixed: Ratio, worth: Ratio, fixed_part: Ratio) {
@@ -361,7 +347,6 @@ proof fn keeps_order(had: Ratio, fixed: Ratio, worth: Ratio, fixed_part: Ratio) 
   spec gap = fixed.top * had.bottom - had.top * fixed.bottom
   spec part_gap =
     fixed_part.top * had.bottom * worth.bottom - had.top * worth.top * fixed_part.bottom
-  prove part_gap * fixed.bottom == gap * (worth.top * fixed_part.bottom)
   same_sign(part_gap, fixed.bottom, gap, worth.top * fixed_part.bottom)
 }
 
@@ -375,13 +360,6 @@ proof fn uses_it_up(had: Ratio, fixed: Ratio, scaling: Ratio, rest: Ratio, facto
   require exact.equal(exact.plus(rest, fixed), had), exact.equal(exact.times(factor, scaling), rest)
   claim exact.equal(exact.plus(exact.times(factor, scaling), fixed), had)
   claim if factor.top == 0 { exact.at_most(had, fixed) }
-
-  exact.plus_keeps_equal(exact.times(factor, scaling), rest, fixed)
-  exact.equal_is_transitive(
-    exact.plus(exact.times(factor, scaling), fixed),
-    exact.plus(rest, fixed),
-    had,
-  )
 }
 
 proof fn in_any_unit(
