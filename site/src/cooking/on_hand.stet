@@ -35,7 +35,8 @@ pub fn read(typed: Str, subject: Subject, listed: [Amount]) -> Amount fails Refu
 
   // "6 cloves" ends with the spice's name, but with garlic's unit, which needs a space after it.
   had = read_named(text, subject) else read_named("{text} ", subject) else fail Refusal.unreadable
-  if had.family != :count("") or listed.any(total => total.family == had.family) { return had }
+  is_plain_number = had.family == :count("") and read_quantity(text)?.1 == ""
+  if not is_plain_number or listed.any(total => total.family == had.family) { return had }
   [counted] = listed.filter(total => total.family is :count(_)) else fail Refusal.needs_unit
   Amount { ..had, family: counted.family }
 }

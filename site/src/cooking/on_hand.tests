@@ -77,6 +77,7 @@ test "each amount that can't be matched has its reason" {
     ("[1 cup milk]", "2 sticks", Refusal.other_units),
     ("[2 eggs]", "100 g", Refusal.other_units),
     ("[2 cloves garlic]", "1 head", Refusal.other_units),
+    ("[5 slices lemon]", "2 lemons", Refusal.other_units),
     ("[2 cans (14 oz each) beans]", "28 oz", Refusal.other_units),
     ("[1 tbsp oil, fixed]", "2 tbsp", Refusal.all_fixed),
     ("[1 tbsp oil, fixed]", "1 tbsp", Refusal.all_fixed),
@@ -100,6 +101,10 @@ test "a fixed use comes out of the amount first" {
 
 test "the recipe's own pair says what a cup weighs" {
   expect serves("[1 cup (130 g) flour]", "195 g") == "6"
+}
+
+test "no text makes the reading panic" (typed: Text) {
+  expect reason("[1 cup flour] [2 bags flour]", typed) is not some(:all_fixed | :too_little(_))
 }
 
 table Unit    | words: Str | is_weight: Bool | hundredths: Int {

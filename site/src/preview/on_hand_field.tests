@@ -169,6 +169,16 @@ test "the recipe reads as it does when that yield is typed, even if a step then 
   expect tab.texts(css(".recipe")) == scaled
 }
 
+test "the largest and the smallest amounts are matched too" {
+  tab = open_with(["Serves 999999", "Mix [0.000001 g flour] and [999999 gallons milk]."])
+  choose(tab, "flour")
+  have(tab, "999999 kg")
+  expect tab.value("Yield") == "999998000001000000000" and ingredients(tab)[0] == "999999 kg flour"
+  choose(tab, "milk")
+  have(tab, "1 pinch")
+  expect tab.value("Yield") == "≈0.00" and ingredients(tab)[1] == "1 pinch milk"
+}
+
 test "what I have isn't saved, and leaves the text alone" {
   tab = open_for_four([pancakes, bake])
   source = tab.value("Recipe")
