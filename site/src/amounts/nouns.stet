@@ -18,6 +18,9 @@ pub fn key(name: Str) -> Text {
   inflect(unicode.lower(name).words().list().join(" "), is_plural: false)
 }
 
+// The same for a whole name, in which a comma makes no difference.
+pub fn name_key(name: Str) -> Text { key(name.replace(",", " ")) }
+
 // Changes the noun in a name such as "large egg", "rack of lamb" or "lemons (unwaxed)".
 pub fn inflect(name: Str, is_plural: Bool) -> Text {
   front = head(name)

@@ -437,6 +437,6 @@ fn Kitchen.finish(edit self, title: Str) {
 fn Kitchen.served_by_name(self, title: Str) -> Supply? {
   last = try @plan.supplies.last()
   if @in_hand is not none or not last.stock.left.is_one() { return none }
-  dish = nouns.key(unicode.lower(title).cut_text(" with ").0)
+  dish = nouns.name_key(unicode.lower(title).cut_text(" with ").0)
   if " {dish}".ends_with(" {last.subject.key}") { last } else { none }
 }

@@ -44,7 +44,7 @@ pub fn read(typed: Str, subject: Subject, listed: [Amount]) -> Amount fails Refu
 // The amount, if all that follows it is the subject's name or the end of that, as in "3 eggs".
 fn read_named(text: Str, subject: Subject) -> Amount? {
   (found, rest) = try read_quantity(text)
-  name = nouns.key(after_of(rest))
+  name = nouns.name_key(after_of(rest))
   is_named = name == subject.key or " {nouns.head(subject.key)}".ends_with(" {name}")
   if name.is_empty() or is_named { found } else { none }
 }

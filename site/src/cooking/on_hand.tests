@@ -39,6 +39,7 @@ test "a count takes a plain number, its unit or its name" {
     ("[2 large eggs]", "3"),
     ("[2 large eggs]", "three eggs"),
     ("[2 large eggs]", "3 large eggs"),
+    ("[2 large, fresh eggs]", "3 large, fresh eggs"),
     ("[2 cloves garlic]", "3"),
     ("[2 cloves garlic]", "3 cloves"),
     ("[2 cloves garlic]", "3 cloves of garlic"),

@@ -11,7 +11,7 @@ import ./stock { Stock }
 // What a mark is about. The ingredient [pasta] and the mixture {pasta} are different subjects.
 pub data Subject { kind: Kind, key: Text }
 
-pub fn subject_of(mark: Mark) -> Subject { Subject { kind: mark.kind, key: nouns.key(mark.name) } }
+pub fn subject_of(mark: Mark) -> Subject { Subject { kind: mark.kind, key: nouns.name_key(mark.name) } }
 
 // `at` is the start of the piece that began it, here and below.
 pub data Bowl { at: Int, steps: List<Int> = [], additions: List<Use> = [] }

@@ -33,6 +33,9 @@ view Guide(on.close) {
       <Example text="[2 onions, diced] [salt]">
         "Notes follow a comma, though a word such as “diced” can do without. Amounts are optional."
       </Example>
+      <Example text="[2 large, ripe tomatoes]">
+        "A comma after nothing but usual describing words is a part of the name. If the list loses the food, leave that comma out."
+      </Example>
       <Example text="[1 tbsp oil, fixed]">
         "This stays the same at any yield. Only an amount can be fixed, and not a share such as half."
       </Example>

@@ -17,6 +17,7 @@ test "the guide's examples, written out in order, do what it says" {
     "3 cups flour",
     "4 onions",
     "salt",
+    "4 large, ripe tomatoes",
     "1 tbsp oil fixed",
     "2 cups + 2 tbsp butter",
     "8 cups stock",
@@ -25,15 +26,15 @@ test "the guide's examples, written out in order, do what it says" {
   ]
   tab.click("6 cups sauce")
   expect tab.texts(css(".uses p")) == [
-    "Step 10 makes 6 cups",
-    "Step 11 takes ⅓ of that (2 cups)",
-    "Step 12 takes ⅙ of that (1 cup)",
-    "Step 13 takes ⅓ of that (2 cups)",
-    "Step 14 takes 1/12 of that (½ cup)",
-    "Step 15 takes 1/24 of that (¼ cup)",
-    "Step 17 mentions it",
-    "Step 18 takes 1/24 of that (¼ cup)",
+    "Step 11 makes 6 cups",
+    "Step 12 takes ⅓ of that (2 cups)",
+    "Step 13 takes ⅙ of that (1 cup)",
+    "Step 14 takes ⅓ of that (2 cups)",
+    "Step 15 takes 1/12 of that (½ cup)",
+    "Step 16 takes 1/24 of that (¼ cup)",
+    "Step 18 mentions it",
+    "Step 19 takes 1/24 of that (¼ cup)",
   ]
   tab.click("Metric")
-  expect ingredients(tab)[6..] == ["192 g almond flour", "480 ml milk"]
+  expect ingredients(tab)[7..] == ["192 g almond flour", "480 ml milk"]
 }

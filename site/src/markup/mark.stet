@@ -3,6 +3,7 @@
 import ../amounts/amount { Amount, Unit, after_noun, begins_with_word, has_unit }
 import ../amounts/nouns
 import ../amounts/numerals { read_number, typeset }
+import ./descriptions
 import ./pairs { Second }
 import ./preparations
 import ./request { Request, after_words, read_quantity, read_request }
@@ -54,7 +55,7 @@ pub fn read_mark(kind: Kind, inside: Str) -> Mark fails Slip {
   claim if succeeds and has_word(inside, "fixed") { result.is_fixed }
 
   if has_comma_in_number(inside) { fail Slip.unclear_number }
-  clauses = split_clauses(inside)
+  clauses = split_clauses(kind, inside)
 
   // "Another dough" is just a name, as "a roux" is.
   can_be_counted = kind == :ingredient or clauses[0].contains(" of the ")
@@ -240,7 +241,7 @@ fn split_outside_parentheses(text: Str) -> List<Text> {
 }
 
 // "Fixed" and "divided" count in parentheses or with no comma too, since to miss one spoils a dish.
-fn split_clauses(inside: Str) -> List<Text> {
+fn split_clauses(kind: Kind, inside: Str) -> List<Text> {
   var clauses = List<Text>()
   for clause in split_outside_parentheses(with_flags_last(settings.with_plain_spaces(inside))) {
     words = clause.words().list()
@@ -250,6 +251,12 @@ fn split_clauses(inside: Str) -> List<Text> {
     } else {
       clauses.push(words.join(" "))
     }
+  }
+
+  // Notes follow the food, so the comma of "cold, unsalted butter" is a part of its name.
+  if descriptions.clauses_to_food(clauses[1..]) is some(more)
+      and descriptions.lacks_food(read_phrase(kind, with_more_after_unit(clauses[0]), []).name) {
+    clauses = [clauses[..more + 1].join(", ")] + clauses[more + 1..]
   }
 
   if preparations.cut_note(clauses[0]) is (named, some(note)) {

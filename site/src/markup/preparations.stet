@@ -52,6 +52,6 @@ pub fn is_note(words: [Str]) -> Bool {
   is_prepared and not is_and(words[0])
 }
 
-fn is_usual(word: Str) -> Bool { preparations.has(word) or manners.has(word) }
+pub fn is_usual(word: Str) -> Bool { preparations.has(word) or manners.has(word) }
 
 fn is_and(word: Str) -> Bool { word is "and" | "or" | "&" }

@@ -83,7 +83,7 @@ pub fn Sense.with_link(self, link: Str) -> Sense {
 // The "a" is the number in "a heaping cup" and "an extra large egg", but not in "a heaping ½ cup".
 fn counts_by_article(phrase: Str) -> Bool {
   has_unit = read_quantity(phrase) is some((quantity, _)) and quantity.family != :count("")
-  has_unit or after_words(phrase, "an extra large") is not none
+  has_unit or after_words(phrase.cut(',').0, "an extra large") is not none
 }
 
 // The sense that the end of `prose` gives to the request after it, and where its words start.
