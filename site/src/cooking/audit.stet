@@ -116,10 +116,16 @@ pub spec fn is_as_asked(role: Role, mark: Mark, amount: Amount?) -> Bool {
       and (mark.sense is :all_but | :all_but_unmarked(_)
         or (is_that_much(taken, amount) and is_that_share(share, mark)))
     // After an unmarked "all but 1 cup of", the amount that counts is the one outside the mark.
-    :mentions => (amount is none and mark.request is :mentioned | :unmeasured)
+    :mentions => (amount is none and asks_for_no_part(mark))
       or mark.sense is :all_but_unmarked(_)
     :refused => true
   }
+}
+
+// "Chill the remaining [butter]" is about all that's left, just as "chill the [butter]" is.
+spec fn asks_for_no_part(mark: Mark) -> Bool {
+  mark.request is :mentioned | :unmeasured
+    or (mark.request is :portion(:share_of_rest(share)) and share.is_one() and mark.sense == :plain)
 }
 
 // Such a mark never gets a share, or all that's left.

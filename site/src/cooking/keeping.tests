@@ -24,6 +24,8 @@ const put_by: List<Text> = [
   "Heat the oven while # cools.",
   "Once # has cooled, heat the oven.",
   "Let # cool over ice.",
+  "Take # off the heat, and let it cool.",
+  "Transfer # to the fridge.",
   "Chill #, and keep it covered until ready to serve.",
 ]
 
@@ -71,9 +73,11 @@ test "it takes none if it's named again, whatever else its step says" {
   step = each(
     "Sift the [butter] into a bowl.",
     "Sift the [butter] with [salt].",
+    "Pour the [butter] into a bowl to cool.",
     "Let the [butter] cool, then pour it into a jug.",
     "Let the [butter] cool while you slice [4 apples].",
     "Chill the [oil] and the [butter].",
+    "Chill [1 cup water] and the [butter].",
   )
   plan = doubled([melt, step, "Add [2 tbsp butter].", "Add [6 tbsp butter]."])
   expect plan.pours.map(pour => pour.share) == [Fraction(1, 4), Fraction(3, 4)]
@@ -86,7 +90,9 @@ test "a step that goes on to use the last of it still takes that" {
     "Sift the [flour] into the bowl.",
     "Sift in the [flour].",
     "Sift the [flour] and [1 tsp salt].",
+    "Sift [1 tsp salt] and the [flour].",
     "Sift the [flour], and fold it in.",
+    "Pour the [flour] over the top, and chill.",
     "Let the [flour] cool, then gently stir into the eggs.",
     "Sift the [flour] over the top.\nDust with another [1 tsp flour].",
   )

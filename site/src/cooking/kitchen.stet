@@ -12,6 +12,7 @@ import ./audit
 import ./calls { Call, calls_of, markup_problems }
 import ./cues
 import ./ingredients { Ingredient, Use }
+import ./keeping { Keeping, keepings_in }
 import ./plan { Bowl, Event, Plan, Pour, Role, Subject, Supply }
 import ./problems { Problem, Trouble }
 import ./weights { Weights, weights_in }
@@ -20,6 +21,7 @@ part proofs/kitchen
 
 type Kitchen {
   weights: Weights,
+  keepings: Map<Int, Keeping>,
   plan: Plan = Plan {},
   uses: List<Use> = [],
   in_hand: Int? = none,
@@ -66,7 +68,7 @@ fn follow_steps(recipe: Recipe, factor: Fraction, as_written: [Event]) -> Kitche
   claim result.is_in_order() and audit.answers(result.plan.events, marks, factor)
   claim audit.have_same_sources(result.plan.events, as_written, marks)
 
-  var kitchen = Kitchen { weights: weights_in(recipe) }
+  var kitchen = Kitchen { weights: weights_in(recipe), keepings: keepings_in(recipe) }
   called = calls_of(recipe.steps, factor)
   for index, step in recipe.steps {
     // Each step leaves the kitchen as the next one needs it.
@@ -292,6 +294,11 @@ fn Kitchen.draw(edit self, call: Call, index: Int) -> Role fails Trouble {
   claim if fails trouble { trouble.is_error() }
   claim if fails { @has_done(call, :refused, old self) } else { @has_done(call, result, old self) }
 
+  if @only_keeps(call, @plan.supplies[index]) {
+    @note_step(@plan.supplies[index].bowl, call.step)
+    return :mentions
+  }
+
   if cues.only_points(call, @plan.supplies[index].stock) { return @point_at(call) }
 
   if call.mark.is_fixed and call.amount is none { fail Trouble.fixed_share }
@@ -304,6 +311,16 @@ fn Kitchen.draw(edit self, call: Call, index: Int) -> Role fails Trouble {
   to = @bowl_in_hand(call)
   @plan.pours.push(Pour { from, to, share, supply: index })
   :takes(share, amount)
+}
+
+// Whether the step leaves what there is of the supply where it is, as "chill the [butter]" does.
+fn Kitchen.only_keeps(self, call: Call, supply: Supply) -> Bool {
+  if not call.mark.is_whole() or supply.stock.left.is_zero() { return false }
+  match @keepings.get(call.at) {
+    some(:put_by) => true
+    some(:at_hand) => @in_hand is not none or not @waiting.is_empty()
+    none => false
+  }
 }
 
 fn take_share(call: Call, edit supply: Supply) -> Fraction fails Trouble {

@@ -42,6 +42,9 @@ view Guide(on.close) {
       <Example text="[1 cup butter, divided]">
         "This is set aside, for later steps to share."
       </Example>
+      <Example text="Let the [butter] cool">
+        "Cooling, chilling or sifting it takes none. A share or an amount is still taken."
+      </Example>
       <Example text="[2 tbsp butter]">
         "While some is left, an amount that converts to its unit takes from it. That’s settled at the written yield, so another yield can run short."
       </Example>

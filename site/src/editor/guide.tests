@@ -26,14 +26,14 @@ test "the guide's examples, written out in order, do what it says" {
   ]
   tab.click("6 cups sauce")
   expect tab.texts(css(".uses p")) == [
-    "Step 11 makes 6 cups",
-    "Step 12 takes ⅓ of that (2 cups)",
-    "Step 13 takes ⅙ of that (1 cup)",
-    "Step 14 takes ⅓ of that (2 cups)",
-    "Step 15 takes 1/12 of that (½ cup)",
-    "Step 16 takes 1/24 of that (¼ cup)",
-    "Step 18 mentions it",
-    "Step 19 takes 1/24 of that (¼ cup)",
+    "Step 12 makes 6 cups",
+    "Step 13 takes ⅓ of that (2 cups)",
+    "Step 14 takes ⅙ of that (1 cup)",
+    "Step 15 takes ⅓ of that (2 cups)",
+    "Step 16 takes 1/12 of that (½ cup)",
+    "Step 17 takes 1/24 of that (¼ cup)",
+    "Step 19 mentions it",
+    "Step 20 takes 1/24 of that (¼ cup)",
   ]
   tab.click("Metric")
   expect ingredients(tab)[7..] == ["192 g almond flour", "480 ml milk"]

@@ -1,0 +1,225 @@
+// Finds the marks that a step only cools, sifts or puts by, as in "let the [butter] cool".
+import ../markup/descriptions { is_describing }
+import ../markup/mark { Mark }
+import ../markup/recipe { Recipe }
+import ../markup/request { after_words }
+import ../markup/settings { with_plain_spaces }
+import ../markup/words { joining_words }
+import ./plan { Subject, subject_of }
+
+pub type Keeping =
+  | put_by   // Chill the [butter].
+  | at_hand  // Chill the [butter]. Stir in [2 eggs]. That's about any other bowl that's in hand.
+
+// These come before the mark.
+const keeping_verbs =
+  "chill,chilling,refrigerate,freeze,cool,cooling,rest,aside,reserve,keep,leave,cover,wrap"
+
+// These use it after all in "sift the [sugar] over the top" and "let the [butter] melt".
+const loose_verbs = "sift,sifting,sieve,let,allow"
+const loose_uses = "{ways_in},with,together,melt"
+const ways_in = "in,into,on,onto,over"
+
+// These are like them in a sentence that goes on "and let it cool" or "to the fridge".
+const moving_verbs = "remove,take,transfer,move,put,place,set,pour"
+
+// These come after the mark.
+const resting = "aside,to one side,cool,cools,to cool,has cooled,is cool,is cold,is cooling,chill,chills,to chill,is chilling,rest,rests,to rest,is resting,rises,to rise,in the fridge,to the fridge,refrigerate,in the refrigerator,in the freezer"
+const longest_resting = 3
+
+// With no object of its own, one of these goes on with whatever was last named.
+const using_verbs = "add,stir,fold,whisk,beat,mix,knead,toss,pour,spread,spoon,drizzle,brush,sprinkle,scatter,dust,top,garnish,decorate,fill,roll,shape,cut,slice,bake,cook,fry,churn,serve,use"
+const before_no_object = "it,them,each,with,to,for,at,{ways_in}"
+
+const clause_openers = "then,while,until,when,once,before,after"
+const longest_description = 3
+
+// Among a recipe's words, these stand for its marks.
+const whole = "[whole]"    // the [butter], or the remaining {sauce}
+const result = "[result]"  // a mixture that its step ends by naming
+const other = "[other]"
+
+data Named { at: Int, place: Int, mark: Mark }
+
+// `places` has where each subject is last asked for.
+type Method { words: List<Text> = [], marks: List<Named> = [], places: Map<Subject, Int> = Map() }
+
+// The key is the start of the mark's piece.
+pub fn keepings_in(recipe: Recipe) -> Map<Int, Keeping> {
+  method = read_method(recipe)
+  var found = Map<Int, Keeping>()
+  for named in method.marks {
+    if named.mark.kind == :ingredient and method.keeping(named) is some(keeping) {
+      found[named.at] = keeping
+    }
+  }
+
+  found
+}
+
+fn read_method(recipe: Recipe) -> Method {
+  var method = Method {}
+  for step in recipe.steps {
+    last = step.pieces.last_where(piece => piece.meaning is :mark(_))?.start
+    for piece in step.pieces {
+      match piece.meaning {
+        :prose => method.add_prose(piece.source)
+        :mark(mark) if not mark.name.is_empty() =>
+          method.add_mark(piece.start, mark, ends_step: piece.start == last)
+        :slip(_) => method.words.push(other)
+        else => method.words.push("0")
+      }
+    }
+
+    method.words.push(".")
+  }
+
+  method
+}
+
+fn Method.add_prose(edit self, prose: Str) {
+  var text = with_plain_spaces(prose).lower_ascii()
+  for sign in [",", ";", ":", "(", ")", "—"] { text = text.replace(sign, " , ") }
+  for sign in [".", "!", "?"] { text = text.replace(sign, " . ") }
+  for word in text.words() { @words.push(word) }
+}
+
+fn Method.add_mark(edit self, at: Int, mark: Mark, ends_step: Bool) {
+  if mark.request == :unmeasured { @drop_description() }
+
+  (subject, place) = (subject_of(mark), @words.size)
+  is_result = mark.kind == :mixture and ends_step and not @places.has(subject)
+  @words.push(if is_result { result } else if mark.is_whole() { whole } else { other })
+  @marks.push(Named { at, place, mark })
+  if mark.kind == :mixture or not (mark.is_divided or mark.sense == :extra) {
+    @places[subject] = place
+  }
+}
+
+// "The lemon" is no part of the mark in "the lemon {glaze}", but is passed over as "the" is.
+fn Method.drop_description(edit self) {
+  for place in reverse max(0, @words.size - longest_description - 1)..@words.size {
+    word = @words[place]
+    if is_article(word) { return @words.truncate(place) }
+    if is_mark(word) or word == "." or (joining_words.has(word) and word != "and") { return }
+  }
+}
+
+fn Method.keeping(self, named: Named) -> Keeping? {
+  if @words[named.place] != whole { return none }
+  (first, start) = (@list_start(named.place), @after_list(named.place))
+  (verb, end) = (@verb_before(first), @clause_end(start))
+  clause = @words[start..end]
+  is_kept = is_among(verb, keeping_verbs) or @rests_at(start)
+  is_moved = is_among(verb, moving_verbs) and @rests_later(start)
+  if not is_kept and not is_moved and not is_among(verb, loose_verbs) { return none }
+
+  // It goes into something else in "sift the [flour] into the {batter}".
+  for place in start..end {
+    goes_in = is_mark(@words[place]) and is_among(@words[place - 1], ways_in)
+    if goes_in or @words[place] == result { return none }
+  }
+
+  if @places.get(subject_of(named.mark)) is some(last) and last > named.place { return :put_by }
+  is_mixed = @words[first..start].has(other) or clause.any(is_mark)
+  is_put_in = clause.any(word => is_among(word, loose_uses) or (is_moved and word == "to"))
+  if is_mixed or (is_put_in and not is_kept) { return none }
+  @keeping_after(end)
+}
+
+// What the clauses from `from` on make of something that's never named again.
+fn Method.keeping_after(self, from: Int) -> Keeping? {
+  var start = from, if_used: Keeping? = none
+  while start < @words.size {
+    if @words[start] == "." { if_used = :at_hand }
+    end = @clause_end(start + 1)
+    is_aside = @words[start] != "then" and is_among(@words[start], clause_openers)
+    clause = @words[start + 1..end]
+    first_mark = clause.first_where(is_mark)
+    if first_mark == result or (not is_aside and goes_on(clause)) { return if_used }
+
+    // The method has turned to something else, as in "grease a pan".
+    if first_mark is not none
+        or (not is_aside and clause.get(1) is some(word) and is_article(word)) {
+      break
+    }
+
+    start = end
+  }
+
+  :put_by
+}
+
+// Whether it's a clause such as "gently fold it in", "roll out" or "top with [berries]".
+fn goes_on(clause: [Text]) -> Bool {
+  said = clause.filter(
+    word => not is_describing(word)
+      and not word.ends_with("ly")
+      and word is not ("out" | "up" | "together")
+  )
+  said.first() is some(verb)
+    and is_among(verb, using_verbs)
+    and (said.size == 1 or is_among(said[1], before_no_object))
+}
+
+fn Method.rests_at(self, place: Int) -> Bool {
+  is_among(@words[place..min(place + longest_resting, @words.size)].join(" "), resting)
+}
+
+// Whether it does so before the sentence ends or has another mark.
+fn Method.rests_later(self, from: Int) -> Bool {
+  for place in from..@words.size {
+    if @words[place] == "." or is_mark(@words[place]) { break }
+    if @rests_at(place) { return true }
+  }
+
+  false
+}
+
+// The place of the first mark in a list, such as "the {dough} and the {filling}".
+fn Method.list_start(self, place: Int) -> Int {
+  var start = place
+  for earlier in reverse 0..place {
+    if is_mark(@words[earlier]) { start = earlier } else if not is_comma(@words[earlier]) { break }
+  }
+
+  start
+}
+
+// "Cool" is no verb in "top with cool {custard}".
+fn Method.verb_before(self, place: Int) -> Str {
+  if place == 0 or (place > 1 and is_among(@words[place - 2], "add,with,of,{ways_in}")) {
+    return ""
+  }
+
+  @words[place - 1]
+}
+
+// The place that follows this mark and any that are listed with it.
+fn Method.after_list(self, place: Int) -> Int {
+  var end = place + 1
+  for next in place + 1..@words.size {
+    if @words[next] == whole { end = next + 1 } else if not is_comma(@words[next]) { break }
+  }
+
+  end
+}
+
+// The place of the next word that parts two clauses. An "and" just before a mark doesn't.
+fn Method.clause_end(self, from: Int) -> Int {
+  for place in from..@words.size {
+    word = @words[place]
+    if word == "." or is_among(word, clause_openers) { return place }
+    if is_comma(word) and not is_mark(@words[place + 1]) { return place }
+  }
+
+  @words.size
+}
+
+fn is_among(words: Str, phrases: Str) -> Bool { after_words(words, phrases) is not none }
+
+fn is_mark(word: Str) -> Bool { word.starts_with("[") }
+
+fn is_comma(word: Str) -> Bool { word is "," | "and" }
+
+fn is_article(word: Str) -> Bool { word is "the" | "a" | "an" | "this" | "that" | "your" }
