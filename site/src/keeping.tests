@@ -45,3 +45,30 @@ test "sifting the sugar doesn't double it" {
   ])
   expect ingredients(tab) == ["300 g sugar", "2 eggs"] and underlined(tab).is_empty()
 }
+
+const dough_and_glaze =
+  "Serves 4\nMix [1 cup flour] for the \{dough}.\nWhisk [1 egg] for the \{glaze}."
+
+test "a glaze that's only chilled is underlined until it's used" {
+  forgotten = "{dough_and_glaze}\nChill the \{glaze}.\nBake the \{dough}."
+  tab = open_with([forgotten])
+  expect underlined(tab) == ["the glaze"]
+  expect problems(tab) == ["Step 2: No later step uses the glaze."]
+  tab.type("Recipe", "{forgotten}\nBrush with the \{glaze}.")
+  expect underlined(tab).is_empty() and problems(tab).is_empty()
+}
+
+test "so are whites that are only set aside" {
+  tab = open_with([
+    "Serves 4",
+    `Separate [4 eggs] into {yolks} and {whites}.`,
+    `Set the {whites} aside.`,
+    `Whisk the {yolks} with [1 cup milk].`,
+  ])
+  expect underlined(tab) == ["whites"]
+}
+
+test "a mousse that's chilled last is the dish" {
+  tab = open_with(["Serves 4", `Whisk [2 cups cream] for the {mousse}.`, `Chill the {mousse}.`])
+  expect underlined(tab).is_empty() and problems(tab).is_empty()
+}
