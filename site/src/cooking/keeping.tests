@@ -112,3 +112,78 @@ test "so does one that puts it into a mixture, or asks for a part of it" {
     it => it.step == 3 and it.subject.key == "flour" and it.role is :takes(_, _)
   )
 }
+
+const make_both = "Mix [flour] for the \{dough}.\nWhisk [1 egg] for the \{glaze}."
+
+fn never_used(plan: Plan) -> List<Text> {
+  plan.problems.filter(problem => problem.trouble is :unused(_)).map(problem => problem.name)
+}
+
+test "a mixture that's only put by is never used, while something else is the dish" (
+  wordings: List<(u8, u8)>,
+  is_part_used: Bool,
+  shares_step: Bool,
+) {
+  names = articles + ["the lemon "]
+  kept = wordings.map(
+    ((wording, name)) => pick(put_by, wording).replace("#", "{pick(names, name)}\{glaze}")
+  )
+  made = if is_part_used { "{make_both}\nToss [nuts] in half the \{glaze}." } else { make_both }
+  for (before, after) in [
+    ("", `Bake the {dough}.`),
+    ("", `Roll out the {dough}, and bake.`),
+    ("", `Grease a pan, and press in the {dough}.`),
+    ("", "Slice [4 apples] for the \{filling}.\nBake the \{dough} with the \{filling}."),
+    ("", "For the \{filling}, slice [4 apples].\nBake the \{dough} with the \{filling}."),
+    (`Bake the {dough}.`, "Top with [sugar]."),
+    (`Bake the {dough}.`, ""),
+  ] {
+    gap = if shares_step and not kept.any(step => step.starts_with("Meanwhile")) {
+      " "
+    } else {
+      "\n"
+    }
+
+    expect never_used(doubled([made, before, kept.join(gap), after])) == ["glaze"]
+  }
+}
+
+test "a mixture that's put by last is the dish, and can still be finished" (wording: u8) {
+  for after in [
+    "",
+    "Serve cold.",
+    "Top with [berries].",
+    "Just before serving, dust it with [cocoa].",
+    "Gently stir in [1 cup milk].",
+    "Scatter [berries] on top.",
+    "Whip for 5 minutes, to make the \{ice}.\nServe the \{ice}.",
+  ] {
+    step = pick(put_by.filter(it => not it.contains("oven")), wording).replace("#", `the {mousse}`)
+    plan = doubled([`Whisk [cream] for the {mousse}.`, step, after])
+    expect plan.problems.is_empty() and plan.dish is not none
+  }
+}
+
+test "so is one that the title names" {
+  steps = [`Whisk [cream] for the {mousse}.`, `Chill the {mousse}.`, "Hull [berries]."]
+  expect never_used(doubled(steps)) == ["mousse"]
+  expect doubled(["# Lemon mousse", steps.join("\n")]).problems.is_empty()
+}
+
+test "a step that goes on to use a mixture takes it" {
+  step = each(
+    `Let the {glaze} cool, then drizzle it over the top.`,
+    `Chill the {glaze}, and spread on the loaf.`,
+    `Pour the {glaze} over the loaf, and chill.`,
+    `Let the {glaze} run over the loaf.`,
+    `Top with cool {glaze}.`,
+    `Cover the loaf with the {glaze}.`,
+  )
+  expect doubled([make_both, `Bake the {dough}.`, step]).problems.is_empty()
+}
+
+test "two mixtures that are chilled together stay apart" {
+  chill = each(`Chill the {dough} and the {glaze}.`, `Set aside the {glaze} and {dough}.`)
+  expect doubled([make_both, chill, `Top the {dough} with the {glaze}.`]).problems.is_empty()
+  expect never_used(doubled([make_both, chill, `Bake the {dough}.`])) == ["glaze"]
+}
