@@ -28,18 +28,16 @@ pub fn starts_fresh_bowl(step: Step) -> Bool {
 // Whether this call only points at something that has already gone into a bowl.
 pub fn only_points(call: Call, account: Stock) -> Bool {
   if not call.is_bare() or account.taken.is_empty() { return false }
-  call.is_underneath or (account.left.is_zero() and can_point(call))
+  call.is_underneath or (account.left.is_zero() and can_point_after(call.word_before))
 }
 
-fn can_point(call: Call) -> Bool {
-  places_and_moments.has(call.word_before) or tending_verbs.has(call.word_before)
-}
+pub fn can_point_after(word: Str) -> Bool { places_and_moments.has(word) or tending_verbs.has(word) }
 
 // In "add the sauce, and stir until the sauce bubbles", only the first mark takes any. But in "lay
 // it on the sauce, and top with the sauce", the first has left the rest for the second.
 pub fn only_repeats(call: Call, so_far: Plan) -> Bool {
   if not call.is_bare() { return false }
-  wants_rest = so_far.has_left(call.subject, none) and not can_point(call)
+  wants_rest = so_far.has_left(call.subject, none) and not can_point_after(call.word_before)
   so_far.events.any(
     event => event.step == call.step
       and event.subject == call.subject

@@ -3,13 +3,15 @@ import ../markup/descriptions { is_describing }
 import ../markup/mark { Mark }
 import ../markup/recipe { Recipe }
 import ../markup/request { after_words }
+import ../markup/sense { before_words }
 import ../markup/settings { with_plain_spaces }
 import ../markup/words { joining_words }
+import ./cues
 import ./plan { Subject, subject_of }
 
 pub type Keeping =
   | put_by   // Chill the [butter].
-  | at_hand  // Chill the [butter]. Stir in [2 eggs]. That's about any other bowl that's in hand.
+  | at_hand  // The same, and then "Stir in [2 eggs]", which uses it if no other bowl is in hand.
 
 // These come before the mark.
 const keeping_verbs =
@@ -24,14 +26,19 @@ const ways_in = "in,into,on,onto,over"
 const moving_verbs = "remove,take,transfer,move,put,place,set,pour"
 
 // These come after the mark.
-const resting = "aside,to one side,cool,cools,to cool,has cooled,is cool,is cold,is cooling,chill,chills,to chill,is chilling,rest,rests,to rest,is resting,rises,to rise,in the fridge,to the fridge,refrigerate,in the refrigerator,in the freezer"
+const resting = "aside,to one side,cool,cools,to cool,has cooled,is cool,is cold,is cooling,chill,chills,to chill,is chilling,rest,rests,to rest,is resting,rise,rises,to rise,stand,to stand,sit,to sit,in the fridge,to the fridge,refrigerate,in the refrigerator,in the freezer"
 const longest_resting = 3
 
 // With no object of its own, one of these goes on with whatever was last named.
-const using_verbs = "add,stir,fold,whisk,beat,mix,knead,toss,pour,spread,spoon,drizzle,brush,sprinkle,scatter,dust,top,garnish,decorate,fill,roll,shape,cut,slice,bake,cook,fry,churn,serve,use"
+const using_verbs = "add,pour,spread,spoon,drizzle,brush,sprinkle,scatter,dust,top,garnish,decorate,fill,roll,shape,cut,slice,bake,cook,fry,churn,serve,use"
+const stirring_verbs = "stir,fold,whisk,beat,mix,knead,toss"
+const particles = "out,up,together"
 const before_no_object = "it,them,each,with,to,for,at,{ways_in}"
 
-const clause_openers = "then,while,until,when,once,before,after"
+// So does a clause that ends like "scatter [berries] on top".
+const on_top_of_it = "on top,on it,over it,into it"
+
+const moments = "while,as,until,when,once,before,after"
 const longest_description = 3
 
 // Among a recipe's words, these stand for its marks.
@@ -41,7 +48,7 @@ const other = "[other]"
 
 data Named { at: Int, place: Int, mark: Mark }
 
-// `places` has where each subject is last asked for.
+// `places` has where each subject is last asked for, which "until the {sauce} bubbles" doesn't do.
 type Method { words: List<Text> = [], marks: List<Named> = [], places: Map<Subject, Int> = Map() }
 
 // The key is the start of the mark's piece.
@@ -49,9 +56,7 @@ pub fn keepings_in(recipe: Recipe) -> Map<Int, Keeping> {
   method = read_method(recipe)
   var found = Map<Int, Keeping>()
   for named in method.marks {
-    if named.mark.kind == :ingredient and method.keeping(named) is some(keeping) {
-      found[named.at] = keeping
-    }
+    if method.keeping(named, recipe.title else "") is some(keeping) { found[named.at] = keeping }
   }
 
   found
@@ -81,7 +86,7 @@ fn Method.add_prose(edit self, prose: Str) {
   var text = with_plain_spaces(prose).lower_ascii()
   for sign in [",", ";", ":", "(", ")", "—"] { text = text.replace(sign, " , ") }
   for sign in [".", "!", "?"] { text = text.replace(sign, " . ") }
-  for word in text.words() { @words.push(word) }
+  for word in text.replace(" the top ", " it ").words() { @words.push(word) }
 }
 
 fn Method.add_mark(edit self, at: Int, mark: Mark, ends_step: Bool) {
@@ -89,11 +94,15 @@ fn Method.add_mark(edit self, at: Int, mark: Mark, ends_step: Bool) {
 
   (subject, place) = (subject_of(mark), @words.size)
   is_result = mark.kind == :mixture and ends_step and not @places.has(subject)
-  @words.push(if is_result { result } else if mark.is_whole() { whole } else { other })
+  is_fresh = mark.kind == :ingredient
+    and (mark.request == :unmeasured or mark.is_divided or mark.sense == :extra)
+  only_points = mark.request.is_bare() and cues.can_point_after(@words.last() else "")
+  if not @places.has(subject) or not (is_fresh or only_points) { @places[subject] = place }
+
+  @words.push(
+    if is_result { result } else if mark.is_whole() and not is_fresh { whole } else { other }
+  )
   @marks.push(Named { at, place, mark })
-  if mark.kind == :mixture or not (mark.is_divided or mark.sense == :extra) {
-    @places[subject] = place
-  }
 }
 
 // "The lemon" is no part of the mark in "the lemon {glaze}", but is passed over as "the" is.
@@ -105,7 +114,7 @@ fn Method.drop_description(edit self) {
   }
 }
 
-fn Method.keeping(self, named: Named) -> Keeping? {
+fn Method.keeping(self, named: Named, title: Str) -> Keeping? {
   if @words[named.place] != whole { return none }
   (first, start) = (@list_start(named.place), @after_list(named.place))
   (verb, end) = (@verb_before(first), @clause_end(start))
@@ -120,30 +129,38 @@ fn Method.keeping(self, named: Named) -> Keeping? {
     if goes_in or @words[place] == result { return none }
   }
 
-  if @places.get(subject_of(named.mark)) is some(last) and last > named.place { return :put_by }
+  subject = subject_of(named.mark)
+  if @places.get(subject) is some(last) and last > named.place { return :put_by }
   is_mixed = @words[first..start].has(other) or clause.any(is_mark)
   is_put_in = clause.any(word => is_among(word, loose_uses) or (is_moved and word == "to"))
   if is_mixed or (is_put_in and not is_kept) { return none }
-  @keeping_after(end)
+
+  found = try @keeping_after(end)
+  if subject.kind == :ingredient { return found }
+
+  // The dish is what the title names, or else what's in hand at the end.
+  if subject.is_named_by(title) { return none }
+  if subject_of(@marks[@marks.size - 1].mark) != subject { return found }
+  has_other_dish = @places.any((it, _) => it.kind == :mixture and it.is_named_by(title))
+  if has_other_dish { found } else { :at_hand }
 }
 
-// What the clauses from `from` on make of something that's never named again.
+// What the clauses from `from` to the next mark make of something that's never named again.
 fn Method.keeping_after(self, from: Int) -> Keeping? {
-  var start = from, if_used: Keeping? = none
+  var start = from, if_used: Keeping? = none, has_moved_on = false
   while start < @words.size {
     if @words[start] == "." { if_used = :at_hand }
     end = @clause_end(start + 1)
-    is_aside = @words[start] != "then" and is_among(@words[start], clause_openers)
     clause = @words[start + 1..end]
-    first_mark = clause.first_where(is_mark)
-    if first_mark == result or (not is_aside and goes_on(clause)) { return if_used }
-
-    // The method has turned to something else, as in "grease a pan".
-    if first_mark is not none
-        or (not is_aside and clause.get(1) is some(word) and is_article(word)) {
-      break
+    says_when = is_among(@words[start], moments)
+    if not says_when and not has_moved_on and goes_on(clause) { return if_used }
+    if clause.first_where(is_mark) is some(next) {
+      return if next == result { if_used } else { :put_by }
     }
 
+    // After "grease a pan", whatever is poured in goes into the pan.
+    has_object = clause.size > 1 and is_article(clause[1]) and not clause.has("oven")
+    if has_object and not says_when { has_moved_on = true }
     start = end
   }
 
@@ -153,13 +170,13 @@ fn Method.keeping_after(self, from: Int) -> Keeping? {
 // Whether it's a clause such as "gently fold it in", "roll out" or "top with [berries]".
 fn goes_on(clause: [Text]) -> Bool {
   said = clause.filter(
-    word => not is_describing(word)
-      and not word.ends_with("ly")
-      and word is not ("out" | "up" | "together")
+    word => not is_describing(word) and not word.ends_with("ly") and not is_among(word, particles)
   )
-  said.first() is some(verb)
-    and is_among(verb, using_verbs)
-    and (said.size == 1 or is_among(said[1], before_no_object))
+  if not said.has(whole) and before_words(said.join(" "), on_top_of_it) is not none { return true }
+  verb = said.first() else return false
+  if said.size > 1 and not is_among(said[1], before_no_object) { return false }
+  is_among(verb, using_verbs)
+    or (is_among(verb, stirring_verbs) and said.any(word => is_among(word, "in,into,with")))
 }
 
 fn Method.rests_at(self, place: Int) -> Bool {
@@ -209,7 +226,7 @@ fn Method.after_list(self, place: Int) -> Int {
 fn Method.clause_end(self, from: Int) -> Int {
   for place in from..@words.size {
     word = @words[place]
-    if word == "." or is_among(word, clause_openers) { return place }
+    if word is "." | "then" or is_among(word, moments) { return place }
     if is_comma(word) and not is_mark(@words[place + 1]) { return place }
   }
 

@@ -24,8 +24,10 @@ const put_by: List<Text> = [
   "Heat the oven while # cools.",
   "Once # has cooled, heat the oven.",
   "Let # cool over ice.",
+  "Let # stand in a warm place.",
   "Take # off the heat, and let it cool.",
   "Transfer # to the fridge.",
+  "Chill #, and stir it now and then.",
   "Chill #, and keep it covered until ready to serve.",
 ]
 
@@ -131,6 +133,7 @@ test "a mixture that's only put by is never used, while something else is the di
   made = if is_part_used { "{make_both}\nToss [nuts] in half the \{glaze}." } else { make_both }
   for (before, after) in [
     ("", `Bake the {dough}.`),
+    ("", `Sprinkle the {dough} with [sugar] on top.`),
     ("", `Roll out the {dough}, and bake.`),
     ("", `Grease a pan, and press in the {dough}.`),
     ("", "Slice [4 apples] for the \{filling}.\nBake the \{dough} with the \{filling}."),
@@ -156,7 +159,8 @@ test "a mixture that's put by last is the dish, and can still be finished" (word
     "Just before serving, dust it with [cocoa].",
     "Gently stir in [1 cup milk].",
     "Scatter [berries] on top.",
-    "Whip for 5 minutes, to make the \{ice}.\nServe the \{ice}.",
+    "Heat the oven. Dust the top with [sugar].",
+    "Chill a bowl. Whip for 5 minutes, to make the \{ice}.\nServe the \{ice}.",
   ] {
     step = pick(put_by.filter(it => not it.contains("oven")), wording).replace("#", `the {mousse}`)
     plan = doubled([`Whisk [cream] for the {mousse}.`, step, after])
@@ -170,6 +174,11 @@ test "so is one that the title names" {
   expect doubled(["# Lemon mousse", steps.join("\n")]).problems.is_empty()
 }
 
+test "but not one that's put by after the title's dish is made" {
+  steps = ["# Custard", `[4 eggs] {yolks} {whites}`, `Cook the {yolks} to a {custard}.`]
+  expect never_used(doubled(steps + [`Set the {whites} aside.`])) == ["whites"]
+}
+
 test "a step that goes on to use a mixture takes it" {
   step = each(
     `Let the {glaze} cool, then drizzle it over the top.`,
@@ -178,6 +187,7 @@ test "a step that goes on to use a mixture takes it" {
     `Let the {glaze} run over the loaf.`,
     `Top with cool {glaze}.`,
     `Cover the loaf with the {glaze}.`,
+    `Pour the {glaze} over the loaf, and chill until the {glaze} sets.`,
   )
   expect doubled([make_both, `Bake the {dough}.`, step]).problems.is_empty()
 }

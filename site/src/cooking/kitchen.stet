@@ -1,10 +1,8 @@
 // Follows the steps as a cook would. Each step carries on in the bowl that's in hand, until a step
 // names what's in it. That sets the bowl aside, for later steps to take from.
-import unicode
 import ../amounts/amount { Amount }
 import ../amounts/exact { Ratio }
 import ../amounts/fraction { Fraction, exact_sum }
-import ../amounts/nouns
 import ../markup/loose_measures
 import ../markup/recipe { Recipe, Step }
 import ../markup/stray_numbers
@@ -454,6 +452,5 @@ fn Kitchen.finish(edit self, title: Str) {
 fn Kitchen.served_by_name(self, title: Str) -> Supply? {
   last = try @plan.supplies.last()
   if @in_hand is not none or not last.stock.left.is_one() { return none }
-  dish = nouns.name_key(unicode.lower(title).cut_text(" with ").0)
-  if " {dish}".ends_with(" {last.subject.key}") { last } else { none }
+  if last.subject.is_named_by(title) { last } else { none }
 }

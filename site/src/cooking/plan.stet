@@ -1,4 +1,5 @@
 // What comes of following a recipe at one yield: the list, the bowls, and anything that's amiss.
+import unicode
 import ../amounts/amount { Amount }
 import ../amounts/conversion { Substance }
 import ../amounts/fraction { Fraction }
@@ -12,6 +13,12 @@ import ./stock { Stock }
 pub data Subject { kind: Kind, key: Text }
 
 pub fn subject_of(mark: Mark) -> Subject { Subject { kind: mark.kind, key: nouns.name_key(mark.name) } }
+
+// "Apple pie with cream" names the pie.
+pub fn Subject.is_named_by(self, title: Str) -> Bool {
+  dish = nouns.name_key(unicode.lower(title).cut_text(" with ").0)
+  " {dish}".ends_with(" {@key}")
+}
 
 // `at` is the start of the piece that began it, here and below.
 pub data Bowl { at: Int, steps: List<Int> = [], additions: List<Use> = [] }

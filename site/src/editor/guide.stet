@@ -82,7 +82,7 @@ view Guide(on.close) {
       </Example>
       <Example text="half the remaining \{sauce}">"This is half of what’s left."</Example>
       <Example text="Chill the \{dough}">
-        "Chilling it, resting it or stirring things into it leaves it for later steps."
+        "Chilling it, resting it or stirring things into it leaves it for later steps. If it’s only ever chilled, rested or set aside, it’s underlined, unless it’s the dish."
       </Example>
       <Example text="Lay it on the \{sauce}">
         "Once some has been taken, “on”, “onto”, “on top of” and “over” only point at it."
