@@ -220,3 +220,43 @@ test "“an additional” spoon and a spoon “more” are added to the butter's
     "Top with the remaining butter (¼ cup).",
   ]
 }
+
+const make_sauce = "Serves 4\nSimmer [2 cups stock] to make \{2 cups of sauce}."
+
+test "half of what is left is half of what is left" {
+  half = each("half of what is left of the", "half of your remaining")
+  tab = open_with([make_sauce, `Toss [1 lb pasta] with half the {sauce}.`, "Add {half} \{sauce}."])
+  expect steps(tab)[2] == "Add {half} sauce (½ cup)."
+  expect problems(tab) == ["Step 1: ¼ of the sauce is never used."]
+  tab.type("Yield", "8")
+  expect steps(tab)[2] == "Add {half} sauce (1 cup)."
+}
+
+test "a share that isn't understood is refused, and leaves the sauce" {
+  share = each(
+    "half the sweet and sour",
+    "half the warm, thick",
+    "half the amount of",
+    "1/3rd of the",
+    "1/4-1/2 of the",
+  )
+  tab = open_with([make_sauce, "Add {share} \{sauce}."])
+  expect problems(tab) == [
+    "Step 1: No later step uses the sauce.",
+    "Step 2: Say just how much, as in “half the” or “2/5 of the”.",
+  ]
+  expect refused(tab).size == 1 and underlined(tab)[0] == "2 cups of sauce"
+}
+
+test "one-fourth is a quarter" {
+  tab = open_with([make_sauce, `Add one-fourth of the {sauce}.`])
+  expect steps(tab)[1] == "Add one-fourth of the sauce (½ cup)."
+  expect problems(tab) == ["Step 1: ¾ of the sauce is never used."]
+}
+
+test "half a roll isn't half the sauce" {
+  tab = open_with([make_sauce, `Cut [2 rolls] in half and add the {sauce}.`])
+  tab.click("2 cups sauce")
+  expect tab.texts(css(".uses p"))[1] == "Step 2 takes all of that (2 cups)"
+  expect problems(tab).is_empty()
+}
