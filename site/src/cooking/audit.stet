@@ -113,6 +113,7 @@ pub spec fn is_as_asked(role: Role, mark: Mark, amount: Amount?) -> Bool {
     :adds(used) => used == amount and mark.request is not :portion(_) and mark.kind == :ingredient
     :sets_aside(used) => used == amount and mark.request is not :portion(_)
     :takes(share, taken) => (amount is not none or not needs_amount(mark))
+      and mark.sense != :unclear_share
       and (mark.sense is :all_but | :all_but_unmarked(_)
         or (is_that_much(taken, amount) and is_that_share(share, mark)))
     // After an unmarked "all but 1 cup of", the amount that counts is the one outside the mark.

@@ -115,9 +115,9 @@ pub fn Call.is_bare(self) -> Bool { @mark.request.is_bare() and not @is_all_but(
 // Whether it says how much to leave, and not how much to take.
 pub fn Call.is_all_but(self) -> Bool { @mark.sense is :all_but | :all_but_unmarked(_) }
 
-// Whether its only measure is one that can't be counted.
+// Whether its only measure, or its share, is one that can't be counted.
 pub fn Call.is_loosely_measured(self) -> Bool {
-  @mark.sense == :loosely_measured and @amount is none
+  @mark.sense is :loosely_measured | :unclear_share and @amount is none
 }
 
 // The amount to take from a supply, or to leave in it.

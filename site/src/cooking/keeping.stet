@@ -2,10 +2,9 @@
 import ../markup/descriptions { is_describing }
 import ../markup/mark { Mark }
 import ../markup/recipe { Recipe }
-import ../markup/request { after_words }
 import ../markup/sense { before_words }
 import ../markup/settings { with_plain_spaces }
-import ../markup/words { joining_words }
+import ../markup/words { is_among, joining_words }
 import ./cues
 import ./plan { Subject, subject_of }
 
@@ -232,8 +231,6 @@ fn Method.clause_end(self, from: Int) -> Int {
 
   @words.size
 }
-
-fn is_among(words: Str, phrases: Str) -> Bool { after_words(words, phrases) is not none }
 
 fn is_mark(word: Str) -> Bool { word.starts_with("[") }
 

@@ -204,7 +204,11 @@ fn Kitchen.follow_call(edit self, call: Call, is_shared: Bool, settled: Role?) -
   }
 
   if call.is_loosely_measured() and @has_set_aside(call.subject) {
-    fail Trouble.loose_measure(call.mark.kind)
+    fail if call.mark.sense == :unclear_share {
+      Trouble.unclear_share
+    } else {
+      Trouble.loose_measure(call.mark.kind)
+    }
   }
 
   if settled is some(:adds(_) | :sets_aside(_)) {
@@ -240,6 +244,7 @@ fn Kitchen.is_new_use(self, call: Call) -> Bool {
   match call.mark.sense {
     :extra => true
     :plain | :loosely_measured => not @plan.has_left(call.subject, call.amount)
+    :unclear_share => not @has_set_aside(call.subject)
     :remaining => not @plan.supplies.any(supply => supply.suits(call.subject, call.amount))
     // In "pour off all but [2 tbsp fat]", no step has measured the fat.
     :all_but | :all_but_unmarked(_) =>
@@ -299,6 +304,7 @@ fn Kitchen.draw(edit self, call: Call, index: Int) -> Role fails Trouble {
 
   if cues.only_points(call, @plan.supplies[index].stock) { return @point_at(call) }
 
+  if call.mark.sense == :unclear_share { fail Trouble.unclear_share }
   if call.mark.is_fixed and call.amount is none { fail Trouble.fixed_share }
   edit supply = @plan.supplies[index]
   share = take_share(call, edit supply)

@@ -13,6 +13,7 @@ pub type Trouble =
   | size_unknown
   | other_units
   | loose_measure(Kind)
+  | unclear_share
   | fixed_share
   | empty_bowl
   | unused(left: Fraction)
@@ -54,6 +55,7 @@ pub fn Problem.message(self) -> Text {
     :other_units =>
       "The {@name} was measured in another kind of unit. Use that, or take a share such as half."
     :loose_measure(kind) => "This measure can’t be counted. Write it like “[1 cup] of the {kind.opener}{@name}{kind.closer}”, or take a share such as half."
+    :unclear_share => explain(:vague_share)
     :fixed_share => "A share of the {@name} can’t be fixed. Give an amount instead, such as 2 tbsp."
     :empty_bowl => "Nothing goes into the {@name}, and no earlier step makes it."
     :unused(left) if left.is_one() => "No later step uses the {@name}."

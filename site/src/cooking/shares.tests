@@ -7,13 +7,36 @@ import ./plan { Plan }
 
 // A share of 0 stands for one that can't be worked out, and so has to be refused.
 const shares: List<(Text, Int, Int)> = [
-  ("half", 1, 2), ("Half of", 1, 2), ("about half of", 1, 2), ("a third of", 1, 3),
-  ("1/3rd of", 1, 3), ("2/3rds of", 2, 3), ("two third of", 2, 3), ("one-fourth of", 1, 4),
-  ("three-fourths of", 3, 4), ("a tenth of", 1, 10), ("a seventh of", 1, 7), ("⅓ of", 1, 3),
-  ("25% of", 1, 4), ("25 per cent of", 1, 4), ("[1/4] of", 1, 4), ("a third or so of", 1, 3),
-  ("half the amount of", 1, 2), ("half a batch of", 1, 2), ("half of all", 1, 2),
-  ("a third of half", 1, 6), ("1/4-1/2 of", 0, 1), ("1/4 – 1/2 of", 0, 1), ("1/4 to 1/2 of", 0, 1),
-  ("a third or half of", 0, 1), ("some of", 0, 1), ("a portion of", 0, 1), ("two of", 0, 1),
+  ("half", 1, 2),
+  ("Half of", 1, 2),
+  ("about half of", 1, 2),
+  ("a third of", 1, 3),
+  ("1/3rd of", 1, 3),
+  ("2/3rds of", 2, 3),
+  ("two third of", 2, 3),
+  ("one-fourth of", 1, 4),
+  ("three-fourths of", 3, 4),
+  ("a tenth of", 1, 10),
+  ("a seventh of", 1, 7),
+  ("⅓ of", 1, 3),
+  ("25% of", 1, 4),
+  ("25 per cent of", 1, 4),
+  ("[1/4] of", 1, 4),
+  ("a third or so of", 1, 3),
+  ("half the amount of", 1, 2),
+  ("half a batch of", 1, 2),
+  ("half of all", 1, 2),
+  ("a third of half", 1, 6),
+  ("1/4-1/2 of", 0, 1),
+  ("1/4 – 1/2 of", 0, 1),
+  ("1/4 to 1/2 of", 0, 1),
+  ("a third or half of", 0, 1),
+  ("between a quarter and a half of", 0, 1),
+  ("half (about) of", 1, 2),
+  ("a 3rd of", 1, 3),
+  ("some of", 0, 1),
+  ("a portion of", 0, 1),
+  ("two of", 0, 1),
 ]
 
 const wholes: List<Text> = ["the ", "this ", "your ", "our ", ""]
@@ -69,11 +92,14 @@ test "so does one whose share is inside the mark, after it, or of an amount" (ki
     ("<1/3rd of the jam>", 1, 3),
     ("<a tenth of the jam>", 1, 10),
     ("<25% of the jam>", 1, 4),
+    ("<half of jam>", 1, 2),
     ("<one-fourth of the jam>", 1, 4),
     ("<half of what is left of the jam>", 2, 5),
     ("<half of what you have left of the jam>", 2, 5),
     ("<half of your remaining jam>", 2, 5),
     ("1/3rd of <the jam>", 1, 3),
+    ("half of what is left from the <jam>", 2, 5),
+    ("a third the warm, thick <jam>", 1, 3),
     ("half as much <jam>", 1, 2),
     ("half the <jam> that is left", 2, 5),
     ("half of the remaining <1 cup jam>", 1, 4),
@@ -94,6 +120,10 @@ test "a share of something else leaves the name to take all that's left" (kind: 
     "Roll each one of the <jam>.",
     "Add all twelve of the <jam>.",
     "Brush one side of the <jam>.",
+    "Spread a 1/4 inch layer of the <jam>.",
+    "Spread a third layer of the <jam>.",
+    "Spread the 3rd layer of the <jam>.",
+    "Skim half the foam from the <jam>.",
   )
   plan = after_a_fifth(step, kind)
   expect plan.pours[1..].map(pour => pour.share) == [Fraction(4, 5)] and plan.problems.is_empty()

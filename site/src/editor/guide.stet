@@ -80,7 +80,9 @@ view Guide(on.close) {
       <Example text="all but \{1/4 cup of the sauce}">
         "This leaves just that much, and takes the rest. So do “all but a quarter of the \{sauce}” and “all but [1 tbsp butter]”."
       </Example>
-      <Example text="half the remaining \{sauce}">"This is half of what’s left."</Example>
+      <Example text="half the remaining \{sauce}">
+        "This is half of what’s left, and so is “half of what is left of the \{sauce}”. A share that isn’t clear, as in “1/4-1/2 of the” or “half the sweet and sour \{sauce}”, is refused."
+      </Example>
       <Example text="Chill the \{dough}">
         "Chilling it, resting it or stirring things into it leaves it for later steps. If it’s only ever chilled, rested or set aside, it’s underlined, unless it’s the dish."
       </Example>

@@ -43,7 +43,9 @@ pub fn take_in(plain: Mark, prose: Str, inside: Str) -> (Int, Mark) {
 
       // "The olive [oil]" needn't be the oil that an earlier step used.
       if led.request == :mentioned and not are_adjectives(description) { continue }
-      return (prose.size - start, Mark { ..led, link: "{led.link}{prose[end..]}" })
+      link = "{led.link}{prose[end..]}"
+      sense = led.sense.with_link(with_plain_spaces(link), led.request)
+      return (prose.size - start, Mark { ..led, link, sense })
     }
   }
 
@@ -114,10 +116,11 @@ pub fn join(measure: Mark, prose: Str, named: Mark) -> Mark? {
   if not is_link(quantity, tie) { return none }
   if read_setting("{figure}{link}{named.name}") is not none { return none }
 
+  asks = read_request("{phrase}{named.name}").0
   Mark {
     ..named,
-    request: read_request("{phrase}{named.name}").0,
-    sense: measure.sense.with_link(link),
+    request: asks,
+    sense: measure.sense.with_link(link, asks),
     lead: measure.lead,
     figure,
     link,
@@ -196,7 +199,11 @@ fn ends_with_part(prose: Str) -> Bool {
 fn ends_with_part_of(prose: Str) -> Bool {
   lower = prose.lower_ascii()
   ["of", word, ..] = lower.words().list().reversed() else return false
-  is_fraction(word) or vague_words.has(word) or vague_endings.any(ending => word.ends_with(ending))
+  is_fraction(word) or is_vague_word(word)
+}
+
+pub fn is_vague_word(word: Str) -> Bool {
+  vague_words.has(word) or vague_endings.any(ending => word.ends_with(ending))
 }
 
 // "A third {batter}" comes after a second.

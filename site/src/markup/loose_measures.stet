@@ -11,7 +11,7 @@ import ./settings { with_plain_spaces }
 import ./words { after_loose_number, joining_words }
 
 // In bytes, with all the words between the measure and the mark.
-const longest_phrase = 120
+pub const longest_phrase = 120
 
 // As in "a good big ladle".
 const most_sizing_words = 2
@@ -74,7 +74,7 @@ fn are_describing(text: Str) -> Bool {
   true
 }
 
-fn is_plain(word: Str) -> Bool {
+pub fn is_plain(word: Str) -> Bool {
   word.bytes.find_in(punctuation) is none
     and not joining_words.has(word)
     and after_words(word, small_words) is none

@@ -10,6 +10,7 @@ import ./request { Request, after_words, read_quantity, read_request }
 import ./sense { Sense, before_words, read_sense, with_implied_one, with_more_after_unit }
 import ./setting_words { spells_time_or_temperature }
 import ./settings
+import ./unclear_shares
 
 pub table Kind | opener: Str | closer: Str {
   ingredient   | "["         | "]"
@@ -82,7 +83,7 @@ pub fn read_phrase(kind: Kind, phrase: Str, clauses: [Text]) -> Mark {
   Mark {
     kind,
     request: asks,
-    sense: meant.with_link(link),
+    sense: meant.with_link(link, asks),
     lead,
     figure,
     link,
@@ -170,6 +171,7 @@ fn Mark.slip(self) -> Slip? {
 
   if is_part_of_number(@name.cut(' ').0) { return :unclear_number }
   if after_words(@name, unread_fractions) is not none { return :unclear_number }
+  if @request is not :portion(_) and unclear_shares.opens(from_figure) { return :vague_share }
   described = "{@name}{@notes}"
   if has_amount_after(joiners, described) { return :second_amount }
   if @request.is_bare() and has_amount_as_note(described) { return :second_amount }

@@ -9,6 +9,7 @@ import ./setting_words { begins_with_unit, ends_phrase }
 import ./settings { Setting, read_setting }
 import ./surroundings
 import ./times
+import ./unclear_shares
 import ./words { names_something }
 
 pub type Meaning =
@@ -151,6 +152,10 @@ fn read_bracketed(text: Str, prose_start: Int, at: Int, kind: Kind) -> (Int, Int
 
   if loose_measures.leads_into(text[..start], led) {
     return (start, end, :mark(Mark { ..led, sense: :loosely_measured }))
+  }
+
+  if unclear_shares.surrounds(text[..start], led, text[end..]) {
+    return (start, end, :mark(Mark { ..led, sense: :unclear_share }))
   }
 
   (sense_size, sensed) = leads.take_in_sense(led, text[prose_start..start])

@@ -19,27 +19,28 @@ pub type Portion =
   | share_of_rest(Fraction)  // half the remaining sauce, or all of it
   | amount(Amount)           // 1 cup of the sauce
 
-table NumberWord | words: Str                          | top: Int                      | bottom: Int {
-  one_and_a_half | "one and a half"                    | 3                             | 2
-  half           | "half,a half,one half,one-half"     | 1                             | 2
-  third          | "third,a third,one third,one-third" | 1                             | 3
-  two_thirds     | "two thirds,two-thirds"             | 2                             | 3
-  quarter        | "quarter,a quarter,one quarter,one-quarter,a fourth,one fourth" | 1 | 4
-  three_quarters | "three quarters,three-quarters"     | 3                             | 4
-  fifth          | "a fifth,one fifth,one-fifth"       | 1                             | 5
-  sixth          | "a sixth,one sixth,one-sixth"       | 1                             | 6
-  eighth         | "an eighth,one eighth,one-eighth"   | 1                             | 8
-  dozen          | "a dozen,one dozen,twelve"          | 12                            | 1
-  one            | "a,an,one"                          | 1                             | 1
-  two            | "two"                               | 2                             | 1
-  three          | "three"                             | 3                             | 1
-  four           | "four"                              | 4                             | 1
-  five           | "five"                              | 5                             | 1
-  six            | "six"                               | 6                             | 1
-  seven          | "seven"                             | 7                             | 1
-  eight          | "eight"                             | 8                             | 1
-  nine           | "nine"                              | 9                             | 1
-  ten            | "ten"                               | 10                            | 1
+table NumberWord | words: Str                                  | top: Int | bottom: Int {
+  one_and_a_half | "one and a half"                            | 3        | 2
+  half           | "half,a half,one half,one-half"             | 1        | 2
+  third          | "third,a third,one third,one-third"         | 1        | 3
+  two_thirds     | "two thirds,two-thirds"                     | 2        | 3
+  quarter        | "quarter,a quarter,one quarter,one-quarter" | 1        | 4
+  fourth         | "a fourth,one fourth,one-fourth"            | 1        | 4
+  three_quarters | "three quarters,three-quarters"             | 3        | 4
+  fifth          | "a fifth,one fifth,one-fifth"               | 1        | 5
+  sixth          | "a sixth,one sixth,one-sixth"               | 1        | 6
+  eighth         | "an eighth,one eighth,one-eighth"           | 1        | 8
+  dozen          | "a dozen,one dozen,twelve"                  | 12       | 1
+  one            | "a,an,one"                                  | 1        | 1
+  two            | "two"                                       | 2        | 1
+  three          | "three"                                     | 3        | 1
+  four           | "four"                                      | 4        | 1
+  five           | "five"                                      | 5        | 1
+  six            | "six"                                       | 6        | 1
+  seven          | "seven"                                     | 7        | 1
+  eight          | "eight"                                     | 8        | 1
+  nine           | "nine"                                      | 9        | 1
+  ten            | "ten"                                       | 10       | 1
 }
 
 // These begin as a number does, but aren't one.
@@ -49,7 +50,8 @@ pub const not_numbers =
 pub const the_rest = "the rest of the,the rest of,rest of the,the remainder of the,the remaining,remaining,the other,the last of the,what remains of the,what's left of the,what’s left of the"
 
 // "The leftover [rice]" can be yesterday's, so those words only count after a share.
-pub const the_leftovers = "{the_rest},the leftover"
+pub const the_leftovers =
+  "{the_rest},the leftover,your remaining,what is left of the,what is left of your"
 
 // Reads a request from the front of `text`, and returns it with the name that follows.
 pub fn read_request(text: Str) -> (Request, Str) {

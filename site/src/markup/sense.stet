@@ -1,7 +1,7 @@
 // The words that say how an amount is meant, as in "another [1 tbsp butter]".
 import ../amounts/amount { Amount, begins_with_letter }
 import ../amounts/numerals { read_number }
-import ./request { Request, after_more, after_words, read_quantity, read_request, the_rest }
+import ./request { Request, after_more, after_words, is_share, read_quantity, read_request, the_rest }
 import ./settings { without_end_space }
 
 pub type Sense =
@@ -11,10 +11,12 @@ pub type Sense =
   | all_but                   // all but a quarter of the sauce
   | all_but_unmarked(Amount)  // all but 1 cup of the {sauce}, where the cup doesn't scale
   | loosely_measured          // a ladle of the {sauce}
+  | unclear_share             // half the sweet and sour {sauce}
 
 const all_but = "all but"
 const articles = "{the_rest},the last,the,a"
 const extras = "another,an extra,a further,an additional"
+const leftover_words: List<Text> = ["remaining", "leftover", "left-over", "unused"]
 
 const hedges = "about,around,roughly,approximately,a scant,scant,a generous,a heaping,heaping"
 
@@ -76,8 +78,17 @@ pub fn with_more_after_unit(phrase: Str) -> Text {
 }
 
 // "1 tbsp more butter" is another tablespoon. `link` is what's between the figure and the name.
-pub fn Sense.with_link(self, link: Str) -> Sense {
-  if self == :plain and after_more(link) is not none { :extra } else { self }
+pub fn Sense.with_link(self, link: Str, asks: Request) -> Sense {
+  if self != :plain { return self }
+  if after_more(link) is not none { return :extra }
+
+  // "Half this remaining sauce" isn't half of all that was made.
+  is_of_rest = link.lower_ascii().words().list().any(word => leftover_words.has(word))
+  if asks is :portion(:share(_)) and is_of_rest { return :unclear_share }
+
+  // "1/2 of lemon" may be half of one, or half of all that's set aside.
+  is_unclear = asks is :measured(quantity) and is_share(quantity) and link.starts_with(" of ")
+  if is_unclear { :unclear_share } else { :plain }
 }
 
 // The "a" is the number in "a heaping cup" and "an extra large egg", but not in "a heaping ½ cup".

@@ -59,3 +59,6 @@ pub fn after_any_number(text: Str) -> Str? {
 pub fn after_loose_number(text: Str) -> Str? {
   after_any_number(text) else after_words(text, loose_numbers)
 }
+
+// Whether the words begin with one of the comma-separated `phrases`.
+pub fn is_among(words: Str, phrases: Str) -> Bool { after_words(words, phrases) is not none }

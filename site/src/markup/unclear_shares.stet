@@ -1,0 +1,132 @@
+// A share that wasn't read into its mark, as in "half the sweet and sour {sauce}". It's only looked
+// for to keep the step from taking all of the sauce.
+import ../amounts/numerals { read_number }
+import ./leads { are_adjectives, is_vague_word }
+import ./loose_measures { is_plain, longest_phrase }
+import ./mark { Mark }
+import ./request { the_leftovers }
+import ./sense { before_words }
+import ./settings { read_setting_unit, with_plain_spaces }
+import ./words { after_any_number, is_among }
+
+const fraction_words: List<Text> = [
+  "half", "third", "quarter", "fourth", "fifth", "sixth", "seventh", "eighth", "ninth", "tenth",
+  "twelfth", "sixteenth", "percent",
+]
+
+const determiners = "the,this,that,these,those,your,my,our,its,their"
+const after_leftovers = "that is left,that's left,that’s left,that remains,you have left,remaining"
+
+// One of these follows the share in "half the amount of", but not in "a third layer of".
+const after_share = "of,a,an,each,what,whatever,batch,portion,{determiners}"
+
+// `before` and `after` are all of the step that's on either side of the mark.
+pub fn surrounds(before: Str, named: Mark, after: Str) -> Bool {
+  if named.sense != :plain { return false }
+  near = with_plain_spaces(before.last_bytes(longest_phrase))
+  if named.amount() is not none { return ends_with_share(words_of(before_words(near, the_leftovers) else near)) }
+  if named.request is :portion(:share(_)) and says_rest(after) { return true }
+
+  said = words_of(near)
+  if not named.figure.is_empty() and begins_share(said) { return true }
+  is_described = named.request == :unmeasured or is_among(named.lead, "remaining")
+  if not is_described { return ends_with_share(said) }
+
+  // "The water and {sauce}" are two things, but "the sweet and sour {sauce}" is one.
+  if said.last() is some(last) and is_link(last) { return false }
+  start = said.find_last_where(word => not is_link(word) and not describes(word)) else return false
+  if ends_with_share(said[..start + 1]) { return true }
+
+  // There's a share in "half warm [butter]", but not in "the 70% {ganache}".
+  is_named = start > 0 and is_among(said[start - 1], determiners)
+  is_plain_share(said[start]) and not is_named and are_adjectives(said[start + 1..].join(" "))
+}
+
+// Whether the words of a mark begin as "1/3rd of the" and "half of what you have of the" do.
+pub fn opens(phrase: Str) -> Bool {
+  said = words_of(phrase)
+  of = said.find("of") else return false
+  of > 0
+    and is_fraction(said[of - 1])
+    and said[..of - 1].all(word => is_number(word) or word is "a" | "an")
+    and said[of..].any(word => is_among(word, determiners))
+}
+
+fn words_of(text: Str) -> List<Text> {
+  var spaced = text.lower_ascii()
+  for (part, by) in [
+    ("(", " "), (")", " "), ("–", "-"), (", or so,", ""), (" or so ", " "), (",", " , "),
+    (" per cent", " percent"), (" left over ", " left "), (" left from ", " left of "), ("half from ", "half of "), (" as much ", " of "),
+  ] {
+    spaced = spaced.replace(part, by)
+  }
+
+  spaced.words().list().map(unbracketed)
+}
+
+// A number can have brackets of its own. Any other mark keeps them, and so ends a phrase.
+fn unbracketed(word: Str) -> Text {
+  if word.strip_prefix("[")?.strip_suffix("]") is some(inside) and is_number(inside) { inside } else { word }
+}
+
+// "Half the {sauce} that is left" isn't half of all that was made.
+fn says_rest(after: Str) -> Bool {
+  following = with_plain_spaces(after.first_bytes(longest_phrase)).cut_in(ascii_set(".,;:!)")).0
+  is_among(following.trim_start(), after_leftovers)
+}
+
+// Whether the share that was read is only the end of "two third" or of "1/4 to 1/2".
+fn begins_share(said: [Text]) -> Bool {
+  match said {
+    [.., low, "to" | "or" | "-"] => is_fraction(low)
+    [.., low, "and"] => is_fraction(low) and said.has("between")
+    [.., last] => is_number(last)
+    [] => false
+  }
+}
+
+// Whether the words end as "half the", "1/3rd of" and "half of what is left of your" do.
+fn ends_with_share(said: [Text]) -> Bool {
+  end = said.find_last_where(word => not is_among(word, "all,{determiners}")) else return false
+  if said[end] != "of" {
+    is_share = is_plain_share(said[end]) or (is_fraction(said[end]) and end > 0 and said[end - 1] == "a")
+    return is_share and end < said.size - 1
+  }
+
+  for at in reverse 0..end {
+    (word, next) = (said[at], said[at + 1])
+    if at > 0 and is_among(said[at - 1], "each,every,all,last") and next == "of" { return false }
+    if is_fraction(word) and is_among(next, after_share) { return true }
+    if is_plain_share(word) and read_setting_unit(next) is none { return true }
+    if next == "of" and is_some(word) { return true }
+    if not is_plain(word) and not is_among(word, after_share) { return false }
+  }
+
+  false
+}
+
+// "Half" and "1/3" are shares even with no "of", where "quarter" and "third" needn't be.
+fn is_plain_share(word: Str) -> Bool {
+  word == "half" or (is_fraction(word) and read_number(word) is some((_, "" | "%")))
+}
+
+// It can be the top of a range, or have an ending such as that of "2/3rds".
+fn is_fraction(word: Str) -> Bool {
+  last = word.cut_last('-').1 else word
+  if fraction_words.has(last.trim_suffix("s")) { return true }
+  (number, ending) = read_number(last.trim_prefix("~")) else return false
+  ending is "%" | "rd" | "rds" | "th" | "ths" or (number.floor() == 0 and ending == "")
+}
+
+// "Any of" can be all of it.
+fn is_some(word: Str) -> Bool {
+  is_number(word) or word is "portion" | "couple" | "dozen" or (is_vague_word(word) and word != "any")
+}
+
+fn is_number(word: Str) -> Bool { after_any_number(word) == "" }
+
+fn is_link(word: Str) -> Bool { word is "," | "and" | "or" | "but" }
+
+fn describes(word: Str) -> Bool {
+  is_plain(word) and not is_among(word, determiners) and not is_plain_share(word)
+}
