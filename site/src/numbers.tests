@@ -87,3 +87,15 @@ test "“chopped” and “beaten” are notes without their commas" {
     "Add 2 more onions, and cook for 10 minutes per side, then 2 minutes more.",
   ]
 }
+
+test "a temperature after an amount is neither added nor scaled" {
+  tab = doubled(["Mix [1 cup 40C water], [1/2 cup 38 C milk] and [250 ml 40c stock]."])
+  expect ingredients(tab) == ["2 cups 40C water", "1 cup 38 C milk", "500 ml 40c stock"]
+  expect steps(tab) == ["Mix 2 cups 40C water, 1 cup 38 C milk and 500 ml 40c stock."]
+  expect underlined(tab).is_empty()
+}
+
+test "an amount in two units is still added up" {
+  tab = doubled(["Mix [1 cup 2 tbsp flour] and [1 lb 4 oz beef]."])
+  expect ingredients(tab) == ["2¼ cups flour", "2½ lb beef"] and underlined(tab).is_empty()
+}
