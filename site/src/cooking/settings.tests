@@ -1,5 +1,6 @@
 // Writes times and temperatures as cooks do, with brackets in each place that a cook might put
 // them, and checks that no yield changes them.
+import ../amounts/amount { Unit }
 import ../amounts/fraction { Fraction }
 import ../markup/pieces { read_pieces }
 import ../markup/recipe { read_recipe }
@@ -257,4 +258,34 @@ test "a food that has a time in its name is still listed" {
     "[half an onion]",
   )
   expect follow(read_recipe(mark), Fraction(3)).ingredients.size == 1
+}
+
+type Degrees = Int where 0 <= it <= 250
+
+test "a temperature that follows an amount leaves it as it is, and stays in the name" (
+  degrees: Degrees,
+  unit: Unit,
+) {
+  for amount in [
+    "1 {unit.spellings.cut(',').0}",
+    "a cup of",
+    "1 cup 2 tbsp",
+    "2",
+    "1 cup (240 ml)",
+  ] {
+    plain = follow(read_recipe("[{amount} water]"), Fraction(3)).ingredients[0].totals
+    for heat in ["#C", "# C", "#c", "#\u{a0}c", "#.5C", "#-260 C", "# to 260C", "#°C", "#F"] {
+      name = "{heat.replace("#", "{degrees}")} water"
+      plan = follow(read_recipe("[{amount} {name}]"), Fraction(3))
+      expect plan.ingredients.map(line => line.totals) == [plain] and plan.problems.is_empty()
+      expect plan.ingredients[0].uses[0].name.starts_with(name.replace("\u{a0}", " "))
+    }
+  }
+}
+
+test "a C after “plus” is still cups, unless it's too hot for that" {
+  listed = ["[1 tbsp plus 2 c flour]", "[33 tbsp flour]", "[1 cup plus 40C water]"].map(
+    step => follow(read_recipe(step), Fraction(3)).ingredients.map(line => line.totals)
+  )
+  expect listed[0] == listed[1] and listed[2].is_empty()
 }
