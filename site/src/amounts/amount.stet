@@ -40,6 +40,9 @@ const sizes: List<Text> = [
   "heaping", "heaped", "rounded", "scant", "generous", "large", "big", "small",
 ]
 
+// "2 C" is two cups, but "180 C" is an oven.
+pub const most_cups_as_c = 20
+
 // Reads the amount that `text` begins with, and returns it with the text that follows.
 pub fn read_amount(text: Str) -> (Amount, Str)? {
   (number, after_number) = try numerals.read_number(text)
@@ -65,8 +68,13 @@ fn after_article(number: Fraction, text: Str) -> Str {
 
 // Reads the second half of "1 cup plus 2 tbsp" or of "1 lb 2 oz".
 fn read_addition(text: Str) -> (Amount, Str)? {
-  added = text.strip_prefix(" plus ") else text.strip_prefix(" + ") else try text.strip_prefix(" ")
-  (number, rest) = try numerals.read_number(added)
+  after_plus = text.strip_prefix(" plus ") else text.strip_prefix(" + ")
+  (number, rest) = try numerals.read_number(after_plus else try text.strip_prefix(" "))
+
+  // The C of "1 cup 4 C water" is a temperature's.
+  can_be_cups = after_plus is not none and number.is_at_most(Fraction(most_cups_as_c))
+  if not can_be_cups and after_noun(rest.trim_start(), "c") is not none { return none }
+
   found = with_unit(number, rest)
   if found.0.family is :count(_) { none } else { found }
 }

@@ -289,3 +289,10 @@ test "a C after “plus” is still cups, unless it's too hot for that" {
   )
   expect listed[0] == listed[1] and listed[2].is_empty()
 }
+
+test "water that's named with its temperature can be shared out" {
+  steps = "[1 cup 40C water, divided]\n[1/4 cup] of the [40C water]\nthe remaining [40C water]"
+  plan = follow(read_recipe(steps), Fraction(3))
+  expect plan.pours.map(pour => pour.share) == [Fraction(1, 4), Fraction(3, 4)]
+  expect plan.problems.is_empty()
+}

@@ -172,7 +172,11 @@ fn Mark.slip(self) -> Slip? {
   if is_part_of_number(@name.cut(' ').0) { return :unclear_number }
   if after_words(@name, unread_fractions) is not none { return :unclear_number }
   if @request is not :portion(_) and unclear_shares.opens(from_figure) { return :vague_share }
-  described = "{@name}{@notes}"
+
+  // A temperature can open the name, and directly after the amount even "4 C" is one.
+  can_be_cups = @figure.is_empty() and settings.read_setting(@name) is none
+  food = if can_be_cups { @name[..] } else { settings.after_celsius(@name) else @name }
+  described = "{food}{@notes}"
   if has_amount_after(joiners, described) { return :second_amount }
   if @request.is_bare() and has_amount_as_note(described) { return :second_amount }
   if pairs.has_estimate(self) { return :second_amount }

@@ -1,6 +1,6 @@
 // Times, temperatures and the sizes of pans. They have numbers in them, but they aren't amounts,
 // so they're picked out before anything else can take them for one.
-import ../amounts/amount { after_noun }
+import ../amounts/amount { after_noun, most_cups_as_c }
 import ../amounts/fraction { Fraction }
 import ../amounts/numerals { read_number }
 import ./request { after_number_word, after_words }
@@ -26,9 +26,6 @@ const qualifiers = "more,extra,additional,further,full,whole,long,or so,or more,
 
 // Text that's pasted from the web often has one of these before a unit.
 const fixed_spaces: List<Text> = ["\u{a0}", "\u{202f}", "\u{2009}"]
-
-// "2 C" is two cups, but "180 C" is an oven.
-const most_cups_as_c = 20
 
 // Reads the setting that `text` begins with, and returns it with the text that follows.
 pub fn read_setting(text: Str) -> (Setting, Str)? {
@@ -56,6 +53,12 @@ fn read_unit_of(number: Fraction, text: Str) -> (Setting, Str)? {
   if number.floor() == 0 { return read_unit_after(words, "of an,of a,an,a") }
   if number.is_at_most(Fraction(most_cups_as_c)) { return none }
   (Setting.temperature, after_noun(words, "c") else try after_noun(words, "fan"))
+}
+
+// What follows "4 C" or "38 to 40C", for a text in which a C can't be cups.
+pub fn after_celsius(text: Str) -> Str? {
+  (_, rest) = try read_number(text)
+  after_noun((after_range(rest) else rest).trim_start(), "c")
 }
 
 // Reads what comes after a setting's number, such as " minutes" or "-inch".
