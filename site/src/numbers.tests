@@ -99,3 +99,9 @@ test "an amount in two units is still added up" {
   tab = doubled(["Mix [1 cup 2 tbsp flour] and [1 lb 4 oz beef]."])
   expect ingredients(tab) == ["2¼ cups flour", "2½ lb beef"] and underlined(tab).is_empty()
 }
+
+test "overnight and gas 4 are a time and a temperature" {
+  tab = doubled(["Soak [1 cup oats] [overnight], and bake at [gas 4]."])
+  expect ingredients(tab) == ["2 cups oats"] and underlined(tab).is_empty()
+  expect steps(tab) == ["Soak 2 cups oats overnight, and bake at gas 4."]
+}
