@@ -2,8 +2,9 @@
 // them, and checks that no yield changes them.
 import ../amounts/amount { Unit }
 import ../amounts/fraction { Fraction }
-import ../markup/pieces { read_pieces }
+import ../markup/pieces { Meaning, read_pieces }
 import ../markup/recipe { read_recipe }
+import ../markup/settings { Setting }
 import ./kitchen { follow }
 import ./scaling { scaled_piece }
 
@@ -295,4 +296,26 @@ test "water that's named with its temperature can be shared out" {
   plan = follow(read_recipe(steps), Fraction(3))
   expect plan.pours.map(pour => pour.share) == [Fraction(1, 4), Fraction(3, 4)]
   expect plan.problems.is_empty()
+}
+
+test "a night or a gas setting is never listed, alone or beside another setting" {
+  (words, other, setting) = each(
+    ("overnight", "8 hours", Setting.time),
+    ("Overnight", "2 days", Setting.time),
+    ("gas 4", "180C", Setting.temperature),
+    ("Gas 1/2", "250°F", Setting.temperature),
+    ("gas four", "180°C", Setting.temperature),
+    ("gas 4-5", "180 fan", Setting.temperature),
+  )
+  for frame in ["#", "about #", "#, fixed", "#, at most", "# or @", "@ or #", "@/#", "@ (#)"] {
+    step = "[{frame.replace("#", words).replace("@", other)}]"
+    expect read_pieces(step, 0).map(piece => piece.meaning) == [Meaning.setting(setting)]
+  }
+}
+
+expect is_read_as_time("[at least overnight]") and is_read_as_time("[overnight in the fridge]")
+
+test "a food that begins with those words is still listed" {
+  mark = each("[overnight oats]", "[1 cup overnight oats]", "[gas]", "[gas canister]")
+  expect follow(read_recipe(mark), Fraction(3)).ingredients.size == 1
 }
