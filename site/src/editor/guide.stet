@@ -124,7 +124,7 @@ view Guide(on.close) {
       <Example text="Serves 4">"Or write “Makes 24 cookies”."</Example>
     </dl>
     <p>
-      "Times, temperatures and pan sizes never change, even in brackets, so watch a larger batch as it cooks. Directly after an amount, a number with a C is a temperature, as in “[1 cup 40C water]”. A ≈ means that an amount was rounded. Click the ingredient for its exact total."
+      "Times, temperatures and pan sizes never change, even in brackets, so watch a larger batch as it cooks. That includes “[overnight]” and “[gas 4]”. Directly after an amount, a number with a C is a temperature, as in “[1 cup 40C water]”. A ≈ means that an amount was rounded. Click the ingredient for its exact total."
     </p>
   </dialog.Sheet>
 }

@@ -28,7 +28,7 @@ pub fn Piece.without_brackets(self) -> Str {
   if is_bracketed { @source[1..@source.size - 1] } else { @source }
 }
 
-const between_settings = ascii_set(" /()-")
+const between_settings = ascii_set(" /(-")
 const beside_settings = "or so,or,fan"
 const vague_numbers = "a few,few,several,some,a couple of"
 const brackets = ascii_set("[]\{}")
@@ -164,7 +164,8 @@ fn read_bracketed(text: Str, prose_start: Int, at: Int, kind: Kind) -> (Int, Int
 
 // The first of the settings in "350°F (180°C)" or "a few minutes", if there's nothing else.
 fn only_settings(phrase: Str) -> Setting? {
-  var first: Setting? = none, rest = without_hedge(phrase.trim())
+  spaced = phrase.replace(")", " ")
+  var first: Setting? = none, rest = without_hedge(spaced.trim())
   loop {
     rest = rest.trim_start_chars(between_settings)
     if rest.is_empty() { return first }
@@ -174,7 +175,7 @@ fn only_settings(phrase: Str) -> Setting? {
     }
 
     (setting, after) =
-      read_setting(rest) else try settings.read_setting_unit(try after_words(rest, vague_numbers))
+      read_setting(rest) else settings.read_named(rest) else try settings.read_setting_unit(try after_words(rest, vague_numbers))
     (first, rest) = (first else setting, after)
   }
 }

@@ -39,6 +39,17 @@ pub fn read_setting(text: Str) -> (Setting, Str)? {
   read_after(number, rest)
 }
 
+// These are only looked for in brackets, since prose can "turn off the gas 5 minutes early".
+pub fn read_named(text: Str) -> (Setting, Str)? {
+  if after_noun(text, "overnight") is some(rest) { return (Setting.time, rest) }
+  rest = try after_number((try after_noun(text, "gas")).trim_start())
+
+  // The 180 of "gas 4 or 180C" isn't the top of a range.
+  after = after_range(rest) else rest
+  is_range = rest.trim_suffix(after).bytes.count(byte => byte.is_digit()) <= 1
+  (Setting.temperature, if is_range { after } else { rest })
+}
+
 // Reads the rest of a setting that begins with `number`.
 pub fn read_after(number: Fraction, text: Str) -> (Setting, Str)? {
   claim if begins_with_unit(text) { result is not none }

@@ -1,4 +1,5 @@
 // A time in a cook's own words, such as [a good ten minutes] or [half an hour on each side].
+import ../amounts/amount { after_noun }
 import ./mark { has_measure }
 import ./request { after_words, read_quantity }
 import ./sense { without_hedge }
@@ -12,6 +13,7 @@ const among_numbers =
 pub fn is_time(inside: Str, after: Str) -> Bool {
   phrase = with_plain_spaces(inside).replace("-", " ").replace("–", " ").trim()
   rest = after_numbers(phrase)
+  if after_noun(rest, "overnight") is some(tail) { return not names_something(tail) }
   if rest.size == phrase.size { return false }
   if rest.is_empty() { return read_setting_unit(after)?.0 == :time }
 
