@@ -219,3 +219,14 @@ test "the field, a reason and a yield in decimals fit a phone" {
 
   expect tab.bounding_box(css(".on-hand small")).y >= tab.bounding_box(css(".on-hand")).y
 }
+
+test "two cans are two cans, wherever the can's size is written" {
+  tab = open_for_four(["Simmer [1 (14 oz) can tomatoes] with [1 onion]."])
+  choose(tab, "(14 oz) can tomatoes")
+  have(tab, "2 cans")
+  expect tab.value("Yield") == "8" and ingredients(tab)[1] == "2 onions"
+  have(tab, "1 can")
+  expect tab.value("Yield") == "4" and reasons(tab).is_empty()
+  have(tab, "2 jars")
+  expect tab.value("Yield") == "4" and reasons(tab).size == 1
+}
