@@ -146,3 +146,25 @@ test "the yield is the one that a cook works out in whole numbers" (
     expect reason(steps, typed) is not none
   }
 }
+
+test "a count of packages means what the plain number does, however the mark is written" {
+  package = each("can", "jar", "packet")
+  for frame in [
+    "2 (14 oz) #s",
+    "2 14-oz #s",
+    "2 14 oz #s",
+    "2 (400g) large #s of",
+    "2 #s (14 oz)",
+  ] {
+    steps = "[{frame.replace("#", package)} beans]"
+    for typed in ["3", "3 {package}s", "three {package}s"] { expect serves(steps, typed) == "6" }
+    expect reason(steps, "3 bags") is not none
+  }
+}
+
+expect serves("[1 (14 oz) can tomatoes]", "2 cans of tomatoes") == "8"
+
+test "but not where it's the food that's counted" {
+  steps = each("[6 tomatoes (1 can)]", "[6 tomatoes, from a can]", "[6 canned tomatoes]")
+  expect reason(steps, "2 cans") == Refusal.other_units
+}
