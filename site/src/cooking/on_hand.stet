@@ -4,6 +4,7 @@ import ../amounts/conversion { Substance }
 import ../amounts/exact { Ratio }
 import ../amounts/fraction { Fraction }
 import ../amounts/nouns
+import ../markup/packages
 import ../markup/pieces { Piece }
 import ../markup/recipe { Recipe }
 import ../markup/request { after_of, read_quantity }
@@ -35,6 +36,13 @@ pub fn read(typed: Str, subject: Subject, listed: [Amount]) -> Amount fails Refu
 
   // "6 cloves" ends with the spice's name, but with garlic's unit, which needs a space after it.
   had = read_named(text, subject) else read_named("{text} ", subject) else fail Refusal.unreadable
+
+  // The cans of [1 (14 oz) can tomatoes] are in the name, so they're what a plain number counts.
+  is_package = had.family is :count(noun) and packages.opening(subject.key) == noun
+  if is_package and listed.any(total => total.family == :count("")) {
+    return Amount { ..had, family: :count("") }
+  }
+
   is_plain_number = had.family == :count("") and read_quantity(text)?.1 == ""
   if not is_plain_number or listed.any(total => total.family == had.family) { return had }
   [counted] = listed.filter(total => total.family is :count(_)) else fail Refusal.needs_unit

@@ -113,7 +113,7 @@ view Guide(on.close) {
     </p>
     <h3>"Scale to what you have"</h3>
     <p>
-      "Click an ingredient, type an amount such as “3” or “300 g” in “I have”, and press Enter. The yield becomes the one that calls for exactly that much, even if it isn’t a whole number of servings. Any unit that converts will do, and a count takes a plain number."
+      "Click an ingredient, type an amount such as “3” or “300 g” in “I have”, and press Enter. The yield becomes the one that calls for exactly that much, even if it isn’t a whole number of servings. Any unit that converts will do, and a count takes a plain number. For “[1 (14 oz) can tomatoes]”, “2 cans” means the same as “2”."
     </p>
     <p>
       "A fixed amount counts toward what you have, and stays as it is. Your text doesn’t change, and 1× brings back the written yield."
