@@ -105,3 +105,13 @@ test "overnight and gas 4 are a time and a temperature" {
   expect ingredients(tab) == ["2 cups oats"] and underlined(tab).is_empty()
   expect steps(tab) == ["Soak 2 cups oats overnight, and bake at gas 4."]
 }
+
+test "a weight after a count gets a warning, unless it's clearly that of each" {
+  tab = doubled([
+    "Beat [2 eggs (~100 g)] and [2 eggs (100-110 g)].",
+    "Add [1 chicken (3-4 lb)], [2 eggs (~50 g each)] and [2 cans (14-15 oz) beans].",
+  ])
+  expect warned(tab) == ["4 eggs (~100 g)", "4 eggs (100-110 g)"] and underlined(tab) == warned(tab)
+  expect tab.texts(css("#step-1 .problem"))[0]
+    == "The size in “[2 eggs (~100 g)]” won’t scale. Give the size of one, as in “(~50 g each)”."
+}
