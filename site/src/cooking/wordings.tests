@@ -423,3 +423,25 @@ test "such a word elsewhere stays in the name" {
 }
 
 expect tripled("[1 cup chopped] onions and [finely diced] ham").ingredients.size == 2
+
+test "a size that could be that of all the things gets a warning, and no other does" {
+  size = each("~100 g", "≈4 oz", "100-110 g", "1/2–3/4 cup", "cold, ~100 ml", "3-4 lb in all")
+  for (count, is_several) in [
+    ("2", true), ("two", true), ("1 1/2", true), ("3 slices", true), ("1", false), ("1/2", false),
+  ] {
+    for frame in ["# melon (@)", "# (@) melon", "# melon, peeled (@)"] {
+      inside = frame.replace("#", count)
+      expect is_warned_of("[{inside.replace("@", size)}]") == is_several
+      for quiet in ["{size} each", "{size} per head", "{size} can, drained"] {
+        expect not is_warned_of("[{inside.replace("@", quiet)}]")
+      }
+
+      for end in [", fixed", " each"] {
+        expect not is_warned_of("[{inside.replace("@", size)}{end}]")
+      }
+    }
+  }
+}
+
+expect not is_warned_of("[2 melons (cut into 2-3 oz pieces)]")
+expect not is_warned_of("[2 melons (8-10 cm)]") and not is_warned_of("[2 melons (~40 C)]")
