@@ -3,6 +3,7 @@ import ../amounts/amount { Amount }
 import ../amounts/fraction { Fraction }
 import ../markup/leads
 import ../markup/mark { Mark }
+import ../markup/pairs
 import ../markup/pieces { Piece }
 import ../markup/recipe { Step }
 import ./audit { named_marks }
@@ -102,6 +103,7 @@ pub fn markup_problems(step: Step, weights: Weights) -> List<Problem> {
       :unmarked_amount => :unmarked_amount
       :lone_number => :lone_number
       :mark(mark) if weights.disagrees_with(mark) => :pair_disagrees
+      :mark(mark) if pairs.has_size_of_several(mark) => :size_of_several
       else => return none
     }
 

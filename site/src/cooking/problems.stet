@@ -22,6 +22,7 @@ pub type Trouble =
   | lone_number
   | stray_number(words: Text)
   | pair_disagrees
+  | size_of_several
 
 // `at` is the start of the piece to underline, and `name` is what that piece is about.
 pub data Problem { at: Int, step: Int, name: Text, trouble: Trouble }
@@ -33,7 +34,8 @@ pub fn Trouble.is_error(self) -> Bool {
     | :unmarked_amount
     | :lone_number
     | :stray_number(_)
-    | :pair_disagrees)
+    | :pair_disagrees
+    | :size_of_several)
 }
 
 pub fn Problem.is_error(self) -> Bool { @trouble.is_error() }
@@ -70,6 +72,8 @@ pub fn Problem.message(self) -> Text {
       "The number in “{words}” won’t scale. Give one plain amount, as in [3 eggs] or [50 g ginger]."
     :pair_disagrees =>
       "The two amounts in “{@name}” are more than 10% apart. Only the first is counted."
+    :size_of_several =>
+      "The size in “{@name}” won’t scale. Give the size of one, as in “(~50 g each)”."
   }
 }
 

@@ -1,6 +1,7 @@
 // A volume or a weight that's given twice, as in [1 cup (120 g) flour].
 import ../amounts/amount { Amount }
 import ../amounts/conversion { Substance, is_butter }
+import ../amounts/fraction { Fraction }
 import ../amounts/numerals { read_number }
 import ./mark { Mark, names_package, read_phrase, starts_word }
 import ./preparations
@@ -91,16 +92,28 @@ pub fn has_estimate(found: Mark) -> Bool {
   // Parentheses that aren't a pair's are read into the name, as in "(~1 stick) of butter".
   name = found.name.strip_prefix("(")?.cut(')').1 else found.name
   named = Mark { ..found, name: after_of(name) }
-  for part in "{found.name}{found.notes}".split('(').list()[1..] {
-    aside = part.cut(')').0
-    if names_package(aside) or aside.words().list().has("per") { continue }
-    for clause in aside.split(',') {
-      if estimate_in(clause.trim()) is some(other) and is_pair(named, other) { return true }
-    }
-  }
-
-  false
+  estimates_in(found).any(other => is_pair(named, other))
 }
+
+// Whether one could be the size of all that's counted, as in [2 eggs (~100 g)].
+pub fn has_size_of_several(found: Mark) -> Bool {
+  count = found.amount() else return false
+  is_several = count.family is :count(_) and not count.size.is_at_most(Fraction(1))
+  if not is_several or found.is_fixed { return false }
+
+  spaced = found.words().lower_ascii().split_in(ascii_set("(),/")).join(" ")
+  not is_of_each(spaced) and estimates_in(found).any(size => size.family is not :count(_))
+}
+
+fn estimates_in(found: Mark) -> List<Amount> {
+  asides = "{found.name}{found.notes}".split('(').list()[1..].map(part => Text(part.cut(')').0))
+  asides
+    .filter(aside => not is_of_each(aside))
+    .flat_map(aside => aside.split(',').list().filter_map(clause => estimate_in(clause.trim())))
+}
+
+// "Each" counts as a package.
+fn is_of_each(words: Str) -> Bool { names_package(words) or words.words().list().has("per") }
 
 // It has to open or close the clause, since "cut into 2-3 oz pieces" is as true at any yield.
 fn estimate_in(clause: Str) -> Amount? {
