@@ -115,3 +115,13 @@ test "a weight after a count gets a warning, unless it's clearly that of each" {
   expect tab.texts(css("#step-1 .problem"))[0]
     == "The size in “[2 eggs (~100 g)]” won’t scale. Give the size of one, as in “(~50 g each)”."
 }
+
+test "an amount that one word parts from its ingredient gets a warning" {
+  tab = doubled([
+    "Beat [2] large [eggs] with [2 cups] whole [milk].",
+    "Roll [12] balls in [sugar].",
+  ])
+  expect warned(tab) == ["4", "4 cups"] and underlined(tab) == warned(tab)
+  expect tab.texts(css("#step-1 .problem"))[0]
+    == "This amount isn’t listed. If it’s that of the eggs, write “[2 large eggs]”."
+}
