@@ -445,3 +445,27 @@ test "a size that could be that of all the things gets a warning, and no other d
 
 expect not is_warned_of("[2 melons (cut into 2-3 oz pieces)]")
 expect not is_warned_of("[2 melons (8-10 cm)]") and not is_warned_of("[2 melons (~40 C)]")
+
+test "an amount one word before a bare ingredient is either listed or gets a warning" {
+  number = each("2", "two", "2 cups", "about 100 g", "2, fixed", "1 cup (240 ml)")
+  for word in ["large", "whole", "cold", "chopped", "more", "of", "extra-large", "2%", "40°C"] {
+    for space in [" ", "\u{a0}"] {
+      plan = tripled("Add [{number}]{space}{word}{space}[plums].")
+      is_listed = plan.ingredients.any(line => not line.totals.is_empty())
+      expect plan.problems.size == if is_listed { 0 } else { 1 }
+      expect not plan.problems.any(problem => problem.is_error())
+    }
+  }
+}
+
+test "an amount of something else gets none" {
+  step = each(
+    "Roll [12] balls in [sugar].",
+    "Shape [12] balls. [Sugar] them.",
+    "Set out [4] bowls, [salt] and [2] spoons.",
+    "Give [4] bowls [2 plums].",
+    "Make [4] [cheese] pies.",
+    "Add [2 eggs] and [salt].",
+  )
+  expect tripled(step).problems.is_empty()
+}
