@@ -23,6 +23,7 @@ pub type Trouble =
   | stray_number(words: Text)
   | pair_disagrees
   | size_of_several
+  | parted_amount(food: Text, joined: Text)
 
 // `at` is the start of the piece to underline, and `name` is what that piece is about.
 pub data Problem { at: Int, step: Int, name: Text, trouble: Trouble }
@@ -35,7 +36,8 @@ pub fn Trouble.is_error(self) -> Bool {
     | :lone_number
     | :stray_number(_)
     | :pair_disagrees
-    | :size_of_several)
+    | :size_of_several
+    | :parted_amount(_, _))
 }
 
 pub fn Problem.is_error(self) -> Bool { @trouble.is_error() }
@@ -74,6 +76,8 @@ pub fn Problem.message(self) -> Text {
       "The two amounts in “{@name}” are more than 10% apart. Only the first is counted."
     :size_of_several =>
       "The size in “{@name}” won’t scale. Give the size of one, as in “(~50 g each)”."
+    :parted_amount(food, joined) =>
+      "This amount isn’t listed. If it’s that of the {food}, write “[{joined}]”."
   }
 }
 

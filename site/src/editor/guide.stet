@@ -59,7 +59,7 @@ view Guide(on.close) {
       </Example>
     </dl>
     <p>
-      "Begin a mark with one plain amount. The numbers in “[twenty almonds]”, “[1 inch ginger]” and “(3 medium)” don’t scale, and get a warning."
+      "Begin a mark with one plain amount. The numbers in “[twenty almonds]”, “[1 inch ginger]” and “(3 medium)” don’t scale, and get a warning. So does “[2] large [eggs]”, whose amount isn’t listed."
     </p>
     <h3>"Mixtures go in braces"</h3>
     <p>
