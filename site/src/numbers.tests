@@ -125,3 +125,10 @@ test "an amount that one word parts from its ingredient gets a warning" {
   expect tab.texts(css("#step-1 .problem"))[0]
     == "This amount isn’t listed. If it’s that of the eggs, write “[2 large eggs]”."
 }
+
+test "a package's size with no count gets a warning" {
+  tab = doubled(["Add [14 oz can tomatoes] and [14 oz canned tomatoes]."])
+  expect warned(tab) == ["1¾ lb can tomatoes"] and underlined(tab) == warned(tab)
+  expect tab.texts(css("#step-1 .problem"))
+    == ["This scales the package’s size. Give a count too, as in “[1 can (14 oz) tomatoes]”."]
+}
