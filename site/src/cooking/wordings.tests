@@ -469,3 +469,28 @@ test "an amount of something else gets none" {
   )
   expect tripled(step).problems.is_empty()
 }
+
+test "a package's size is never scaled in silence, and the mark that's suggested counts packages" {
+  package = each("can", "Tin", "jars", "bag", "block", "bottle", "box", "package", "packet")
+  for size in ["14 oz", "400g", "1 lb.", "750 ml", "14 oz (400 g)"] {
+    for words in ["{package} plums", "{package} of plums", "large {package} plums, drained"] {
+      expect is_warned_of("[{size} {words}]") and not is_warned_of("[{size} {words}, fixed]")
+      suggested = tripled("[{size} {words}]").problems[0].message().cut_text("“").1?.cut_text("”").0
+      plan = tripled(suggested else "")
+      expect plan.problems.is_empty() and plan.ingredients[0].key.ends_with(") plum")
+      expect plan.ingredients[0].totals is [Amount { family: :count(_), .. }]
+    }
+  }
+}
+
+test "an amount of what's in a package gets none" {
+  mark = each(
+    "[14 oz canned plums]",
+    "[1 cup plums from a can]",
+    "[1 cup of box cake mix]",
+    "[1 tsp each salt and pepper]",
+    "[1 14 oz can plums]",
+    "[1 (14 oz) can plums]",
+  )
+  expect not is_warned_of(mark)
+}
