@@ -3,6 +3,7 @@ import ../amounts/amount { Amount }
 import ../amounts/fraction { Fraction }
 import ../markup/leads
 import ../markup/mark { Mark }
+import ../markup/packages
 import ../markup/pairs
 import ../markup/pieces { Piece }
 import ../markup/recipe { Step }
@@ -106,6 +107,7 @@ pub fn markup_problems(step: Step, weights: Weights) -> List<Problem> {
       :lone_number => :lone_number
       :mark(mark) if weights.disagrees_with(mark) => :pair_disagrees
       :mark(mark) if pairs.has_size_of_several(mark) => :size_of_several
+      :mark(mark) if packages.with_count(mark) is some(counted) => :uncounted_package(counted)
       :mark(mark) => parted_amount(mark, step.pieces[index + 1..]) else continue
       else => continue
     }

@@ -23,6 +23,7 @@ pub type Trouble =
   | stray_number(words: Text)
   | pair_disagrees
   | size_of_several
+  | uncounted_package(counted: Text)
   | parted_amount(food: Text, joined: Text)
 
 // `at` is the start of the piece to underline, and `name` is what that piece is about.
@@ -37,6 +38,7 @@ pub fn Trouble.is_error(self) -> Bool {
     | :stray_number(_)
     | :pair_disagrees
     | :size_of_several
+    | :uncounted_package(_)
     | :parted_amount(_, _))
 }
 
@@ -76,6 +78,8 @@ pub fn Problem.message(self) -> Text {
       "The two amounts in “{@name}” are more than 10% apart. Only the first is counted."
     :size_of_several =>
       "The size in “{@name}” won’t scale. Give the size of one, as in “(~50 g each)”."
+    :uncounted_package(counted) =>
+      "This scales the package’s size. Give a count too, as in “[{counted}]”."
     :parted_amount(food, joined) =>
       "This amount isn’t listed. If it’s that of the {food}, write “[{joined}]”."
   }

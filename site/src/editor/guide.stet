@@ -109,7 +109,7 @@ view Guide(on.close) {
       </Example>
     </dl>
     <p>
-      "Give just one amount in a pair’s parentheses. “(about 120 g)”, “(~120 g)” and “(120-130 g)” are refused. A package’s size can be a range, as in “[1 can (14-15 oz) tomatoes]”, and doesn’t scale. Nor does the size in “[2 eggs (~100 g)]”, which gets a warning unless it says “each” or “per”."
+      "Give just one amount in a pair’s parentheses. “(about 120 g)”, “(~120 g)” and “(120-130 g)” are refused. A package’s size can be a range, as in “[1 can (14-15 oz) tomatoes]”, and doesn’t scale. Nor does the size in “[2 eggs (~100 g)]”, which gets a warning unless it says “each” or “per”. Give a package its count, since “[14 oz can tomatoes]” would scale the can, and gets a warning."
     </p>
     <h3>"Scale to what you have"</h3>
     <p>
