@@ -244,7 +244,7 @@ fn Kitchen.is_new_use(self, call: Call) -> Bool {
   match call.mark.sense {
     :extra => true
     :plain | :loosely_measured => not @plan.has_left(call.subject, call.amount)
-    :unclear_share => not @has_set_aside(call.subject)
+    :unclear_share => @plan.supply_of(call.subject) is none
     :remaining => not @plan.supplies.any(supply => supply.suits(call.subject, call.amount))
     // In "pour off all but [2 tbsp fat]", no step has measured the fat.
     :all_but | :all_but_unmarked(_) =>
