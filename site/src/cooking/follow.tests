@@ -20,6 +20,8 @@ table Lead      | words: Str {
   measure       | "[1/4 cup] of the "
   into          | "into the "
   chill         | "chill the "
+  sift_rest     | "sift the remaining "
+  unclear       | "half the warm, thick "
 }
 
 type Phrase =
