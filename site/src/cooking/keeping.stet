@@ -18,7 +18,7 @@ const keeping_verbs =
 
 // These use it after all in "sift the [sugar] over the top" and "let the [butter] melt".
 const loose_verbs = "sift,sifting,sieve,let,allow"
-const loose_uses = "{ways_in},with,together,melt"
+const loose_uses = "{ways_in},with,together,melt,simmer,boil,cook"
 const ways_in = "in,into,on,onto,over"
 
 // These are like them in a sentence that goes on "and let it cool" or "to the fridge".
@@ -154,7 +154,9 @@ fn Method.keeping_after(self, from: Int) -> Keeping? {
     says_when = is_among(@words[start], moments)
     if not says_when and not has_moved_on and goes_on(clause) { return if_used }
     if clause.first_where(is_mark) is some(next) {
-      return if next == result { if_used } else { :put_by }
+      // "Then add [cream]" adds to it, but a sentence that begins "Add" could be about anything.
+      is_added = if_used is none and not says_when and clause == ["add", next]
+      return if next == result or is_added { if_used } else { :put_by }
     }
 
     // After "grease a pan", whatever is poured in goes into the pan.
@@ -171,7 +173,16 @@ fn goes_on(clause: [Text]) -> Bool {
   said = clause.filter(
     word => not is_describing(word) and not word.ends_with("ly") and not is_among(word, particles)
   )
-  if not said.has(whole) and before_words(said.join(" "), on_top_of_it) is not none { return true }
+  marks = said.count(is_mark)
+  if marks <= 1 and before_words(said.join(" "), on_top_of_it) is not none { return true }
+
+  // With a mark to come, any verb will do, as in "frost it with the {icing}".
+  if marks > 0
+      and said is [_, "with", ..] | [_, "it" | "them", "with", ..]
+      and not is_mark(said[0]) {
+    return true
+  }
+
   verb = said.first() else return false
   if said.size > 1 and not is_among(said[1], before_no_object) { return false }
   is_among(verb, using_verbs)

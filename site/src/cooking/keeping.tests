@@ -192,6 +192,17 @@ test "a step that goes on to use a mixture takes it" {
   expect doubled([make_both, `Bake the {dough}.`, step]).problems.is_empty()
 }
 
+test "so does one that goes on to add to it" {
+  step = each(
+    `Let the {dough} cool, then spread the {glaze} over it.`,
+    `Let the {dough} cool, then add the {glaze}.`,
+    `Cool the {dough}, and cover with the {glaze}.`,
+    `Cool the {dough}. Frost it with the {glaze}.`,
+    "Let the \{dough} cook.\nAdd the \{glaze}.",
+  )
+  expect doubled([make_both, step]).problems.is_empty()
+}
+
 test "two mixtures that are chilled together stay apart" {
   chill = each(`Chill the {dough} and the {glaze}.`, `Set aside the {glaze} and {dough}.`)
   expect doubled([make_both, chill, `Top the {dough} with the {glaze}.`]).problems.is_empty()
