@@ -117,8 +117,7 @@ pub spec fn is_as_asked(role: Role, mark: Mark, amount: Amount?) -> Bool {
       and (mark.sense is :all_but | :all_but_unmarked(_)
         or (is_that_much(taken, amount) and is_that_share(share, mark)))
     // After an unmarked "all but 1 cup of", the amount that counts is the one outside the mark.
-    :mentions => (amount is none and asks_for_no_part(mark))
-      or mark.sense is :all_but_unmarked(_)
+    :mentions => (amount is none and asks_for_no_part(mark)) or mark.sense is :all_but_unmarked(_)
     :refused => true
   }
 }

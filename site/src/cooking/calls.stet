@@ -125,7 +125,8 @@ fn parted_amount(measure: Mark, later: [Piece]) -> Trouble? {
   :mark(named) = later[next].meaning else return none
   if named.kind != :ingredient or not named.figure.is_empty() { return none }
 
-  between = with_plain_spaces("{later[..next].map(piece => piece.source).join("")}{named.lead}{named.link}")
+  between =
+    with_plain_spaces("{later[..next].map(piece => piece.source).join("")}{named.lead}{named.link}")
   [word] = between.words().list() else return none
   ends_phrase = word.bytes.last() is some('.' | ',' | ';' | ':' | '!' | '?')
   if ends_phrase or word.equals_no_case_ascii("of") { return none }

@@ -31,7 +31,9 @@ pub fn only_points(call: Call, account: Stock) -> Bool {
   call.is_underneath or (account.left.is_zero() and can_point_after(call.word_before))
 }
 
-pub fn can_point_after(word: Str) -> Bool { places_and_moments.has(word) or tending_verbs.has(word) }
+pub fn can_point_after(word: Str) -> Bool {
+  places_and_moments.has(word) or tending_verbs.has(word)
+}
 
 // In "add the sauce, and stir until the sauce bubbles", only the first mark takes any. But in "lay
 // it on the sauce, and top with the sauce", the first has left the rest for the second.

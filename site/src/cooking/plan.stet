@@ -12,7 +12,9 @@ import ./stock { Stock }
 // What a mark is about. The ingredient [pasta] and the mixture {pasta} are different subjects.
 pub data Subject { kind: Kind, key: Text }
 
-pub fn subject_of(mark: Mark) -> Subject { Subject { kind: mark.kind, key: nouns.name_key(mark.name) } }
+pub fn subject_of(mark: Mark) -> Subject {
+  Subject { kind: mark.kind, key: nouns.name_key(mark.name) }
+}
 
 // "Apple pie with cream" names the pie.
 pub fn Subject.is_named_by(self, title: Str) -> Bool {

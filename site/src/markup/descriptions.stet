@@ -10,15 +10,15 @@ const adjectives: List<Text> = [
   "flat", "round", "wide", "whole", "plump", "heavy", "light", "cold", "cool", "warm", "lukewarm",
   "tepid", "hot", "boiling", "icy", "frozen", "room", "temperature", "fresh", "ripe", "overripe",
   "unripe", "raw", "dry", "stale", "young", "old", "mature", "new", "leftover", "sweet", "sour",
-  "tart", "bitter", "bittersweet", "semisweet", "salty", "spicy", "smoky", "mild", "sharp", "strong",
-  "weak", "rich", "fruity", "firm", "tender", "crisp", "crispy", "crunchy", "crusty", "chunky",
-  "creamy", "smooth", "runny", "juicy", "waxy", "floury", "starchy", "flaky", "coarse", "leafy",
-  "meaty", "lean", "fatty", "streaky", "nonfat", "lowfat", "plain", "pure", "natural", "neutral",
-  "organic", "wild", "virgin", "kosher", "homemade", "instant", "clean", "clear", "good", "best",
-  "quality", "white", "black", "green", "yellow", "brown", "golden", "pink", "purple", "dark", "pale",
-  "bone-in", "skin-on", "shell-on", "tail-on", "free-range", "all-purpose", "self-raising",
-  "self-rising", "low-sodium", "low-fat", "full-fat", "store-bought", "gluten-free", "flat-leaf",
-  "long-grain", "short-grain", "thick-cut",
+  "tart", "bitter", "bittersweet", "semisweet", "salty", "spicy", "smoky", "mild", "sharp",
+  "strong", "weak", "rich", "fruity", "firm", "tender", "crisp", "crispy", "crunchy", "crusty",
+  "chunky", "creamy", "smooth", "runny", "juicy", "waxy", "floury", "starchy", "flaky", "coarse",
+  "leafy", "meaty", "lean", "fatty", "streaky", "nonfat", "lowfat", "plain", "pure", "natural",
+  "neutral", "organic", "wild", "virgin", "kosher", "homemade", "instant", "clean", "clear", "good",
+  "best", "quality", "white", "black", "green", "yellow", "brown", "golden", "pink", "purple",
+  "dark", "pale", "bone-in", "skin-on", "shell-on", "tail-on", "free-range", "all-purpose",
+  "self-raising", "self-rising", "low-sodium", "low-fat", "full-fat", "store-bought", "gluten-free",
+  "flat-leaf", "long-grain", "short-grain", "thick-cut",
 ]
 
 const fillers: List<Text> = ["and", "or", "but", "&", "a", "few", "some", "of", "not"]

@@ -127,7 +127,8 @@ pub fn Mark.has_fluid_unit(self) -> Bool { has_unit(@figure, fluid_units) }
 // Whether it asks for a part of something, which an earlier step has to set aside.
 pub fn Mark.is_part(self) -> Bool { @request is :portion(_) or @sense == :all_but }
 
-// Whether it's about all that there is of something, as "the butter" and "the remaining butter" are.
+// Whether it's about all that there is of something, as "the butter" and "the remaining butter"
+// are.
 pub fn Mark.is_whole(self) -> Bool {
   @sense == :plain
     and (@request.is_bare() or (@request is :portion(:share_of_rest(share)) and share.is_one()))

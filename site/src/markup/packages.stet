@@ -23,4 +23,6 @@ pub fn with_count(found: Mark) -> Text? {
   "1 {package} ({found.figure}) {after_of(words[at + 1..].join(" "))}".trim()
 }
 
-fn is_unit(word: Str) -> Bool { word == "fl" or with_unit(Fraction(1), word).0.family is not :count(_) }
+fn is_unit(word: Str) -> Bool {
+  word == "fl" or with_unit(Fraction(1), word).0.family is not :count(_)
+}

@@ -174,8 +174,9 @@ fn only_settings(phrase: Str) -> Setting? {
       continue
     }
 
-    (setting, after) =
-      read_setting(rest) else settings.read_named(rest) else try settings.read_setting_unit(try after_words(rest, vague_numbers))
+    (setting, after) = read_setting(rest)
+      else settings.read_named(rest)
+      else try settings.read_setting_unit(try after_words(rest, vague_numbers))
     (first, rest) = (first else setting, after)
   }
 }

@@ -1,7 +1,9 @@
 // The words that say how an amount is meant, as in "another [1 tbsp butter]".
 import ../amounts/amount { Amount, begins_with_letter }
 import ../amounts/numerals { read_number }
-import ./request { Request, after_more, after_words, is_share, read_quantity, read_request, the_rest }
+import ./request {
+  Request, after_more, after_words, is_share, read_quantity, read_request, the_rest,
+}
 import ./settings { without_end_space }
 
 pub type Sense =

@@ -24,7 +24,10 @@ const after_share = "of,a,an,each,what,whatever,batch,portion,{determiners}"
 pub fn surrounds(before: Str, named: Mark, after: Str) -> Bool {
   if named.sense != :plain { return false }
   near = with_plain_spaces(before.last_bytes(longest_phrase))
-  if named.amount() is not none { return ends_with_share(words_of(before_words(near, the_leftovers) else near)) }
+  if named.amount() is not none {
+    return ends_with_share(words_of(before_words(near, the_leftovers) else near))
+  }
+
   if named.request is :portion(:share(_)) and says_rest(after) { return true }
 
   said = words_of(near)
@@ -56,7 +59,8 @@ fn words_of(text: Str) -> List<Text> {
   var spaced = text.lower_ascii()
   for (part, by) in [
     ("(", " "), (")", " "), ("–", "-"), (", or so,", ""), (" or so ", " "), (",", " , "),
-    (" per cent", " percent"), (" left over ", " left "), (" left from ", " left of "), ("half from ", "half of "), (" as much ", " of "),
+    (" per cent", " percent"), (" left over ", " left "), (" left from ", " left of "),
+    ("half from ", "half of "), (" as much ", " of "),
   ] {
     spaced = spaced.replace(part, by)
   }
@@ -66,7 +70,11 @@ fn words_of(text: Str) -> List<Text> {
 
 // A number can have brackets of its own. Any other mark keeps them, and so ends a phrase.
 fn unbracketed(word: Str) -> Text {
-  if word.strip_prefix("[")?.strip_suffix("]") is some(inside) and is_number(inside) { inside } else { word }
+  if word.strip_prefix("[")?.strip_suffix("]") is some(inside) and is_number(inside) {
+    inside
+  } else {
+    word
+  }
 }
 
 // "Half the {sauce} that is left" isn't half of all that was made.
@@ -89,7 +97,8 @@ fn begins_share(said: [Text]) -> Bool {
 fn ends_with_share(said: [Text]) -> Bool {
   end = said.find_last_where(word => not is_among(word, "all,{determiners}")) else return false
   if said[end] != "of" {
-    is_share = is_plain_share(said[end]) or (is_fraction(said[end]) and end > 0 and said[end - 1] == "a")
+    is_share =
+      is_plain_share(said[end]) or (is_fraction(said[end]) and end > 0 and said[end - 1] == "a")
     return is_share and end < said.size - 1
   }
 
@@ -120,7 +129,9 @@ fn is_fraction(word: Str) -> Bool {
 
 // "Any of" can be all of it.
 fn is_some(word: Str) -> Bool {
-  is_number(word) or word is "portion" | "couple" | "dozen" or (is_vague_word(word) and word != "any")
+  is_number(word)
+    or word is "portion" | "couple" | "dozen"
+    or (is_vague_word(word) and word != "any")
 }
 
 fn is_number(word: Str) -> Bool { after_any_number(word) == "" }
