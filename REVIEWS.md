@@ -1,5 +1,9 @@
 # Reviews
 
+**Still open** are bugs 5, 6 and 7 of the first review, and bugs 2, 4, 5, 6, 7 and 9 of the second. So
+is `{a meatball}` in its bug 3. The other bugs are fixed. Of the limits, `[2 eggs (~100 g)]` and
+`[2 cups] whole [milk]` now get warnings, and the owner has let the rest stand.
+
 ## 2027-01-08, at 3305451
 
 I drove the built page in Chromium with about 250 hand-written recipes: pairs, shares, settings, yield
