@@ -23,12 +23,14 @@ const fronts: List<Text> = [
 
 const notes: List<Text> = ["", ", diced", " diced", ", cold, cubed", ", fixed", ", divided"]
 
+type Picks = List<u8> where it.size <= 40
+
 fn pick(choices: [Text], number: u8) -> Text { choices[number % choices.size] }
 
 test "a food is the same ingredient with or without commas between its describing words" (
   front: u8,
   first: u8,
-  more: List<u8>,
+  more: Picks,
   note: u8,
 ) {
   words = ([first] + more).map(number => pick(describing, number))
