@@ -1,14 +1,12 @@
 // Steps that only cool something or put it by, as the page shows them.
-import test_tabs { BrowserTab, css }
-import ./reading { ingredients, open_with, steps, underlined }
+import test_tabs
+import ./helpers/pages { ingredients, open_with, problems, steps, underlined }
 
 with test_tabs
 
 const melt = "Serves 4\nMelt [1/2 cup butter, divided]."
 const cool = "Let the [butter] cool."
 const toss = "Toss [4 apples] with [2 tbsp butter]."
-
-fn problems(tab: BrowserTab) -> List<Text> { tab.texts(css(".problems button")) }
 
 test "cooling the butter doesn't double it" {
   tab = open_with([melt, each(cool, "Chill the [butter]."), toss, "Top with [6 tbsp butter]."])

@@ -1,6 +1,6 @@
 // Which words of a mark name its food, as the page shows them.
 import test_tabs
-import ./reading { ingredients, open_with, steps, underlined }
+import ./helpers/pages { ingredients, open_with, steps, underlined }
 
 with test_tabs
 

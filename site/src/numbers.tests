@@ -1,19 +1,11 @@
 // Which numbers scale and which don't, as the page shows them.
-import test_tabs { BrowserTab, css }
-import ./reading { ingredients, open_with, steps, underlined }
+import test_tabs { css }
+import ./helpers/pages { ingredients, open_doubled, steps, underlined, warned }
 
 with test_tabs
 
-fn doubled(lines: [Str]) -> BrowserTab {
-  tab = open_with(["Serves 4", lines.join("\n")])
-  tab.type("Yield", "8")
-  tab
-}
-
-fn warned(tab: BrowserTab) -> List<Text> { tab.texts(css(".step [data-underline=warning]")) }
-
 test "a bare number scales only if what it counts comes next" {
-  tab = doubled([
+  tab = open_doubled([
     "Mix [1 cup flour], and shape [12] balls.",
     "Put the oven on [350] and set a timer for [10].",
     "Bake at [350] for [20].",
@@ -36,13 +28,15 @@ test "a bare number scales only if what it counts comes next" {
 }
 
 test "day-old rolls and s'mores are counted" {
-  tab = doubled(["Tear [2 day-old rolls] and [2 s'mores] into [2% milk] with [500 g 00 flour]."])
+  tab = open_doubled([
+    "Tear [2 day-old rolls] and [2 s'mores] into [2% milk] with [500 g 00 flour].",
+  ])
   expect ingredients(tab) == ["4 day-old rolls", "4 s'mores", "2% milk", "1 kg 00 flour"]
   expect underlined(tab).is_empty()
 }
 
 test "a listed number that won't scale gets a warning" {
-  tab = doubled([
+  tab = open_doubled([
     "Add [twenty almonds], [~2 eggs] and [1 inch ginger].",
     "Add [1 lb apples (3 medium)].",
     "Add [1 onion, cut into 8] and [2 cans (14 oz each) beans].",
@@ -55,14 +49,14 @@ test "a listed number that won't scale gets a warning" {
 }
 
 test "that warning doesn't make what's set aside look left over" {
-  tab = doubled(["Slice [1 lb apples, 3 medium, divided].", "Bake the [apples] with [sugar]."])
+  tab = open_doubled(["Slice [1 lb apples, 3 medium, divided].", "Bake the [apples] with [sugar]."])
   expect warned(tab) == ["2 lb apples (3 medium, divided)"]
     and not tab.screen().contains("never used")
   expect tab.count(css(".ingredients [data-underline]")) == 0
 }
 
 test "a time in a cook's own words is neither listed nor scaled" {
-  tab = doubled([
+  tab = open_doubled([
     "Fry [1 onion] for [half an hour].",
     "Cook for [10 minutes per side], then [2 minutes more].",
     "Rest for [a good ten minutes].",
@@ -76,7 +70,7 @@ test "a time in a cook's own words is neither listed nor scaled" {
 }
 
 test "“chopped” and “beaten” are notes without their commas" {
-  tab = doubled([
+  tab = open_doubled([
     "Fry [1 onion chopped] and [1 egg beaten] for [half an hour].",
     "Add [1 more onion], and cook for [10 minutes per side], then [2 minutes more].",
     "Rest for [a good ten minutes].",
@@ -89,25 +83,25 @@ test "“chopped” and “beaten” are notes without their commas" {
 }
 
 test "a temperature after an amount is neither added nor scaled" {
-  tab = doubled(["Mix [1 cup 40C water], [1/2 cup 38 C milk] and [250 ml 40c stock]."])
+  tab = open_doubled(["Mix [1 cup 40C water], [1/2 cup 38 C milk] and [250 ml 40c stock]."])
   expect ingredients(tab) == ["2 cups 40C water", "1 cup 38 C milk", "500 ml 40c stock"]
   expect steps(tab) == ["Mix 2 cups 40C water, 1 cup 38 C milk and 500 ml 40c stock."]
   expect underlined(tab).is_empty()
 }
 
 test "an amount in two units is still added up" {
-  tab = doubled(["Mix [1 cup 2 tbsp flour] and [1 lb 4 oz beef]."])
+  tab = open_doubled(["Mix [1 cup 2 tbsp flour] and [1 lb 4 oz beef]."])
   expect ingredients(tab) == ["2¼ cups flour", "2½ lb beef"] and underlined(tab).is_empty()
 }
 
 test "overnight and gas 4 are a time and a temperature" {
-  tab = doubled(["Soak [1 cup oats] [overnight], and bake at [gas 4]."])
+  tab = open_doubled(["Soak [1 cup oats] [overnight], and bake at [gas 4]."])
   expect ingredients(tab) == ["2 cups oats"] and underlined(tab).is_empty()
   expect steps(tab) == ["Soak 2 cups oats overnight, and bake at gas 4."]
 }
 
 test "a weight after a count gets a warning, unless it's clearly that of each" {
-  tab = doubled([
+  tab = open_doubled([
     "Beat [2 eggs (~100 g)] and [2 eggs (100-110 g)].",
     "Add [1 chicken (3-4 lb)], [2 eggs (~50 g each)] and [2 cans (14-15 oz) beans].",
   ])
@@ -117,7 +111,7 @@ test "a weight after a count gets a warning, unless it's clearly that of each" {
 }
 
 test "an amount that one word parts from its ingredient gets a warning" {
-  tab = doubled([
+  tab = open_doubled([
     "Beat [2] large [eggs] with [2 cups] whole [milk].",
     "Roll [12] balls in [sugar].",
   ])
@@ -127,7 +121,7 @@ test "an amount that one word parts from its ingredient gets a warning" {
 }
 
 test "a package's size with no count gets a warning" {
-  tab = doubled(["Add [14 oz can tomatoes] and [14 oz canned tomatoes]."])
+  tab = open_doubled(["Add [14 oz can tomatoes] and [14 oz canned tomatoes]."])
   expect warned(tab) == ["1¾ lb can tomatoes"] and underlined(tab) == warned(tab)
   expect tab.texts(css("#step-1 .problem"))
     == ["This scales the package’s size. Give a count too, as in “[1 can (14 oz) tomatoes]”."]

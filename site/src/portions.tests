@@ -1,15 +1,11 @@
 // The everyday ways of taking part of something, as the page shows them.
-import test_tabs { BrowserTab, css }
-import ./reading { ingredients, open_with, steps, underlined }
+import test_tabs { css }
+import ./helpers/pages { ingredients, open_with, problems, refused, steps, underlined, uses }
 
 with test_tabs
 
 const melt = "Serves 4\nMelt [4 tbsp butter, divided]."
 const simmer = "Serves 4\nSimmer [3 cups tomatoes] down to \{2 cups of sauce}."
-
-fn problems(tab: BrowserTab) -> List<Text> { tab.texts(css(".problems button")) }
-
-fn refused(tab: BrowserTab) -> List<Text> { tab.texts(css(".step [data-underline=error]")) }
 
 test "the remaining 3 tbsp of a divided butter isn't listed again" {
   tab = open_with([
@@ -20,7 +16,7 @@ test "the remaining 3 tbsp of a divided butter isn't listed again" {
   expect ingredients(tab) == ["¼ cup butter", "1 onion"] and underlined(tab).is_empty()
   expect tab.texts(css(".share")) == ["¼ + ¾"]
   tab.click("¼ cup butter")
-  expect tab.texts(css(".uses p")) == [
+  expect uses(tab) == [
     "Step 1 measures out ¼ cup",
     "Step 2 takes ¼ of that (1 tbsp)",
     "Step 3 takes ¾ of that (3 tbsp)",
@@ -98,8 +94,7 @@ test "a bracketed amount of the butter takes just that much" {
   tab = open_with([melt, "Use [1 tbsp] of the melted [butter].", "Add the remaining [butter]."])
   expect steps(tab)[1] == "Use 1 tbsp of the melted butter." and underlined(tab).is_empty()
   tab.click(css("#step-2 button"))
-  expect tab.texts(css(".uses p"))[1..]
-    == ["Step 2 takes ¼ of that (1 tbsp)", "Step 3 takes ¾ of that (3 tbsp)"]
+  expect uses(tab)[1..] == ["Step 2 takes ¼ of that (1 tbsp)", "Step 3 takes ¾ of that (3 tbsp)"]
 }
 
 test "all but half a cup leaves half a cup" {
@@ -115,8 +110,7 @@ test "all but half a cup leaves half a cup" {
   tab.type("Yield", "8")
   expect steps(tab)[1] == "Toss 16 noodles with {shown}."
   tab.click("4 cups sauce")
-  expect tab.texts(css(".uses p"))[1..]
-    == ["Step 2 takes ¾ of that (3 cups)", "Step 3 takes ¼ of that (1 cup)"]
+  expect uses(tab)[1..] == ["Step 2 takes ¾ of that (3 cups)", "Step 3 takes ¼ of that (1 cup)"]
 }
 
 test "all but a quarter leaves too little for half" {
@@ -146,7 +140,7 @@ test "an unbracketed measure of the sauce is refused, and takes none" {
     expect refused(tab) == ["the sauce"]
     expect problems(tab).last()
       == `Step 2: This measure can’t be counted. Write it like “[1 cup] of the {sauce}”, or take a share such as half.`
-    expect tab.texts(css(".uses p"))[1..]
+    expect uses(tab)[1..]
       == ["Step 2 can’t have what it asks for", "Step 3 takes all of that (4 cups)"]
   }
 }
@@ -164,7 +158,7 @@ test "a share that's marked fixed is refused, and a fixed amount is taken" {
   tab.click("½ cup butter")
   for (servings, share) in [("8", "¼"), ("4", "½")] {
     tab.type("Yield", servings)
-    expect tab.texts(css(".uses p"))[1] == "Step 2 takes {share} of that (2 tbsp), fixed"
+    expect uses(tab)[1] == "Step 2 takes {share} of that (2 tbsp), fixed"
   }
 }
 
@@ -179,7 +173,7 @@ test "noodles that are laid on the sauce leave the rest of it for the next layer
   tab = open_with(layers)
   tab.type("Yield", "8")
   tab.click(css(".mixtures .entry"))
-  expect tab.texts(css(".uses p"))[1..]
+  expect uses(tab)[1..]
     == ["Step 2 takes ½ of that", "Step 3 mentions it", "Step 4 takes ½ of that"]
   expect underlined(tab).is_empty()
 
@@ -257,6 +251,6 @@ test "one-fourth is a quarter" {
 test "half a roll isn't half the sauce" {
   tab = open_with([make_sauce, `Cut [2 rolls] in half and add the {sauce}.`])
   tab.click("2 cups sauce")
-  expect tab.texts(css(".uses p"))[1] == "Step 2 takes all of that (2 cups)"
+  expect uses(tab)[1] == "Step 2 takes all of that (2 cups)"
   expect problems(tab).is_empty()
 }

@@ -1,6 +1,6 @@
 // A recipe in grams or in cups, as the page shows it.
 import test_tabs { BrowserTab, css, open_blank_tab, open_tab }
-import ./reading { ingredients, open_with, steps, underlined }
+import ./helpers/pages { ingredients, open_in, paste, share, steps, underlined, uses }
 
 with test_tabs
 
@@ -13,23 +13,9 @@ const cake = """
   Grease a 9-inch pan with [1 tbsp butter, fixed], and bake at 350°F for [25 minutes].
   """
 
-fn paste(tab: BrowserTab, lines: [Str]) {
-  tab.type("Recipe", "")
-  tab.paste("Recipe", lines.join("\n"))
-}
-
-fn open_in(choice: Str, lines: [Str]) -> BrowserTab {
-  tab = open_with([])
-  paste(tab, lines)
-  tab.click(choice)
-  tab
-}
-
 fn chosen_view(tab: BrowserTab) -> List<Text> {
   tab.texts(css("[aria-label=Units] [aria-pressed=true]"))
 }
-
-fn uses(tab: BrowserTab) -> List<Text> { tab.texts(css(".uses p")) }
 
 test "Metric weighs what it can, and adds up sticks, cups and grams" {
   tab = open_in("Metric", [cake])
@@ -217,22 +203,18 @@ test "counts aren't converted, and a fixed pair is, but doesn't scale" {
   }
 }
 
-fn share(tab: BrowserTab, item: Str) -> Text {
-  tab.click("Share")
-  tab.click(item)
-  tab.copied() else ""
-}
-
 test "the view is in the copied list, and never in the recipe's text" {
   tab = open_in("Metric", [cake])
-  expect share(tab, "Copy the ingredient list").lines() == [
+  share(tab, "Copy the ingredient list")
+  expect (tab.copied() else "").lines() == [
     "≈241 g butter (≈14 g fixed)", "150 g sugar", "2 eggs", "1 tsp vanilla", "290 g flour",
     "240 ml milk", "≈454 g apples",
   ]
-  _ = share(tab, "Download the text")
+  share(tab, "Download the text")
   expect tab.value("Recipe") == cake and tab.downloads().map(file => file.text()) == [cake]
 
-  friend = open_tab("/#{share(tab, "Copy a link").cut('#').1 else ""}", browser: "friend")
+  share(tab, "Copy a link")
+  friend = open_tab("/#{(tab.copied() else "").cut('#').1 else ""}", browser: "friend")
   expect friend.value("Recipe") == cake and chosen_view(friend) == ["As written"]
 }
 

@@ -1,5 +1,5 @@
 import test_tabs { BrowserTab, css, open_tab, wait }
-import ../reading { ingredients, open_with, underlined }
+import ../helpers/pages { ingredients, open_with, underlined }
 
 with test_tabs
 

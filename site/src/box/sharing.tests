@@ -1,14 +1,9 @@
-import test_tabs { BrowserTab, css, open_tab }
-import ../reading { ingredients, open_with }
+import test_tabs { css, open_tab }
+import ../helpers/pages { open_with, share }
 
 with test_tabs
 
 const crepes = "# Crêpes\nBeat [2 eggs] with [salt]."
-
-fn share(tab: BrowserTab, item: Str) {
-  tab.click("Share")
-  tab.click(item)
-}
 
 fn shared_address() -> Text {
   tab = open_with([crepes])

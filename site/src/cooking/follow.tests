@@ -1,8 +1,7 @@
 // Follows recipes that are put together at random, and checks each against a plain count.
 import ../amounts/fraction { Fraction, sum }
-import ../markup/recipe { read_recipe }
+import ../helpers/plans { plan_of }
 import ./ingredients { Use }
-import ./kitchen { follow }
 import ./plan { Plan }
 
 type Food = flour | milk
@@ -44,8 +43,8 @@ fn write(phrase: Phrase, adding: Str) -> Text {
   }
 }
 
-fn plan_of(phrases: [Phrase], factor: Fraction, adding: Str = "add") -> Plan {
-  follow(read_recipe(phrases.map(phrase => write(phrase, adding)).join("")), factor)
+fn cooked(phrases: [Phrase], servings: Int = 4, adding: Str = "add") -> Plan {
+  plan_of([phrases.map(phrase => write(phrase, adding)).join("")], servings, 4)
 }
 
 // A twelfth of a cup is 4 teaspoons, and the recipe is for 4, so that's a teaspoon a serving.
@@ -58,7 +57,7 @@ fn teaspoons(phrase: Phrase, food: Food, servings: Int) -> Int {
 }
 
 test "the list adds up every new use" (phrases: List<Phrase>, servings: Servings) {
-  plan = plan_of(phrases, Fraction(servings, 4), adding: "add another")
+  plan = cooked(phrases, servings, adding: "add another")
   for food in Food.all {
     listed = plan.ingredients.filter(line => line.key == food.name).flat_map(line => line.totals)
     expected = phrases.sum(phrase => teaspoons(phrase, food, servings))
@@ -67,8 +66,7 @@ test "the list adds up every new use" (phrases: List<Phrase>, servings: Servings
 }
 
 test "no more is poured than was made" (phrases: List<Phrase>, servings: Servings, is_extra: Bool) {
-  plan =
-    plan_of(phrases, Fraction(servings, 4), adding: if is_extra { "add another" } else { "add" })
+  plan = cooked(phrases, servings, adding: if is_extra { "add another" } else { "add" })
   for index, supply in plan.supplies {
     poured = sum(plan.pours.filter(pour => pour.supply == index).map(pour => pour.share))
     expect poured.is_at_most(Fraction(1))
@@ -78,7 +76,7 @@ test "no more is poured than was made" (phrases: List<Phrase>, servings: Serving
 }
 
 test "bowls never pour in a circle, and none goes missing" (phrases: List<Phrase>) {
-  plan = plan_of(phrases, Fraction(1))
+  plan = cooked(phrases)
   for index, pour in plan.pours {
     expect plan.pours[index..].all(later => later.to != pour.from)
   }
@@ -100,6 +98,5 @@ test "no yield changes which amounts are new, or the list's fixed ones" (
   phrases: List<Phrase>,
   servings: Servings,
 ) {
-  expect new_and_fixed(plan_of(phrases, Fraction(servings, 4)))
-    == new_and_fixed(plan_of(phrases, Fraction(1)))
+  expect new_and_fixed(cooked(phrases, servings)) == new_and_fixed(cooked(phrases))
 }

@@ -2,8 +2,7 @@
 // must make no difference to what the others get.
 import ../amounts/amount { Amount }
 import ../amounts/fraction { Fraction }
-import ../markup/recipe { read_recipe }
-import ./kitchen { follow }
+import ../helpers/plans { doubled, pick }
 import ./plan { Plan, Role }
 
 // # stands for the thing, with its article.
@@ -37,10 +36,6 @@ const uses: List<Text> = [
   "Toss [4 apples] with [2 tbsp butter].", "Top with [6 tbsp butter].", "Add half the [butter].",
   "Add the remaining [butter].", "Fry [1 egg] in the [butter].", "Add another [1 tbsp butter].",
 ]
-
-fn pick(choices: [Text], number: u8) -> Text { choices[number % choices.size] }
-
-fn doubled(steps: [Str]) -> Plan { follow(read_recipe(steps.join("\n")), Fraction(2)) }
 
 // The list, what each step gets, and what the cook is told.
 fn outcome(plan: Plan) -> (List<List<Amount>>, List<Role>, List<Text>) {

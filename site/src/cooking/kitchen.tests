@@ -1,24 +1,4 @@
-import ../amounts/measures
-import ../amounts/numerals { write_number }
-import ../markup/recipe { read_recipe }
-
-fn plan_of(steps: [Str], top: Int = 1, bottom: Int = 1) -> Plan {
-  follow(read_recipe(steps.join("\n")), Fraction(top, bottom))
-}
-
-fn list(plan: Plan) -> List<Text> {
-  plan.ingredients.map(
-    line => "{line.key}: {line.totals.map(total => measures.practical(total).label()).join(", ")}"
-  )
-}
-
-fn pours(plan: Plan) -> List<Text> {
-  plan.pours.map(pour => "{pour.from}>{pour.to} {write_number(pour.share)}")
-}
-
-fn messages(plan: Plan) -> List<Text> {
-  plan.problems.map(problem => "{problem.step}: {problem.message()}")
-}
+import ../helpers/plans { list, messages, plan_of, pours }
 
 const make_sauce = `Whisk [2 cups milk] into {3 cups of sauce}.`
 

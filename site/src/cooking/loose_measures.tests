@@ -2,11 +2,8 @@
 // step never gets all of the thing instead.
 import ../amounts/amount { Unit }
 import ../amounts/fraction { Fraction }
-import ../markup/recipe { read_recipe }
-import ./kitchen { follow }
+import ../helpers/plans { doubled }
 import ./plan { Plan }
-
-fn doubled(steps: [Str]) -> Plan { follow(read_recipe(steps.join("\n")), Fraction(2)) }
 
 fn refused_steps(plan: Plan) -> List<Int> {
   plan.problems.filter(problem => problem.is_error()).map(problem => problem.step)

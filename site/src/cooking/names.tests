@@ -1,15 +1,6 @@
 // Describes a food in the ways that cooks do, and checks that no comma changes what's listed.
-import ../amounts/amount { Amount }
 import ../amounts/fraction { Fraction }
-import ../markup/recipe { read_recipe }
-import ./kitchen { follow }
-import ./plan { Plan }
-
-fn tripled(text: Str) -> Plan { follow(read_recipe(text), Fraction(3)) }
-
-fn lines(plan: Plan) -> List<(Text, List<Amount>)> {
-  plan.ingredients.map(line => (line.key, line.totals))
-}
+import ../helpers/plans { lines, pick, tripled }
 
 const describing: List<Text> = [
   "large", "Cold", "ripe", "boneless", "unsalted", "finely chopped", "very thin", "bone-in",
@@ -24,8 +15,6 @@ const fronts: List<Text> = [
 const notes: List<Text> = ["", ", diced", " diced", ", cold, cubed", ", fixed", ", divided"]
 
 type Picks = List<u8> where it.size <= 40
-
-fn pick(choices: [Text], number: u8) -> Text { choices[number % choices.size] }
 
 test "a food is the same ingredient with or without commas between its describing words" (
   front: u8,

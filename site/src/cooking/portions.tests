@@ -2,9 +2,8 @@
 // what's in each dish.
 import ../amounts/amount { Amount, Family }
 import ../amounts/fraction { Fraction, sum }
+import ../helpers/plans { pick, plan_of }
 import ../markup/mark { Kind }
-import ../markup/recipe { read_recipe }
-import ./kitchen { follow }
 import ./plan { Plan, Role }
 
 type Count = Int where 1 <= it <= 4
@@ -125,9 +124,8 @@ fn Act.measure(self) -> Measure? {
 
 fn Act.leaves_measure(self) -> Bool { self is :all_but(_) | :all_but_unmarked(_) }
 
-fn write(act: Act, pick: u8, kind: Kind = :ingredient) -> Text {
-  choices = wordings(act)
-  words = choices[pick % choices.size].replace("<", kind.opener).replace(">", kind.closer)
+fn write(act: Act, choice: u8, kind: Kind = :ingredient) -> Text {
+  words = pick(wordings(act), choice).replace("<", kind.opener).replace(">", kind.closer)
   measure = act.measure() else return words
   words
     .replace("#", "{measure.count * measure.unit.step} {measure.unit.words}")
@@ -254,12 +252,12 @@ fn expect_ingredient_counted(acts: [(Act, u8)], servings: Servings) {
   for (act, _) in acts { reader.follow(act) }
 
   var cook = Cook { servings, as_written: reader.roles }, text = "Start with [salt]. "
-  for (act, pick) in acts {
-    text.add("Use {write(act, pick)}.\n")
+  for (act, choice) in acts {
+    text.add("Use {write(act, choice)}.\n")
     cook.follow(act)
   }
 
-  cook.expect_same(follow(read_recipe(text), Fraction(servings, 4)))
+  cook.expect_same(plan_of([text], servings, 4))
 }
 
 test "an ingredient is counted as a cook would count it" (
@@ -286,14 +284,14 @@ test "so is a mixture, of which every amount is a part" (
   var text = "Churn [cream] to {write(:plain(made), 0, kind: :mixture)}.\n"
   cook.follow(:divide(made))
   cook.bought.clear()  // A mixture is made, and never listed.
-  for (act, pick) in acts {
-    text.add("Use {write(act, pick, kind: :mixture)}.\n")
+  for (act, choice) in acts {
+    text.add("Use {write(act, choice, kind: :mixture)}.\n")
     cook.follow(
       if act.measure() is some(measure) and not act.leaves_measure() { :part(measure) } else { act }
     )
   }
 
-  cook.expect_same(follow(read_recipe(text), Fraction(servings, 4)))
+  cook.expect_same(plan_of([text], servings, 4))
 }
 
 test "butter that's measured out once is listed once, and the steps never get more than that" (
@@ -306,9 +304,8 @@ test "butter that's measured out once is listed once, and the steps never get mo
     .filter(((act, _)) => act is not (:divide(_) | :extra(_)))
     .sorted_by(((act, _)) => act is not :plain(_))
   written = 4 + 16 * sharing.count(((act, _)) => act is :plain(_))
-  later = sharing.map(((act, pick)) => "Use {write(act, pick)}.").join("\n")
-  plan =
-    follow(read_recipe("Melt [{written} tsp butter, divided].\n{later}"), Fraction(servings, 4))
+  later = sharing.map(((act, choice)) => "Use {write(act, choice)}.").join("\n")
+  plan = plan_of(["Melt [{written} tsp butter, divided].\n{later}"], servings, 4)
 
   whole = Amount { size: Fraction(written * servings, 4), family: :teaspoons }
   expect plan.ingredients.flat_map(line => line.totals) == [whole]

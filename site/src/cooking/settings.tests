@@ -2,10 +2,9 @@
 // them, and checks that no yield changes them.
 import ../amounts/amount { Unit }
 import ../amounts/fraction { Fraction }
+import ../helpers/plans { tripled }
 import ../markup/pieces { Meaning, read_pieces }
-import ../markup/recipe { read_recipe }
 import ../markup/settings { Setting }
-import ./kitchen { follow }
 import ./scaling { scaled_piece }
 
 // Returns the marks that change when the recipe is tripled.
@@ -165,7 +164,7 @@ test "so do both sides of a pan" {
 }
 
 fn warnings(step: Str) -> Int {
-  follow(read_recipe(step), Fraction(3)).problems.count(problem => not problem.is_error())
+  tripled(step).problems.count(problem => not problem.is_error())
 }
 
 test "a number that counts nothing is kept, with a warning unless it's fixed or a known setting" {
@@ -258,7 +257,7 @@ test "a food that has a time in its name is still listed" {
     "[a good handful of mint]",
     "[half an onion]",
   )
-  expect follow(read_recipe(mark), Fraction(3)).ingredients.size == 1
+  expect tripled(mark).ingredients.size == 1
 }
 
 type Degrees = Int where 0 <= it <= 250
@@ -274,10 +273,10 @@ test "a temperature that follows an amount leaves it as it is, and stays in the 
     "2",
     "1 cup (240 ml)",
   ] {
-    plain = follow(read_recipe("[{amount} water]"), Fraction(3)).ingredients[0].totals
+    plain = tripled("[{amount} water]").ingredients[0].totals
     for heat in ["#C", "# C", "#c", "#\u{a0}c", "#.5C", "#-260 C", "# to 260C", "#°C", "#F"] {
       name = "{heat.replace("#", "{degrees}")} water"
-      plan = follow(read_recipe("[{amount} {name}]"), Fraction(3))
+      plan = tripled("[{amount} {name}]")
       expect plan.ingredients.map(line => line.totals) == [plain] and plan.problems.is_empty()
       expect plan.ingredients[0].uses[0].name.starts_with(name.replace("\u{a0}", " "))
     }
@@ -286,14 +285,14 @@ test "a temperature that follows an amount leaves it as it is, and stays in the 
 
 test "a C after “plus” is still cups, unless it's too hot for that" {
   listed = ["[1 tbsp plus 2 c flour]", "[33 tbsp flour]", "[1 cup plus 40C water]"].map(
-    step => follow(read_recipe(step), Fraction(3)).ingredients.map(line => line.totals)
+    step => tripled(step).ingredients.map(line => line.totals)
   )
   expect listed[0] == listed[1] and listed[2].is_empty()
 }
 
 test "water that's named with its temperature can be shared out" {
   steps = "[1 cup 40C water, divided]\n[1/4 cup] of the [40C water]\nthe remaining [40C water]"
-  plan = follow(read_recipe(steps), Fraction(3))
+  plan = tripled(steps)
   expect plan.pours.map(pour => pour.share) == [Fraction(1, 4), Fraction(3, 4)]
   expect plan.problems.is_empty()
 }
@@ -317,5 +316,5 @@ expect is_read_as_time("[at least overnight]") and is_read_as_time("[overnight i
 
 test "a food that begins with those words is still listed" {
   mark = each("[overnight oats]", "[1 cup overnight oats]", "[gas]", "[gas canister]")
-  expect follow(read_recipe(mark), Fraction(3)).ingredients.size == 1
+  expect tripled(mark).ingredients.size == 1
 }

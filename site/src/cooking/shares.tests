@@ -1,8 +1,7 @@
 // Asks for a share in the ways that cooks do. The step has to get just that share, or be refused.
 import ../amounts/fraction { Fraction }
+import ../helpers/plans { doubled, pick }
 import ../markup/mark { Kind }
-import ../markup/recipe { read_recipe }
-import ./kitchen { follow }
 import ./plan { Plan }
 
 // A share of 0 stands for one that can't be worked out, and so has to be refused.
@@ -52,12 +51,10 @@ const descriptions: List<Text> = [
   "rich dark red plum ", "40°C ", "(warm) ", "cream of plum ",
 ]
 
-fn pick(choices: [Text], number: u8) -> Text { choices[number % choices.size] }
-
 // A fifth has gone already, so that a share of the rest isn't that share of the whole.
 fn after_a_fifth(step: Str, kind: Kind) -> Plan {
   text = "[plums] <2 cups jam, divided>\nUse 1/5 of the <jam>.\n{step}"
-  follow(read_recipe(text.replace("<", kind.opener).replace(">", kind.closer)), Fraction(2))
+  doubled([text.replace("<", kind.opener).replace(">", kind.closer)])
 }
 
 fn expect_share_or_refusal(step: Str, kind: Kind, share: Fraction) {
@@ -135,6 +132,6 @@ test "a share is only prose if nothing was set aside for it to take" {
     "Add half of [1 cup milk].",
     `Boil half the sweet and sour {sauce} from [plums].`,
   )
-  plan = follow(read_recipe(step), Fraction(2))
+  plan = doubled([step])
   expect plan.ingredients.size == 1 and not plan.problems.any(problem => problem.is_error())
 }

@@ -1,14 +1,11 @@
+import ../helpers/plans { doubled }
 import ../markup/recipe { read_recipe }
-import ./kitchen { follow }
-import ./plan { Plan }
 import ./problems { Trouble }
 
 fn weight_of(name: Str, text: Str = "") -> Fraction? {
   subject = Subject { kind: :ingredient, key: nouns.key(name) }
   weights_in(read_recipe(text)).substance(subject).grams_per_cup
 }
-
-fn doubled(steps: [Str]) -> Plan { follow(read_recipe(steps.join("\n")), Fraction(2)) }
 
 test "the table has each weight, whatever the capitals and plurals" {
   (grams, names) = each(

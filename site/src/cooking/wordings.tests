@@ -2,17 +2,9 @@
 // can't, since they start from a mark as it was read.
 import ../amounts/amount { Amount, Family }
 import ../amounts/fraction { Fraction }
+import ../helpers/plans { lines, tripled }
 import ../markup/mark { Kind }
-import ../markup/recipe { read_recipe }
 import ../markup/settings { Setting }
-import ./kitchen { follow }
-import ./plan { Plan }
-
-fn tripled(text: Str) -> Plan { follow(read_recipe(text), Fraction(3)) }
-
-fn lines(plan: Plan) -> List<(Text, List<Amount>)> {
-  plan.ingredients.map(line => (line.key, line.totals))
-}
 
 table Number  | words: Str | top: Int | bottom: Int {
   figure      | "2"        | 2        | 1

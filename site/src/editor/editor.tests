@@ -1,5 +1,5 @@
 import test_tabs { css, open_tab }
-import ../reading { open_with }
+import ../helpers/pages { open_with }
 
 with test_tabs
 

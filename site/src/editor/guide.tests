@@ -1,5 +1,5 @@
 import test_tabs { css, open_tab }
-import ../reading { ingredients, underlined }
+import ../helpers/pages { ingredients, underlined, uses }
 
 with test_tabs
 
@@ -25,7 +25,7 @@ test "the guide's examples, written out in order, do what it says" {
     "2 cups milk",
   ]
   tab.click("6 cups sauce")
-  expect tab.texts(css(".uses p")) == [
+  expect uses(tab) == [
     "Step 12 makes 6 cups",
     "Step 13 takes ⅓ of that (2 cups)",
     "Step 14 takes ⅙ of that (1 cup)",

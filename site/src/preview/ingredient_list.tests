@@ -1,9 +1,7 @@
 import test_tabs { BrowserTab, css, open_tab }
-import ../reading { open_with, steps }
+import ../helpers/pages { open_with, steps, uses }
 
 with test_tabs
-
-fn uses(tab: BrowserTab) -> List<Text> { tab.texts(css(".uses p")) }
 
 fn lit_steps(tab: BrowserTab) -> List<Text> { tab.texts(css(".step.lit .step-number")) }
 

@@ -1,23 +1,10 @@
 import test_tabs { BrowserTab, css, open_blank_tab }
-import ../reading { ingredients, open_with, steps }
+import ../helpers/pages { choose, have, ingredients, open_for_four, open_with, steps }
 
 with test_tabs
 
 const pancakes = `Whisk [2 eggs] with [1 cup milk], [1 cup flour] and [salt] to make the {batter}.`
 const bake = `Bake the {batter} at 425°F for [20 minutes].`
-
-fn open_for_four(lines: [Str]) -> BrowserTab {
-  tab = open_with([])
-  tab.paste("Recipe", "Serves 4\n{lines.join("\n")}")
-  tab
-}
-
-fn choose(tab: BrowserTab, name: Str) { tab.click(css(".entry .name", text: name)) }
-
-fn have(tab: BrowserTab, typed: Str) {
-  tab.type("I have", typed)
-  tab.press("enter")
-}
 
 fn reasons(tab: BrowserTab) -> List<Text> { tab.texts(css(".on-hand [role=alert]")) }
 

@@ -1,5 +1,5 @@
 import test_tabs { css, open_tab }
-import ../reading { ingredients, open_with, steps, underlined }
+import ../helpers/pages { ingredients, open_with, steps, underlined }
 
 with test_tabs
 
