@@ -3,7 +3,6 @@
 import ../amounts/amount { Amount, Family }
 import ../amounts/fraction { Fraction }
 import ../helpers/plans { lines, tripled }
-import ../markup/mark { Kind }
 import ../markup/settings { Setting }
 
 table Number  | words: Str | top: Int | bottom: Int {
@@ -121,56 +120,6 @@ test "a number that only describes the food is no second amount" {
   expect tripled(mark).ingredients.size == 1
 }
 
-// A share of 0 stands for one that can't be worked out.
-table Part | words: Str      | top: Int | bottom: Int {
-  half     | "half"          | 1        | 2
-  half_of  | "Half of"       | 1        | 2
-  third    | "a third of"    | 1        | 3
-  figures  | "2/5 of"        | 2        | 5
-  glyph    | "¾"             | 3        | 4
-  quarters | "3 quarters of" | 0        | 1
-  percent  | "10 percent of" | 0        | 1
-  a_little | "a little of"   | 0        | 1
-  most     | "most of"       | 0        | 1
-}
-
-test "a step that asks for a part gets just that part, or is refused" (part: Part) {
-  for article in ["the ", "this ", "the remaining ", "the leftover ", ""] {
-    whole = if article is "the remaining " | "the leftover " { Fraction(4, 5) } else { Fraction(1) }
-    for described in ["", "warm ", "tomato ", "still-hot ", "finely sieved ", "rich dark meat "] {
-      // Several unknown words could as well be those of "into half the batter whisk {sauce}".
-      is_clear = part.top > 0 and not article.is_empty() and described != "rich dark meat "
-      for space in [" ", "\u{a0}"] {
-        lead = "{part.words} {article}{described}".replace(" ", space)
-        plan = tripled("[milk] \{sauce}\nUse 1/5 of the \{sauce}.\nAdd {lead}\{sauce}.")
-        taken = plan.pours[1..].map(pour => pour.share)
-        expect plan.problems.any(problem => problem.is_error()) == not is_clear
-        expect taken == if is_clear { [whole.times(Fraction(part.top, part.bottom))] } else { [] }
-      }
-    }
-  }
-}
-
-test "a part of something else isn't a part of the mixture" {
-  step = each(
-    `Spread half the bread with {sauce}.`,
-    `Top the other half with {sauce}.`,
-    `To half the batter add {sauce}.`,
-    `Dip some of the rolls in the warm {sauce}.`,
-    `Add half the water, {sauce} and salt.`,
-    `Add half the water and {sauce}.`,
-    `Give half the guests the {sauce}.`,
-    `Cut each in half and add hot {sauce}.`,
-    `After half an hour add {sauce}.`,
-    `Serve any of the remaining {sauce}.`,
-    `Warm the top of the {sauce}.`,
-  )
-  plan = tripled("[milk] \{sauce}\n{step}")
-  expect plan.pours.map(pour => pour.share) == [Fraction(1)] and plan.problems.is_empty()
-}
-
-expect tripled("In the remaining fat fry [onions].").problems.is_empty()
-
 test "no short unit takes a food off the list by ending its name" (setting: Setting) {
   for unit in setting.units.split(',').list().filter(it => it.size <= 3) {
     expect tripled("Add [triple {unit}].").ingredients.size == 1
@@ -211,82 +160,6 @@ test "“fixed” and “divided” count among any notes, and leave the name al
 
 expect tripled("[1 pear, divided in two] [1 cauliflower, divided into florets]").supplies.is_empty()
 expect tripled("[1 can (14 oz, drained) beans] [1 can (14 oz, whole) plums]").ingredients.size == 2
-
-test "any share that's marked fixed is refused, and takes nothing" (kind: Kind) {
-  for share in [
-    "<half the jam, fixed>",
-    "half the <jam, fixed>",
-    "[1/2, fixed] of the <jam>",
-    "<a third of the remaining jam (fixed)>",
-    "the remaining <jam, fixed>",
-    "all the <jam, fixed>",
-    "the <jam, fixed>",
-    "all but a quarter of the <jam, fixed>",
-    "all but 1 tbsp of the <jam, fixed>",
-  ] {
-    text = "[plums] <1 cup jam, divided>\nUse {share}."
-    plan = tripled(text.replace("<", kind.opener).replace(">", kind.closer))
-    expect plan.events.last()?.role == :refused and plan.pours.is_empty()
-  }
-}
-
-test "all but a fixed amount isn't said to be fixed, since it grows" {
-  plan = tripled("[4 tbsp butter, divided]\nUse all but [1 tbsp butter, fixed].")
-  expect plan.pours.map(pour => pour.share) == [Fraction(11, 12)] and not plan.events[1].is_fixed
-}
-
-// What's poured from the sauce, by steps of which none is refused.
-fn shares_of_sauce(steps: [Str]) -> List<Fraction> {
-  plan = tripled("[milk] \{3 cups sauce}\n{steps.join("\n")}")
-  expect not plan.problems.any(problem => problem.is_error())
-  plan.pours.map(pour => pour.share)
-}
-
-const spread_a_third = `Spread a third of the {sauce}.`
-
-test "to put something on a mixture takes it only if it's untouched" {
-  place = each("on", "On", "onto", "on top of", "over", "all over")
-  for name in [
-    `the {sauce}`,
-    `{the sauce}`,
-    `{sauce}`,
-    `this {sauce}`,
-    `the warm {sauce}`,
-    `warm {sauce}`,
-    `the hot tomato {sauce}`,
-  ] {
-    for space in [" ", "\u{a0}"] {
-      lay = "Lay [fish] {place} {name}.".replace(" ", space)
-      expect shares_of_sauce([lay]) == [Fraction(1)]
-      expect shares_of_sauce([`Spread the {sauce}.`, lay]) == [Fraction(1)]
-      expect shares_of_sauce([spread_a_third, lay, lay]) == [Fraction(1, 3)]
-    }
-  }
-}
-
-test "a mixture that's partly used is still taken by a step that asks for it" {
-  (step, thirds) = each(
-    (`Pour over the remaining {sauce}.`, 2),
-    (`Spoon on {the rest of the sauce}.`, 2),
-    (`Spoon on a third of the {sauce}.`, 1),
-    (`Spoon on [1 cup] of the {sauce}.`, 1),
-    (`Spoon on all but {1 cup of the sauce}.`, 1),
-    (`Top with the {sauce}.`, 2),
-    (`Spoon {sauce} on top.`, 2),
-    (`Over the fish pour {sauce}.`, 2),
-    (`Pour over it the {sauce}.`, 2),
-    (`Add the left-over {sauce}.`, 2),
-    (`Lay [fish] on the {sauce}, and cover it with the {sauce}.`, 2),
-  )
-  expect shares_of_sauce([spread_a_third, step]) == [Fraction(1, 3), Fraction(thirds, 3)]
-}
-
-expect shares_of_sauce([
-  spread_a_third,
-  `Press [fish] on the {sauce} until the {sauce} oozes.`,
-]).size == 1
-
-expect tripled("[oats, divided]\nUse half the [oats].\nScatter over the [oats].").pours.size == 2
 
 test "a food that begins as a unit of time does is counted" (number: Number) {
   total = Amount { size: Fraction(3 * number.top, number.bottom), family: :count("") }

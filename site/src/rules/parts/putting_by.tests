@@ -1,9 +1,23 @@
 // Puts a step that only cools something, or puts it by, among the steps that use it. That step
 // must make no difference to what the others get.
-import ../amounts/amount { Amount }
-import ../amounts/fraction { Fraction }
-import ../helpers/plans { doubled, pick }
-import ./plan { Plan, Role }
+import test_tabs
+import ../../amounts/amount { Amount }
+import ../../amounts/fraction { Fraction }
+import ../../cooking/plan { Plan, Role }
+import ../../helpers/first_steps { whisk_sauce }
+import ../../helpers/pages { ingredients, open_with, problems, steps, underlined }
+import ../../helpers/plans { doubled, pick, plan_of, pours }
+
+test "chilling a mixture or adding to it doesn't use it up" {
+  plan = plan_of([
+    whisk_sauce,
+    `Chill the {sauce}.`,
+    `Stir [dill] into the {sauce}.`,
+    `Serve the {sauce}.`,
+  ])
+  expect pours(plan) == ["0>1 1"] and plan.problems.is_empty()
+  expect plan.bowls[0].steps == [1, 2, 3] and plan.bowls[0].additions.size == 2
+}
 
 // # stands for the thing, with its article.
 const put_by: List<Text> = [
@@ -32,7 +46,7 @@ const put_by: List<Text> = [
 
 const articles: List<Text> = ["the ", "the melted ", "the remaining ", "the rest of the "]
 
-const uses: List<Text> = [
+const later_uses: List<Text> = [
   "Toss [4 apples] with [2 tbsp butter].", "Top with [6 tbsp butter].", "Add half the [butter].",
   "Add the remaining [butter].", "Fry [1 egg] in the [butter].", "Add another [1 tbsp butter].",
 ]
@@ -56,7 +70,7 @@ test "putting an ingredient by changes nothing, wherever that's done" (
   shares_step: Bool,
 ) {
   before = if is_part_used { "{melt}\nStir [oats] with [1 tbsp butter]." } else { melt }
-  after = later.map(number => pick(uses, number)).join("\n")
+  after = later.map(number => pick(later_uses, number)).join("\n")
   step = pick(put_by, wording).replace("#", "{pick(articles, article)}[butter]")
   gap = if shares_step { " " } else { "\n" }
 
@@ -202,4 +216,78 @@ test "two mixtures that are chilled together stay apart" {
   chill = each(`Chill the {dough} and the {glaze}.`, `Set aside the {glaze} and {dough}.`)
   expect doubled([make_both, chill, `Top the {dough} with the {glaze}.`]).problems.is_empty()
   expect never_used(doubled([make_both, chill, `Bake the {dough}.`])) == ["glaze"]
+}
+
+const melt_for_four = "Serves 4\nMelt [1/2 cup butter, divided]."
+
+const cool = "Let the [butter] cool."
+
+const toss = "Toss [4 apples] with [2 tbsp butter]."
+
+test "cooling the butter doesn't double it" with test_tabs {
+  tab = open_with([
+    melt_for_four,
+    each(cool, "Chill the [butter]."),
+    toss,
+    "Top with [6 tbsp butter].",
+  ])
+  expect ingredients(tab) == ["½ cup butter", "4 apples"] and underlined(tab).is_empty()
+  tab.type("Yield", "8")
+  expect ingredients(tab) == ["1 cup butter", "8 apples"] and underlined(tab).is_empty()
+}
+
+test "cooled butter can still be shared out" with test_tabs {
+  tab = open_with([
+    melt_for_four,
+    cool,
+    "Toss [4 apples] with half the [butter].",
+    "Top with the remaining [butter].",
+  ])
+  expect steps(tab)[2..]
+    == ["Toss 4 apples with half the butter (¼ cup).", "Top with the remaining butter (¼ cup)."]
+  expect underlined(tab).is_empty()
+}
+
+test "cooled butter can still be left over" with test_tabs {
+  tab = open_with([melt_for_four, cool, toss])
+  expect ingredients(tab) == ["½ cup butter", "4 apples"]
+  expect problems(tab) == ["Step 1: ¾ of the butter is never used."]
+}
+
+test "sifting the sugar doesn't double it" with test_tabs {
+  tab = open_with([
+    "Serves 4",
+    "Weigh [300 g sugar, divided].",
+    "Sift the [sugar].",
+    "Beat [2 eggs] with [100 g sugar].",
+    "Top with [200 g sugar].",
+  ])
+  expect ingredients(tab) == ["300 g sugar", "2 eggs"] and underlined(tab).is_empty()
+}
+
+const dough_and_glaze =
+  "Serves 4\nMix [1 cup flour] for the \{dough}.\nWhisk [1 egg] for the \{glaze}."
+
+test "a glaze that's only chilled is underlined until it's used" with test_tabs {
+  forgotten = "{dough_and_glaze}\nChill the \{glaze}.\nBake the \{dough}."
+  tab = open_with([forgotten])
+  expect underlined(tab) == ["the glaze"]
+  expect problems(tab) == ["Step 2: No later step uses the glaze."]
+  tab.type("Recipe", "{forgotten}\nBrush with the \{glaze}.")
+  expect underlined(tab).is_empty() and problems(tab).is_empty()
+}
+
+test "so are whites that are only set aside" with test_tabs {
+  tab = open_with([
+    "Serves 4",
+    `Separate [4 eggs] into {yolks} and {whites}.`,
+    `Set the {whites} aside.`,
+    `Whisk the {yolks} with [1 cup milk].`,
+  ])
+  expect underlined(tab) == ["whites"]
+}
+
+test "a mousse that's chilled last is the dish" with test_tabs {
+  tab = open_with(["Serves 4", `Whisk [2 cups cream] for the {mousse}.`, `Chill the {mousse}.`])
+  expect underlined(tab).is_empty() and problems(tab).is_empty()
 }

@@ -1,12 +1,13 @@
 // Shares one thing out in random wordings, and checks each step against a cook who keeps count of
 // what's in each dish.
-import ../amounts/amount { Amount, Family }
-import ../amounts/fraction { Fraction, sum }
-import ../helpers/plans { pick, plan_of }
-import ../markup/mark { Kind }
-import ./plan { Plan, Role }
+import ../../amounts/amount { Amount, Family }
+import ../../amounts/fraction { Fraction, sum }
+import ../../cooking/plan { Plan, Role }
+import ../../helpers/plans { pick, plan_of }
+import ../../markup/mark { Kind }
 
 type Count = Int where 1 <= it <= 4
+
 type Servings = Int where 1 <= it <= 9
 
 // A count of one is `step` of the unit, so that amounts in different units are alike in size.
@@ -264,7 +265,7 @@ test "an ingredient is counted as a cook would count it" (
   acts: List<(Act, u8)>,
   servings: Servings,
 ) {
-  // Until some is set aside, the wordings of "all but" differ, as kitchen.tests shows.
+  // Until some is set aside, the wordings of "all but" differ, as all_but.tests shows.
   start = acts.find_where(((act, _)) => act is :divide(_)) else acts.size
   marked = acts[..start].filter(((act, _)) => not act.leaves_measure())
   expect_ingredient_counted(marked + acts[start..], servings)

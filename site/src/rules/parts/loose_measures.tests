@@ -1,15 +1,19 @@
 // Puts a measure outside the mark that it measures, in the ways that cooks do, and checks that the
 // step never gets all of the thing instead.
-import ../amounts/amount { Unit }
-import ../amounts/fraction { Fraction }
-import ../helpers/plans { doubled }
-import ./plan { Plan }
+import test_tabs { css }
+import ../../amounts/amount { Unit }
+import ../../amounts/fraction { Fraction }
+import ../../cooking/plan { Plan }
+import ../../helpers/first_steps { simmer_tomatoes }
+import ../../helpers/pages { open_with, problems, refused, underlined, uses }
+import ../../helpers/plans { doubled }
 
 fn refused_steps(plan: Plan) -> List<Int> {
   plan.problems.filter(problem => problem.is_error()).map(problem => problem.step)
 }
 
 const make_sauce = `Simmer [milk] to make {2 cups of sauce}.`
+
 const melt_butter = "Melt [1 cup butter, divided]."
 
 fn expect_refused(lead: Str, first_step: Str, name: Str) {
@@ -126,4 +130,23 @@ test "a measure is only prose if nothing was set aside for it to take" {
     `Thin the {sauce} with a cup of the [milk].`,
   ])
   expect plan.ingredients.size == 2 and plan.pours.size == 1 and plan.problems.is_empty()
+}
+
+test "an unbracketed measure of the sauce is refused, and takes none" with test_tabs {
+  toss =
+    "{simmer_tomatoes}\nToss [1 lb pasta] with # of the \{sauce}.\nTop with the remaining \{sauce}."
+  tab = open_with([toss.replace("#", "[1 cup]")])
+  tab.type("Yield", "8")
+  expect underlined(tab).is_empty() and tab.texts(css(".share")) == ["½ + ½"]
+
+  tab.click("4 cups sauce")
+  for measure in ["three cups", "a cup", "1 cup", "half a cup", "a ladle"] {
+    tab.type("Recipe", "")
+    tab.paste("Recipe", toss.replace("#", measure))
+    expect refused(tab) == ["the sauce"]
+    expect problems(tab).last()
+      == `Step 2: This measure can’t be counted. Write it like “[1 cup] of the {sauce}”, or take a share such as half.`
+    expect uses(tab)[1..]
+      == ["Step 2 can’t have what it asks for", "Step 3 takes all of that (4 cups)"]
+  }
 }
