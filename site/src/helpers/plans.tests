@@ -5,6 +5,8 @@ import ../amounts/measures
 import ../amounts/numerals { write_number }
 import ../cooking/kitchen { follow }
 import ../cooking/plan { Plan }
+import ../cooking/scaling { scaled_piece }
+import ../markup/pieces { read_pieces }
 import ../markup/recipe { read_recipe }
 
 pub fn plan_of(steps: [Str], top: Int = 1, bottom: Int = 1) -> Plan {
@@ -34,4 +36,16 @@ pub fn pours(plan: Plan) -> List<Text> {
 
 pub fn messages(plan: Plan) -> List<Text> {
   plan.problems.map(problem => "{problem.step}: {problem.message()}")
+}
+
+// Returns the marks that change when the recipe is tripled.
+pub fn changed(step: Str) -> List<Text> {
+  read_pieces(step, 0).filter(it => scaled_piece(it, Fraction(3)) != it).map(it => it.source)
+}
+
+// The mark has to be listed, and not refused.
+pub fn is_warned_of(mark: Str) -> Bool {
+  plan = tripled(mark)
+  expect plan.ingredients.size == 1 and not plan.problems.any(problem => problem.is_error())
+  not plan.problems.is_empty()
 }

@@ -1,6 +1,6 @@
 // A recipe in grams or in cups, as the page shows it.
 import test_tabs { BrowserTab, css, open_blank_tab, open_tab }
-import ./helpers/pages { ingredients, open_in, paste, share, steps, underlined, uses }
+import ../helpers/pages { ingredients, open_in, paste, share, steps, underlined, uses }
 
 with test_tabs
 

@@ -1,16 +1,12 @@
 // Writes times and temperatures as cooks do, with brackets in each place that a cook might put
 // them, and checks that no yield changes them.
+import test_tabs
 import ../amounts/amount { Unit }
 import ../amounts/fraction { Fraction }
-import ../helpers/plans { tripled }
+import ../helpers/pages { ingredients, open_doubled, steps, underlined }
+import ../helpers/plans { changed, list, plan_of, tripled }
 import ../markup/pieces { Meaning, read_pieces }
 import ../markup/settings { Setting }
-import ./scaling { scaled_piece }
-
-// Returns the marks that change when the recipe is tripled.
-fn changed(step: Str) -> List<Text> {
-  read_pieces(step, 0).filter(it => scaled_piece(it, Fraction(3)) != it).map(it => it.source)
-}
 
 fn expect_kept(before: Str, number: Str, unit: Str) {
   for marked in ["[{number}]{unit}", "[{number}{unit}]", "[{number}{unit} at the most]"] {
@@ -163,49 +159,6 @@ test "so do both sides of a pan" {
   }
 }
 
-fn warnings(step: Str) -> Int {
-  tripled(step).problems.count(problem => not problem.is_error())
-}
-
-test "a number that counts nothing is kept, with a warning unless it's fixed or a known setting" {
-  number = each("8", "350", "1 1/2", "ten", "about 20")
-  for after in [
-    "", " ", ".", ", turning once", ";", ":", "!", "?", ")", " (or so)", " — no more", "…", "%",
-    "-12", " and serve", " Then cool", " until set", "\u{a0}until set", " or so", " for now",
-    " with the lid on", " per side", " a side", " each side", " at a time", " more.", " longer",
-  ] {
-    step = "Give it [{number}]{after}"
-    expect changed(step).is_empty() and warnings(step) == 1
-    for quiet in ["Give it [{number}, fixed]{after}", "Cool to [{number}]{after}"] {
-      expect changed(quiet).is_empty() and warnings(quiet) == 0
-    }
-  }
-}
-
-test "a count with no noun gets that warning, even near the words of a setting" {
-  step = each(
-    "Make [12] a day ahead.",
-    "Move [12] to a second tray.",
-    "Fry [12] and 5 minutes later turn them.",
-    "Cool and trim to [12].",
-    "Freeze up to [12] at a time.",
-  )
-  expect changed(step).is_empty() and warnings(step) == 1
-}
-
-test "a number scales before whatever it counts" {
-  number = each("8", "350", "1 1/2", "ten", "about 20")
-  for after in [
-    " balls", "\u{a0}balls", " more balls", " of them", " of the [eggs]", " [cheese] pies",
-    " 2-inch squares", " éclairs", " andouilles", " toasts", " orders", " over-easy eggs",
-  ] {
-    step = "Serve [{number}]{after}."
-    expect changed(step).size == 1 and warnings(step) == 0
-  }
-}
-
-expect changed("Pour out [1 cup], and then [1/2] a cup.").size == 2
-
 fn is_read_as_time(step: Str) -> Bool { read_pieces(step, 0)[0].meaning == :setting(:time) }
 
 test "a time is only a time, whatever words come before and after it" {
@@ -317,4 +270,53 @@ expect is_read_as_time("[at least overnight]") and is_read_as_time("[overnight i
 test "a food that begins with those words is still listed" {
   mark = each("[overnight oats]", "[1 cup overnight oats]", "[gas]", "[gas canister]")
   expect tripled(mark).ingredients.size == 1
+}
+
+test "no short unit takes a food off the list by ending its name" (setting: Setting) {
+  for unit in setting.units.split(',').list().filter(it => it.size <= 3) {
+    expect tripled("Add [triple {unit}].").ingredients.size == 1
+  }
+}
+
+test "a mark that has only settings in it is never listed" {
+  setting = each("350°F", "180 C", "-18°C", "gas mark 4", "10 minutes", "1-2 hours", "9 inches")
+  for frame in [
+    "#", "about #", "#, fixed", "#, at most", "#/#", "# (#)", "# or #", "# or so", "# fan",
+  ] {
+    plan = tripled("[{frame.replace("#", setting)}]")
+    expect plan.ingredients.is_empty() and plan.problems.is_empty()
+  }
+}
+
+expect tripled("[twenty minutes] [ten min] [a few minutes] [a day]").ingredients.is_empty()
+
+test "triple sec is listed, and a temperature isn't" {
+  expect list(plan_of(["Add [triple sec], and bake at [350°F, fixed]."])) == ["triple sec: "]
+}
+
+test "a time in a cook's own words is neither listed nor scaled" with test_tabs {
+  tab = open_doubled([
+    "Fry [1 onion] for [half an hour].",
+    "Cook for [10 minutes per side], then [2 minutes more].",
+    "Rest for [a good ten minutes].",
+  ])
+  expect ingredients(tab) == ["2 onions"] and underlined(tab).is_empty()
+  expect steps(tab) == [
+    "Fry 2 onions for half an hour.",
+    "Cook for 10 minutes per side, then 2 minutes more.",
+    "Rest for a good ten minutes.",
+  ]
+}
+
+test "a temperature after an amount is neither added nor scaled" with test_tabs {
+  tab = open_doubled(["Mix [1 cup 40C water], [1/2 cup 38 C milk] and [250 ml 40c stock]."])
+  expect ingredients(tab) == ["2 cups 40C water", "1 cup 38 C milk", "500 ml 40c stock"]
+  expect steps(tab) == ["Mix 2 cups 40C water, 1 cup 38 C milk and 500 ml 40c stock."]
+  expect underlined(tab).is_empty()
+}
+
+test "overnight and gas 4 are a time and a temperature" with test_tabs {
+  tab = open_doubled(["Soak [1 cup oats] [overnight], and bake at [gas 4]."])
+  expect ingredients(tab) == ["2 cups oats"] and underlined(tab).is_empty()
+  expect steps(tab) == ["Soak 2 cups oats overnight, and bake at gas 4."]
 }

@@ -1,8 +1,8 @@
 // Follows recipes that are put together at random, and checks each against a plain count.
 import ../amounts/fraction { Fraction, sum }
+import ../cooking/ingredients { Use }
+import ../cooking/plan { Plan }
 import ../helpers/plans { plan_of }
-import ./ingredients { Use }
-import ./plan { Plan }
 
 type Food = flour | milk
 type Mixture = sauce | dough
