@@ -57,3 +57,7 @@ pub fn problems(tab: BrowserTab) -> List<Text> { tab.texts(css(".problems button
 
 // What a click on an ingredient or a mixture shows.
 pub fn uses(tab: BrowserTab) -> List<Text> { tab.texts(css(".uses p")) }
+
+pub fn says_list_is_short(tab: BrowserTab) -> Bool {
+  tab.is_visible("A mark couldn’t be read, so this list may be short.")
+}

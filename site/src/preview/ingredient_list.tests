@@ -1,5 +1,5 @@
 import test_tabs { BrowserTab, css, open_tab }
-import ../helpers/pages { open_with, steps, uses }
+import ../helpers/pages { open_with, says_list_is_short, steps, uses }
 
 with test_tabs
 
@@ -55,11 +55,10 @@ test "the list underlines what's measured or made and then left" {
 }
 
 test "the list warns when a mark is missing from it" {
-  warning = "A mark couldn’t be read, so this list may be short."
   tab = open_with(["[salt] [2-3 eggs]"])
-  expect tab.is_visible(warning)
+  expect says_list_is_short(tab)
   tab.type("Recipe", "[salt] [3 eggs]")
-  expect not tab.is_visible(warning)
+  expect not says_list_is_short(tab)
 }
 
 test "a fixed use says so, and stays as it is beside a scaled one" {

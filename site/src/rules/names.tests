@@ -2,7 +2,9 @@
 // usual word of preparation, changes what's listed.
 import test_tabs
 import ../amounts/fraction { Fraction }
-import ../helpers/pages { ingredients, open_doubled, open_with, steps, underlined }
+import ../helpers/pages {
+  choose, have, ingredients, open_doubled, open_in, open_with, problems, steps, underlined, uses,
+}
 import ../helpers/plans { lines, pick, tripled }
 
 const describing: List<Text> = [
@@ -156,4 +158,23 @@ test "“chopped” and “beaten” are notes without their commas" with test_t
     "Fry 2 onions (chopped) and 2 eggs (beaten) for half an hour.",
     "Add 2 more onions, and cook for 10 minutes per side, then 2 minutes more.",
   ]
+}
+
+test "butter is one ingredient with or without its comma, when it's chilled, shared and weighed"
+    with test_tabs {
+  tab = open_in("Metric", [
+    "Serves 4",
+    "Cube [1 cup (227 g) cold, unsalted butter, divided].",
+    "Chill the [cold unsalted butter].",
+    "Rub [2 tbsp cold unsalted butter] into [1 cup flour].",
+    "Add the remaining [cold, unsalted butter].",
+  ])
+  expect ingredients(tab) == ["227 g cold, unsalted butter", "120 g flour"]
+  choose(tab, "cold, unsalted butter")
+  expect uses(tab)[2..] == ["Step 3 takes ⅛ of that (≈28 g)", "Step 4 takes ⅞ of that (≈199 g)"]
+
+  have(tab, "454 g")
+  expect tab.value("Yield") == "8" and ingredients(tab)[1] == "240 g flour"
+  expect uses(tab)[2..] == ["Step 3 takes ⅛ of that (≈57 g)", "Step 4 takes ⅞ of that (≈397 g)"]
+  expect problems(tab).is_empty()
 }

@@ -1,7 +1,9 @@
 // The size of a package, or of anything that's counted, never scales or stays in silence.
 import test_tabs { css }
 import ../amounts/amount { Amount }
-import ../helpers/pages { open_doubled, underlined, warned }
+import ../helpers/pages {
+  choose, have, ingredients, open_doubled, open_for_four, problems, underlined, warned,
+}
 import ../helpers/plans { is_warned_of, tripled }
 
 test "a size that could be that of all the things gets a warning, and no other does" {
@@ -67,4 +69,15 @@ test "a package's size with no count gets a warning" with test_tabs {
   expect warned(tab) == ["1¾ lb can tomatoes"] and underlined(tab) == warned(tab)
   expect tab.texts(css("#step-1 .problem"))
     == ["This scales the package’s size. Give a count too, as in “[1 can (14 oz) tomatoes]”."]
+}
+
+test "cans are counted and keep their size, wherever that's written" with test_tabs {
+  tab = open_for_four([
+    "Drain [2 cans (14 oz) beans].",
+    "Add [1 (28 oz) can whole, peeled tomatoes].",
+  ])
+  choose(tab, "(28 oz) can whole, peeled tomatoes")
+  have(tab, "3 cans")
+  expect tab.value("Yield") == "12" and ingredients(tab)[0] == "6 cans (14 oz) beans"
+  expect problems(tab).is_empty()
 }

@@ -3,7 +3,7 @@
 import test_tabs
 import ../amounts/amount { Unit }
 import ../amounts/fraction { Fraction }
-import ../helpers/pages { ingredients, open_doubled, steps, underlined }
+import ../helpers/pages { ingredients, open_doubled, problems, steps, underlined }
 import ../helpers/plans { changed, list, plan_of, tripled }
 import ../markup/pieces { Meaning, read_pieces }
 import ../markup/settings { Setting }
@@ -319,4 +319,17 @@ test "overnight and gas 4 are a time and a temperature" with test_tabs {
   tab = open_doubled(["Soak [1 cup oats] [overnight], and bake at [gas 4]."])
   expect ingredients(tab) == ["2 cups oats"] and underlined(tab).is_empty()
   expect steps(tab) == ["Soak 2 cups oats overnight, and bake at gas 4."]
+}
+
+test "no view converts a temperature in a name, or a night" with test_tabs {
+  tab = open_doubled([
+    "Stir [2 tsp yeast] into [1 cup 40C water].",
+    "Add [3 cups flour] and [1 tbsp oil, fixed], and leave [overnight].",
+  ])
+  for (choice, water, flour) in [("Metric", "480 ml", "720 g"), ("US", "2 cups", "6 cups")] {
+    tab.click(choice)
+    expect ingredients(tab)
+      == ["1 tbsp + 1 tsp yeast", "{water} 40C water", "{flour} flour", "1 tbsp oil fixed"]
+    expect steps(tab)[1].ends_with("and leave overnight.") and problems(tab).is_empty()
+  }
 }

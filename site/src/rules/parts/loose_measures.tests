@@ -4,8 +4,8 @@ import test_tabs { css }
 import ../../amounts/amount { Unit }
 import ../../amounts/fraction { Fraction }
 import ../../cooking/plan { Plan }
-import ../../helpers/first_steps { simmer_tomatoes }
-import ../../helpers/pages { open_with, problems, refused, underlined, uses }
+import ../../helpers/first_steps { simmer_stock, simmer_tomatoes }
+import ../../helpers/pages { open_with, problems, refused, says_list_is_short, underlined, uses }
 import ../../helpers/plans { doubled }
 
 fn refused_steps(plan: Plan) -> List<Int> {
@@ -149,4 +149,13 @@ test "an unbracketed measure of the sauce is refused, and takes none" with test_
     expect uses(tab)[1..]
       == ["Step 2 can’t have what it asks for", "Step 3 takes all of that (4 cups)"]
   }
+}
+
+test "a ladle of a sauce is refused, though its mark is read" with test_tabs {
+  tab = open_with([simmer_stock, `Toss [1 lb pasta] with a ladle of the rich and creamy {sauce}.`])
+  expect problems(tab) == [
+    "Step 1: No later step uses the sauce.",
+    `Step 2: This measure can’t be counted. Write it like “[1 cup] of the {sauce}”, or take a share such as half.`,
+  ]
+  expect not says_list_is_short(tab)
 }

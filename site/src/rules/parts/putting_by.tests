@@ -4,8 +4,8 @@ import test_tabs
 import ../../amounts/amount { Amount }
 import ../../amounts/fraction { Fraction }
 import ../../cooking/plan { Plan, Role }
-import ../../helpers/first_steps { whisk_sauce }
-import ../../helpers/pages { ingredients, open_with, problems, steps, underlined }
+import ../../helpers/first_steps { simmer_stock, whisk_sauce }
+import ../../helpers/pages { ingredients, open_with, problems, steps, underlined, uses }
 import ../../helpers/plans { doubled, pick, plan_of, pours }
 
 test "chilling a mixture or adding to it doesn't use it up" {
@@ -290,4 +290,44 @@ test "so are whites that are only set aside" with test_tabs {
 test "a mousse that's chilled last is the dish" with test_tabs {
   tab = open_with(["Serves 4", `Whisk [2 cups cream] for the {mousse}.`, `Chill the {mousse}.`])
   expect underlined(tab).is_empty() and problems(tab).is_empty()
+}
+
+test "warming, seasoning or covering a sauce leaves it for later steps" with test_tabs {
+  tab = open_with([
+    simmer_stock,
+    each(
+      `Warm the {sauce}.`,
+      `Season the {sauce} with [1 tsp salt].`,
+      `Cover the {sauce}, and chill.`,
+    ),
+    `Toss [1 lb pasta] with half the {sauce}.`,
+    `Top with the remaining {sauce}.`,
+  ])
+  tab.click("2 cups sauce")
+  expect uses(tab)[1..]
+    == ["Step 2 mentions it", "Step 3 takes ½ of that (1 cup)", "Step 4 takes ½ of that (1 cup)"]
+  expect problems(tab).is_empty()
+}
+
+test "a share that's chilled is still taken" with test_tabs {
+  tab = open_with([
+    melt_for_four,
+    "Chill half the [butter].",
+    "Toss [4 apples] with the remaining [butter].",
+  ])
+  tab.type("Yield", "8")
+  tab.click("1 cup butter")
+  expect uses(tab)[1..] == ["Step 2 takes ½ of that (½ cup)", "Step 3 takes ½ of that (½ cup)"]
+  expect problems(tab).is_empty()
+}
+
+test "the remaining butter is only mentioned if it's chilled, and taken if it's added"
+    with test_tabs {
+  tab = open_with([melt_for_four, toss, "Chill the remaining [butter]."])
+  tab.click("½ cup butter")
+  expect uses(tab)[2] == "Step 3 mentions it"
+  expect problems(tab) == ["Step 1: ¾ of the butter is never used."]
+
+  tab.type("Recipe", "{melt_for_four}\n{toss}\nAdd the remaining [butter].")
+  expect steps(tab)[2] == "Add the remaining butter (¼ cup + 2 tbsp)." and problems(tab).is_empty()
 }

@@ -3,7 +3,9 @@ import test_tabs
 import ../../amounts/fraction { Fraction }
 import ../../cooking/plan { Plan }
 import ../../helpers/first_steps { melt_spoons, simmer_stock, whisk_sauce }
-import ../../helpers/pages { open_with, problems, refused, steps, underlined, uses }
+import ../../helpers/pages {
+  open_with, problems, refused, says_list_is_short, steps, underlined, uses,
+}
 import ../../helpers/plans { doubled, messages, pick, plan_of, pours, tripled }
 import ../../markup/mark { Kind }
 
@@ -300,4 +302,25 @@ test "a share that's marked fixed is refused, and a fixed amount is taken" with 
     tab.type("Yield", servings)
     expect uses(tab)[1] == "Step 2 takes {share} of that (2 tbsp), fixed"
   }
+}
+
+const unused_and_unclear: List<Text> = [
+  "Step 1: No later step uses the sauce.",
+  "Step 2: Say just how much, as in “half the” or “2/5 of the”.",
+]
+
+test "a vague share leaves its mark unread" with test_tabs {
+  tab = open_with([simmer_stock, `Toss [1 lb pasta] with some of the remaining {sauce}.`])
+  expect problems(tab) == unused_and_unclear and says_list_is_short(tab)
+  expect steps(tab)[1] == `Toss 1 lb pasta with some of the remaining {sauce}.`
+  tab.click("2 cups sauce")
+  expect uses(tab) == ["Step 1 makes 2 cups"]
+}
+
+test "a share that can't reach its name is refused, though the mark is read" with test_tabs {
+  tab = open_with([simmer_stock, `Toss [1 lb pasta] with half the warm, thick {sauce}.`])
+  expect problems(tab) == unused_and_unclear and not says_list_is_short(tab)
+  expect steps(tab)[1] == "Toss 1 lb pasta with half the warm, thick sauce."
+  tab.click("2 cups sauce")
+  expect uses(tab) == ["Step 1 makes 2 cups", "Step 2 can’t have what it asks for"]
 }
