@@ -7,7 +7,7 @@ import ../markup/packages
 import ../markup/pairs
 import ../markup/pieces { Piece }
 import ../markup/recipe { Step }
-import ../markup/settings { with_plain_spaces }
+import ../markup/words { with_plain_spaces }
 import ./audit { named_marks }
 import ./ingredients { Use }
 import ./plan { Event, Role, Subject, Supply, subject_of }

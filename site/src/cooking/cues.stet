@@ -1,6 +1,6 @@
 // The few words of prose that change which bowl a step is about.
 import ../markup/recipe { Step }
-import ../markup/request { after_words }
+import ../markup/words { after_words }
 import ./calls { Call }
 import ./plan { Plan }
 import ./stock { Stock }

@@ -2,9 +2,9 @@
 import ../markup/descriptions { is_describing }
 import ../markup/mark { Mark }
 import ../markup/recipe { Recipe }
-import ../markup/sense { before_words }
-import ../markup/settings { with_plain_spaces }
-import ../markup/words { is_among, joining_words }
+import ../markup/words {
+  before_words, begins_with_phrase, is_one_of, joining_words, object_openers, with_plain_spaces,
+}
 import ./cues
 import ./plan { Subject, subject_of }
 
@@ -108,7 +108,7 @@ fn Method.add_mark(edit self, at: Int, mark: Mark, ends_step: Bool) {
 fn Method.drop_description(edit self) {
   for place in reverse max(0, @words.size - longest_description - 1)..@words.size {
     word = @words[place]
-    if is_article(word) { return @words.truncate(place) }
+    if is_one_of(word, object_openers) { return @words.truncate(place) }
     if is_mark(word) or word == "." or (joining_words.has(word) and word != "and") { return }
   }
 }
@@ -118,20 +118,20 @@ fn Method.keeping(self, named: Named, title: Str) -> Keeping? {
   (first, start) = (@list_start(named.place), @after_list(named.place))
   (verb, end) = (@verb_before(first), @clause_end(start))
   clause = @words[start..end]
-  is_kept = is_among(verb, keeping_verbs) or @rests_at(start)
-  is_moved = is_among(verb, moving_verbs) and @rests_later(start)
-  if not is_kept and not is_moved and not is_among(verb, loose_verbs) { return none }
+  is_kept = is_one_of(verb, keeping_verbs) or @rests_at(start)
+  is_moved = is_one_of(verb, moving_verbs) and @rests_later(start)
+  if not is_kept and not is_moved and not is_one_of(verb, loose_verbs) { return none }
 
   // It goes into something else in "sift the [flour] into the {batter}".
   for place in start..end {
-    goes_in = is_mark(@words[place]) and is_among(@words[place - 1], ways_in)
+    goes_in = is_mark(@words[place]) and is_one_of(@words[place - 1], ways_in)
     if goes_in or @words[place] == result { return none }
   }
 
   subject = subject_of(named.mark)
   if @places.get(subject) is some(last) and last > named.place { return :put_by }
   is_mixed = @words[first..start].has(other) or clause.any(is_mark)
-  is_put_in = clause.any(word => is_among(word, loose_uses) or (is_moved and word == "to"))
+  is_put_in = clause.any(word => is_one_of(word, loose_uses) or (is_moved and word == "to"))
   if is_mixed or (is_put_in and not is_kept) { return none }
 
   found = try @keeping_after(end)
@@ -151,7 +151,7 @@ fn Method.keeping_after(self, from: Int) -> Keeping? {
     if @words[start] == "." { if_used = :at_hand }
     end = @clause_end(start + 1)
     clause = @words[start + 1..end]
-    says_when = is_among(@words[start], moments)
+    says_when = is_one_of(@words[start], moments)
     if not says_when and not has_moved_on and goes_on(clause) { return if_used }
     if clause.first_where(is_mark) is some(next) {
       // "Then add [cream]" adds to it, but a sentence that begins "Add" could be about anything.
@@ -160,7 +160,7 @@ fn Method.keeping_after(self, from: Int) -> Keeping? {
     }
 
     // After "grease a pan", whatever is poured in goes into the pan.
-    has_object = clause.size > 1 and is_article(clause[1]) and not clause.has("oven")
+    has_object = clause.size > 1 and is_one_of(clause[1], object_openers) and not clause.has("oven")
     if has_object and not says_when { has_moved_on = true }
     start = end
   }
@@ -171,7 +171,7 @@ fn Method.keeping_after(self, from: Int) -> Keeping? {
 // Whether it's a clause such as "gently fold it in", "roll out" or "top with [berries]".
 fn goes_on(clause: [Text]) -> Bool {
   said = clause.filter(
-    word => not is_describing(word) and not word.ends_with("ly") and not is_among(word, particles)
+    word => not is_describing(word) and not word.ends_with("ly") and not is_one_of(word, particles)
   )
   marks = said.count(is_mark)
   if marks <= 1 and before_words(said.join(" "), on_top_of_it) is not none { return true }
@@ -184,13 +184,13 @@ fn goes_on(clause: [Text]) -> Bool {
   }
 
   verb = said.first() else return false
-  if said.size > 1 and not is_among(said[1], before_no_object) { return false }
-  is_among(verb, using_verbs)
-    or (is_among(verb, stirring_verbs) and said.any(word => is_among(word, "in,into,with")))
+  if said.size > 1 and not is_one_of(said[1], before_no_object) { return false }
+  is_one_of(verb, using_verbs)
+    or (is_one_of(verb, stirring_verbs) and said.any(word => is_one_of(word, "in,into,with")))
 }
 
 fn Method.rests_at(self, place: Int) -> Bool {
-  is_among(@words[place..min(place + longest_resting, @words.size)].join(" "), resting)
+  begins_with_phrase(@words[place..min(place + longest_resting, @words.size)].join(" "), resting)
 }
 
 // Whether it does so before the sentence ends or has another mark.
@@ -215,7 +215,7 @@ fn Method.list_start(self, place: Int) -> Int {
 
 // "Cool" is no verb in "top with cool {custard}".
 fn Method.verb_before(self, place: Int) -> Str {
-  if place == 0 or (place > 1 and is_among(@words[place - 2], "add,with,of,{ways_in}")) {
+  if place == 0 or (place > 1 and is_one_of(@words[place - 2], "add,with,of,{ways_in}")) {
     return ""
   }
 
@@ -236,7 +236,7 @@ fn Method.after_list(self, place: Int) -> Int {
 fn Method.clause_end(self, from: Int) -> Int {
   for place in from..@words.size {
     word = @words[place]
-    if word is "." | "then" or is_among(word, moments) { return place }
+    if word is "." | "then" or is_one_of(word, moments) { return place }
     if is_comma(word) and not is_mark(@words[place + 1]) { return place }
   }
 
@@ -246,5 +246,3 @@ fn Method.clause_end(self, from: Int) -> Int {
 fn is_mark(word: Str) -> Bool { word.starts_with("[") }
 
 fn is_comma(word: Str) -> Bool { word is "," | "and" }
-
-fn is_article(word: Str) -> Bool { word is "the" | "a" | "an" | "this" | "that" | "your" }

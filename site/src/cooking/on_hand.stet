@@ -8,7 +8,7 @@ import ../markup/packages
 import ../markup/pieces { Piece }
 import ../markup/recipe { Recipe }
 import ../markup/request { after_of, read_quantity }
-import ../markup/settings { with_plain_spaces }
+import ../markup/words { with_plain_spaces }
 import ./audit
 import ./ingredients { Ingredient, Use }
 import ./kitchen { follow }

@@ -2,7 +2,7 @@
 import ./mark { names_package }
 import ./preparations
 import ./request { read_quantity }
-import ./words { joining_words }
+import ./words { joining_words, outside_parentheses }
 
 // None of these is a food by itself, as "orange" is.
 const adjectives: List<Text> = [
@@ -55,9 +55,4 @@ pub fn is_describing(word: Str) -> Bool {
     or (last.ends_with("ed") and not last.ends_with("eed"))
     or last.ends_with("less")
     or word.bytes.first() is some('0'..='9')
-}
-
-pub fn outside_parentheses(text: Str) -> List<Text> {
-  parts = text.lower_ascii().split('(').list().map(part => Text(part.cut(')').1 else part))
-  parts.join(" ").words().list().map(word => Text(word))
 }

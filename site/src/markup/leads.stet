@@ -1,24 +1,23 @@
 // The words that lead into a mark from outside it, as in "half the [butter]".
 import ../amounts/amount { Amount }
-import ./mark { Mark, read_mark, starts_word }
+import ./mark { Mark, read_mark }
 import ./request {
-  after_more, after_of, after_words, is_share, read_quantity, read_request, the_leftovers, the_rest,
+  after_more, after_of, is_share, read_quantity, read_request, the_leftovers, the_rest,
 }
-import ./sense { after_all_but, before_words, sense_before }
-import ./settings { read_setting, with_plain_spaces, without_end_space }
+import ./sense { after_all_but, sense_before }
+import ./settings { read_setting }
+import ./words {
+  after_words, before_words, definite_words, description_enders, is_one_of, punctuation,
+  starts_word, with_plain_spaces, without_end_space,
+}
 
 // No lead, such as "three quarters of what remains of the", is longer.
 const longest_lead = 56
 const most_describing_words = 3
 
-// These end a description, so that "half the bread with {sauce}" isn't half the sauce.
-pub const small_words = "{articles},a,an,of,and,or,but,then,add,with,in,into,to,on,onto,over,under,for,from,at,by,as,around,between"
-pub const articles = "the,this,that,your"
-
 const on_top = "on,onto,on top of,over"
 
 const states: List<Text> = ["warm", "hot", "cold", "cool", "soft", "fresh", "beaten"]
-pub const punctuation = ascii_set(".,;:!?()[]\{}")
 const vague_words: List<Text> = ["some", "most", "part", "little", "bit", "more", "few", "any"]
 
 const vague_endings: List<Text> = [
@@ -74,7 +73,7 @@ fn description_starts(prose: Str) -> List<Int> {
   for _ in 0..most_describing_words {
     word = with_plain_spaces(rest.last_bytes(longest_lead)).words().list().last() else break
     if word.bytes.find_in(punctuation) is not none { break }
-    if after_words(word, small_words) is not none { break }
+    if is_one_of(word, description_enders) { break }
     rest = without_end_space(rest).strip_suffix(word) else break
     starts.push(rest.size)
   }
@@ -166,7 +165,7 @@ pub fn are_adjectives(text: Str) -> Bool { text.words().list().all(is_adjective)
 pub fn is_underneath(found: Mark, before: Str) -> Bool {
   prose = with_plain_spaces(before)
   if found.request == :mentioned { return ends_on_top(prose) }
-  description_starts(prose).any(end => match before_words(prose[..end], articles) {
+  description_starts(prose).any(end => match before_words(prose[..end], definite_words) {
     some(earlier) => ends_on_top(earlier) and is_description(prose[end..].trim())
     none => ends_on_top(prose[..end]) and are_adjectives(prose[end..])
   })
@@ -190,7 +189,7 @@ pub fn is_vague(found: Mark, before: Str) -> Bool {
 }
 
 fn ends_with_part(prose: Str) -> Bool {
-  words = before_words(prose, "{the_leftovers},{articles}") else prose
+  words = before_words(prose, "{the_leftovers},{definite_words}") else prose
   is_fraction(words.words().list().last() else "")
     or before_words(words, "a little") is not none
     or ends_with_part_of(words)

@@ -3,12 +3,12 @@
 import ../amounts/amount { Amount, with_unit }
 import ../amounts/fraction { Fraction }
 import ../amounts/nouns
-import ./leads { are_adjectives, articles, is_adjective, is_description, punctuation, small_words }
+import ./leads { are_adjectives, is_adjective, is_description }
 import ./mark { Mark }
-import ./request { after_words, the_leftovers }
+import ./numbers { after_loose_number }
+import ./request { the_leftovers }
 import ./sense { after_all_but }
-import ./settings { with_plain_spaces }
-import ./words { after_loose_number, joining_words }
+import ./words { after_words, definite_words, is_content_word, with_plain_spaces }
 
 // In bytes, with all the words between the measure and the mark.
 pub const longest_phrase = 120
@@ -60,24 +60,18 @@ fn measures_without_of(measure: Str, link: Str) -> Bool {
 }
 
 fn only_describes(text: Str) -> Bool {
-  are_describing(after_words(text, the_leftovers) else after_words(text, articles) else text)
+  are_describing(after_words(text, the_leftovers) else after_words(text, definite_words) else text)
 }
 
 // "Sweet and sour" describes the next name, but "water and" doesn't.
 fn are_describing(text: Str) -> Bool {
   var can_go_on = false
   for word in text.replace(",", " and").words() {
-    if not is_plain(word) and not (word == "and" and can_go_on) { return false }
+    if not is_content_word(word) and not (word == "and" and can_go_on) { return false }
     can_go_on = is_adjective(word) or flavors.has(word)
   }
 
   true
-}
-
-pub fn is_plain(word: Str) -> Bool {
-  word.bytes.find_in(punctuation) is none
-    and not joining_words.has(word)
-    and after_words(word, small_words) is none
 }
 
 // A comma stays on its word, unless the measure goes on past it.
@@ -111,7 +105,7 @@ fn is_measure(text: Str) -> Bool {
   for _ in 0..=most_sizing_words {
     if is_unit(rest) { return true }
     (word, some(after)) = rest.cut(' ') else return false
-    if not is_plain(word) { return false }
+    if not is_content_word(word) { return false }
     rest = after
   }
 

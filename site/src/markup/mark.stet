@@ -4,13 +4,15 @@ import ../amounts/amount { Amount, Unit, after_noun, begins_with_word, has_unit 
 import ../amounts/nouns
 import ../amounts/numerals { read_number, typeset }
 import ./descriptions
+import ./numbers { after_range, has_comma_in_number, has_measure }
 import ./pairs { Second }
 import ./preparations
-import ./request { Request, after_words, read_quantity, read_request }
-import ./sense { Sense, before_words, read_sense, with_implied_one, with_more_after_unit }
+import ./request { Request, read_quantity, read_request }
+import ./sense { Sense, read_sense, with_implied_one, with_more_after_unit }
 import ./setting_words { spells_time_or_temperature }
 import ./settings
 import ./unclear_shares
+import ./words { after_words, before_words, starts_word, with_plain_spaces }
 
 pub table Kind | opener: Str | closer: Str {
   ingredient   | "["         | "]"
@@ -256,7 +258,7 @@ fn split_outside_parentheses(text: Str) -> List<Text> {
 // "Fixed" and "divided" count in parentheses or with no comma too, since to miss one spoils a dish.
 fn split_clauses(kind: Kind, inside: Str) -> List<Text> {
   var clauses = List<Text>()
-  for clause in split_outside_parentheses(with_flags_last(settings.with_plain_spaces(inside))) {
+  for clause in split_outside_parentheses(with_flags_last(with_plain_spaces(inside))) {
     words = clause.words().list()
     flag = (words.last() else "").lower_ascii().replace("(", "").replace(")", "").replace(".", "")
     if flag == "fixed" or flag == "divided" {
@@ -328,31 +330,5 @@ fn begins_with_amount(text: Str) -> Bool {
 
 fn is_range(text: Str) -> Bool {
   (_, rest) = read_number(text) else return false
-  settings.read_setting(text) is none and settings.after_range(rest) is not none
-}
-
-pub fn has_measure(text: Str) -> Bool {
-  for at in 0..text.size {
-    if not starts_word(text, at) { continue }
-    if amount.read_amount(text[at..]) is some((found, _)) and found.family is not :count(_) {
-      return true
-    }
-  }
-
-  false
-}
-
-// A slash parts the words in "350°F/180°C", but not in "1/3".
-pub fn starts_word(text: Str, at: Int) -> Bool {
-  if at == 0 or text[at - 1] is ' ' | '(' { return true }
-  at >= 2 and text[at - 1] == '/' and not text[at - 2].is_digit()
-}
-
-// 1,500 is fifteen hundred to some cooks, and one and a half to others.
-pub fn has_comma_in_number(text: Str) -> Bool {
-  for at in 2..text.size {
-    if text[at - 1] == ',' and text[at - 2].is_digit() and text[at].is_digit() { return true }
-  }
-
-  false
+  settings.read_setting(text) is none and after_range(rest) is not none
 }

@@ -2,9 +2,10 @@
 import ../amounts/amount { with_unit }
 import ../amounts/fraction { Fraction }
 import ../amounts/nouns
-import ./descriptions { is_describing, outside_parentheses }
+import ./descriptions { is_describing }
 import ./mark { Mark, names_package }
 import ./request { after_of }
+import ./words { outside_parentheses }
 
 // Returns its noun, such as "can", if nothing but its size and its description come first.
 pub fn opening(name: Str) -> Text? {

@@ -3,10 +3,11 @@ import ../amounts/amount { Amount }
 import ../amounts/conversion { Substance, is_butter }
 import ../amounts/fraction { Fraction }
 import ../amounts/numerals { read_number }
-import ./mark { Mark, names_package, read_phrase, starts_word }
+import ./mark { Mark, names_package, read_phrase }
 import ./preparations
 import ./request { after_of, read_quantity }
 import ./setting_words { spells_time_or_temperature }
+import ./words { starts_word }
 
 // The one in parentheses, which is shown but never counted.
 pub data Second { amount: Amount, figure: Text, follows_name: Bool }

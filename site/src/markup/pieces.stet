@@ -3,14 +3,15 @@ import ../amounts/amount { read_amount }
 import ./leads
 import ./loose_measures
 import ./mark { Kind, Mark, Slip, read_mark }
-import ./request { after_words, is_share }
-import ./sense { before_words, without_hedge }
+import ./numbers { after_number, names_something }
+import ./request { is_share }
+import ./sense { without_hedge }
 import ./setting_words { begins_with_unit, ends_phrase }
 import ./settings { Setting, read_setting }
 import ./surroundings
 import ./times
 import ./unclear_shares
-import ./words { names_something }
+import ./words { after_words, before_words, starts_word }
 
 pub type Meaning =
   | prose
@@ -101,7 +102,7 @@ fn read_special(text: Str, prose_start: Int, at: Int) -> (Int, Int, Meaning)? {
 
   if text[at] == '[' { return read_bracketed(text, prose_start, at, :ingredient) }
   if text[at] == '{' { return read_bracketed(text, prose_start, at, :mixture) }
-  if not mark.starts_word(text, at) { return none }
+  if not starts_word(text, at) { return none }
 
   if read_setting(text[at..]) is some((setting, rest)) {
     return (at, text.size - rest.size, Meaning.setting(setting))
@@ -200,7 +201,7 @@ fn disguised_setting(found: Mark, before: Str, after: Str) -> Setting? {
 
   // A short unit needs a number before it, since "triple sec" is a drink.
   has_number = found.amount() is not none
-    or (settings.after_number(found.name) else after_words(found.name, "a,an")) is not none
+    or (after_number(found.name) else after_words(found.name, "a,an")) is not none
   if not has_number and words is [_, unit] and unit.size <= "sec".size { return none }
 
   // A longer name, such as "eggs at 70 degrees", is a real ingredient's.
@@ -234,5 +235,5 @@ fn without_square_brackets(text: Str) -> Text { text.replace("[", "").replace("]
 // Skips to the unit in "between [5] and 8 minutes".
 fn after_between(before: Str, after: Str) -> Str? {
   if before_words(before, "between") is none { return none }
-  settings.after_number(try after_words(after.trim_start(), "and"))
+  after_number(try after_words(after.trim_start(), "and"))
 }

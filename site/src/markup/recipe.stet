@@ -1,11 +1,12 @@
 // Reads a whole recipe, a line at a time.
 import ../amounts/fraction { Fraction }
 import ../amounts/numerals { read_number }
-import ./mark { has_comma_in_number }
+import ./numbers { after_range, has_comma_in_number }
 import ./pieces { Piece, read_pieces }
-import ./request { after_words, read_quantity }
+import ./request { read_quantity }
 import ./sense { without_hedge }
 import ./settings
+import ./words { after_words }
 
 // What the recipe makes as it's written, such as 4 servings or 24 cookies.
 pub data Yield { count: Fraction, noun: Text } where not count.is_zero()
@@ -100,7 +101,7 @@ fn read_yield(text: Str) -> Yield? {
 
   // "2 x 450 g loaves" isn't a range.
   is_times = rest.trim().starts_with("x") or rest.trim().starts_with("×")
-  yield_of(count, (if is_times { rest } else { settings.after_range(rest) else rest }).trim())
+  yield_of(count, (if is_times { rest } else { after_range(rest) else rest }).trim())
 }
 
 // "9-inch pie", "1,000" and "a crowd" only begin as a count does.

@@ -3,6 +3,7 @@ import ../amounts/amount { Amount, read_amount, with_unit }
 import ../amounts/fraction { Fraction }
 import ./setting_words { is_time_or_temperature }
 import ./settings
+import ./words { after_words, definite_words }
 
 pub type Request =
   | unmeasured        // salt
@@ -82,7 +83,7 @@ fn read_share(share: Fraction, text: Str) -> (Request, Str)? {
     return (Request.portion(:share_of_rest(share)), name)
   }
 
-  (Request.portion(:share(share)), try after_words(text, "the,this,that,your"))
+  (Request.portion(:share(share)), try after_words(text, definite_words))
 }
 
 // Reads the end of "the other half of the dough", or of "the remaining 2 tbsp butter".
@@ -144,15 +145,4 @@ pub fn after_of(text: Str) -> Str {
 pub fn after_more(text: Str) -> Str? {
   rest = try after_words(text.trim_prefix(".").trim_start(), "more,additional")
   if after_words(rest, "or less") is none { rest } else { none }
-}
-
-// What follows the first of the comma-separated `phrases` that `text` begins with.
-pub fn after_words(text: Str, phrases: Str) -> Str? {
-  for phrase in phrases.split(',') {
-    if not text.first_bytes(phrase.size).equals_no_case_ascii(phrase) { continue }
-    rest = text[phrase.size..]
-    if rest.is_empty() or rest.starts_with(" ") { return rest.trim_start() }
-  }
-
-  none
 }

@@ -1,10 +1,8 @@
 // The words that say how an amount is meant, as in "another [1 tbsp butter]".
 import ../amounts/amount { Amount, begins_with_letter }
 import ../amounts/numerals { read_number }
-import ./request {
-  Request, after_more, after_words, is_share, read_quantity, read_request, the_rest,
-}
-import ./settings { without_end_space }
+import ./request { Request, after_more, is_share, read_quantity, read_request, the_rest }
+import ./words { after_words, before_words }
 
 pub type Sense =
   | plain
@@ -16,9 +14,11 @@ pub type Sense =
   | unclear_share             // half the sweet and sour {sauce}
 
 const all_but = "all but"
-const articles = "{the_rest},the last,the,a"
 const extras = "another,an extra,a further,an additional"
 const leftover_words: List<Text> = ["remaining", "leftover", "left-over", "unused"]
+
+// These can come between "all but" and the amount that it leaves.
+const before_amount_left = "{the_rest},the last,the,a"
 
 const hedges = "about,around,roughly,approximately,a scant,scant,a generous,a heaping,heaping"
 
@@ -35,7 +35,7 @@ pub fn before_hedge(text: Str) -> Str { before_words(text, hedges) else text }
 // What follows "all but", "all but about" or the "all but the last" before a figure.
 pub fn after_all_but(text: Str) -> Str? {
   rest = without_hedge(try after_words(text, all_but))
-  if after_words(rest, articles) is some(figure) and read_number(figure) is not none {
+  if after_words(rest, before_amount_left) is some(figure) and read_number(figure) is not none {
     return figure
   }
 
@@ -103,21 +103,10 @@ fn counts_by_article(phrase: Str) -> Bool {
 pub fn sense_before(prose: Str, asks: Request) -> (Sense, Int)? {
   if asks.is_bare() { return none }
   unhedged = before_hedge(prose)
-  before_article = before_words(unhedged, articles) else unhedged
-  if before_words(before_article, all_but) is some(earlier) { return (Sense.all_but, earlier.size) }
+  before_amount = before_words(unhedged, before_amount_left) else unhedged
+  if before_words(before_amount, all_but) is some(earlier) { return (Sense.all_but, earlier.size) }
 
   if asks is not :measured(_) { return none }
   if before_words(unhedged, extras) is some(earlier) { return (Sense.extra, earlier.size) }
   (Sense.remaining, (try before_words(unhedged, the_rest)).size)
-}
-
-// What comes before the first of the comma-separated `phrases` that `text` ends with.
-pub fn before_words(text: Str, phrases: Str) -> Str? {
-  lower = without_end_space(text).lower_ascii()
-  for phrase in phrases.split(',') {
-    earlier = lower.strip_suffix(phrase) else continue
-    if earlier.bytes.last() is not some('a'..='z') { return text[..earlier.size] }
-  }
-
-  none
 }

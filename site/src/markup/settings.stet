@@ -3,8 +3,9 @@
 import ../amounts/amount { after_noun, most_cups_as_c }
 import ../amounts/fraction { Fraction }
 import ../amounts/numerals { read_number }
-import ./request { after_number_word, after_words }
+import ./numbers { after_number, after_range }
 import ./setting_words { begins_with_unit, is_time_or_temperature, is_unit }
+import ./words { after_gap, after_words }
 
 pub table Setting | units: Str {
   time            | "second,sec,s,minute,min,hour,hr,h,day,night,week,month,year"
@@ -19,13 +20,8 @@ const spellings: List<(Setting, Text)> = Setting.all.flat_map(
 // These begin as a unit does.
 const foods: List<Text> = ["day-old", "s'more", "s’more"]
 
-const range_signs: List<Text> = ["-", "–", "—", "to ", "or ", "x", "×", "by "]
-
 // These can stand between a number and its unit, as in "5 more minutes".
 const qualifiers = "more,extra,additional,further,full,whole,long,or so,or more,and a half,+,ish"
-
-// Text that's pasted from the web often has one of these before a unit.
-const fixed_spaces: List<Text> = ["\u{a0}", "\u{202f}", "\u{2009}"]
 
 // Reads the setting that `text` begins with, and returns it with the text that follows.
 pub fn read_setting(text: Str) -> (Setting, Str)? {
@@ -87,30 +83,6 @@ fn read_unit_after(words: Str, phrases: Str) -> (Setting, Str)? {
   if rest.starts_with("-old") or rest.starts_with(" old") { none } else { (setting, rest) }
 }
 
-pub fn with_plain_spaces(text: Str) -> Text {
-  var plain = Text(text)
-  for space in fixed_spaces { plain = plain.replace(space, " ") }
-
-  plain
-}
-
-pub fn without_end_space(text: Str) -> Str {
-  for space in fixed_spaces {
-    if text.strip_suffix(space) is some(rest) { return rest.trim_end() }
-  }
-
-  text.trim_end()
-}
-
-pub fn after_gap(text: Str) -> Str {
-  if text.strip_prefix("-") is some(rest) { return rest }
-  for space in fixed_spaces {
-    if text.strip_prefix(space) is some(rest) { return rest }
-  }
-
-  text.trim_start()
-}
-
 fn read_unit(words: Str) -> (Setting, Str)? {
   claim if is_unit(words) { result is not none }
 
@@ -121,15 +93,3 @@ fn read_unit(words: Str) -> (Setting, Str)? {
 
   none
 }
-
-// What follows the second half of a range, such as " to 30", if `text` begins with one.
-pub fn after_range(text: Str) -> Str? {
-  for sign in range_signs {
-    high = text.trim_start().strip_prefix(sign) else continue
-    if after_number(high.trim_start()) is some(rest) { return rest }
-  }
-
-  none
-}
-
-pub fn after_number(text: Str) -> Str? { read_number(text)?.1 else after_number_word(text) }

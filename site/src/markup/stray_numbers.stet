@@ -1,9 +1,10 @@
 // A number in a mark that a cook would expect to scale, though it wasn't read as the amount.
 import ../amounts/numerals { read_number }
 import ./mark { Mark }
-import ./request { after_words, not_numbers, read_quantity }
-import ./settings { after_range, read_setting, read_setting_unit }
-import ./words { after_any_number }
+import ./numbers { after_any_number, after_range }
+import ./request { not_numbers, read_quantity }
+import ./settings { read_setting, read_setting_unit }
+import ./words { after_words }
 
 // Returns the words that have one, such as "twenty almonds" or "3 medium".
 pub fn find(listed: Mark) -> Text? {

@@ -2,7 +2,8 @@
 import ../amounts/amount { after_noun, read_amount }
 import ../amounts/fraction { Fraction }
 import ../amounts/numerals { read_number }
-import ./sense { before_hedge, before_words }
+import ./sense { before_hedge }
+import ./words { before_words }
 
 const coolest_oven = 50
 const leads_to_heat = "at,to,reaches,reads,registers"

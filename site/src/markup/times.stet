@@ -1,10 +1,10 @@
 // A time in a cook's own words, such as [a good ten minutes] or [half an hour on each side].
 import ../amounts/amount { after_noun }
-import ./mark { has_measure }
-import ./request { after_words, read_quantity }
+import ./numbers { after_loose_number, has_measure, names_something }
+import ./request { read_quantity }
 import ./sense { without_hedge }
-import ./settings { read_setting_unit, with_plain_spaces }
-import ./words { after_loose_number, names_something }
+import ./settings { read_setting_unit }
+import ./words { after_words, with_plain_spaces }
 
 const among_numbers =
   "good,full,solid,just,only,at least,at most,up to,the first,the last,to,or,and,of"

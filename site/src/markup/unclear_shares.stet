@@ -2,23 +2,25 @@
 // for to keep the step from taking all of the sauce.
 import ../amounts/numerals { read_number }
 import ./leads { are_adjectives, is_vague_word }
-import ./loose_measures { is_plain, longest_phrase }
+import ./loose_measures { longest_phrase }
 import ./mark { Mark }
+import ./numbers { after_any_number }
 import ./request { the_leftovers }
-import ./sense { before_words }
-import ./settings { read_setting_unit, with_plain_spaces }
-import ./words { after_any_number, is_among }
+import ./settings { read_setting_unit }
+import ./words {
+  before_words, begins_with_phrase, is_content_word, is_one_of, loose_definite_words,
+  with_plain_spaces,
+}
 
 const fraction_words: List<Text> = [
   "half", "third", "quarter", "fourth", "fifth", "sixth", "seventh", "eighth", "ninth", "tenth",
   "twelfth", "sixteenth", "percent",
 ]
 
-const determiners = "the,this,that,these,those,your,my,our,its,their"
 const after_leftovers = "that is left,that's left,that’s left,that remains,you have left,remaining"
 
 // One of these follows the share in "half the amount of", but not in "a third layer of".
-const after_share = "of,a,an,each,what,whatever,batch,portion,{determiners}"
+const after_share = "of,a,an,each,what,whatever,batch,portion,{loose_definite_words}"
 
 // `before` and `after` are all of the step that's on either side of the mark.
 pub fn surrounds(before: Str, named: Mark, after: Str) -> Bool {
@@ -32,7 +34,7 @@ pub fn surrounds(before: Str, named: Mark, after: Str) -> Bool {
 
   said = words_of(near)
   if not named.figure.is_empty() and begins_share(said) { return true }
-  is_described = named.request == :unmeasured or is_among(named.lead, "remaining")
+  is_described = named.request == :unmeasured or begins_with_phrase(named.lead, "remaining")
   if not is_described { return ends_with_share(said) }
 
   // "The water and {sauce}" are two things, but "the sweet and sour {sauce}" is one.
@@ -41,7 +43,7 @@ pub fn surrounds(before: Str, named: Mark, after: Str) -> Bool {
   if ends_with_share(said[..start + 1]) { return true }
 
   // There's a share in "half warm [butter]", but not in "the 70% {ganache}".
-  is_named = start > 0 and is_among(said[start - 1], determiners)
+  is_named = start > 0 and is_one_of(said[start - 1], loose_definite_words)
   is_plain_share(said[start]) and not is_named and are_adjectives(said[start + 1..].join(" "))
 }
 
@@ -52,7 +54,7 @@ pub fn opens(phrase: Str) -> Bool {
   of > 0
     and is_fraction(said[of - 1])
     and said[..of - 1].all(word => is_number(word) or word is "a" | "an")
-    and said[of..].any(word => is_among(word, determiners))
+    and said[of..].any(word => is_one_of(word, loose_definite_words))
 }
 
 fn words_of(text: Str) -> List<Text> {
@@ -80,7 +82,7 @@ fn unbracketed(word: Str) -> Text {
 // "Half the {sauce} that is left" isn't half of all that was made.
 fn says_rest(after: Str) -> Bool {
   following = with_plain_spaces(after.first_bytes(longest_phrase)).cut_in(ascii_set(".,;:!)")).0
-  is_among(following.trim_start(), after_leftovers)
+  begins_with_phrase(following.trim_start(), after_leftovers)
 }
 
 // Whether the share that was read is only the end of "two third" or of "1/4 to 1/2".
@@ -95,7 +97,8 @@ fn begins_share(said: [Text]) -> Bool {
 
 // Whether the words end as "half the", "1/3rd of" and "half of what is left of your" do.
 fn ends_with_share(said: [Text]) -> Bool {
-  end = said.find_last_where(word => not is_among(word, "all,{determiners}")) else return false
+  end = said.find_last_where(word => not is_one_of(word, "all,{loose_definite_words}"))
+    else return false
   if said[end] != "of" {
     is_share =
       is_plain_share(said[end]) or (is_fraction(said[end]) and end > 0 and said[end - 1] == "a")
@@ -104,11 +107,11 @@ fn ends_with_share(said: [Text]) -> Bool {
 
   for at in reverse 0..end {
     (word, next) = (said[at], said[at + 1])
-    if at > 0 and is_among(said[at - 1], "each,every,all,last") and next == "of" { return false }
-    if is_fraction(word) and is_among(next, after_share) { return true }
+    if at > 0 and is_one_of(said[at - 1], "each,every,all,last") and next == "of" { return false }
+    if is_fraction(word) and is_one_of(next, after_share) { return true }
     if is_plain_share(word) and read_setting_unit(next) is none { return true }
     if next == "of" and is_some(word) { return true }
-    if not is_plain(word) and not is_among(word, after_share) { return false }
+    if not is_content_word(word) and not is_one_of(word, after_share) { return false }
   }
 
   false
@@ -139,5 +142,5 @@ fn is_number(word: Str) -> Bool { after_any_number(word) == "" }
 fn is_link(word: Str) -> Bool { word is "," | "and" | "or" | "but" }
 
 fn describes(word: Str) -> Bool {
-  is_plain(word) and not is_among(word, determiners) and not is_plain_share(word)
+  is_content_word(word) and not is_one_of(word, loose_definite_words) and not is_plain_share(word)
 }
