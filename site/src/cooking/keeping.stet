@@ -1,5 +1,5 @@
 // Finds the marks that a step only cools, sifts or puts by, as in "let the [butter] cool".
-import ../markup/descriptions { is_describing }
+import ../markup/descriptions { describes_food }
 import ../markup/mark { Mark }
 import ../markup/recipe { Recipe }
 import ../markup/words {
@@ -171,7 +171,7 @@ fn Method.keeping_after(self, from: Int) -> Keeping? {
 // Whether it's a clause such as "gently fold it in", "roll out" or "top with [berries]".
 fn goes_on(clause: [Text]) -> Bool {
   said = clause.filter(
-    word => not is_describing(word) and not word.ends_with("ly") and not is_one_of(word, particles)
+    word => not describes_food(word) and not word.ends_with("ly") and not is_one_of(word, particles)
   )
   marks = said.count(is_mark)
   if marks <= 1 and before_words(said.join(" "), on_top_of_it) is not none { return true }

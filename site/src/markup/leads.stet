@@ -1,5 +1,6 @@
 // The words that lead into a mark from outside it, as in "half the [butter]".
 import ../amounts/amount { Amount }
+import ./descriptions { can_follow_the, only_tells_state }
 import ./mark { Mark, read_mark }
 import ./request {
   after_more, after_of, is_share, read_quantity, read_request, the_leftovers, the_rest,
@@ -17,7 +18,6 @@ const most_describing_words = 3
 
 const on_top = "on,onto,on top of,over"
 
-const states: List<Text> = ["warm", "hot", "cold", "cool", "soft", "fresh", "beaten"]
 const vague_words: List<Text> = ["some", "most", "part", "little", "bit", "more", "few", "any"]
 
 const vague_endings: List<Text> = [
@@ -34,14 +34,14 @@ pub fn take_in(plain: Mark, prose: Str, inside: Str) -> (Int, Mark) {
 
   for end in description_starts(prose) {
     description = with_plain_spaces(prose[end..]).trim()
-    if not is_description(description) { break }
+    if not can_follow_the(description) { break }
     for start in max(0, end - longest_lead)..end {
       if not starts_word(prose, start) or not is_lead(prose[start..end], plain) { continue }
       led = read_mark(plain.kind, "{prose[start..end]}{inside}") catch _ { continue }
       if led.amount() is not none { continue }
 
       // "The olive [oil]" needn't be the oil that an earlier step used.
-      if led.request == :mentioned and not are_adjectives(description) { continue }
+      if led.request == :mentioned and not only_tells_state(description) { continue }
       link = "{led.link}{prose[end..]}"
       sense = led.sense.with_link(with_plain_spaces(link), led.request)
       return (prose.size - start, Mark { ..led, link, sense })
@@ -79,15 +79,6 @@ fn description_starts(prose: Str) -> List<Int> {
   }
 
   starts
-}
-
-// After "the", any word that's just before the name describes it.
-pub fn is_description(words: Str) -> Bool {
-  if words.cut_last(' ') is (earlier, some(_)) { are_adjectives(earlier) } else { true }
-}
-
-pub fn is_adjective(word: Str) -> Bool {
-  word.ends_with("ed") or word.ends_with("ly") or states.has(word)
 }
 
 // Makes one mark of the two in "[1/2 cup] of the {sauce}", if the first is the second's amount.
@@ -151,23 +142,21 @@ fn is_link(quantity: Amount, text: Str) -> Bool {
 
   // "[4] [cheese] sandwiches" doesn't count cheeses.
   rest = after_words(words.trim(), "of")
-    else return quantity.family != :count("") and are_adjectives(words)
+    else return quantity.family != :count("") and only_tells_state(words)
   described = after_words(rest, the_rest)
     else after_words(rest, "the")
-    else return are_adjectives(after_words(rest, "this,that,your") else rest)
+    else return only_tells_state(after_words(rest, "this,that,your") else rest)
 
-  is_description(described)
+  can_follow_the(described)
 }
-
-pub fn are_adjectives(text: Str) -> Bool { text.words().list().all(is_adjective) }
 
 // Whether the prose puts something on what the mark names, as in "on top of the hot {sauce}".
 pub fn is_underneath(found: Mark, before: Str) -> Bool {
   prose = with_plain_spaces(before)
   if found.request == :mentioned { return ends_on_top(prose) }
   description_starts(prose).any(end => match before_words(prose[..end], definite_words) {
-    some(earlier) => ends_on_top(earlier) and is_description(prose[end..].trim())
-    none => ends_on_top(prose[..end]) and are_adjectives(prose[end..])
+    some(earlier) => ends_on_top(earlier) and can_follow_the(prose[end..].trim())
+    none => ends_on_top(prose[..end]) and only_tells_state(prose[end..])
   })
 }
 

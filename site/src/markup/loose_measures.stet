@@ -3,7 +3,7 @@
 import ../amounts/amount { Amount, with_unit }
 import ../amounts/fraction { Fraction }
 import ../amounts/nouns
-import ./leads { are_adjectives, is_adjective, is_description }
+import ./descriptions { can_follow_the, only_tells_state, tells_state_or_flavor }
 import ./mark { Mark }
 import ./numbers { after_loose_number }
 import ./request { the_leftovers }
@@ -18,7 +18,6 @@ const most_sizing_words = 2
 
 const spoons: List<Text> = ["ladle", "ladleful", "spoon", "spoonful", "scoop", "dollop", "handful"]
 const after_unit: List<Text> = ["", "more", "each", "or so", "or two", "or more", "and a half"]
-const flavors: List<Text> = ["sweet", "rich", "thick", "thin", "smooth", "creamy", "spicy"]
 const between_words = ascii_set(" -~()[]")
 
 // "[8] slices of the {cake}" only says how to cut it.
@@ -34,7 +33,7 @@ pub fn leads_into(before: Str, named: Mark) -> Bool {
     (measure, link) = (phrase[..end], phrase[end..].trim())
     is_measured = match after_words(link, "of") {
       some(rest) =>
-        only_describes(rest) and ends_with_measure(measure.trim_end_chars(ascii_set(".,")))
+        leads_to_name(rest) and ends_with_measure(measure.trim_end_chars(ascii_set(".,")))
       none => named.kind == :mixture and measures_without_of(measure, link)
     }
 
@@ -52,23 +51,25 @@ pub fn has_no_size(measure: Amount) -> Bool {
 // "Two cups warm {sauce}" is a measure, but "in a cup whisk {sauce}" and "in a bowl scoop {sauce}"
 // aren't.
 fn measures_without_of(measure: Str, link: Str) -> Bool {
-  is_close = if measure.ends_with("]") { is_description(link) } else { are_adjectives(link) }
-  if not is_close or not are_describing(link) { return false }
+  is_close = if measure.ends_with("]") { can_follow_the(link) } else { only_tells_state(link) }
+  if not is_close or not could_all_describe(link) { return false }
   last = words_of(measure).last() else return false
   with_unit(Fraction(1), after_loose_number(last) else last).0.family is not :count(_)
     and ends_with_measure(measure)
 }
 
-fn only_describes(text: Str) -> Bool {
-  are_describing(after_words(text, the_leftovers) else after_words(text, definite_words) else text)
+fn leads_to_name(text: Str) -> Bool {
+  could_all_describe(
+    after_words(text, the_leftovers) else after_words(text, definite_words) else text
+  )
 }
 
 // "Sweet and sour" describes the next name, but "water and" doesn't.
-fn are_describing(text: Str) -> Bool {
+fn could_all_describe(text: Str) -> Bool {
   var can_go_on = false
   for word in text.replace(",", " and").words() {
     if not is_content_word(word) and not (word == "and" and can_go_on) { return false }
-    can_go_on = is_adjective(word) or flavors.has(word)
+    can_go_on = tells_state_or_flavor(word)
   }
 
   true

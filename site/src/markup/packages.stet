@@ -2,14 +2,14 @@
 import ../amounts/amount { with_unit }
 import ../amounts/fraction { Fraction }
 import ../amounts/nouns
-import ./descriptions { is_describing }
+import ./descriptions { describes_food }
 import ./mark { Mark, names_package }
 import ./request { after_of }
 import ./words { outside_parentheses }
 
 // Returns its noun, such as "can", if nothing but its size and its description come first.
 pub fn opening(name: Str) -> Text? {
-  word = try outside_parentheses(name).first_where(it => not is_describing(it) and not is_unit(it))
+  word = try outside_parentheses(name).first_where(it => not describes_food(it) and not is_unit(it))
   if names_package(word) and word != "each" { nouns.key(word) } else { none }
 }
 

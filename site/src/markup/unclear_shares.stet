@@ -1,7 +1,8 @@
 // A share that wasn't read into its mark, as in "half the sweet and sour {sauce}". It's only looked
 // for to keep the step from taking all of the sauce.
 import ../amounts/numerals { read_number }
-import ./leads { are_adjectives, is_vague_word }
+import ./descriptions { only_tells_state }
+import ./leads { is_vague_word }
 import ./loose_measures { longest_phrase }
 import ./mark { Mark }
 import ./numbers { after_any_number }
@@ -39,12 +40,13 @@ pub fn surrounds(before: Str, named: Mark, after: Str) -> Bool {
 
   // "The water and {sauce}" are two things, but "the sweet and sour {sauce}" is one.
   if said.last() is some(last) and is_link(last) { return false }
-  start = said.find_last_where(word => not is_link(word) and not describes(word)) else return false
+  start =
+    said.find_last_where(word => not is_link(word) and not could_describe(word)) else return false
   if ends_with_share(said[..start + 1]) { return true }
 
   // There's a share in "half warm [butter]", but not in "the 70% {ganache}".
   is_named = start > 0 and is_one_of(said[start - 1], loose_definite_words)
-  is_plain_share(said[start]) and not is_named and are_adjectives(said[start + 1..].join(" "))
+  is_plain_share(said[start]) and not is_named and only_tells_state(said[start + 1..].join(" "))
 }
 
 // Whether the words of a mark begin as "1/3rd of the" and "half of what you have of the" do.
@@ -141,6 +143,7 @@ fn is_number(word: Str) -> Bool { after_any_number(word) == "" }
 
 fn is_link(word: Str) -> Bool { word is "," | "and" | "or" | "but" }
 
-fn describes(word: Str) -> Bool {
+// No list is needed here, since a wrong guess only refuses the step.
+fn could_describe(word: Str) -> Bool {
   is_content_word(word) and not is_one_of(word, loose_definite_words) and not is_plain_share(word)
 }
