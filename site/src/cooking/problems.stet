@@ -1,7 +1,8 @@
 // What can be wrong with a recipe, and how to tell its cook.
 import ../amounts/fraction { Fraction }
 import ../amounts/numerals { write_number }
-import ../markup/mark { Kind, Slip }
+import ../markup/mark { Kind }
+import ../markup/slips { Slip }
 
 pub type Trouble =
   | slip(Slip)

@@ -4,7 +4,7 @@
 //   tells_state            a share or an amount reaches over it: half the melted [butter]
 //   tells_state_or_flavor  a loose measure goes past its "and": a ladle of rich and creamy {sauce}
 //   describes_food         it isn't the food itself: [4 boneless, skinless chicken thighs]
-import ./mark { names_package }
+import ./packages { has_package_or_each }
 import ./preparations
 import ./request { read_quantity }
 import ./words { joining_words, outside_parentheses }
@@ -76,5 +76,5 @@ pub fn clauses_to_food(clauses: [Text]) -> Int? {
 }
 
 fn is_food(word: Str) -> Bool {
-  not (describes_food(word) or fillers.has(word) or names_package(word))
+  not (describes_food(word) or fillers.has(word) or has_package_or_each(word))
 }

@@ -1,7 +1,8 @@
 // The words that lead into a mark from outside it, as in "half the [butter]".
 import ../amounts/amount { Amount }
 import ./descriptions { can_follow_the, only_tells_state }
-import ./mark { Mark, read_mark }
+import ./mark { Mark }
+import ./mark_reader { read_mark }
 import ./request {
   after_more, after_of, is_share, read_quantity, read_request, the_leftovers, the_rest,
 }

@@ -3,7 +3,9 @@ import ../amounts/amount { Amount }
 import ../amounts/conversion { Substance, is_butter }
 import ../amounts/fraction { Fraction }
 import ../amounts/numerals { read_number }
-import ./mark { Mark, names_package, read_phrase }
+import ./mark { Mark }
+import ./mark_reader { read_phrase }
+import ./packages { has_package_or_each }
 import ./preparations
 import ./request { after_of, read_quantity }
 import ./setting_words { spells_time_or_temperature }
@@ -103,18 +105,19 @@ pub fn has_size_of_several(found: Mark) -> Bool {
   if not is_several or found.is_fixed { return false }
 
   spaced = found.words().lower_ascii().split_in(ascii_set("(),/")).join(" ")
-  not is_of_each(spaced) and estimates_in(found).any(size => size.family is not :count(_))
+  not is_of_one(spaced) and estimates_in(found).any(size => size.family is not :count(_))
 }
 
 fn estimates_in(found: Mark) -> List<Amount> {
   asides = "{found.name}{found.notes}".split('(').list()[1..].map(part => Text(part.cut(')').0))
   asides
-    .filter(aside => not is_of_each(aside))
+    .filter(aside => not is_of_one(aside))
     .flat_map(aside => aside.split(',').list().filter_map(clause => estimate_in(clause.trim())))
 }
 
-// "Each" counts as a package.
-fn is_of_each(words: Str) -> Bool { names_package(words) or words.words().list().has("per") }
+fn is_of_one(words: Str) -> Bool {
+  has_package_or_each(words) or words.words().list().has("per")
+}
 
 // It has to open or close the clause, since "cut into 2-3 oz pieces" is as true at any yield.
 fn estimate_in(clause: Str) -> Amount? {

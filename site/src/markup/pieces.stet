@@ -1,13 +1,16 @@
 // Cuts a step into its marks, its times and temperatures, and the prose between them.
 import ../amounts/amount { read_amount }
+import ./flags { has_word }
 import ./leads
 import ./loose_measures
-import ./mark { Kind, Mark, Slip, read_mark }
+import ./mark { Kind, Mark }
+import ./mark_reader { read_mark }
 import ./numbers { after_number, names_something }
 import ./request { is_share }
 import ./sense { without_hedge }
 import ./setting_words { begins_with_unit, ends_phrase }
 import ./settings { Setting, read_setting }
+import ./slips { Slip }
 import ./surroundings
 import ./times
 import ./unclear_shares
@@ -121,7 +124,7 @@ fn read_bracketed(text: Str, prose_start: Int, at: Int, kind: Kind) -> (Int, Int
   // No words before the brackets can unfix an amount.
   claim if result.2 is :mark(whole) and whole.amount() is not none {
     at + 1 < result.1 <= text.size
-      and (whole.is_fixed or not mark.has_word(text.bytes[at + 1..result.1 - 1], "fixed"))
+      and (whole.is_fixed or not has_word(text.bytes[at + 1..result.1 - 1], "fixed"))
   }
 
   close = at + 1 + (text[at + 1..].bytes.find_in(brackets) else text.size - at - 1)

@@ -2,6 +2,7 @@
 import ../amounts/numerals { read_number }
 import ./mark { Mark }
 import ./numbers { after_any_number, after_range }
+import ./packages { sizes_each_one }
 import ./request { not_numbers, read_quantity }
 import ./settings { read_setting, read_setting_unit }
 import ./words { after_words }
@@ -12,7 +13,7 @@ pub fn find(listed: Mark) -> Text? {
   if listed.amount() is none and begins_with_number(listed.name) { return listed.name }
 
   // The 12 of "1 box (12) shells" is the size of the box.
-  name = if listed.counts_packages() { listed.name.trim_prefix("(") } else { listed.name[..] }
+  name = if sizes_each_one(listed) { listed.name.trim_prefix("(") } else { listed.name[..] }
   described = "{name}{listed.notes}"
   for part in described.split('(').list()[1..] {
     aside = part.cut_in(ascii_set(",)")).0.trim()
