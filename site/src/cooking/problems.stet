@@ -62,7 +62,7 @@ pub fn Problem.message(self) -> Text {
     :other_units =>
       "The {@name} was measured in another kind of unit. Use that, or take a share such as half."
     :loose_measure(kind) => "This measure can’t be counted. Write it like “[1 cup] of the {kind.opener}{@name}{kind.closer}”, or take a share such as half."
-    :unclear_share => explain(:vague_share)
+    :unclear_share => explain(:unclear_share)
     :fixed_share => "A share of the {@name} can’t be fixed. Give an amount instead, such as 2 tbsp."
     :empty_bowl => "Nothing goes into the {@name}, and no earlier step makes it."
     :unused(left) if left.is_one() => "No later step uses the {@name}."
@@ -105,7 +105,7 @@ fn explain(slip: Slip) -> Text {
     :nameless => "This mark needs a name."
     :range => "Give one amount and not a range, so that it can be added up."
     :unclear_number => "That number is unclear. Write it like 1500, 1.5 or 1 1/2."
-    :vague_share => "Say just how much, as in “half the” or “2/5 of the”."
+    :unclear_share => "Say just how much, as in “half the” or “2/5 of the”."
     :second_amount => "A mark has one amount, and it comes first, as in [2 cups flour]."
   }
 }

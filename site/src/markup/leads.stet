@@ -3,9 +3,7 @@ import ../amounts/amount { Amount }
 import ./descriptions { can_follow_the, only_tells_state }
 import ./mark { Mark }
 import ./mark_reader { read_mark }
-import ./request {
-  after_more, after_of, is_share, read_quantity, read_request, the_leftovers, the_rest,
-}
+import ./request { after_more, after_of, read_quantity, read_request, the_rest }
 import ./sense { after_all_but, sense_before }
 import ./settings { read_setting }
 import ./words {
@@ -18,12 +16,6 @@ const longest_lead = 56
 const most_describing_words = 3
 
 const on_top = "on,onto,on top of,over"
-
-const vague_words: List<Text> = ["some", "most", "part", "little", "bit", "more", "few", "any"]
-
-const vague_endings: List<Text> = [
-  "%", "percent", "ths", "third", "thirds", "quarters", "tenth", "ful", "fuls",
-]
 
 // Returns how many bytes at the end of `prose` belong to the mark, and the mark with those in it.
 pub fn take_in(plain: Mark, prose: Str, inside: Str) -> (Int, Mark) {
@@ -69,7 +61,7 @@ fn is_lead(words: Str, plain: Mark) -> Bool {
 }
 
 // Where the words that describe a name might start, as in "half the hot tomato ", the last first.
-fn description_starts(prose: Str) -> List<Int> {
+pub fn description_starts(prose: Str) -> List<Int> {
   var starts: List<Int> = [prose.size], rest = prose
   for _ in 0..most_describing_words {
     word = with_plain_spaces(rest.last_bytes(longest_lead)).words().list().last() else break
@@ -163,39 +155,4 @@ pub fn is_underneath(found: Mark, before: Str) -> Bool {
 
 fn ends_on_top(prose: Str) -> Bool {
   before_words(prose, on_top) is not none and before_words(prose, "left over,left-over") is none
-}
-
-// Whether the prose asks for a part that can't be worked out, as in "some of the {sauce}".
-pub fn is_vague(found: Mark, before: Str) -> Bool {
-  prose = with_plain_spaces(before)
-  match found.request {
-    :mentioned => ends_with_part_of(prose)
-    :portion(:share_of_rest(share)) =>
-      share.is_one() and ends_with_part_of(prose) and before_words(prose, "any of") is none
-    :unmeasured =>
-      found.kind == :mixture and description_starts(prose).any(end => ends_with_part(prose[..end]))
-    else => false
-  }
-}
-
-fn ends_with_part(prose: Str) -> Bool {
-  words = before_words(prose, "{the_leftovers},{definite_words}") else prose
-  is_fraction(words.words().list().last() else "")
-    or before_words(words, "a little") is not none
-    or ends_with_part_of(words)
-}
-
-fn ends_with_part_of(prose: Str) -> Bool {
-  lower = prose.lower_ascii()
-  ["of", word, ..] = lower.words().list().reversed() else return false
-  is_fraction(word) or is_vague_word(word)
-}
-
-pub fn is_vague_word(word: Str) -> Bool {
-  vague_words.has(word) or vague_endings.any(ending => word.ends_with(ending))
-}
-
-// "A third {batter}" comes after a second.
-fn is_fraction(word: Str) -> Bool {
-  word != "third" and read_quantity(word) is some((quantity, "")) and is_share(quantity)
 }

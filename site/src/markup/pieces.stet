@@ -149,7 +149,10 @@ fn read_bracketed(text: Str, prose_start: Int, at: Int, kind: Kind) -> (Int, Int
 
   (lead_size, led) = leads.take_in(found, text[prose_start..at], inside)
   start = at - lead_size
-  if leads.is_vague(led, text[prose_start..start]) { return (start, end, :slip(:vague_share)) }
+  if unclear_shares.spoils_from_before(led, text[prose_start..start]) {
+    return (start, end, :slip(:unclear_share))
+  }
+
   if leads.unmarked_all_but(text[..start], led) is some(kept) {
     return (start, end, :mark(Mark { ..led, sense: :all_but_unmarked(kept) }))
   }
@@ -158,7 +161,7 @@ fn read_bracketed(text: Str, prose_start: Int, at: Int, kind: Kind) -> (Int, Int
     return (start, end, :mark(Mark { ..led, sense: :loosely_measured }))
   }
 
-  if unclear_shares.surrounds(text[..start], led, text[end..]) {
+  if unclear_shares.is_nearby(text[..start], led, text[end..]) {
     return (start, end, :mark(Mark { ..led, sense: :unclear_share }))
   }
 

@@ -1,7 +1,8 @@
 // The words that say how an amount is meant, as in "another [1 tbsp butter]".
 import ../amounts/amount { Amount, begins_with_letter }
 import ../amounts/numerals { read_number }
-import ./request { Request, after_more, is_share, read_quantity, read_request, the_rest }
+import ./request { Request, after_more, read_quantity, read_request, the_rest }
+import ./unclear_shares
 import ./words { after_words, before_words }
 
 pub type Sense =
@@ -15,7 +16,6 @@ pub type Sense =
 
 const all_but = "all but"
 const extras = "another,an extra,a further,an additional"
-const leftover_words: List<Text> = ["remaining", "leftover", "left-over", "unused"]
 
 // These can come between "all but" and the amount that it leaves.
 const before_amount_left = "{the_rest},the last,the,a"
@@ -83,14 +83,7 @@ pub fn with_more_after_unit(phrase: Str) -> Text {
 pub fn Sense.with_link(self, link: Str, asks: Request) -> Sense {
   if self != :plain { return self }
   if after_more(link) is not none { return :extra }
-
-  // "Half this remaining sauce" isn't half of all that was made.
-  is_of_rest = link.lower_ascii().words().list().any(word => leftover_words.has(word))
-  if asks is :portion(:share(_)) and is_of_rest { return :unclear_share }
-
-  // "1/2 of lemon" may be half of one, or half of all that's set aside.
-  is_unclear = asks is :measured(quantity) and is_share(quantity) and link.starts_with(" of ")
-  if is_unclear { :unclear_share } else { :plain }
+  if unclear_shares.is_in_link(link, asks) { :unclear_share } else { :plain }
 }
 
 // The "a" is the number in "a heaping cup" and "an extra large egg", but not in "a heaping ½ cup".

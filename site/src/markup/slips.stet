@@ -9,7 +9,7 @@ import ./settings { after_celsius, read_setting }
 import ./unclear_shares
 import ./words { after_words, before_words, begins_with_phrase, starts_word }
 
-pub type Slip = unclosed(Kind) | nameless | range | unclear_number | second_amount | vague_share
+pub type Slip = unclosed(Kind) | nameless | range | unclear_number | second_amount | unclear_share
 
 // Only the first word of "two fifths of" is read as a number, which would leave one of these.
 const unread_fractions = "thirds of the,quarters of the,fourths of,fifths of,sixths of,sevenths of,eighths of,ninths of,tenths of"
@@ -27,7 +27,7 @@ pub fn slip_in(found: Mark) -> Slip? {
   from_figure = "{found.figure}{found.link}{found.name}"
   if is_range(from_figure) { return :range }
   if has_unclear_number(from_figure, found.name) { return :unclear_number }
-  if found.request is not :portion(_) and unclear_shares.opens(from_figure) { return :vague_share }
+  if unclear_shares.spoils_from_inside(found, from_figure) { return :unclear_share }
   if has_second_amount(found) { :second_amount } else { none }
 }
 

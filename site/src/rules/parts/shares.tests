@@ -2,6 +2,7 @@
 import test_tabs
 import ../../amounts/fraction { Fraction }
 import ../../cooking/plan { Plan }
+import ../../cooking/problems as troubles { Trouble }
 import ../../helpers/first_steps { melt_spoons, simmer_stock, whisk_sauce }
 import ../../helpers/pages {
   open_with, problems, refused, says_list_is_short, steps, underlined, uses,
@@ -42,7 +43,7 @@ test "half the tomato sauce is half" {
 
 test "a part that isn't understood doesn't take it all" {
   step = each(`Add 1/3 of {sauce}.`, `Add some of the remaining {sauce}.`, `Add a little {sauce}.`)
-  expect plan_of([whisk_sauce, step]).problems.last()?.trouble == :slip(:vague_share)
+  expect plan_of([whisk_sauce, step]).problems.last()?.trouble == :slip(:unclear_share)
 }
 
 // A share of 0 stands for one that can't be worked out, and so has to be refused.
@@ -302,6 +303,23 @@ test "a share that's marked fixed is refused, and a fixed amount is taken" with 
     tab.type("Yield", servings)
     expect uses(tab)[1] == "Step 2 takes {share} of that (2 tbsp), fixed"
   }
+}
+
+test "each wording of an unclear share keeps to its own path" {
+  (words, trouble) = each(
+    (`{1/3rd of the sauce}`, Trouble.slip(:unclear_share)),
+    (`some of the remaining {sauce}`, Trouble.slip(:unclear_share)),
+    (`1/3 of {sauce}`, Trouble.slip(:unclear_share)),
+    (`{1/2 of sauce}`, Trouble.unclear_share),
+    (`half this remaining {sauce}`, Trouble.unclear_share),
+    (`half the warm, thick {sauce}`, Trouble.unclear_share),
+    (`1/3rd of the {sauce}`, Trouble.unclear_share),
+  )
+  expect plan_of([whisk_sauce, "Add {words}."]).problems.last()?.trouble == trouble
+
+  // Only a mark that's left unread is refused with nothing set aside.
+  is_refused = plan_of(["Boil [plums] to {words}."]).problems.any(it => it.trouble == trouble)
+  expect is_refused == (trouble is :slip(_))
 }
 
 const unused_and_unclear: List<Text> = [
