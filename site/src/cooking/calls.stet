@@ -139,9 +139,12 @@ pub fn Call.is_bare(self) -> Bool { @mark.request.is_bare() and not @is_all_but(
 // Whether it says how much to leave, and not how much to take.
 pub fn Call.is_all_but(self) -> Bool { @mark.sense is :all_but | :all_but_unmarked(_) }
 
-// Whether its only measure, or its share, is one that can't be counted.
-pub fn Call.is_loosely_measured(self) -> Bool {
-  @mark.sense is :loosely_measured | :unclear_share and @amount is none
+// Whether it comes with a measure or a share that can't be counted.
+pub fn Call.is_uncountable(self) -> Bool { @mark.sense is :loosely_measured | :unclear_share }
+
+// Whether it has an amount of its own, or else a share that's clear.
+pub fn Call.says_how_much(self) -> Bool {
+  @amount is not none or not (@is_bare() or @is_uncountable())
 }
 
 // The amount to take from a supply, or to leave in it.

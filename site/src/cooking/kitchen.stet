@@ -146,7 +146,7 @@ fn Kitchen.follow_mark(
   claim @is_in_order() and @has_answered([call], old @plan.events, as_written)
   claim if (old self).holds_no_supply() { @holds_no_supply() }
 
-  if call.subject == tended and not call.is_loosely_measured() {
+  if call.subject == tended and not call.is_uncountable() {
     @plan.events.push(call.event(:mentions))
     return
   }
@@ -203,14 +203,6 @@ fn Kitchen.follow_call(edit self, call: Call, is_shared: Bool, settled: Role?) -
     call.keeps_source(result, settled)
   }
 
-  if call.is_loosely_measured() and @has_set_aside(call.subject) {
-    fail if call.mark.sense == :unclear_share {
-      Trouble.unclear_share
-    } else {
-      Trouble.loose_measure(call.mark.kind)
-    }
-  }
-
   if settled is some(:adds(_) | :sets_aside(_)) {
     if call.mark.kind == :mixture { return @give_name(call) }
     return @bring_in(call, is_kept: settled is some(:sets_aside(_)))
@@ -220,8 +212,15 @@ fn Kitchen.follow_call(edit self, call: Call, is_shared: Bool, settled: Role?) -
     return @bring_in(call, is_kept: is_shared or call.mark.is_divided)
   }
 
+  // A step can take a part of what it has just named, and that finishes the bowl.
+  if call.says_how_much() and @is_naming(call.subject) { @name_the_bowl() }
+
+  if @cannot_count(call) {
+    is_share = call.mark.sense == :unclear_share
+    fail if is_share { Trouble.unclear_share } else { Trouble.loose_measure(call.mark.kind) }
+  }
+
   if cues.only_repeats(call, @plan) { return :mentions }
-  if @namings.any(naming => naming.subject == call.subject) { @name_the_bowl() }
   if @plan.supply_for(call.subject, call.measure()) is some(supply) { return @draw(call, supply) }
   if call.mark.kind == :ingredient { return @recall(call) }
   if call.mark.request is :portion(_) or settled is not none { fail Trouble.not_made }
@@ -233,18 +232,24 @@ fn Kitchen.give_name(edit self, call: Call) -> Role {
   :sets_aside(call.amount)
 }
 
-fn Kitchen.has_set_aside(self, subject: Subject) -> Bool {
-  @plan.supply_of(subject) is not none or @namings.any(naming => naming.subject == subject)
+fn Kitchen.is_naming(self, subject: Subject) -> Bool {
+  @namings.any(naming => naming.subject == subject)
+}
+
+// A loose measure or an unclear share is only prose, unless there's something for it to take from.
+fn Kitchen.cannot_count(self, call: Call) -> Bool {
+  call.is_uncountable() and (@plan.supply_of(call.subject) is not none or @is_naming(call.subject))
 }
 
 // Whether the call adds to the list, and takes nothing from what an earlier one set aside.
 fn Kitchen.is_new_use(self, call: Call) -> Bool {
   if call.mark.kind == :mixture or call.mark.request is :mentioned | :portion(_) { return false }
-  if call.measure() is none or call.mark.is_divided { return true }
+  if call.measure() is none { return not @cannot_count(call) }
+  if call.mark.is_divided { return true }
   match call.mark.sense {
     :extra => true
-    :plain | :loosely_measured => not @plan.has_left(call.subject, call.amount)
-    :unclear_share => @plan.supply_of(call.subject) is none
+    :plain => not @plan.has_left(call.subject, call.amount)
+    :loosely_measured | :unclear_share => @plan.supply_of(call.subject) is none
     :remaining => not @plan.supplies.any(supply => supply.suits(call.subject, call.amount))
     // In "pour off all but [2 tbsp fat]", no step has measured the fat.
     :all_but | :all_but_unmarked(_) =>
@@ -290,7 +295,7 @@ fn Kitchen.point_at(edit self, call: Call) -> Role {
 
 fn Kitchen.draw(edit self, call: Call, index: Int) -> Role fails Trouble {
   proved require @keeps_accounts(), @plan.supplies.get(index)?.subject == call.subject
-  proved require not call.is_loosely_measured()
+  proved require not call.is_uncountable()
   claim @keeps_accounts()
   claim if (old self).holds_no_supply() { @holds_no_supply() }
   claim if succeeds { audit.is_as_asked(result, call.mark, call.amount) }
@@ -304,7 +309,6 @@ fn Kitchen.draw(edit self, call: Call, index: Int) -> Role fails Trouble {
 
   if cues.only_points(call, @plan.supplies[index].stock) { return @point_at(call) }
 
-  if call.mark.sense == :unclear_share { fail Trouble.unclear_share }
   if call.mark.is_fixed and call.amount is none { fail Trouble.fixed_share }
   edit supply = @plan.supplies[index]
   share = take_share(call, edit supply)
