@@ -1,20 +1,19 @@
 // Cuts a step into its marks, its times and temperatures, and the prose between them.
 import ../amounts/amount { read_amount }
+import ./bracketed_settings
 import ./flags { has_word }
 import ./leads
 import ./loose_measures
 import ./mark { Kind, Mark }
 import ./mark_reader { read_mark }
-import ./numbers { after_number, names_something }
+import ./numbers { names_something }
 import ./request { is_share }
-import ./sense { without_hedge }
+import ./sense { Sense }
 import ./setting_words { begins_with_unit, ends_phrase }
 import ./settings { Setting, read_setting }
 import ./slips { Slip }
-import ./surroundings
-import ./times
 import ./unclear_shares
-import ./words { after_words, before_words, starts_word }
+import ./words { after_words, starts_word }
 
 pub type Meaning =
   | prose
@@ -32,9 +31,6 @@ pub fn Piece.without_brackets(self) -> Str {
   if is_bracketed { @source[1..@source.size - 1] } else { @source }
 }
 
-const between_settings = ascii_set(" /(-")
-const beside_settings = "or so,or,fan"
-const vague_numbers = "a few,few,several,some,a couple of"
 const brackets = ascii_set("[]\{}")
 
 // Whether no amount was read from a time or a temperature, with its unit in the mark or after it.
@@ -118,6 +114,7 @@ fn read_special(text: Str, prose_start: Int, at: Int) -> (Int, Int, Meaning)? {
   (at, text.size - after.size, Meaning.unmarked_amount)
 }
 
+// Works outward from the brackets, and stops at the first reading that fits.
 fn read_bracketed(text: Str, prose_start: Int, at: Int, kind: Kind) -> (Int, Int, Meaning) {
   claim if 0 <= result.1 <= text.size { spares_settings(result.2, text.bytes[result.1..]) }
 
@@ -130,97 +127,54 @@ fn read_bracketed(text: Str, prose_start: Int, at: Int, kind: Kind) -> (Int, Int
   close = at + 1 + (text[at + 1..].bytes.find_in(brackets) else text.size - at - 1)
   if not text[close..].starts_with(kind.closer) { return (at, at + 1, :slip(:unclosed(kind))) }
   (inside, end) = (text[at + 1..close], close + 1)
+  (before, after) = (text[..at], text[end..])
 
-  // Brackets don't make an amount of "[10 minutes]", nor of "[10] minutes".
-  unbracketed = "{inside.trim()}{without_square_brackets(text[end..])}"
-  if read_setting(without_hedge(unbracketed)) is some((setting, rest)) {
-    if unbracketed.size - rest.size >= inside.trim().size { return (at, end, :setting(setting)) }
-  }
-
-  if only_settings(inside.cut(',').0) is some(setting) { return (at, end, :setting(setting)) }
-  if times.is_time(inside, text[end..]) { return (at, end, :setting(:time)) }
-
-  found = read_mark(kind, inside) catch slip { return (at, end, :slip(slip)) }
-  if disguised_setting(found, text[..at], text[end..]) is some(setting) {
+  // This comes first, since as a mark "[10 minutes per side]" would be listed as a food.
+  if bracketed_settings.spelled_out(inside, after) is some(setting) {
     return (at, end, :setting(setting))
   }
 
-  if counts_nothing(found, text[end..]) { return (at, end, :lone_number) }
+  found = read_mark(kind, inside) catch slip { return (at, end, :slip(slip)) }
 
-  (lead_size, led) = leads.take_in(found, text[prose_start..at], inside)
+  // These two need the mark's number. The 350 of "heat to [350]." counts nothing either, but is
+  // known for a setting, and so is spared the warning.
+  if bracketed_settings.disguised(found, before, after) is some(setting) {
+    return (at, end, :setting(setting))
+  }
+
+  if counts_nothing(found, after) { return (at, end, :lone_number) }
+
+  (start, meaning) = with_lead(found, text, prose_start, at, end)
+  (start, end, meaning)
+}
+
+// Reads the words that lead into the mark in `text[at..end]`. Returns where its piece then starts,
+// and what that means.
+fn with_lead(found: Mark, text: Str, prose_start: Int, at: Int, end: Int) -> (Int, Meaning) {
+  // A clear lead such as "half the" goes into the mark first, so that it isn't judged to be
+  // unclear.
+  (lead_size, led) = leads.take_in(found, text[prose_start..at], text[at + 1..end - 1])
   start = at - lead_size
-  if unclear_shares.spoils_from_before(led, text[prose_start..start]) {
-    return (start, end, :slip(:unclear_share))
+  prose = text[prose_start..start]
+
+  // A mark that's spoiled isn't read, and so has no sense to look for.
+  if unclear_shares.spoils_from_before(led, prose) { return (start, :slip(:unclear_share)) }
+  if sense_from_prose(text[..start], led, text[end..]) is some(sense) {
+    return (start, :mark(Mark { ..led, sense }))
   }
 
-  if leads.unmarked_all_but(text[..start], led) is some(kept) {
-    return (start, end, :mark(Mark { ..led, sense: :all_but_unmarked(kept) }))
-  }
-
-  if loose_measures.leads_into(text[..start], led) {
-    return (start, end, :mark(Mark { ..led, sense: :loosely_measured }))
-  }
-
-  if unclear_shares.is_nearby(text[..start], led, text[end..]) {
-    return (start, end, :mark(Mark { ..led, sense: :unclear_share }))
-  }
-
-  (sense_size, sensed) = leads.take_in_sense(led, text[prose_start..start])
-  (start - sense_size, end, :mark(sensed))
+  // This is last, or it would hide the share in "half of the remaining [1 cup jam]".
+  (sense_size, sensed) = leads.take_in_sense(led, prose)
+  (start - sense_size, :mark(sensed))
 }
 
-// The first of the settings in "350°F (180°C)" or "a few minutes", if there's nothing else.
-fn only_settings(phrase: Str) -> Setting? {
-  spaced = phrase.replace(")", " ")
-  var first: Setting? = none, rest = without_hedge(spaced.trim())
-  loop {
-    rest = rest.trim_start_chars(between_settings)
-    if rest.is_empty() { return first }
-    if after_words(rest, beside_settings) is some(after) {
-      rest = after
-      continue
-    }
-
-    (setting, after) = read_setting(rest)
-      else settings.read_named(rest)
-      else try settings.read_setting_unit(try after_words(rest, vague_numbers))
-    (first, rest) = (first else setting, after)
-  }
-}
-
-// "[ten] minutes", "[2 full hours]" and "heat to [350]" read as counts of things, but aren't.
-fn disguised_setting(found: Mark, before: Str, after: Str) -> Setting? {
-  claim if found.name.is_empty()
-      and found.amount()?.family == :count("")
-      and begins_with_unit(after) {
-    result is not none
-  }
-
-  following = without_square_brackets(after)
-  if found.name.is_empty() and surroundings.is_celsius(before, "{found.figure}{following}") {
-    return :temperature
-  }
-
-  has_unit = found.amount() is some(written) and written.family != :count("")
-  if has_unit { return none }
-  words = found.name.words().list()
-
-  // A short unit needs a number before it, since "triple sec" is a drink.
-  has_number = found.amount() is not none
-    or (after_number(found.name) else after_words(found.name, "a,an")) is not none
-  if not has_number and words is [_, unit] and unit.size <= "sec".size { return none }
-
-  // A longer name, such as "eggs at 70 degrees", is a real ingredient's.
-  if words.size > 2 and read_setting(found.name) is none { return none }
-  if words.last() is some(noun) { return settings.read_setting_unit(noun)?.0 }
-
-  count = try found.amount()
-  if settings.read_setting_unit(after) is some((setting, _)) { return setting }
-
-  rest = after_between(before, following) else following
-  if settings.read_after(count.size, rest) is some((setting, _)) { return setting }
-  if surroundings.is_side(without_square_brackets(before), following) { return :length }
-  if surroundings.is_temperature(count.size, before, following) { :temperature } else { none }
+// What a measure or a share that stays outside the mark does to it. The narrowest reading is first:
+// "all but 1 cup of" has a loose measure in it, but can be counted, and "half a cup of" has a share
+// in it, but needs the advice for a measure.
+fn sense_from_prose(before: Str, named: Mark, after: Str) -> Sense? {
+  if leads.unmarked_all_but(before, named) is some(kept) { return :all_but_unmarked(kept) }
+  if loose_measures.leads_into(before, named) { return :loosely_measured }
+  if unclear_shares.is_nearby(before, named, after) { :unclear_share } else { none }
 }
 
 fn counts_nothing(found: Mark, after: Str) -> Bool {
@@ -234,12 +188,4 @@ fn counts_nothing(found: Mark, after: Str) -> Bool {
   // The "a" belongs to the fraction in "[1/2] a cup".
   if is_share(number) and (after.starts_with(" a ") or after.starts_with(" an ")) { return false }
   not names_something(after)
-}
-
-fn without_square_brackets(text: Str) -> Text { text.replace("[", "").replace("]", "") }
-
-// Skips to the unit in "between [5] and 8 minutes".
-fn after_between(before: Str, after: Str) -> Str? {
-  if before_words(before, "between") is none { return none }
-  after_number(try after_words(after.trim_start(), "and"))
 }
