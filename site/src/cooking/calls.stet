@@ -3,11 +3,8 @@ import ../amounts/amount { Amount }
 import ../amounts/fraction { Fraction }
 import ../markup/leads
 import ../markup/mark { Mark }
-import ../markup/packages
-import ../markup/pairs
 import ../markup/pieces { Piece }
 import ../markup/recipe { Step }
-import ../markup/words { with_plain_spaces }
 import ./audit { named_marks }
 import ./ingredients { Use }
 import ./plan { Event, Role, Subject, Supply, subject_of }
@@ -96,41 +93,6 @@ fn calls_in(step: Step, factor: Fraction) -> List<Call> {
   }
 
   calls
-}
-
-pub fn markup_problems(step: Step, weights: Weights) -> List<Problem> {
-  var problems = List<Problem>()
-  for index, piece in step.pieces {
-    trouble: Trouble = match piece.meaning {
-      :slip(slip) => :slip(slip)
-      :unmarked_amount => :unmarked_amount
-      :lone_number => :lone_number
-      :mark(mark) if weights.disagrees_with(mark) => :pair_disagrees
-      :mark(mark) if pairs.has_size_of_several(mark) => :size_of_several
-      :mark(mark) if packages.with_count(mark) is some(counted) => :uncounted_package(counted)
-      :mark(mark) => parted_amount(mark, step.pieces[index + 1..]) else continue
-      else => continue
-    }
-
-    problems.push(Problem { at: piece.start, step: step.number, name: piece.source, trouble })
-  }
-
-  problems
-}
-
-// Just one word keeps the amount of "[2] large [eggs]" off the list.
-fn parted_amount(measure: Mark, later: [Piece]) -> Trouble? {
-  if not measure.name.is_empty() { return none }
-  next = try later.find_where(piece => piece.meaning is :mark(_))
-  :mark(named) = later[next].meaning else return none
-  if named.kind != :ingredient or not named.figure.is_empty() { return none }
-
-  between =
-    with_plain_spaces("{later[..next].map(piece => piece.source).join("")}{named.lead}{named.link}")
-  [word] = between.words().list() else return none
-  ends_phrase = word.bytes.last() is some('.' | ',' | ';' | ':' | '!' | '?')
-  if ends_phrase or word.equals_no_case_ascii("of") { return none }
-  Trouble.parted_amount(named.name, "{measure.words()} {word} {named.name}")
 }
 
 // Whether it names something without saying how much.

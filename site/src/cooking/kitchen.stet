@@ -5,14 +5,14 @@ import ../amounts/exact { Ratio }
 import ../amounts/fraction { Fraction, exact_sum }
 import ../markup/loose_measures
 import ../markup/recipe { Recipe, Step }
-import ../markup/stray_numbers
 import ./audit
-import ./calls { Call, calls_of, markup_problems }
+import ./calls { Call, calls_of }
 import ./cues
 import ./ingredients { Ingredient, Use }
 import ./keeping { Keeping, keepings_in }
 import ./plan { Bowl, Event, Plan, Pour, Role, Subject, Supply }
 import ./problems { Problem, Trouble }
+import ./warnings
 import ./weights { Weights, weights_in }
 
 part proofs/kitchen
@@ -56,6 +56,10 @@ pub fn follow(recipe: Recipe, factor: Fraction) -> Plan {
 
   var kitchen = follow_steps(recipe, Fraction(1), [])
   if factor != Fraction(1) { kitchen = follow_steps(recipe, factor, kitchen.plan.events) }
+
+  // Where a mark has two problems, the one with its wording is told first.
+  worded = warnings.problems_in(recipe, kitchen.weights, kitchen.plan.events)
+  kitchen.plan.problems = worded + kitchen.plan.problems
   kitchen.finish(recipe.title else "")
   kitchen.plan
 }
@@ -82,7 +86,6 @@ fn follow_steps(recipe: Recipe, factor: Fraction, as_written: [Event]) -> Kitche
       recipe.steps[..index].flat_map(it => audit.named_marks(it.pieces)),
     )
 
-    kitchen.plan.problems.append(markup_problems(step, kitchen.weights))
     kitchen.follow_step(step, called[index], as_written)
   }
 
@@ -258,10 +261,6 @@ fn Kitchen.is_new_use(self, call: Call) -> Bool {
 }
 
 fn Kitchen.bring_in(edit self, call: Call, is_kept: Bool = false) -> Role {
-  if stray_numbers.find(call.mark) is some(words) {
-    @plan.problems.push(call.problem(:stray_number(words)))
-  }
-
   bowl = if is_kept { @new_bowl(call) } else { @bowl_in_hand(call) }
   @uses.push(call.use())
   @plan.bowls[bowl].additions.push(call.use())

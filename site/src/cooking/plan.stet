@@ -97,6 +97,11 @@ pub fn Plan.event_at(self, at: Int) -> read Event? {
   @events[try @events.find_where(it => it.at == at)]
 }
 
+// Whether the mark adds to the ingredient list.
+pub fn Event.is_listed(self) -> Bool {
+  @subject.kind == :ingredient and @role is :adds(_) | :sets_aside(_)
+}
+
 // What a share such as "half the butter" comes to, if the whole was measured.
 pub fn Event.part_taken(self) -> Amount? {
   if @role is :takes(share, amount) and not share.is_one() { amount } else { none }

@@ -3,6 +3,7 @@ import ../amounts/fraction { Fraction }
 import ../amounts/numerals { write_number }
 import ../markup/mark { Kind }
 import ../markup/slips { Slip }
+import ./warnings { Warning }
 
 pub type Trouble =
   | slip(Slip)
@@ -19,29 +20,13 @@ pub type Trouble =
   | empty_bowl
   | unused(left: Fraction)
   | never_joins
-  | unmarked_amount
-  | lone_number
-  | stray_number(words: Text)
-  | pair_disagrees
-  | size_of_several
-  | uncounted_package(counted: Text)
-  | parted_amount(food: Text, joined: Text)
+  | wording(Warning)
 
 // `at` is the start of the piece to underline, and `name` is what that piece is about.
 pub data Problem { at: Int, step: Int, name: Text, trouble: Trouble }
 
 // An error is something that the recipe can't do. The rest are things that the cook may have meant.
-pub fn Trouble.is_error(self) -> Bool {
-  self is not (:unused(_)
-    | :never_joins
-    | :unmarked_amount
-    | :lone_number
-    | :stray_number(_)
-    | :pair_disagrees
-    | :size_of_several
-    | :uncounted_package(_)
-    | :parted_amount(_, _))
-}
+pub fn Trouble.is_error(self) -> Bool { self is not (:unused(_) | :never_joins | :wording(_)) }
 
 pub fn Problem.is_error(self) -> Bool { @trouble.is_error() }
 
@@ -69,20 +54,7 @@ pub fn Problem.message(self) -> Text {
     :unused(left) => "{write_number(left)} of the {@name} is never used."
     :never_joins =>
       "What’s prepared here never joins the rest. Name it in braces, and use it later."
-    :unmarked_amount =>
-      "“{@name}” won’t scale outside a mark. Bracket it, with “, fixed” if it shouldn’t scale."
-    :lone_number =>
-      "This number won’t scale. Say what it counts, as in “[12] balls”, or add “, fixed”."
-    :stray_number(words) =>
-      "The number in “{words}” won’t scale. Give one plain amount, as in [3 eggs] or [50 g ginger]."
-    :pair_disagrees =>
-      "The two amounts in “{@name}” are more than 10% apart. Only the first is counted."
-    :size_of_several =>
-      "The size in “{@name}” won’t scale. Give the size of one, as in “(~50 g each)”."
-    :uncounted_package(counted) =>
-      "This scales the package’s size. Give a count too, as in “[{counted}]”."
-    :parted_amount(food, joined) =>
-      "This amount isn’t listed. If it’s that of the {food}, write “[{joined}]”."
+    :wording(warning) => warning.message(@name)
   }
 }
 

@@ -64,7 +64,7 @@ test "a second amount gets a warning once it's more than 10% off" {
     ("[1 cup (500 g) sugar]", false),
   )
   troubles = doubled(["[1 cup (130 g) flour]", mark]).problems.map(it => (it.step, it.trouble))
-  expect troubles == if is_warned_of { [(2, Trouble.pair_disagrees)] } else { [] }
+  expect troubles == if is_warned_of { [(2, Trouble.wording(:pair_disagrees))] } else { [] }
 }
 
 test "that warning doesn't hide a refusal" {

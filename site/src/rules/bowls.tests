@@ -42,7 +42,7 @@ test "each mistake gets its own advice" {
     (`{100 g of the sauce}`, Trouble.other_units),
     (`{suace}`, Trouble.empty_bowl),
     (`[oil] {dip} {1 tsp dip}`, Trouble.size_unknown),
-    ("Add 2 cups water.", Trouble.unmarked_amount),
+    ("Add 2 cups water.", Trouble.wording(:unmarked_amount)),
   )
   expect plan_of([whisk_sauce, step]).problems.last()?.trouble == trouble
 }

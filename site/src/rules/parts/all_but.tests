@@ -18,7 +18,7 @@ test "“all but” is refused unless more than that is left" {
 test "“all but” an unmarked amount leaves the same at any yield, and keeps its warning" {
   plan = plan_of([whisk_sauce, `Use all but 1 cup of the {sauce}.`, `{sauce}`], 2)
   expect pours(plan) == ["0>1 ⅚", "0>1 ⅙"]
-  expect plan.problems.map(problem => problem.trouble) == [:unmarked_amount]
+  expect plan.problems.map(problem => problem.trouble) == [:wording(:unmarked_amount)]
   expect pours(plan_of(["[4 eggs, divided]", "Beat all but one of {each("the", "your")} [eggs]."]))
     == ["0>1 ¾"]
 }
