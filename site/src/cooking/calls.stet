@@ -7,6 +7,7 @@ import ../markup/pieces { Piece }
 import ../markup/recipe { Step }
 import ./audit { named_marks }
 import ./ingredients { Use }
+import ./keeping { Keeping }
 import ./plan { Event, Role, Subject, Supply, subject_of }
 import ./problems { Problem, Trouble }
 import ./scaling { scaled_amount, scaled_name }
@@ -22,6 +23,8 @@ pub data Call {
   word_before: Text,
   // Whether the step puts something on this mixture.
   is_underneath: Bool,
+  // Whether the step's words only put it by.
+  keeping: Keeping?,
   // How the next step to mark the same subject marks it.
   next_mark: Mark? = none,
 } where subject.kind == mark.kind and (amount is none) == (mark.amount() is none)
@@ -52,13 +55,13 @@ pub spec fn Call.keeps_source(self, role: Role, settled: Role?) -> Bool {
 }
 
 // Returns each step's calls.
-pub fn calls_of(steps: [Step], factor: Fraction) -> List<List<Call>> {
+pub fn calls_of(steps: [Step], factor: Fraction, keepings: Map<Int, Keeping>) -> List<List<Call>> {
   claim result.size == steps.size
   claim every index, calls in result {
     are_calls_for(calls, named_marks(steps[index].pieces), factor)
   }
 
-  var all = steps.map(step => calls_in(step, factor)), upcoming = Map<Subject, Mark>()
+  var all = steps.map(step => calls_in(step, factor, keepings)), upcoming = Map<Subject, Mark>()
   for index in reverse 0..all.size {
     for edit call in all[index] { call.next_mark = upcoming.get(call.subject) }
     for call in reverse all[index] { upcoming[call.subject] = call.mark }
@@ -67,7 +70,7 @@ pub fn calls_of(steps: [Step], factor: Fraction) -> List<List<Call>> {
   all
 }
 
-fn calls_in(step: Step, factor: Fraction) -> List<Call> {
+fn calls_in(step: Step, factor: Fraction, keepings: Map<Int, Keeping>) -> List<Call> {
   claim are_calls_for(result, named_marks(step.pieces), factor)
 
   var calls = List<Call>(), before: Str = ""
@@ -86,6 +89,7 @@ fn calls_in(step: Step, factor: Fraction) -> List<Call> {
         amount,
         word_before,
         is_underneath,
+        keeping: keepings.get(piece.start),
       })
     }
 

@@ -5,24 +5,16 @@ import ../markup/recipe { Recipe }
 import ../markup/words {
   before_words, begins_with_phrase, is_one_of, joining_words, object_openers, with_plain_spaces,
 }
-import ./cues
 import ./plan { Subject, subject_of }
+import ./verbs
 
 pub type Keeping =
   | put_by   // Chill the [butter].
   | at_hand  // The same, and then "Stir in [2 eggs]", which uses it if no other bowl is in hand.
 
-// These come before the mark.
-const keeping_verbs =
-  "chill,chilling,refrigerate,freeze,cool,cooling,rest,aside,reserve,keep,leave,cover,wrap"
-
 // These use it after all in "sift the [sugar] over the top" and "let the [butter] melt".
-const loose_verbs = "sift,sifting,sieve,let,allow"
 const loose_uses = "{ways_in},with,together,melt,simmer,boil,cook"
 const ways_in = "in,into,on,onto,over"
-
-// These are like them in a sentence that goes on "and let it cool" or "to the fridge".
-const moving_verbs = "remove,take,transfer,move,put,place,set,pour"
 
 // These come after the mark.
 const resting = "aside,to one side,cool,cools,to cool,has cooled,is cool,is cold,is cooling,chill,chills,to chill,is chilling,rest,rests,to rest,is resting,rise,rises,to rise,stand,to stand,sit,to sit,in the fridge,to the fridge,refrigerate,in the refrigerator,in the freezer"
@@ -95,7 +87,7 @@ fn Method.add_mark(edit self, at: Int, mark: Mark, ends_step: Bool) {
   is_result = mark.kind == :mixture and ends_step and not @places.has(subject)
   is_fresh = mark.kind == :ingredient
     and (mark.request == :unmeasured or mark.is_divided or mark.sense == :extra)
-  only_points = mark.request.is_bare() and cues.can_point_after(@words.last() else "")
+  only_points = mark.request.is_bare() and verbs.can_point_after(@words.last() else "")
   if not @places.has(subject) or not (is_fresh or only_points) { @places[subject] = place }
 
   @words.push(
@@ -118,9 +110,9 @@ fn Method.keeping(self, named: Named, title: Str) -> Keeping? {
   (first, start) = (@list_start(named.place), @after_list(named.place))
   (verb, end) = (@verb_before(first), @clause_end(start))
   clause = @words[start..end]
-  is_kept = is_one_of(verb, keeping_verbs) or @rests_at(start)
-  is_moved = is_one_of(verb, moving_verbs) and @rests_later(start)
-  if not is_kept and not is_moved and not is_one_of(verb, loose_verbs) { return none }
+  is_kept = verbs.puts_by(verb) == :always or @rests_at(start)
+  is_moved = verbs.puts_by(verb) == :if_rested and @rests_later(start)
+  if not is_kept and not is_moved and verbs.puts_by(verb) != :unless_used { return none }
 
   // It goes into something else in "sift the [flour] into the {batter}".
   for place in start..end {

@@ -9,9 +9,10 @@ import ./audit
 import ./calls { Call, calls_of }
 import ./cues
 import ./ingredients { Ingredient, Use }
-import ./keeping { Keeping, keepings_in }
+import ./keeping { keepings_in }
 import ./plan { Bowl, Event, Plan, Pour, Role, Subject, Supply }
 import ./problems { Problem, Trouble }
+import ./taking_none { Reason }
 import ./warnings
 import ./weights { Weights, weights_in }
 
@@ -19,7 +20,6 @@ part proofs/kitchen
 
 type Kitchen {
   weights: Weights,
-  keepings: Map<Int, Keeping>,
   plan: Plan = Plan {},
   uses: List<Use> = [],
   in_hand: Int? = none,
@@ -70,8 +70,8 @@ fn follow_steps(recipe: Recipe, factor: Fraction, as_written: [Event]) -> Kitche
   claim result.is_in_order() and audit.answers(result.plan.events, marks, factor)
   claim audit.have_same_sources(result.plan.events, as_written, marks)
 
-  var kitchen = Kitchen { weights: weights_in(recipe), keepings: keepings_in(recipe) }
-  called = calls_of(recipe.steps, factor)
+  var kitchen = Kitchen { weights: weights_in(recipe) }
+  called = calls_of(recipe.steps, factor, keepings_in(recipe))
   for index, step in recipe.steps {
     // Each step leaves the kitchen as the next one needs it.
     invariant kitchen.is_in_order() and kitchen.holds_no_supply()
@@ -108,7 +108,7 @@ fn Kitchen.follow_step(edit self, step: Step, called: [Call], as_written: [Event
     and @holds_no_supply()
     and @has_answered(called, old @plan.events, as_written)
 
-  tended = @tended_supply(called)
+  tended = taking_none.tended_supply(called, @plan)
   if tended is not none or (cues.starts_fresh_bowl(step) and not called.is_empty()) {
     @turn_to(tended)
   }
@@ -149,13 +149,8 @@ fn Kitchen.follow_mark(
   claim @is_in_order() and @has_answered([call], old @plan.events, as_written)
   claim if (old self).holds_no_supply() { @holds_no_supply() }
 
-  if call.subject == tended and not call.is_uncountable() {
-    @plan.events.push(call.event(:mentions))
-    return
-  }
-
   settled = call.settled_by(as_written.get(@plan.events.size))
-  role = @follow_call(call, is_shared, settled) catch trouble {
+  role = @follow_call(call, tended, is_shared, settled) catch trouble {
     @plan.problems.push(call.problem(trouble))
     Role.refused
   }
@@ -164,26 +159,15 @@ fn Kitchen.follow_mark(
   @plan.events.push(event)
 }
 
-// The supply whose own bowl this step works in, if there is one.
-fn Kitchen.tended_supply(self, called: [Call]) -> Supply? {
-  claim every call in called { call.subject != result?.subject or call.is_bare() }
-  claim if result is some(supply) { @plan.supplies.has(supply) }
-
-  supply = @plan.supplies[try @plan.supply_of((try cues.tended(called)).subject)]
-  is_poured_from = @plan.pours.any(pour => pour.from == supply.bowl)
-  for call in called {
-    if call.subject == supply.subject and call.is_bare() { continue }
-    source = @plan.supply_of(call.subject).map(index => @plan.supplies[index].bowl)
-    is_new_name = source is none and call.mark.kind == :mixture
-    if is_poured_from or is_new_name or source == supply.bowl { return none }
-  }
-
-  supply
-}
-
-fn Kitchen.follow_call(edit self, call: Call, is_shared: Bool, settled: Role?) -> Role
-    fails Trouble {
+fn Kitchen.follow_call(
+  edit self,
+  call: Call,
+  tended: Subject?,
+  is_shared: Bool,
+  settled: Role?,
+) -> Role fails Trouble {
   proved require @keeps_accounts(), settled is none or call.mark.request is :measured(_)
+  proved require call.subject != tended or call.is_bare()
   claim @keeps_accounts()
   claim if (old self).holds_no_supply() { @holds_no_supply() }
   claim if succeeds { audit.is_as_asked(result, call.mark, call.amount) }
@@ -223,8 +207,13 @@ fn Kitchen.follow_call(edit self, call: Call, is_shared: Bool, settled: Role?) -
     fail if is_share { Trouble.unclear_share } else { Trouble.loose_measure(call.mark.kind) }
   }
 
-  if cues.only_repeats(call, @plan) { return :mentions }
-  if @plan.supply_for(call.subject, call.measure()) is some(supply) { return @draw(call, supply) }
+  source = @plan.supply_for(call.subject, call.measure())
+  has_other_bowl = @in_hand is not none or not @waiting.is_empty()
+  if taking_none.reason_for(call, tended, source, @plan, has_other_bowl) is some(reason) {
+    return @take_none(call, reason)
+  }
+
+  if source is some(supply) { return @draw(call, supply) }
   if call.mark.kind == :ingredient { return @recall(call) }
   if call.mark.request is :portion(_) or settled is not none { fail Trouble.not_made }
   @give_name(call)
@@ -281,6 +270,16 @@ fn Kitchen.recall(edit self, call: Call) -> Role fails Trouble {
   if is_known { @point_at(call) } else { @bring_in(call) }
 }
 
+fn Kitchen.take_none(edit self, call: Call, reason: Reason) -> Role {
+  match reason {
+    :tended | :repeated => {}
+    :put_by(bowl) => @note_step(bowl, call.step)
+    :pointed_at => return @point_at(call)
+  }
+
+  :mentions
+}
+
 // Nothing is taken. But if the subject is in a bowl that's waiting, that bowl joins this one.
 fn Kitchen.point_at(edit self, call: Call) -> Role {
   if @waiting.find_last_where(bowl => @plan.goes_into(call.subject, bowl)) is some(place) {
@@ -301,13 +300,6 @@ fn Kitchen.draw(edit self, call: Call, index: Int) -> Role fails Trouble {
   claim if fails trouble { trouble.is_error() }
   claim if fails { @has_done(call, :refused, old self) } else { @has_done(call, result, old self) }
 
-  if @only_keeps(call, @plan.supplies[index]) {
-    @note_step(@plan.supplies[index].bowl, call.step)
-    return :mentions
-  }
-
-  if cues.only_points(call, @plan.supplies[index].stock) { return @point_at(call) }
-
   if call.mark.is_fixed and call.amount is none { fail Trouble.fixed_share }
   edit supply = @plan.supplies[index]
   share = take_share(call, edit supply)
@@ -318,16 +310,6 @@ fn Kitchen.draw(edit self, call: Call, index: Int) -> Role fails Trouble {
   to = @bowl_in_hand(call)
   @plan.pours.push(Pour { from, to, share, supply: index })
   :takes(share, amount)
-}
-
-// Whether the step leaves what there is of the supply where it is, as "chill the [butter]" does.
-fn Kitchen.only_keeps(self, call: Call, supply: Supply) -> Bool {
-  if not call.mark.is_whole() or supply.stock.left.is_zero() { return false }
-  match @keepings.get(call.at) {
-    some(:put_by) => true
-    some(:at_hand) => @in_hand is not none or not @waiting.is_empty()
-    none => false
-  }
 }
 
 fn take_share(call: Call, edit supply: Supply) -> Fraction fails Trouble {
