@@ -6,6 +6,7 @@ import ../amounts/fraction { Fraction, exact_sum }
 import ../markup/mark { Mark }
 import ../markup/pieces { Piece }
 import ./ingredients { Ingredient, adds_up }
+import ./keeping { Keeping }
 import ./plan { Event, Plan, Pour, Role, Subject, Supply, subject_of }
 import ./problems { Problem }
 import ./scaling { scaled_amount }
@@ -86,16 +87,26 @@ pub spec fn named_marks(pieces: [Piece]) -> [Piece] {
 }
 
 // There's one event for each of the marks, in order, and it's true to that mark at this yield.
-pub spec fn answers(events: [Event], marks: [Piece], factor: Fraction) -> Bool {
+pub spec fn answers(
+  events: [Event],
+  marks: [Piece],
+  factor: Fraction,
+  keepings: Map<Int, Keeping>,
+) -> Bool {
   events.size == marks.size
-    and every index, event in events { is_answer(event, marks[index], factor) }
+    and every index, event in events { is_answer(event, marks[index], factor, keepings) }
 }
 
-pub spec fn is_answer(event: Event, piece: Piece, factor: Fraction) -> Bool {
+pub spec fn is_answer(
+  event: Event,
+  piece: Piece,
+  factor: Fraction,
+  keepings: Map<Int, Keeping>,
+) -> Bool {
   :mark(mark) = piece.meaning else return false
   event.at == piece.start
     and event.subject == subject_of(mark)
-    and is_as_asked(event.role, mark, scaled_amount(mark, factor))
+    and is_as_asked(event.role, mark, scaled_amount(mark, factor), keepings.get(piece.start))
     // What's reported as fixed is the amount that's written, and so is the same at any yield.
     and (if event.is_fixed { shows_only(event.role, mark.amount()) })
     and (if is_use(event.subject, event.role) {
@@ -108,7 +119,8 @@ pub spec fn shows_only(role: Role, amount: Amount?) -> Bool {
 }
 
 // No amount or share is changed or dropped in silence, and a part of something is never listed.
-pub spec fn is_as_asked(role: Role, mark: Mark, amount: Amount?) -> Bool {
+// `keeping` says whether the mark's step was read as only putting it by.
+pub spec fn is_as_asked(role: Role, mark: Mark, amount: Amount?, keeping: Keeping?) -> Bool {
   match role {
     :adds(used) => used == amount and mark.request is not :portion(_) and mark.kind == :ingredient
     :sets_aside(used) => used == amount and mark.request is not :portion(_)
@@ -116,16 +128,15 @@ pub spec fn is_as_asked(role: Role, mark: Mark, amount: Amount?) -> Bool {
       and mark.sense != :unclear_share
       and (mark.sense is :all_but | :all_but_unmarked(_)
         or (is_that_much(taken, amount) and is_that_share(share, mark)))
-    // After an unmarked "all but 1 cup of", the amount that counts is the one outside the mark.
-    :mentions => (amount is none and asks_for_no_part(mark)) or mark.sense is :all_but_unmarked(_)
+    :mentions =>
+      mark.request is :mentioned | :unmeasured or (is_the_remaining(mark) and keeping is not none)
     :refused => true
   }
 }
 
-// "Chill the remaining [butter]" is about all that's left, just as "chill the [butter]" is.
-spec fn asks_for_no_part(mark: Mark) -> Bool {
-  mark.request is :mentioned | :unmeasured
-    or (mark.request is :portion(:share_of_rest(share)) and share.is_one() and mark.sense == :plain)
+// No other part can be only mentioned, not even in "chill half the [butter]".
+spec fn is_the_remaining(mark: Mark) -> Bool {
+  mark.request is :portion(:share_of_rest(share)) and share.is_one() and mark.sense == :plain
 }
 
 // Such a mark never gets a share, or all that's left.

@@ -29,21 +29,28 @@ pub data Call {
   next_mark: Mark? = none,
 } where subject.kind == mark.kind and (amount is none) == (mark.amount() is none)
 
-pub spec fn are_calls_for(calls: [Call], marks: [Piece], factor: Fraction) -> Bool {
-  calls.size == marks.size and every index, call in calls { call.is_for(marks[index], factor) }
+pub spec fn are_calls_for(
+  calls: [Call],
+  marks: [Piece],
+  factor: Fraction,
+  keepings: Map<Int, Keeping>,
+) -> Bool {
+  calls.size == marks.size
+    and every index, call in calls { call.is_for(marks[index], factor, keepings) }
 }
 
-spec fn Call.is_for(self, piece: Piece, factor: Fraction) -> Bool {
+spec fn Call.is_for(self, piece: Piece, factor: Fraction, keepings: Map<Int, Keeping>) -> Bool {
   @at == piece.start
     and piece.meaning == :mark(@mark)
     and @subject == subject_of(@mark)
     and @amount == scaled_amount(@mark, factor)
+    and @keeping == keepings.get(piece.start)
 }
 
 pub spec fn Call.is_answered_by(self, event: Event) -> Bool {
   event.at == @at
     and event.subject == @subject
-    and audit.is_as_asked(event.role, @mark, @amount)
+    and audit.is_as_asked(event.role, @mark, @amount, @keeping)
     and (if event.is_fixed { @mark.is_fixed and audit.shows_only(event.role, @amount) })
     and (if audit.is_use(event.subject, event.role) { event.is_fixed == @mark.is_fixed })
 }
@@ -58,7 +65,7 @@ pub spec fn Call.keeps_source(self, role: Role, settled: Role?) -> Bool {
 pub fn calls_of(steps: [Step], factor: Fraction, keepings: Map<Int, Keeping>) -> List<List<Call>> {
   claim result.size == steps.size
   claim every index, calls in result {
-    are_calls_for(calls, named_marks(steps[index].pieces), factor)
+    are_calls_for(calls, named_marks(steps[index].pieces), factor, keepings)
   }
 
   var all = steps.map(step => calls_in(step, factor, keepings)), upcoming = Map<Subject, Mark>()
@@ -71,11 +78,11 @@ pub fn calls_of(steps: [Step], factor: Fraction, keepings: Map<Int, Keeping>) ->
 }
 
 fn calls_in(step: Step, factor: Fraction, keepings: Map<Int, Keeping>) -> List<Call> {
-  claim are_calls_for(result, named_marks(step.pieces), factor)
+  claim are_calls_for(result, named_marks(step.pieces), factor, keepings)
 
   var calls = List<Call>(), before: Str = ""
   for index, piece in step.pieces {
-    invariant are_calls_for(calls, named_marks(step.pieces[..index]), factor)
+    invariant are_calls_for(calls, named_marks(step.pieces[..index]), factor, keepings)
 
     if piece.meaning is :mark(mark) and not mark.name.is_empty() {
       (subject, amount) = (subject_of(mark), scaled_amount(mark, factor))

@@ -32,7 +32,10 @@ type Kitchen {
 pub fn follow(recipe: Recipe, factor: Fraction) -> Plan {
   // Every mark is reported, and the list adds up just those that are reported as uses.
   spec marks = recipe.steps.flat_map(step => audit.named_marks(step.pieces))
-  claim audit.answers(result.events, marks, factor)
+  claim if keepings_in(recipe) returns keepings {
+    audit.answers(result.events, marks, factor, keepings)
+  }
+
   claim audit.lists(result.ingredients, audit.uses_in(result.events))
 
   // The diagram and the steps show just what the accounts allowed.
@@ -54,6 +57,9 @@ pub fn follow(recipe: Recipe, factor: Fraction) -> Plan {
     audit.have_same_sources(result.events, written.plan.events, marks)
   }
 
+  // The two claims that depend on another call always apply.
+  claim keepings_in(recipe) returns _ and follow_steps(recipe, Fraction(1), []) returns _
+
   var kitchen = follow_steps(recipe, Fraction(1), [])
   if factor != Fraction(1) { kitchen = follow_steps(recipe, factor, kitchen.plan.events) }
 
@@ -67,11 +73,15 @@ pub fn follow(recipe: Recipe, factor: Fraction) -> Plan {
 // `as_written` has what each mark did at the written yield, or is empty while that's found out.
 fn follow_steps(recipe: Recipe, factor: Fraction, as_written: [Event]) -> Kitchen {
   spec marks = recipe.steps.flat_map(step => audit.named_marks(step.pieces))
-  claim result.is_in_order() and audit.answers(result.plan.events, marks, factor)
+  claim result.is_in_order() and keepings_in(recipe) returns _
   claim audit.have_same_sources(result.plan.events, as_written, marks)
+  claim if keepings_in(recipe) returns keepings {
+    audit.answers(result.plan.events, marks, factor, keepings)
+  }
 
   var kitchen = Kitchen { weights: weights_in(recipe) }
-  called = calls_of(recipe.steps, factor, keepings_in(recipe))
+  keepings = keepings_in(recipe)
+  called = calls_of(recipe.steps, factor, keepings)
   for index, step in recipe.steps {
     // Each step leaves the kitchen as the next one needs it.
     invariant kitchen.is_in_order() and kitchen.holds_no_supply()
@@ -79,6 +89,7 @@ fn follow_steps(recipe: Recipe, factor: Fraction, as_written: [Event]) -> Kitche
       kitchen.plan.events,
       recipe.steps[..index].flat_map(it => audit.named_marks(it.pieces)),
       factor,
+      keepings,
     )
     invariant audit.have_same_sources(
       kitchen.plan.events,
@@ -170,7 +181,10 @@ fn Kitchen.follow_call(
   proved require call.subject != tended or call.is_bare()
   claim @keeps_accounts()
   claim if (old self).holds_no_supply() { @holds_no_supply() }
-  claim if succeeds { audit.is_as_asked(result, call.mark, call.amount) }
+  claim if succeeds {
+    audit.is_as_asked(result, call.mark, call.amount, call.keeping)
+  }
+
   claim if fails trouble { trouble.is_error() }
   claim if fails { @has_done(call, :refused, old self) } else { @has_done(call, result, old self) }
 
@@ -296,7 +310,10 @@ fn Kitchen.draw(edit self, call: Call, index: Int) -> Role fails Trouble {
   proved require not call.is_uncountable()
   claim @keeps_accounts()
   claim if (old self).holds_no_supply() { @holds_no_supply() }
-  claim if succeeds { audit.is_as_asked(result, call.mark, call.amount) }
+  claim if succeeds {
+    audit.is_as_asked(result, call.mark, call.amount, call.keeping)
+  }
+
   claim if fails trouble { trouble.is_error() }
   claim if fails { @has_done(call, :refused, old self) } else { @has_done(call, result, old self) }
 

@@ -11,6 +11,7 @@ import ../markup/request { after_of, read_quantity }
 import ../markup/words { with_plain_spaces }
 import ./audit
 import ./ingredients { Ingredient, Use }
+import ./keeping { Keeping, keepings_in }
 import ./kitchen { follow }
 import ./plan { Event, Subject }
 import ./weights { weights_in }

@@ -64,7 +64,7 @@ proof fn scales_to(
 
   spec marks = recipe.steps.flat_map(step => audit.named_marks(step.pieces))
   if follow(recipe, Fraction(1)) returns written and written.ingredients.has(line) {
-    if follow(recipe, factor) returns scaled {
+    if follow(recipe, factor) returns scaled and keepings_in(recipe) returns keepings {
       kitchen.yield_keeps_sources(recipe, factor)
       prove every index, event in scaled.events {
         is_rescaled(event, written.events[index], line.key, multiple.value())
@@ -73,6 +73,7 @@ proof fn scales_to(
           event,
           written.events[index],
           marks[index],
+          keepings,
           line.key,
           Fraction(1),
           factor,
@@ -114,13 +115,15 @@ proof fn mark_is_rescaled(
   scaled: Event,
   written: Event,
   piece: Piece,
+  keepings: Map<Int, Keeping>,
   key: Str,
   one: Fraction,
   factor: Fraction,
   multiple: Ratio,
 ) {
   require one.is_one(), multiple.bottom > 0, exact.equal(factor.value(), multiple)
-  require audit.is_answer(written, piece, one), audit.is_answer(scaled, piece, factor)
+  require audit.is_answer(written, piece, one, keepings),
+    audit.is_answer(scaled, piece, factor, keepings)
   require if piece.meaning is :mark(mark) and mark.request is :measured(_) {
     audit.is_same_source(mark, scaled.role, written.role)
   }
