@@ -94,6 +94,7 @@ test "the README's example works" {
   tab = open_with([
     `# Apple crumble`,
     `Serves 4`,
+    "",
     `Melt [1/2 cup butter, divided].`,
     `Toss [4 apples] with a quarter of the [butter] for the {filling}.`,
     `Rub the remaining [butter] into [1 cup flour] and [1/2 cup sugar] for the {topping}.`,
@@ -102,4 +103,13 @@ test "the README's example works" {
   expect ingredients(tab)
     == ["½ cup butter", "4 apples", "1 cup flour", "½ cup sugar", "1 tsp oil fixed"]
   expect underlined(tab).is_empty()
+
+  tab.type("Yield", "6")
+  expect ingredients(tab)
+    == ["¾ cup butter", "6 apples", "1½ cups flour", "¾ cup sugar", "1 tsp oil fixed"]
+  expect steps(tab)[1] == "Toss 6 apples with a quarter of the butter (3 tbsp) for the filling."
+  expect steps(tab)[3].ends_with("bake at 350°F.")
+
+  tab.type("Recipe", tab.value("Recipe").replace(`and the {topping}`, "and the "))
+  expect underlined(tab) == ["the topping"]
 }
